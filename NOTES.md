@@ -1,0 +1,45 @@
+# Notes
+
+## Open questions
+The brief doesn't settle these. Each has the answer that the app gives today.
+
+1. **Which lot should the app choose?** Of the lots that can fill all of a variety's packets, it takes the oldest harvest, so that old seed is used first. A tie goes to the better germination, and then to the lot's code. A technician can close a lot that's too weak to sow.
+2. **Who loses out when a lot runs short?** Whoever came to that lot last, whatever their sowing date. An order that doesn't fit is passed over, so a smaller one behind it may still fit. When seed comes free, the earlier order gets it back, even if that leaves the later one short.
+3. **Should a short order move to another lot by itself?** It doesn't, since a researcher may care which lot they sow. The app offers a lot, and the researcher or a technician accepts it.
+4. **Is purity part of the sum?** No. The brief gives only seeds per gram and germination, so a lot is taken to be clean seed.
+
+## Rules that must always hold
+
+### Who may do what
+- Nobody gets in without an invitation. A visitor sees nothing.
+- A **researcher** sees every variety and lot, and only their own orders. Of other people's orders they learn only how much seed those take from each lot.
+- An order is in the name of whoever placed it, and only they can change what it asks for.
+- A **technician** can also see every order, move it to another lot, cancel it, and invite or disable researchers. Only a technician can weigh or pack an order, or change a variety or a lot.
+- A **manager** can do all that a technician can, and gives out the roles.
+
+### Packets
+- A packet weighs the plot's area × the live seeds wanted per m² ÷ (seeds per gram × germination), rounded up to a whole gram. Each packet is rounded by itself, so no plot gets too few live seeds, and none gets a spare gram.
+- All of an order's packets of one variety come from a single lot, which is a lot of that variety.
+- A new test changes the weights of open orders only. Once an order is packed or canceled, nothing about it changes.
+- An order is packed at the weights that each lot's latest test gives. Packing from a screen that shows any other weights is refused.
+- An order is packed whole, and only once.
+
+### Seed
+- No gram is promised twice. The orders that fit on a lot never need more than it holds.
+- An order is only placed, changed or moved onto a lot that has room for it.
+- An order that no longer fits can't be packed.
+- Packing takes from each lot exactly what the packets weigh, and a lot never holds less than nothing.
+- A lot's weight is what its history adds up to, and its history is never rewritten.
+- A lot's germination is that of its most recently dated test.
+
+## Other rules
+- Plots are given as length × width, to the centimeter. Germination is a percentage with at most one decimal.
+- Of two tests with the same date, the one entered last counts, which is how a typing mistake is corrected. A test with an earlier date goes in the history and changes nothing else. A test can't be dated in the future.
+- A lot that tests at 0% fills no order.
+- A lot that's short takes no new orders until its short ones are moved, reduced or canceled.
+- A closed lot takes no new orders, and still serves those that it has.
+- When an order is changed, each variety keeps its lot and its place in line if it still fits there, and otherwise goes to the back of another lot's line. A variety that's short with nowhere to go may be left as it is.
+- A technician may tick off each variety as they weigh it. If its weights change afterward, the order can't be packed until that tick is renewed or cleared.
+- An order can't be given a sowing date that has passed. One whose date passes stays open, and is marked as late.
+- Nothing is deleted. An order is canceled, and a lot is closed or weighed down to nothing.
+- No two varieties have the same name, and no two lots the same code, whatever their case.
