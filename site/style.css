@@ -10,7 +10,12 @@
 .who { flex-wrap: nowrap; justify-content: space-between }
 .who a { display: flex; align-items: center; gap: .6rem; min-width: 0; color: inherit; text-decoration: none; line-height: 1.2 }
 .who small { display: block; color: var(--muted-foreground); text-transform: capitalize }
+
+/* Forms */
 .short-form { max-width: 28rem }
+.lot-form { max-width: 44rem }
+.fields { display: grid; grid-template-columns: repeat(auto-fill, minmax(11rem, 1fr)); gap: 1rem }
+.tight { --gap: .35rem }
 
 /* Signing in. The stripes are those of a mown lawn. */
 .welcome { display: grid; grid-template-columns: repeat(auto-fit, minmax(min(100%, 24rem), 1fr)); min-height: 100dvh }

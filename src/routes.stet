@@ -3,9 +3,11 @@ import server/backend
 import server/http
 import ./account
 import ./account_mail
+import ./lots
 import ./people
 import ./reset
 import ./state { database }
+import ./stock
 import ./varieties
 
 // To keep one user from filling the server, add `calls_per_tenant` (`stet doc OVERLOAD`).
@@ -18,8 +20,10 @@ pub fn config() -> http.Config {
 // A file's add_routes serves its queries and mutations.
 pub fn add(edit router: backend.Router) {
   account.add_routes(edit router)
+  lots.add_routes(edit router)
   people.add_routes(edit router)
   reset.add_routes(edit router)
+  stock.add_routes(edit router)
   varieties.add_routes(edit router)
   backend.add_sign_out(edit router, database)
   router.background(() => account_mail.send_codes(database))

@@ -1,11 +1,27 @@
 // These tests break each rule on purpose. The mutations never do, so nothing else would notice if a
 // rule were weakened or removed.
+import ./seed { LotDetails, Test }
+import ./station { day }
 
 fn sample_state() -> State {
   var sample = State {}
   sample.varieties.insert("apex", Variety { name: "Apex", species: "Tall fescue" })
+  sample.lots.insert("a1", Lot {
+    variety_id: "apex",
+    details: LotDetails { code: "A1", harvest_year: 2025, seeds_per_gram: 500 },
+    grams: 1_000,
+    latest_test: Test { tested_on: day("2027-01-15"), germination: 80 },
+  })
+
+  sample.history.insert("first", entry(1_000))
   sample
 }
+
+fn entry(change: Int) -> Entry {
+  Entry { lot_id: "a1", event: :received, change, at: Moment.epoch(), by: "tom" }
+}
+
+fn edit_lot(edit db: State, make_edit: fn(edit Lot)) { _ = db.lots.update("a1", make_edit) }
 
 // Returns the name of the rule that this edit breaks, or "" if it's allowed. Tom is a technician,
 // and everyone else is a researcher.
@@ -28,4 +44,26 @@ test "only a technician can change a variety" {
   id = each("apex", "another")
   expect broken_rule("tom", db => db.varieties.put(id, renamed)) == ""
   expect broken_rule("ann", db => db.varieties.put(id, renamed)).contains("only a technician")
+}
+
+test "only a technician can change a lot or add to its history" {
+  expect broken_rule("tom", db => edit_lot(edit db, lot => { lot.details.shelf = "B" })) == ""
+  expect broken_rule("ann", db => edit_lot(edit db, lot => { lot.details.shelf = "B" }))
+    .contains("only a technician")
+  expect broken_rule("ann", db => db.history.put("next", entry(0))).contains("only a technician")
+}
+
+test "a lot's history is never rewritten" {
+  forged = Entry { ..entry(1_000), by: "ann" }
+  expect broken_rule("tom", db => db.history.put("first", forged)).contains("never rewritten")
+}
+
+test "a lot keeps its variety" {
+  expect broken_rule("tom", db => edit_lot(edit db, lot => { lot.variety_id = "other" }))
+    .contains("another variety")
+}
+
+test "a lot's weight is what its history adds up to" {
+  expect broken_rule("tom", db => edit_lot(edit db, lot => { lot.grams = 900 })).contains("adds up")
+  expect broken_rule("tom", db => db.history.put("next", entry(-100))).contains("adds up")
 }

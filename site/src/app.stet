@@ -4,6 +4,8 @@ import calls { CallError }
 import site
 import ./layout { Layout, Welcome }
 import ./account_screen
+import ./lots_screen
+import ./new_lot_screen
 import ./orders_screen
 import ./people_screen
 import ./reset_screens

@@ -35,6 +35,7 @@ pub view Shell(children: view()) in Layout {
       <a class="brand" href="/"><Icon name={icons.sprout}/>"Seed Packets"</a>
       <nav>
         <NavLink to="/" section="orders"><Icon name={icons.clipboard_list}/>"Orders"</NavLink>
+        <NavLink to="/lots" section="lots"><Icon name={icons.warehouse}/>"Seed lots"</NavLink>
         <NavLink to="/varieties" section="varieties"><Icon name={icons.leaf}/>"Varieties"</NavLink>
         if @me.is_technician {
           <NavLink to="/people" section="people"><Icon name={icons.users}/>"People"</NavLink>

@@ -1,0 +1,4 @@
+// The server doesn't know the station's time zone, so it accepts any date that's today somewhere.
+import time
+
+pub fn is_future(date: time.Date, now: Moment) -> Bool { date > time.date(now + 14h) }
