@@ -3,7 +3,9 @@ import fields
 import time
 import server/backend { User }
 import ../share/packets { Percent }
-import ./seed { Lot }
+import ./access
+import ./account
+import ./seed { Event, Lot, LotDetails, Test }
 import ./state { State }
 
 pub data ListedLot {
@@ -16,6 +18,7 @@ pub data ListedLot {
   germination: Percent,
   tested_on: time.Date,
   grams: Int,
+  is_closed: Bool,
 }
 
 pub ListedLot is fields.Fields
@@ -36,5 +39,41 @@ fn listed(db: State, id: Str, lot: Lot) -> ListedLot {
     germination: lot.latest_test.germination,
     tested_on: lot.latest_test.tested_on,
     grams: lot.grams,
+    is_closed: lot.details.is_closed,
   }
+}
+
+pub data HistoryLine { key id: Text, event: Event, change: Int, at: Moment, by: Text }
+
+// The history has its newest line first.
+pub data LotPage {
+  id: Text,
+  details: LotDetails,
+  variety: Text,
+  species: Text,
+  grams: Int,
+  latest_test: Test,
+  history: List<HistoryLine>,
+}
+
+export query one(_user: User, db: State, id: Text) -> LotPage {
+  lot = access.lot(db, id)
+  variety = db.variety(lot.variety_id)
+  LotPage {
+    id,
+    details: lot.details,
+    variety: variety.name,
+    species: variety.species,
+    grams: lot.grams,
+    latest_test: lot.latest_test,
+    history: history_of(db, id),
+  }
+}
+
+fn history_of(db: State, lot_id: Str) -> List<HistoryLine> {
+  db.history.all_with_key(it => it.lot, lot_id).reversed().map(row => {
+    entry = row.value()
+    by = account.name_of(db, entry.by)
+    HistoryLine { id: row.key(), event: entry.event, change: entry.change, at: entry.at, by }
+  })
 }

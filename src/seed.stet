@@ -39,6 +39,12 @@ pub fn Lot.quality(self) -> Quality {
   Quality { seeds_per_gram: @details.seeds_per_gram, germination: @latest_test.germination }
 }
 
+// Of two tests on one day, the later entry counts, so that a typing mistake can be corrected.
+pub fn Lot.after_test(self, new_test: Test) -> Lot {
+  if new_test.tested_on < @latest_test.tested_on { return self }
+  Lot { ..self, latest_test: new_test }
+}
+
 pub data LotIndexes { code: store.Index<Text>, variety: store.Index<Text> }
 
 pub LotIndexes is store.Indexes<Text, Lot> {
@@ -48,7 +54,11 @@ pub LotIndexes is store.Indexes<Text, Lot> {
   }
 }
 
-pub type Event = received | tested(Test)
+pub type Event =
+  | received
+  | tested(Test)
+  | reweighed(reason: Remark)
+  | recounted(seeds_per_gram: SeedsPerGram)
 
 // A line in a lot's history. `change` is in grams, and `by` is a user's id.
 pub data Entry { lot_id: Text, event: Event, change: Int, at: Moment, by: Text }

@@ -72,6 +72,14 @@ pub State is saved_state.Stored {
 
     kept_lots = tx.keeps_rule("a lot is never removed, or given to another variety", is_same_seed)
     proved require kept_lots
+
+    is_newest = lots.all_changes(before.lots, (_, old_lot, new_lot) => {
+      (some(was), some(now)) = (old_lot, new_lot) else return true
+      now.latest_test.tested_on >= was.latest_test.tested_on
+    })
+
+    kept_tests = tx.keeps_rule("an older test never replaces a newer one", is_newest)
+    proved require kept_tests
   }
 
   // These run after every change too, and a new release tests them on all the rows that it finds.

@@ -67,3 +67,9 @@ test "a lot's weight is what its history adds up to" {
   expect broken_rule("tom", db => edit_lot(edit db, lot => { lot.grams = 900 })).contains("adds up")
   expect broken_rule("tom", db => db.history.put("next", entry(-100))).contains("adds up")
 }
+
+test "an older test never replaces a newer one" {
+  older = Test { tested_on: day("2027-01-14"), germination: 90 }
+  expect broken_rule("tom", db => edit_lot(edit db, lot => { lot.latest_test = older }))
+    .contains("older test")
+}

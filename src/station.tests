@@ -31,4 +31,10 @@ pub fn add_lot(
   staff.send(Server.stock.receive(variety_id, details, grams, germination, day("2027-01-15")))
 }
 
+pub fn record_test(staff: TestClient, lot_id: Str, germination: Percent, on: Str = "2027-03-01") {
+  staff.send(Server.stock.record_test(lot_id, germination, day(on)))
+}
+
+pub fn figures(tab: BrowserTab) -> List<Text> { tab.texts(css(".stats dd")) }
+
 pub fn rows(tab: BrowserTab) -> List<Text> { tab.texts(css("tbody tr")) }

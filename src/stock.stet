@@ -1,12 +1,12 @@
 // What a technician does to the lots. Whatever affects a packet goes in the lot's history.
-import calls
+import calls { Edit, Seen }
 import time
 import unicode
 import server/backend { Staff, Tx }
 import ../share/packets { Percent }
 import ./access
 import ./dates
-import ./seed { Entry, Event, Grams, Lot, LotDetails, Test }
+import ./seed { Entry, Event, Grams, Lot, LotDetails, Remark, Test }
 import ./state { State }
 
 export mutation receive(
@@ -29,6 +29,60 @@ export mutation receive(
   record(edit db, edit tx, id, :received, change: grams)
   record(edit db, edit tx, id, :tested(first_test))
   id
+}
+
+// An open order saves no weights, and gets them from its lot whenever it's read. So a test changes
+// every open order at once, without touching any order's row.
+export mutation record_test(
+  _staff: Staff,
+  edit db: State,
+  edit tx: Tx,
+  id: Text,
+  germination: Percent,
+  tested_on: time.Date,
+) {
+  lot = access.lot(db, id)
+  check_test_date(tested_on, tx.now)
+
+  new_test = Test { tested_on, germination }
+  db.lots.put(id, lot.after_test(new_test))
+  record(edit db, edit tx, id, :tested(new_test))
+}
+
+// If seed has been taken out since `seen`, the scale's reading would put it back on the books.
+export mutation reweigh(
+  _staff: Staff,
+  edit db: State,
+  edit tx: Tx,
+  id: Text,
+  seen: Seen<Int>,
+  grams: Grams,
+  reason: Remark,
+) {
+  lot = access.lot(db, id)
+  seen.check_unchanged(lot.grams, "This lot's weight has changed since you saw it. Weigh it again.")
+
+  db.lots.put(id, Lot { ..lot, grams })
+  record(edit db, edit tx, id, :reweighed(reason), change: grams - lot.grams)
+}
+
+export mutation update(
+  _staff: Staff,
+  edit db: State,
+  edit tx: Tx,
+  id: Text,
+  change: Edit<LotDetails>,
+) -> LotDetails {
+  lot = access.lot(db, id)
+  details = change.over(lot.details)
+  check_details(db, id, details, tx.now)
+
+  db.lots.put(id, Lot { ..lot, details })
+  if details.seeds_per_gram != lot.details.seeds_per_gram {
+    record(edit db, edit tx, id, :recounted(details.seeds_per_gram))
+  }
+
+  details
 }
 
 fn check_details(db: State, id: Str, details: LotDetails, now: Moment) {

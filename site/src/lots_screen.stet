@@ -39,7 +39,10 @@ fn columns() -> List<data_table.Column> {
 
 view LotCell(lot: ListedLot, field: Str) {
   match field {
-    "code" => <strong>{lot.code}</strong>
+    "code" => {
+      <a class="row-link" href="/lots/{lot.id}">{lot.code}</a>
+      if lot.is_closed { " " <span class="badge">"Closed"</span> }
+    }
     "variety" => "{lot.variety}"
     "species" => <span class="muted">{lot.species}</span>
     "harvest_year" => "{lot.harvest_year}"

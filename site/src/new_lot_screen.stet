@@ -13,11 +13,13 @@ view NewLotScreen() at "/lots/new" in Shell {
 
   <title>"Add a lot"</title>
   <header><h1>"Add a lot"</h1></header>
+
+  // allow(unchecked-edit): This form only adds a lot, and suggests today's date.
   <form
     class="card lot-form"
     on.submit={
-      _ = await Server.stock.receive(form)
-      router.push("/lots")
+      id = await Server.stock.receive(form)
+      router.push("/lots/{id}")
     }
   >
     <VarietyField known={@known}/>

@@ -5,6 +5,10 @@ import ../../share/packets { Percent }
 
 pub fn grams(weight: Int) -> Text { "{weight.with_commas()} g" }
 
+pub fn signed_grams(change: Int) -> Text {
+  if change < 0 { "−{grams(-change)}" } else { "+{grams(change)}" }
+}
+
 pub fn percent(share: Percent) -> Text { "{locale.number(share)}%" }
 
 // The date on this device.

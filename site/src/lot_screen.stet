@@ -1,0 +1,87 @@
+// One lot, with its figures and its history.
+import icons { Icon }
+import locale
+import ../../src/account
+import ../../src/lots { HistoryLine, LotPage }
+import ../../src/seed { Event, Test }
+import ./layout { Shell }
+import ./lot_dialogs { EditLotDialog, ReweighDialog }
+import ./test_dialog { TestDialog }
+import ./wording
+
+type LotDialog = testing | reweighing | editing
+
+view LotScreen(id: Text) at "/lots/{id}" in Shell {
+  live me = await Server.account.me()
+  live lot = await Server.lots.one(id)
+  var shown: LotDialog? = none
+
+  <title>"Lot {@lot.details.code}"</title>
+  <header>
+    <hgroup>
+      <h1>"Lot {@lot.details.code}"</h1>
+      <p>{describe(@lot)}</p>
+    </hgroup>
+    if @me.is_technician {
+      <button class="ghost" on.click={@shown = :editing}>"Edit"</button>
+      <button class="ghost" on.click={@shown = :reweighing}>"Reweigh"</button>
+      <button class="primary" on.click={@shown = :testing}>
+        <Icon name={icons.flask_conical}/>"Enter a test"
+      </button>
+    }
+  </header>
+  if @lot.details.is_closed { <p class="alert">"This lot is closed to new orders."</p> }
+  <LotFigures lot={@lot}/>
+  <section>
+    <h2>"History"</h2>
+    <ul class="list history">
+      for line in @lot.history { <HistoryRow line={line}/> }
+    </ul>
+  </section>
+  match @shown {
+    some(:testing) => <TestDialog lot={@lot} on.close={@shown = none}/>
+    some(:reweighing) => <ReweighDialog lot={@lot} on.close={@shown = none}/>
+    some(:editing) => <EditLotDialog lot={@lot} on.close={@shown = none}/>
+    none => {}
+  }
+}
+
+fn describe(lot: LotPage) -> Text {
+  shelf = if lot.details.shelf.is_blank() { "" } else { " · Shelf {lot.details.shelf}" }
+  "{lot.variety} · {lot.species} · {lot.details.harvest_year} harvest{shelf}"
+}
+
+view LotFigures(lot: LotPage) {
+  <dl class="stats">
+    <div>
+      <dt>"Germination"</dt>
+      <dd>{wording.percent(lot.latest_test.germination)}</dd>
+      <dd>"Tested {locale.date(lot.latest_test.tested_on)}"</dd>
+    </div>
+    <div><dt>"Seeds per gram"</dt><dd>{lot.details.seeds_per_gram.with_commas()}</dd></div>
+    <div><dt>"On hand"</dt><dd>{wording.grams(lot.grams)}</dd></div>
+  </dl>
+}
+
+view HistoryRow(line: HistoryLine) {
+  <li>
+    <div>
+      <span class="what">{describe_event(line.event)}</span>
+      <small>"{locale.moment_date(line.at)} · {line.by}"</small>
+    </div>
+    if line.change != 0 {
+      <span class="number change">{wording.signed_grams(line.change)}</span>
+    }
+  </li>
+}
+
+fn describe_event(event: Event) -> Text {
+  match event {
+    :received => "Received"
+    :tested(Test { tested_on, germination }) => {
+      "Tested at {wording.percent(germination)} on {locale.date(tested_on)}"
+    }
+    :reweighed(reason) => if reason.is_blank() { "Reweighed" } else { "Reweighed: {reason}" }
+    :recounted(seeds_per_gram) => "Counted {seeds_per_gram.with_commas()} seeds per gram"
+  }
+}
