@@ -2,3 +2,5 @@
 import time
 
 pub fn is_future(date: time.Date, now: Moment) -> Bool { date > time.date(now + 14h) }
+
+pub fn is_past(date: time.Date, now: Moment) -> Bool { date < time.date(now - 12h) }

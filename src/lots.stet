@@ -7,6 +7,7 @@ import ./access
 import ./account
 import ./seed { Event, Lot, LotDetails, Test }
 import ./state { State }
+import ./supply { Supply }
 
 pub data ListedLot {
   key id: Text,
@@ -18,16 +19,18 @@ pub data ListedLot {
   germination: Percent,
   tested_on: time.Date,
   grams: Int,
+  free: Int,
   is_closed: Bool,
 }
 
 pub ListedLot is fields.Fields
 
 export query list(_user: User, db: State) -> List<ListedLot> {
-  db.lots.all_by(it => it.code).map(row => listed(db, row.key(), row.value()))
+  supply = Supply(db)
+  db.lots.all_by(it => it.code).map(row => listed(db, supply, row.key(), row.value()))
 }
 
-fn listed(db: State, id: Str, lot: Lot) -> ListedLot {
+fn listed(db: State, supply: Supply, id: Str, lot: Lot) -> ListedLot {
   variety = db.variety(lot.variety_id)
   ListedLot {
     id,
@@ -39,6 +42,7 @@ fn listed(db: State, id: Str, lot: Lot) -> ListedLot {
     germination: lot.latest_test.germination,
     tested_on: lot.latest_test.tested_on,
     grams: lot.grams,
+    free: supply.free(id, lot),
     is_closed: lot.details.is_closed,
   }
 }

@@ -1,8 +1,11 @@
 // What the server saves, and the rules that every change has to follow. Rows are held in memory,
 // and each change is synced to a log on disk before the reply is sent.
 import server/members
+import server/private_rows { Private }
 import server/saved_state
 import server/store
+import ./order { Order, OrderIndexes, Trial }
+import ./order_rules
 import ./roles
 import ./roles { Role }
 import ./seed { Entry, EntryIndexes, Lot, LotIndexes, Variety, VarietyIndexes }
@@ -17,6 +20,10 @@ pub type State {
   pub varieties: store.Table<Text, Variety, store.InMemory, VarietyIndexes> = store.Table(),
   pub lots: store.Table<Text, Lot, store.InMemory, LotIndexes> = store.Table(),
   pub history: store.Table<Text, Entry, store.InMemory, EntryIndexes> = store.Table(),
+
+  // Both of these are by the order's number.
+  pub orders: store.Table<Int, Order, store.InMemory, OrderIndexes> = store.Table(),
+  pub trials: store.Table<Int, Private<Trial>> = store.Table(),
 }
 
 pub State is store.Tables
@@ -27,6 +34,9 @@ pub fn State.variety(self, id: Str) -> Variety {
 }
 
 pub fn State.lot(self, id: Str) -> Lot { @lots.get(id) else panic("a lot is never removed") }
+
+// No order is ever removed, so no number is used twice.
+pub fn State.next_order_number(self) -> Int { @orders.size() + 1 }
 
 pub const database = saved_state.Database<State>.new()
 
@@ -47,7 +57,7 @@ pub State is saved_state.Stored {
   // This runs after every change, whichever mutation, job or sign-up made it. If a rule is broken,
   // nothing is saved. Each `proved require` also has `stet prove` show that no mutation breaks one.
   fn rules(before: State, after: State, edit tx: saved_state.Tx) {
-    State { names, varieties, lots, history } = after
+    State { names, varieties, lots, history, orders, trials } = after
     is_technician = roles.is_technician(tx.role)
 
     only_own_name = names.all_changes(before.names, (member_id, _, _) => member_id == tx.user_id)
@@ -80,6 +90,29 @@ pub State is saved_state.Stored {
 
     kept_tests = tx.keeps_rule("an older test never replaces a newer one", is_newest)
     proved require kept_tests
+
+    is_owners = orders.all_changes(before.orders, (_, was, order) => {
+      order?.owner_id == (was?.owner_id else tx.user_id)
+    })
+
+    kept_owners = tx.keeps_rule("an order stays in the name of whoever placed it", is_owners)
+    proved require kept_owners
+
+    is_own_trial = trials.all_changes(before.trials, (number, _, trial) => {
+      trial?.owner == tx.user_id
+        and orders.get(number) is some(order)
+        and order.owner_id == tx.user_id
+        and order.is_open()
+    })
+
+    kept_trials = tx.keeps_rule("only an open order's owner can describe its trial", is_own_trial)
+    proved require kept_trials
+
+    has_room = orders.all_changes(before.orders, (number, was, changed) => {
+      changed is some(order) and order_rules.only_takes_what_fits(number, was, order, after)
+    })
+
+    tx.guard_rule("an order only goes on a lot that has room for it", has_room)
   }
 
   // These run after every change too, and a new release tests them on all the rows that it finds.
@@ -94,5 +127,11 @@ pub State is saved_state.Stored {
     )
     kept_weights = checks.keeps_rule("a lot's weight is what its history adds up to", adds_up)
     proved require kept_weights
+
+    is_right_seed = after.orders.all_changes(before.orders, (_, _, changed) => {
+      changed is some(order) and order_rules.has_lots_of_its_varieties(order, after)
+    })
+
+    checks.guard_rule("a variety's packets come from a lot of that variety", is_right_seed)
   }
 }

@@ -1,8 +1,10 @@
 // These tests break each rule on purpose. The mutations never do, so nothing else would notice if a
 // rule were weakened or removed.
+import ./order { Portion }
 import ./seed { LotDetails, Test }
-import ./station { day }
+import ./station { day, plots }
 
+// Lot A1 has 1,000 g, of which Ann's order 1 holds 600 g.
 fn sample_state() -> State {
   var sample = State {}
   sample.varieties.insert("apex", Variety { name: "Apex", species: "Tall fescue" })
@@ -14,7 +16,14 @@ fn sample_state() -> State {
   })
 
   sample.history.insert("first", entry(1_000))
+  sample.orders.insert(1, order_for("ann", 4))
   sample
+}
+
+fn order_for(owner_id: Str, count: Int, variety_id: Str = "apex") -> Order {
+  var portions = Map<Text, Portion>()
+  portions[variety_id] = Portion { plots: [plots(count)], lot_id: "a1", turn: owner_id }
+  Order { owner_id, placed_at: Moment.epoch(), portions }
 }
 
 fn entry(change: Int) -> Entry {
@@ -72,4 +81,28 @@ test "an older test never replaces a newer one" {
   older = Test { tested_on: day("2027-01-14"), germination: 90 }
   expect broken_rule("tom", db => edit_lot(edit db, lot => { lot.latest_test = older }))
     .contains("older test")
+}
+
+test "an order stays in the name of whoever placed it" {
+  expect broken_rule("bo", db => db.orders.put(2, order_for("bo", 1))) == ""
+  expect broken_rule("tom", db => db.orders.put(each(1, 2), order_for("bo", 1)))
+    .contains("in the name of")
+  expect broken_rule("ann", db => db.orders.remove(1)).contains("in the name of")
+}
+
+test "only an order's owner can describe its trial" {
+  trial = Trial { name: "Wear trial", sow_on: day("2027-04-12") }
+  expect broken_rule("ann", db => db.trials.put(1, Private("ann", trial))) == ""
+  expect broken_rule("tom", db => db.trials.put(1, Private(each("ann", "tom"), trial)))
+    .contains("its trial")
+}
+
+test "an order only goes on a lot that has room for it" {
+  expect broken_rule("bo", db => db.orders.put(2, order_for("bo", 3))).contains("has room")
+  expect broken_rule("ann", db => db.orders.put(1, order_for("ann", 7))).contains("has room")
+}
+
+test "a variety's packets come from a lot of that variety" {
+  expect broken_rule("bo", db => db.orders.put(2, order_for("bo", 1, variety_id: "blaze")))
+    .contains("of that variety")
 }

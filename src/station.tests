@@ -2,7 +2,8 @@
 import test_tabs { BrowserTab, css }
 import time
 import server/scenarios { TestClient }
-import ../share/packets { Percent }
+import ../share/packets { Percent, Plots }
+import ./ordering { Item, Request }
 import ./people { invited }
 import ./seed { LotDetails }
 import ./stock
@@ -33,6 +34,18 @@ pub fn add_lot(
 
 pub fn record_test(staff: TestClient, lot_id: Str, germination: Percent, on: Str = "2027-03-01") {
   staff.send(Server.stock.record_test(lot_id, germination, day(on)))
+}
+
+// Each of these wants 60,000 live seeds, which is 150 g at 80%, 160 g at 75% and 200 g at 60%.
+pub fn plots(count: Int) -> Plots { Plots { length: 2, width: 1.5, count, rate: 20_000 } }
+
+pub fn order_of(items: List<Item>, trial: Str = "Shade trial") -> Request {
+  Request { trial_name: trial, sow_on: day("2027-04-12"), items }
+}
+
+// Orders one variety, and returns the order's number.
+pub fn place(client: TestClient, variety_id: Str, count: Int, trial: Str = "Shade trial") -> Int {
+  client.send(Server.ordering.place(order_of([Item { variety_id, plots: [plots(count)] }], trial)))
 }
 
 pub fn figures(tab: BrowserTab) -> List<Text> { tab.texts(css(".stats dd")) }

@@ -29,7 +29,7 @@ test "a technician enters a lot, and a researcher sees it" with test_tabs {
     tab.type("Tested on", "2027-02-10")
     tab.click("Add the lot")
     anns = researcher().open_tab("/lots")
-    expect rows(anns) == ["TF-26-1 Apex Tall fescue 480 87.5% Feb 10, 2027 2,500 g"]
+    expect rows(anns) == ["TF-26-1 Apex Tall fescue 480 87.5% Feb 10, 2027 2,500 g 2,500 g"]
     expect not anns.is_visible("Add a lot")
   })
 }

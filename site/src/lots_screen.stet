@@ -34,6 +34,7 @@ fn columns() -> List<data_table.Column> {
     column("germination", "Germination"),
     column("tested_on", "Tested"),
     column("grams", "On hand"),
+    column("free", "Free"),
   ]
 }
 
@@ -49,6 +50,7 @@ view LotCell(lot: ListedLot, field: Str) {
     "seeds_per_gram" => "{lot.seeds_per_gram.with_commas()}"
     "germination" => "{wording.percent(lot.germination)}"
     "tested_on" => <span class="muted">{locale.date(lot.tested_on)}</span>
-    else => "{wording.grams(lot.grams)}"
+    "grams" => "{wording.grams(lot.grams)}"
+    else => "{wording.grams(lot.free)}"
   }
 }

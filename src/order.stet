@@ -1,0 +1,37 @@
+// What's saved about an order.
+import time
+import server/store
+import ../share/packets { Plots }
+import ./seed { Name, Remark }
+
+// What the seed is for. Breeding work is confidential, so this is kept in a private row.
+pub data Trial { name: Name, sow_on: time.Date, note: Remark = "" }
+
+pub type PlotList = List<Plots>
+  where 1 <= it.size <= 20, "Give each variety from 1 to 20 kinds of plot."
+
+// All that an order wants of one variety, and the one lot that it comes from. `turn` is its place
+// in that lot's line, and sorts after those of the orders that came earlier. There's no weight
+// here, since an open order always gets that from the lot's latest test.
+pub data Portion { plots: PlotList, lot_id: Text, turn: Text }
+
+pub type Status = open
+
+// The portions are keyed by their variety's id, so a variety can't be split between two lots.
+pub data Order {
+  owner_id: Text,
+  placed_at: Moment,
+  portions: Map<Text, Portion>,
+  status: Status = :open,
+}
+
+pub fn Order.is_open(self) -> Bool { @status is :open }
+
+pub data OrderIndexes { owner: store.Index<Text>, open: store.Index<Int> }
+
+pub OrderIndexes is store.Indexes<Int, Order> {
+  fn add_keys(edit self, number: Int, order: Order) {
+    @owner.add(order.owner_id)
+    if order.is_open() { @open.add(number) }
+  }
+}

@@ -1,0 +1,103 @@
+import tasks
+import server/scenarios { TestClient, anonymous, kill, start }
+import ./lots
+import ./main { play }
+import ./station { add_lot, add_variety, day, order_of, place, plots, researcher, technician }
+import ./stock
+
+with scenarios
+
+fn free_grams(client: TestClient) -> List<Int> {
+  client.send(Server.lots.list()).map(lot => lot.free)
+}
+
+test "orders use up the oldest lot that can fill them, and then the next" {
+  play(() => {
+    (tom, ann) = (technician(), researcher())
+    apex = add_variety(tom, "Apex")
+    _ = add_lot(tom, apex, "A1", 2_000, harvest_year: 2026)
+    _ = add_lot(tom, apex, "A2", 1_000, harvest_year: 2024)
+
+    // Each plot takes 150 g.
+    expect place(ann, apex, 4) == 1 and free_grams(ann) == [2_000, 400]
+    expect place(ann, apex, 3) == 2 and free_grams(ann) == [1_550, 400]
+    expect place(ann, apex, 2) == 3 and free_grams(ann) == [1_550, 100]
+  })
+}
+
+test "a variety's packets aren't spread over two lots, however they're asked for" {
+  play(() => {
+    (tom, ann) = (technician(), researcher())
+    apex = add_variety(tom, "Apex")
+    _ = (add_lot(tom, apex, "A1", 600), add_lot(tom, apex, "A2", 600))
+
+    two_kinds = order_of([Item { variety_id: apex, plots: [plots(4), plots(1)] }])
+    expect ann.send(Server.ordering.place(two_kinds)) fails e
+      and e.message == "No single lot of Apex has enough free seed for those plots."
+
+    item = Item { variety_id: apex, plots: [plots(4)] }
+    expect ann.send(Server.ordering.place(order_of([copy item, item]))) fails e
+      and e.message.contains("Apex is listed twice")
+    expect free_grams(ann) == [600, 600]
+  })
+}
+
+test "an order is refused whole if one of its varieties has only closed or dead lots" {
+  play(() => {
+    (tom, ann) = (technician(), researcher())
+    (apex, blaze) = (add_variety(tom, "Apex"), add_variety(tom, "Blaze"))
+    _ = (add_lot(tom, apex, "A1", 900), add_lot(tom, blaze, "B1", 900, germination: 0))
+    b2 = add_lot(tom, blaze, "B2", 900)
+    details = tom.send(Server.lots.one(b2)).details
+    var closed = copy details
+    closed.is_closed = true
+    _ = tom.send(Server.stock.update(b2, calls.Edit.of(details, closed)))
+
+    both = order_of([apex, blaze].map(variety_id => Item { variety_id, plots: [plots(1)] }))
+    expect ann.send(Server.ordering.place(both)) fails e and e.message.contains("lot of Blaze")
+    expect free_grams(ann) == [900, 0, 0]
+  })
+}
+
+test "an order needs an account, a known variety and a sowing date that hasn't passed" {
+  play(() => {
+    (tom, ann) = (technician(), researcher())
+    apex = add_variety(tom, "Apex")
+    _ = add_lot(tom, apex, "A1", 900)
+    expect place(anonymous(), apex, 1) fails e and e.kind is :signed_out
+    expect place(ann, "unknown", 1) fails e and e.message == "There's no such variety."
+
+    var request = order_of([Item { variety_id: apex, plots: [plots(1)] }])
+    request.sow_on = day("2027-02-27")
+    expect ann.send(Server.ordering.place(request)) fails e
+      and e.message.contains("has already passed")
+    request.sow_on = day("2027-03-01")
+    expect ann.send(Server.ordering.place(request)) == 1
+  })
+}
+
+test "four researchers race for seed that's enough for two, and exactly two get it" {
+  play(() => {
+    tom = technician()
+    apex = add_variety(tom, "Apex")
+    _ = add_lot(tom, apex, "A1", 1_300)
+    rivals = ["ann", "bo", "cy", "di"].map(name => researcher(name))
+    ordering = Server.ordering.place(order_of([Item { variety_id: apex, plots: [plots(4)] }]))
+    simulate(only: [], () => {
+      replies = tasks.map_index(rivals.size, i => rivals[i].post_call(ordering))
+      expect replies.count(reply => reply.status() == 200) == 2 and free_grams(tom) == [100]
+    })
+  })
+}
+
+test "an order is placed once, even if it's sent again after the server is killed" {
+  play(() => {
+    (tom, ann) = (technician(), researcher().with_header("idempotency-key", "k1"))
+    apex = add_variety(tom, "Apex")
+    _ = add_lot(tom, apex, "A1", 2_000)
+    expect place(ann, apex, 4) == 1
+    kill()
+    start([])
+    expect place(ann, apex, 4) == 1 and free_grams(tom) == [1_400]
+  })
+}
