@@ -21,6 +21,8 @@ pub data Packets { plots: Plots, grams: Int }
 
 pub fn Packets.total(self) -> Int { @grams * @plots.count }
 
+pub fn total_grams(all_packets: [Packets]) -> Int { all_packets.sum(packets => packets.total()) }
+
 pub fn Plots.square_cm(self) -> Int { @length.units * @width.units }
 
 // Whether a packet of this weight has all the live seeds that one of these plots needs. Both sides
@@ -54,7 +56,7 @@ pub fn packets_for(all_plots: [Plots], quality: Quality) -> List<Packets>? {
 
 // What all those packets weigh together. Each has been rounded up already.
 pub fn grams_needed(all_plots: [Plots], quality: Quality) -> Int? {
-  (try packets_for(all_plots, quality)).sum(packets => packets.total())
+  total_grams(try packets_for(all_plots, quality))
 }
 
 // A poorer test never makes a packet lighter.

@@ -32,3 +32,15 @@
 .sign-in-again > .row { order: -1 }
 .sign-in-again::backdrop { background: var(--background) }
 fieldset[name=code] { display: contents }
+
+/* Orders. The weight of a packet is the largest thing on its card, to be read from the scale. */
+.varieties { display: block; color: var(--muted-foreground) }
+.note { padding-inline-start: 1rem; border-inline-start: 3px solid var(--border); overflow-wrap: anywhere }
+.line { display: flex; flex-wrap: wrap; align-items: center; gap: .75rem 2rem }
+.source { flex: 1 1 15rem; display: grid; gap: .15rem; overflow-wrap: anywhere }
+.source h2 { font-size: 1.2rem }
+.packets { flex: 3 1 26rem; display: grid; gap: .5rem; margin: 0; padding: 0; list-style: none }
+.packets li { display: flex; flex-wrap: wrap; align-items: baseline; gap: 0 1rem }
+.weight { min-width: 9.5rem; font-size: 1.1rem; font-variant-numeric: tabular-nums; white-space: nowrap }
+.weight strong { font-size: 1.6rem }
+.packets .total { margin-inline-start: auto }

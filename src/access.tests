@@ -3,7 +3,9 @@ import server/scenarios { anonymous }
 import server/two_worlds
 import ./account { joined, signed_in }
 import ./main { play }
+import ./ordering { Item }
 import ./people { invited }
+import ./station { add_lot, add_variety, order_of, place, plots, researcher, technician }
 
 // This fails if a user can see or change what's another's, or use what's only for staff. It finds
 // each export by itself, so only what the whole station shares is listed here.
@@ -14,6 +16,7 @@ test "each route keeps users apart" with scenarios {
     :shared("/_calls/reset/*"),
     :shared("/_calls/varieties/list"),
     :shared("/_calls/lots/*"),
+    :shared_input("POST /_calls/ordering/place", "variety_id"),
   ])
 }
 
@@ -32,6 +35,27 @@ test "only staff can tell what a member's email address is" with scenarios {
   })
 }
 
+test "a researcher can't tell what another's order is for, or how its plots are laid out"
+    with scenarios {
+  set_time_limit(5m)
+  two_worlds.run(play, worlds => {
+    (tom, ann, bo) = (technician(), researcher(), researcher("bo"))
+    apex = add_variety(tom, "Apex")
+    _ = add_lot(tom, apex, "A1", 5_000)
+
+    // Both orders take 600 g, since everyone may see how much of a lot is spoken for.
+    shade = order_of([Item { variety_id: apex, plots: [plots(4)] }], "Shade trial")
+    wear = order_of([Item { variety_id: apex, plots: [plots(1), plots(3)] }], "Wear trial")
+    _ = worlds.secretly_either(
+      owner: ann,
+      outsiders: [copy bo, anonymous()],
+      () => ann.post_call(Server.ordering.place(shade)),
+      () => ann.post_call(Server.ordering.place(wear)),
+    )
+    _ = place(bo, apex, 1, "Drought trial")
+  })
+}
+
 // List what a lower role may use after `except`, so that a route that's added later is refused too.
 const only_for_admins = """
   /_calls/people/* except /_calls/people/list /_calls/people/invite /_calls/people/withdraw
@@ -45,6 +69,12 @@ fn set_up_users(name: Str) -> Customer {
   expect signed_out.post("/_calls/sign_out", "").status() == 204
   ((clerk, _), (leaver, leaver_id)) =
     (invited("clerk-{name}", :technician), invited("left-{name}", :technician))
+
+  // The seed is everyone's, so it doesn't carry the name by which the test knows a leak.
+  initial = name.first_bytes(1)
+  variety_id = add_variety(admin, "Variety {initial}")
+  _ = add_lot(admin, variety_id, "Lot {initial}", 5_000)
+  _ = place(user, variety_id, 2, "The trial of {name}")
   Customer {
     people: [user],
     staff: [copy admin, copy clerk],  // They may see every user's data.

@@ -5,6 +5,7 @@ import ./account
 import ./account_mail
 import ./lots
 import ./ordering
+import ./orders
 import ./people
 import ./reset
 import ./state { database }
@@ -23,6 +24,7 @@ pub fn add(edit router: backend.Router) {
   account.add_routes(edit router)
   lots.add_routes(edit router)
   ordering.add_routes(edit router)
+  orders.add_routes(edit router)
   people.add_routes(edit router)
   reset.add_routes(edit router)
   stock.add_routes(edit router)

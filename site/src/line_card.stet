@@ -1,0 +1,33 @@
+// One variety of an order: its lot, and the packets to weigh from that.
+import ../../share/packets { Packets, Plots }
+import ../../src/sheet { Line }
+import ./wording
+
+pub view LineCard(line: Line) {
+  <article class="card line">
+    <div class="source">
+      <h2>{line.variety}</h2>
+      <p>
+        <a href="/lots/{line.lot_id}">"Lot {line.lot_code}"</a>
+        if not line.shelf.is_blank() { " · Shelf {line.shelf}" }
+      </p>
+      <small class="muted">{wording.quality(line.quality)}</small>
+    </div>
+    <ul class="packets">
+      for i, plots in line.plots key i {
+        <PacketRow plots={plots} packets={line.packets?.get(i)}/>
+      }
+    </ul>
+  </article>
+}
+
+view PacketRow(plots: Plots, packets: Packets?) {
+  <li>
+    <span class="weight">
+      "{plots.count.with_commas()} × "
+      <strong>{wording.grams_if_any(packets?.grams)}</strong>
+    </span>
+    <span class="muted plots">{wording.plots(plots)}</span>
+    <span class="number total">{wording.grams_if_any(packets?.total())}</span>
+  </li>
+}

@@ -1,0 +1,37 @@
+// One order, with the weight of every packet.
+import locale
+import ../../src/orders { OrderPage }
+import ./layout { Shell }
+import ./line_card { LineCard }
+import ./stage_badge { StageBadge }
+import ./wording
+
+view OrderScreen(number: Int) at "/orders/{number}" in Shell {
+  live order = await Server.orders.one(number)
+  live summary = @order.summary
+
+  <title>"Order {number}: {@summary.trial}"</title>
+  <header>
+    <hgroup>
+      <h1>{@summary.trial}</h1>
+      <p>
+        <StageBadge stage={@summary.stage}/>
+        " Order {number} · {@summary.researcher} · placed {locale.moment_date(@order.placed_at)}"
+      </p>
+    </hgroup>
+  </header>
+  <OrderFigures order={@order}/>
+  if not @order.note.is_blank() { <p class="note">{@order.note}</p> }
+  <div class="stack">
+    for line in @order.lines { <LineCard line={line}/> }
+  </div>
+}
+
+view OrderFigures(order: OrderPage) {
+  <dl class="stats">
+    <div><dt>"Sowing"</dt><dd>{locale.date(order.summary.sow_on)}</dd></div>
+    <div><dt>"Varieties"</dt><dd>"{order.lines.size}"</dd></div>
+    <div><dt>"Packets"</dt><dd>{order.summary.packet_count.with_commas()}</dd></div>
+    <div><dt>"Seed in all"</dt><dd>{wording.grams_if_any(order.summary.grams)}</dd></div>
+  </dl>
+}

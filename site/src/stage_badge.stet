@@ -1,0 +1,8 @@
+import ../../src/orders { Stage }
+
+pub view StageBadge(stage: Stage) {
+  match stage {
+    :ready => <span class="badge success">"Ready to pack"</span>
+    :short => <span class="badge danger">"No longer fits"</span>
+  }
+}

@@ -1,0 +1,74 @@
+// Reading orders. A researcher gets their own, and a technician gets everyone's.
+import fields
+import time
+import server/backend { User }
+import ./access
+import ./account
+import ./order { Order }
+import ./sheet
+import ./sheet { Line }
+import ./state { State }
+import ./supply { Supply }
+
+// An open order is either ready to pack, or short of seed.
+pub type Stage = ready | short
+
+pub data Summary {
+  key number: Int,
+  trial: Text,
+  researcher: Text,
+  sow_on: time.Date,
+  varieties: List<Text>,
+  packet_count: Int,
+  grams: Int?,
+  stage: Stage,
+}
+
+pub Stage is fields.Fields
+pub Summary is fields.Fields
+
+export query list(user: User, db: State) -> List<Summary> {
+  supply = Supply(db)
+  var summaries = List<Summary>()
+  for number in access.order_numbers(db, user) {
+    order = access.order(db, user, number, :read)
+    summaries.push(summarize(db, user, supply, number, order, sheet.lines_of(db, order)))
+  }
+
+  summaries
+}
+
+pub data OrderPage { summary: Summary, note: Text, placed_at: Moment, lines: List<Line> }
+
+export query one(user: User, db: State, number: Int) -> OrderPage {
+  order = access.order(db, user, number, :read)
+  supply = Supply(db)
+  lines = sheet.lines_of(db, order)
+  OrderPage {
+    summary: summarize(db, user, supply, number, order, lines),
+    note: access.trial(db, user, number).note,
+    placed_at: order.placed_at,
+    lines,
+  }
+}
+
+fn summarize(
+  db: State,
+  user: User,
+  supply: Supply,
+  number: Int,
+  order: Order,
+  lines: [Line],
+) -> Summary {
+  trial = access.trial(db, user, number)
+  Summary {
+    number,
+    trial: trial.name,
+    researcher: account.name_of(db, order.owner_id),
+    sow_on: trial.sow_on,
+    varieties: lines.map(line => line.variety),
+    packet_count: sheet.packet_count(lines),
+    grams: sheet.total_grams(lines),
+    stage: if supply.can_fill(number, order) { :ready } else { :short },
+  }
+}

@@ -1,0 +1,92 @@
+import test_tabs { css }
+import server/scenarios { TestClient, wait }
+import ../share/packets { Plots }
+import ./main { play }
+import ./ordering { Item }
+import ./station {
+  add_lot, add_variety, figures, order_of, place, plots, record_test, researcher, rows, technician,
+}
+
+with scenarios
+
+// Ann orders Apex for two kinds of plot, and Blaze for one.
+fn place_mixed_order(tom: TestClient, ann: TestClient) {
+  (apex, blaze) = (add_variety(tom, "Apex"), add_variety(tom, "Blaze"))
+  _ = (add_lot(tom, apex, "A1", 2_000), add_lot(tom, blaze, "B1", 2_000, germination: 90))
+  small = Plots { length: 1, width: 0.75, count: 2, rate: 15_000 }
+  _ = ann.send(Server.ordering.place(order_of([
+    Item { variety_id: apex, plots: [plots(4), small] },
+    Item { variety_id: blaze, plots: [plots(3)] },
+  ])))
+}
+
+test "an order's screen has every packet's weight, and their totals" with test_tabs {
+  play(() => {
+    ann = researcher()
+    place_mixed_order(technician(), ann)
+    tab = ann.open_tab("/")
+    expect rows(tab) == ["Shade trial Apex, Blaze 1 Apr 12, 2027 9 1,060 g Ready to pack"]
+
+    // The small plots want 11,250 live seeds, which is 28.1 g. Blaze's come to 133.3 g.
+    tab.click("Shade trial")
+    expect figures(tab) == ["Apr 12, 2027", "2", "9", "1,060 g"]
+    expect tab.texts(css(".weight")) == ["4 × 150 g", "2 × 29 g", "3 × 134 g"]
+    expect tab.texts(css(".total")) == ["600 g", "58 g", "402 g"]
+    expect tab.texts(css(".plots"))[1] == "1 × 0.75 m at 15,000 live seeds/m²"
+    expect tab.texts(css(".source"))
+      == ["Apex Lot A1 80% germination · 500 seeds/g", "Blaze Lot B1 90% germination · 500 seeds/g"]
+  })
+}
+
+test "a new test changes an open order's weights while its screen is open" with test_tabs {
+  play(() => {
+    (tom, ann) = (technician(), researcher())
+    apex = add_variety(tom, "Apex")
+    a1 = add_lot(tom, apex, "A1", 700)
+    tab = ann.open_tab("/orders/{place(ann, apex, 4)}")
+    for (germination, weight, stage) in [
+      (75, "4 × 160 g", "Ready to pack"),
+      (60, "4 × 200 g", "No longer fits"),
+      (0, "4 × –", "No longer fits"),
+      (100, "4 × 120 g", "Ready to pack"),
+    ] {
+      record_test(tom, a1, packets.Tenths.units(germination * 10))
+      wait(10s)
+      expect tab.texts(css(".weight")) == [weight] and tab.is_visible(stage)
+    }
+  })
+}
+
+test "a researcher sees only their own orders, and a technician sees them all" with test_tabs {
+  play(() => {
+    (tom, ann, bo) = (technician(), researcher(), researcher("bo"))
+    apex = add_variety(tom, "Apex")
+    _ = add_lot(tom, apex, "A1", 2_000)
+    _ = (place(ann, apex, 4), place(bo, apex, 1, "Wear trial"))
+
+    expect rows(bo.open_tab("/")) == ["Wear trial Apex 2 Apr 12, 2027 1 150 g Ready to pack"]
+    expect bo.open_tab("/orders/1").is_visible("You have no order with that number.")
+    expect bo.send(Server.orders.one(each(1, 3))) fails e and e.kind is :not_found
+    expect rows(tom.open_tab("/")) == [
+      "Shade trial Apex 1 ann Apr 12, 2027 4 600 g Ready to pack",
+      "Wear trial Apex 2 bo Apr 12, 2027 1 150 g Ready to pack",
+    ]
+  })
+}
+
+test "an open order is marked as late from the day after its sowing date" with test_tabs {
+  play(() => {
+    (tom, ann) = (technician(), researcher())
+    apex = add_variety(tom, "Apex")
+    _ = add_lot(tom, apex, "A1", 2_000)
+    var request = order_of([Item { variety_id: apex, plots: [plots(1)] }])
+    request.sow_on = station.day("2027-03-01")
+    _ = ann.send(Server.ordering.place(request))
+
+    tab = ann.open_tab("/")
+    expect not tab.is_visible("Late")
+    tab.close()
+    wait(24h)
+    expect ann.open_tab("/").is_visible("Late")
+  })
+}

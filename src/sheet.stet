@@ -1,0 +1,46 @@
+// An order's packets, variety by variety, as its screen shows them.
+import ../share/packets
+import ../share/packets { Packets, Plots, Quality }
+import ./order { Order, Portion }
+import ./state { State }
+
+// `packets` goes with `plots`, item for item. It's none if the lot's seed is dead.
+pub data Line {
+  key variety_id: Text,
+  variety: Text,
+  lot_id: Text,
+  lot_code: Text,
+  shelf: Text,
+  quality: Quality,
+  plots: List<Plots>,
+  packets: List<Packets>?,
+}
+
+pub fn lines_of(db: State, order: Order) -> List<Line> {
+  order.portions.map((variety_id, portion) => line_for(db, variety_id, portion))
+}
+
+fn line_for(db: State, variety_id: Str, portion: Portion) -> Line {
+  lot = db.lot(portion.lot_id)
+  Line {
+    variety_id,
+    variety: db.variety(variety_id).name,
+    lot_id: portion.lot_id,
+    lot_code: lot.details.code,
+    shelf: lot.details.shelf,
+    quality: lot.quality(),
+    plots: portion.plots,
+    packets: packets.packets_for(portion.plots, lot.quality()),
+  }
+}
+
+pub fn packet_count(lines: [Line]) -> Int {
+  lines.sum(line => line.plots.sum(plots => plots.count))
+}
+
+// This is none if any line has no weights.
+pub fn total_grams(lines: [Line]) -> Int? {
+  var total = 0
+  for line in lines { total += packets.total_grams(try line.packets) }
+  total
+}
