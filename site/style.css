@@ -44,3 +44,24 @@ fieldset[name=code] { display: contents }
 .weight { min-width: 9.5rem; font-size: 1.1rem; font-variant-numeric: tabular-nums; white-space: nowrap }
 .weight strong { font-size: 1.6rem }
 .packets .total { margin-inline-start: auto }
+
+/* The order form */
+.order-form { max-width: 58rem }
+.trial-fields { display: flex; flex-wrap: wrap; gap: 1rem }
+.trial-fields > * { flex: 2 1 16rem }
+.trial-fields > :nth-child(2) { flex: 1 1 10rem }
+.item { display: grid; gap: .75rem }
+.item h2 { font-size: 1.2rem }
+.plot-row { display: grid; grid-template-columns: repeat(5, 1fr) 2rem; gap: .75rem; align-items: start }
+.plot-row > button { margin-top: 1.7rem }
+.each { display: grid; gap: .3rem; text-align: end; white-space: nowrap }
+.each span { color: var(--muted-foreground) }
+.each output { font-size: 1.4rem; font-weight: 600; font-variant-numeric: tabular-nums }
+.picker { max-width: 28rem }
+[role=option] small { margin-inline-start: auto; padding-inline-start: 1rem }
+
+@media (width < 48rem) {
+  .plot-row { grid-template-columns: 1fr 1fr }
+  .plot-row > button { margin-top: 0; justify-self: end }
+  .each { display: flex; align-items: baseline; gap: .5rem }
+}

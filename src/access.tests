@@ -16,6 +16,7 @@ test "each route keeps users apart" with scenarios {
     :shared("/_calls/reset/*"),
     :shared("/_calls/varieties/list"),
     :shared("/_calls/lots/*"),
+    :shared("/_calls/ordering/catalog"),
     :shared_input("POST /_calls/ordering/place", "variety_id"),
   ])
 }

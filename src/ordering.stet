@@ -4,6 +4,7 @@ import time
 import server/backend { Tx, User }
 import server/private_rows { Private }
 import ../share/choice
+import ../share/choice { Offer }
 import ./access
 import ./dates
 import ./order { Order, PlotList, Portion, Trial }
@@ -19,6 +20,23 @@ pub type ItemList = List<Item> where 1 <= it.size <= 200, "Order from 1 to 200 v
 pub data Request { trial_name: Name, sow_on: time.Date, note: Remark = "", items: ItemList }
 
 fn Request.trial(self) -> Trial { Trial { name: @trial_name, sow_on: @sow_on, note: @note } }
+
+// A variety, with the lots that an order could take it from.
+pub data Listing { variety_id: Text, name: Text, species: Text, offers: List<Offer> }
+
+export query catalog(_user: User, db: State) -> List<Listing> {
+  catalog_for(db, db.next_order_number())
+}
+
+fn catalog_for(db: State, number: Int) -> List<Listing> {
+  supply = Supply(db)
+  db.varieties.all_by(it => it.name).map(row => Listing {
+    variety_id: row.key(),
+    name: row.value().name,
+    species: row.value().species,
+    offers: supply.offers(db, row.key(), number),
+  })
+}
 
 // Returns the order's number.
 export mutation place(user: User, edit db: State, edit tx: Tx, request: Request) -> Int {

@@ -1,8 +1,12 @@
 import tasks
-import server/scenarios { TestClient, anonymous, kill, start }
+import test_tabs { BrowserTab, css }
+import server/scenarios { TestClient, anonymous, kill, start, wait }
 import ./lots
 import ./main { play }
-import ./station { add_lot, add_variety, day, order_of, place, plots, researcher, technician }
+import ./station {
+  add_lot, add_variety, day, figures, order_of, pick_variety, place, plots, researcher, technician,
+  type_plots,
+}
 import ./stock
 
 with scenarios
@@ -99,5 +103,76 @@ test "an order is placed once, even if it's sent again after the server is kille
     kill()
     start([])
     expect place(ann, apex, 4) == 1 and free_grams(tom) == [1_400]
+  })
+}
+
+// ## Through the page
+
+fn begin_order(client: TestClient) -> BrowserTab {
+  tab = client.open_tab("/")
+  tab.click("Order seed")
+  tab.type("Trial", "Shade trial")
+  tab.type("Sowing date", "2027-04-12")
+  pick_variety(tab, "Apex")
+  type_plots(tab, "Apex", ["2", "1.5", "4", "20000"])
+  tab
+}
+
+test "the form shows each lot and weight as it's typed, and the order gets the same"
+    with test_tabs {
+  play(() => {
+    tom = technician()
+    (apex, blaze) = (add_variety(tom, "Apex"), add_variety(tom, "Blaze"))
+    _ = add_lot(tom, apex, "A1", 620, harvest_year: 2024)
+    _ = add_lot(tom, apex, "A2", 2_000, germination: 75)
+    _ = add_lot(tom, blaze, "B1", 2_000, germination: 90)
+    tab = begin_order(researcher())
+    expect tab.texts(css(".verdict")) == ["600 g from lot A1 · 80% germination · 620 g available"]
+
+    // Blaze starts with the plots of Apex. A further row then takes all of Apex to the larger lot.
+    pick_variety(tab, "Blaze")
+    tab.click("Add other plots of Apex")
+    type_plots(tab, "Apex", ["1", "0.75", "2", "15000"], row: 2)
+    expect tab.texts(css("output")) == ["160 g", "30 g", "134 g"]
+    expect tab.texts(css(".verdict strong")) == ["700 g from lot A2", "536 g from lot B1"]
+
+    tab.click("Place the order")
+    expect tab.address() == "/orders/1" and figures(tab) == ["Apr 12, 2027", "2", "10", "1,236 g"]
+    expect tab.texts(css(".weight")) == ["4 × 160 g", "2 × 30 g", "4 × 134 g"]
+  })
+}
+
+test "a mistake is explained, and what was typed stays" with test_tabs {
+  play(() => {
+    tom = technician()
+    _ = add_lot(tom, add_variety(tom, "Apex"), "A1", 700)
+    tab = begin_order(researcher())
+    type_plots(tab, "Apex", ["2", "1.5", "0"])
+    tab.click("Place the order")
+    expect tab.is_visible("Enter from 1 to 1,000 plots.")
+
+    type_plots(tab, "Apex", ["2", "1.5", "5"])
+    expect tab.texts(css(".verdict"))
+      == ["No single lot has enough. Lot A1 comes nearest, with 700 g of the 750 g needed."]
+    tab.click("Place the order")
+    expect tab.is_visible("No single lot of Apex has enough free seed for those plots.")
+
+    tab.reload()
+    type_plots(tab, "Apex", ["2", "1.5", "4"])
+    tab.type("Sowing date", "2027-02-01")
+    tab.click("Place the order")
+    expect tab.is_visible("That date has already passed.") and tab.value("Trial") == "Shade trial"
+  })
+}
+
+test "the form places one order, whatever the network does" with test_tabs {
+  play(() => {
+    tom = technician()
+    _ = add_lot(tom, add_variety(tom, "Apex"), "A1", 2_000)
+    tab = begin_order(researcher())
+    tab.set_network(each(:lost_request(1), :lost_reply(1), :repeat(5s)))
+    tab.click("Place the order")
+    wait(45s)
+    expect tab.address() == "/orders/1" and free_grams(tom) == [1_400]
   })
 }

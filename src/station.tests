@@ -48,6 +48,17 @@ pub fn place(client: TestClient, variety_id: Str, count: Int, trial: Str = "Shad
   client.send(Server.ordering.place(order_of([Item { variety_id, plots: [plots(count)] }], trial)))
 }
 
+pub fn pick_variety(tab: BrowserTab, name: Str) {
+  tab.type("Add a variety", name)
+  tab.press("enter")
+}
+
+// Types a row's length, width, count and rate into the order form. Rows are counted from 1.
+pub fn type_plots(tab: BrowserTab, variety: Str, entries: [Str], row: Int = 1) {
+  fields = "[aria-label='{variety}'] .plot-row:nth-of-type({row})"
+  for i, entry in entries { tab.type(css("{fields} > :nth-child({i + 1}) input"), entry) }
+}
+
 pub fn figures(tab: BrowserTab) -> List<Text> { tab.texts(css(".stats dd")) }
 
 pub fn rows(tab: BrowserTab) -> List<Text> { tab.texts(css("tbody tr")) }

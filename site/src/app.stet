@@ -7,6 +7,7 @@ import ./account_screen
 import ./lot_screen
 import ./lots_screen
 import ./new_lot_screen
+import ./order_form
 import ./order_screen
 import ./orders_screen
 import ./people_screen

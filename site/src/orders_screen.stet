@@ -1,4 +1,5 @@
 // The first screen, which lists a researcher's orders, or everyone's for a technician.
+import icons { Icon }
 import locale
 import time
 import extra/data_table { DataTable, column }
@@ -14,7 +15,10 @@ view OrdersScreen() at "/" in Shell {
   live heading = if @me.is_technician { "Orders" } else { "Your orders" }
 
   <title>{@heading}</title>
-  <header><h1>{@heading}</h1></header>
+  <header>
+    <h1>{@heading}</h1>
+    <a class="button primary" href="/orders/new"><Icon name={icons.plus}/>"Order seed"</a>
+  </header>
   <OrderTable listed={@listed} shows_researcher={@me.is_technician}/>
 }
 

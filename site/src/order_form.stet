@@ -1,0 +1,104 @@
+// The form for an order. It shows the lots and the weights as the researcher types.
+import drafts
+import editing { Draft }
+import router
+import text_search
+import widgets/combobox
+import ../../src/ordering { Listing, Request }
+import ./item_fields { ItemFields }
+import ./layout { Field, Shell }
+import ./wording
+
+view NewOrderScreen() at "/orders/new" in Shell {
+  live catalog = await Server.ordering.catalog()
+  var draft = Draft<Request>.blank()
+
+  <title>"Order seed"</title>
+  <header><h1>"Order seed"</h1></header>
+  <form
+    class="order-form"
+    edits={edit @draft}
+    key={1}
+    on.submit={
+      number = await Server.ordering.place(form)
+      form.reset()
+      router.push("/orders/{number}")
+    }
+  >
+    <OrderFields draft={edit @draft} catalog={@catalog}/>
+    <drafts.Autosave name="new order"/>
+    <footer>
+      <button
+        type="button"
+        on.click={
+          form.reset()
+          router.push("/")
+        }
+      >
+        "Discard"
+      </button>
+      <button class="primary" disabled={@draft.items.is_empty()}>"Place the order"</button>
+    </footer>
+  </form>
+}
+
+view OrderFields(edit draft: Draft<Request>, catalog: List<Listing>) {
+  live unused = catalog.filter(listing => {
+    not @draft.items.any(item => item.variety_id.text() == listing.variety_id)
+  })
+
+  // The varieties of a trial nearly always share a layout, so each starts with the last one's.
+  fn add_variety(variety_id: Str) {
+    layout = @draft.items.last()?.plots.value()
+    edit item = @draft.items.add()
+    item.variety_id.set(variety_id)
+    if layout is some(plots) { item.plots.set(plots) } else { _ = item.plots.add() }
+  }
+
+  <div class="trial-fields">
+    <Field label="Trial" value={edit @draft.trial_name} required autocomplete="off"/>
+    <Field label="Sowing date" value={edit @draft.sow_on} type="date" required/>
+    <Field label="Note for the technician (optional)" value={edit @draft.note}/>
+  </div>
+  for i, item in @draft.items {
+    listing = catalog.first_where(it => it.variety_id == item.variety_id.text()) else continue
+    <ItemFields
+      all_plots={edit @draft.items[i].plots}
+      listing={listing}
+      on.remove={_ = @draft.items.remove(i)}
+    />
+  }
+  <VarietyPicker listings={@unused} on.pick={add_variety(value)}/>
+}
+
+view VarietyPicker(listings: List<Listing>, on.pick: Text) {
+  var typed = ""
+  live matches = listings.filter(it => text_search.contains("{it.name} {it.species}", @typed))
+
+  <div class="stack tight picker">
+    <label for="picker">"Add a variety"</label>
+    <combobox.Combobox
+      id="picker"
+      placeholder="Type a name or a species"
+      mode={:auto_highlight}
+      text={@typed}
+      options={@matches[..min(@matches.size, 100)]}
+      on.input={@typed = value}
+      on.pick={
+        @typed = ""
+        on.pick(value.variety_id)
+      }
+    >
+      view row(listing) {
+        <span>{listing.name}</span>
+        <small class="muted">"{listing.species} · {describe_stock(listing)}"</small>
+      }
+    </combobox.Combobox>
+  </div>
+}
+
+fn describe_stock(listing: Listing) -> Text {
+  usable = listing.offers.filter(offer => offer.room > 0 and offer.quality.germination > 0)
+  most = usable.map(offer => offer.room).max() else return "none free"
+  "up to {wording.grams(most)}"
+}
