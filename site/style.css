@@ -6,7 +6,6 @@
 :root { --font-heading: "Iowan Old Style", Charter, "Bitstream Charter", Georgia, serif }
 
 /* The frame */
-.brand svg { color: var(--primary-text) }
 .who { flex-wrap: nowrap; justify-content: space-between }
 .who a { display: flex; align-items: center; gap: .6rem; min-width: 0; color: inherit; text-decoration: none; line-height: 1.2 }
 .who small { display: block; color: var(--muted-foreground); text-transform: capitalize }
@@ -22,6 +21,7 @@
 .welcome > * { display: flex; flex-direction: column; justify-content: center; gap: 1rem; padding: 2rem clamp(1rem, 6vw, 6rem) }
 .welcome > .stack { align-items: center }
 .pitch { color: white; background: repeating-linear-gradient(105deg, #24561d 0 5rem, #2b6323 5rem 10rem) }
+.pitch > * { margin: 0 }
 .pitch svg { width: 3.5rem; height: 3.5rem }
 .pitch h1 { font-size: 2.75rem; color: inherit }
 .pitch p { max-width: 26rem; font-size: 1.2rem }
@@ -34,10 +34,13 @@
 fieldset[name=code] { display: contents }
 
 /* Orders. The weight of a packet is the largest thing on its card, to be read from the scale. */
+.row-link { font-weight: 600 }
 .varieties { display: block; color: var(--muted-foreground) }
-.note { padding-inline-start: 1rem; border-inline-start: 3px solid var(--border); overflow-wrap: anywhere }
+.subtitle { display: flex; flex-wrap: wrap; align-items: center; gap: .25rem .6rem }
+.note { margin-block: 1.5rem; padding-inline-start: 1rem; border-inline-start: 3px solid var(--border); overflow-wrap: anywhere }
 .line { display: flex; flex-wrap: wrap; align-items: center; gap: .75rem 2rem }
 .source { flex: 1 1 15rem; display: grid; gap: .15rem; overflow-wrap: anywhere }
+.line :is(h2, p, div, ul) { margin-block: 0 }
 .source h2 { font-size: 1.2rem }
 .packets { flex: 3 1 26rem; display: grid; gap: .5rem; margin: 0; padding: 0; list-style: none }
 .packets li { display: flex; flex-wrap: wrap; align-items: baseline; gap: 0 1rem }
@@ -51,7 +54,8 @@ fieldset[name=code] { display: contents }
 .trial-fields > * { flex: 2 1 16rem }
 .trial-fields > :nth-child(2) { flex: 1 1 10rem }
 .item { display: grid; gap: .75rem }
-.item h2 { font-size: 1.2rem }
+.item > * { margin: 0 }
+.item h2 { flex: none; margin: 0; font-size: 1.2rem }
 .plot-row { display: grid; grid-template-columns: repeat(5, 1fr) 2rem; gap: .75rem; align-items: start }
 .plot-row > button { margin-top: 1.7rem }
 .each { display: grid; gap: .3rem; text-align: end; white-space: nowrap }

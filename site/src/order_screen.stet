@@ -14,9 +14,9 @@ view OrderScreen(number: Int) at "/orders/{number}" in Shell {
   <header>
     <hgroup>
       <h1>{@summary.trial}</h1>
-      <p>
+      <p class="subtitle">
         <StageBadge stage={@summary.stage}/>
-        " Order {number} · {@summary.researcher} · placed {locale.moment_date(@order.placed_at)}"
+        "Order {number} · {@summary.researcher} · placed {locale.moment_date(@order.placed_at)}"
       </p>
     </hgroup>
   </header>

@@ -28,7 +28,7 @@ view OrderTable(listed: List<Summary>, shows_researcher: Bool) {
     listed,
     order => "{order.number}",
     columns(shows_researcher),
-    default_sort: "sow_on,number",
+    default_sort: "sow_on",
   )
 
   <DataTable table={@table} label="Orders" empty="There are no orders here yet.">
