@@ -5,7 +5,7 @@ import server/backend { User }
 import server/private_rows { Private }
 import ./order { Order, Trial }
 import ./roles
-import ./seed { Lot, Variety }
+import ./seed { Event, Lot, Variety }
 import ./state { State }
 
 // Everyone who is signed in may see every variety and every lot.
@@ -17,25 +17,38 @@ pub fn lot(db: State, id: Str) -> Lot {
   db.lots.get(id) else fail calls.not_found("There's no such lot.")
 }
 
-pub type OrderAction = read
-
-// The first row that matches wins.
-table may(action: OrderAction, is_owner: Bool, is_technician: Bool) -> Bool {
-  :read | true | _    => true
-  :read | _    | true => true
-  _     | _    | _    => false
+// Only a technician is told which order took seed from a lot.
+pub fn shown_event(user: User, event: Event) -> Event {
+  if event is :packed(_) and not roles.is_technician(user.role) { :packed(none) } else { event }
 }
 
-pub fn allows(user: User, order: Order, action: OrderAction) -> Bool {
-  claim if result { order.owner_id == user.id or user.role >= 1 }
+pub type OrderAction = read | pack
 
-  may(action, order.owner_id == user.id, roles.is_technician(user.role))
+// Returns why `user` may not do `action` to this order, or none if they may. The order's screen
+// asks this too, so it offers only what the server would allow.
+pub fn order_refusal(user: User, saved: Order, action: OrderAction) -> Str? {
+  claim if result is none { saved.owner_id == user.id or user.role >= 1 }
+
+  if action is not :read and saved.status is :packed(_) {
+    return "This order has already been packed."
+  }
+
+  order_rules(action, saved.owner_id == user.id, roles.is_technician(user.role))
+}
+
+// The first row that matches wins.
+table order_rules(action: OrderAction, is_owner: Bool, is_technician: Bool) -> Str? {
+  _     | false | false => "That isn't your order."
+  :pack | _     | false => "Only a technician can pack an order."
+  _     | _     | _     => none
 }
 
 // Someone who may not see an order is told the same as if there were none.
 pub fn order(db: State, user: User, number: Int, action: OrderAction) -> Order {
-  if db.orders.get(number) is some(saved) and allows(user, saved, action) { return saved }
-  fail no_such_order()
+  saved = db.orders.get(number) else fail no_such_order()
+  if order_refusal(user, saved, :read) is not none { fail no_such_order() }
+  if order_refusal(user, saved, action) is some(reason) { fail calls.forbidden(reason) }
+  saved
 }
 
 fn no_such_order() -> calls.CallError { calls.not_found("You have no order with that number.") }

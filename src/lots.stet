@@ -60,7 +60,7 @@ pub data LotPage {
   history: List<HistoryLine>,
 }
 
-export query one(_user: User, db: State, id: Text) -> LotPage {
+export query one(user: User, db: State, id: Text) -> LotPage {
   lot = access.lot(db, id)
   variety = db.variety(lot.variety_id)
   LotPage {
@@ -70,14 +70,14 @@ export query one(_user: User, db: State, id: Text) -> LotPage {
     species: variety.species,
     grams: lot.grams,
     latest_test: lot.latest_test,
-    history: history_of(db, id),
+    history: history_of(db, user, id),
   }
 }
 
-fn history_of(db: State, lot_id: Str) -> List<HistoryLine> {
+fn history_of(db: State, user: User, lot_id: Str) -> List<HistoryLine> {
   db.history.all_with_key(it => it.lot, lot_id).reversed().map(row => {
     entry = row.value()
-    by = account.name_of(db, entry.by)
-    HistoryLine { id: row.key(), event: entry.event, change: entry.change, at: entry.at, by }
+    (event, by) = (access.shown_event(user, entry.event), account.name_of(db, entry.by))
+    HistoryLine { id: row.key(), event, change: entry.change, at: entry.at, by }
   })
 }

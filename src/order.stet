@@ -1,8 +1,9 @@
 // What's saved about an order.
 import time
 import server/store
-import ../share/packets { Plots }
-import ./seed { Name, Remark }
+import ../share/packets
+import ../share/packets { Packets, Plots, Quality }
+import ./seed { Lot, Name, Remark }
 
 // What the seed is for. Breeding work is confidential, so this is kept in a private row.
 pub data Trial { name: Name, sow_on: time.Date, note: Remark = "" }
@@ -15,7 +16,25 @@ pub type PlotList = List<Plots>
 // here, since an open order always gets that from the lot's latest test.
 pub data Portion { plots: PlotList, lot_id: Text, turn: Text }
 
-pub type Status = open
+// The packets of one variety.
+pub data Batch { lot_id: Text, packets: List<Packets> }
+
+pub fn Batch.total(self) -> Int { packets.total_grams(@packets) }
+
+// What a portion weighs today, given its lot. It's none if the seed is dead.
+pub fn Portion.batch(self, lot: Lot) -> Batch? {
+  Batch { lot_id: @lot_id, packets: try packets.packets_for(@plots, lot.quality()) }
+}
+
+// Who did something, by their id, and when.
+pub data Stamp { by: Text, at: Moment }
+
+pub data PackedBatch { batch: Batch, quality: Quality }
+
+// What was in the packets when they left, by variety. No later test can reach this.
+pub data Packing { stamp: Stamp, batches: Map<Text, PackedBatch> }
+
+pub type Status = open | packed(Packing)
 
 // The portions are keyed by their variety's id, so a variety can't be split between two lots.
 pub data Order {
@@ -26,6 +45,10 @@ pub data Order {
 }
 
 pub fn Order.is_open(self) -> Bool { @status is :open }
+
+pub fn Order.packing(self) -> Packing? {
+  if @status is :packed(packing) { packing } else { none }
+}
 
 pub data OrderIndexes { owner: store.Index<Text>, open: store.Index<Int> }
 

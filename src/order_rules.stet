@@ -22,3 +22,20 @@ pub fn only_takes_what_fits(number: Int, was: Order?, order: Order, after: State
   supply = Supply(after)
   new_lots.all(lot_id => supply.of_lot(lot_id).fits(number))
 }
+
+pub fn is_packed_at_latest_weights(order: Order, before: State) -> Bool {
+  packing = order.packing() else return true
+  order.portions.all((variety_id, portion) => {
+    before.lots.get(portion.lot_id) is some(lot)
+      and packing.batches.get(variety_id) is some(packed)
+      and portion.batch(lot) == packed.batch
+  })
+}
+
+pub fn takes_just_its_own_seed(number: Int, order: Order, before: State, after: State) -> Bool {
+  packing = order.packing() else return true
+  Supply(before).can_fill(number, order) and packing.batches.all((_, packed) => {
+    lot_id = packed.batch.lot_id
+    before.lot(lot_id).grams - after.lot(lot_id).grams == packed.batch.total()
+  })
+}

@@ -4,14 +4,15 @@ import time
 import server/backend { User }
 import ./access
 import ./account
-import ./order { Order }
+import ./order { Order, Packing }
+import ./packing { Weights }
 import ./sheet
 import ./sheet { Line }
 import ./state { State }
 import ./supply { Supply }
 
 // An open order is either ready to pack, or short of seed.
-pub type Stage = ready | short
+pub type Stage = ready | short | packed
 
 pub data Summary {
   key number: Int,
@@ -38,7 +39,18 @@ export query list(user: User, db: State) -> List<Summary> {
   summaries
 }
 
-pub data OrderPage { summary: Summary, note: Text, placed_at: Moment, lines: List<Line> }
+// Who closed an order, by name, and when.
+pub data Closing { by: Text, at: Moment }
+
+pub data OrderPage {
+  summary: Summary,
+  note: Text,
+  placed_at: Moment,
+  closing: Closing?,
+  lines: List<Line>,
+  weights: Weights,
+  may_pack: Bool,
+}
 
 export query one(user: User, db: State, number: Int) -> OrderPage {
   order = access.order(db, user, number, :read)
@@ -48,7 +60,17 @@ export query one(user: User, db: State, number: Int) -> OrderPage {
     summary: summarize(db, user, supply, number, order, lines),
     note: access.trial(db, user, number).note,
     placed_at: order.placed_at,
+    closing: closing_of(db, order),
+    weights: Weights { number, batches: lines.filter_map(line => line.batch()) },
     lines,
+    may_pack: access.order_refusal(user, order, :pack) is none,
+  }
+}
+
+fn closing_of(db: State, order: Order) -> Closing? {
+  match order.status {
+    :open => none
+    :packed(Packing { stamp, .. }) => Closing { by: account.name_of(db, stamp.by), at: stamp.at }
   }
 }
 
@@ -69,6 +91,9 @@ fn summarize(
     varieties: lines.map(line => line.variety),
     packet_count: sheet.packet_count(lines),
     grams: sheet.total_grams(lines),
-    stage: if supply.can_fill(number, order) { :ready } else { :short },
+    stage: match order.status {
+      :open => if supply.can_fill(number, order) { :ready } else { :short }
+      :packed(_) => :packed
+    },
   }
 }

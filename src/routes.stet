@@ -6,6 +6,7 @@ import ./account_mail
 import ./lots
 import ./ordering
 import ./orders
+import ./packing
 import ./people
 import ./reset
 import ./state { database }
@@ -25,6 +26,7 @@ pub fn add(edit router: backend.Router) {
   lots.add_routes(edit router)
   ordering.add_routes(edit router)
   orders.add_routes(edit router)
+  packing.add_routes(edit router)
   people.add_routes(edit router)
   reset.add_routes(edit router)
   stock.add_routes(edit router)

@@ -59,6 +59,7 @@ pub type Event =
   | tested(Test)
   | reweighed(reason: Remark)
   | recounted(seeds_per_gram: SeedsPerGram)
+  | packed(order: Int?)  // The number is always saved, but only shown to technicians.
 
 // A line in a lot's history. `change` is in grams, and `by` is a user's id.
 pub data Entry { lot_id: Text, event: Event, change: Int, at: Moment, by: Text }

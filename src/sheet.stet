@@ -1,7 +1,7 @@
 // An order's packets, variety by variety, as its screen shows them.
 import ../share/packets
 import ../share/packets { Packets, Plots, Quality }
-import ./order { Order, Portion }
+import ./order { Batch, Order, Portion }
 import ./state { State }
 
 // `packets` goes with `plots`, item for item. It's none if the lot's seed is dead.
@@ -16,8 +16,19 @@ pub data Line {
   packets: List<Packets>?,
 }
 
+pub fn Line.batch(self) -> Batch? { Batch { lot_id: @lot_id, packets: try @packets } }
+
+// A packed order has the weights that were saved, and any other has today's.
 pub fn lines_of(db: State, order: Order) -> List<Line> {
-  order.portions.map((variety_id, portion) => line_for(db, variety_id, portion))
+  order.portions.map((variety_id, portion) => {
+    var line = line_for(db, variety_id, portion)
+    if order.status is :packed(packing) {
+      packed = packing.batches.get(variety_id) else panic("an order is packed whole")
+      (line.quality, line.packets) = (packed.quality, packed.batch.packets)
+    }
+
+    line
+  })
 }
 
 fn line_for(db: State, variety_id: Str, portion: Portion) -> Line {

@@ -108,6 +108,27 @@ pub State is saved_state.Stored {
     kept_trials = tx.keeps_rule("only an open order's owner can describe its trial", is_own_trial)
     proved require kept_trials
 
+    only_open_change = orders.all_old_rows(before.orders, order => order.is_open())
+    kept_closed = tx.keeps_rule("a packed or canceled order never changes", only_open_change)
+    proved require kept_closed
+
+    is_none_packed = orders.all_changes(before.orders, (_, _, order) => order?.packing() is none)
+    kept_packers = tx.keeps_rule("only a technician can pack", is_technician or is_none_packed)
+    proved require kept_packers
+
+    has_latest_weights = orders.all_changes(before.orders, (_, _, changed) => {
+      changed is some(order) and order_rules.is_packed_at_latest_weights(order, before)
+    })
+
+    kept_latest = tx.keeps_rule("an order is packed at the latest weights", has_latest_weights)
+    proved require kept_latest
+
+    takes_its_seed = orders.all_changes(before.orders, (number, _, changed) => {
+      changed is some(order) and order_rules.takes_just_its_own_seed(number, order, before, after)
+    })
+
+    tx.guard_rule("packing takes just the seed that the order holds", takes_its_seed)
+
     has_room = orders.all_changes(before.orders, (number, was, changed) => {
       changed is some(order) and order_rules.only_takes_what_fits(number, was, order, after)
     })

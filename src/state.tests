@@ -1,6 +1,7 @@
 // These tests break each rule on purpose. The mutations never do, so nothing else would notice if a
 // rule were weakened or removed.
-import ./order { Portion }
+import ../share/packets { Packets }
+import ./order { Batch, PackedBatch, Packing, Portion, Stamp }
 import ./seed { LotDetails, Test }
 import ./station { day, plots }
 
@@ -35,8 +36,11 @@ fn edit_lot(edit db: State, make_edit: fn(edit Lot)) { _ = db.lots.update("a1", 
 // Returns the name of the rule that this edit breaks, or "" if it's allowed. Tom is a technician,
 // and everyone else is a researcher.
 fn broken_rule(user_id: Str, make_edit: fn(edit State)) -> Text {
+  broken_rule_from(sample_state(), user_id, make_edit)
+}
+
+fn broken_rule_from(before: State, user_id: Str, make_edit: fn(edit State)) -> Text {
   role: Role = if user_id == "tom" { :technician } else { :researcher }
-  before = sample_state()
   var after = copy before, tx = saved_state.fake_tx(user_id, Moment.epoch(), role.rank())
   make_edit(edit after)
   saved_state.run_rules(before, after, edit tx)
@@ -105,4 +109,49 @@ test "an order only goes on a lot that has room for it" {
 test "a variety's packets come from a lot of that variety" {
   expect broken_rule("bo", db => db.orders.put(2, order_for("bo", 1, variety_id: "blaze")))
     .contains("of that variety")
+}
+
+// Marks an order's packets as weighing `grams` each, and takes `taken` grams from the lot.
+fn force_pack(edit db: State, number: Int, grams: Int, taken: Int) {
+  order = db.orders.get(number) else panic("no such order")
+  packets = order.portions.values()[0].plots.map(plots => Packets { plots, grams })
+  var batches = Map<Text, PackedBatch>()
+  batches["apex"] = PackedBatch {
+    batch: Batch { lot_id: "a1", packets },
+    quality: db.lot("a1").quality(),
+  }
+
+  stamp = Stamp { by: "tom", at: Moment.epoch() }
+  db.orders.put(number, Order { ..order, status: :packed(Packing { stamp, batches }) })
+  if taken == 0 { return }
+  edit_lot(edit db, lot => { lot.grams -= taken })
+  db.history.put("packed", entry(-taken))
+}
+
+test "only a technician can pack" {
+  expect broken_rule("tom", db => force_pack(edit db, 1, 150, 600)) == ""
+  expect broken_rule("ann", db => force_pack(edit db, 1, 150, 0)).contains("technician can pack")
+}
+
+test "an order is packed at the latest weights" {
+  grams = each(149, 151)
+  expect broken_rule("tom", db => force_pack(edit db, 1, grams, 4 * grams))
+    .contains("latest weights")
+}
+
+test "packing takes just the seed that the order holds" {
+  expect broken_rule("tom", db => force_pack(edit db, 1, 150, each(0, 599, 601)))
+    .contains("just the seed")
+
+  var overbooked = sample_state()
+  overbooked.orders.put(2, order_for("bo", 3))
+  expect broken_rule_from(overbooked, "tom", db => force_pack(edit db, 2, 150, 450))
+    .contains("just the seed")
+}
+
+test "a packed order never changes" {
+  var packed = sample_state()
+  force_pack(edit packed, 1, 150, 600)
+  expect broken_rule_from(packed, each("ann", "tom"), db => db.orders.put(1, order_for("ann", 4)))
+    .contains("never changes")
 }

@@ -1,4 +1,5 @@
 // The people, seed and steps that the scenes share.
+import calls { Seen }
 import test_tabs { BrowserTab, css }
 import time
 import server/scenarios { TestClient }
@@ -8,6 +9,9 @@ import ./people { invited }
 import ./seed { LotDetails }
 import ./stock
 import ./varieties { VarietyDetails }
+import ./lots
+import ./packing
+import ./orders
 
 pub fn technician(name: Str = "tom") -> TestClient { invited(name, :technician).0 }
 pub fn researcher(name: Str = "ann") -> TestClient { invited(name).0 }
@@ -32,6 +36,19 @@ pub fn add_lot(
   staff.send(Server.stock.receive(variety_id, details, grams, germination, day("2027-01-15")))
 }
 
+// Returns Tom, Ann, and the ids of the variety Apex and of its one lot, A1, which tests at 80%.
+pub fn with_one_lot(grams: Int) -> (TestClient, TestClient, Text, Text) {
+  tom = technician()
+  apex = add_variety(tom, "Apex")
+  a1 = add_lot(tom, apex, "A1", grams)
+  (tom, researcher(), apex, a1)
+}
+
+// The weight of each lot, in the order of their codes.
+pub fn on_hand(client: TestClient) -> List<Int> {
+  client.send(Server.lots.list()).map(lot => lot.grams)
+}
+
 pub fn record_test(staff: TestClient, lot_id: Str, germination: Percent, on: Str = "2027-03-01") {
   staff.send(Server.stock.record_test(lot_id, germination, day(on)))
 }
@@ -46,6 +63,11 @@ pub fn order_of(items: List<Item>, trial: Str = "Shade trial") -> Request {
 // Orders one variety, and returns the order's number.
 pub fn place(client: TestClient, variety_id: Str, count: Int, trial: Str = "Shade trial") -> Int {
   client.send(Server.ordering.place(order_of([Item { variety_id, plots: [plots(count)] }], trial)))
+}
+
+// Packs an order from a screen that's up to date.
+pub fn pack(staff: TestClient, number: Int) {
+  staff.send(Server.packing.pack(Seen.of(staff.send(Server.orders.one(number)).weights)))
 }
 
 pub fn pick_variety(tab: BrowserTab, name: Str) {

@@ -103,6 +103,6 @@ fn check_test_date(tested_on: time.Date, now: Moment) {
 }
 
 // `change` is how many grams the lot has gained, which is negative if it has lost some.
-fn record(edit db: State, edit tx: Tx, lot_id: Str, event: Event, change: Int = 0) {
+pub fn record(edit db: State, edit tx: Tx, lot_id: Str, event: Event, change: Int = 0) {
   db.history.insert(tx.new_id(), Entry { lot_id, event, change, at: tx.now, by: tx.user_id })
 }

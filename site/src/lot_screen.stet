@@ -83,5 +83,7 @@ fn describe_event(event: Event) -> Text {
     }
     :reweighed(reason) => if reason.is_blank() { "Reweighed" } else { "Reweighed: {reason}" }
     :recounted(seeds_per_gram) => "Counted {seeds_per_gram.with_commas()} seeds per gram"
+    :packed(some(number)) => "Packed for order {number}"
+    :packed(none) => "Packed for an order"
   }
 }

@@ -3,6 +3,7 @@ import locale
 import ../../src/orders { OrderPage }
 import ./layout { Shell }
 import ./line_card { LineCard }
+import ./pack_bar { PackBar }
 import ./stage_badge { StageBadge }
 import ./wording
 
@@ -20,10 +21,14 @@ view OrderScreen(number: Int) at "/orders/{number}" in Shell {
       </p>
     </hgroup>
   </header>
+  if @order.closing is some(closing) {
+    <p class="alert success">"Packed by {closing.by} on {locale.moment_date(closing.at)}."</p>
+  }
   <OrderFigures order={@order}/>
   if not @order.note.is_blank() { <p class="note">{@order.note}</p> }
   <div class="stack">
     for line in @order.lines { <LineCard line={line}/> }
+    if @order.may_pack { <PackBar order={@order}/> }
   </div>
 }
 

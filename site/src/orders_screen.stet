@@ -62,7 +62,9 @@ view OrderCell(order: Summary, field: Str, today: time.Date) {
     "researcher" => "{order.researcher}"
     "sow_on" => {
       "{locale.date(order.sow_on)}"
-      if order.sow_on < today { " " <span class="badge warning">"Late"</span> }
+      if order.stage is :ready | :short and order.sow_on < today {
+        " " <span class="badge warning">"Late"</span>
+      }
     }
     "packet_count" => "{order.packet_count.with_commas()}"
     "grams" => "{wording.grams_if_any(order.grams)}"

@@ -4,5 +4,6 @@ pub view StageBadge(stage: Stage) {
   match stage {
     :ready => <span class="badge success">"Ready to pack"</span>
     :short => <span class="badge danger">"No longer fits"</span>
+    :packed => <span class="badge hue-1">"Packed"</span>
   }
 }

@@ -1,0 +1,65 @@
+// A technician's work at the scale.
+import calls { Seen }
+import server/backend { Staff, Tx, User }
+import ./access
+import ./order { Batch, Order, PackedBatch, Packing, Stamp }
+import ./seed { Grams, Lot }
+import ./state { State }
+import ./stock
+import ./supply { Supply }
+
+// All that a technician has to get right, as their screen showed it.
+pub data Weights { number: Int, batches: List<Batch> }
+
+fn weights_of(db: State, number: Int, order: Order) -> Weights {
+  batches = order.portions.values().filter_map(portion => portion.batch(db.lot(portion.lot_id)))
+  Weights { number, batches }
+}
+
+// Nothing from `seen` is saved. It's only compared with the weights that the latest tests give.
+export mutation pack(staff: Staff, edit db: State, edit tx: Tx, seen: Seen<Weights>) {
+  number = seen.value.number
+  order = access.order(db, User.of_staff(staff), number, :pack)
+  check_fits(db, number, order)
+  seen.check_unchanged(
+    weights_of(db, number, order),
+    "The weights have changed since you saw them, so the order wasn't packed. Weigh the packets against the new ones.",
+  )
+
+  packing = Packing { stamp: Stamp { by: tx.user_id, at: tx.now }, batches: freeze(db, order) }
+  for _, packed in packing.batches { take_from_lot(edit db, edit tx, number, packed.batch) }
+  db.orders.put(number, Order { ..order, status: :packed(packing) })
+}
+
+fn check_fits(db: State, number: Int, order: Order) {
+  supply = Supply(db)
+  for variety_id, portion in order.portions {
+    if supply.of_lot(portion.lot_id).fits(number) { continue }
+    (code, name) = (db.lot(portion.lot_id).details.code, db.variety(variety_id).name)
+    fail calls.invalid("Lot {code} no longer has enough {name}, so the order wasn't packed.")
+  }
+}
+
+fn freeze(db: State, order: Order) -> Map<Text, PackedBatch> {
+  claim every variety_id, portion in order.portions {
+    db.lots.row(portion.lot_id) is some(lot)
+      and result.get(variety_id) is some(packed)
+      and portion.batch(lot) == packed.batch
+  }
+
+  var batches = Map<Text, PackedBatch>()
+  for variety_id, portion in order.portions {
+    lot = db.lot(portion.lot_id)
+    batch = portion.batch(lot) else panic("an order that fits has live seed")
+    batches[variety_id] = PackedBatch { batch, quality: lot.quality() }
+  }
+
+  batches
+}
+
+fn take_from_lot(edit db: State, edit tx: Tx, number: Int, batch: Batch) {
+  (lot, taken) = (db.lot(batch.lot_id), batch.total())
+  grams = Grams.of(lot.grams - taken) else panic("an order that fits has its seed")
+  db.lots.put(batch.lot_id, Lot { ..lot, grams })
+  stock.record(edit db, edit tx, batch.lot_id, :packed(number), change: -taken)
+}
