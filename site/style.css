@@ -33,6 +33,14 @@
 .sign-in-again::backdrop { background: var(--background) }
 fieldset[name=code] { display: contents }
 
+/* A lot. Its bar has a block for each order, and an outline for the seed that's on hand. */
+.stock { display: grid; gap: .5rem; margin: 0 0 .5rem; color: var(--muted-foreground) }
+.bar { position: relative; display: flex; height: 2.25rem; padding-block: .4rem }
+.bar span { background: var(--chart-1); border-inline-end: 2px solid var(--background) }
+.bar .short { background: repeating-linear-gradient(135deg, var(--destructive) 0 3px, var(--destructive-soft) 3px 8px) }
+.bar i { position: absolute; inset-block: 0; border: 2px solid var(--foreground); border-radius: .3rem }
+.preview .number { white-space: nowrap }
+
 /* Orders. The weight of a packet is the largest thing on its card, to be read from the scale. */
 .row-link { font-weight: 600 }
 .varieties { display: block; color: var(--muted-foreground) }

@@ -60,8 +60,11 @@ pub fn order_numbers(db: State, user: User) -> List<Int> {
 }
 
 pub fn trial(db: State, user: User, number: Int) -> Trial {
-  stored = db.trials.get(number) else fail no_such_order()
-  read_trial(user, stored) else fail no_such_order()
+  find_trial(db, user, number) else fail no_such_order()
+}
+
+pub fn find_trial(db: State, user: User, number: Int) -> Trial? {
+  read_trial(user, try db.trials.get(number))
 }
 
 // Nothing else can look inside a saved trial, as main.stet claims.

@@ -15,7 +15,8 @@ test "each route keeps users apart" with scenarios {
     :shared("/_calls/account/join"),
     :shared("/_calls/reset/*"),
     :shared("/_calls/varieties/list"),
-    :shared("/_calls/lots/*"),
+    :shared("/_calls/lots/list"),
+    :shared("/_calls/lots/one"),
     :shared("/_calls/ordering/catalog"),
     :shared_input("POST /_calls/ordering/place", "variety_id"),
   ])
@@ -80,8 +81,8 @@ fn set_up_users(name: Str) -> Customer {
     people: [user],
     staff: [copy admin, copy clerk],  // They may see every user's data.
     staff_only: [
-      "/_calls/packing/*", "/_calls/people/*", "/_calls/stock/*", "/_calls/varieties/add",
-      "/_calls/varieties/update",
+      "/_calls/lots/waiting_at", "/_calls/packing/*", "/_calls/people/*", "/_calls/stock/*",
+      "/_calls/varieties/add", "/_calls/varieties/update",
     ],
     refused: [(signed_out, "/_calls/account/me"), (clerk, only_for_admins)],
     leavers: [(leaver, admin.new_call(Server.people.set_disabled(leaver_id, true)))],

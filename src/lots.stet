@@ -1,13 +1,14 @@
 // The seed lots, as everyone at the station sees them.
 import fields
 import time
-import server/backend { User }
-import ../share/packets { Percent }
+import server/backend { Staff, User }
+import ../share/packets { Percent, Quality }
 import ./access
 import ./account
+import ./queue { Queue }
 import ./seed { Event, Lot, LotDetails, Test }
 import ./state { State }
-import ./supply { Supply }
+import ./supply { Supply, queue_at }
 
 pub data ListedLot {
   key id: Text,
@@ -21,6 +22,7 @@ pub data ListedLot {
   grams: Int,
   free: Int,
   is_closed: Bool,
+  is_short: Bool,
 }
 
 pub ListedLot is fields.Fields
@@ -44,10 +46,16 @@ fn listed(db: State, supply: Supply, id: Str, lot: Lot) -> ListedLot {
     grams: lot.grams,
     free: supply.free(id, lot),
     is_closed: lot.details.is_closed,
+    is_short: supply.of_lot(id).is_short(),
   }
 }
 
 pub data HistoryLine { key id: Text, event: Event, change: Int, at: Moment, by: Text }
+
+pub data OrderName { number: Int, trial: Text }
+
+// An open order in a lot's line. `name` is none for someone who may not see the order.
+pub data Waiting { name: OrderName?, grams: Int?, fits: Bool }
 
 // The history has its newest line first.
 pub data LotPage {
@@ -56,22 +64,40 @@ pub data LotPage {
   variety: Text,
   species: Text,
   grams: Int,
+  free: Int,
   latest_test: Test,
+  waiting: List<Waiting>,
   history: List<HistoryLine>,
 }
 
 export query one(user: User, db: State, id: Text) -> LotPage {
   lot = access.lot(db, id)
-  variety = db.variety(lot.variety_id)
+  (variety, supply) = (db.variety(lot.variety_id), Supply(db))
   LotPage {
     id,
     details: lot.details,
     variety: variety.name,
     species: variety.species,
     grams: lot.grams,
+    free: supply.free(id, lot),
     latest_test: lot.latest_test,
+    waiting: waiting_in(db, user, supply.of_lot(id)),
     history: history_of(db, user, id),
   }
+}
+
+// What the lot's line would be after a test with this result.
+export query waiting_at(staff: Staff, db: State, id: Text, germination: Percent) -> List<Waiting> {
+  quality = Quality { ..access.lot(db, id).quality(), germination }
+  waiting_in(db, User.of_staff(staff), queue_at(db, id, quality))
+}
+
+fn waiting_in(db: State, user: User, line: Queue) -> List<Waiting> {
+  line.places.map(place => {
+    number = place.need.order
+    name = access.find_trial(db, user, number).map(trial => OrderName { number, trial: trial.name })
+    Waiting { name, grams: place.need.grams, fits: place.fits }
+  })
 }
 
 fn history_of(db: State, user: User, lot_id: Str) -> List<HistoryLine> {

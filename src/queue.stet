@@ -45,8 +45,10 @@ pub fn share_out(stock: Size, needs: [Need]) -> Queue {
 
 // What a new order may take. While an order is short, whatever is left is kept for that one.
 pub fn Queue.free(self) -> Int {
-  if @places.all(place => place.fits) { @left } else { 0 }
+  if @is_short() { 0 } else { @left }
 }
+
+pub fn Queue.is_short(self) -> Bool { @places.any(place => not place.fits) }
 
 pub fn Queue.place_of(self, order: Int) -> Place? {
   @places.first_where(place => place.need.order == order)

@@ -51,7 +51,7 @@ test "a test, a reweighing and a recount change the lot, and go in its history" 
   play(() => {
     tom = technician()
     tab = tom.open_tab("/lots/{add_lot(tom, add_variety(tom, "Apex"), "A1", 1_000)}")
-    expect figures(tab) == ["80%", "Tested Jan 15, 2027", "500", "1,000 g"]
+    expect figures(tab) == ["80%", "Tested Jan 15, 2027", "500", "1,000 g", "1,000 g"]
 
     tab.click("Enter a test")
     tab.type("Germination (%)", "72.5")
@@ -65,7 +65,7 @@ test "a test, a reweighing and a recount change the lot, and go in its history" 
     tab.click("Closed to new orders")
     tab.click("Save")
 
-    expect figures(tab) == ["72.5%", "Tested Mar 1, 2027", "1,450", "940 g"]
+    expect figures(tab) == ["72.5%", "Tested Mar 1, 2027", "1,450", "940 g", "0 g"]
     expect tab.is_visible("This lot is closed to new orders.")
     expect tab.texts(css(".history .change")) == ["−60 g", "+1,000 g"]
     expect tab.texts(css(".history .what")) == [

@@ -2,7 +2,8 @@
 // can't fall behind a test.
 import ../share/choice { Offer }
 import ../share/packets
-import ./order { Order }
+import ../share/packets { Quality }
+import ./order { Order, Portion }
 import ./queue { Need, Queue }
 import ./seed { Lot }
 import ./state { State }
@@ -10,28 +11,39 @@ import ./state { State }
 pub type Supply { queues: Map<Text, Queue> }
 
 pub fn Supply.new(db: State) -> Supply {
-  var waiting = needs_by_lot(db), queues = Map<Text, Queue>()
+  var waiting = open_portions(db), queues = Map<Text, Queue>()
   for row in db.lots.all() {
-    needs = (waiting.swap_remove(row.key()) else []).sorted_by(need => need.turn[..])
-    queues[row.key()] = queue.share_out(row.value().grams, needs.map(need => need.need))
+    lot = row.value()
+    queues[row.key()] = line_up(waiting.swap_remove(row.key()) else [], lot.grams, lot.quality())
   }
 
   Supply { queues }
 }
 
-data WaitingNeed { turn: Text, need: Need }
+// A lot's line as it would be if its seed were of this quality.
+pub fn queue_at(db: State, lot_id: Str, quality: Quality) -> Queue {
+  line_up(open_portions(db).get(lot_id) else [], db.lot(lot_id).grams, quality)
+}
 
-fn needs_by_lot(db: State) -> Map<Text, List<WaitingNeed>> {
-  var waiting = Map<Text, List<WaitingNeed>>()
+data OpenPortion { order: Int, portion: Portion }
+
+// These are by lot.
+fn open_portions(db: State) -> Map<Text, List<OpenPortion>> {
+  var by_lot = Map<Text, List<OpenPortion>>()
   for row in db.orders.all_by(it => it.open) {
     for _, portion in row.value().portions {
-      grams = packets.grams_needed(portion.plots, db.lot(portion.lot_id).quality())
-      need = WaitingNeed { turn: portion.turn, need: Need { order: row.key(), grams } }
-      waiting.get_or_insert(portion.lot_id, []).push(need)
+      by_lot.get_or_insert(portion.lot_id, []).push(OpenPortion { order: row.key(), portion })
     }
   }
 
-  waiting
+  by_lot
+}
+
+fn line_up(waiting: [OpenPortion], stock: Size, quality: Quality) -> Queue {
+  needs = waiting
+    .sorted_by(it => it.portion.turn[..])
+    .map(it => Need { order: it.order, grams: packets.grams_needed(it.portion.plots, quality) })
+  queue.share_out(stock, needs)
 }
 
 pub fn Supply.of_lot(self, lot_id: Str) -> read Queue {

@@ -7,6 +7,7 @@ import ../../src/seed { Event, Test }
 import ./layout { Shell }
 import ./lot_dialogs { EditLotDialog, ReweighDialog }
 import ./test_dialog { TestDialog }
+import ./waiting_list { ShortageAlert, WaitingList }
 import ./wording
 
 type LotDialog = testing | reweighing | editing
@@ -31,7 +32,12 @@ view LotScreen(id: Text) at "/lots/{id}" in Shell {
     }
   </header>
   if @lot.details.is_closed { <p class="alert">"This lot is closed to new orders."</p> }
+  <ShortageAlert waiting={@lot.waiting}/>
   <LotFigures lot={@lot}/>
+  <section>
+    <h2>"Open orders, in the order that they came"</h2>
+    <WaitingList waiting={@lot.waiting} on_hand={@lot.grams}/>
+  </section>
   <section>
     <h2>"History"</h2>
     <ul class="list history">
@@ -60,6 +66,7 @@ view LotFigures(lot: LotPage) {
     </div>
     <div><dt>"Seeds per gram"</dt><dd>{lot.details.seeds_per_gram.with_commas()}</dd></div>
     <div><dt>"On hand"</dt><dd>{wording.grams(lot.grams)}</dd></div>
+    <div><dt>"Free for new orders"</dt><dd>{wording.grams(lot.free)}</dd></div>
   </dl>
 }
 

@@ -42,6 +42,7 @@ view LotCell(lot: ListedLot, field: Str) {
   match field {
     "code" => {
       <a class="row-link" href="/lots/{lot.id}">{lot.code}</a>
+      if lot.is_short { " " <span class="badge danger">"Short"</span> }
       if lot.is_closed { " " <span class="badge">"Closed"</span> }
     }
     "variety" => "{lot.variety}"

@@ -23,6 +23,10 @@ pub fn plots(sown: Plots) -> Text {
   "{size} at {sown.rate.with_commas()} live seeds/m²"
 }
 
+pub fn no_longer_fit(count: Int) -> Text {
+  count.with_noun("open order no longer fits", "open orders no longer fit")
+}
+
 pub fn first_few(names: [Text]) -> Text {
   if names.size <= 3 { return names.join(", ") }
   "{names[..2].join(", ")} and {names.size - 2} more"

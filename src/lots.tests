@@ -1,0 +1,73 @@
+import test_tabs { css }
+import server/scenarios
+import ./main { play }
+import ./station { figures, place, record_test, researcher, rows, with_one_lot }
+
+with scenarios
+
+test "a technician sees which orders no longer fit, before and after saving a poorer test"
+    with test_tabs {
+  play(() => {
+    (tom, ann, apex, a1) = with_one_lot(1_100)
+    _ = (place(ann, apex, 4, "Shade"), place(ann, apex, 2, "Wear"), place(ann, apex, 1, "Salt"))
+    tab = tom.open_tab("/lots/{a1}")
+    expect figures(tab)[3..] == ["1,100 g", "50 g"] and tab.count(css(".alert.danger")) == 0
+
+    tab.click("Enter a test")
+    tab.type("Germination (%)", "78")
+    expect tab.is_visible("At 78%, every open order fits.")
+    tab.type("Germination (%)", "60")
+    expect tab.is_visible("At 60%, 1 open order no longer fits.")
+    expect tab.texts(css(".preview li")) == [
+      "No. 1, Shade 600 g → 800 g",
+      "No. 2, Wear Won't fit 300 g → 400 g",
+      "No. 3, Salt 150 g → 200 g",
+    ]
+
+    tab.click("Save the test")
+    expect tab.texts(css(".alert.danger")) == ["1 open order no longer fits: No. 2, Wear"]
+    expect tab.texts(css(".waiting li"))
+      == ["No. 1, Shade 800 g", "No. 2, Wear No longer fits 400 g", "No. 3, Salt 200 g"]
+    expect figures(tab)[3..] == ["1,100 g", "0 g"]
+    expect tab.is_visible("They need 1,400 g, and the lot has 1,100 g.")
+
+    // The bar is 1,400 g long. The short order is drawn last, and the lot ends inside it.
+    widths = [":nth-child(1)", ":nth-child(2)", ".short:nth-child(3)", "i"].map(
+      part => tab.attribute(css(".bar > {part}"), "style") else ""
+    )
+    expect widths == ["width: 57.1%;", "width: 14.3%;", "width: 28.6%;", "width: 78.6%;"]
+
+    tab.visit("/lots")
+    expect rows(tab) == ["A1 Short Apex Tall fescue 500 60% Mar 1, 2027 1,100 g 0 g"]
+  })
+}
+
+test "a test that's older than the latest promises no change" with test_tabs {
+  play(() => {
+    (tom, ann, apex, a1) = with_one_lot(700)
+    _ = place(ann, apex, 4)
+    tab = tom.open_tab("/lots/{a1}")
+    tab.click("Enter a test")
+    tab.type("Germination (%)", "10")
+    tab.type("Tested on", "2027-01-14")
+    expect tab.is_visible("There's a later test, so this one will only go in the history.")
+    tab.click("Save the test")
+    expect tab.texts(css(".waiting li")) == ["No. 1, Shade trial 600 g"]
+  })
+}
+
+test "a researcher sees their place in a lot's line, but not whose the others are" with test_tabs {
+  play(() => {
+    (tom, ann, apex, a1) = with_one_lot(1_000)
+    bo = researcher("bo")
+    _ = (place(ann, apex, 4), place(bo, apex, 1, "Wear"))
+    tab = bo.open_tab("/lots/{a1}")
+    expect tab.texts(css(".waiting li")) == ["Someone else's order 600 g", "No. 2, Wear 150 g"]
+    expect bo.send(Server.lots.waiting_at(a1, 50)) fails e and e.kind is :forbidden
+
+    record_test(tom, a1, 0)
+    tab.reload()
+    expect tab.is_visible("None of this seed sprouts, so no weight of it would do.")
+    expect tab.is_visible("2 open orders no longer fit:")
+  })
+}
