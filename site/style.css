@@ -55,6 +55,8 @@ fieldset[name=code] { display: contents }
 .weight { min-width: 9.5rem; font-size: 1.1rem; font-variant-numeric: tabular-nums; white-space: nowrap }
 .weight strong { font-size: 1.6rem }
 .packets .total { margin-inline-start: auto }
+.line > .alert { flex: 1 1 100%; display: flex; flex-wrap: wrap; align-items: center; gap: .5rem 1rem }
+.line > .alert p { flex: 1 1 20rem }
 .pack-bar { position: sticky; bottom: 1rem; padding-block: .75rem; box-shadow: 0 2px 16px rgb(0 0 0 / .14) }
 .pack-bar p { margin: 0 }
 

@@ -22,7 +22,7 @@ pub fn shown_event(user: User, event: Event) -> Event {
   if event is :packed(_) and not roles.is_technician(user.role) { :packed(none) } else { event }
 }
 
-pub type OrderAction = read | pack
+pub type OrderAction = read | move | pack
 
 // Returns why `user` may not do `action` to this order, or none if they may. The order's screen
 // asks this too, so it offers only what the server would allow.

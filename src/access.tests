@@ -5,7 +5,10 @@ import ./account { joined, signed_in }
 import ./main { play }
 import ./ordering { Item }
 import ./people { invited }
-import ./station { add_lot, add_variety, order_of, place, plots, researcher, technician }
+import ./station {
+  add_lot, add_variety, order_of, place, plots, record_test, researcher, technician,
+}
+import ./shortage
 
 // This fails if a user can see or change what's another's, or use what's only for staff. It finds
 // each export by itself, so only what the whole station shares is listed here.
@@ -75,8 +78,11 @@ fn set_up_users(name: Str) -> Customer {
   // The seed is everyone's, so it doesn't carry the name by which the test knows a leak.
   initial = name.first_bytes(1)
   variety_id = add_variety(admin, "Variety {initial}")
-  _ = add_lot(admin, variety_id, "Lot {initial}", 5_000)
-  _ = place(user, variety_id, 2, "The trial of {name}")
+  old_lot = add_lot(admin, variety_id, "Old {initial}", 600, harvest_year: 2020)
+  new_lot = add_lot(admin, variety_id, "New {initial}", 5_000)
+  numbers = [1, 2].map(i => place(user, variety_id, 2, "Trial {i} of {name}"))
+  record_test(admin, old_lot, 20)
+  user.send(Server.shortage.move(numbers[0], variety_id, new_lot))
   Customer {
     people: [user],
     staff: [copy admin, copy clerk],  // They may see every user's data.

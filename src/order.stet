@@ -46,6 +46,11 @@ pub data Order {
 
 pub fn Order.is_open(self) -> Bool { @status is :open }
 
+// The plots that each variety is wanted for.
+pub fn Order.requested(self) -> List<(Text, PlotList)> {
+  @portions.map((variety_id, portion) => (variety_id, portion.plots))
+}
+
 pub fn Order.packing(self) -> Packing? {
   if @status is :packed(packing) { packing } else { none }
 }

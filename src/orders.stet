@@ -33,7 +33,8 @@ export query list(user: User, db: State) -> List<Summary> {
   var summaries = List<Summary>()
   for number in access.order_numbers(db, user) {
     order = access.order(db, user, number, :read)
-    summaries.push(summarize(db, user, supply, number, order, sheet.lines_of(db, order)))
+    lines = sheet.lines_of(db, supply, number, order)
+    summaries.push(summarize(db, user, number, order, lines))
   }
 
   summaries
@@ -54,10 +55,9 @@ pub data OrderPage {
 
 export query one(user: User, db: State, number: Int) -> OrderPage {
   order = access.order(db, user, number, :read)
-  supply = Supply(db)
-  lines = sheet.lines_of(db, order)
+  lines = sheet.lines_of(db, Supply(db), number, order)
   OrderPage {
-    summary: summarize(db, user, supply, number, order, lines),
+    summary: summarize(db, user, number, order, lines),
     note: access.trial(db, user, number).note,
     placed_at: order.placed_at,
     closing: closing_of(db, order),
@@ -74,14 +74,7 @@ fn closing_of(db: State, order: Order) -> Closing? {
   }
 }
 
-fn summarize(
-  db: State,
-  user: User,
-  supply: Supply,
-  number: Int,
-  order: Order,
-  lines: [Line],
-) -> Summary {
+fn summarize(db: State, user: User, number: Int, order: Order, lines: [Line]) -> Summary {
   trial = access.trial(db, user, number)
   Summary {
     number,
@@ -92,7 +85,7 @@ fn summarize(
     packet_count: sheet.packet_count(lines),
     grams: sheet.total_grams(lines),
     stage: match order.status {
-      :open => if supply.can_fill(number, order) { :ready } else { :short }
+      :open => if lines.all(line => line.shortage is none) { :ready } else { :short }
       :packed(_) => :packed
     },
   }

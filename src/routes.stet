@@ -9,6 +9,7 @@ import ./orders
 import ./packing
 import ./people
 import ./reset
+import ./shortage
 import ./state { database }
 import ./stock
 import ./varieties
@@ -29,6 +30,7 @@ pub fn add(edit router: backend.Router) {
   packing.add_routes(edit router)
   people.add_routes(edit router)
   reset.add_routes(edit router)
+  shortage.add_routes(edit router)
   stock.add_routes(edit router)
   varieties.add_routes(edit router)
   backend.add_sign_out(edit router, database)

@@ -2,7 +2,10 @@
 import ../share/packets
 import ../share/packets { Packets, Plots, Quality }
 import ./order { Batch, Order, Portion }
+import ./shortage
+import ./shortage { Shortage }
 import ./state { State }
+import ./supply { Supply }
 
 // `packets` goes with `plots`, item for item. It's none if the lot's seed is dead.
 pub data Line {
@@ -14,20 +17,22 @@ pub data Line {
   quality: Quality,
   plots: List<Plots>,
   packets: List<Packets>?,
+  shortage: Shortage? = none,
 }
 
 pub fn Line.batch(self) -> Batch? { Batch { lot_id: @lot_id, packets: try @packets } }
 
 // A packed order has the weights that were saved, and any other has today's.
-pub fn lines_of(db: State, order: Order) -> List<Line> {
+pub fn lines_of(db: State, supply: Supply, number: Int, order: Order) -> List<Line> {
   order.portions.map((variety_id, portion) => {
-    var line = line_for(db, variety_id, portion)
-    if order.status is :packed(packing) {
-      packed = packing.batches.get(variety_id) else panic("an order is packed whole")
-      (line.quality, line.packets) = (packed.quality, packed.batch.packets)
+    line = line_for(db, variety_id, portion)
+    match order.status {
+      :open => Line { ..line, shortage: shortage.find(db, supply, number, variety_id, portion) }
+      :packed(packing) => {
+        packed = packing.batches.get(variety_id) else panic("an order is packed whole")
+        Line { ..line, quality: packed.quality, packets: packed.batch.packets }
+      }
     }
-
-    line
   })
 }
 

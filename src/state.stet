@@ -108,6 +108,13 @@ pub State is saved_state.Stored {
     kept_trials = tx.keeps_rule("only an open order's owner can describe its trial", is_own_trial)
     proved require kept_trials
 
+    is_own_request = orders.all_changes(before.orders, (_, was, changed) => {
+      (some(earlier), some(order)) = (was, changed) else return true
+      earlier.owner_id == tx.user_id or (is_technician and order.requested() == earlier.requested())
+    })
+
+    tx.guard_rule("only its owner can change what an order asks for", is_own_request)
+
     only_open_change = orders.all_old_rows(before.orders, order => order.is_open())
     kept_closed = tx.keeps_rule("a packed or canceled order never changes", only_open_change)
     proved require kept_closed

@@ -94,6 +94,12 @@ test "an order stays in the name of whoever placed it" {
   expect broken_rule("ann", db => db.orders.remove(1)).contains("in the name of")
 }
 
+test "only its owner can change what an order asks for" {
+  expect broken_rule("ann", db => db.orders.put(1, order_for("ann", 3))) == ""
+  expect broken_rule(each("bo", "tom"), db => db.orders.put(1, order_for("ann", 3)))
+    .contains("what an order asks for")
+}
+
 test "only an order's owner can describe its trial" {
   trial = Trial { name: "Wear trial", sow_on: day("2027-04-12") }
   expect broken_rule("ann", db => db.trials.put(1, Private("ann", trial))) == ""

@@ -1,9 +1,10 @@
 // One variety of an order: its lot, and the packets to weigh from that.
 import ../../share/packets { Packets, Plots }
 import ../../src/sheet { Line }
+import ./shortage_notice { ShortageNotice }
 import ./wording
 
-pub view LineCard(line: Line) {
+pub view LineCard(number: Int, line: Line) {
   <article class="card line">
     <div class="source">
       <h2>{line.variety}</h2>
@@ -18,6 +19,9 @@ pub view LineCard(line: Line) {
         <PacketRow plots={plots} packets={line.packets?.get(i)}/>
       }
     </ul>
+    if line.shortage is some(shortage) {
+      <ShortageNotice number={number} line={line} shortage={shortage}/>
+    }
   </article>
 }
 

@@ -27,7 +27,7 @@ view OrderScreen(number: Int) at "/orders/{number}" in Shell {
   <OrderFigures order={@order}/>
   if not @order.note.is_blank() { <p class="note">{@order.note}</p> }
   <div class="stack">
-    for line in @order.lines { <LineCard line={line}/> }
+    for line in @order.lines { <LineCard number={number} line={line}/> }
     if @order.may_pack { <PackBar order={@order}/> }
   </div>
 }

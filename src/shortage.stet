@@ -1,0 +1,49 @@
+// What can be done for a variety that no longer fits its lot.
+import calls
+import server/backend { Tx, User }
+import ../share/choice
+import ../share/choice { Offer }
+import ./access
+import ./order { Portion }
+import ./state { State }
+import ./supply { Supply }
+
+// `room` is what the order's own lot has left for it, and `other_lot` is one that could fill it.
+pub data Shortage { room: Int, other_lot: Offer? }
+
+// Returns none if this portion of an open order fits.
+pub fn find(
+  db: State,
+  supply: Supply,
+  number: Int,
+  variety_id: Str,
+  portion: Portion,
+) -> Shortage? {
+  line = supply.of_lot(portion.lot_id)
+  if line.fits(number) { return none }
+  other_lot = choice.choose(supply.offers(db, variety_id, number), portion.plots)
+  Shortage { room: line.room_for(number), other_lot }
+}
+
+// Moves all of a variety's packets. `lot_id` is the lot that the person was offered, and is only
+// compared, so that they don't get one that they haven't seen.
+export mutation move(
+  user: User,
+  edit db: State,
+  edit tx: Tx,
+  number: Int,
+  variety_id: Text,
+  lot_id: Text,
+) {
+  var order = access.order(db, user, number, :move)
+  portion = copy order.portions.get(variety_id)
+    else fail calls.invalid("That variety is no longer in this order.")
+  shortage = find(db, Supply(db), number, variety_id, portion)
+    else fail calls.invalid("That variety fits its lot now, so it wasn't moved.")
+  if shortage.other_lot?.lot_id != lot_id {
+    fail calls.invalid("That lot is no longer the one on offer, so nothing was moved.")
+  }
+
+  order.portions[variety_id] = Portion { ..portion, lot_id, turn: tx.new_id() }
+  db.orders.put(number, order)
+}
