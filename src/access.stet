@@ -22,25 +22,26 @@ pub fn shown_event(user: User, event: Event) -> Event {
   if event is :packed(_) and not roles.is_technician(user.role) { :packed(none) } else { event }
 }
 
-pub type OrderAction = read | move | pack
+pub type OrderAction = read | change | move | cancel | pack
 
 // Returns why `user` may not do `action` to this order, or none if they may. The order's screen
 // asks this too, so it offers only what the server would allow.
 pub fn order_refusal(user: User, saved: Order, action: OrderAction) -> Str? {
   claim if result is none { saved.owner_id == user.id or user.role >= 1 }
 
-  if action is not :read and saved.status is :packed(_) {
-    return "This order has already been packed."
+  match saved.status {
+    :packed(_) if action is not :read => "This order has already been packed."
+    :canceled(_, _) if action is not :read => "This order has been canceled."
+    else => order_rules(action, saved.owner_id == user.id, roles.is_technician(user.role))
   }
-
-  order_rules(action, saved.owner_id == user.id, roles.is_technician(user.role))
 }
 
 // The first row that matches wins.
 table order_rules(action: OrderAction, is_owner: Bool, is_technician: Bool) -> Str? {
-  _     | false | false => "That isn't your order."
-  :pack | _     | false => "Only a technician can pack an order."
-  _     | _     | _     => none
+  _       | false | false => "That isn't your order."
+  :change | false | _     => "Only the researcher who placed an order can change it."
+  :pack   | _     | false => "Only a technician can pack an order."
+  _       | _     | _     => none
 }
 
 // Someone who may not see an order is told the same as if there were none.

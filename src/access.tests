@@ -22,6 +22,7 @@ test "each route keeps users apart" with scenarios {
     :shared("/_calls/lots/one"),
     :shared("/_calls/ordering/catalog"),
     :shared_input("POST /_calls/ordering/place", "variety_id"),
+    :shared_input("POST /_calls/ordering/change", "variety_id"),
   ])
 }
 

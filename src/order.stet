@@ -34,7 +34,7 @@ pub data PackedBatch { batch: Batch, quality: Quality }
 // What was in the packets when they left, by variety. No later test can reach this.
 pub data Packing { stamp: Stamp, batches: Map<Text, PackedBatch> }
 
-pub type Status = open | packed(Packing)
+pub type Status = open | packed(Packing) | canceled(stamp: Stamp, reason: Remark)
 
 // The portions are keyed by their variety's id, so a variety can't be split between two lots.
 pub data Order {

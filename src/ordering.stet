@@ -1,5 +1,5 @@
-// Placing an order.
-import calls
+// Placing, changing and canceling an order.
+import calls { Edit, Seen }
 import time
 import server/backend { Tx, User }
 import server/private_rows { Private }
@@ -7,7 +7,9 @@ import ../share/choice
 import ../share/choice { Offer }
 import ./access
 import ./dates
-import ./order { Order, PlotList, Portion, Trial }
+import ./order { Order, PlotList, Portion, Stamp, Trial }
+import ./orders
+import ./orders { Summary }
 import ./seed { Name, Remark }
 import ./state { State }
 import ./supply { Supply }
@@ -24,11 +26,10 @@ fn Request.trial(self) -> Trial { Trial { name: @trial_name, sow_on: @sow_on, no
 // A variety, with the lots that an order could take it from.
 pub data Listing { variety_id: Text, name: Text, species: Text, offers: List<Offer> }
 
-export query catalog(_user: User, db: State) -> List<Listing> {
-  catalog_for(db, db.next_order_number())
-}
-
-fn catalog_for(db: State, number: Int) -> List<Listing> {
+// `changing` is the order that's being changed, if any. The seed that it holds counts as available.
+export query catalog(user: User, db: State, changing: Int?) -> List<Listing> {
+  if changing is some(own) { _ = access.order(db, user, own, :change) }
+  number = changing else db.next_order_number()
   supply = Supply(db)
   db.varieties.all_by(it => it.name).map(row => Listing {
     variety_id: row.key(),
@@ -42,11 +43,53 @@ fn catalog_for(db: State, number: Int) -> List<Listing> {
 export mutation place(user: User, edit db: State, edit tx: Tx, request: Request) -> Int {
   check_sowing_date(request.sow_on, tx.now)
   number = db.next_order_number()
-  portions = portions_for(db, number, request.items, tx.new_id())
+  portions = portions_for(db, number, request.items, Map(), tx.new_id())
 
   db.orders.insert(number, Order { owner_id: user.id, placed_at: tx.now, portions })
   db.trials.insert(number, Private(user.id, request.trial()))
   number
+}
+
+export query editable(user: User, db: State, number: Int) -> Request {
+  request_of(access.order(db, user, number, :change), access.trial(db, user, number))
+}
+
+fn request_of(order: Order, trial: Trial) -> Request {
+  items = order.portions.map((variety_id, portion) => Item { variety_id, plots: portion.plots })
+  Request { trial_name: trial.name, sow_on: trial.sow_on, note: trial.note, items }
+}
+
+export mutation change(
+  user: User,
+  edit db: State,
+  edit tx: Tx,
+  number: Int,
+  edited: Edit<Request>,
+) -> Request {
+  order = access.order(db, user, number, :change)
+  saved = request_of(order, access.trial(db, user, number))
+  request = edited.over(saved)
+  if request.sow_on != saved.sow_on { check_sowing_date(request.sow_on, tx.now) }
+
+  portions = portions_for(db, number, request.items, order.portions, tx.new_id())
+  db.orders.put(number, Order { ..order, portions })
+  db.trials.put(number, Private(user.id, request.trial()))
+  request
+}
+
+export mutation cancel(
+  user: User,
+  edit db: State,
+  edit tx: Tx,
+  seen: Seen<Summary>,
+  reason: Remark,
+) {
+  number = seen.value.number
+  order = access.order(db, user, number, :cancel)
+  seen.check_unchanged(orders.summary_of(db, user, Supply(db), number, order))
+
+  stamp = Stamp { by: user.id, at: tx.now }
+  db.orders.put(number, Order { ..order, status: :canceled(stamp, reason) })
 }
 
 fn check_sowing_date(sow_on: time.Date, now: Moment) {
@@ -55,20 +98,38 @@ fn check_sowing_date(sow_on: time.Date, now: Moment) {
   }
 }
 
-// Chooses a lot for each item, and fails if any of them has none.
-fn portions_for(db: State, number: Int, items: [Item], turn: Str) -> Map<Text, Portion> {
+// Finds a lot for each item, and fails if any of them has none. `earlier` is what the order had
+// before, and `turn` is the place in line for whatever is new to its lot.
+fn portions_for(
+  db: State,
+  number: Int,
+  items: [Item],
+  earlier: Map<Text, Portion>,
+  turn: Str,
+) -> Map<Text, Portion> {
   supply = Supply(db)
   var portions = Map<Text, Portion>()
   for item in items {
-    name = access.variety(db, item.variety_id).name
-    if portions.has(item.variety_id) {
+    (variety_id, name) = (item.variety_id, access.variety(db, item.variety_id).name)
+    if portions.has(variety_id) {
       fail calls.invalid("{name} is listed twice. Put all of its plots together.")
     }
 
-    chosen = choice.choose(supply.offers(db, item.variety_id, number), item.plots)
+    offers = supply.offers(db, variety_id, number)
+    portions[variety_id] = portion_for(item.plots, offers, earlier.get(variety_id), turn)
       else fail calls.invalid("No single lot of {name} has enough free seed for those plots.")
-    portions[item.variety_id] = Portion { plots: item.plots, lot_id: chosen.lot_id, turn }
   }
 
   portions
+}
+
+fn portion_for(plots: PlotList, offers: [Offer], earlier: Portion?, turn: Str) -> Portion? {
+  match (choice.choose(offers, plots), earlier) {
+    (some(chosen), some(kept)) if chosen.is_current => Portion { ..kept, plots }
+    (some(chosen), _) => Portion { plots, lot_id: chosen.lot_id, turn }
+
+    // A variety that's short with nowhere to go doesn't stop the rest of the order being changed.
+    (none, some(kept)) if kept.plots == plots => kept
+    (none, _) => none
+  }
 }

@@ -12,7 +12,7 @@ import ./state { State }
 import ./supply { Supply }
 
 // An open order is either ready to pack, or short of seed.
-pub type Stage = ready | short | packed
+pub type Stage = ready | short | packed | canceled
 
 pub data Summary {
   key number: Int,
@@ -32,16 +32,14 @@ export query list(user: User, db: State) -> List<Summary> {
   supply = Supply(db)
   var summaries = List<Summary>()
   for number in access.order_numbers(db, user) {
-    order = access.order(db, user, number, :read)
-    lines = sheet.lines_of(db, supply, number, order)
-    summaries.push(summarize(db, user, number, order, lines))
+    summaries.push(summary_of(db, user, supply, number, access.order(db, user, number, :read)))
   }
 
   summaries
 }
 
 // Who closed an order, by name, and when.
-pub data Closing { by: Text, at: Moment }
+pub data Closing { by: Text, at: Moment, reason: Text = "" }
 
 pub data OrderPage {
   summary: Summary,
@@ -50,19 +48,24 @@ pub data OrderPage {
   closing: Closing?,
   lines: List<Line>,
   weights: Weights,
+  may_change: Bool,
+  may_cancel: Bool,
   may_pack: Bool,
 }
 
 export query one(user: User, db: State, number: Int) -> OrderPage {
   order = access.order(db, user, number, :read)
-  lines = sheet.lines_of(db, Supply(db), number, order)
+  supply = Supply(db)
+  lines = sheet.lines_of(db, supply, number, order)
   OrderPage {
-    summary: summarize(db, user, number, order, lines),
+    summary: summary_of(db, user, supply, number, order),
     note: access.trial(db, user, number).note,
     placed_at: order.placed_at,
     closing: closing_of(db, order),
     weights: Weights { number, batches: lines.filter_map(line => line.batch()) },
     lines,
+    may_change: access.order_refusal(user, order, :change) is none,
+    may_cancel: access.order_refusal(user, order, :cancel) is none,
     may_pack: access.order_refusal(user, order, :pack) is none,
   }
 }
@@ -71,11 +74,12 @@ fn closing_of(db: State, order: Order) -> Closing? {
   match order.status {
     :open => none
     :packed(Packing { stamp, .. }) => Closing { by: account.name_of(db, stamp.by), at: stamp.at }
+    :canceled(stamp, reason) => Closing { by: account.name_of(db, stamp.by), at: stamp.at, reason }
   }
 }
 
-fn summarize(db: State, user: User, number: Int, order: Order, lines: [Line]) -> Summary {
-  trial = access.trial(db, user, number)
+pub fn summary_of(db: State, user: User, supply: Supply, number: Int, order: Order) -> Summary {
+  (trial, lines) = (access.trial(db, user, number), sheet.lines_of(db, supply, number, order))
   Summary {
     number,
     trial: trial.name,
@@ -87,6 +91,7 @@ fn summarize(db: State, user: User, number: Int, order: Order, lines: [Line]) ->
     stage: match order.status {
       :open => if lines.all(line => line.shortage is none) { :ready } else { :short }
       :packed(_) => :packed
+      :canceled(_, _) => :canceled
     },
   }
 }

@@ -7,14 +7,15 @@ import ./shortage { Shortage }
 import ./state { State }
 import ./supply { Supply }
 
-// `packets` goes with `plots`, item for item. It's none if the lot's seed is dead.
+// `packets` goes with `plots`, item for item. It's none if the lot's seed is dead, and both it and
+// `quality` are none for a canceled order.
 pub data Line {
   key variety_id: Text,
   variety: Text,
   lot_id: Text,
   lot_code: Text,
   shelf: Text,
-  quality: Quality,
+  quality: Quality?,
   plots: List<Plots>,
   packets: List<Packets>?,
   shortage: Shortage? = none,
@@ -22,7 +23,7 @@ pub data Line {
 
 pub fn Line.batch(self) -> Batch? { Batch { lot_id: @lot_id, packets: try @packets } }
 
-// A packed order has the weights that were saved, and any other has today's.
+// A packed order has the weights that were saved, and an open one has today's.
 pub fn lines_of(db: State, supply: Supply, number: Int, order: Order) -> List<Line> {
   order.portions.map((variety_id, portion) => {
     line = line_for(db, variety_id, portion)
@@ -32,6 +33,7 @@ pub fn lines_of(db: State, supply: Supply, number: Int, order: Order) -> List<Li
         packed = packing.batches.get(variety_id) else panic("an order is packed whole")
         Line { ..line, quality: packed.quality, packets: packed.batch.packets }
       }
+      :canceled(_, _) => Line { ..line, quality: none, packets: none }
     }
   })
 }

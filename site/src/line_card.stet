@@ -12,7 +12,7 @@ pub view LineCard(number: Int, line: Line) {
         <a href="/lots/{line.lot_id}">"Lot {line.lot_code}"</a>
         if not line.shelf.is_blank() { " · Shelf {line.shelf}" }
       </p>
-      <small class="muted">{wording.quality(line.quality)}</small>
+      if line.quality is some(quality) { <small class="muted">{wording.quality(quality)}</small> }
     </div>
     <ul class="packets">
       for i, plots in line.plots key i {

@@ -10,7 +10,7 @@ import ./layout { Field, Shell }
 import ./wording
 
 view NewOrderScreen() at "/orders/new" in Shell {
-  live catalog = await Server.ordering.catalog()
+  live catalog = await Server.ordering.catalog(none)
   var draft = Draft<Request>.blank()
 
   <title>"Order seed"</title>
@@ -38,6 +38,39 @@ view NewOrderScreen() at "/orders/new" in Shell {
         "Discard"
       </button>
       <button class="primary" disabled={@draft.items.is_empty()}>"Place the order"</button>
+    </footer>
+  </form>
+}
+
+view ChangeOrderScreen(number: Int) at "/orders/{number}/change" in Shell {
+  live saved = await Server.ordering.editable(number)
+  live catalog = await Server.ordering.catalog(number)
+  var draft = Draft.of(@saved)
+
+  <title>"Change order {number}"</title>
+  <header><h1>"Change order {number}"</h1></header>
+  <form
+    class="order-form"
+    edits={edit @draft}
+    key={number}
+    on.submit={
+      await Server.ordering.change(number, form)
+      router.push("/orders/{number}")
+    }
+  >
+    <OrderFields draft={edit @draft} catalog={@catalog}/>
+    <drafts.Autosave name="order {number}"/>
+    <footer>
+      <button
+        type="button"
+        on.click={
+          form.reset()
+          router.push("/orders/{number}")
+        }
+      >
+        "Discard"
+      </button>
+      <button class="primary" disabled={@draft.items.is_empty()}>"Save the changes"</button>
     </footer>
   </form>
 }

@@ -1,6 +1,7 @@
 // One order, with the weight of every packet.
 import locale
-import ../../src/orders { OrderPage }
+import ../../src/orders { Closing, OrderPage }
+import ./cancel_dialog { CancelButton }
 import ./layout { Shell }
 import ./line_card { LineCard }
 import ./pack_bar { PackBar }
@@ -20,9 +21,13 @@ view OrderScreen(number: Int) at "/orders/{number}" in Shell {
         "Order {number} · {@summary.researcher} · placed {locale.moment_date(@order.placed_at)}"
       </p>
     </hgroup>
+    if @order.may_cancel { <CancelButton summary={@summary}/> }
+    if @order.may_change {
+      <a class="button" href="/orders/{number}/change">"Change"</a>
+    }
   </header>
   if @order.closing is some(closing) {
-    <p class="alert success">"Packed by {closing.by} on {locale.moment_date(closing.at)}."</p>
+    <ClosingNotice closing={closing} is_packed={@summary.stage is :packed}/>
   }
   <OrderFigures order={@order}/>
   if not @order.note.is_blank() { <p class="note">{@order.note}</p> }
@@ -30,6 +35,15 @@ view OrderScreen(number: Int) at "/orders/{number}" in Shell {
     for line in @order.lines { <LineCard number={number} line={line}/> }
     if @order.may_pack { <PackBar order={@order}/> }
   </div>
+}
+
+view ClosingNotice(closing: Closing, is_packed: Bool) {
+  live verb = if is_packed { "Packed" } else { "Canceled" }
+  live ending = if closing.reason.is_blank() { "." } else { ": {closing.reason}" }
+
+  <p class="alert" class.success={is_packed}>
+    "{@verb} by {closing.by} on {locale.moment_date(closing.at)}{@ending}"
+  </p>
 }
 
 view OrderFigures(order: OrderPage) {

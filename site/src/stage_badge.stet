@@ -5,5 +5,6 @@ pub view StageBadge(stage: Stage) {
     :ready => <span class="badge success">"Ready to pack"</span>
     :short => <span class="badge danger">"No longer fits"</span>
     :packed => <span class="badge hue-1">"Packed"</span>
+    :canceled => <span class="badge">"Canceled"</span>
   }
 }

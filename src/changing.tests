@@ -1,0 +1,143 @@
+// Changing and canceling an order that has been placed.
+import calls { Edit, Seen }
+import test_tabs { css }
+import server/scenarios { TestClient, wait }
+import ./main { play }
+import ./ordering
+import ./orders { Stage }
+import ./station {
+  add_lot, add_variety, figures, pack, pick_variety, place, plots, record_test, researcher,
+  type_plots, with_one_lot,
+}
+import ./packing
+
+with scenarios
+
+fn set_count(owner: TestClient, number: Int, count: Int) {
+  saved = owner.send(Server.ordering.editable(number))
+  var changed = copy saved
+  changed.items[0].plots = [plots(count)]
+  _ = owner.send(Server.ordering.change(number, Edit.of(saved, changed)))
+}
+
+fn cancel(client: TestClient, number: Int) {
+  client.send(Server.ordering.cancel(Seen.of(client.send(Server.orders.one(number)).summary), ""))
+}
+
+fn stages(client: TestClient) -> List<Stage> {
+  client.send(Server.orders.list()).map(order => order.stage)
+}
+
+test "a researcher cuts a short order until it fits, and adds a variety" with test_tabs {
+  play(() => {
+    (tom, ann, apex, a1) = with_one_lot(700)
+    _ = add_lot(tom, add_variety(tom, "Blaze"), "B1", 900, germination: 90)
+    _ = place(ann, apex, 4)
+    record_test(tom, a1, 60)
+
+    tab = ann.open_tab("/orders/1")
+    tab.click("Change")
+    expect tab.has_text(css(".verdict"), "with 700 g of the 800 g needed")
+    type_plots(tab, "Apex", ["2", "1.5", "3"])
+    pick_variety(tab, "Blaze")
+    tab.type("Note for the technician (optional)", "Three replicates")
+    tab.click("Save the changes")
+    expect tab.address() == "/orders/1" and tab.is_visible("Ready to pack")
+    expect tab.texts(css(".weight")) == ["3 × 200 g", "3 × 134 g"]
+    expect tab.is_visible("Three replicates")
+  })
+}
+
+test "a changed order keeps its lot and its place, but can't grow into another's seed" {
+  play(() => {
+    (tom, ann, apex, a1) = with_one_lot(1_050)
+    _ = (place(ann, apex, 4), place(ann, apex, 2))
+    expect set_count(ann, 1, 6) fails e and e.message.contains("No single lot of Apex")
+
+    _ = add_lot(tom, apex, "A0", 900, harvest_year: 2020)
+    set_count(ann, 1, 5)
+    record_test(tom, a1, 75)
+    expect stages(ann) == [:ready, :short]
+
+    set_count(ann, 1, 6)
+    expect ann.send(Server.orders.one(1)).lines[0].lot_code == "A0"
+    expect stages(ann) == [:ready, :ready]
+  })
+}
+
+test "an order that's short and late can still have its note changed, but not grow" {
+  play(() => {
+    (tom, ann, apex, a1) = with_one_lot(700)
+    var request = station.order_of([ordering.Item { variety_id: apex, plots: [plots(4)] }])
+    request.sow_on = station.day("2027-03-01")
+    _ = ann.send(Server.ordering.place(request))
+    record_test(tom, a1, 60)
+    wait(48h)
+
+    noted = ordering.Request { ..request, note: "Waiting for seed" }
+    expect ann.send(Server.ordering.change(1, Edit.of(request, noted))) == noted
+    expect set_count(ann, 1, 5) fails e and e.kind is :invalid
+
+    earlier = ordering.Request { ..noted, sow_on: station.day("2027-02-20") }
+    expect ann.send(Server.ordering.change(1, Edit.of(noted, earlier))) fails e
+      and e.message == "That date has already passed."
+  })
+}
+
+test "packing is refused if the researcher has changed the plots meanwhile" {
+  play(() => {
+    (tom, ann, apex, _) = with_one_lot(1_000)
+    outdated = tom.send(Server.orders.one(place(ann, apex, 4))).weights
+    set_count(ann, 1, 5)
+    expect tom.send(Server.packing.pack(Seen.of(outdated))) fails e
+      and e.message.contains("weights have changed")
+  })
+}
+
+test "only its researcher can change an order, and only while it's open" with test_tabs {
+  play(() => {
+    (tom, ann, apex, _) = with_one_lot(1_000)
+    saved = ann.send(Server.ordering.editable(place(ann, apex, 4)))
+    changing = Server.ordering.change(1, Edit.of(saved, saved))
+    expect not tom.open_tab("/orders/1").is_visible("Change")
+    expect tom.send(changing) fails e and e.message.contains("Only the researcher who placed")
+    bo = researcher("bo")
+    expect bo.send(changing) fails e and e.kind is :not_found
+    expect bo.send(Server.ordering.catalog(1)) fails e and e.kind is :not_found
+
+    pack(tom, 1)
+    tab = ann.open_tab("/orders/1")
+    expect not tab.is_visible("Change") and not tab.is_visible("Cancel the order")
+    expect ann.send(changing) fails e and e.message == "This order has already been packed."
+    expect cancel(ann, 1) fails e and e.message == "This order has already been packed."
+  })
+}
+
+test "canceling an order gives its seed to one that was short" with test_tabs {
+  play(() => {
+    (tom, ann, apex, a1) = with_one_lot(1_000)
+    _ = (place(ann, apex, 4), place(ann, apex, 2))
+    record_test(tom, a1, 60)
+    tab = tom.open_tab("/orders/1")
+    tab.click("Cancel the order")
+    tab.type("Reason (optional)", "The field is flooded")
+    tab.click("Yes, cancel it")
+    expect stages(ann) == [:canceled, :ready]
+
+    anns = ann.open_tab("/orders/1")
+    expect anns.is_visible("Canceled by tom on Mar 1, 2027: The field is flooded")
+    expect anns.texts(css(".weight")) == ["4 × –"] and figures(anns)[3] == "–"
+    expect pack(tom, 1) fails e and e.message == "This order has been canceled."
+  })
+}
+
+test "a cancellation is refused from a stranger, and if the order has changed since it was seen" {
+  play(() => {
+    (tom, ann, apex, _) = with_one_lot(1_000)
+    seen = Seen.of(tom.send(Server.orders.one(place(ann, apex, 4))).summary)
+    expect researcher("bo").send(Server.ordering.cancel(seen, "")) fails e and e.kind is :not_found
+    set_count(ann, 1, 2)
+    expect tom.send(Server.ordering.cancel(seen, "")) fails e and e.code == "changed_elsewhere"
+    cancel(ann, 1)
+  })
+}
