@@ -58,6 +58,9 @@ fieldset[name=code] { display: contents }
 .line > .alert { flex: 1 1 100%; display: flex; flex-wrap: wrap; align-items: center; gap: .5rem 1rem }
 .line > .alert p { flex: 1 1 20rem }
 .pack-bar { position: sticky; bottom: 1rem; padding-block: .75rem; box-shadow: 0 2px 16px rgb(0 0 0 / .14) }
+.line.done { background: var(--success-soft) }
+.tick[aria-pressed=true] { color: var(--success) }
+.pack-bar progress { width: 8rem }
 .pack-bar p { margin: 0 }
 
 /* The order form */

@@ -3,7 +3,7 @@
 import calls
 import server/backend { User }
 import server/private_rows { Private }
-import ./order { Order, Trial }
+import ./order { Order, Portion, Trial }
 import ./roles
 import ./seed { Event, Lot, Variety }
 import ./state { State }
@@ -50,6 +50,10 @@ pub fn order(db: State, user: User, number: Int, action: OrderAction) -> Order {
   if order_refusal(user, saved, :read) is not none { fail no_such_order() }
   if order_refusal(user, saved, action) is some(reason) { fail calls.forbidden(reason) }
   saved
+}
+
+pub fn portion(saved: Order, variety_id: Str) -> Portion {
+  saved.portions.get(variety_id) else fail calls.invalid("That variety is no longer in this order.")
 }
 
 fn no_such_order() -> calls.CallError { calls.not_found("You have no order with that number.") }

@@ -7,18 +7,11 @@ import ./ordering
 import ./orders { Stage }
 import ./station {
   add_lot, add_variety, figures, pack, pick_variety, place, plots, record_test, researcher,
-  type_plots, with_one_lot,
+  set_count, type_plots, with_one_lot,
 }
 import ./packing
 
 with scenarios
-
-fn set_count(owner: TestClient, number: Int, count: Int) {
-  saved = owner.send(Server.ordering.editable(number))
-  var changed = copy saved
-  changed.items[0].plots = [plots(count)]
-  _ = owner.send(Server.ordering.change(number, Edit.of(saved, changed)))
-}
 
 fn cancel(client: TestClient, number: Int) {
   client.send(Server.ordering.cancel(Seen.of(client.send(Server.orders.one(number)).summary), ""))

@@ -12,9 +12,10 @@ pub type PlotList = List<Plots>
   where 1 <= it.size <= 20, "Give each variety from 1 to 20 kinds of plot."
 
 // All that an order wants of one variety, and the one lot that it comes from. `turn` is its place
-// in that lot's line, and sorts after those of the orders that came earlier. There's no weight
-// here, since an open order always gets that from the lot's latest test.
-pub data Portion { plots: PlotList, lot_id: Text, turn: Text }
+// in that lot's line, and sorts after those of the orders that came earlier. Its weights aren't
+// saved, since an open order always gets those from the lot's latest test. `weighed` is only a note
+// of what a technician had on the scale when they ticked it off.
+pub data Portion { plots: PlotList, lot_id: Text, turn: Text, weighed: Batch? = none }
 
 // The packets of one variety.
 pub data Batch { lot_id: Text, packets: List<Packets> }
@@ -24,6 +25,10 @@ pub fn Batch.total(self) -> Int { packets.total_grams(@packets) }
 // What a portion weighs today, given its lot. It's none if the seed is dead.
 pub fn Portion.batch(self, lot: Lot) -> Batch? {
   Batch { lot_id: @lot_id, packets: try packets.packets_for(@plots, lot.quality()) }
+}
+
+pub fn Portion.is_weighed_wrongly(self, lot: Lot) -> Bool {
+  @weighed is not none and @weighed != @batch(lot)
 }
 
 // Who did something, by their id, and when.

@@ -39,3 +39,9 @@ pub fn takes_just_its_own_seed(number: Int, order: Order, before: State, after: 
     before.lot(lot_id).grams - after.lot(lot_id).grams == packed.batch.total()
   })
 }
+
+pub fn has_same_ticks(was: Order?, order: Order) -> Bool {
+  order.portions.all(
+    (variety_id, portion) => portion.weighed == was?.portions.get(variety_id)?.weighed
+  )
+}

@@ -126,7 +126,7 @@ fn portions_for(
 fn portion_for(plots: PlotList, offers: [Offer], earlier: Portion?, turn: Str) -> Portion? {
   match (choice.choose(offers, plots), earlier) {
     (some(chosen), some(kept)) if chosen.is_current => Portion { ..kept, plots }
-    (some(chosen), _) => Portion { plots, lot_id: chosen.lot_id, turn }
+    (some(chosen), _) => Portion { plots, lot_id: chosen.lot_id, turn, weighed: earlier?.weighed }
 
     // A variety that's short with nowhere to go doesn't stop the rest of the order being changed.
     (none, some(kept)) if kept.plots == plots => kept

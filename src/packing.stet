@@ -2,7 +2,7 @@
 import calls { Seen }
 import server/backend { Staff, Tx, User }
 import ./access
-import ./order { Batch, Order, PackedBatch, Packing, Stamp }
+import ./order { Batch, Order, PackedBatch, Packing, Portion, Stamp }
 import ./seed { Grams, Lot }
 import ./state { State }
 import ./stock
@@ -16,6 +16,32 @@ fn weights_of(db: State, number: Int, order: Order) -> Weights {
   Weights { number, batches }
 }
 
+// Notes that a variety's packets have been weighed, so that a later change to them isn't missed.
+export mutation tick(
+  staff: Staff,
+  edit db: State,
+  number: Int,
+  variety_id: Text,
+  seen: Seen<Batch>,
+) {
+  var order = access.order(db, User.of_staff(staff), number, :pack)
+  portion = access.portion(order, variety_id)
+  if not Supply(db).of_lot(portion.lot_id).fits(number) {
+    fail calls.invalid("That variety no longer fits its lot, so don't weigh it out yet.")
+  }
+
+  batch = portion.batch(db.lot(portion.lot_id)) else panic("a portion that fits has live seed")
+  seen.check_unchanged(batch, "Those weights have changed since you saw them. Use the new ones.")
+  order.portions[variety_id] = Portion { ..portion, weighed: batch }
+  db.orders.put(number, order)
+}
+
+export mutation clear_tick(staff: Staff, edit db: State, number: Int, variety_id: Text) {
+  var order = access.order(db, User.of_staff(staff), number, :pack)
+  order.portions[variety_id] = Portion { ..access.portion(order, variety_id), weighed: none }
+  db.orders.put(number, order)
+}
+
 // Nothing from `seen` is saved. It's only compared with the weights that the latest tests give.
 export mutation pack(staff: Staff, edit db: State, edit tx: Tx, seen: Seen<Weights>) {
   number = seen.value.number
@@ -25,6 +51,7 @@ export mutation pack(staff: Staff, edit db: State, edit tx: Tx, seen: Seen<Weigh
     weights_of(db, number, order),
     "The weights have changed since you saw them, so the order wasn't packed. Weigh the packets against the new ones.",
   )
+  check_ticks(db, order)
 
   packing = Packing { stamp: Stamp { by: tx.user_id, at: tx.now }, batches: freeze(db, order) }
   for _, packed in packing.batches { take_from_lot(edit db, edit tx, number, packed.batch) }
@@ -37,6 +64,14 @@ fn check_fits(db: State, number: Int, order: Order) {
     if supply.of_lot(portion.lot_id).fits(number) { continue }
     (code, name) = (db.lot(portion.lot_id).details.code, db.variety(variety_id).name)
     fail calls.invalid("Lot {code} no longer has enough {name}, so the order wasn't packed.")
+  }
+}
+
+fn check_ticks(db: State, order: Order) {
+  for variety_id, portion in order.portions {
+    if not portion.is_weighed_wrongly(db.lot(portion.lot_id)) { continue }
+    name = db.variety(variety_id).name
+    fail calls.invalid("{name} was weighed before its weights changed. Weigh it again first.")
   }
 }
 

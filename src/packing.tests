@@ -2,8 +2,12 @@ import tasks
 import test_tabs { css }
 import server/scenarios { kill, start, wait }
 import ./main { play }
+import ./ordering { Item }
 import ./orders
-import ./station { figures, on_hand, pack, place, record_test, technician, with_one_lot }
+import ./station {
+  add_lot, add_variety, figures, on_hand, order_of, pack, place, plots, record_test, set_count,
+  technician, with_one_lot,
+}
 
 with scenarios
 
@@ -91,7 +95,8 @@ test "an order that no longer fits can't take the seed that an earlier one holds
 test "a researcher can't pack even their own order" with test_tabs {
   play(() => {
     (_, ann, apex, _) = with_one_lot(1_000)
-    expect not ann.open_tab("/orders/{place(ann, apex, 4)}").is_visible("Mark as packed")
+    tab = ann.open_tab("/orders/{place(ann, apex, 4)}")
+    expect not tab.is_visible("Mark as packed") and not tab.is_visible("Apex is weighed")
     expect pack(ann, 1) fails e and e.kind is :forbidden
   })
 }
@@ -135,5 +140,60 @@ test "seed leaves the lot once, even if the server crashes or its disk fails" {
     _ = simulate(() => same_call.post_call(packing))
     same_call.send(packing)
     expect on_hand(tom) == [1_400] and tom.send(Server.orders.one(1)).summary.stage is :packed
+  })
+}
+
+// ## Ticks
+
+test "a variety that was weighed before a new test has to be weighed again" with test_tabs {
+  play(() => {
+    (tom, ann, apex, a1) = with_one_lot(1_000)
+    blaze = add_variety(tom, "Blaze")
+    _ = add_lot(tom, blaze, "B1", 1_000)
+    items = [apex, blaze].map(variety_id => Item { variety_id, plots: [plots(4)] })
+    tab = tom.open_tab("/orders/{ann.send(Server.ordering.place(order_of(items)))}")
+    tab.click("Apex is weighed")
+    expect tab.is_visible("1 of 2 varieties weighed")
+    tab.click("Blaze is weighed")
+
+    // The next morning, a fresh screen has the new weights, but the packets have the old ones.
+    record_test(tom, a1, 75)
+    tab.reload()
+    expect tab.texts(css(".outdated p")) == [
+      "Weigh these again. They were weighed as 4 × 150 g from lot A1, which is no longer right.",
+    ]
+    expect tab.is_disabled("Mark as packed")
+    expect pack(tom, 1) fails e and e.message.starts_with("Apex was weighed before")
+
+    (button, progress) = each(("Apex is weighed", 2), ("I've emptied them", 1))
+    tab.click(button)
+    expect tab.is_visible("{progress} of 2 varieties weighed")
+    pack(tom, 1)
+    expect on_hand(tom) == [360, 400]
+  })
+}
+
+test "a tick is refused at outdated weights, when the variety is short, and from a researcher" {
+  play(() => {
+    (tom, ann, apex, a1) = with_one_lot(700)
+    seen = tom.send(Server.orders.one(place(ann, apex, 4))).weights.batches[0]
+    ticking = Server.packing.tick(1, apex, Seen.of(seen))
+    expect ann.send(ticking) fails e and e.kind is :forbidden
+    expect ann.send(Server.packing.clear_tick(1, apex)) fails e and e.kind is :forbidden
+    record_test(tom, a1, 75)
+    expect tom.send(ticking) fails e and e.message.contains("weights have changed")
+    record_test(tom, a1, 60)
+    expect tom.send(ticking) fails e and e.message.contains("no longer fits")
+  })
+}
+
+test "a tick isn't lost when the researcher's change takes the variety to another lot" {
+  play(() => {
+    (tom, ann, apex, _) = with_one_lot(700)
+    seen = tom.send(Server.orders.one(place(ann, apex, 4))).weights.batches[0]
+    tom.send(Server.packing.tick(1, apex, Seen.of(seen)))
+    _ = add_lot(tom, apex, "A2", 900)
+    set_count(ann, 1, 5)
+    expect pack(tom, 1) fails e and e.message.starts_with("Apex was weighed before")
   })
 }

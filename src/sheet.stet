@@ -7,6 +7,9 @@ import ./shortage { Shortage }
 import ./state { State }
 import ./supply { Supply }
 
+// Whether a technician has ticked off a variety of an open order, and at today's weights.
+pub type Tick = unweighed | weighed | outdated(lot_code: Text, weighed: Batch)
+
 // `packets` goes with `plots`, item for item. It's none if the lot's seed is dead, and both it and
 // `quality` are none for a canceled order.
 pub data Line {
@@ -19,6 +22,7 @@ pub data Line {
   plots: List<Plots>,
   packets: List<Packets>?,
   shortage: Shortage? = none,
+  tick: Tick = :unweighed,
 }
 
 pub fn Line.batch(self) -> Batch? { Batch { lot_id: @lot_id, packets: try @packets } }
@@ -28,7 +32,11 @@ pub fn lines_of(db: State, supply: Supply, number: Int, order: Order) -> List<Li
   order.portions.map((variety_id, portion) => {
     line = line_for(db, variety_id, portion)
     match order.status {
-      :open => Line { ..line, shortage: shortage.find(db, supply, number, variety_id, portion) }
+      :open => Line {
+        ..line,
+        shortage: shortage.find(db, supply, number, variety_id, portion),
+        tick: tick_of(db, portion),
+      }
       :packed(packing) => {
         packed = packing.batches.get(variety_id) else panic("an order is packed whole")
         Line { ..line, quality: packed.quality, packets: packed.batch.packets }
@@ -36,6 +44,12 @@ pub fn lines_of(db: State, supply: Supply, number: Int, order: Order) -> List<Li
       :canceled(_, _) => Line { ..line, quality: none, packets: none }
     }
   })
+}
+
+fn tick_of(db: State, portion: Portion) -> Tick {
+  weighed = portion.weighed else return :unweighed
+  if not portion.is_weighed_wrongly(db.lot(portion.lot_id)) { return :weighed }
+  :outdated(db.lot(weighed.lot_id).details.code, weighed)
 }
 
 fn line_for(db: State, variety_id: Str, portion: Portion) -> Line {

@@ -36,8 +36,7 @@ export mutation move(
   lot_id: Text,
 ) {
   var order = access.order(db, user, number, :move)
-  portion = copy order.portions.get(variety_id)
-    else fail calls.invalid("That variety is no longer in this order.")
+  portion = access.portion(order, variety_id)
   shortage = find(db, Supply(db), number, variety_id, portion)
     else fail calls.invalid("That variety fits its lot now, so it wasn't moved.")
   if shortage.other_lot?.lot_id != lot_id {

@@ -123,6 +123,12 @@ pub State is saved_state.Stored {
     kept_packers = tx.keeps_rule("only a technician can pack", is_technician or is_none_packed)
     proved require kept_packers
 
+    is_none_ticked = orders.all_changes(before.orders, (_, was, changed) => {
+      changed is some(order) and order_rules.has_same_ticks(was, order)
+    })
+
+    tx.guard_rule("only a technician can tick off a variety", is_technician or is_none_ticked)
+
     has_latest_weights = orders.all_changes(before.orders, (_, _, changed) => {
       changed is some(order) and order_rules.is_packed_at_latest_weights(order, before)
     })

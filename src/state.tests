@@ -161,3 +161,10 @@ test "a packed order never changes" {
   expect broken_rule_from(packed, each("ann", "tom"), db => db.orders.put(1, order_for("ann", 4)))
     .contains("never changes")
 }
+
+test "only a technician can tick off a variety" {
+  var ticked = order_for("ann", 4)
+  for _, edit portion in ticked.portions { portion.weighed = Batch { lot_id: "a1", packets: [] } }
+  expect broken_rule("tom", db => db.orders.put(1, ticked)) == ""
+  expect broken_rule("ann", db => db.orders.put(1, ticked)).contains("tick off")
+}

@@ -1,5 +1,5 @@
 // The people, seed and steps that the scenes share.
-import calls { Seen }
+import calls { Edit, Seen }
 import test_tabs { BrowserTab, css }
 import time
 import server/scenarios { TestClient }
@@ -63,6 +63,14 @@ pub fn order_of(items: List<Item>, trial: Str = "Shade trial") -> Request {
 // Orders one variety, and returns the order's number.
 pub fn place(client: TestClient, variety_id: Str, count: Int, trial: Str = "Shade trial") -> Int {
   client.send(Server.ordering.place(order_of([Item { variety_id, plots: [plots(count)] }], trial)))
+}
+
+// Changes how many plots an order's first variety is for.
+pub fn set_count(owner: TestClient, number: Int, count: Int) {
+  saved = owner.send(Server.ordering.editable(number))
+  var changed = copy saved
+  changed.items[0].plots = [plots(count)]
+  _ = owner.send(Server.ordering.change(number, Edit.of(saved, changed)))
 }
 
 // Packs an order from a screen that's up to date.

@@ -1,11 +1,13 @@
 // One variety of an order: its lot, and the packets to weigh from that.
 import ../../share/packets { Packets, Plots }
+import ../../src/order { Batch }
 import ../../src/sheet { Line }
 import ./shortage_notice { ShortageNotice }
+import ./ticks { OutdatedTick, TickButton }
 import ./wording
 
-pub view LineCard(number: Int, line: Line) {
-  <article class="card line">
+pub view LineCard(number: Int, line: Line, may_weigh: Bool) {
+  <article class="card line" class.done={line.tick is :weighed}>
     <div class="source">
       <h2>{line.variety}</h2>
       <p>
@@ -19,6 +21,12 @@ pub view LineCard(number: Int, line: Line) {
         <PacketRow plots={plots} packets={line.packets?.get(i)}/>
       }
     </ul>
+    if may_weigh and line.shortage is none and line.packets is some(packets) {
+      <TickButton number={number} line={line} batch={Batch { lot_id: line.lot_id, packets }}/>
+    }
+    if may_weigh and line.tick is :outdated(lot_code, weighed) {
+      <OutdatedTick number={number} line={line} lot_code={lot_code} weighed={weighed}/>
+    }
     if line.shortage is some(shortage) {
       <ShortageNotice number={number} line={line} shortage={shortage}/>
     }

@@ -32,7 +32,9 @@ view OrderScreen(number: Int) at "/orders/{number}" in Shell {
   <OrderFigures order={@order}/>
   if not @order.note.is_blank() { <p class="note">{@order.note}</p> }
   <div class="stack">
-    for line in @order.lines { <LineCard number={number} line={line}/> }
+    for line in @order.lines {
+      <LineCard number={number} line={line} may_weigh={@order.may_pack}/>
+    }
     if @order.may_pack { <PackBar order={@order}/> }
   </div>
 }

@@ -11,6 +11,8 @@ pub view PackBar(order: OrderPage) {
   // If a test changes the weights on this screen, the next press is stopped, and says so.
   live decision = calls.deciding_on(order.weights)
   live summary = order.summary
+  live obstacle = obstacle_to(order)
+  live weighed_count = order.lines.count(line => line.tick is :weighed)
 
   fn confirm() -> Bool {
     packets = @summary.packet_count.with_noun("packet", "packets")
@@ -22,14 +24,19 @@ pub view PackBar(order: OrderPage) {
   }
 
   <div class="card row pack-bar">
-    if @summary.stage is :short {
-      <p class="danger">"This order can't be packed until every variety fits."</p>
+    if @obstacle is some(reason) {
+      <p class="danger">{reason}</p>
     } else {
-      <p class="muted">"Weigh out every packet, and then mark the order as packed."</p>
+      <progress
+        aria-label="Weighed so far"
+        value={@weighed_count}
+        max={order.lines.size}
+      ></progress>
+      <p>"{@weighed_count} of {order.lines.size.with_noun("variety", "varieties")} weighed"</p>
     }
     <button
       class="primary end"
-      disabled={@summary.stage is :short}
+      disabled={@obstacle is not none}
       on.click={
         if await confirm() {
           await Server.packing.pack(@decision.seen)
@@ -40,4 +47,13 @@ pub view PackBar(order: OrderPage) {
       <Icon name={icons.package_check}/>"Mark as packed"
     </button>
   </div>
+}
+
+fn obstacle_to(order: OrderPage) -> Text? {
+  if order.summary.stage is :short {
+    return "This order can't be packed until every variety fits."
+  }
+
+  outdated = try order.lines.first_where(line => line.tick is :outdated(_, _))
+  "{outdated.variety} has to be weighed again first."
 }

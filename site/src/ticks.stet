@@ -1,0 +1,42 @@
+// Ticking off each variety at the scale.
+import calls
+import icons { Icon }
+import ../../src/order { Batch }
+import ../../src/packing
+import ../../src/sheet { Line }
+import ./wording
+
+pub view TickButton(number: Int, line: Line, batch: Batch) {
+  live decision = calls.deciding_on(batch)
+  live is_weighed = line.tick is :weighed
+
+  <button
+    class="tick"
+    aria-label="{line.variety} is weighed"
+    aria-pressed={@is_weighed}
+    on.click={
+      if @is_weighed {
+        await Server.packing.clear_tick(number, line.variety_id)
+      } else {
+        await Server.packing.tick(number, line.variety_id, @decision.seen)
+      }
+    }
+  >
+    <Icon name={if @is_weighed { icons.circle_check } else { icons.circle }}/>"Weighed"
+  </button>
+}
+
+pub view OutdatedTick(number: Int, line: Line, lot_code: Str, weighed: Batch) {
+  live weights =
+    weighed.packets.map(it => "{it.plots.count} × {wording.grams(it.grams)}").join(", ")
+
+  <div class="alert warning outdated">
+    <p>
+      <strong>"Weigh these again."</strong>
+      " They were weighed as {@weights} from lot {lot_code}, which is no longer right."
+    </p>
+    <button on.click={await Server.packing.clear_tick(number, line.variety_id)}>
+      "I've emptied them"
+    </button>
+  </div>
+}
