@@ -4,7 +4,8 @@ import ../share/packets { Plots }
 import ./main { play }
 import ./ordering { Item }
 import ./station {
-  add_lot, add_variety, figures, order_of, place, plots, record_test, researcher, rows, technician,
+  add_lot, add_variety, figures, order_of, pack, place, plots, record_test, researcher, rows,
+  technician, with_one_lot,
 }
 
 with scenarios
@@ -88,5 +89,25 @@ test "an open order is marked as late from the day after its sowing date" with t
     tab.close()
     wait(24h)
     expect ann.open_tab("/").is_visible("Late")
+  })
+}
+
+test "the first screen sorts the orders by stage, and adds up what's ready to pack" with test_tabs {
+  play(() => {
+    (tom, ann, apex, a1) = with_one_lot(1_800)
+    tab = tom.open_tab("/")
+    expect tab.is_visible("There are no open orders.") and figures(tab) == ["0", "0", "0 g"]
+
+    for i, trial in ["Shade", "Wear", "Salt", "Frost"] { _ = place(ann, apex, i + 1, trial) }
+    pack(tom, 2)
+    record_test(tom, a1, 60)
+    tab.reload()
+    expect tab.texts(css("[role=tab]")) == ["Open (3)", "Packed (1)", "Canceled (0)"]
+    expect tab.texts(css(".alert.danger")) == ["1 open order no longer fits: No. 4, Frost"]
+    expect figures(tab) == ["2", "4", "800 g"]
+    expect tab.texts(css(".row-link")) == ["Shade", "Salt", "Frost"]
+
+    tab.click("Packed (1)")
+    expect rows(tab) == ["Wear Apex 2 ann Apr 12, 2027 2 300 g Packed"]
   })
 }

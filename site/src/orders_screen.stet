@@ -3,13 +3,26 @@ import icons { Icon }
 import locale
 import time
 import extra/data_table { DataTable, column }
+import widgets/tabs
 import ../../src/account
-import ../../src/orders { Summary }
+import ../../src/orders { Stage, Summary }
 import ./layout { Shell }
 import ./stage_badge { StageBadge }
 import ./wording
 
-view OrdersScreen() at "/" in Shell {
+table Group | label: Str | default_sort: Str {
+  open      | "Open"     | "sow_on"
+  packed    | "Packed"   | "-number"
+  canceled  | "Canceled" | "-number"
+}
+
+table group_of(stage: Stage) -> Group {
+  :ready or :short => :open
+  :packed          => :packed
+  :canceled        => :canceled
+}
+
+view OrdersScreen(edit show: Group = :open) at "/" in Shell {
   live me = await Server.account.me()
   live listed = await Server.orders.list()
   live heading = if @me.is_technician { "Orders" } else { "Your orders" }
@@ -19,19 +32,69 @@ view OrdersScreen() at "/" in Shell {
     <h1>{@heading}</h1>
     <a class="button primary" href="/orders/new"><Icon name={icons.plus}/>"Order seed"</a>
   </header>
-  <OrderTable listed={@listed} shows_researcher={@me.is_technician}/>
+  <ShortOrders short={@listed.filter(order => order.stage is :short)}/>
+  if @me.is_technician {
+    <Workload ready={@listed.filter(order => order.stage is :ready)}/>
+  }
+  <tabs.Tabs
+    id="groups"
+    aria-label="Orders"
+    items={Group.all}
+    selected={@show}
+    on.select={@show = value}
+  >
+    view label(group) { "{group.label} ({in_group(@listed, group).size})" }
+  </tabs.Tabs>
+  <tabs.Panel id="groups">
+    <OrderTable
+      key={@show}
+      group={@show}
+      listed={in_group(@listed, @show)}
+      shows_researcher={@me.is_technician}
+    />
+  </tabs.Panel>
 }
 
-view OrderTable(listed: List<Summary>, shows_researcher: Bool) {
+fn in_group(listed: [Summary], group: Group) -> List<Summary> {
+  listed.filter(order => group_of(order.stage) == group)
+}
+
+view ShortOrders(short: List<Summary>) {
+  if short.is_empty() { return }
+
+  <div class="alert danger" role="alert">
+    <p>
+      <strong>"{wording.no_longer_fit(short.size)}: "</strong>
+      for i, order in short {
+        if i > 0 { "; " }
+        <a href="/orders/{order.number}">"No. {order.number}, {order.trial}"</a>
+      }
+    </p>
+  </div>
+}
+
+view Workload(ready: List<Summary>) {
+  <dl class="stats">
+    <div><dt>"Orders ready to pack"</dt><dd>"{ready.size}"</dd></div>
+    <div>
+      <dt>"Packets in them"</dt><dd>{ready.sum(order => order.packet_count).with_commas()}</dd>
+    </div>
+    <div>
+      <dt>"Seed in them"</dt><dd>{wording.grams(ready.sum(order => order.grams else 0))}</dd>
+    </div>
+  </dl>
+}
+
+view OrderTable(group: Group, listed: List<Summary>, shows_researcher: Bool) {
   var today = wording.today()
   live table = data_table.table(
     listed,
     order => "{order.number}",
     columns(shows_researcher),
-    default_sort: "sow_on",
+    default_sort: group.default_sort,
   )
 
-  <DataTable table={@table} label="Orders" empty="There are no orders here yet.">
+  <DataTable table={@table} label="Orders" empty="There are no {group.name} orders.">
     view cell(order, field) {
       <OrderCell order={order} field={field} today={@today}/>
     }
@@ -62,7 +125,7 @@ view OrderCell(order: Summary, field: Str, today: time.Date) {
     "researcher" => "{order.researcher}"
     "sow_on" => {
       "{locale.date(order.sow_on)}"
-      if order.stage is :ready | :short and order.sow_on < today {
+      if group_of(order.stage) is :open and order.sow_on < today {
         " " <span class="badge warning">"Late"</span>
       }
     }

@@ -10,7 +10,7 @@ pub view ShortageAlert(waiting: List<Waiting>) {
       <p>
         <strong>"{wording.no_longer_fit(@short.size)}: "</strong>
         for i, order in @short key i {
-          if i > 0 { ", " }
+          if i > 0 { "; " }
           <OrderLink order={order}/>
         }
       </p>
