@@ -63,6 +63,14 @@ fieldset[name=code] { display: contents }
 .pack-bar progress { width: 8rem }
 .pack-bar p { margin: 0 }
 
+/* Labels */
+.labels { display: grid; grid-template-columns: repeat(auto-fill, minmax(58mm, 1fr)); gap: 3mm; padding: 0; list-style: none }
+.labels li { display: grid; gap: 1mm; margin: 0; padding: 3mm; border: 1px dashed var(--input); background: var(--card); break-inside: avoid; overflow-wrap: anywhere }
+.labels p { margin: 0; flex-wrap: nowrap }
+.labels strong { font-size: 1.15rem }
+.labels .end { flex: none }
+@media print { .screen-only, .pack-bar { display: none } }
+
 /* The order form */
 .order-form { max-width: 58rem }
 .trial-fields { display: flex; flex-wrap: wrap; gap: 1rem }

@@ -111,3 +111,34 @@ test "the first screen sorts the orders by stage, and adds up what's ready to pa
     expect rows(tab) == ["Wear Apex 2 ann Apr 12, 2027 2 300 g Packed"]
   })
 }
+
+test "each packet has a label, which has no weight or lot until those are final" with test_tabs {
+  play(() => {
+    (tom, ann) = (technician(), researcher())
+    place_mixed_order(tom, ann)
+    tab = tom.open_tab("/orders/1")
+    tab.click("Labels")
+    expect tab.texts(css(".labels p"))[..2] == ["Apex ____ g", "Packet 1 of 4 · Lot ________"]
+
+    pack(tom, 1)
+    tab.reload()
+    expect tab.texts(css(".labels .end"))
+      == ["150 g", "150 g", "150 g", "150 g", "29 g", "29 g", "134 g", "134 g", "134 g"]
+    expect tab.texts(css(".labels li"))[5]
+      == "Apex 29 g Packet 2 of 2 · Lot A1 1 × 0.75 m at 15,000 live seeds/m² No. 1, Shade trial · Apr 12, 2027"
+  })
+}
+
+test "a second page of labels starts where the first one ends" with test_tabs {
+  play(() => {
+    (_, ann, apex, _) = with_one_lot(40_000)
+    _ = ann.send(Server.ordering.place(order_of([
+      Item { variety_id: apex, plots: [plots(3), plots(238), plots(1)] },
+    ])))
+    tab = ann.open_tab("/orders/1/labels")
+    expect tab.count(css(".labels li")) == 240
+    tab.visit("/orders/1/labels?page=2")
+    expect tab.texts(css(".labels p:nth-child(2)"))
+      == ["Packet 238 of 238 · Lot ________", "Packet 1 of 1 · Lot ________"]
+  })
+}

@@ -4,6 +4,7 @@ import calls { CallError }
 import site
 import ./layout { Layout, Welcome }
 import ./account_screen
+import ./labels_screen
 import ./lot_screen
 import ./lots_screen
 import ./new_lot_screen

@@ -1,4 +1,5 @@
 // One order, with the weight of every packet.
+import icons { Icon }
 import locale
 import ../../src/orders { Closing, OrderPage }
 import ./cancel_dialog { CancelButton }
@@ -22,6 +23,9 @@ view OrderScreen(number: Int) at "/orders/{number}" in Shell {
       </p>
     </hgroup>
     if @order.may_cancel { <CancelButton summary={@summary}/> }
+    if @summary.stage is not :canceled {
+      <a class="button" href="/orders/{number}/labels"><Icon name={icons.tag}/>"Labels"</a>
+    }
     if @order.may_change {
       <a class="button" href="/orders/{number}/change">"Change"</a>
     }
