@@ -39,6 +39,11 @@ fieldset[name=code] { display: contents }
 .bar span { background: var(--chart-1); border-inline-end: 2px solid var(--background) }
 .bar .short { background: repeating-linear-gradient(135deg, var(--destructive) 0 3px, var(--destructive-soft) 3px 8px) }
 .bar i { position: absolute; inset-block: 0; border: 2px solid var(--foreground); border-radius: .3rem }
+.chart { width: 100%; max-width: 30rem }
+.chart line { stroke: var(--border) }
+.chart .trend { stroke: var(--chart-1); stroke-width: 2 }
+.chart circle { fill: var(--chart-1); stroke: var(--background) }
+.chart text { font-size: 11px; fill: var(--muted-foreground) }
 .preview .number { white-space: nowrap }
 
 /* Orders. The weight of a packet is the largest thing on its card, to be read from the scale. */

@@ -71,3 +71,19 @@ test "a researcher sees their place in a lot's line, but not whose the others ar
     expect tab.is_visible("2 open orders no longer fit:")
   })
 }
+
+test "the chart has each day's last test, placed by its date and its result" with test_tabs {
+  play(() => {
+    (tom, _, _, a1) = with_one_lot(1_000)
+    record_test(tom, a1, 6, on: "2027-02-24")
+    record_test(tom, a1, 60, on: "2027-02-24")
+    record_test(tom, a1, 75, on: "2027-01-25")
+    tab = tom.open_tab("/lots/{a1}")
+
+    // The first test was on January 15, so these 40 days take 7 units each.
+    dots = [1, 2, 3].map(n => css(".chart circle:nth-of-type({n})"))
+    expect tab.count(css(".chart circle")) == 3
+    expect dots.map(dot => "{tab.attribute(dot, "cx") else ""},{tab.attribute(dot, "cy") else ""}")
+      == ["40,35", "110,40", "320,55"]
+  })
+}

@@ -4,6 +4,7 @@ import locale
 import ../../src/account
 import ../../src/lots { HistoryLine, LotPage }
 import ../../src/seed { Event, Test }
+import ./germination_chart { GerminationChart, tests_in }
 import ./layout { Shell }
 import ./lot_dialogs { EditLotDialog, ReweighDialog }
 import ./test_dialog { TestDialog }
@@ -15,6 +16,7 @@ type LotDialog = testing | reweighing | editing
 view LotScreen(id: Text) at "/lots/{id}" in Shell {
   live me = await Server.account.me()
   live lot = await Server.lots.one(id)
+  live tests = tests_in(@lot.history)
   var shown: LotDialog? = none
 
   <title>"Lot {@lot.details.code}"</title>
@@ -34,10 +36,15 @@ view LotScreen(id: Text) at "/lots/{id}" in Shell {
   if @lot.details.is_closed { <p class="alert">"This lot is closed to new orders."</p> }
   <ShortageAlert waiting={@lot.waiting}/>
   <LotFigures lot={@lot}/>
-  <section>
-    <h2>"Open orders, in the order that they came"</h2>
-    <WaitingList waiting={@lot.waiting} on_hand={@lot.grams}/>
-  </section>
+  <div class="columns">
+    <section class="wide">
+      <h2>"Open orders, first come, first served"</h2>
+      <WaitingList waiting={@lot.waiting} on_hand={@lot.grams}/>
+    </section>
+    if @tests.size > 1 {
+      <section><h2>"Germination over time"</h2><GerminationChart tests={@tests}/></section>
+    }
+  </div>
   <section>
     <h2>"History"</h2>
     <ul class="list history">
