@@ -6,10 +6,12 @@ import server/backend { Staff, Tx, User }
 import ./access
 import ./seed { Name, Variety }
 import ./state { State }
+import ./supply { Supply }
 
 pub data VarietyDetails { name: Name, species: Name }
 
-pub data ListedVariety { key id: Text, details: VarietyDetails }
+// `free` is the grams that new orders could use, over all of its lots.
+pub data ListedVariety { key id: Text, details: VarietyDetails, lot_count: Int, free: Int }
 
 pub VarietyDetails is fields.Fields
 pub ListedVariety is fields.Fields
@@ -20,9 +22,17 @@ fn details_of(variety: Variety) -> VarietyDetails {
 
 // They're in the order of their names.
 export query list(_user: User, db: State) -> List<ListedVariety> {
-  db.varieties
-    .all_by(it => it.name)
-    .map(row => ListedVariety { id: row.key(), details: details_of(row.value()) })
+  supply = Supply(db)
+  db.varieties.all_by(it => it.name).map(row => {
+    lots = db.lots.all_with_key(it => it.variety, row.key())
+    free = lots.map(lot => supply.free(lot.key(), lot.value()))
+    ListedVariety {
+      id: row.key(),
+      details: details_of(row.value()),
+      lot_count: free.size,
+      free: free.sum(),
+    }
+  })
 }
 
 export mutation add(_staff: Staff, edit db: State, edit tx: Tx, details: VarietyDetails) -> Text {

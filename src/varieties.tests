@@ -1,7 +1,7 @@
 import test_tabs
 import server/scenarios { anonymous }
 import ./main { play }
-import ./station { add_variety, researcher, rows, technician }
+import ./station { add_lot, add_variety, place, researcher, rows, technician, with_one_lot }
 
 with scenarios
 
@@ -16,7 +16,7 @@ test "a technician adds a variety, and corrects its name" with test_tabs {
     tab.click("Edit Apx")
     tab.type("Name", "Apex")
     tab.click("Save")
-    expect rows(tab) == ["Apex Tall fescue"]
+    expect rows(tab) == ["Apex Tall fescue 0 0 g"]
   })
 }
 
@@ -47,5 +47,16 @@ test "a researcher can only read the varieties, and a visitor can't" with test_t
     expect ann.send(Server.varieties.update(apex, Edit.of(details, details))) fails e
       and e.kind is :forbidden
     expect anonymous().send(Server.varieties.list()) fails e and e.kind is :signed_out
+  })
+}
+
+test "a variety's free seed leaves out what's ordered, and a lot that's dead" with test_tabs {
+  play(() => {
+    (tom, ann, apex, _) = with_one_lot(1_000)
+    _ = place(ann, apex, 4)
+    _ = (add_lot(tom, apex, "A2", 900), add_lot(tom, apex, "A3", 50, germination: 0))
+    _ = add_lot(tom, add_variety(tom, "Blaze", "Fine fescue"), "B1", 70)
+    expect rows(ann.open_tab("/varieties"))
+      == ["Apex Tall fescue 3 1,300 g", "Blaze Fine fescue 1 70 g"]
   })
 }

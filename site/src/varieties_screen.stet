@@ -6,6 +6,7 @@ import widgets/dialog
 import ../../src/account
 import ../../src/varieties { ListedVariety, VarietyDetails }
 import ./layout { DialogButtons, Field, Shell }
+import ./wording
 
 view VarietiesScreen() at "/varieties" in Shell {
   live me = await Server.account.me()
@@ -32,6 +33,7 @@ view VarietiesScreen() at "/varieties" in Shell {
     view cell(variety, field) {
       match field {
         "details.name" => <strong>{variety.details.name}</strong>
+        "free" => "{wording.grams(variety.free)}"
         "actions" => {
           <button
             class="ghost icon small"
@@ -55,6 +57,8 @@ fn columns(may_edit: Bool) -> List<data_table.Column> {
   var all: List<data_table.Column> = [
     data_table.column("details.name", "Variety"),
     data_table.column("details.species", "Species", filter: true),
+    data_table.column("lot_count", "Lots"),
+    data_table.column("free", "Free seed"),
   ]
 
   if may_edit { all.push(data_table.actions_column("Edit")) }
