@@ -9,6 +9,9 @@
 .who { flex-wrap: nowrap; justify-content: space-between }
 .who a { display: flex; align-items: center; gap: .6rem; min-width: 0; color: inherit; text-decoration: none; line-height: 1.2 }
 .who small { display: block; color: var(--muted-foreground); text-transform: capitalize }
+.alert a { color: inherit }
+.flow > .stats { margin-bottom: 1.5rem }
+.flow > .alert + .stats { margin-top: 1.5rem }
 
 /* Forms */
 .short-form { max-width: 28rem }
@@ -52,21 +55,25 @@ fieldset[name=code] { display: contents }
 .subtitle { display: flex; flex-wrap: wrap; align-items: center; gap: .25rem .6rem }
 .note { margin-block: 1.5rem; padding-inline-start: 1rem; border-inline-start: 3px solid var(--border); overflow-wrap: anywhere }
 .line { display: flex; flex-wrap: wrap; align-items: center; gap: .75rem 2rem }
-.source { flex: 1 1 15rem; display: grid; gap: .15rem; overflow-wrap: anywhere }
-.line :is(h2, p, div, ul) { margin-block: 0 }
+.source { flex: 0 1 16rem; display: grid; gap: .15rem; overflow-wrap: anywhere }
+.line :is(h2, p, div, ul), .line > button { margin: 0 }
 .source h2 { font-size: 1.2rem }
-.packets { flex: 3 1 26rem; display: grid; gap: .5rem; margin: 0; padding: 0; list-style: none }
+.packets { flex: 1 1 22rem; display: grid; gap: .5rem; margin: 0; padding: 0; list-style: none }
 .packets li { display: flex; flex-wrap: wrap; align-items: baseline; gap: 0 1rem }
 .weight { min-width: 9.5rem; font-size: 1.1rem; font-variant-numeric: tabular-nums; white-space: nowrap }
 .weight strong { font-size: 1.6rem }
 .packets .total { margin-inline-start: auto }
 .line > .alert { flex: 1 1 100%; display: flex; flex-wrap: wrap; align-items: center; gap: .5rem 1rem }
-.line > .alert p { flex: 1 1 20rem }
+.line > .alert p { flex: 1 1 20rem; max-width: none }
+.line > .alert button { background: var(--card) }
 .pack-bar { position: sticky; bottom: 1rem; padding-block: .75rem; box-shadow: 0 2px 16px rgb(0 0 0 / .14) }
 .line.done { background: var(--success-soft) }
 .tick[aria-pressed=true] { color: var(--success) }
 .pack-bar progress { width: 8rem }
 .pack-bar p { margin: 0 }
+
+/* On a phone, the navigation has the bottom of the window. */
+@media (width < 48rem) { .pack-bar { position: static } }
 
 /* Labels */
 .labels { display: grid; grid-template-columns: repeat(auto-fill, minmax(58mm, 1fr)); gap: 3mm; padding: 0; list-style: none }

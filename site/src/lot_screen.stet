@@ -37,7 +37,7 @@ view LotScreen(id: Text) at "/lots/{id}" in Shell {
   <ShortageAlert waiting={@lot.waiting}/>
   <LotFigures lot={@lot}/>
   <div class="columns">
-    <section class="wide">
+    <section>
       <h2>"Open orders, first come, first served"</h2>
       <WaitingList waiting={@lot.waiting} on_hand={@lot.grams}/>
     </section>

@@ -74,7 +74,7 @@ view ShortOrders(short: List<Summary>) {
 }
 
 view Workload(ready: List<Summary>) {
-  <dl class="stats">
+  <dl class="stats wide-only">
     <div><dt>"Orders ready to pack"</dt><dd>"{ready.size}"</dd></div>
     <div>
       <dt>"Packets in them"</dt><dd>{ready.sum(order => order.packet_count).with_commas()}</dd>
@@ -108,8 +108,8 @@ fn columns(shows_researcher: Bool) -> List<data_table.Column> {
     column("researcher", "Researcher", filter: true),
     column("sow_on", "Sowing"),
     column("packet_count", "Packets"),
-    column("grams", "Seed"),
-    column("stage", "Status", searchable: false),
+    column("grams", "Seed", cell_class: "wide-only"),
+    column("stage", "Status", cell_class: "card-top", searchable: false),
   ]
 
   all.filter(it => shows_researcher or it.field != "researcher")
