@@ -1,47 +1,89 @@
-// The longer of the tests that `State.rules` makes of a change to an order. `was` is none for an
-// order that's being placed.
-import ./order { Order }
+// What `State.rules` asks of a change to the orders. Throughout, `was` is none for an order that's
+// being placed, and `changed` is none for one that's being removed.
 import ./state { State }
 import ./supply { Supply }
 
-pub fn has_lots_of_its_varieties(order: Order, db: State) -> Bool {
-  order.portions.all((variety_id, portion) => db.lots.get(portion.lot_id)?.variety_id == variety_id)
-}
+// ## Who changes what
 
-// Only a change to a lot may leave an order short, so whatever is new in one has to fit.
-pub fn only_takes_what_fits(number: Int, was: Order?, order: Order, after: State) -> Bool {
-  var new_lots = List<Text>()
-  for variety_id, portion in order.portions {
-    earlier = was?.portions.get(variety_id)
-    if earlier?.lot_id != portion.lot_id or earlier?.plots != portion.plots {
-      new_lots.push(portion.lot_id)
-    }
-  }
-
-  if new_lots.is_empty() { return true }
-  supply = Supply(after)
-  new_lots.all(lot_id => supply.of_lot(lot_id).fits(number))
-}
-
-pub fn is_packed_at_latest_weights(order: Order, before: State) -> Bool {
-  packing = order.packing() else return true
-  order.portions.all((variety_id, portion) => {
-    before.lots.get(portion.lot_id) is some(lot)
-      and packing.batches.get(variety_id) is some(packed)
-      and portion.batch(lot) == packed.batch
+pub fn keep_their_owners(before: State, after: State, user_id: Str) -> Bool {
+  after.orders.all_changes(before.orders, (_, was, changed) => {
+    changed?.owner_id == (was?.owner_id else user_id)
   })
 }
 
-pub fn takes_just_its_own_seed(number: Int, order: Order, before: State, after: State) -> Bool {
-  packing = order.packing() else return true
-  Supply(before).can_fill(number, order) and packing.batches.all((_, packed) => {
-    lot_id = packed.batch.lot_id
-    before.lot(lot_id).grams - after.lot(lot_id).grams == packed.batch.total()
+pub fn only_own_trials_change(before: State, after: State, user_id: Str) -> Bool {
+  after.trials.all_changes(before.trials, (number, _, trial) => {
+    trial?.owner == user_id
+      and after.orders.get(number) is some(order)
+      and order.owner_id == user_id
+      and order.is_open()
   })
 }
 
-pub fn has_same_ticks(was: Order?, order: Order) -> Bool {
-  order.portions.all(
-    (variety_id, portion) => portion.weighed == was?.portions.get(variety_id)?.weighed
-  )
+// A technician may move, tick, pack or cancel someone else's order, but not change its plots.
+pub fn only_own_plots_change(before: State, after: State, user_id: Str, is_technician: Bool) -> Bool {
+  after.orders.all_changes(before.orders, (_, was, changed) => {
+    (some(earlier), some(order)) = (was, changed) else return true
+    earlier.owner_id == user_id or (is_technician and order.requested() == earlier.requested())
+  })
+}
+
+pub fn only_open_ones_change(before: State, after: State) -> Bool {
+  after.orders.all_old_rows(before.orders, order => order.is_open())
+}
+
+pub fn none_is_packed(before: State, after: State) -> Bool {
+  after.orders.all_changes(before.orders, (_, _, changed) => changed?.packing() is none)
+}
+
+pub fn none_is_ticked(before: State, after: State) -> Bool {
+  after.orders.all_changes(before.orders, (_, was, changed) => {
+    order = changed else return true
+    order.portions.all((id, portion) => portion.weighed == was?.portions.get(id)?.weighed)
+  })
+}
+
+// ## Seed
+
+pub fn use_lots_of_their_varieties(before: State, after: State) -> Bool {
+  after.orders.all_changes(before.orders, (_, _, changed) => {
+    order = changed else return true
+    order.portions.all((id, portion) => after.lots.get(portion.lot_id)?.variety_id == id)
+  })
+}
+
+// A lot may leave an order short, but whatever is new in an order has to fit.
+pub fn only_ask_for_what_fits(before: State, after: State) -> Bool {
+  after.orders.all_changes(before.orders, (number, was, changed) => {
+    order = changed else return true
+    supply = Supply(after)
+    order.portions.all((id, portion) => {
+      earlier = was?.portions.get(id)
+      is_as_it_was = earlier?.lot_id == portion.lot_id and earlier?.plots == portion.plots
+      is_as_it_was or supply.of_lot(portion.lot_id).fits(number)
+    })
+  })
+}
+
+pub fn are_packed_at_latest_weights(before: State, after: State) -> Bool {
+  after.orders.all_changes(before.orders, (_, _, changed) => {
+    order = changed else return true
+    packing = order.packing() else return true
+    order.portions.all((id, portion) => {
+      before.lots.get(portion.lot_id) is some(lot)
+        and packing.batches.get(id) is some(packed)
+        and portion.batch(lot) == packed.batch
+    })
+  })
+}
+
+pub fn take_just_their_own_seed(before: State, after: State) -> Bool {
+  after.orders.all_changes(before.orders, (number, _, changed) => {
+    order = changed else return true
+    packing = order.packing() else return true
+    Supply(before).can_fill(number, order) and packing.batches.all((_, packed) => {
+      lot_id = packed.batch.lot_id
+      before.lot(lot_id).grams - after.lot(lot_id).grams == packed.batch.total()
+    })
+  })
 }

@@ -74,6 +74,7 @@ test "a lot's history is never rewritten" {
 test "a lot keeps its variety" {
   expect broken_rule("tom", db => edit_lot(edit db, lot => { lot.variety_id = "other" }))
     .contains("another variety")
+  expect broken_rule("tom", db => db.varieties.remove("apex")).contains("is removed")
 }
 
 test "a lot's weight is what its history adds up to" {
