@@ -56,6 +56,11 @@ pub fn packets_for(all_plots: [Plots], quality: Quality) -> List<Packets>? {
 
 // What all those packets weigh together. Each has been rounded up already.
 pub fn grams_needed(all_plots: [Plots], quality: Quality) -> Int? {
+  claim (result is none) == (quality.germination.units == 0)
+  claim if result is some(total) {
+    total == all_plots.sum(plots => plots.count * (packet_grams(plots, quality) else 0))
+  }
+
   total_grams(try packets_for(all_plots, quality))
 }
 

@@ -27,7 +27,13 @@ pub type OrderAction = read | change | move | cancel | pack
 // Returns why `user` may not do `action` to this order, or none if they may. The order's screen
 // asks this too, so it offers only what the server would allow.
 pub fn order_refusal(user: User, saved: Order, action: OrderAction) -> Str? {
-  claim if result is none { saved.owner_id == user.id or user.role >= 1 }
+  spec is_owner = saved.owner_id == user.id
+  claim if action is :read { (result is none) == (is_owner or user.role >= 1) }
+  claim if action is not :read and result is none {
+    saved.is_open() and (is_owner or user.role >= 1)
+  }
+
+  claim if action is :change and result is none { is_owner }
 
   match saved.status {
     :packed(_) if action is not :read => "This order has already been packed."

@@ -24,6 +24,20 @@ pub fn Batch.total(self) -> Int { packets.total_grams(@packets) }
 
 // What a portion weighs today, given its lot. It's none if the seed is dead.
 pub fn Portion.batch(self, lot: Lot) -> Batch? {
+  // Packing and the rule that checks it both call this, so only these claims would see a slip here.
+  spec latest = Quality {
+    seeds_per_gram: lot.details.seeds_per_gram,
+    germination: lot.latest_test.germination,
+  }
+
+  claim (result is none) == (latest.germination.units == 0)
+  claim if result is some(batch) {
+    batch.lot_id == @lot_id and batch.packets.size == @plots.size and every i, plots in @plots {
+      batch.packets[i].plots == plots
+        and packets.packet_grams(plots, latest) == batch.packets[i].grams
+    }
+  }
+
   Batch { lot_id: @lot_id, packets: try packets.packets_for(@plots, lot.quality()) }
 }
 

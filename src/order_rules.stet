@@ -21,7 +21,12 @@ pub fn only_own_trials_change(before: State, after: State, user_id: Str) -> Bool
 }
 
 // A technician may move, tick, pack or cancel someone else's order, but not change its plots.
-pub fn only_own_plots_change(before: State, after: State, user_id: Str, is_technician: Bool) -> Bool {
+pub fn only_own_plots_change(
+  before: State,
+  after: State,
+  user_id: Str,
+  is_technician: Bool,
+) -> Bool {
   after.orders.all_changes(before.orders, (_, was, changed) => {
     (some(earlier), some(order)) = (was, changed) else return true
     earlier.owner_id == user_id or (is_technician and order.requested() == earlier.requested())

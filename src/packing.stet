@@ -12,6 +12,12 @@ import ./supply { Supply }
 pub data Weights { number: Int, batches: List<Batch> }
 
 fn weights_of(db: State, number: Int, order: Order) -> Weights {
+  claim every _, portion in order.portions {
+    if db.lots.row(portion.lot_id) is some(lot) and portion.batch(lot) is some(batch) {
+      result.batches.has(batch)
+    }
+  }
+
   batches = order.portions.values().filter_map(portion => portion.batch(db.lot(portion.lot_id)))
   Weights { number, batches }
 }
@@ -44,6 +50,11 @@ export mutation clear_tick(staff: Staff, edit db: State, number: Int, variety_id
 
 // Nothing from `seen` is saved. It's only compared with the weights that the latest tests give.
 export mutation pack(staff: Staff, edit db: State, edit tx: Tx, seen: Seen<Weights>) {
+  claim if succeeds {
+    (old db).orders.row(seen.value.number) is some(saved)
+      and seen.value == weights_of(old db, seen.value.number, saved)
+  }
+
   number = seen.value.number
   order = access.order(db, User.of_staff(staff), number, :pack)
   check_fits(db, number, order)

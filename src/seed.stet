@@ -41,6 +41,8 @@ pub fn Lot.quality(self) -> Quality {
 
 // Of two tests on one day, the later entry counts, so that a typing mistake can be corrected.
 pub fn Lot.after_test(self, new_test: Test) -> Lot {
+  claim if new_test.tested_on >= @latest_test.tested_on { result.latest_test == new_test }
+
   if new_test.tested_on < @latest_test.tested_on { return self }
   Lot { ..self, latest_test: new_test }
 }
