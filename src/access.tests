@@ -1,14 +1,20 @@
+import calls { Seen }
 import server/access_test { Customer }
-import server/scenarios { anonymous }
+import server/request_search
+import server/scenarios { TestClient, anonymous }
 import server/two_worlds
 import ./account { joined, signed_in }
 import ./main { play }
+import ./order { Batch }
 import ./ordering { Item }
 import ./people { invited }
 import ./station {
-  add_lot, add_variety, order_of, place, plots, record_test, researcher, technician,
+  add_lot, add_variety, order_of, place, plots, record_test, researcher, set_count, technician,
 }
 import ./shortage
+import ./packing
+import ./orders
+import ./stock
 
 // This fails if a user can see or change what's another's, or use what's only for staff. It finds
 // each export by itself, so only what the whole station shares is listed here.
@@ -32,12 +38,16 @@ test "only staff can tell what a member's email address is" with scenarios {
   set_time_limit(5m)
   two_worlds.run(play, worlds => {
     (admin, (bo, _)) = (signed_in("admin"), invited("bo"))
+    apex = add_variety(admin, "Apex")
+    a1 = add_lot(admin, apex, "A1", 5_000)
+    _ = place(bo, apex, 1)
     _ = worlds.secretly_either(
       owner: admin,
-      outsiders: [bo, anonymous()],
+      outsiders: [copy bo, anonymous()],
       () => admin.post_call(Server.people.invite("Ann", "ann@example.com", :researcher)),
       () => admin.post_call(Server.people.invite("Ann", "amy@example.com", :researcher)),
     )
+    meddle(bo, apex, a1)
   })
 }
 
@@ -47,7 +57,7 @@ test "a researcher can't tell what another's order is for, or how its plots are 
   two_worlds.run(play, worlds => {
     (tom, ann, bo) = (technician(), researcher(), researcher("bo"))
     apex = add_variety(tom, "Apex")
-    _ = add_lot(tom, apex, "A1", 5_000)
+    a1 = add_lot(tom, apex, "A1", 5_000)
 
     // Both orders take 600 g, since everyone may see how much of a lot is spoken for.
     shade = order_of([Item { variety_id: apex, plots: [plots(4)] }], "Shade trial")
@@ -59,7 +69,23 @@ test "a researcher can't tell what another's order is for, or how its plots are 
       () => ann.post_call(Server.ordering.place(wear)),
     )
     _ = place(bo, apex, 1, "Drought trial")
+    meddle(bo, apex, a1)
   })
+}
+
+// Tries, on order 1, the calls that two_worlds can't make up by itself.
+fn meddle(outsider: TestClient, variety_id: Str, lot_id: Str) {
+  for client in [copy outsider, anonymous()] {
+    _ = client.post_call(Server.shortage.move(1, variety_id, lot_id))
+    _ = client.post_call(Server.packing.tick(1, variety_id, Seen.of(Batch { lot_id, packets: [] })))
+  }
+}
+
+// This sends generated requests, moves the clock and restarts the server. It fails on a 500, which
+// is what a mutation gets if it lacks a refusal and runs into one of `State.rules`.
+test "no request breaks a rule" (seed: request_search.Seed) with scenarios {
+  set_time_limit(10m)
+  request_search.run(play, seed, set_up_users, requests: 300)
 }
 
 // List what a lower role may use after `except`, so that a route that's added later is refused too.
@@ -84,6 +110,10 @@ fn set_up_users(name: Str) -> Customer {
   numbers = [1, 2].map(i => place(user, variety_id, 2, "Trial {i} of {name}"))
   record_test(admin, old_lot, 20)
   user.send(Server.shortage.move(numbers[0], variety_id, new_lot))
+  set_count(user, numbers[0], 3)
+  batch = admin.send(Server.orders.one(numbers[0])).weights.batches[0]
+  admin.send(Server.packing.tick(numbers[0], variety_id, Seen.of(batch)))
+  admin.send(Server.stock.reweigh(new_lot, Seen.of(5_000), 900, ""))
   Customer {
     people: [user],
     staff: [copy admin, copy clerk],  // They may see every user's data.
