@@ -20,7 +20,7 @@ The brief doesn't settle these. Each has the answer that the app gives today.
 ### Packets
 - A packet weighs the plot's area × the live seeds wanted per m² ÷ (seeds per gram × germination), rounded up to a whole gram. Each packet is rounded by itself, so no plot gets too few live seeds, and none gets a spare gram.
 - All of an order's packets of one variety come from a single lot, which is a lot of that variety.
-- A new test changes the weights of open orders only. Once an order is packed or canceled, nothing about it changes.
+- A new test changes the weights of open orders only. Once an order is packed or canceled, its plots, lots and weights never change.
 - An order is packed at the weights that each lot's latest test gives. Packing from a screen that shows any other weights is refused.
 - An order is packed whole, and only once.
 
@@ -41,5 +41,10 @@ The brief doesn't settle these. Each has the answer that the app gives today.
 - When an order is changed, each variety keeps its lot and its place in line if it still fits there, and otherwise goes to the back of another lot's line. A variety that's short with nowhere to go may be left as it is.
 - A technician may tick off each variety as they weigh it. If its weights change afterward, the order can't be packed until that tick is renewed or cleared.
 - An order can't be given a sowing date that has passed. One whose date passes stays open, and is marked as late.
+- Until an order is packed, its labels leave the lot and the weight blank, so that nobody weighs from outdated paper.
+- Correcting a lot's weight or its seeds per gram affects its open orders just as a test does.
+- Correcting a variety's name or a lot's code shows everywhere, even on packed orders.
+- An order has up to 200 varieties, each with up to 20 kinds of plot, and up to 1,000 plots of each kind. A plot's side is at most 100 m.
+- The server doesn't know the station's time zone, so a date counts as today while it's today anywhere.
 - Nothing is deleted. An order is canceled, and a lot is closed or weighed down to nothing.
 - No two varieties have the same name, and no two lots the same code, whatever their case.
