@@ -176,3 +176,13 @@ test "the form places one order, whatever the network does" with test_tabs {
     expect tab.address() == "/orders/1" and free_grams(tom) == [1_400]
   })
 }
+
+test "Enter after a misspelled variety doesn't place the order without it" with test_tabs {
+  play(() => {
+    tom = technician()
+    _ = add_lot(tom, add_variety(tom, "Apex"), "A1", 2_000)
+    tab = begin_order(researcher())
+    pick_variety(tab, "Blzae")
+    expect tab.address() == "/orders/new" and free_grams(tom) == [2_000]
+  })
+}

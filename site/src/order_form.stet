@@ -108,7 +108,8 @@ view VarietyPicker(listings: List<Listing>, on.pick: Text) {
   var typed = ""
   live matches = listings.filter(it => text_search.contains("{it.name} {it.species}", @typed))
 
-  <div class="stack tight picker">
+  // When nothing matches, Enter would otherwise send the order without that variety.
+  <div class="stack tight picker" on.keydown.enter.prevent={}>
     <label for="picker">"Add a variety"</label>
     <combobox.Combobox
       id="picker"
