@@ -6,8 +6,8 @@ import ./main { play }
 import ./ordering
 import ./orders { Stage }
 import ./station {
-  add_lot, add_variety, figures, pack, pick_variety, place, plots, record_test, researcher,
-  set_count, type_plots, with_one_lot,
+  add_lot, add_variety, close_lot, figures, pack, pick_variety, place, plots, record_test,
+  researcher, set_count, type_plots, with_one_lot,
 }
 import ./packing
 
@@ -74,6 +74,16 @@ test "an order that's short and late can still have its note changed, but not gr
     earlier = ordering.Request { ..noted, sow_on: station.day("2027-02-20") }
     expect ann.send(Server.ordering.change(1, Edit.of(noted, earlier))) fails e
       and e.message == "That date has already passed."
+  })
+}
+
+test "a closed lot still serves an order that it has" {
+  play(() => {
+    (tom, ann, apex, a1) = with_one_lot(1_000)
+    _ = place(ann, apex, 4)
+    close_lot(tom, a1)
+    set_count(ann, 1, 5)
+    pack(tom, 1)
   })
 }
 

@@ -4,10 +4,9 @@ import server/scenarios { TestClient, anonymous, kill, start, wait }
 import ./lots
 import ./main { play }
 import ./station {
-  add_lot, add_variety, day, figures, order_of, pick_variety, place, plots, researcher, technician,
-  type_plots,
+  add_lot, add_variety, close_lot, day, figures, order_of, pick_variety, place, plots, researcher,
+  technician, type_plots,
 }
-import ./stock
 
 with scenarios
 
@@ -51,11 +50,7 @@ test "an order is refused whole if one of its varieties has only closed or dead 
     (tom, ann) = (technician(), researcher())
     (apex, blaze) = (add_variety(tom, "Apex"), add_variety(tom, "Blaze"))
     _ = (add_lot(tom, apex, "A1", 900), add_lot(tom, blaze, "B1", 900, germination: 0))
-    b2 = add_lot(tom, blaze, "B2", 900)
-    details = tom.send(Server.lots.one(b2)).details
-    var closed = copy details
-    closed.is_closed = true
-    _ = tom.send(Server.stock.update(b2, calls.Edit.of(details, closed)))
+    close_lot(tom, add_lot(tom, blaze, "B2", 900))
 
     both = order_of([apex, blaze].map(variety_id => Item { variety_id, plots: [plots(1)] }))
     expect ann.send(Server.ordering.place(both)) fails e and e.message.contains("lot of Blaze")
@@ -184,5 +179,22 @@ test "Enter after a misspelled variety doesn't place the order without it" with 
     tab = begin_order(researcher())
     pick_variety(tab, "Blzae")
     expect tab.address() == "/orders/new" and free_grams(tom) == [2_000]
+  })
+}
+
+test "with several lots, the form names the largest, and the one that comes nearest"
+    with test_tabs {
+  play(() => {
+    tom = technician()
+    apex = add_variety(tom, "Apex")
+    _ = add_lot(tom, apex, "A1", 590, germination: 60)
+    _ = (add_lot(tom, apex, "A2", 550), add_lot(tom, apex, "A3", 9_000, germination: 0))
+    tab = begin_order(researcher())
+    expect tab.has_text(css(".verdict"), "Lot A2 comes nearest, with 550 g of the 600 g needed.")
+
+    tab.click("Remove Apex")
+    expect tab.is_disabled("Place the order")
+    tab.type("Add a variety", "fescue")
+    expect tab.texts(css("[role=option] small")) == ["Tall fescue · up to 590 g"]
   })
 }

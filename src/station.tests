@@ -49,6 +49,14 @@ pub fn on_hand(client: TestClient) -> List<Int> {
   client.send(Server.lots.list()).map(lot => lot.grams)
 }
 
+pub fn close_lot(staff: TestClient, lot_id: Str) {
+  details = staff.send(Server.lots.one(lot_id)).details
+  _ = staff.send(Server.stock.update(lot_id, Edit.of(details, LotDetails {
+    ..details,
+    is_closed: true,
+  })))
+}
+
 pub fn record_test(staff: TestClient, lot_id: Str, germination: Percent, on: Str = "2027-03-01") {
   staff.send(Server.stock.record_test(lot_id, germination, day(on)))
 }

@@ -32,5 +32,8 @@ pub fn first_few(names: [Text]) -> Text {
   "{names[..2].join(", ")} and {names.size - 2} more"
 }
 
+expect first_few(["A", "B", "C"]) == "A, B, C"
+expect first_few(["A", "B", "C", "D"]) == "A, B and 2 more"
+
 // The date on this device.
 pub fn today() -> time.Date { locale.local_date(Clock.now()) else time.date(Clock.now()) }
