@@ -6,7 +6,7 @@ A web app for a turfgrass breeding station. Researchers order varieties by plot 
 
     ADMIN_EMAIL=you@example.com ADMIN_PASSWORD=a-long-password stet run --watch
 
-Open http://127.0.0.1:8081 and sign in as that manager. Add a variety and a lot, and invite people under People, which is the only way to join. With no mail settings, their links are printed in the terminal. A manager can demote or disable any other manager. This and `stet test` need Node 22.15 or later.
+Open http://127.0.0.1:8081 and sign in as that manager. Add a variety and a lot, and invite people under People, which is the only way to join. With no mail settings, their links are printed in the terminal. A manager can demote or disable any other manager. This and `stet test` need Node 22.15 or later, and a few of the tests need Chromium.
 
 ## What's proved
 
