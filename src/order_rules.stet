@@ -74,10 +74,31 @@ pub fn are_packed_at_latest_weights(before: State, after: State) -> Bool {
   after.orders.all_changes(before.orders, (_, _, changed) => {
     order = changed else return true
     packing = order.packing() else return true
-    order.portions.all((id, portion) => {
+    packing.batches.all((id, _) => order.portions.has(id)) and order.portions.all((id, portion) => {
       before.lots.get(portion.lot_id) is some(lot)
         and packing.batches.get(id) is some(packed)
         and portion.batch(lot) == packed.batch
+    })
+  })
+}
+
+pub fn record_their_lots_quality(before: State, after: State) -> Bool {
+  after.orders.all_changes(before.orders, (_, _, changed) => {
+    packing = changed?.packing() else return true
+    packing.batches.all((_, packed) => {
+      before.lots.get(packed.batch.lot_id) is some(lot)
+        and packed.quality.germination == lot.latest_test.germination
+        and packed.quality.seeds_per_gram == lot.details.seeds_per_gram
+    })
+  })
+}
+
+// This goes by the ticks that were saved, so a change can't get round it by clearing one as it packs.
+pub fn are_packed_as_ticked(before: State, after: State) -> Bool {
+  after.orders.all_changes(before.orders, (_, was, changed) => {
+    (some(earlier), some(packing)) = (was, changed?.packing()) else return true
+    earlier.portions.all((id, portion) => {
+      portion.weighed is none or portion.weighed == packing.batches.get(id)?.batch
     })
   })
 }

@@ -107,6 +107,10 @@ fn portions_for(
   earlier: Map<Text, Portion>,
   turn: Str,
 ) -> Map<Text, Portion> {
+  claim if succeeds {
+    every variety_id, portion in result { portion.weighed == earlier.get(variety_id)?.weighed }
+  }
+
   supply = Supply(db)
   var portions = Map<Text, Portion>()
   for item in items {

@@ -93,6 +93,12 @@ fn freeze(db: State, order: Order) -> Map<Text, PackedBatch> {
       and portion.batch(lot) == packed.batch
   }
 
+  claim every variety_id, packed in result {
+    order.portions.has(variety_id)
+      and db.lots.row(packed.batch.lot_id) is some(lot)
+      and packed.quality == lot.quality()
+  }
+
   var batches = Map<Text, PackedBatch>()
   for variety_id, portion in order.portions {
     lot = db.lot(portion.lot_id)

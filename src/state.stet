@@ -119,14 +119,30 @@ pub State is saved_state.Stored {
     )
     proved require kept_latest
 
-    tx.guard_rule(
+    kept_quality = tx.keeps_rule(
+      "a packed order records its lots' germination and seeds per gram",
+      order_rules.record_their_lots_quality(before, after),
+    )
+    proved require kept_quality
+
+    kept_weighing = tx.keeps_rule(
+      "an order isn't packed with a variety that was ticked off at other weights",
+      order_rules.are_packed_as_ticked(before, after),
+    )
+    proved require kept_weighing
+
+    kept_plots = tx.keeps_rule(
       "only its owner can change what an order asks for",
       order_rules.only_own_plots_change(before, after, tx.user_id, is_technician),
     )
-    tx.guard_rule(
+    proved require kept_plots
+
+    kept_ticks = tx.keeps_rule(
       "only a technician can tick off a variety",
       is_technician or order_rules.none_is_ticked(before, after),
     )
+    proved require kept_ticks
+
     tx.guard_rule(
       "packing takes just the seed that the order holds",
       order_rules.take_just_their_own_seed(before, after),

@@ -1,6 +1,6 @@
 // These tests break each rule on purpose. The mutations never do, so nothing else would notice if a
 // rule were weakened or removed.
-import ../share/packets { Packets }
+import ../share/packets { Packets, Quality }
 import ./order { Batch, PackedBatch, Packing, Portion, Stamp }
 import ./seed { LotDetails, Test }
 import ./station { day, plots }
@@ -144,6 +144,49 @@ test "an order is packed at the latest weights" {
   grams = each(149, 151)
   expect broken_rule("tom", db => force_pack(edit db, 1, grams, 4 * grams))
     .contains("latest weights")
+}
+
+// Packs order 1 properly, and then edits what was saved about its packets.
+fn pack_and_forge(edit db: State, forge: fn(edit Packing)) {
+  force_pack(edit db, 1, 150, 600)
+  _ = db.orders.update(1, order => {
+    if edit order.status is :packed(packing) { forge(edit packing) }
+  })
+}
+
+test "a packed order has no packets that weren't ordered" {
+  expect broken_rule("tom", db => pack_and_forge(edit db, packing => {
+    packing.batches["blaze"] = copy packing.batches["apex"]
+  })).contains("latest weights")
+}
+
+test "a packed order records its lots' germination and seeds per gram" {
+  quality = each(
+    Quality { seeds_per_gram: 500, germination: 80.1 },
+    Quality { seeds_per_gram: 501, germination: 80 },
+  )
+  expect broken_rule("tom", db => pack_and_forge(edit db, packing => {
+    packing.batches["apex"].quality = quality
+  })).contains("germination and seeds per gram")
+}
+
+// Ticks off order 1 as if its packets had been weighed at `grams` each, from that lot.
+fn ticked_at(grams: Int, lot_id: Str = "a1") -> State {
+  var state = sample_state()
+  weighed = Batch { lot_id, packets: [Packets { plots: plots(4), grams }] }
+  _ = state.orders.update(1, order => { order.portions["apex"].weighed = weighed })
+  state
+}
+
+test "an order isn't packed with a variety that was ticked off at other weights" {
+  expect broken_rule_from(ticked_at(150), "tom", db => force_pack(edit db, 1, 150, 600)) == ""
+
+  outdated = each(ticked_at(149), ticked_at(150, lot_id: "a2"))
+  is_cleared_first = each(false, true)
+  expect broken_rule_from(outdated, "tom", db => {
+    if is_cleared_first { db.orders.put(1, order_for("ann", 4)) }
+    force_pack(edit db, 1, 150, 600)
+  }).contains("ticked off at other weights")
 }
 
 test "packing takes just the seed that the order holds" {
