@@ -1,5 +1,6 @@
 // What `State.rules` asks of a change to the orders. Throughout, `was` is none for an order that's
 // being placed, and `changed` is none for one that's being removed.
+import ./order { Order }
 import ./state { State }
 import ./supply { Supply }
 
@@ -53,8 +54,14 @@ pub fn none_is_ticked(before: State, after: State) -> Bool {
 pub fn use_lots_of_their_varieties(before: State, after: State) -> Bool {
   after.orders.all_changes(before.orders, (_, _, changed) => {
     order = changed else return true
-    order.portions.all((id, portion) => after.lots.get(portion.lot_id)?.variety_id == id)
+    has_lots(after, order)
   })
+}
+
+fn has_lots(db: State, order: Order) -> Bool {
+  claim result == db.has_lots_for(order.portions)
+
+  order.portions.all((id, portion) => db.lots.get(portion.lot_id)?.variety_id == id)
 }
 
 // A lot may leave an order short, but whatever is new in an order has to fit.
@@ -93,7 +100,8 @@ pub fn record_their_lots_quality(before: State, after: State) -> Bool {
   })
 }
 
-// This goes by the ticks that were saved, so a change can't get round it by clearing one as it packs.
+// This goes by the ticks that were saved, so a change can't get round it by clearing one as it
+// packs.
 pub fn are_packed_as_ticked(before: State, after: State) -> Bool {
   after.orders.all_changes(before.orders, (_, was, changed) => {
     (some(earlier), some(packing)) = (was, changed?.packing()) else return true

@@ -111,6 +111,8 @@ fn portions_for(
     every variety_id, portion in result { portion.weighed == earlier.get(variety_id)?.weighed }
   }
 
+  claim if succeeds and db.has_lots_for(earlier) { db.has_lots_for(result) }
+
   supply = Supply(db)
   var portions = Map<Text, Portion>()
   for item in items {

@@ -18,6 +18,13 @@ pub fn lots_keep_their_varieties(before: State, after: State) -> Bool {
     })
 }
 
+pub fn lots_have_varieties(before: State, after: State) -> Bool {
+  after.lots.all_changes(before.lots, (_, _, changed) => {
+    lot = changed else return true
+    after.varieties.get(lot.variety_id) is not none
+  })
+}
+
 pub fn tests_only_get_newer(before: State, after: State) -> Bool {
   after.lots.all_changes(before.lots, (_, was, changed) => {
     (some(earlier), some(lot)) = (was, changed) else return true

@@ -4,7 +4,7 @@ import server/members
 import server/private_rows { Private }
 import server/saved_state
 import server/store
-import ./order { Order, OrderIndexes, Trial }
+import ./order { Order, OrderIndexes, Portion, Trial }
 import ./order_rules
 import ./roles
 import ./roles { Role }
@@ -35,6 +35,23 @@ pub fn State.variety(self, id: Str) -> Variety {
 }
 
 pub fn State.lot(self, id: Str) -> Lot { @lots.get(id) else panic("a lot is never removed") }
+
+// What the proofs may assume of the saved rows. `invariants` shows that it's always true.
+pub spec fn State.is_valid(self) -> Bool {
+  (every id: Text {
+    if @lots.row(id) is some(lot) { @varieties.row(lot.variety_id) is not none }
+  })
+    and every number: Int {
+      if @orders.row(number) is some(order) { @has_lots_for(order.portions) }
+    }
+}
+
+// Whether each of these portions is on a lot of its own variety.
+pub spec fn State.has_lots_for(self, portions: Map<Text, Portion>) -> Bool {
+  every variety_id, portion in portions { @lots.row(portion.lot_id)?.variety_id == variety_id }
+}
+
+pub proof fn new_state_is_valid() { claim State {}.is_valid() }
 
 // No order is ever removed, so no number is used twice.
 pub fn State.next_order_number(self) -> Int { @orders.size() + 1 }
@@ -151,6 +168,11 @@ pub State is saved_state.Stored {
       "an order only goes on a lot that has room for it",
       order_rules.only_ask_for_what_fits(before, after),
     )
+
+    // `invariants` would refuse a change that left the rows invalid. This shows that none tries.
+    if not tx.skips_proof {
+      proved require if before.is_valid() { after.is_valid() }
+    }
   }
 
   // These run after every change too, and a new release tests them on all the rows that it finds.
@@ -161,9 +183,16 @@ pub State is saved_state.Stored {
     )
     proved require kept_weights
 
-    checks.guard_rule(
-      "a variety's packets come from a lot of that variety",
-      order_rules.use_lots_of_their_varieties(before, after),
-    )
+    are_varieties_known = seed_rules.lots_have_varieties(before, after)
+    checks.guard_rule("a lot is of a known variety", are_varieties_known)
+
+    are_lots_right = order_rules.use_lots_of_their_varieties(before, after)
+    checks.guard_rule("a variety's packets come from a lot of that variety", are_lots_right)
+
+    // Those two guards are enough to show that the rows which a start finds are valid. They're
+    // named here because the prover doesn't learn them from `have_passed`.
+    proved require if before.is_valid() and checks.have_passed() {
+      if are_varieties_known and are_lots_right { after.is_valid() }
+    }
   }
 }

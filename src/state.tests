@@ -77,6 +77,12 @@ test "a lot keeps its variety" {
   expect broken_rule("tom", db => db.varieties.remove("apex")).contains("is removed")
 }
 
+test "a lot is of a known variety" {
+  empty = Lot { ..sample_state().lot("a1"), grams: 0 }
+  stray = Lot { ..empty, variety_id: "blaze", details: LotDetails { ..empty.details, code: "B1" } }
+  expect broken_rule("tom", db => db.lots.put("b1", stray)).contains("known variety")
+}
+
 test "a lot's weight is what its history adds up to" {
   expect broken_rule("tom", db => edit_lot(edit db, lot => { lot.grams = 900 })).contains("adds up")
   expect broken_rule("tom", db => db.history.put("next", entry(-100))).contains("adds up")

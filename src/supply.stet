@@ -65,6 +65,8 @@ pub fn Supply.can_fill(self, number: Int, order: Order) -> Bool {
 
 // The lots of a variety that the order `number` could use, in the order of their codes.
 pub fn Supply.offers(self, db: State, variety_id: Str, number: Int) -> List<Offer> {
+  claim every offer in result { db.lots.row(offer.lot_id)?.variety_id == variety_id }
+
   var offers = List<Offer>()
   for row in db.lots.all_with_key(it => it.variety, variety_id) {
     (lot, line) = (row.value(), @of_lot(row.key()))
