@@ -55,11 +55,15 @@ pub fn packets_for(all_plots: [Plots], quality: Quality) -> List<Packets>? {
 }
 
 // What all those packets weigh together. Each has been rounded up already.
+pub spec fn weight_of(all_plots: [Plots], quality: Quality) -> Int? {
+  claim if result is some(total) { total >= all_plots.size }
+
+  if quality.germination.units == 0 { return none }
+  all_plots.sum(plots => plots.count * (packet_grams(plots, quality) else 0))
+}
+
 pub fn grams_needed(all_plots: [Plots], quality: Quality) -> Int? {
-  claim (result is none) == (quality.germination.units == 0)
-  claim if result is some(total) {
-    total == all_plots.sum(plots => plots.count * (packet_grams(plots, quality) else 0))
-  }
+  claim result == weight_of(all_plots, quality)
 
   total_grams(try packets_for(all_plots, quality))
 }

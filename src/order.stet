@@ -74,11 +74,11 @@ pub fn Order.packing(self) -> Packing? {
   if @status is :packed(packing) { packing } else { none }
 }
 
-pub data OrderIndexes { owner: store.Index<Text>, open: store.Index<Int> }
+pub data OrderIndexes { owner: store.Index<Text>, is_open: store.Index<Bool> }
 
 pub OrderIndexes is store.Indexes<Int, Order> {
-  fn add_keys(edit self, number: Int, order: Order) {
+  fn add_keys(edit self, _number: Int, order: Order) {
     @owner.add(order.owner_id)
-    if order.is_open() { @open.add(number) }
+    if order.is_open() { @is_open.add(true) }
   }
 }

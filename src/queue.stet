@@ -7,31 +7,40 @@ pub data Need { order: Int, grams: Size? }
 pub data Place { need: Need, fits: Bool }
 
 pub fn Place.held(self) -> Int {
+  // `share_out` and its claims both call this, so only this claim would see a slip here.
+  claim if @fits and @need.grams is some(grams) { result == grams } else { result == 0 }
+
   if @fits { @need.grams else 0 } else { 0 }
 }
 
 // `left` is the seed that no order holds.
 pub data Queue { places: List<Place>, left: Int }
 
+// Whether this is `stock` grams, shared out first come, first served.
+pub spec fn Queue.shares_out(self, stock: Int) -> Bool {
+  // No gram is promised twice.
+  adds_up = @left >= 0 and @places.sum(place => place.held()) + @left == stock
+
+  // An order fits just when the earlier ones have left enough for it.
+  is_served_in_turn = every i in 0..@places.size {
+    @places[i].fits
+      == (@places[i].need.grams is some(grams)
+        and @places[..i].sum(place => place.held()) + grams <= stock)
+  }
+
+  // Nobody is told that they're short while the seed that they need lies unclaimed.
+  is_none_wasted = every place in @places {
+    if not place.fits and place.need.grams is some(grams) { grams > @left }
+  }
+
+  adds_up and is_served_in_turn and is_none_wasted
+}
+
 // The needs are in the order that they came to the lot, and are served in that order.
 pub fn share_out(stock: Size, needs: [Need]) -> Queue {
   claim result.places.size == needs.size
   claim every i in 0..needs.size { result.places[i].need == needs[i] }
-
-  // No gram is promised twice.
-  claim result.left >= 0 and result.places.sum(place => place.held()) + result.left == stock
-
-  // An order fits just when the earlier ones have left enough for it.
-  claim every i in 0..needs.size {
-    result.places[i].fits
-      == (needs[i].grams is some(grams)
-        and result.places[..i].sum(place => place.held()) + grams <= stock)
-  }
-
-  // Nobody is told that they're short while the seed that they need lies unclaimed.
-  claim every place in result.places {
-    if not place.fits and place.need.grams is some(grams) { grams > result.left }
-  }
+  claim result.shares_out(stock)
 
   var places = List<Place>(), left: Int = stock
   for need in needs {
@@ -51,10 +60,23 @@ pub fn Queue.free(self) -> Int {
 pub fn Queue.is_short(self) -> Bool { @places.any(place => not place.fits) }
 
 pub fn Queue.place_of(self, order: Int) -> Place? {
+  claim (result is none) == (every place in @places { place.need.order != order })
+  claim if result is some(place) { @places.has(place) and place.need.order == order }
+
   @places.first_where(place => place.need.order == order)
 }
 
-pub fn Queue.fits(self, order: Int) -> Bool { @place_of(order)?.fits == true }
+pub fn Queue.fits(self, order: Int) -> Bool {
+  claim if result {
+    any place in @places { place.need.order == order and place.fits }
+  }
+
+  claim if not result and @place_of(order) is not none {
+    any place in @places { place.need.order == order and not place.fits }
+  }
+
+  @place_of(order)?.fits == true
+}
 
 // The most that an order can have from this lot without taking seed that another one holds.
 pub fn Queue.room_for(self, order: Int) -> Int {

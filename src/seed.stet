@@ -36,6 +36,10 @@ pub data LotDetails {
 pub data Lot { variety_id: Text, details: LotDetails, grams: Grams, latest_test: Test }
 
 pub fn Lot.quality(self) -> Quality {
+  // The code, its rules and its claims all call this, so only this claim would see a slip here.
+  claim result.germination == @latest_test.germination
+    and result.seeds_per_gram == @details.seeds_per_gram
+
   Quality { seeds_per_gram: @details.seeds_per_gram, germination: @latest_test.germination }
 }
 

@@ -7,14 +7,33 @@ import ./order { Order, Portion }
 import ./queue { Need, Queue }
 import ./seed { Lot }
 import ./state { State }
+import ./waiting
 
 pub type Supply { queues: Map<Text, Queue> }
 
+// Whether this has the right line for every lot.
+pub spec fn Supply.is_of(self, db: State) -> Bool {
+  every lot_id: Text {
+    if db.lots.row(lot_id) is not none {
+      @queues.get(lot_id) is some(line) and waiting.is_line(db, lot_id, line)
+    }
+  }
+}
+
 pub fn Supply.new(db: State) -> Supply {
-  var waiting = open_portions(db), queues = Map<Text, Queue>()
+  claim if db.is_valid() { result.is_of(db) }
+
+  by_lot = open_portions(db)
+  var queues = Map<Text, Queue>()
   for row in db.lots.all() {
+    invariant every id: Text {
+      if db.is_valid() and db.lots.row(id) is not none and not _rest.rows_left().has(id) {
+        queues.get(id) is some(line) and waiting.is_line(db, id, line)
+      }
+    }
+
     lot = row.value()
-    queues[row.key()] = line_up(waiting.swap_remove(row.key()) else [], lot.grams, lot.quality())
+    queues[row.key()] = line_up(db, row.key(), by_lot.get(row.key()) else [], lot.quality())
   }
 
   Supply { queues }
@@ -22,28 +41,114 @@ pub fn Supply.new(db: State) -> Supply {
 
 // A lot's line as it would be if its seed were of this quality.
 pub fn queue_at(db: State, lot_id: Str, quality: Quality) -> Queue {
-  line_up(open_portions(db).get(lot_id) else [], db.lot(lot_id).grams, quality)
+  claim if db.is_valid() { waiting.is_line_at(db, lot_id, quality, result) }
+
+  line_up(db, lot_id, open_portions(db).get(lot_id) else [], quality)
 }
 
 data OpenPortion { order: Int, portion: Portion }
 
+// Whether each of these is waiting for the lot, and no order comes twice.
+spec fn are_waiting(db: State, lot_id: Str, found: [OpenPortion]) -> Bool {
+  (every it in found {
+    identical(waiting.portion_on(db, lot_id, it.order), some(it.portion))
+  })
+    and every j in 0..found.size {
+      every i in 0..j { found[i].order != found[j].order }
+    }
+}
+
+spec fn isnt_missed(db: State, lot_id: Str, found: [OpenPortion], number: Int) -> Bool {
+  waiting.portion_on(db, lot_id, number) is none or any it in found { it.order == number }
+}
+
+spec fn are_all_for(db: State, lot_id: Str, found: [OpenPortion]) -> Bool {
+  are_waiting(db, lot_id, found) and every number: Int { isnt_missed(db, lot_id, found, number) }
+}
+
 // These are by lot.
 fn open_portions(db: State) -> Map<Text, List<OpenPortion>> {
+  claim every lot_id: Text {
+    if db.is_valid() { are_all_for(db, lot_id, result.get(lot_id) else []) }
+  }
+
   var by_lot = Map<Text, List<OpenPortion>>()
-  for row in db.orders.all_by(it => it.open) {
-    for _, portion in row.value().portions {
-      by_lot.get_or_insert(portion.lot_id, []).push(OpenPortion { order: row.key(), portion })
+  numbers = db.orders.all_with_key(it => it.is_open, true).keys()
+  prove every j in 0..numbers.size {
+    every i in 0..j { numbers[i] != numbers[j] }
+  }
+
+  prove every number: Int {
+    numbers.has(number) == (db.orders.row(number)?.status is some(:open))
+  }
+
+  for done, number in numbers {
+    invariant every lot_id: Text {
+      found = by_lot.get(lot_id) else []
+      if db.is_valid() {
+        are_waiting(db, lot_id, found)
+          and (every it in found { numbers[..done].has(it.order) })
+          and every earlier in numbers[..done] { isnt_missed(db, lot_id, found, earlier) }
+      }
     }
+
+    add_portions(edit by_lot, db, number)
   }
 
   by_lot
 }
 
-fn line_up(waiting: [OpenPortion], stock: Size, quality: Quality) -> Queue {
-  needs = waiting
-    .sorted_by(it => it.portion.turn[..])
+// What one order adds to a lot's list.
+spec fn share_of(db: State, lot_id: Str, number: Int) -> [OpenPortion] {
+  portion = waiting.portion_on(db, lot_id, number) else return []
+  [OpenPortion { order: number, portion }]
+}
+
+fn add_portions(edit by_lot: Map<Text, List<OpenPortion>>, db: State, number: Int) {
+  proved require db.orders.row(number)?.status is some(:open)
+  claim every lot_id: Text {
+    was = (old by_lot).get(lot_id) else []
+    if db.is_valid() {
+      identical(by_lot.get(lot_id) else [], was + share_of(db, lot_id, number))
+    }
+  }
+
+  order = db.orders.get(number) else panic("an index only has rows that exist")
+  for _, portion in order.portions {
+    invariant every lot_id: Text {
+      (was, now) = ((old by_lot).get(lot_id) else [], by_lot.get(lot_id) else [])
+      is_done = db.lots.row(lot_id) is some(lot) and not _rest.has(lot.variety_id)
+      if db.is_valid() {
+        if is_done {
+          identical(now, was + share_of(db, lot_id, number))
+        } else {
+          identical(now, was)
+        }
+      }
+    }
+
+    by_lot.get_or_insert(portion.lot_id, []).push(OpenPortion { order: number, portion })
+  }
+}
+
+fn line_up(db: State, lot_id: Str, found: [OpenPortion], quality: Quality) -> Queue {
+  claim if are_all_for(db, lot_id, found) { waiting.is_line_at(db, lot_id, quality, result) }
+
+  needs = in_turn(db, lot_id, found)
     .map(it => Need { order: it.order, grams: packets.grams_needed(it.portion.plots, quality) })
-  queue.share_out(stock, needs)
+  queue.share_out(db.lot(lot_id).grams, needs)
+}
+
+fn in_turn(db: State, lot_id: Str, found: [OpenPortion]) -> List<OpenPortion> {
+  claim if are_all_for(db, lot_id, found) {
+    are_all_for(db, lot_id, result) and every j in 0..result.size {
+      every i in 0..j {
+        waiting.is_ahead(db, lot_id, result[i].order, result[j].order)
+      }
+    }
+  }
+
+  found.sorted_by(it => (it.portion.turn[..], it.order))
 }
 
 pub fn Supply.of_lot(self, lot_id: Str) -> read Queue {
