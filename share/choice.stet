@@ -14,6 +14,9 @@ pub data Offer {
 }
 
 pub fn Offer.can_fill(self, all_plots: [Plots]) -> Bool {
+  // `choose` and its claims both call this, so only this claim would see a slip here.
+  claim result == (packets.weight_of(all_plots, @quality) is some(grams) and grams <= @room)
+
   packets.grams_needed(all_plots, @quality) is some(grams) and grams <= @room
 }
 

@@ -64,19 +64,6 @@ fn has_lots(db: State, order: Order) -> Bool {
   order.portions.all((id, portion) => db.lots.get(portion.lot_id)?.variety_id == id)
 }
 
-// A lot may leave an order short, but whatever is new in an order has to fit.
-pub fn only_ask_for_what_fits(before: State, after: State) -> Bool {
-  after.orders.all_changes(before.orders, (number, was, changed) => {
-    order = changed else return true
-    supply = Supply(after)
-    order.portions.all((id, portion) => {
-      earlier = was?.portions.get(id)
-      is_as_it_was = earlier?.lot_id == portion.lot_id and earlier?.plots == portion.plots
-      is_as_it_was or supply.of_lot(portion.lot_id).fits(number)
-    })
-  })
-}
-
 pub fn are_packed_at_latest_weights(before: State, after: State) -> Bool {
   after.orders.all_changes(before.orders, (_, _, changed) => {
     order = changed else return true

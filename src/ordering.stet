@@ -3,7 +3,6 @@ import calls { Edit, Seen }
 import time
 import server/backend { Tx, User }
 import server/private_rows { Private }
-import ../share/choice
 import ../share/choice { Offer }
 import ./access
 import ./dates
@@ -43,7 +42,7 @@ export query catalog(user: User, db: State, changing: Int?) -> List<Listing> {
 export mutation place(user: User, edit db: State, edit tx: Tx, request: Request) -> Int {
   check_sowing_date(request.sow_on, tx.now)
   number = db.next_order_number()
-  portions = portions_for(db, number, request.items, Map(), tx.new_id())
+  portions = portions_for(db, Supply(db), number, request.items, Map(), tx.new_id())
 
   db.orders.insert(number, Order { owner_id: user.id, placed_at: tx.now, portions })
   db.trials.insert(number, Private(user.id, request.trial()))
@@ -71,7 +70,7 @@ export mutation change(
   request = edited.over(saved)
   if request.sow_on != saved.sow_on { check_sowing_date(request.sow_on, tx.now) }
 
-  portions = portions_for(db, number, request.items, order.portions, tx.new_id())
+  portions = portions_for(db, Supply(db), number, request.items, order.portions, tx.new_id())
   db.orders.put(number, Order { ..order, portions })
   db.trials.put(number, Private(user.id, request.trial()))
   request
@@ -98,10 +97,36 @@ fn check_sowing_date(sow_on: time.Date, now: Moment) {
   }
 }
 
+// Whether these are what the open order `number` has, or it has yet to be placed and has none.
+spec fn are_portions_of(db: State, number: Int, portions: Map<Text, Portion>) -> Bool {
+  order = db.orders.row(number) else return portions.is_empty()
+  order.status is :open and identical(order.portions, portions)
+}
+
+spec fn is_portion_of(db: State, number: Int, variety_id: Str, portion: Portion?) -> Bool {
+  order = db.orders.row(number) else return portion is none
+  order.status is :open and identical(order.portions.get(variety_id), portion)
+}
+
+// A portion keeps its turn if it stays on its lot, and has room unless it's just as it was.
+spec fn is_fair(
+  db: State,
+  supply: Supply,
+  number: Int,
+  earlier: Portion?,
+  portion: Portion,
+) -> Bool {
+  stays = earlier?.lot_id == portion.lot_id
+  (not stays or earlier?.turn == portion.turn)
+    and ((stays and earlier?.plots == portion.plots)
+      or supply.has_room(db, portion.lot_id, number, portion.plots))
+}
+
 // Finds a lot for each item, and fails if any of them has none. `earlier` is what the order had
 // before, and `turn` is the place in line for whatever is new to its lot.
 fn portions_for(
   db: State,
+  supply: Supply,
   number: Int,
   items: [Item],
   earlier: Map<Text, Portion>,
@@ -112,8 +137,15 @@ fn portions_for(
   }
 
   claim if succeeds and db.has_lots_for(earlier) { db.has_lots_for(result) }
+  claim if succeeds
+      and db.is_valid()
+      and supply.is_of(db)
+      and are_portions_of(db, number, earlier) {
+    every variety_id, portion in result {
+      is_fair(db, supply, number, earlier.get(variety_id), portion)
+    }
+  }
 
-  supply = Supply(db)
   var portions = Map<Text, Portion>()
   for item in items {
     (variety_id, name) = (item.variety_id, access.variety(db, item.variety_id).name)
@@ -121,16 +153,30 @@ fn portions_for(
       fail calls.invalid("{name} is listed twice. Put all of its plots together.")
     }
 
-    offers = supply.offers(db, variety_id, number)
-    portions[variety_id] = portion_for(item.plots, offers, earlier.get(variety_id), turn)
+    portions[variety_id] = portion_for(db, supply, number, item, earlier.get(variety_id), turn)
       else fail calls.invalid("No single lot of {name} has enough free seed for those plots.")
   }
 
   portions
 }
 
-fn portion_for(plots: PlotList, offers: [Offer], earlier: Portion?, turn: Str) -> Portion? {
-  match (choice.choose(offers, plots), earlier) {
+fn portion_for(
+  db: State,
+  supply: Supply,
+  number: Int,
+  item: Item,
+  earlier: Portion?,
+  turn: Str,
+) -> Portion? {
+  claim if result is some(portion)
+      and db.is_valid()
+      and supply.is_of(db)
+      and is_portion_of(db, number, item.variety_id, earlier) {
+    is_fair(db, supply, number, earlier, portion)
+  }
+
+  plots = item.plots
+  match (supply.choose(db, item.variety_id, number, plots), earlier) {
     (some(chosen), some(kept)) if chosen.is_current => Portion { ..kept, plots }
     (some(chosen), _) => Portion { plots, lot_id: chosen.lot_id, turn, weighed: earlier?.weighed }
 

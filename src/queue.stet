@@ -54,6 +54,8 @@ pub fn share_out(stock: Size, needs: [Need]) -> Queue {
 
 // What a new order may take. While an order is short, whatever is left is kept for that one.
 pub fn Queue.free(self) -> Int {
+  claim if every place in @places { place.fits } { result == @left } else { result == 0 }
+
   if @is_short() { 0 } else { @left }
 }
 
@@ -80,6 +82,57 @@ pub fn Queue.fits(self, order: Int) -> Bool {
 
 // The most that an order can have from this lot without taking seed that another one holds.
 pub fn Queue.room_for(self, order: Int) -> Int {
+  // An order can keep what it holds. On a lot where nobody is short, it can have all that's left
+  // too.
+  spec own = @place_of(order)?.held() else 0
+  claim if @left >= 0 { own <= result <= own + @left }
+  claim if every place in @places { place.fits } { result == own + @left }
+
   place = @place_of(order) else return @free()
   if place.fits { place.held() + @free() } else { @left }
+}
+
+// ## What one order can do to the others
+
+// What the first `count` orders hold between them.
+spec fn Queue.held_by_first(self, count: Int) -> Int {
+  require 0 <= count <= @places.size
+
+  @places[..count].sum(place => place.held())
+}
+
+// Nothing that's behind an order makes any difference to it. So one that joins at the back hurts
+// nobody.
+pub proof fn later_orders_change_nothing(stock: Int, a: Queue, b: Queue, count: Int) {
+  require a.shares_out(stock) and b.shares_out(stock)
+  require 0 <= count <= a.places.size and count <= b.places.size
+  require every i in 0..count { a.places[i].need == b.places[i].need }
+  claim identical(a.places[..count], b.places[..count])
+
+  if count > 0 { later_orders_change_nothing(stock, a, b, count - 1) }
+}
+
+// If the order at `at` takes more, but only out of what's left, it fits and the others are as they
+// were.
+pub proof fn growing_hurts_nobody(stock: Int, was: Queue, now: Queue, at: Int, grams: Int) {
+  require was.shares_out(stock) and now.shares_out(stock)
+  require 0 <= at < was.places.size and now.places.size == was.places.size
+  require every i in 0..was.places.size { i == at or now.places[i].need == was.places[i].need }
+  require now.places[at].need.grams == grams
+  require was.places[at].held() <= grams <= was.places[at].held() + was.left
+  claim now.places[at].fits
+  claim every i in 0..was.places.size { i == at or now.places[i].fits == was.places[i].fits }
+
+  later_orders_change_nothing(stock, was, now, at)
+  spec extra = grams - was.places[at].held()
+  prove every i in 0..was.places.size {
+    was.held_by_first(i) + was.places[i].held() + was.left <= stock
+  } by {
+    sum_join(was.places[..i + 1], was.places[i + 1..], place => place.held())
+  }
+
+  prove now.places[at].fits
+  prove every i in at + 1..was.places.size + 1 {
+    now.held_by_first(i) == was.held_by_first(i) + extra
+  }
 }

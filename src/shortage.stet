@@ -1,12 +1,12 @@
 // What can be done for a variety that no longer fits its lot.
 import calls
 import server/backend { Tx, User }
-import ../share/choice
 import ../share/choice { Offer }
 import ./access
 import ./order { Portion }
 import ./state { State }
 import ./supply { Supply }
+import ./waiting
 
 // `room` is what the order's own lot has left for it, and `other_lot` is one that could fill it.
 pub data Shortage { room: Int, other_lot: Offer? }
@@ -19,9 +19,20 @@ pub fn find(
   variety_id: Str,
   portion: Portion,
 ) -> Shortage? {
+  claim if result?.other_lot is some(other) {
+    db.lots.row(other.lot_id)?.variety_id == variety_id
+      and supply.has_room(db, other.lot_id, number, portion.plots)
+  }
+
+  // The lot that's offered is never the one that the order is short on.
+  claim if supply.is_of(db)
+      and identical(waiting.portion_on(db, portion.lot_id, number), some(portion)) {
+    result?.other_lot?.lot_id != portion.lot_id
+  }
+
   line = supply.of_lot(portion.lot_id)
   if line.fits(number) { return none }
-  other_lot = choice.choose(supply.offers(db, variety_id, number), portion.plots)
+  other_lot = supply.choose(db, variety_id, number, portion.plots)
   Shortage { room: line.room_for(number), other_lot }
 }
 

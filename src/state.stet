@@ -4,12 +4,14 @@ import server/members
 import server/private_rows { Private }
 import server/saved_state
 import server/store
+import ./line_rules
 import ./order { Order, OrderIndexes, Portion, Trial }
 import ./order_rules
 import ./roles
 import ./roles { Role }
 import ./seed { Entry, EntryIndexes, Lot, LotIndexes, Variety, VarietyIndexes }
 import ./seed_rules
+import ./supply { Supply }
 
 // A form shows the message that follows each `where`.
 pub type UserName = Text
@@ -164,10 +166,34 @@ pub State is saved_state.Stored {
       "packing takes just the seed that the order holds",
       order_rules.take_just_their_own_seed(before, after),
     )
-    tx.guard_rule(
-      "an order only goes on a lot that has room for it",
-      order_rules.only_ask_for_what_fits(before, after),
-    )
+
+    keeps_turns = line_rules.keep_their_turns(before, after)
+    tx.guard_rule("an order keeps its turn for as long as it stays on a lot", keeps_turns)
+    if not tx.skips_proof {
+      proved require if before.is_valid() { keeps_turns }
+    }
+
+    if line_rules.asks_for_seed(before, after) {
+      (was, now) = (Supply(before), Supply(after))
+      tx.guard_rule(
+        "an order only goes on a lot that has room for it",
+        line_rules.only_ask_for_what_fits(before, after, now),
+      )
+      tx.guard_rule(
+        "an order that's new to a lot goes to the back of its line",
+        line_rules.join_at_the_back(before, after, now),
+      )
+      tx.guard_rule(
+        "an order that's placed, moved or made larger leaves no other short",
+        line_rules.leave_nobody_short(before, after, was, now),
+      )
+
+      is_unheld = line_rules.only_take_unheld_seed(before, after, was)
+      tx.guard_rule("an order only takes seed that's free for it", is_unheld)
+      if not tx.skips_proof {
+        proved require if before.is_valid() { is_unheld }
+      }
+    }
 
     // `invariants` would refuse a change that left the rows invalid. This shows that none tries.
     if not tx.skips_proof {

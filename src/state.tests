@@ -119,6 +119,53 @@ test "an order only goes on a lot that has room for it" {
   expect broken_rule("ann", db => db.orders.put(1, order_for("ann", 7))).contains("has room")
 }
 
+// Bo's order 2 is behind Ann's, and wants 150 g for each of its plots.
+fn with_bo(count: Int) -> State {
+  var state = sample_state()
+  state.orders.put(2, order_for("bo", count))
+  state
+}
+
+test "an order can't grow into the seed that a later one holds" {
+  expect broken_rule_from(with_bo(1), "ann", db => db.orders.put(1, order_for("ann", 5))) == ""
+  expect broken_rule_from(with_bo(2), "ann", db => db.orders.put(1, order_for("ann", 5)))
+    .contains("no other short")
+}
+
+test "an order may shrink, even if that serves a short order at the cost of one behind it" {
+  var state = with_bo(4)
+  state.orders.put(3, order_for("cy", 2))
+  expect broken_rule_from(state, "ann", db => db.orders.put(1, order_for("ann", 2))) == ""
+}
+
+test "an order can't grow into the seed that a later one needs, even while that one is short" {
+  expect broken_rule_from(with_bo(3), "ann", db => db.orders.put(1, order_for("ann", 5)))
+    .contains("free for it")
+  expect broken_rule_from(with_bo(3), "bo", db => db.orders.put(2, order_for("bo", 2))) == ""
+}
+
+test "a lot that's short or closed takes no new order" {
+  var closed = sample_state()
+  edit_lot(edit closed, lot => { lot.details.is_closed = true })
+  expect broken_rule_from(
+    each(with_bo(3), copy closed),
+    "cy",
+    db => db.orders.put(3, order_for("cy", 1)),
+  ).contains("free for it")
+  expect broken_rule_from(closed, "ann", db => db.orders.put(1, order_for("ann", 5))) == ""
+}
+
+// In these tests, an order's turn is its owner's name.
+test "an order that's new to a lot goes to the back of its line" {
+  expect broken_rule("al", db => db.orders.put(2, order_for("al", 1))).contains("to the back")
+}
+
+test "an order keeps its turn for as long as it stays on a lot" {
+  var jumped = order_for("bo", each(1, 2))
+  jumped.portions["apex"].turn = each("al", "cy")
+  expect broken_rule_from(with_bo(1), "bo", db => db.orders.put(2, jumped)).contains("its turn")
+}
+
 test "a variety's packets come from a lot of that variety" {
   expect broken_rule("bo", db => db.orders.put(2, order_for("bo", 1, variety_id: "blaze")))
     .contains("of that variety")

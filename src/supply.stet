@@ -1,8 +1,9 @@
 // Every lot's line of open orders. It's worked out afresh for each call and never saved, so it
 // can't fall behind a test.
+import ../share/choice
 import ../share/choice { Offer }
 import ../share/packets
-import ../share/packets { Quality }
+import ../share/packets { Plots, Quality }
 import ./order { Order, Portion }
 import ./queue { Need, Queue }
 import ./seed { Lot }
@@ -168,12 +169,55 @@ pub fn Supply.can_fill(self, number: Int, order: Order) -> Bool {
   order.portions.all((_, portion) => @of_lot(portion.lot_id).fits(number))
 }
 
+// A closed lot only serves the orders that it has.
+spec fn Supply.is_open_to(self, db: State, lot_id: Str, number: Int) -> Bool {
+  (some(lot), some(line)) = (db.lots.row(lot_id), @queues.get(lot_id)) else return false
+  line.place_of(number) is not none or not lot.details.is_closed
+}
+
+// Whether the order `number` may have these plots from a lot.
+pub spec fn Supply.has_room(self, db: State, lot_id: Str, number: Int, plots: [Plots]) -> Bool {
+  (some(lot), some(line)) = (db.lots.row(lot_id), @queues.get(lot_id)) else return false
+  grams = packets.weight_of(plots, lot.quality()) else return false
+  @is_open_to(db, lot_id, number) and grams <= line.room_for(number)
+}
+
+// Whether an offer tells the truth about its lot.
+spec fn Supply.bears_out(self, db: State, number: Int, offer: Offer) -> Bool {
+  opaque
+
+  (some(lot), some(line)) = (db.lots.row(offer.lot_id), @queues.get(offer.lot_id)) else return false
+  @is_open_to(db, offer.lot_id, number)
+    and offer.quality == lot.quality()
+    and offer.harvest_year == lot.details.harvest_year
+    and offer.room == line.room_for(number)
+    and offer.is_current == (line.place_of(number) is not none)
+}
+
 // The lots of a variety that the order `number` could use, in the order of their codes.
 pub fn Supply.offers(self, db: State, variety_id: Str, number: Int) -> List<Offer> {
-  claim every offer in result { db.lots.row(offer.lot_id)?.variety_id == variety_id }
+  claim every offer in result {
+    db.lots.row(offer.lot_id)?.variety_id == variety_id and @bears_out(db, number, offer)
+  }
+
+  claim every lot_id: Text {
+    if db.lots.row(lot_id)?.variety_id == variety_id and @is_open_to(db, lot_id, number) {
+      any offer in result { offer.lot_id == lot_id }
+    }
+  }
 
   var offers = List<Offer>()
   for row in db.lots.all_with_key(it => it.variety, variety_id) {
+    invariant every offer in offers {
+      db.lots.row(offer.lot_id)?.variety_id == variety_id and @bears_out(db, number, offer)
+    }
+
+    invariant every lot_id: Text {
+      if db.lots.row(lot_id)?.variety_id == variety_id and not _rest.rows_left().has(lot_id) {
+        not @is_open_to(db, lot_id, number) or any offer in offers { offer.lot_id == lot_id }
+      }
+    }
+
     (lot, line) = (row.value(), @of_lot(row.key()))
     is_current = line.place_of(number) is not none
     if lot.details.is_closed and not is_current { continue }
@@ -188,4 +232,31 @@ pub fn Supply.offers(self, db: State, variety_id: Str, number: Int) -> List<Offe
   }
 
   offers.sorted_by(offer => offer.code[..])
+}
+
+// The lot that the order `number` would get these plots from, if any has room for them.
+pub fn Supply.choose(self, db: State, variety_id: Str, number: Int, plots: [Plots]) -> Offer? {
+  claim if result is some(chosen) {
+    db.lots.row(chosen.lot_id)?.variety_id == variety_id
+      and @has_room(db, chosen.lot_id, number, plots)
+  }
+
+  claim if result is some(chosen) and @is_of(db) {
+    chosen.is_current == (waiting.portion_on(db, chosen.lot_id, number) is not none)
+  }
+
+  // No lot with room is passed over, unless for the order's own lot or one that's as old.
+  claim every lot_id: Text {
+    if db.lots.row(lot_id) is some(lot)
+        and lot.variety_id == variety_id
+        and @has_room(db, lot_id, number, plots) {
+      result is some(chosen)
+        and db.lots.row(chosen.lot_id) is some(chosen_lot)
+        and (chosen.is_current
+          or (@queues.get(lot_id)?.place_of(number) is none
+            and chosen_lot.details.harvest_year <= lot.details.harvest_year))
+    }
+  }
+
+  choice.choose(@offers(db, variety_id, number), plots)
 }

@@ -1,0 +1,77 @@
+// What `State.rules` asks of an order that takes a place in a lot's line, or changes the one that
+// it has. `was` is the lines before the change, and `now` is the lines after it.
+import ../share/packets
+import ./order { Portion }
+import ./state { State }
+import ./supply { Supply }
+
+// Whether `rule` is true of each portion that's new, or has another lot or other plots. It's given
+// the order's number, the portion as it was, and the portion as it is.
+fn all_requests(before: State, after: State, rule: fn(Int, Portion?, Portion) -> Bool) -> Bool {
+  after.orders.all_changes(before.orders, (number, saved, changed) => {
+    order = changed else return true
+    order.portions.all((id, portion) => {
+      earlier = saved?.portions.get(id)
+      is_as_it_was = earlier?.lot_id == portion.lot_id and earlier?.plots == portion.plots
+      is_as_it_was or rule(number, earlier, portion)
+    })
+  })
+}
+
+// The lines take some working out, and most changes can do without them.
+pub fn asks_for_seed(before: State, after: State) -> Bool {
+  not all_requests(before, after, (_, _, _) => false)
+}
+
+// A lot may leave an order short, but whatever is new in an order has to fit.
+pub fn only_ask_for_what_fits(before: State, after: State, now: Supply) -> Bool {
+  all_requests(before, after, (number, _, portion) => now.of_lot(portion.lot_id).fits(number))
+}
+
+// Fitting isn't enough, since an order fits at the cost of those behind it.
+pub fn only_take_unheld_seed(before: State, after: State, was: Supply) -> Bool {
+  all_requests(before, after, (number, _, portion) => is_free_for(before, was, number, portion))
+}
+
+fn is_free_for(db: State, supply: Supply, number: Int, portion: Portion) -> Bool {
+  claim if supply.is_of(db) and supply.has_room(db, portion.lot_id, number, portion.plots) {
+    result
+  }
+
+  lot = db.lots.get(portion.lot_id) else return false
+  grams = packets.grams_needed(portion.plots, lot.quality()) else return false
+  line = supply.of_lot(portion.lot_id)
+  match line.place_of(number) {
+    some(own) if own.fits and line.is_short() => grams <= own.held()
+    some(own) => grams <= own.held() + line.left
+    none => grams <= line.left and not line.is_short() and not lot.details.is_closed
+  }
+}
+
+// This is the harm that the rule above is for. An order that shrinks is let off, since the seed
+// that it gives up may go to a short order, ahead of one that had been fitting.
+pub fn leave_nobody_short(before: State, after: State, was: Supply, now: Supply) -> Bool {
+  all_requests(before, after, (number, _, portion) => {
+    (old_line, new_line) = (was.of_lot(portion.lot_id), now.of_lot(portion.lot_id))
+    has_shrunk =
+      (new_line.place_of(number)?.held() else 0) < (old_line.place_of(number)?.held() else 0)
+    has_shrunk or new_line.places.all(place => place.fits or not old_line.fits(place.need.order))
+  })
+}
+
+pub fn join_at_the_back(before: State, after: State, now: Supply) -> Bool {
+  all_requests(before, after, (number, earlier, portion) => {
+    earlier?.lot_id == portion.lot_id
+      or now.of_lot(portion.lot_id).places.last()?.need.order == number
+  })
+}
+
+pub fn keep_their_turns(before: State, after: State) -> Bool {
+  after.orders.all_changes(before.orders, (_, saved, changed) => {
+    (some(earlier), some(order)) = (saved, changed) else return true
+    order.portions.all((id, portion) => {
+      kept = earlier.portions.get(id) else return true
+      kept.lot_id != portion.lot_id or kept.turn == portion.turn
+    })
+  })
+}
