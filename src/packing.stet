@@ -65,7 +65,12 @@ export mutation pack(staff: Staff, edit db: State, edit tx: Tx, seen: Seen<Weigh
   check_ticks(db, order)
 
   packing = Packing { stamp: Stamp { by: tx.user_id, at: tx.now }, batches: freeze(db, order) }
-  for _, packed in packing.batches { take_from_lot(edit db, edit tx, number, packed.batch) }
+  for _, packed in packing.batches {
+    invariant if (old db).goes_by_latest_tests() { db.goes_by_latest_tests() }
+
+    take_from_lot(edit db, edit tx, number, packed.batch)
+  }
+
   db.orders.put(number, Order { ..order, status: :packed(packing) })
 }
 
@@ -110,6 +115,8 @@ fn freeze(db: State, order: Order) -> Map<Text, PackedBatch> {
 }
 
 fn take_from_lot(edit db: State, edit tx: Tx, number: Int, batch: Batch) {
+  claim if (old db).goes_by_latest_tests() { db.goes_by_latest_tests() }
+
   (lot, taken) = (db.lot(batch.lot_id), batch.total())
   grams = Grams.of(lot.grams - taken) else panic("an order that fits has its seed")
   db.lots.put(batch.lot_id, Lot { ..lot, grams })

@@ -9,7 +9,7 @@ import ./order { Order, OrderIndexes, Portion, Trial }
 import ./order_rules
 import ./roles
 import ./roles { Role }
-import ./seed { Entry, EntryIndexes, Lot, LotIndexes, Variety, VarietyIndexes }
+import ./seed { Entry, EntryIndexes, Lot, LotIndexes, Test, Variety, VarietyIndexes }
 import ./seed_rules
 import ./supply { Supply }
 
@@ -53,7 +53,34 @@ pub spec fn State.has_lots_for(self, portions: Map<Text, Portion>) -> Bool {
   every variety_id, portion in portions { @lots.row(portion.lot_id)?.variety_id == variety_id }
 }
 
-pub proof fn new_state_is_valid() { claim State {}.is_valid() }
+// Whether each lot goes by a test that's in its history, and no test there has a later date.
+pub spec fn State.goes_by_latest_tests(self) -> Bool {
+  (every lot_id: Text { @lots.row(lot_id) is none or @has_recorded_test(lot_id) })
+    and every entry_id: Text { @is_no_newer(entry_id) }
+}
+
+pub spec fn State.has_recorded_test(self, lot_id: Str) -> Bool {
+  @lots.row(lot_id) is some(lot) and @has_in_history(lot_id, lot.latest_test)
+}
+
+pub spec fn State.has_in_history(self, lot_id: Str, result_of_test: Test) -> Bool {
+  any id: Text {
+    @history.row(id) is some(entry)
+      and entry.lot_id == lot_id
+      and entry.event == :tested(result_of_test)
+  }
+}
+
+// If this entry is a test, whether the one that its lot goes by is at least as recent.
+pub spec fn State.is_no_newer(self, entry_id: Str) -> Bool {
+  entry = @history.row(entry_id) else return true
+  :tested(entered) = entry.event else return true
+  @lots.row(entry.lot_id) is some(lot) and entered.tested_on <= lot.latest_test.tested_on
+}
+
+pub proof fn new_state_is_valid() {
+  claim State {}.is_valid() and State {}.goes_by_latest_tests()
+}
 
 // No order is ever removed, so no number is used twice.
 pub fn State.next_order_number(self) -> Int { @orders.size() + 1 }
@@ -198,6 +225,7 @@ pub State is saved_state.Stored {
     // `invariants` would refuse a change that left the rows invalid. This shows that none tries.
     if not tx.skips_proof {
       proved require if before.is_valid() { after.is_valid() }
+      proved require if before.goes_by_latest_tests() { after.goes_by_latest_tests() }
     }
   }
 
@@ -208,6 +236,12 @@ pub State is saved_state.Stored {
       seed_rules.weights_add_up(before, after),
     )
     proved require kept_weights
+
+    are_tests_latest = seed_rules.lots_have_latest_tests(before, after)
+    checks.guard_rule("a lot goes by the latest test in its history", are_tests_latest)
+    proved require if before.goes_by_latest_tests() and checks.have_passed() {
+      if are_tests_latest { after.goes_by_latest_tests() }
+    }
 
     are_varieties_known = seed_rules.lots_have_varieties(before, after)
     checks.guard_rule("a lot is of a known variety", are_varieties_known)

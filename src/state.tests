@@ -17,6 +17,7 @@ fn sample_state() -> State {
   })
 
   sample.history.insert("first", entry(1_000))
+  sample.history.insert("first test", tested(sample.lot("a1").latest_test))
   sample.orders.insert(1, order_for("ann", 4))
   sample
 }
@@ -30,6 +31,8 @@ fn order_for(owner_id: Str, count: Int, variety_id: Str = "apex") -> Order {
 fn entry(change: Int) -> Entry {
   Entry { lot_id: "a1", event: :received, change, at: Moment.epoch(), by: "tom" }
 }
+
+fn tested(outcome: Test) -> Entry { Entry { ..entry(0), event: :tested(outcome) } }
 
 fn edit_lot(edit db: State, make_edit: fn(edit Lot)) { _ = db.lots.update("a1", make_edit) }
 
@@ -80,7 +83,10 @@ test "a lot keeps its variety" {
 test "a lot is of a known variety" {
   empty = Lot { ..sample_state().lot("a1"), grams: 0 }
   stray = Lot { ..empty, variety_id: "blaze", details: LotDetails { ..empty.details, code: "B1" } }
-  expect broken_rule("tom", db => db.lots.put("b1", stray)).contains("known variety")
+  expect broken_rule("tom", db => {
+    db.lots.put("b1", stray)
+    db.history.put("next", Entry { ..tested(stray.latest_test), lot_id: "b1" })
+  }).contains("known variety")
 }
 
 test "a lot's weight is what its history adds up to" {
@@ -92,6 +98,24 @@ test "an older test never replaces a newer one" {
   older = Test { tested_on: day("2027-01-14"), germination: 90 }
   expect broken_rule("tom", db => edit_lot(edit db, lot => { lot.latest_test = older }))
     .contains("older test")
+}
+
+test "a lot goes by the latest test in its history, and on one date by the last that was entered" {
+  newer = Test { tested_on: day(each("2027-01-15", "2027-02-01")), germination: 70 }
+  (is_recorded, is_used) = each((true, true), (true, false), (false, true))
+  broken = broken_rule("tom", db => {
+    if is_recorded { db.history.put("next", tested(newer)) }
+    if is_used {
+      edit_lot(edit db, lot => { lot.latest_test = newer })
+    }
+  })
+
+  expect if is_recorded and is_used { broken == "" } else { broken.contains("the latest test") }
+}
+
+test "an older test only goes in the history" {
+  older = Test { tested_on: day("2027-01-14"), germination: 90 }
+  expect broken_rule("tom", db => db.history.put("next", tested(older))) == ""
 }
 
 test "an order stays in the name of whoever placed it" {

@@ -41,6 +41,13 @@ export mutation record_test(
   germination: Percent,
   tested_on: time.Date,
 ) {
+  // Of two tests with the same date, the one that's entered last counts.
+  claim if succeeds and (old db).lots.row(id) is some(was) {
+    counts = tested_on >= was.latest_test.tested_on
+    db.lots.row(id)?.latest_test
+      == if counts { Test { tested_on, germination } } else { was.latest_test }
+  }
+
   lot = access.lot(db, id)
   check_test_date(tested_on, tx.now)
 
