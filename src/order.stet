@@ -20,7 +20,14 @@ pub data Portion { plots: PlotList, lot_id: Text, turn: Text, weighed: Batch? = 
 // The packets of one variety.
 pub data Batch { lot_id: Text, packets: List<Packets> }
 
-pub fn Batch.total(self) -> Int { packets.total_grams(@packets) }
+pub fn Batch.total(self) -> Int {
+  claim result == @exact_total()
+
+  packets.total_grams(@packets)
+}
+
+// The same for claims, where it can't overflow.
+pub spec fn Batch.exact_total(self) -> Int { @packets.sum(it => it.grams * it.plots.count) }
 
 // What a portion weighs today, given its lot. It's none if the seed is dead.
 pub fn Portion.batch(self, lot: Lot) -> Batch? {
@@ -37,6 +44,8 @@ pub fn Portion.batch(self, lot: Lot) -> Batch? {
         and packets.packet_grams(plots, latest) == batch.packets[i].grams
     }
   }
+
+  claim result?.exact_total() == packets.weight_of(@plots, latest)
 
   Batch { lot_id: @lot_id, packets: try packets.packets_for(@plots, lot.quality()) }
 }

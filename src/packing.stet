@@ -1,12 +1,14 @@
 // A technician's work at the scale.
 import calls { Seen }
 import server/backend { Staff, Tx, User }
+import ../share/packets
 import ./access
 import ./order { Batch, Order, PackedBatch, Packing, Portion, Stamp }
 import ./seed { Grams, Lot }
 import ./state { State }
 import ./stock
 import ./supply { Supply }
+import ./waiting
 
 // All that a technician has to get right, as their screen showed it.
 pub data Weights { number: Int, batches: List<Batch> }
@@ -55,9 +57,24 @@ export mutation pack(staff: Staff, edit db: State, edit tx: Tx, seen: Seen<Weigh
       and seen.value == weights_of(old db, seen.value.number, saved)
   }
 
+  // Each lot loses just what this order's packets from it weigh, and nothing else about it changes.
+  claim every lot_id: Text {
+    if succeeds and (old db).is_valid() and (old db).lots.row(lot_id) is some(was) {
+      taken = if waiting.portion_on(old db, lot_id, seen.value.number) is some(portion) {
+        packets.weight_of(portion.plots, was.quality())
+      } else {
+        some(0)
+      }
+
+      db.lots.row(lot_id) is some(lot)
+        and was.grams - lot.grams == taken
+        and lot.quality() == was.quality()
+    }
+  }
+
   number = seen.value.number
   order = access.order(db, User.of_staff(staff), number, :pack)
-  check_fits(db, number, order)
+  check_fits(db, Supply(db), number, order)
   seen.check_unchanged(
     weights_of(db, number, order),
     "The weights have changed since you saw them, so the order wasn't packed. Weigh the packets against the new ones.",
@@ -65,17 +82,22 @@ export mutation pack(staff: Staff, edit db: State, edit tx: Tx, seen: Seen<Weigh
   check_ticks(db, order)
 
   packing = Packing { stamp: Stamp { by: tx.user_id, at: tx.now }, batches: freeze(db, order) }
-  for _, packed in packing.batches {
-    invariant if (old db).goes_by_latest_tests() { db.goes_by_latest_tests() }
-
-    take_from_lot(edit db, edit tx, number, packed.batch)
+  take_from_lots(edit db, edit tx, number, packing.batches)
+  prove every _, packed in packing.batches {
+    lot_id = packed.batch.lot_id
+    if (old db).is_valid() {
+      (old db).lots.row(lot_id) is some(was)
+        and db.lots.row(lot_id) is some(lot)
+        and was.grams - lot.grams == packed.batch.exact_total()
+    }
   }
 
   db.orders.put(number, Order { ..order, status: :packed(packing) })
 }
 
-fn check_fits(db: State, number: Int, order: Order) {
-  supply = Supply(db)
+fn check_fits(db: State, supply: Supply, number: Int, order: Order) {
+  claim succeeds == supply.serves_all(number, order)
+
   for variety_id, portion in order.portions {
     if supply.of_lot(portion.lot_id).fits(number) { continue }
     (code, name) = (db.lot(portion.lot_id).details.code, db.variety(variety_id).name)
@@ -112,6 +134,43 @@ fn freeze(db: State, order: Order) -> Map<Text, PackedBatch> {
   }
 
   batches
+}
+
+// What these batches take from a lot, if each is from a lot of its own variety.
+spec fn taken_from(lot_id: Str, lot: Lot, batches: Map<Text, PackedBatch>) -> Int {
+  packed = batches.get(lot.variety_id) else return 0
+  if packed.batch.lot_id == lot_id { packed.batch.exact_total() } else { 0 }
+}
+
+fn take_from_lots(edit db: State, edit tx: Tx, number: Int, batches: Map<Text, PackedBatch>) {
+  spec are_own_lots = every variety_id, packed in batches {
+    (old db).lots.row(packed.batch.lot_id)?.variety_id == variety_id
+  }
+
+  claim if (old db).goes_by_latest_tests() { db.goes_by_latest_tests() }
+  claim every lot_id: Text {
+    if are_own_lots and (old db).lots.row(lot_id) is some(was) {
+      db.lots.row(lot_id) is some(lot)
+        and lot.quality() == was.quality()
+        and lot.variety_id == was.variety_id
+        and lot.grams == was.grams - taken_from(lot_id, was, batches)
+    }
+  }
+
+  for _, packed in batches {
+    invariant if (old db).goes_by_latest_tests() { db.goes_by_latest_tests() }
+    invariant every lot_id: Text {
+      if are_own_lots and (old db).lots.row(lot_id) is some(was) {
+        taken = if _rest.has(was.variety_id) { 0 } else { taken_from(lot_id, was, batches) }
+        db.lots.row(lot_id) is some(lot)
+          and lot.quality() == was.quality()
+          and lot.variety_id == was.variety_id
+          and lot.grams == was.grams - taken
+      }
+    }
+
+    take_from_lot(edit db, edit tx, number, packed.batch)
+  }
 }
 
 fn take_from_lot(edit db: State, edit tx: Tx, number: Int, batch: Batch) {

@@ -189,10 +189,11 @@ pub State is saved_state.Stored {
     )
     proved require kept_ticks
 
-    tx.guard_rule(
-      "packing takes just the seed that the order holds",
-      order_rules.take_just_their_own_seed(before, after),
-    )
+    takes_own_seed = order_rules.take_just_their_own_seed(before, after)
+    tx.guard_rule("packing takes just the seed that the order holds", takes_own_seed)
+    if not tx.skips_proof {
+      proved require if before.is_valid() { takes_own_seed }
+    }
 
     keeps_turns = line_rules.keep_their_turns(before, after)
     tx.guard_rule("an order keeps its turn for as long as it stays on a lot", keeps_turns)

@@ -165,7 +165,13 @@ pub fn Supply.free(self, lot_id: Str, lot: Lot) -> Int {
 }
 
 // Whether each lot of an open order has enough for it.
+pub spec fn Supply.serves_all(self, number: Int, order: Order) -> Bool {
+  every _, portion in order.portions { @queues.get(portion.lot_id)?.fits(number) == true }
+}
+
 pub fn Supply.can_fill(self, number: Int, order: Order) -> Bool {
+  claim result == @serves_all(number, order)
+
   order.portions.all((_, portion) => @of_lot(portion.lot_id).fits(number))
 }
 
