@@ -5,6 +5,7 @@ import server/backend { User }
 import ./access
 import ./account
 import ./order { Order, Packing }
+import ./packing
 import ./packing { Weights }
 import ./sheet
 import ./sheet { Line }
@@ -54,6 +55,14 @@ pub data OrderPage {
 }
 
 export query one(user: User, db: State, number: Int) -> OrderPage {
+  // The weights that an open order's screen would pack at are today's.
+  claim if succeeds
+      and db.orders.row(number) is some(saved)
+      and saved.status is :open
+      and packing.has_live_seed(db, saved) {
+    result.weights.number == number and result.weights.are_of(db, saved)
+  }
+
   order = access.order(db, user, number, :read)
   supply = Supply(db)
   lines = sheet.lines_of(db, supply, number, order)

@@ -13,6 +13,19 @@ import ./waiting
 // All that a technician has to get right, as their screen showed it.
 pub data Weights { number: Int, batches: List<Batch> }
 
+// Whether these are today's weights for each of an order's varieties, in turn.
+pub spec fn Weights.are_of(self, db: State, order: Order) -> Bool {
+  @batches.size == order.portions.size and every i, portion in order.portions.values() {
+    db.lots.row(portion.lot_id) is some(lot) and identical(portion.batch(lot), some(@batches[i]))
+  }
+}
+
+pub spec fn has_live_seed(db: State, order: Order) -> Bool {
+  every _, portion in order.portions {
+    db.lots.row(portion.lot_id) is some(lot) and lot.latest_test.germination.units != 0
+  }
+}
+
 fn weights_of(db: State, number: Int, order: Order) -> Weights {
   claim every _, portion in order.portions {
     if db.lots.row(portion.lot_id) is some(lot) and portion.batch(lot) is some(batch) {
@@ -20,7 +33,12 @@ fn weights_of(db: State, number: Int, order: Order) -> Weights {
     }
   }
 
-  batches = order.portions.values().filter_map(portion => portion.batch(db.lot(portion.lot_id)))
+  claim result.number == number and result.are_of(db, order)
+
+  batches = order.portions.values().map(portion => {
+    portion.batch(db.lot(portion.lot_id)) else panic("an order that fits has live seed")
+  })
+
   Weights { number, batches }
 }
 
@@ -56,6 +74,20 @@ export mutation pack(staff: Staff, edit db: State, edit tx: Tx, seen: Seen<Weigh
     (old db).orders.row(seen.value.number) is some(saved)
       and seen.value == weights_of(old db, seen.value.number, saved)
   }
+
+  // Nothing else stops an order from being packed.
+  claim if (old db).orders.row(seen.value.number) is some(saved)
+      and saved.status is :open
+      and staff.role >= 1
+      and Supply(old db).serves_all(seen.value.number, saved)
+      and has_live_seed(old db, saved)
+      and are_ticks_current(old db, saved)
+      and seen.value.are_of(old db, saved)
+      and identical(seen, Seen.of(seen.value)) {
+    succeeds
+  }
+
+  claim if succeeds { db.orders.row(seen.value.number)?.status is some(:packed(_)) }
 
   // Each lot loses just what this order's packets from it weigh, and nothing else about it changes.
   claim every lot_id: Text {
@@ -105,7 +137,16 @@ fn check_fits(db: State, supply: Supply, number: Int, order: Order) {
   }
 }
 
+pub spec fn are_ticks_current(db: State, order: Order) -> Bool {
+  every _, portion in order.portions {
+    db.lots.row(portion.lot_id) is some(lot)
+      and (portion.weighed is none or portion.weighed == portion.batch(lot))
+  }
+}
+
 fn check_ticks(db: State, order: Order) {
+  claim if are_ticks_current(db, order) { succeeds }
+
   for variety_id, portion in order.portions {
     if not portion.is_weighed_wrongly(db.lot(portion.lot_id)) { continue }
     name = db.variety(variety_id).name

@@ -29,6 +29,22 @@ pub fn Line.batch(self) -> Batch? { Batch { lot_id: @lot_id, packets: try @packe
 
 // A packed order has the weights that were saved, and an open one has today's.
 pub fn lines_of(db: State, supply: Supply, number: Int, order: Order) -> List<Line> {
+  claim result.size == order.portions.size
+  claim every i, portion in order.portions.values() {
+    line = result[i]
+    db.lots.row(portion.lot_id) is some(lot)
+      and line.lot_id == portion.lot_id
+      and match order.status {
+        :open => identical(line.batch(), portion.batch(lot))
+        :packed(packing) => line.packets == packing.batches.get(line.variety_id)?.batch.packets
+        :canceled(_, _) => line.packets is none
+      }
+  }
+
+  claim if order.status is :open {
+    (every line in result { line.shortage is none }) == supply.serves_all(number, order)
+  }
+
   order.portions.map((variety_id, portion) => {
     line = line_for(db, variety_id, portion)
     match order.status {
