@@ -3,10 +3,51 @@
 // by one of the rules that are only guarded.
 import calls { Seen }
 import server/backend { Staff, Tx, User }
+import ../share/packets
+import ./dates
+import ./ordering
+import ./ordering { Item, Request }
 import ./orders
 import ./packing
 import ./state { State }
 import ./supply { Supply }
+
+// An order is placed if its sowing date hasn't passed, and it lists each variety once, and each has
+// a lot with enough free seed, as the list of lots shows that.
+pub fn valid_order_is_placed(
+  user: User,
+  edit db: State,
+  edit tx: Tx,
+  request: Request,
+) -> ProofOnly<Bool> fails nothing {
+  claim result
+
+  supply = Supply(db)
+  spec is_valid = db.is_valid()
+    and not dates.is_past(request.sow_on, tx.now)
+    and ordering.are_listed_once(request.items)
+    and every item in request.items {
+      any lot_id: Text { has_free_seed(db, supply, lot_id, item) }
+    }
+
+  prove every item in request.items {
+    every lot_id: Text {
+      if db.is_valid() and has_free_seed(db, supply, lot_id, item) {
+        supply.has_room(db, lot_id, db.next_order_number(), item.plots)
+      }
+    }
+  }
+
+  _ = ordering.place(user, edit db, edit tx, request) catch _ { return proof_only(not is_valid) }
+  proof_only(true)
+}
+
+spec fn has_free_seed(db: State, supply: Supply, lot_id: Str, item: Item) -> Bool {
+  db.lots.row(lot_id) is some(lot)
+    and lot.variety_id == item.variety_id
+    and packets.weight_of(item.plots, lot.quality()) is some(grams)
+    and grams <= supply.free_in(lot_id, lot)
+}
 
 // If an open order fits and has no outdated tick, a technician can pack it from its screen.
 pub fn fitting_order_is_packed(staff: Staff, edit db: State, edit tx: Tx, number: Int) -> Bool
@@ -20,7 +61,7 @@ pub fn fitting_order_is_packed(staff: Staff, edit db: State, edit tx: Tx, number
       or portion.weighed == portion.batch(db.lot(portion.lot_id))
   )
   if not (order.is_open() and supply.can_fill(number, order) and has_current_ticks) { return true }
-  if staff.role < 1 or not db.trials.has(number) { return true }
+  if staff.role < 1 { return true }
   prove if db.is_valid() { packing.has_live_seed(db, order) }
 
   screen = orders.one(User.of_staff(staff), db, number) catch _ { return false }

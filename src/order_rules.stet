@@ -12,6 +12,13 @@ pub fn keep_their_owners(before: State, after: State, user_id: Str) -> Bool {
   })
 }
 
+pub fn have_numbers_and_trials(before: State, after: State) -> Bool {
+  after.orders.all_changes(before.orders, (number, _, changed) => {
+    order = changed else return true
+    number <= after.orders.size() and after.trials.get(number)?.owner == order.owner_id
+  })
+}
+
 pub fn only_own_trials_change(before: State, after: State, user_id: Str) -> Bool {
   after.trials.all_changes(before.trials, (number, _, trial) => {
     trial?.owner == user_id

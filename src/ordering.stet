@@ -40,6 +40,12 @@ export query catalog(user: User, db: State, changing: Int?) -> List<Listing> {
 
 // Returns the order's number.
 export mutation place(user: User, edit db: State, edit tx: Tx, request: Request) -> Int {
+  claim if succeeds {
+    db.orders.row(result) is some(order)
+      and order.status is :open
+      and asks_for(order.portions, request.items)
+  }
+
   check_sowing_date(request.sow_on, tx.now)
   number = db.next_order_number()
   portions = portions_for(db, Supply(db), number, request.items, Map(), tx.new_id())
@@ -65,6 +71,10 @@ export mutation change(
   number: Int,
   edited: Edit<Request>,
 ) -> Request {
+  claim if succeeds {
+    db.orders.row(number) is some(changed) and asks_for(changed.portions, result.items)
+  }
+
   order = access.order(db, user, number, :change)
   saved = request_of(order, access.trial(db, user, number))
   request = edited.over(saved)
@@ -122,6 +132,26 @@ spec fn is_fair(
       or supply.has_room(db, portion.lot_id, number, portion.plots))
 }
 
+pub spec fn are_listed_once(items: [Item]) -> Bool {
+  every j in 0..items.size {
+    every i in 0..j { items[i].variety_id != items[j].variety_id }
+  }
+}
+
+// Whether these portions are for just the plots that the items list.
+spec fn asks_for(portions: Map<Text, Portion>, items: [Item]) -> Bool {
+  portions.size == items.size
+    and are_listed_once(items)
+    and every item in items { portions.get(item.variety_id)?.plots == item.plots }
+}
+
+spec fn can_be_had(db: State, supply: Supply, number: Int, item: Item) -> Bool {
+  any lot_id: Text {
+    db.lots.row(lot_id)?.variety_id == item.variety_id
+      and supply.has_room(db, lot_id, number, item.plots)
+  }
+}
+
 // Finds a lot for each item, and fails if any of them has none. `earlier` is what the order had
 // before, and `turn` is the place in line for whatever is new to its lot.
 fn portions_for(
@@ -146,8 +176,20 @@ fn portions_for(
     }
   }
 
+  claim if succeeds { asks_for(result, items) }
+  claim if db.is_valid()
+      and are_listed_once(items)
+      and every item in items { can_be_had(db, supply, number, item) } {
+    succeeds
+  }
+
   var portions = Map<Text, Portion>()
-  for item in items {
+  for done, item in items {
+    invariant asks_for(portions, items[..done])
+    invariant every id, _ in portions {
+      any earlier_item in items[..done] { earlier_item.variety_id == id }
+    }
+
     (variety_id, name) = (item.variety_id, access.variety(db, item.variety_id).name)
     if portions.has(variety_id) {
       fail calls.invalid("{name} is listed twice. Put all of its plots together.")
@@ -173,6 +215,12 @@ fn portion_for(
       and supply.is_of(db)
       and is_portion_of(db, number, item.variety_id, earlier) {
     is_fair(db, supply, number, earlier, portion)
+  }
+
+  claim if result is some(portion) {
+    portion.plots == item.plots
+  } else {
+    not can_be_had(db, supply, number, item)
   }
 
   plots = item.plots

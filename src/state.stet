@@ -44,7 +44,11 @@ pub spec fn State.is_valid(self) -> Bool {
     if @lots.row(id) is some(lot) { @varieties.row(lot.variety_id) is not none }
   })
     and every number: Int {
-      if @orders.row(number) is some(order) { @has_lots_for(order.portions) }
+      if @orders.row(number) is some(order) {
+        @has_lots_for(order.portions)
+          and @trials.row(number)?.owner == order.owner_id
+          and number <= @orders.size()
+      }
     }
 }
 
@@ -250,10 +254,16 @@ pub State is saved_state.Stored {
     are_lots_right = order_rules.use_lots_of_their_varieties(before, after)
     checks.guard_rule("a variety's packets come from a lot of that variety", are_lots_right)
 
-    // Those two guards are enough to show that the rows which a start finds are valid. They're
+    are_orders_filed = order_rules.have_numbers_and_trials(before, after)
+    checks.guard_rule(
+      "an order has the next number, and a trial in its owner's name",
+      are_orders_filed,
+    )
+
+    // Those three guards are enough to show that the rows which a start finds are valid. They're
     // named here because the prover doesn't learn them from `have_passed`.
     proved require if before.is_valid() and checks.have_passed() {
-      if are_varieties_known and are_lots_right { after.is_valid() }
+      if are_varieties_known and are_lots_right and are_orders_filed { after.is_valid() }
     }
   }
 }

@@ -18,7 +18,7 @@ fn sample_state() -> State {
 
   sample.history.insert("first", entry(1_000))
   sample.history.insert("first test", tested(sample.lot("a1").latest_test))
-  sample.orders.insert(1, order_for("ann", 4))
+  add_order(edit sample, 1, "ann", 4)
   sample
 }
 
@@ -26,6 +26,11 @@ fn order_for(owner_id: Str, count: Int, variety_id: Str = "apex") -> Order {
   var portions = Map<Text, Portion>()
   portions[variety_id] = Portion { plots: [plots(count)], lot_id: "a1", turn: owner_id }
   Order { owner_id, placed_at: Moment.epoch(), portions }
+}
+
+fn add_order(edit db: State, number: Int, owner_id: Str, count: Int, variety_id: Str = "apex") {
+  db.orders.put(number, order_for(owner_id, count, variety_id: variety_id))
+  db.trials.put(number, Private(owner_id, Trial { name: "Shade trial", sow_on: day("2027-04-12") }))
 }
 
 fn entry(change: Int) -> Entry {
@@ -119,10 +124,15 @@ test "an older test only goes in the history" {
 }
 
 test "an order stays in the name of whoever placed it" {
-  expect broken_rule("bo", db => db.orders.put(2, order_for("bo", 1))) == ""
+  expect broken_rule("bo", db => add_order(edit db, 2, "bo", 1)) == ""
   expect broken_rule("tom", db => db.orders.put(each(1, 2), order_for("bo", 1)))
     .contains("in the name of")
   expect broken_rule("ann", db => db.orders.remove(1)).contains("in the name of")
+}
+
+test "an order has the next number, and a trial in its owner's name" {
+  expect broken_rule("bo", db => add_order(edit db, 3, "bo", 1)).contains("the next number")
+  expect broken_rule("bo", db => db.orders.put(2, order_for("bo", 1))).contains("a trial")
 }
 
 test "only its owner can change what an order asks for" {
@@ -146,7 +156,7 @@ test "an order only goes on a lot that has room for it" {
 // Bo's order 2 is behind Ann's, and wants 150 g for each of its plots.
 fn with_bo(count: Int) -> State {
   var state = sample_state()
-  state.orders.put(2, order_for("bo", count))
+  add_order(edit state, 2, "bo", count)
   state
 }
 
@@ -158,7 +168,7 @@ test "an order can't grow into the seed that a later one holds" {
 
 test "an order may shrink, even if that serves a short order at the cost of one behind it" {
   var state = with_bo(4)
-  state.orders.put(3, order_for("cy", 2))
+  add_order(edit state, 3, "cy", 2)
   expect broken_rule_from(state, "ann", db => db.orders.put(1, order_for("ann", 2))) == ""
 }
 
@@ -191,7 +201,7 @@ test "an order keeps its turn for as long as it stays on a lot" {
 }
 
 test "a variety's packets come from a lot of that variety" {
-  expect broken_rule("bo", db => db.orders.put(2, order_for("bo", 1, variety_id: "blaze")))
+  expect broken_rule("bo", db => add_order(edit db, 2, "bo", 1, variety_id: "blaze"))
     .contains("of that variety")
 }
 

@@ -159,7 +159,15 @@ pub fn Supply.of_lot(self, lot_id: Str) -> read Queue {
 }
 
 // How many grams of a lot a new order could use.
+pub spec fn Supply.free_in(self, lot_id: Str, lot: Lot) -> Int {
+  line = @queues.get(lot_id) else return 0
+  is_usable = not lot.details.is_closed and lot.latest_test.germination.units > 0
+  if is_usable and every place in line.places { place.fits } { line.left } else { 0 }
+}
+
 pub fn Supply.free(self, lot_id: Str, lot: Lot) -> Int {
+  claim result == @free_in(lot_id, lot)
+
   is_dead = lot.latest_test.germination == 0
   if lot.details.is_closed or is_dead { 0 } else { @of_lot(lot_id).free() }
 }
