@@ -66,6 +66,13 @@ fn no_such_order() -> calls.CallError { calls.not_found("You have no order with 
 
 // The orders that a user may see.
 pub fn order_numbers(db: State, user: User) -> List<Int> {
+  claim every number: Int {
+    result.has(number)
+      == (db.orders.row(number) is some(saved) and (saved.owner_id == user.id or user.role >= 1))
+  }
+
+  claim result.strictly_sorted((a, b) => a < b)
+
   if roles.is_technician(user.role) { return db.orders.all().keys() }
   db.orders.all_with_key(it => it.owner, user.id).keys()
 }

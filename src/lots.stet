@@ -29,7 +29,7 @@ pub ListedLot is fields.Fields
 
 export query list(_user: User, db: State) -> List<ListedLot> {
   supply = Supply(db)
-  db.lots.all_by(it => it.code).map(row => listed(db, supply, row.key(), row.value()))
+  db.lots.all_by(it => it.code).to_list().map(((id, lot)) => listed(db, supply, id, lot))
 }
 
 fn listed(db: State, supply: Supply, id: Str, lot: Lot) -> ListedLot {

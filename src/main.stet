@@ -15,6 +15,7 @@ import server/saved_state
 import ./accepting  // so that its claims are proved
 import ./access
 import ./people
+import ./privacy  // so that its claims are proved
 import ./routes
 import ./state { database }
 

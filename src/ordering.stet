@@ -30,11 +30,11 @@ export query catalog(user: User, db: State, changing: Int?) -> List<Listing> {
   if changing is some(own) { _ = access.order(db, user, own, :change) }
   number = changing else db.next_order_number()
   supply = Supply(db)
-  db.varieties.all_by(it => it.name).map(row => Listing {
-    variety_id: row.key(),
-    name: row.value().name,
-    species: row.value().species,
-    offers: supply.offers(db, row.key(), number),
+  db.varieties.all_by(it => it.name).to_list().map(((variety_id, variety)) => Listing {
+    variety_id,
+    name: variety.name,
+    species: variety.species,
+    offers: supply.offers(db, variety_id, number),
   })
 }
 

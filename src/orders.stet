@@ -31,12 +31,13 @@ pub Summary is fields.Fields
 
 export query list(user: User, db: State) -> List<Summary> {
   supply = Supply(db)
-  var summaries = List<Summary>()
-  for number in access.order_numbers(db, user) {
-    summaries.push(summary_of(db, user, supply, number, access.order(db, user, number, :read)))
-  }
+  access.order_numbers(db, user).map(number => listed(db, user, supply, number))
+}
 
-  summaries
+fn listed(db: State, user: User, supply: Supply, number: Int) -> Summary {
+  summary_of(db, user, supply, number, access.order(db, user, number, :read)) catch _ {
+    panic("a user may read each order that's listed for them")
+  }
 }
 
 // Who closed an order, by name, and when.

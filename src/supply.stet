@@ -21,20 +21,43 @@ pub spec fn Supply.is_of(self, db: State) -> Bool {
   }
 }
 
+// Whether it has just the lots that are saved, in the same order.
+pub spec fn Supply.has_lots_of(self, db: State) -> Bool {
+  @queues.size == db.lots.entries().size
+    and every i, entry in @queues.entry_list() { entry.key == db.lots.entries()[i].0 }
+}
+
+pub proof fn demand_decides_the_supply(a: State, b: State, of_a: Supply, of_b: Supply) {
+  require identical(a.lots, b.lots) and every lot_id: Text { waiting.is_same_demand(a, b, lot_id) }
+  require of_a.is_of(a) and of_a.has_lots_of(a) and of_b.is_of(b) and of_b.has_lots_of(b)
+  claim identical(of_a, of_b)
+
+  maps_go_by_entries()
+  prove every i, entry in of_a.queues.entry_list() {
+    identical(entry, of_b.queues.entry_list()[i])
+  } by {
+    waiting.demand_decides_the_line(a, b, entry.key, entry.value, of_b.queues.entry_list()[i].value)
+  }
+
+  prove identical(of_a.queues.entry_list(), of_b.queues.entry_list())
+}
+
 pub fn Supply.new(db: State) -> Supply {
   claim if db.is_valid() { result.is_of(db) }
+  claim result.has_lots_of(db)
 
   by_lot = open_portions(db)
   var queues = Map<Text, Queue>()
-  for row in db.lots.all() {
-    invariant every id: Text {
-      if db.is_valid() and db.lots.row(id) is not none and not _rest.rows_left().has(id) {
-        queues.get(id) is some(line) and waiting.is_line(db, id, line)
+  lots = db.lots.all().to_list()
+  for done, (lot_id, lot) in lots {
+    invariant queues.size == done and every i in 0..done { queues.entry_list()[i].key == lots[i].0 }
+    invariant every i in 0..done {
+      if db.is_valid() {
+        queues.get(lots[i].0) is some(line) and waiting.is_line(db, lots[i].0, line)
       }
     }
 
-    lot = row.value()
-    queues[row.key()] = line_up(db, row.key(), by_lot.get(row.key()) else [], lot.quality())
+    queues[lot_id] = line_up(db, lot_id, by_lot.get(lot_id) else [], lot.quality())
   }
 
   Supply { queues }

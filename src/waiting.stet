@@ -60,3 +60,67 @@ pub spec fn is_line_at(db: State, lot_id: Str, quality: Quality, line: Queue) ->
 pub spec fn is_line(db: State, lot_id: Str, line: Queue) -> Bool {
   db.lots.row(lot_id) is some(lot) and is_line_at(db, lot_id, lot.quality(), line)
 }
+
+// ## The rows decide the line
+
+// Whether the same orders are waiting for a lot in both, with the same turns, for as many grams.
+pub spec fn is_same_demand(a: State, b: State, lot_id: Str) -> Bool {
+  every number: Int {
+    identical(demand(a, lot_id, number), demand(b, lot_id, number))
+  }
+}
+
+spec data Demand { turn: Text, grams: Int? }
+
+spec fn demand(db: State, lot_id: Str, number: Int) -> Demand? {
+  (some(lot), some(portion)) =
+    (db.lots.row(lot_id), portion_on(db, lot_id, number)) else return none
+  Demand { turn: portion.turn, grams: packets.weight_of(portion.plots, lot.quality()) }
+}
+
+spec fn numbers_in(line: Queue) -> [Int] { line.places.map(place => place.need.order) }
+
+// So a line tells nothing else about the orders that are in it.
+pub proof fn demand_decides_the_line(a: State, b: State, lot_id: Str, in_a: Queue, in_b: Queue) {
+  require identical(a.lots.row(lot_id), b.lots.row(lot_id)) and is_same_demand(a, b, lot_id)
+  require is_line(a, lot_id, in_a) and is_line(b, lot_id, in_b)
+  claim identical(in_a, in_b)
+
+  same_orders(a, b, lot_id, in_a, in_b)
+  prove every i in 0..in_a.places.size { in_a.places[i].need == in_b.places[i].need } by {
+    prove numbers_in(in_a)[i] == numbers_in(in_b)[i]
+    prove identical(
+      demand(a, lot_id, in_a.places[i].need.order),
+      demand(b, lot_id, in_a.places[i].need.order),
+    )
+  }
+
+  queue.later_orders_change_nothing(a.lots.row(lot_id)?.grams else 0, in_a, in_b, in_a.places.size)
+}
+
+proof fn same_orders(a: State, b: State, lot_id: Str, in_a: Queue, in_b: Queue) {
+  require is_same_demand(a, b, lot_id)
+  require is_line(a, lot_id, in_a) and is_line(b, lot_id, in_b)
+  claim identical(numbers_in(in_a), numbers_in(in_b))
+
+  prove every number: Int {
+    identical(portion_on(a, lot_id, number)?.turn, portion_on(b, lot_id, number)?.turn)
+  } by {
+    prove identical(demand(a, lot_id, number), demand(b, lot_id, number))
+  }
+
+  prove every x: Int {
+    every y: Int { is_ahead(a, lot_id, x, y) == is_ahead(b, lot_id, x, y) }
+  }
+
+  prove every x: Int {
+    every y: Int {
+      not (is_ahead(a, lot_id, x, y) and is_ahead(a, lot_id, y, x))
+    }
+  }
+
+  prove every number in numbers_in(in_a) { numbers_in(in_b).has(number) }
+  prove every number in numbers_in(in_b) { numbers_in(in_a).has(number) }
+
+  same_members_sorted(numbers_in(in_a), numbers_in(in_b), (x, y) => is_ahead(a, lot_id, x, y))
+}
