@@ -1,0 +1,178 @@
+// A slow and plain station, written from NOTES.md, for agreement.tests to compare the server with.
+// It imports none of the server's code, so that no slip can be in both.
+
+// `germination` is in whole percent, and `day` is a day of February 2027.
+pub data ModelTest { day: Int, germination: Int }
+
+// `tests` is in the order that they were entered, and `line` has the numbers of open orders.
+pub data ModelLot {
+  code: Text,
+  variety: Text,
+  harvest_year: Int,
+  grams: Int,
+  tests: List<ModelTest>,
+  seeds_per_gram: Int = 500,
+  is_closed: Bool = false,
+  line: List<Int> = [],
+}
+
+// `count` packets of `grams` each, from the lot at that index.
+pub data Weighing { lot: Int, count: Int, grams: Int? }
+
+pub data ModelPortion { variety: Text, lot: Int, count: Int, ticked: Weighing? = none }
+
+pub type ModelStatus = open | packed(List<Weighing>) | canceled
+
+pub data ModelOrder { owner: Int, portions: List<ModelPortion>, status: ModelStatus = :open }
+
+// How many plots of each variety an order is for. Each plot wants 60,000 live seeds.
+pub type Wish = List<(Text, Int)>
+
+// Order 1 is at index 0.
+pub data Model { lots: List<ModelLot>, orders: List<ModelOrder> = [] }
+
+pub fn ModelLot.germination(self) -> Int {
+  last_day = @tests.map(it => it.day).max()
+  @tests.last_where(it => it.day == last_day)?.germination else panic("a lot has a test")
+}
+
+fn ModelLot.packet_grams(self) -> Int? {
+  germination = @germination()
+  if germination == 0 { return none }
+  var grams = 1
+  while grams * @seeds_per_gram * germination < 60_000 * 100 { grams += 1 }
+  grams
+}
+
+pub fn Model.order(self, number: Int) -> ModelOrder { @orders[number - 1] }
+
+pub fn Model.weighing(self, portion: ModelPortion) -> Weighing {
+  Weighing { lot: portion.lot, count: portion.count, grams: @lots[portion.lot].packet_grams() }
+}
+
+pub fn Model.weighings(self, number: Int) -> List<Weighing> {
+  @order(number).portions.map(portion => @weighing(portion))
+}
+
+pub fn Model.need(self, lot: Int, number: Int) -> Int? {
+  weighing = try @weighings(number).first_where(it => it.lot == lot)
+  weighing.count * (try weighing.grams)
+}
+
+// The orders that fit on a lot, and the grams that they leave.
+fn Model.served(self, lot: Int) -> (List<Int>, Int) {
+  var fitting = List<Int>(), left = @lots[lot].grams
+  for number in @lots[lot].line {
+    if @need(lot, number) is some(grams) and grams <= left {
+      fitting.push(number)
+      left -= grams
+    }
+  }
+
+  (fitting, left)
+}
+
+pub fn Model.fits(self, lot: Int, number: Int) -> Bool { @served(lot).0.has(number) }
+
+fn Model.is_short(self, lot: Int) -> Bool { @served(lot).0 != @lots[lot].line }
+
+pub fn Model.free(self, lot: Int) -> Int {
+  is_unusable = @lots[lot].is_closed or @lots[lot].germination() == 0 or @is_short(lot)
+  if is_unusable { 0 } else { @served(lot).1 }
+}
+
+fn Model.can_fill(self, lot: Int, number: Int, count: Int) -> Bool {
+  grams = count * (@lots[lot].packet_grams() else return false)
+  if not @lots[lot].line.has(number) { return grams <= @free(lot) }
+
+  // What's left on a short lot is kept for the orders that are short.
+  left = @served(lot).1
+  if not @fits(lot, number) { return grams <= left }
+  held = @need(lot, number) else panic("an order that fits has a weight")
+  grams <= held or (not @is_short(lot) and grams <= held + left)
+}
+
+pub fn Model.best_lot(self, number: Int, variety: Str, count: Int) -> Int? {
+  able = List.filled_by(@lots.size, lot => Int(lot))
+    .filter(lot => @lots[lot].variety == variety and @can_fill(lot, number, count))
+  if able.first_where(lot => @lots[lot].line.has(number)) is some(own) { return own }
+  able.min_by(lot => (@lots[lot].harvest_year, -@lots[lot].germination(), @lots[lot].code[..]))
+}
+
+// Saves an order, which leaves the lines that it's no longer in, and joins new ones at the back.
+fn Model.save(edit self, number: Int, take order: ModelOrder) {
+  for index, edit lot in @lots {
+    is_waiting = order.status is :open and order.portions.any(it => it.lot == index)
+    if not is_waiting { lot.line.retain(other => other != number) }
+    if is_waiting and not lot.line.has(number) { lot.line.push(number) }
+  }
+
+  if number > @orders.size { @orders.push(order) } else { @orders[number - 1] = order }
+}
+
+// ## Changes, each of which returns whether it's accepted
+
+pub fn Model.place(edit self, owner: Int, wish: Wish) -> Bool {
+  @ask(@orders.size + 1, ModelOrder { owner, portions: [] }, wish)
+}
+
+pub fn Model.change(edit self, number: Int, wish: Wish) -> Bool {
+  order = @order(number)
+  order.status is :open and @ask(number, order, wish)
+}
+
+fn Model.ask(edit self, number: Int, order: ModelOrder, wish: Wish) -> Bool {
+  var portions = List<ModelPortion>()
+  for (variety, count) in wish {
+    earlier = order.portions.first_where(it => it.variety == variety)
+    stuck_on = if earlier?.count == count { earlier?.lot } else { none }
+    lot = @best_lot(number, variety, count) else (stuck_on else return false)
+    portions.push(ModelPortion { variety, lot, count, ticked: earlier?.ticked })
+  }
+
+  @save(number, ModelOrder { ..order, portions })
+  true
+}
+
+pub fn Model.cancel(edit self, number: Int) -> Bool {
+  order = @order(number)
+  if order.status is not :open { return false }
+  @save(number, ModelOrder { ..order, status: :canceled })
+  true
+}
+
+pub fn Model.move(edit self, number: Int, at: Int, lot: Int) -> Bool {
+  var order = @order(number)
+  portion = copy order.portions[at]
+  if order.status is not :open or @fits(portion.lot, number) { return false }
+  if @best_lot(number, portion.variety, portion.count) != lot { return false }
+  order.portions[at].lot = lot
+  @save(number, order)
+  true
+}
+
+pub fn Model.tick(edit self, number: Int, at: Int) -> Bool {
+  order = @order(number)
+  if order.status is not :open or not @fits(order.portions[at].lot, number) { return false }
+  @orders[number - 1].portions[at].ticked = @weighing(order.portions[at])
+  true
+}
+
+pub fn Model.clear_tick(edit self, number: Int, at: Int) -> Bool {
+  if @order(number).status is not :open { return false }
+  @orders[number - 1].portions[at].ticked = none
+  true
+}
+
+pub fn Model.pack(edit self, number: Int, shown: [Weighing]) -> Bool {
+  (order, weighings) = (@order(number), @weighings(number))
+  if order.status is not :open or shown != weighings { return false }
+  for i, portion in order.portions {
+    if not @fits(portion.lot, number) { return false }
+    if portion.ticked is some(ticked) and ticked != weighings[i] { return false }
+  }
+
+  for it in weighings { @lots[it.lot].grams -= it.count * (it.grams else panic("it fits")) }
+  @save(number, ModelOrder { ..order, status: :packed(weighings) })
+  true
+}
