@@ -101,6 +101,9 @@ fn waiting_in(db: State, user: User, line: Queue) -> List<Waiting> {
 }
 
 fn history_of(db: State, user: User, lot_id: Str) -> List<HistoryLine> {
+  // Only a technician is told which order took seed from a lot.
+  claim every line in result { user.role >= 1 or line.event is not :packed(some(_)) }
+
   db.history.all_with_key(it => it.lot, lot_id).reversed().map(row => {
     entry = row.value()
     (event, by) = (access.shown_event(user, entry.event), account.name_of(db, entry.by))

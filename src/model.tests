@@ -93,7 +93,8 @@ fn Model.can_fill(self, lot: Int, number: Int, count: Int) -> Bool {
 }
 
 pub fn Model.best_lot(self, number: Int, variety: Str, count: Int) -> Int? {
-  able = List.filled_by(@lots.size, lot => Int(lot))
+  able = List
+    .filled_by(@lots.size, lot => Int(lot))
     .filter(lot => @lots[lot].variety == variety and @can_fill(lot, number, count))
   if able.first_where(lot => @lots[lot].line.has(number)) is some(own) { return own }
   able.min_by(lot => (@lots[lot].harvest_year, -@lots[lot].germination(), @lots[lot].code[..]))
@@ -172,7 +173,10 @@ pub fn Model.pack(edit self, number: Int, shown: [Weighing]) -> Bool {
     if portion.ticked is some(ticked) and ticked != weighings[i] { return false }
   }
 
-  for it in weighings { @lots[it.lot].grams -= it.count * (it.grams else panic("it fits")) }
+  for it in weighings {
+    @lots[it.lot].grams -= it.count * (it.grams else panic("it fits"))
+  }
+
   @save(number, ModelOrder { ..order, status: :packed(weighings) })
   true
 }

@@ -1,8 +1,16 @@
+import calls { Edit }
 import test_tabs { css }
 import server/scenarios { TestClient }
+import ../share/packets { Plots }
 import ./main { play }
+import ./ordering { Item }
 import ./orders
-import ./station { add_lot, on_hand, pack, place, record_test, researcher, with_one_lot }
+import ./seed { LotDetails }
+import ./station {
+  add_lot, add_variety, day, figures, order_of, technician, on_hand, pack, place, record_test,
+  researcher, with_one_lot,
+}
+import ./stock
 
 with scenarios
 
@@ -64,5 +72,30 @@ test "a move is refused from an outdated screen, and for someone else's order" {
     expect ann.send(moving) fails e and e.message.contains("fits its lot now")
     pack(tom, 2)
     expect ann.send(moving) fails e and e.message == "This order has already been packed."
+  })
+}
+
+// A lot's seed can get 100,000,000 times poorer, and this order then needs more grams than a
+// JavaScript number can count.
+test "an order that takes all of the largest lot can still be read and canceled at the poorest test"
+    with test_tabs {
+  play(() => {
+    (tom, ann) = (technician(), researcher())
+    apex = add_variety(tom, "Apex")
+    fine = LotDetails { code: "A1", harvest_year: 2025, seeds_per_gram: 100_000 }
+    a1 = tom.send(Server.stock.receive(apex, fine, 100_000_000, 100, day("2027-01-15")))
+    fields = Plots { length: 100, width: 100, count: 1_000, rate: 1_000_000 }
+    _ = ann.send(Server.ordering.place(order_of([Item { variety_id: apex, plots: [fields] }])))
+    _ = tom.send(Server.stock.update(a1, Edit.of(fine, LotDetails { ..fine, seeds_per_gram: 1 })))
+    record_test(tom, a1, 0.1)
+
+    expect tom.open_tab("/lots/{a1}")
+      .is_visible("They need 10,000,000,000,000,000 g, and the lot has 100,000,000 g.")
+    expect ann.open_tab("/").is_visible("No longer fits")
+    tab = ann.open_tab("/orders/1")
+    expect figures(tab)[3] == "10,000,000,000,000,000 g"
+    tab.click("Cancel the order")
+    tab.click("Yes, cancel it")
+    expect ann.send(Server.orders.one(1)).summary.stage is :canceled
   })
 }
