@@ -50,24 +50,30 @@ spec fn has_free_seed(db: State, supply: Supply, lot_id: Str, item: Item) -> Boo
 }
 
 // If an open order fits and has no outdated tick, a technician can pack it from its screen.
-pub fn fitting_order_is_packed(staff: Staff, edit db: State, edit tx: Tx, number: Int) -> Bool
-    fails nothing {
-  claim if (old db).is_valid() { result }
+pub fn fitting_order_is_packed(
+  staff: Staff,
+  edit db: State,
+  edit tx: Tx,
+  number: Int,
+) -> ProofOnly<Bool> fails nothing {
+  claim result
 
-  order = db.orders.get(number) else return true
+  order = db.orders.get(number) else return proof_only(true)
   supply = Supply(db)
-  has_current_ticks = order.portions.all(
-    (_, portion) => portion.weighed is none
-      or portion.weighed == portion.batch(db.lot(portion.lot_id))
-  )
-  if not (order.is_open() and supply.can_fill(number, order) and has_current_ticks) { return true }
-  if staff.role < 1 { return true }
-  prove if db.is_valid() { packing.has_live_seed(db, order) }
+  spec is_ready = db.is_valid()
+    and staff.role >= 1
+    and order.status is :open
+    and supply.serves_all(number, order)
+    and packing.are_ticks_current(db, order)
+  prove if is_ready { packing.has_live_seed(db, order) }
 
-  screen = orders.one(User.of_staff(staff), db, number) catch _ { return false }
-  prove screen.may_pack
-  prove screen.summary.stage is :ready
-  if not screen.may_pack or screen.summary.stage is not :ready { return false }
-  packing.pack(staff, edit db, edit tx, Seen.of(screen.weights)) catch _ { return false }
-  db.orders.get(number)?.status is some(:packed(_))
+  screen = orders.one(User.of_staff(staff), db, number) catch _ { return proof_only(not is_ready) }
+  spec is_offered = screen.may_pack and screen.summary.stage is :ready
+  prove if is_ready { is_offered }
+
+  packing.pack(staff, edit db, edit tx, Seen.of(screen.weights)) catch _ {
+    return proof_only(not is_ready)
+  }
+
+  proof_only(not is_ready or (is_offered and db.orders.row(number)?.status is some(:packed(_))))
 }

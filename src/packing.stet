@@ -50,6 +50,14 @@ export mutation tick(
   variety_id: Text,
   seen: Seen<Batch>,
 ) {
+  // What's noted is what the technician saw, and those are today's weights.
+  claim if succeeds {
+    db.orders.row(number)?.portions.get(variety_id) is some(ticked)
+      and db.lots.row(ticked.lot_id) is some(lot)
+      and ticked.weighed == seen.value
+      and ticked.batch(lot) == seen.value
+  }
+
   var order = access.order(db, User.of_staff(staff), number, :pack)
   portion = access.portion(order, variety_id)
   if not Supply(db).of_lot(portion.lot_id).fits(number) {
@@ -89,7 +97,7 @@ export mutation pack(staff: Staff, edit db: State, edit tx: Tx, seen: Seen<Weigh
 
   claim if succeeds { db.orders.row(seen.value.number)?.status is some(:packed(_)) }
 
-  // Each lot loses just what this order's packets from it weigh, and nothing else about it changes.
+  // Each lot loses just what this order's packets from it weigh.
   claim every lot_id: Text {
     if succeeds and (old db).is_valid() and (old db).lots.row(lot_id) is some(was) {
       taken = if waiting.portion_on(old db, lot_id, seen.value.number) is some(portion) {

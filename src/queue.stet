@@ -59,7 +59,11 @@ pub fn Queue.free(self) -> Int {
   if @is_short() { 0 } else { @left }
 }
 
-pub fn Queue.is_short(self) -> Bool { @places.any(place => not place.fits) }
+pub fn Queue.is_short(self) -> Bool {
+  claim result == not (every place in @places { place.fits })
+
+  @places.any(place => not place.fits)
+}
 
 pub fn Queue.place_of(self, order: Int) -> Place? {
   claim (result is none) == (every place in @places { place.need.order != order })

@@ -118,6 +118,18 @@ test "a lot goes by the latest test in its history, and on one date by the last 
   expect if is_recorded and is_used { broken == "" } else { broken.contains("the latest test") }
 }
 
+test "a lot begins with a test in its history" {
+  lot = Lot { ..sample_state().lot("a1"), grams: 0 }
+  is_recorded = each(true, false)
+  broken = broken_rule_from(State {}, "tom", db => {
+    db.varieties.put("apex", Variety { name: "Apex", species: "Tall fescue" })
+    db.lots.put("a1", lot)
+    if is_recorded { db.history.put("first", tested(lot.latest_test)) }
+  })
+
+  expect if is_recorded { broken == "" } else { broken.contains("the latest test") }
+}
+
 test "an older test only goes in the history" {
   older = Test { tested_on: day("2027-01-14"), germination: 90 }
   expect broken_rule("tom", db => db.history.put("next", tested(older))) == ""

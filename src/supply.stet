@@ -27,21 +27,6 @@ pub spec fn Supply.has_lots_of(self, db: State) -> Bool {
     and every i, entry in @queues.entry_list() { entry.key == db.lots.entries()[i].0 }
 }
 
-pub proof fn demand_decides_the_supply(a: State, b: State, of_a: Supply, of_b: Supply) {
-  require identical(a.lots, b.lots) and every lot_id: Text { waiting.is_same_demand(a, b, lot_id) }
-  require of_a.is_of(a) and of_a.has_lots_of(a) and of_b.is_of(b) and of_b.has_lots_of(b)
-  claim identical(of_a, of_b)
-
-  maps_go_by_entries()
-  prove every i, entry in of_a.queues.entry_list() {
-    identical(entry, of_b.queues.entry_list()[i])
-  } by {
-    waiting.demand_decides_the_line(a, b, entry.key, entry.value, of_b.queues.entry_list()[i].value)
-  }
-
-  prove identical(of_a.queues.entry_list(), of_b.queues.entry_list())
-}
-
 pub fn Supply.new(db: State) -> Supply {
   claim if db.is_valid() { result.is_of(db) }
   claim result.has_lots_of(db)
@@ -69,6 +54,8 @@ pub fn queue_at(db: State, lot_id: Str, quality: Quality) -> Queue {
 
   line_up(db, lot_id, open_portions(db).get(lot_id) else [], quality)
 }
+
+// ## Gathering the lines
 
 data OpenPortion { order: Int, portion: Portion }
 
@@ -174,6 +161,8 @@ fn in_turn(db: State, lot_id: Str, found: [OpenPortion]) -> List<OpenPortion> {
 
   found.sorted_by(it => (it.portion.turn[..], it.order))
 }
+
+// ## What an order can have
 
 pub fn Supply.of_lot(self, lot_id: Str) -> read Queue {
   from self
@@ -296,4 +285,22 @@ pub fn Supply.choose(self, db: State, variety_id: Str, number: Int, plots: [Plot
   }
 
   choice.choose(@offers(db, variety_id, number), plots)
+}
+
+// ## For privacy.stet
+
+// The lines tell nothing about the orders but their turns and how much seed they need.
+pub proof fn demand_decides_the_supply(a: State, b: State, of_a: Supply, of_b: Supply) {
+  require identical(a.lots, b.lots) and every lot_id: Text { waiting.is_same_demand(a, b, lot_id) }
+  require of_a.is_of(a) and of_a.has_lots_of(a) and of_b.is_of(b) and of_b.has_lots_of(b)
+  claim identical(of_a, of_b)
+
+  maps_go_by_entries()
+  prove every i, entry in of_a.queues.entry_list() {
+    identical(entry, of_b.queues.entry_list()[i])
+  } by {
+    waiting.demand_decides_the_line(a, b, entry.key, entry.value, of_b.queues.entry_list()[i].value)
+  }
+
+  prove identical(of_a.queues.entry_list(), of_b.queues.entry_list())
 }
