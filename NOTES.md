@@ -7,6 +7,7 @@ The brief doesn't settle these. Each has the answer that the app gives today.
 2. **Who loses out when a lot runs short?** Whoever came to that lot last, whatever their sowing date. An order that doesn't fit is passed over, so a smaller one behind it may still fit. When seed comes free, the earlier order gets it back, even if that leaves the later one short.
 3. **Should a short order move to another lot by itself?** It doesn't, since a researcher may care which lot they sow. The app offers a lot, and the researcher or a technician accepts it.
 4. **Is purity part of the sum?** No. The brief gives only seeds per gram and germination, so a lot is taken to be clean seed.
+5. **May a researcher see each other order's total from a lot?** They do, without its name, so that they can see their own place in line. If that order is for a single plot, its total is its packet's weight.
 
 ## Rules that must always hold
 
@@ -22,11 +23,13 @@ The brief doesn't settle these. Each has the answer that the app gives today.
 - All of an order's packets of one variety come from a single lot, which is a lot of that variety.
 - A new test changes the weights of open orders only. Once an order is packed or canceled, its plots, lots and weights never change.
 - An order is packed at the weights that each lot's latest test gives. Packing from a screen that shows any other weights is refused.
+- A packed order keeps the germination and the seeds per gram that its lots had then.
 - An order is packed whole, and only once.
 
 ### Seed
 - No gram is promised twice. The orders that fit on a lot never need more than it holds.
 - An order is only placed, changed or moved onto a lot that has room for it.
+- An order never grows into seed that another holds. It joins a lot's line at the back, and keeps its turn for as long as it stays there.
 - An order that no longer fits can't be packed.
 - Packing takes from each lot exactly what the packets weigh, and a lot never holds less than nothing.
 - A lot's weight is what its history adds up to, and its history is never rewritten.
@@ -36,7 +39,7 @@ The brief doesn't settle these. Each has the answer that the app gives today.
 - Plots are given as length × width, to the centimeter. Germination is a percentage with at most one decimal.
 - Of two tests with the same date, the one entered last counts, which is how a typing mistake is corrected. A test with an earlier date goes in the history and changes nothing else. A test can't be dated in the future.
 - A lot that tests at 0% fills no order.
-- A lot that's short takes no new orders until its short ones are moved, reduced or canceled.
+- A lot that's short takes no new orders until its short ones are moved, reduced or canceled. Until then, the orders that fit on it can't grow there.
 - A closed lot takes no new orders, and still serves those that it has.
 - When an order is changed, each variety keeps its lot and its place in line if it still fits there, and otherwise goes to the back of another lot's line. A variety that's short with nowhere to go may be left as it is.
 - A technician may tick off each variety as they weigh it. If its weights change afterward, the order can't be packed until that tick is renewed or cleared.

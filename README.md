@@ -10,33 +10,59 @@ Open http://127.0.0.1:8081 and sign in as that manager. Add a variety and a lot,
 
 ## What's proved
 
-`stet prove` shows these for every input:
+`stet prove` shows what follows. Every proof is about calls that return, so none rules out a panic, and they take the store's and sign-in's word for what those do. Nothing on the page is proved, apart from the arithmetic and the choice of a lot that it shares with the server.
+
+**Packets and lots**
 
 - A packet's weight is the least whole number of grams that has the live seeds that its plot needs, and a poorer test never makes it lighter.
-- When a lot is shared out, no gram is promised twice, and an order fits exactly when the earlier ones leave enough for it. Gathering a lot's open orders and putting them in line is only tested.
-- Of the lots on offer, one is chosen whenever any can fill all of a variety's packets. It's the order's own lot if that can, and otherwise one of the oldest harvest. Which lots are on offer, how much room each has, and how ties are settled are only tested.
-- `pack` succeeds only if the weights that the screen sent are today's. That the screen draws the weights that it sends is only tested.
-- Only a trial's owner or a technician can open the saved row that has its name, date and note.
+- A lot's line has each of its open orders once, in the order of their saved turns, at the weights that its latest test gives. No gram is promised twice, and an order fits exactly when the earlier ones leave enough for it.
+- A lot is chosen whenever any lot of the variety has room. It's the order's own lot if that has room, and otherwise one of the oldest harvest. How ties are settled is only tested, and so is whether an order gets all the room that it should on a lot that's short.
+- An order that's placed or changed is saved with just the plots that were asked for.
+- `pack` succeeds only if the weights that the screen sent are today's, and a tick notes today's weights too. That the screen draws the weights that it sends is only tested.
 
-It shows these for every change that the server can make:
+**Every change that the server can make,** including any that's added later
 
-- An order is packed at the weights that its lots' saved tests give, and only by a technician.
-- A packed or canceled order's saved rows never change, and an order stays in its owner's name.
-- Only a technician changes a variety or a lot, and an older test never replaces a newer one.
+- An order only takes seed that no other order holds, and a closed or short lot takes no new order. An order keeps its turn for as long as it stays on a lot.
+- A variety's packets come from a lot of that variety.
+- An order is packed only by a technician, only if it fits, and never with an outdated tick. It's saved with its lots' germination and seeds per gram, and the weights that those give. Each of those lots loses just what its packets weigh.
+- A packed or canceled order's saved rows never change. An order stays in its owner's name, only they change its plots, and only a technician ticks a variety off.
+- Only a technician changes a variety or a lot, and neither is ever removed.
+- A lot's germination is that of a test in its history, and no test there has a later date. That the last one entered settles a tie is proved of `record_test`, and checked on every change.
 - A lot's weight is what its history adds up to, and that history is never rewritten.
 
 An order has one lot for each variety, and a lot's weight can't be negative, because the saved types can hold nothing else.
 
+**What's accepted** (src/accepting.stet)
+
+- `place` doesn't refuse an order if its sowing date hasn't passed, it lists each variety once, and each has a lot with enough free seed. When a date has passed is only tested.
+- If an open order fits and has no outdated tick, a technician is sent it as ready to pack, and `pack` accepts the weights that they were sent.
+
+These stop at the mutation, and don't show that its change then passes the checks in the next section. That it does is only tested, as is the acceptance of a change, a move, a tick or a cancellation.
+
+**What's private** (src/privacy.stet)
+
+- Swap someone else's order for any other that has the same turns and needs as many grams of each lot, whatever its plots, packet weights, ticks, trial or owner. A researcher then gets the same reply or refusal from each query about orders, lots and varieties. They get the same from placing, changing, moving or canceling an order too, and it's saved just the same.
+- A lot's history doesn't tell a researcher which order took its seed.
+- Only a trial's owner or a technician can open the saved row that has its name, date and note.
+
+The first covers only the exports that are listed in that file, and not timing or the checks in the next section. It doesn't hide that an order exists, its place in line, or its total from each lot.
+
 ## What's checked or tested
 
-These aren't proved, but are checked on every change, which isn't saved if it breaks one: a variety's lot is of that variety, an order only goes on a lot with room for it, packing takes just the seed that the order holds, only an order's owner changes its plots, and only a technician ticks a variety off.
+These aren't proved of every change, but are checked on each, which isn't saved if it breaks one:
 
-The rest is only tested, with `stet test --scripts`. That includes all that the screens show, that researchers can't see each other's orders, outdated screens, races, lost replies and crashes, and the largest order that's allowed.
+- An order that's new to a lot goes to the back of its line. That rests on the store's new ids sorting after its old ones.
+- Once an order has been placed, moved or resized, it fits. Unless it shrank, so does each order that fitted before. (It's proved of a single line that growing into what's left, or joining at the back, hurts nobody.)
+- Only staff set someone else's name, and no two varieties or lots share a name or a code.
+
+A new release also checks the rows that it finds against `State.invariants`, which has the facts that the proofs assume of them.
+
+The rest is only tested, with `stet test --scripts`. That includes all that the screens show, signing in and roles, outdated screens, races, lost replies and crashes, and the largest order that's allowed. src/agreement.tests takes random steps on the real server and on a plain model of NOTES.md, and compares every lot and order, and each acceptance or refusal.
 
 ## Finding your way
 
 - share/ has the arithmetic and the choice of a lot, which the server and the order form both use.
-- src/ is the server. Start with seed.stet and order.stet for what's saved, state.stet for the rules, and access.stet for who may do what. The .tests files are beside what they test.
+- src/ is the server. Start with seed.stet and order.stet for what's saved, state.stet for the rules, and access.stet for who may do what. waiting.stet, accepting.stet and privacy.stet are only for proofs. The .tests files are beside what they test.
 - site/ is the page, which starts in site/src/app.stet.
 - After changing a saved type, run `stet accept` and commit saved/.
 
