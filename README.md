@@ -16,7 +16,7 @@ Open http://127.0.0.1:8081 and sign in as that manager. Add a variety and a lot,
 
 - A packet's weight is the least whole number of grams that has the live seeds that its plot needs, and a poorer test never makes it lighter.
 - A lot's line has each of its open orders once, in the order of their saved turns, at the weights that its latest test gives. No gram is promised twice, and an order fits exactly when the earlier ones leave enough for it.
-- A lot is chosen whenever any lot of the variety has room. It's the order's own lot if that has room, and otherwise one of the oldest harvest. How ties are settled is only tested, and so is whether an order gets all the room that it should on a lot that's short.
+- A lot is chosen whenever any lot of the variety has room. It's the order's own lot if that has room, and otherwise one of the oldest harvest. Three things are only tested: how ties are settled, that the order is saved on that lot and not another with room, and that it gets all the room that it should on a lot that's short.
 - An order that's placed or changed is saved with just the plots that were asked for.
 - `pack` succeeds only if the weights that the screen sent are today's, and a tick notes today's weights too. That the screen draws the weights that it sends is only tested.
 
@@ -41,7 +41,7 @@ These stop at the mutation, and don't show that its change then passes the check
 
 **What's private** (src/privacy.stet)
 
-- Swap someone else's order for any other that has the same turns and needs as many grams of each lot, whatever its plots, packet weights, ticks, trial or owner. A researcher then gets the same reply or refusal from each query about orders, lots and varieties. They get the same from placing, changing, moving or canceling an order too, and it's saved just the same.
+- Swap someone else's order for any other that has the same turns and needs as many grams of each lot, whatever its plots, packet weights, ticks, trial or owner. A researcher then gets the same reply or refusal from each query about orders, lots and varieties. They get the same from placing, changing, moving or canceling an order too, and its lots and plots are saved just the same.
 - A lot's history doesn't tell a researcher which order took its seed.
 - Only a trial's owner or a technician can open the saved row that has its name, date and note.
 
