@@ -1,9 +1,15 @@
 // An order's screen follows each change, so the server can't tell that a technician weighed from
 // what it showed before. The page has to warn them.
+import calls { Edit }
+import random
 import test_tabs { BrowserTab, css }
 import server/scenarios { TestClient, wait }
+import ../share/packets { Percent }
 import ./main { play }
+import ./order { Batch }
 import ./ordering { Item }
+import ./orders
+import ./shortage
 import ./station {
   add_lot, add_variety, on_hand, order_of, plots, record_test, technician, with_one_lot,
 }
@@ -42,5 +48,106 @@ test "a technician is warned of a test, however long they weigh and wherever the
 
     press_on(tab, ["Blaze is weighed", "Apex is weighed", "Mark as packed", "Yes, it's packed"])
     expect on_hand(tom) == [700, 1_000] and is_warned(tab)
+  })
+}
+
+// ## Whatever happens while they weigh
+
+const names: List<Text> = ["Apex", "Blaze"]
+const germinations: List<Percent> = [60, 75, 80]
+
+// `known` is what Tess weighs from: the weights that she first saw, or saw after her last warning.
+type Bench {
+  tom: TestClient,
+  ann: TestClient,
+  variety_ids: List<Text>,
+  lot_ids: List<Text>,
+  tab: BrowserTab,
+  known: Map<Text, Batch?>,
+}
+
+fn weights_today(tom: TestClient) -> Map<Text, Batch?> {
+  Map.of(tom.send(Server.orders.one(1)).lines, line => (line.variety, line.batch()))
+}
+
+fn Bench.new() -> Bench {
+  (tom, ann, variety_ids, lot_ids) = with_two_varieties()
+  _ = add_lot(tom, variety_ids[0], "A2", 2_000, germination: 75, harvest_year: 2026)
+  tab = technician("tess").open_tab("/orders/1")
+  Bench { known: weights_today(tom), tom, ann, variety_ids, lot_ids, tab }
+}
+
+// Someone else tests a lot, changes the order or moves it, which may be refused.
+fn Bench.disturb(self, edit rng: random.Rng) {
+  match rng.below(4) {
+    0 => {
+      saved = @ann.send(Server.ordering.editable(1))
+      items = @variety_ids[..1 + rng.below(2)].map(variety_id => Item {
+        variety_id,
+        plots: [plots(3 + rng.below(2))],
+      })
+
+      _ = @ann.post_call(Server.ordering.change(1, Edit.of(saved, order_of(items))))
+    }
+    1 => {
+      offer = @ann.send(Server.orders.one(1)).lines[0].shortage?.other_lot else return
+      @ann.send(Server.shortage.move(1, @variety_ids[0], offer.lot_id))
+    }
+    else => record_test(@tom, @lot_ids[rng.below(2)], germinations[rng.below(3)])
+  }
+
+  wait(10s)
+}
+
+// Tess reads any warning, which she should only get if something has changed.
+fn Bench.heed(edit self) {
+  if not is_warned(@tab) { return }
+  today = weights_today(@tom)
+  expect today != @known
+  @known = today
+  @tab.click(if @tab.is_visible("Dismiss") { "Dismiss" } else { "Use the new weights" })
+  wait(1s)
+}
+
+// Presses a button, if she's offered it.
+fn Bench.press(self, button: Str) -> Bool {
+  if is_warned(@tab) or not @tab.is_visible(button) or @tab.is_disabled(button) { return false }
+  @tab.click(button)
+  wait(1s)
+  true
+}
+
+fn Bench.tick(self, name: Str) {
+  if not @press("{name} is weighed") { return }
+  line = @tom.send(Server.orders.one(1)).lines.first_where(it => it.variety == name) else return
+  if line.tick is :weighed { expect @known.get(name) == some(line.batch()) }
+}
+
+test "a technician ticks and packs only at weights that they saw first or were warned of" (
+  seed: u32,
+) with test_tabs {
+  set_time_limit(5m)
+  play(() => {
+    var bench = Bench(), rng = random.new(seed)
+    for _ in 0..8 {
+      match rng.below(6) {
+        0..=1 => bench.disturb(edit rng)
+        2 => wait(11m)
+        3 => {
+          bench.tab.click("Labels")
+          bench.disturb(edit rng)
+          bench.tab.click("Back to the order")
+        }
+        else => bench.tick(names[rng.below(2)])
+      }
+
+      bench.heed()
+    }
+
+    is_pressed = bench.press("Mark as packed") and bench.press("Yes, it's packed")
+    is_packed = bench.tom.send(Server.orders.one(1)).summary.stage is :packed
+    if is_pressed {
+      expect is_packed == (weights_today(bench.tom) == bench.known)
+    }
   })
 }
