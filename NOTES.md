@@ -42,6 +42,7 @@ The brief doesn't settle these. Each has the answer that the app gives today.
 - A lot that's short takes no new orders until its short ones are moved, reduced or canceled. Until then, the orders that fit on it can't grow there.
 - A closed lot takes no new orders, and still serves those that it has.
 - When an order is changed, each variety keeps its lot and its place in line if it still fits there, and otherwise goes to the back of another lot's line. A variety that's short with nowhere to go may be left as it is.
+- If an order's weights change after a technician has seen them, they're told which varieties changed and what those were, and can't go on until they've answered. The page remembers what they saw until it's reloaded.
 - A technician may tick off each variety as they weigh it. If its weights change afterward, the order can't be packed until that tick is renewed or cleared.
 - An order can't be given a sowing date that has passed. One whose date passes stays open, and is marked as late.
 - Until an order is packed, its labels leave the lot and the weight blank, so that nobody weighs from outdated paper.

@@ -58,18 +58,27 @@ test "a test that changes no weight doesn't get in the way" {
   })
 }
 
-test "a press is stopped if a test came while it was being weighed, or on its way" with test_tabs {
+test "a press is refused if a test came while it was being confirmed, or on its way"
+    with test_tabs {
   play(() => {
     (tom, ann, apex, a1) = with_one_lot(1_000)
     tab = technician("tess").open_tab("/orders/{place(ann, apex, 4)}")
     is_press_first = each(false, true)
-    if is_press_first { tab.set_network(:late_request(2s)) } else { record_test(tom, a1, 75) }
-    wait(10s)
     tab.click("Mark as packed")
-    tab.click("Yes, it's packed")
-    if is_press_first { record_test(tom, a1, 75) }
+    if is_press_first {
+      tab.set_network(:late_request(2s))
+      tab.click("Yes, it's packed")
+    }
+
+    record_test(tom, a1, 75)
     wait(10s)
-    expect tab.has_text(css("body"), "changed since") and on_hand(tom) == [1_000]
+    if not is_press_first {
+      tab.click("Use the new weights")
+      tab.click("Yes, it's packed")
+    }
+
+    expect tab.has_text(css("body"), "so the order wasn't packed") and on_hand(tom) == [1_000]
+    if is_press_first { tab.click("Use the new weights") }
     expect tab.texts(css(".weight")) == ["4 × 160 g"]
 
     tab.set_network(:ok)

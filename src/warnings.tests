@@ -51,6 +51,29 @@ test "a technician is warned of a test, however long they weigh and wherever the
   })
 }
 
+test "the warning says what each variety was, and stays until it's answered" with test_tabs {
+  play(() => {
+    (tom, ann, variety_ids, lot_ids) = with_two_varieties()
+    cedar = add_variety(tom, "Cedar")
+    _ = add_lot(tom, cedar, "C1", 1_000)
+    (tab, anns) = (tom.open_tab("/orders/1"), ann.open_tab("/orders/1"))
+    record_test(tom, lot_ids[0], 75)
+    items = [variety_ids[0], cedar].map(variety_id => Item { variety_id, plots: [plots(4)] })
+    saved = ann.send(Server.ordering.editable(1))
+    _ = ann.send(Server.ordering.change(1, Edit.of(saved, order_of(items))))
+    wait(1h)
+    tab.press("enter")
+    expect tab.texts(css(".changes li"))
+      == ["Apex was 4 × 150 g from lot A1.", "Blaze has been taken out.", "Cedar has been added."]
+    expect not is_warned(anns)
+
+    tab.click("Use the new weights")
+    wait(1s)
+    press_on(tab, ["Mark as packed", "Yes, it's packed"])
+    expect on_hand(tom) == [60, 1_000, 400]
+  })
+}
+
 // ## Whatever happens while they weigh
 
 const names: List<Text> = ["Apex", "Blaze"]

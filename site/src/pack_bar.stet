@@ -1,5 +1,5 @@
 // Where a technician says that an order has been weighed out.
-import calls
+import calls { Seen }
 import icons { Icon }
 import widgets/dialog
 import widgets/toasts
@@ -8,8 +8,6 @@ import ../../src/packing
 import ./wording
 
 pub view PackBar(order: OrderPage) {
-  // If a test changes the weights on this screen, the next press is stopped, and says so.
-  live decision = calls.deciding_on(order.weights)
   live summary = order.summary
   live obstacle = obstacle_to(order)
   live weighed_count = order.lines.count(line => line.tick is :weighed)
@@ -38,8 +36,10 @@ pub view PackBar(order: OrderPage) {
       class="primary end"
       disabled={@obstacle is not none}
       on.click={
+        // This comes first, so that the server refuses it if they change during the question.
+        seen = Seen.of(order.weights)
         if await confirm() {
-          await Server.packing.pack(@decision.seen)
+          await Server.packing.pack(seen)
           toasts.show("The order is packed.", kind: :success)
         }
       }

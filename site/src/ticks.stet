@@ -1,5 +1,5 @@
-// Ticking off each variety at the scale.
-import calls
+// Ticking off each variety at the scale. changed_weights.stet warns of a change to what's shown.
+import calls { Seen }
 import icons { Icon }
 import ../../src/order { Batch }
 import ../../src/packing
@@ -7,7 +7,6 @@ import ../../src/sheet { Line }
 import ./wording
 
 pub view TickButton(number: Int, line: Line, batch: Batch) {
-  live decision = calls.deciding_on(batch)
   live is_weighed = line.tick is :weighed
 
   <button
@@ -18,7 +17,7 @@ pub view TickButton(number: Int, line: Line, batch: Batch) {
       if @is_weighed {
         await Server.packing.clear_tick(number, line.variety_id)
       } else {
-        await Server.packing.tick(number, line.variety_id, @decision.seen)
+        await Server.packing.tick(number, line.variety_id, Seen.of(batch))
       }
     }
   >
@@ -27,8 +26,7 @@ pub view TickButton(number: Int, line: Line, batch: Batch) {
 }
 
 pub view OutdatedTick(number: Int, line: Line, lot_code: Str, weighed: Batch) {
-  live weights =
-    weighed.packets.map(it => "{it.plots.count} × {wording.grams(it.grams)}").join(", ")
+  live weights = wording.packets(weighed.packets)
 
   <div class="alert warning outdated">
     <p>

@@ -1,7 +1,7 @@
 // How figures are written, so that every screen writes them alike.
 import locale
 import time
-import ../../share/packets { Percent, Plots, Quality }
+import ../../share/packets { Packets, Percent, Plots, Quality }
 
 pub fn grams(weight: Int) -> Text { "{weight.with_commas()} g" }
 
@@ -21,6 +21,10 @@ pub fn quality(seed: Quality) -> Text {
 pub fn plots(sown: Plots) -> Text {
   size = "{locale.number(sown.length)} × {locale.number(sown.width)} m"
   "{size} at {sown.rate.with_commas()} live seeds/m²"
+}
+
+pub fn packets(all_packets: [Packets]) -> Text {
+  all_packets.map(it => "{it.plots.count.with_commas()} × {grams(it.grams)}").join(", ")
 }
 
 pub fn no_longer_fit(count: Int) -> Text {
