@@ -1,7 +1,10 @@
 import test_tabs { css }
-import server/scenarios
+import server/scenarios { wait }
 import ./main { play }
-import ./station { add_lot, add_variety, figures, record_test, researcher, rows, technician }
+import ./station {
+  add_lot, add_variety, figures, on_hand, pack, place, record_test, researcher, rows, technician,
+  with_one_lot,
+}
 import ./lots
 
 with scenarios
@@ -99,6 +102,19 @@ test "a lot isn't reweighed from a screen that shows an outdated weight" {
     tom.send(Server.stock.reweigh(a1, Seen.of(1_000), 900, ""))
     expect tom.send(Server.stock.reweigh(a1, Seen.of(1_000), 990, "")) fails e
       and e.message.contains("Weigh it again")
+  })
+}
+
+test "a reading from before an order was packed doesn't put its seed back" with test_tabs {
+  play(() => {
+    (tom, ann, apex, a1) = with_one_lot(1_000)
+    tab = technician("tess").open_tab("/lots/{a1}")
+    pack(tom, place(ann, apex, 4))
+    wait(10s)
+    tab.click("Reweigh")
+    tab.type("Weight (g)", "990")
+    tab.click("Save the weight")
+    expect on_hand(tom) == [400] and tab.has_text(css("dialog"), "changed since")
   })
 }
 
