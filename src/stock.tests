@@ -118,6 +118,52 @@ test "a reading from before an order was packed doesn't put its seed back" with 
   })
 }
 
+type Disturbance = packing | reweighing | germination_test
+type Timing = before_dialog | in_dialog | on_its_way
+
+test "a reweighing is stopped once if the lot's weight has changed since its screen opened"
+    with test_tabs {
+  play(() => {
+    (tom, ann, apex, a1) = with_one_lot(1_000)
+    tab = technician("tess").open_tab("/lots/{a1}")
+    (disturbance, timing) = (each(Disturbance.all), each(Timing.all))
+    for stage in Timing.all {
+      if stage is :in_dialog {
+        tab.click("Reweigh")
+        tab.type("Weight (g)", "990")
+      }
+
+      if stage is :on_its_way {
+        tab.set_network(:late_request(2s))
+        tab.click("Save the weight")
+      }
+
+      if stage == timing {
+        match disturbance {
+          :packing => pack(tom, place(ann, apex, 4))
+          :reweighing => tom.send(Server.stock.reweigh(a1, Seen.of(1_000), 400, ""))
+          :germination_test => record_test(tom, a1, 70)
+        }
+      }
+
+      wait(11m)
+    }
+
+    tab.set_network(:ok)
+    if disturbance is not :germination_test {
+      expect on_hand(tom) == [400] and tab.has_text(css("dialog"), "changed since")
+      tab.click("Save the weight")
+    }
+
+    // Her own reweighing doesn't stop her next one.
+    expect on_hand(tom) == [990]
+    tab.click("Reweigh")
+    tab.type("Weight (g)", "980")
+    tab.click("Save the weight")
+    expect on_hand(tom) == [980]
+  })
+}
+
 test "a researcher isn't offered a lot's buttons, and is refused their calls" with test_tabs {
   play(() => {
     (tom, ann) = (technician(), researcher())
