@@ -47,6 +47,7 @@ The brief doesn't settle these. Each has the answer that the app gives today.
 - An order can't be given a sowing date that has passed. One whose date passes stays open, and is marked as late.
 - Until an order is packed, its labels leave the lot and the weight blank, so that nobody weighs from outdated paper.
 - Correcting a lot's weight or its seeds per gram affects its open orders just as a test does.
+- A reweighing is stopped once if the lot's weight has changed since its screen was opened, since the reading may include seed that has left.
 - A lot's variety can't be corrected. A lot that was entered under the wrong one is weighed down to nothing, and entered again.
 - Correcting a variety's name or a lot's code shows everywhere, even on packed orders.
 - An order has up to 200 varieties, each with up to 20 kinds of plot, and up to 1,000 plots of each kind. A plot's side is at most 100 m.

@@ -134,7 +134,7 @@ test "a reweighing is stopped once if the lot's weight has changed since its scr
       }
 
       if stage is :on_its_way {
-        tab.set_network(:late_request(2s))
+        if timing is :on_its_way { tab.set_network(:late_request(2s)) }
         tab.click("Save the weight")
       }
 

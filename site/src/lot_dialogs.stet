@@ -7,25 +7,30 @@ import ../../src/stock
 import ./layout { DialogButtons, Field }
 import ./wording
 
-pub view ReweighDialog(lot: LotPage, on.close) {
+pub view ReweighButton(lot: LotPage) {
+  // The lot is weighed before the dialog is opened, so this has to be watching by then.
   live decision = calls.deciding_on(lot.grams)
+  var is_open = false
 
-  <dialog.Dialog aria-label="Reweigh the lot" on.close={on.close()}>
-    <form
-      on.submit={
-        await Server.stock.reweigh(lot.id, @decision.seen, form)
-        await on.close()
-      }
-    >
-      <h2>"Reweigh {lot.details.code}"</h2>
-      <p class="muted">
-        "The books say {wording.grams(lot.grams)}. Count any seed that's in packets of an order which isn't marked as packed yet."
-      </p>
-      <Field label="Weight (g)" name="grams" inputmode="numeric" required autofocus/>
-      <Field label="Reason (optional)" name="reason" placeholder="Spill, sample, stocktaking…"/>
-      <DialogButtons accept="Save the weight" on.cancel={on.close()}/>
-    </form>
-  </dialog.Dialog>
+  <button class="ghost" on.click={@is_open = true}>"Reweigh"</button>
+  if @is_open {
+    <dialog.Dialog aria-label="Reweigh the lot" on.close={@is_open = false}>
+      <form
+        on.submit={
+          await Server.stock.reweigh(lot.id, @decision.seen, form)
+          @is_open = false
+        }
+      >
+        <h2>"Reweigh {lot.details.code}"</h2>
+        <p class="muted">
+          "The books say {wording.grams(lot.grams)}. Count any seed that's in packets of an order which isn't marked as packed yet."
+        </p>
+        <Field label="Weight (g)" name="grams" inputmode="numeric" required autofocus/>
+        <Field label="Reason (optional)" name="reason" placeholder="Spill, sample, stocktaking…"/>
+        <DialogButtons accept="Save the weight" on.cancel={@is_open = false}/>
+      </form>
+    </dialog.Dialog>
+  }
 }
 
 pub view EditLotDialog(lot: LotPage, on.close) {

@@ -6,12 +6,12 @@ import ../../src/lots { HistoryLine, LotPage }
 import ../../src/seed { Event, Test }
 import ./germination_chart { GerminationChart, tests_in }
 import ./layout { Shell }
-import ./lot_dialogs { EditLotDialog, ReweighDialog }
+import ./lot_dialogs { EditLotDialog, ReweighButton }
 import ./test_dialog { TestDialog }
 import ./waiting_list { ShortageAlert, WaitingList }
 import ./wording
 
-type LotDialog = testing | reweighing | editing
+type LotDialog = testing | editing
 
 view LotScreen(id: Text) at "/lots/{id}" in Shell {
   live me = await Server.account.me()
@@ -27,7 +27,7 @@ view LotScreen(id: Text) at "/lots/{id}" in Shell {
     </hgroup>
     if @me.is_technician {
       <button class="ghost" on.click={@shown = :editing}>"Edit"</button>
-      <button class="ghost" on.click={@shown = :reweighing}>"Reweigh"</button>
+      <ReweighButton lot={@lot}/>
       <button class="primary" on.click={@shown = :testing}>
         <Icon name={icons.flask_conical}/>"Enter a test"
       </button>
@@ -53,7 +53,6 @@ view LotScreen(id: Text) at "/lots/{id}" in Shell {
   </section>
   match @shown {
     some(:testing) => <TestDialog lot={@lot} on.close={@shown = none}/>
-    some(:reweighing) => <ReweighDialog lot={@lot} on.close={@shown = none}/>
     some(:editing) => <EditLotDialog lot={@lot} on.close={@shown = none}/>
     none => {}
   }
