@@ -1,3 +1,4 @@
+import calls { Edit }
 import tasks
 import test_tabs { css }
 import server/scenarios { kill, start, wait }
@@ -204,5 +205,23 @@ test "a tick isn't lost when the researcher's change takes the variety to anothe
     _ = add_lot(tom, apex, "A2", 900)
     set_count(ann, 1, 5)
     expect pack(tom, 1) fails e and e.message.starts_with("Apex was weighed before")
+  })
+}
+
+test "a researcher can't get rid of a tick by taking its variety out of the order" {
+  play(() => {
+    (tom, ann, apex, _) = with_one_lot(1_000)
+    blaze = add_variety(tom, "Blaze")
+    _ = add_lot(tom, blaze, "B1", 1_000)
+    both = order_of([apex, blaze].map(variety_id => Item { variety_id, plots: [plots(4)] }))
+    seen = tom.send(Server.orders.one(ann.send(Server.ordering.place(both)))).weights.batches[0]
+    tom.send(Server.packing.tick(1, apex, Seen.of(seen)))
+
+    dropping = Server.ordering.change(1, Edit.of(both, order_of([copy both.items[1]])))
+    expect ann.send(dropping) fails e
+      and e.message
+        == "Apex has been weighed out. To remove it, ask a technician to clear its tick."
+    tom.send(Server.packing.clear_tick(1, apex))
+    expect ann.send(dropping).items.size == 1
   })
 }
