@@ -56,6 +56,14 @@ pub fn none_is_ticked(before: State, after: State) -> Bool {
   })
 }
 
+// A tick is the only record that packets have been filled, and it would go with its variety.
+pub fn keep_ticked_varieties(before: State, after: State) -> Bool {
+  after.orders.all_changes(before.orders, (_, was, changed) => {
+    (some(earlier), some(order)) = (was, changed) else return true
+    earlier.portions.all((id, portion) => portion.weighed is none or order.portions.has(id))
+  })
+}
+
 // ## Seed
 
 pub fn use_lots_of_their_varieties(before: State, after: State) -> Bool {

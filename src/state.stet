@@ -193,6 +193,12 @@ pub State is saved_state.Stored {
     )
     proved require kept_ticks
 
+    kept_ticked = tx.keeps_rule(
+      "a variety that's ticked off stays in its order",
+      order_rules.keep_ticked_varieties(before, after),
+    )
+    proved require kept_ticked
+
     takes_own_seed = order_rules.take_just_their_own_seed(before, after)
     tx.guard_rule("packing takes just the seed that the order holds", takes_own_seed)
     if not tx.skips_proof {

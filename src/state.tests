@@ -311,3 +311,10 @@ test "only a technician can tick off a variety" {
   expect broken_rule("tom", db => db.orders.put(1, ticked)) == ""
   expect broken_rule("ann", db => db.orders.put(1, ticked)).contains("tick off")
 }
+
+test "a variety that's ticked off stays in its order" {
+  emptied = Order { ..order_for("ann", 4), portions: Map() }
+  expect broken_rule("ann", db => db.orders.put(1, emptied)) == ""
+  expect broken_rule_from(ticked_at(150), "ann", db => db.orders.put(1, emptied))
+    .contains("stays in its order")
+}
