@@ -31,6 +31,7 @@ The brief doesn't settle these. Each has the answer that the app gives today.
 - An order is only placed, changed or moved onto a lot that has room for it.
 - An order never grows into seed that another holds. It joins a lot's line at the back, and keeps its turn for as long as it stays there.
 - An order that no longer fits can't be packed.
+- Only a technician can make or clear a tick, so a variety that's ticked off can't be taken out of its order.
 - Packing takes from each lot exactly what the packets weigh, and a lot never holds less than nothing.
 - A lot's weight is what its history adds up to, and its history is never rewritten.
 - A lot's germination is that of its most recently dated test.

@@ -81,6 +81,7 @@ export mutation change(
   if request.sow_on != saved.sow_on { check_sowing_date(request.sow_on, tx.now) }
 
   portions = portions_for(db, Supply(db), number, request.items, order.portions, tx.new_id())
+  check_ticks_stay(db, order.portions, portions)
   db.orders.put(number, Order { ..order, portions })
   db.trials.put(number, Private(user.id, request.trial()))
   request
@@ -104,6 +105,14 @@ export mutation cancel(
 fn check_sowing_date(sow_on: time.Date, now: Moment) {
   if dates.is_past(sow_on, now) {
     fail calls.invalid("That date has already passed.", field: "sow_on")
+  }
+}
+
+fn check_ticks_stay(db: State, earlier: Map<Text, Portion>, portions: Map<Text, Portion>) {
+  for variety_id, portion in earlier {
+    if portion.weighed is none or portions.has(variety_id) { continue }
+    name = db.variety(variety_id).name
+    fail calls.invalid("{name} has been weighed out. To remove it, ask a technician to clear its tick.")
   }
 }
 
