@@ -119,7 +119,8 @@ pub fn Model.place(edit self, owner: Int, wish: Wish) -> Bool {
 
 pub fn Model.change(edit self, number: Int, wish: Wish) -> Bool {
   order = @order(number)
-  keeps_ticks = order.portions.all(it => it.ticked is none or wish.any(item => item.0 == it.variety))
+  keeps_ticks =
+    order.portions.all(it => it.ticked is none or wish.any(item => item.0 == it.variety))
   order.status is :open and keeps_ticks and @ask(number, order, wish)
 }
 

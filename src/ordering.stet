@@ -112,7 +112,9 @@ fn check_ticks_stay(db: State, earlier: Map<Text, Portion>, portions: Map<Text, 
   for variety_id, portion in earlier {
     if portion.weighed is none or portions.has(variety_id) { continue }
     name = db.variety(variety_id).name
-    fail calls.invalid("{name} has been weighed out. To remove it, ask a technician to clear its tick.")
+    fail calls.invalid(
+      "{name} has been weighed out. To remove it, ask a technician to clear its tick."
+    )
   }
 }
 

@@ -37,6 +37,7 @@ pub view PackBar(order: OrderPage) {
       disabled={@obstacle is not none}
       on.click={
         // This comes first, so that the server refuses it if they change during the question.
+        // allow(unchecked-edit): ChangedWeights has stopped them for any earlier change.
         seen = Seen.of(order.weights)
         if await confirm() {
           await Server.packing.pack(seen)

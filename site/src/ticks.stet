@@ -1,4 +1,4 @@
-// Ticking off each variety at the scale. changed_weights.stet warns of a change to what's shown.
+// Ticking off each variety at the scale.
 import calls { Seen }
 import icons { Icon }
 import ../../src/order { Batch }
@@ -17,6 +17,7 @@ pub view TickButton(number: Int, line: Line, batch: Batch) {
       if @is_weighed {
         await Server.packing.clear_tick(number, line.variety_id)
       } else {
+        // allow(unchecked-edit): ChangedWeights stops them if the weights on the screen change.
         await Server.packing.tick(number, line.variety_id, Seen.of(batch))
       }
     }
