@@ -5,6 +5,8 @@ import server/scenarios { kill, start, wait }
 import ./main { play }
 import ./ordering { Item }
 import ./orders
+import ./shortage
+import ./stock
 import ./station {
   add_lot, add_variety, figures, on_hand, order_of, pack, place, plots, record_test, set_count,
   technician, with_one_lot,
@@ -223,5 +225,17 @@ test "a researcher can't get rid of a tick by taking its variety out of the orde
         == "Apex has been weighed out. To remove it, ask a technician to clear its tick."
     tom.send(Server.packing.clear_tick(1, apex))
     expect ann.send(dropping).items.size == 1
+  })
+}
+
+test "a tick can be cleared while its variety is short" with test_tabs {
+  play(() => {
+    (tom, ann, apex, a1) = with_one_lot(1_000)
+    tab = tom.open_tab("/orders/{place(ann, apex, 4)}")
+    tab.click("Apex is weighed")
+    tom.send(Server.stock.reweigh(a1, Seen.of(1_000), 500, ""))
+    tab.reload()
+    tab.click("Apex is weighed")
+    expect tom.send(Server.orders.one(1)).lines[0].tick is :unweighed
   })
 }
