@@ -239,3 +239,22 @@ test "a tick can be cleared while its variety is short" with test_tabs {
     expect tom.send(Server.orders.one(1)).lines[0].tick is :unweighed
   })
 }
+
+test "whatever becomes of a ticked variety, its screen shows the tick and can clear it"
+    with test_tabs {
+  play(() => {
+    (tom, ann, apex, a1) = with_one_lot(1_000)
+    tab = tom.open_tab("/orders/{place(ann, apex, 4)}")
+    tab.click("Apex is weighed")
+    record_test(tom, a1, each(80, 75, 0))
+    if each(false, true) {
+      tom.send(Server.stock.reweigh(a1, Seen.of(1_000), 500, ""))
+      a2 = add_lot(tom, apex, "A2", 1_000)
+      if each(false, true) { ann.send(Server.shortage.move(1, apex, a2)) }
+    }
+
+    tab.reload()
+    tab.click(css(".outdated button, .tick[aria-pressed=true]"))
+    expect tom.send(Server.orders.one(1)).lines[0].tick is :unweighed
+  })
+}
