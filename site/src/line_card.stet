@@ -7,6 +7,9 @@ import ./ticks { OutdatedTick, TickButton }
 import ./wording
 
 pub view LineCard(number: Int, line: Line, may_weigh: Bool) {
+  // A variety that's short can't be ticked off, but a tick that it has can still be cleared.
+  live has_tick_button = may_weigh and (line.shortage is none or line.tick is :weighed)
+
   <article class="card line" class.done={line.tick is :weighed}>
     <div class="source">
       <h2>{line.variety}</h2>
@@ -21,7 +24,7 @@ pub view LineCard(number: Int, line: Line, may_weigh: Bool) {
         <PacketRow plots={plots} packets={line.packets?.get(i)}/>
       }
     </ul>
-    if may_weigh and line.shortage is none and line.packets is some(packets) {
+    if @has_tick_button and line.packets is some(packets) {
       <TickButton number={number} line={line} batch={Batch { lot_id: line.lot_id, packets }}/>
     }
     if may_weigh and line.tick is :outdated(lot_code, weighed) {
