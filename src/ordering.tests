@@ -198,3 +198,19 @@ test "with several lots, the form names the largest, and the one that comes near
     expect tab.texts(css("[role=option] small")) == ["Tall fescue · up to 590 g"]
   })
 }
+
+test "a double click on Remove takes out just one row" with test_tabs {
+  play(() => {
+    tom = technician()
+    _ = add_lot(tom, add_variety(tom, "Apex"), "A1", 9_000)
+    tab = begin_order(researcher())
+    for row in 2..=3 {
+      tab.click("Add other plots of Apex")
+      type_plots(tab, "Apex", ["{row}", "2", "4", "20000"], row: row)
+    }
+
+    (row, first_left) = each((1, "200 g"), (2, "150 g"))
+    tab.double_click("Remove row {row} of Apex")
+    expect tab.texts(css("output")) == [first_left, "300 g"]
+  })
+}
