@@ -14,7 +14,7 @@ pub view ItemFields(edit all_plots: Draft<PlotList>, listing: Listing, on.remove
   live typed = @all_plots.value()
   live chosen = if @typed is some(plots) { choice.choose(listing.offers, plots) } else { none }
 
-  <fieldset class="card item" aria-label={listing.name}>
+  <fieldset class="card item" aria-label={listing.name} tabindex="-1">
     <header class="row">
       <h2>{listing.name}</h2>
       <span class="muted">{listing.species}</span>
@@ -31,7 +31,9 @@ pub view ItemFields(edit all_plots: Draft<PlotList>, listing: Listing, on.remove
       <div class="plot-row">
         <PlotFields plots={edit @all_plots[i]} chosen={@chosen}/>
         if @all_plots.size > 1 {
+          // The key makes this a new button once a row has gone, so a double click takes only one.
           <button
+            key={@all_plots.size}
             type="button"
             class="ghost icon small"
             aria-label="Remove row {i + 1} of {listing.name}"
