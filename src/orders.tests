@@ -92,6 +92,23 @@ test "an open order is marked as late from the day after its sowing date" with t
   })
 }
 
+// Ann's order 1 is to be sown on March 1, which is the day that a scene starts.
+fn with_order_for_today() -> TestClient {
+  (_, ann, apex, _) = with_one_lot(2_000)
+  var request = order_of([Item { variety_id: apex, plots: [plots(1)] }])
+  request.sow_on = station.day("2027-03-01")
+  _ = ann.send(Server.ordering.place(request))
+  ann
+}
+
+test "a list that's left open overnight marks an order as late" with test_tabs {
+  play(() => {
+    tab = with_order_for_today().open_tab("/")
+    wait(24h)
+    expect tab.is_visible("Late")
+  })
+}
+
 test "the first screen sorts the orders by stage, and adds up what's ready to pack" with test_tabs {
   play(() => {
     (tom, ann, apex, a1) = with_one_lot(1_800)
