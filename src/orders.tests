@@ -1,6 +1,7 @@
-import test_tabs { css }
+import test_tabs { css, open_blank_tab }
 import server/scenarios { TestClient, wait }
 import ../share/packets { Plots }
+import ./account { sign_in_by_form }
 import ./main { play }
 import ./ordering { Item }
 import ./station {
@@ -105,6 +106,24 @@ test "a list that's left open overnight marks an order as late" with test_tabs {
   play(() => {
     tab = with_order_for_today().open_tab("/")
     wait(24h)
+    expect tab.is_visible("Late")
+  })
+}
+
+test "an order becomes late at midnight where its reader is" with test_tabs {
+  play(() => {
+    _ = with_order_for_today()
+
+    // It's just after 09:00 UTC.
+    (zone, until_midnight) =
+      each(("Pacific/Auckland", 2h), ("UTC", 15h), ("America/Los_Angeles", 23h))
+    tab = open_blank_tab()
+    tab.set_time_zone(zone)
+    tab.visit("/")
+    sign_in_by_form(tab, "ann", "a-password")
+    wait(until_midnight - 5m)
+    expect tab.is_visible("Shade trial") and not tab.is_visible("Late")
+    wait(10m)
     expect tab.is_visible("Late")
   })
 }
