@@ -78,13 +78,7 @@ test "a researcher sees only their own orders, and a technician sees them all" w
 
 test "an open order is marked as late from the day after its sowing date" with test_tabs {
   play(() => {
-    (tom, ann) = (technician(), researcher())
-    apex = add_variety(tom, "Apex")
-    _ = add_lot(tom, apex, "A1", 2_000)
-    var request = order_of([Item { variety_id: apex, plots: [plots(1)] }])
-    request.sow_on = station.day("2027-03-01")
-    _ = ann.send(Server.ordering.place(request))
-
+    ann = with_order_for_today()
     tab = ann.open_tab("/")
     expect not tab.is_visible("Late")
     tab.close()

@@ -94,6 +94,14 @@ view OrderTable(group: Group, listed: List<Summary>, shows_researcher: Bool) {
     default_sort: group.default_sort,
   )
 
+  // This screen may be left open overnight.
+  task follow_date {
+    loop {
+      await sleep(1m)
+      @today = wording.today()
+    }
+  }
+
   <DataTable table={@table} label="Orders" empty="There are no {group.name} orders.">
     view cell(order, field) {
       <OrderCell order={order} field={field} today={@today}/>
