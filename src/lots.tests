@@ -1,5 +1,6 @@
-import test_tabs { css }
+import test_tabs { BrowserTab, css, open_blank_tab }
 import server/scenarios
+import ./account { sign_in_by_form }
 import ./main { play }
 import ./station { figures, place, record_test, researcher, rows, with_one_lot }
 
@@ -39,6 +40,26 @@ test "a technician sees which orders no longer fit, before and after saving a po
 
     tab.visit("/lots")
     expect rows(tab) == ["A1 Short Apex Tall fescue 500 60% Mar 1, 2027 1,100 g 0 g"]
+  })
+}
+
+// Tom's browser is in that language, and Ann's order needs 600 g of the lot's 700 g.
+fn open_test_dialog(language: Str) -> BrowserTab {
+  (_, ann, apex, a1) = with_one_lot(700)
+  _ = place(ann, apex, 4)
+  tab = open_blank_tab()
+  tab.set_language(language)
+  tab.visit("/lots/{a1}")
+  sign_in_by_form(tab, "tom", "a-password")
+  tab.click("Enter a test")
+  tab
+}
+
+test "a technician who writes a decimal comma sees what a test will do" with test_tabs {
+  play(() => {
+    tab = open_test_dialog("de-DE")
+    tab.type("Germination (%)", "62,5")
+    expect tab.texts(css(".preview li")) == ["No. 1, Shade trial Won't fit 600 g → 768 g"]
   })
 }
 
