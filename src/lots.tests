@@ -63,6 +63,19 @@ test "a technician who writes a decimal comma sees what a test will do" with tes
   })
 }
 
+test "a result is previewed just when it can be saved, however it's written" with test_tabs {
+  play(() => {
+    tab = open_test_dialog(each("en-US", "de-DE"))
+    tab.type("Germination (%)", "50")
+    tab.type("Germination (%)", each("62.5", "62,5", "62.50", "62.55", "６２", "62%", "101", ""))
+    previewed = tab.texts(css(".preview .number"))
+    tab.click("Save the test")
+    is_saved = tab.count(css("dialog")) == 0
+    saved = tab.texts(css(".waiting .number")).map(grams => "600 g → {grams}")
+    expect if is_saved { previewed == saved } else { previewed.is_empty() }
+  })
+}
+
 test "a test that's older than the latest promises no change" with test_tabs {
   play(() => {
     (tom, ann, apex, a1) = with_one_lot(700)
