@@ -73,6 +73,7 @@ test "a result is previewed just when it can be saved, however it's written" wit
     is_saved = tab.count(css("dialog")) == 0
     saved = tab.texts(css(".waiting .number")).map(grams => "600 g → {grams}")
     expect if is_saved { previewed == saved } else { previewed.is_empty() }
+    expect not saved.has("600 g → 960 g")  // That's for the 50% that was typed over.
   })
 }
 

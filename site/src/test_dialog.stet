@@ -1,7 +1,7 @@
 // Where a technician enters a germination test, and sees what it will do to the open orders.
 import time
 import widgets/dialog
-import ../../share/packets { Percent, Tenths }
+import ../../share/packets { Percent }
 import ../../src/lots { LotPage, Waiting }
 import ../../src/stock
 import ./layout { DialogButtons, Field }
@@ -25,10 +25,10 @@ pub view TestDialog(lot: LotPage, on.close) {
         <Field
           label="Germination (%)"
           name="germination"
+          value={edit @germination}
           inputmode="decimal"
           required
           autofocus
-          on.input={@germination = read_percent(value)}
         />
         <Field
           label="Tested on"
@@ -48,8 +48,6 @@ pub view TestDialog(lot: LotPage, on.close) {
     </form>
   </dialog.Dialog>
 }
-
-fn read_percent(typed: Str) -> Percent? { Percent.of(try Tenths.read(typed.trim())) }
 
 view Preview(lot: LotPage, germination: Percent) {
   live afterward = Server.lots.waiting_at(lot.id, germination)
