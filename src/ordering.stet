@@ -75,6 +75,13 @@ export mutation change(
     db.orders.row(number) is some(changed) and asks_for(changed.portions, result.items)
   }
 
+  // The reply is what was typed, and not what was there before.
+  claim every was: Request {
+    every typed: Request {
+      if succeeds and identical(edited, Edit.of(was, typed)) { result == typed }
+    }
+  }
+
   order = access.order(db, user, number, :change)
   saved = request_of(order, access.trial(db, user, number))
   request = edited.over(saved)
