@@ -10,6 +10,7 @@ import ./station {
   researcher, set_count, type_plots, with_one_lot,
 }
 import ./packing
+import ./stock
 
 with scenarios
 
@@ -142,5 +143,32 @@ test "a cancellation is refused from a stranger, and if the order has changed si
     set_count(ann, 1, 2)
     expect tom.send(Server.ordering.cancel(seen, "")) fails e and e.code == "changed_elsewhere"
     cancel(ann, 1)
+  })
+}
+
+test "an order that outgrows its lot frees seed for a short one, even at the cost of a later one" {
+  play(() => {
+    (tom, ann, apex, a1) = with_one_lot(2_000)
+    _ = (place(ann, apex, 2), place(ann, apex, 6), place(ann, apex, 4))
+    tom.send(Server.stock.reweigh(a1, Seen.of(2_000), 1_000, ""))
+    _ = add_lot(tom, apex, "A2", 500)
+    expect stages(ann) == [:ready, :short, :ready]
+    set_count(ann, 1, 3)
+    expect stages(ann) == [:ready, :ready, :short]
+  })
+}
+
+test "a short variety goes to the lot that the form shows, even if only the note is changed"
+    with test_tabs {
+  play(() => {
+    (tom, ann, apex, a1) = with_one_lot(700)
+    tab = ann.open_tab("/orders/{place(ann, apex, 4)}")
+    record_test(tom, a1, 60)
+    _ = add_lot(tom, apex, "A2", 900, germination: 75)
+    tab.click("Change")
+    tab.type("Note for the technician (optional)", "No hurry")
+    expect tab.texts(css(".verdict strong")) == ["640 g from lot A2"]
+    tab.click("Save the changes")
+    expect tab.is_visible("Lot A2")
   })
 }

@@ -1,11 +1,11 @@
 import tasks
 import test_tabs { BrowserTab, css }
-import server/scenarios { TestClient, anonymous, kill, start, wait }
+import server/scenarios { TestClient, anonymous, kill, move_clock, start, wait }
 import ./lots
 import ./main { play }
 import ./station {
   add_lot, add_variety, close_lot, day, figures, order_of, pick_variety, place, plots, researcher,
-  technician, type_plots,
+  technician, type_plots, with_one_lot,
 }
 
 with scenarios
@@ -98,6 +98,21 @@ test "an order is placed once, even if it's sent again after the server is kille
     kill()
     start([])
     expect place(ann, apex, 4) == 1 and free_grams(tom) == [1_400]
+  })
+}
+
+test "an order goes to the back of the line, even if the server's clock has been put back" {
+  play(() => {
+    (tom, ann, apex, a1) = with_one_lot(1_000)
+    _ = place(ann, apex, 1)
+    move_clock(-3h)
+    if each(false, true) {
+      kill()
+      start([])
+    }
+
+    _ = place(ann, apex, 2)
+    expect tom.send(Server.lots.one(a1)).waiting.map(it => it.name?.number) == [some(1), some(2)]
   })
 }
 

@@ -58,3 +58,17 @@ test "an admin can disable another, even the first, but not themselves" with sce
     expect ann.send(Server.people.set_disabled(ann_id, true)) fails e and e.kind is :forbidden
   })
 }
+
+test "an invitation that's withdrawn can't be used, and one that's accepted can't be withdrawn"
+    with scenarios {
+  play(() => {
+    ((tom, _), (_, ann_id)) = (invited("tom", :technician), invited("ann"))
+    since = checkpoint()
+    tom.send(Server.people.invite("bo", "bo@example.com", :researcher))
+    code = mailed_code("bo", since)
+    tom.send(Server.people.withdraw(id_of(tom, "bo")))
+    expect anonymous().send(Server.reset.set_password(code, "a-password")) fails _
+    expect tom.send(Server.people.withdraw(ann_id)) fails e and e.code == "in_use"
+    expect tom.send(Server.people.list()).map(it => it.name) == ["Station manager", "tom", "ann"]
+  })
+}
