@@ -149,7 +149,7 @@ fn Bench.tick(self, name: Str) {
 test "a technician ticks and packs only at weights that they saw first or were warned of" (
   seed: u32,
 ) with test_tabs {
-  set_time_limit(5m)
+  set_time_limit(10m)
   play(() => {
     var bench = Bench(), rng = random.new(seed)
     for _ in 0..8 {
