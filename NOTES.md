@@ -4,10 +4,14 @@
 The brief doesn't settle these. Each has the answer that the app gives today.
 
 1. **Which lot should the app choose?** Of the lots that can fill all of a variety's packets, it takes the oldest harvest, so that old seed is used first. A tie goes to the better germination, and then to the lot's code. A technician can close a lot that's too weak to sow.
-2. **Who loses out when a lot runs short?** Whoever came to that lot last, whatever their sowing date. An order that doesn't fit is passed over, so a smaller one behind it may still fit. When seed comes free, the earlier order gets it back, even if that leaves the later one short.
-3. **Should a short order move to another lot by itself?** It doesn't, since a researcher may care which lot they sow. The app offers a lot, and the researcher or a technician accepts it.
+2. **Who loses out when a lot runs short?** Whoever came to that lot last, whatever their sowing date. An order that doesn't fit is passed over, so a smaller one behind it may still fit. When seed comes free, the earlier order gets it back, even if that leaves the later one short. So a better test, a cancellation or someone else's change can make an order short, even one that has been weighed out. The alternative is for an order that fits, or is ticked off, to keep its seed.
+3. **Should a short order move to another lot by itself?** It doesn't, since a researcher may care which lot they sow. The app offers a lot, and the researcher or a technician accepts it. But saving any change to the order, even to its note, also takes the lot that the form shows, and gives up its turn on the old one.
 4. **Is purity part of the sum?** No. The brief gives only seeds per gram and germination, so a lot is taken to be clean seed.
 5. **May a researcher see each other order's total from a lot?** They do, without its name, so that they can see their own place in line. If that order is for a single plot, its total is its packet's weight.
+6. **Must every variety be ticked off before packing?** No. So if packets are weighed with no tick, and the page is then reloaded or another technician takes over, nothing says that a test has changed them. Requiring ticks would close that, at one press for each variety.
+7. **What becomes of packets that are weighed out and no longer wanted?** A researcher can't remove a variety until a technician clears its tick. They can still cancel the whole order, which frees its seed at once, and nobody is asked to empty its packets.
+8. **Can a test be withdrawn?** No. One with too late a date, such as the suggested today, outranks every test that's dated before it. The right result then has to be entered under that later date.
+9. **Should one researcher's orders be limited?** They aren't. Anyone who is invited can tie up all the free seed, or place and cancel orders until the server's memory is full, at about 200 kB for the largest. A technician can disable them and cancel their orders.
 
 ## Rules that must always hold
 
@@ -49,7 +53,7 @@ The brief doesn't settle these. Each has the answer that the app gives today.
 - Until an order is packed, its labels leave the lot and the weight blank, so that nobody weighs from outdated paper.
 - Correcting a lot's weight or its seeds per gram affects its open orders just as a test does.
 - A reweighing is stopped once if the lot's weight has changed since its screen was opened, since the reading may include seed that has left.
-- A lot's variety can't be corrected. A lot that was entered under the wrong one is weighed down to nothing, and entered again.
+- A lot's variety can't be corrected. A lot that was entered under the wrong one is weighed down to nothing, given another code, and entered again. Its open orders stay on it, and are short.
 - Correcting a variety's name or a lot's code shows everywhere, even on packed orders.
 - An order has up to 200 varieties, each with up to 20 kinds of plot, and up to 1,000 plots of each kind. A plot's side is at most 100 m.
 - The server doesn't know the station's time zone, so a date counts as today while it's today anywhere.

@@ -18,14 +18,14 @@ Open http://127.0.0.1:8081 and sign in as that manager. Add a variety and a lot,
 - A lot's line has each of its open orders once, in the order of their saved turns, at the weights that its latest test gives. No gram is promised twice, and an order fits exactly when the earlier ones leave enough for it.
 - A lot is chosen whenever any lot of the variety has room. It's the order's own lot if that has room, and otherwise one of the oldest harvest. Three things are only tested: how ties are settled, that the order is saved on that lot and not another with room, and that it gets all the room that it should on a lot that's short.
 - An order that's placed or changed is saved with just the plots that were asked for.
-- `pack` succeeds only if the weights that the screen sent are today's, and a tick notes today's weights too. That the screen draws the weights that it sends is only tested.
+- `pack` succeeds only if the weights that the screen sent are today's, and a tick notes today's weights too. The screen follows each change, so that alone doesn't show that the packets were weighed at those. That it draws the weights that it sends, and warns a technician when they change, is only tested.
 
 **Every change that the server can make,** including any that's added later
 
-- An order only takes seed that no other order holds, and a closed or short lot takes no new order. An order keeps its turn for as long as it stays on a lot.
+- An order that's placed, changed or moved only asks for seed that no other order holds, and a closed or short lot takes no new order. An order keeps its turn for as long as it stays on a lot. A short order can still take a later one's seed by that turn, once there's enough for it (NOTES.md, question 2).
 - A variety's packets come from a lot of that variety.
 - An order is packed only by a technician, only if it fits, and never with an outdated tick. It's saved with its lots' germination and seeds per gram, and the weights that those give. Each of those lots loses just what its packets weigh.
-- A packed or canceled order's saved rows never change. An order stays in its owner's name, only they change its plots, and only a technician ticks a variety off.
+- A packed or canceled order's saved rows never change. An order stays in its owner's name, and only they change its plots. Only a technician makes or clears a tick, and a variety that's ticked off stays in its order.
 - Only a technician changes a variety or a lot, and neither is ever removed.
 - A lot's germination is that of a test in its history, and no test there has a later date. That the last one entered settles a tie is proved of `record_test`, and checked on every change.
 - A lot's weight is what its history adds up to, and that history is never rewritten.
@@ -52,12 +52,12 @@ The first covers only the exports that are listed in that file, and not timing o
 These aren't proved of every change, but are checked on each, which isn't saved if it breaks one:
 
 - An order that's new to a lot goes to the back of its line. That rests on the store's new ids sorting after its old ones.
-- Once an order has been placed, moved or resized, it fits. Unless it shrank, so does each order that fitted before. (It's proved of a single line that growing into what's left, or joining at the back, hurts nobody.)
+- Once an order has been placed, moved or resized, it fits. Unless it shrank, so does each order that fitted on that lot before. One on a lot that it left may not. (It's proved of a single line that growing into what's left, or joining at the back, hurts nobody.)
 - Only staff set someone else's name, and no two varieties or lots share a name or a code.
 
 A new release also checks the rows that it finds against `State.invariants`, which has the facts that the proofs assume of them.
 
-The rest is only tested, with `stet test --scripts`. That includes all that the screens show, signing in and roles, outdated screens, races, lost replies and crashes, and the largest order that's allowed. src/agreement.tests takes random steps on the real server and on a plain model of NOTES.md, and compares every lot and order, and each acceptance or refusal.
+The rest is only tested, with `stet test --scripts`. That includes all that the screens show, signing in and roles, outdated screens, races, lost replies and crashes, and the largest order that's allowed. src/agreement.tests takes random steps on the real server and on a plain model of NOTES.md, and compares every lot and order, and each acceptance or refusal. src/warnings.tests changes an order at random while a technician works from its screen.
 
 ## Finding your way
 

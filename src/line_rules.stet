@@ -49,7 +49,8 @@ fn is_free_for(db: State, supply: Supply, number: Int, portion: Portion) -> Bool
 }
 
 // This is the harm that the rule above is for. An order that shrinks is let off, since the seed
-// that it gives up may go to a short order, ahead of one that had been fitting.
+// that it gives up may go to a short order, ahead of one that had been fitting. So may the seed in
+// a lot that it leaves, which isn't looked at.
 pub fn leave_nobody_short(before: State, after: State, was: Supply, now: Supply) -> Bool {
   all_requests(before, after, (number, _, portion) => {
     (old_line, new_line) = (was.of_lot(portion.lot_id), now.of_lot(portion.lot_id))

@@ -222,7 +222,7 @@ pub State is saved_state.Stored {
         line_rules.join_at_the_back(before, after, now),
       )
       tx.guard_rule(
-        "an order that's placed, moved or made larger leaves no other short",
+        "an order that joins a lot, or grows there, leaves no other short on it",
         line_rules.leave_nobody_short(before, after, was, now),
       )
 
