@@ -1,26 +1,18 @@
 // Changing and canceling an order that has been placed.
 import calls { Edit, Seen }
 import test_tabs { css }
-import server/scenarios { TestClient, wait }
+import server/scenarios { wait }
 import ./main { play }
 import ./ordering
-import ./orders { Stage }
+import ./orders
 import ./station {
-  add_lot, add_variety, close_lot, figures, pack, pick_variety, place, plots, record_test,
-  researcher, set_count, type_plots, with_one_lot,
+  add_lot, add_variety, cancel, close_lot, figures, pack, pick_variety, place, plots, record_test,
+  researcher, set_count, stages, type_plots, with_one_lot,
 }
 import ./packing
 import ./stock
 
 with scenarios
-
-fn cancel(client: TestClient, number: Int) {
-  client.send(Server.ordering.cancel(Seen.of(client.send(Server.orders.one(number)).summary), ""))
-}
-
-fn stages(client: TestClient) -> List<Stage> {
-  client.send(Server.orders.list()).map(order => order.stage)
-}
 
 test "a researcher cuts a short order until it fits, and adds a variety" with test_tabs {
   play(() => {

@@ -11,7 +11,7 @@ import ./stock
 import ./varieties { VarietyDetails }
 import ./lots
 import ./packing
-import ./orders
+import ./orders { Stage }
 
 pub fn technician(name: Str = "tom") -> TestClient { invited(name, :technician).0 }
 pub fn researcher(name: Str = "ann") -> TestClient { invited(name).0 }
@@ -79,6 +79,21 @@ pub fn set_count(owner: TestClient, number: Int, count: Int) {
   var changed = copy saved
   changed.items[0].plots = [plots(count)]
   _ = owner.send(Server.ordering.change(number, Edit.of(saved, changed)))
+}
+
+// Ticks off one variety of an order, from a screen that's up to date.
+pub fn tick(staff: TestClient, number: Int, variety_id: Str) {
+  line = staff.send(Server.orders.one(number)).lines.first_where(it => it.variety_id == variety_id)
+  batch = line?.batch() else panic("that variety has no weights")
+  staff.send(Server.packing.tick(number, variety_id, Seen.of(batch)))
+}
+
+pub fn cancel(client: TestClient, number: Int) {
+  client.send(Server.ordering.cancel(Seen.of(client.send(Server.orders.one(number)).summary), ""))
+}
+
+pub fn stages(client: TestClient) -> List<Stage> {
+  client.send(Server.orders.list()).map(order => order.stage)
 }
 
 // Packs an order from a screen that's up to date.
