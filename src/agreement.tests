@@ -213,9 +213,9 @@ fn World.compare_lot(self, index: Int) {
   (lot, screen) = (@model.lots[index], @tom.send(Server.lots.one(@lot_ids[index])))
   expect (screen.grams, screen.free) == (lot.grams, @model.free(index))
   expect screen.latest_test.germination.units == lot.germination() * 10
-  expect screen.waiting.map(it => (it.name?.number, it.grams, it.fits)) == lot.line.map(
-    number => (some(number), @model.need(index, number), @model.fits(index, number))
-  )
+  expect screen.waiting.map(it => (it.name?.number, it.grams, it.fits))
+    == @model.serving_order(index)
+      .map(number => (some(number), @model.need(index, number), @model.fits(index, number)))
 }
 
 fn World.weighing_in(self, line: Line) -> Weighing {

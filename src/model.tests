@@ -4,7 +4,7 @@
 // `germination` is in whole percent, and `day` is a day of February 2027.
 pub data ModelTest { day: Int, germination: Int }
 
-// `tests` is in the order that they were entered, and `line` has the numbers of open orders.
+// `tests` is in the order that they were entered, and `line` has the open orders' numbers by turn.
 pub data ModelLot {
   code: Text,
   variety: Text,
@@ -59,10 +59,19 @@ pub fn Model.need(self, lot: Int, number: Int) -> Int? {
   weighing.count * (try weighing.grams)
 }
 
+// Those that are ticked off from the lot are served first, and then the others, each by turn.
+pub fn Model.serving_order(self, lot: Int) -> List<Int> {
+  ticked = @lots[lot].line.filter(number => {
+    @order(number).portions.any(it => it.lot == lot and it.ticked?.lot == lot)
+  })
+
+  ticked + @lots[lot].line.filter(number => not ticked.has(number))
+}
+
 // The orders that fit on a lot, and the grams that they leave.
 fn Model.served(self, lot: Int) -> (List<Int>, Int) {
   var fitting = List<Int>(), left = @lots[lot].grams
-  for number in @lots[lot].line {
+  for number in @serving_order(lot) {
     if @need(lot, number) is some(grams) and grams <= left {
       fitting.push(number)
       left -= grams
@@ -74,7 +83,7 @@ fn Model.served(self, lot: Int) -> (List<Int>, Int) {
 
 pub fn Model.fits(self, lot: Int, number: Int) -> Bool { @served(lot).0.has(number) }
 
-fn Model.is_short(self, lot: Int) -> Bool { @served(lot).0 != @lots[lot].line }
+fn Model.is_short(self, lot: Int) -> Bool { @served(lot).0 != @serving_order(lot) }
 
 pub fn Model.free(self, lot: Int) -> Int {
   is_unusable = @lots[lot].is_closed or @lots[lot].germination() == 0 or @is_short(lot)

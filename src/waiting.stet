@@ -13,6 +13,11 @@ pub spec fn portion_on(db: State, lot_id: Str, number: Int) -> Portion? {
   if order.status is :open and portion.lot_id == lot_id { portion } else { none }
 }
 
+// Whether an order that's waiting for this lot is ticked off from it, at whatever weights.
+pub spec fn is_ticked_from(db: State, lot_id: Str, number: Int) -> Bool {
+  portion_on(db, lot_id, number)?.weighed is some(batch) and batch.lot_id == lot_id
+}
+
 // No two orders are given the same turn, but if they were, the lower number would be ahead.
 pub spec fn is_ahead(db: State, lot_id: Str, first: Int, second: Int) -> Bool {
   portion_on(db, lot_id, first) is some(a)
@@ -59,6 +64,32 @@ pub spec fn is_line_at(db: State, lot_id: Str, quality: Quality, line: Queue) ->
 // Whether this is the lot's line at its latest test.
 pub spec fn is_line(db: State, lot_id: Str, line: Queue) -> Bool {
   db.lots.row(lot_id) is some(lot) and is_line_at(db, lot_id, lot.quality(), line)
+}
+
+// ## Weighed-out seed stays with its order
+
+// Whether each order that's ticked off from a lot in either is waiting for just the same in both.
+spec fn has_same_ticked(a: State, b: State, lot_id: Str) -> Bool {
+  every number: Int {
+    if is_ticked_from(a, lot_id, number) or is_ticked_from(b, lot_id, number) {
+      identical(portion_on(a, lot_id, number), portion_on(b, lot_id, number))
+    }
+  }
+}
+
+// Whether an order that's ticked off from its lot fits never depends on one that isn't.
+pub proof fn unticked_orders_take_nothing(
+  a: State,
+  b: State,
+  lot_id: Str,
+  in_a: Queue,
+  in_b: Queue,
+  number: Int,
+) {
+  require identical(a.lots.row(lot_id), b.lots.row(lot_id)) and has_same_ticked(a, b, lot_id)
+  require is_line(a, lot_id, in_a) and is_line(b, lot_id, in_b)
+  require is_ticked_from(a, lot_id, number)
+  claim in_a.fits(number) == in_b.fits(number)
 }
 
 // ## The rows decide the line
