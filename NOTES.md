@@ -3,14 +3,13 @@
 ## Open questions
 The brief doesn't settle these. Each has the answer that the app gives today.
 
-2. **Who loses out when a lot runs short?** Whoever came to that lot last, whatever their sowing date. An order that doesn't fit is passed over, so a smaller one behind it may still fit. When seed comes free, the earlier order gets it back, even if that leaves the later one short. So a better test, a cancellation or someone else's change can make an order short, even one that has been weighed out. The alternative is for an order that fits, or is ticked off, to keep its seed.
 3. **Should a short order move to another lot by itself?** It doesn't, since a researcher may care which lot they sow. The app offers a lot, and the researcher or a technician accepts it. But saving any change to the order, even to its note, also takes the lot that the form shows, and gives up its turn on the old one.
 
 ## Rules that must always hold
 
 ### Who may do what
 - Nobody gets in without an invitation. A visitor sees nothing.
-- A **researcher** sees every variety and lot, and only their own orders. Of other people's orders they learn only how much seed those take from each lot. They see each one's total without its name, even if it's for a single plot, and so is its packet's weight.
+- A **researcher** sees every variety and lot, and only their own orders. Of other people's orders they learn only how much seed those take from each lot, and what their places in line tell, such as that one is ticked off. They see each one's total without its name, even if it's for a single plot, and so is its packet's weight.
 - An order is in the name of whoever placed it, and only they can change what it asks for.
 - A **technician** can also see every order, move it to another lot, cancel it, and invite or disable researchers. Only a technician can weigh or pack an order, or change a variety or a lot.
 - A **manager** can do all that a technician can, and gives out the roles.
@@ -28,7 +27,8 @@ The brief doesn't settle these. Each has the answer that the app gives today.
 ### Seed
 - No gram is promised twice. The orders that fit on a lot never need more than it holds.
 - An order is only placed, changed or moved onto a lot that has room for it.
-- An order never grows into seed that another holds. It joins a lot's line at the back, and keeps its turn for as long as it stays there.
+- An order never grows into seed that another holds. It gets the last turn on a lot that it joins, and keeps its turn for as long as it stays there, ticked or not.
+- Whether a variety that's ticked off from its lot fits never depends on one that isn't.
 - An order that no longer fits can't be packed.
 - Only a technician can make or clear a tick, so a variety that's ticked off can't be taken out of its order.
 - Packing takes from each lot exactly what the packets weigh, and a lot never holds less than nothing.
@@ -42,9 +42,11 @@ The brief doesn't settle these. Each has the answer that the app gives today.
 - Of two tests with the same date, the one entered last counts, which is how a typing mistake is corrected. A test with an earlier date goes in the history and changes nothing else. A test can't be dated in the future.
 - A test can't be withdrawn. One with too late a date outranks every test that's dated before it, so the right result has to be entered under that later date.
 - A lot that tests at 0% fills no order.
+- A lot first serves the varieties that are ticked off from it, by turn, even if their ticks are outdated. It then serves the others, by turn, whatever their sowing dates. A tick from another lot gives no such place, until its variety returns to that lot. A lot's line is shown in the order that it's served.
+- A variety that doesn't fit is passed over, so a smaller one behind it may still fit. When seed comes free, the one that's served earlier gets it back, even if that leaves a later one short.
 - A lot that's short takes no new orders until its short ones are moved, reduced or canceled. Until then, the orders that fit on it can't grow there.
 - A closed lot takes no new orders, and still serves those that it has.
-- When an order is changed, each variety keeps its lot and its place in line if it still fits there, and otherwise goes to the back of another lot's line. A variety that's short with nowhere to go may be left as it is.
+- When an order is changed, each variety keeps its lot and its turn if it still fits there, and otherwise goes to the back of another lot's line. A variety that's short with nowhere to go may be left as it is.
 - If an order's weights change after a technician has seen them, they're told which varieties changed and what those were, and can't go on until they've answered. The page remembers what they saw until it's reloaded.
 - A technician ticks off each variety as they weigh it, with a press for each. If its weights change afterward, the tick is outdated, and has to be renewed. Until every variety is ticked off at today's weights, the screen says how many are left, and a refusal to pack names one of them.
 - A variety with an outdated tick has to be weighed again. If it's short, the technician is told instead to empty its packets back into the lot that they came from.

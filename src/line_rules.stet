@@ -60,11 +60,27 @@ pub fn leave_nobody_short(before: State, after: State, was: Supply, now: Supply)
   })
 }
 
-pub fn join_at_the_back(before: State, after: State, now: Supply) -> Bool {
+// This is about turns. One that returns to the lot of its tick is still served with the ticked ones.
+pub fn join_at_the_back(before: State, after: State) -> Bool {
+  last = last_turns(after)
   all_requests(before, after, (number, earlier, portion) => {
-    earlier?.lot_id == portion.lot_id
-      or now.of_lot(portion.lot_id).places.last()?.need.order == number
+    earlier?.lot_id == portion.lot_id or last.get(portion.lot_id)?.number == number
   })
+}
+
+data Turn { turn: Text, number: Int }
+
+// The open order that came last to each lot. Of two with the same turn, that's the higher number.
+fn last_turns(db: State) -> Map<Text, Turn> {
+  var last = Map<Text, Turn>()
+  for row in db.orders.all_with_key(it => it.is_open, true) {
+    for _, portion in row.value().portions {
+      if last.get(portion.lot_id) is some(known) and known.turn > portion.turn { continue }
+      last[portion.lot_id] = Turn { turn: portion.turn, number: row.key() }
+    }
+  }
+
+  last
 }
 
 pub fn keep_their_turns(before: State, after: State) -> Bool {

@@ -13,8 +13,8 @@ pub type PlotList = List<Plots>
 
 // All that an order wants of one variety, and the one lot that it comes from. `turn` is its place
 // in that lot's line, and sorts after those of the orders that came earlier. Its weights aren't
-// saved, since an open order always gets those from the lot's latest test. `weighed` is only a note
-// of what a technician had on the scale when they ticked it off.
+// saved, since an open order always gets those from the lot's latest test. `weighed` is what a
+// technician had on the scale when they ticked it off.
 pub data Portion { plots: PlotList, lot_id: Text, turn: Text, weighed: Batch? = none }
 
 // The packets of one variety.
@@ -53,6 +53,9 @@ pub fn Portion.batch(self, lot: Lot) -> Batch? {
 pub fn Portion.is_weighed_wrongly(self, lot: Lot) -> Bool {
   @weighed is not none and @weighed != @batch(lot)
 }
+
+// Whether its packets hold seed of the lot that it's on, even if their weights are outdated.
+pub fn Portion.is_ticked_from_its_lot(self) -> Bool { @weighed?.lot_id == @lot_id }
 
 // Who did something, by their id, and when.
 pub data Stamp { by: Text, at: Moment }

@@ -1,6 +1,6 @@
 // Proves that what a researcher is sent doesn't depend on anyone else's order, apart from how much
-// seed that takes from each lot. Nothing calls this code. Add a function for each new export that
-// a researcher can call.
+// seed that takes from each lot, and whether it's ticked off from that lot. Nothing calls this
+// code. Add a function for each new export that a researcher can call.
 import calls { Edit, Seen }
 import server/backend { Tx, User }
 import server/private_rows { Private }

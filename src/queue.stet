@@ -16,7 +16,7 @@ pub fn Place.held(self) -> Int {
 // `left` is the seed that no order holds.
 pub data Queue { places: List<Place>, left: Int }
 
-// Whether this is `stock` grams, shared out first come, first served.
+// Whether this is `stock` grams, shared out from the front of the line to the back.
 pub spec fn Queue.shares_out(self, stock: Int) -> Bool {
   // No gram is promised twice.
   adds_up = @left >= 0 and @places.sum(place => place.held()) + @left == stock
@@ -36,7 +36,7 @@ pub spec fn Queue.shares_out(self, stock: Int) -> Bool {
   adds_up and is_served_in_turn and is_none_wasted
 }
 
-// The needs are in the order that they came to the lot, and are served in that order.
+// The needs are served in the order that they're given.
 pub fn share_out(stock: Size, needs: [Need]) -> Queue {
   claim result.places.size == needs.size
   claim every i in 0..needs.size { result.places[i].need == needs[i] }

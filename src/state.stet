@@ -219,7 +219,7 @@ pub State is saved_state.Stored {
       )
       tx.guard_rule(
         "an order that's new to a lot goes to the back of its line",
-        line_rules.join_at_the_back(before, after, now),
+        line_rules.join_at_the_back(before, after),
       )
       tx.guard_rule(
         "an order that joins a lot, or grows there, leaves no other short on it",

@@ -206,6 +206,12 @@ test "an order that's new to a lot goes to the back of its line" {
   expect broken_rule("al", db => db.orders.put(2, order_for("al", 1))).contains("to the back")
 }
 
+test "a new order's turn comes after that of a ticked one too, which is served first anyway" {
+  expect broken_rule_from(ticked_at(150), "bo", db => add_order(edit db, 2, "bo", 1)) == ""
+  expect broken_rule_from(ticked_at(150), "al", db => add_order(edit db, 2, "al", 1))
+    .contains("to the back")
+}
+
 test "an order keeps its turn for as long as it stays on a lot" {
   var jumped = order_for("bo", each(1, 2))
   jumped.portions["apex"].turn = each("al", "cy")

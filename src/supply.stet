@@ -145,12 +145,13 @@ fn add_portions(edit by_lot: Map<Text, List<OpenPortion>>, db: State, number: In
 fn line_up(db: State, lot_id: Str, found: [OpenPortion], quality: Quality) -> Queue {
   claim if are_all_for(db, lot_id, found) { waiting.is_line_at(db, lot_id, quality, result) }
 
-  needs = in_turn(db, lot_id, found)
+  needs = in_serving_order(db, lot_id, found)
     .map(it => Need { order: it.order, grams: packets.grams_needed(it.portion.plots, quality) })
   queue.share_out(db.lot(lot_id).grams, needs)
 }
 
-fn in_turn(db: State, lot_id: Str, found: [OpenPortion]) -> List<OpenPortion> {
+// Seed that's in an order's packets can't go to another, so the ticked orders are served first.
+fn in_serving_order(db: State, lot_id: Str, found: [OpenPortion]) -> List<OpenPortion> {
   claim if are_all_for(db, lot_id, found) {
     are_all_for(db, lot_id, result) and every j in 0..result.size {
       every i in 0..j {
@@ -159,7 +160,7 @@ fn in_turn(db: State, lot_id: Str, found: [OpenPortion]) -> List<OpenPortion> {
     }
   }
 
-  found.sorted_by(it => (it.portion.turn[..], it.order))
+  found.sorted_by(it => (not it.portion.is_ticked_from_its_lot(), it.portion.turn[..], it.order))
 }
 
 // ## What an order can have
@@ -289,7 +290,8 @@ pub fn Supply.choose(self, db: State, variety_id: Str, number: Int, plots: [Plot
 
 // ## For privacy.stet
 
-// The lines tell nothing about the orders but their turns and how much seed they need.
+// The lines tell nothing about the orders but their turns, how much seed they need, and whether
+// they're ticked off from their lots.
 pub proof fn demand_decides_the_supply(a: State, b: State, of_a: Supply, of_b: Supply) {
   require identical(a.lots, b.lots) and every lot_id: Text { waiting.is_same_demand(a, b, lot_id) }
   require of_a.is_of(a) and of_a.has_lots_of(a) and of_b.is_of(b) and of_b.has_lots_of(b)

@@ -18,11 +18,14 @@ pub spec fn is_ticked_from(db: State, lot_id: Str, number: Int) -> Bool {
   portion_on(db, lot_id, number)?.weighed is some(batch) and batch.lot_id == lot_id
 }
 
+// An order that's ticked off from the lot is ahead of one that isn't, and otherwise they go by turn.
 // No two orders are given the same turn, but if they were, the lower number would be ahead.
 pub spec fn is_ahead(db: State, lot_id: Str, first: Int, second: Int) -> Bool {
-  portion_on(db, lot_id, first) is some(a)
-    and portion_on(db, lot_id, second) is some(b)
-    and (a.turn < b.turn or (a.turn == b.turn and first < second))
+  (some(a), some(b)) =
+    (portion_on(db, lot_id, first), portion_on(db, lot_id, second)) else return false
+  is_ticked = is_ticked_from(db, lot_id, first)
+  if is_ticked != is_ticked_from(db, lot_id, second) { return is_ticked }
+  a.turn < b.turn or (a.turn == b.turn and first < second)
 }
 
 // Each place is for an order that's waiting, and needs what its packets weigh at this quality.
@@ -94,19 +97,20 @@ pub proof fn unticked_orders_take_nothing(
 
 // ## The rows decide the line
 
-// Whether the same orders are waiting for a lot in both, with the same turns, for as many grams.
+// Whether the same orders are waiting for a lot in both, with the same turns, for as many grams,
+// and the same ones are ticked off from it.
 pub spec fn is_same_demand(a: State, b: State, lot_id: Str) -> Bool {
   every number: Int {
     identical(demand(a, lot_id, number), demand(b, lot_id, number))
   }
 }
 
-spec data Demand { turn: Text, grams: Int? }
+spec data Demand { turn: Text, grams: Int?, is_ticked: Bool }
 
 spec fn demand(db: State, lot_id: Str, number: Int) -> Demand? {
   (some(lot), some(portion)) =
     (db.lots.row(lot_id), portion_on(db, lot_id, number)) else return none
-  Demand { turn: portion.turn, grams: packets.weight_of(portion.plots, lot.quality()) }
+  Demand { turn: portion.turn, grams: packets.weight_of(portion.plots, lot.quality()), is_ticked: is_ticked_from(db, lot_id, number) }
 }
 
 spec fn numbers_in(line: Queue) -> [Int] { line.places.map(place => place.need.order) }
@@ -136,6 +140,7 @@ proof fn same_orders(a: State, b: State, lot_id: Str, in_a: Queue, in_b: Queue) 
 
   prove every number: Int {
     identical(portion_on(a, lot_id, number)?.turn, portion_on(b, lot_id, number)?.turn)
+      and is_ticked_from(a, lot_id, number) == is_ticked_from(b, lot_id, number)
   } by {
     prove identical(demand(a, lot_id, number), demand(b, lot_id, number))
   }

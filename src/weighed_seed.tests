@@ -1,8 +1,12 @@
 // Seed that has been weighed out stays with its order.
+import calls { Seen }
 import test_tabs { css }
-import server/scenarios
+import server/scenarios { TestClient }
 import ./main { play }
-import ./station { cancel, place, record_test, stages, tick, with_one_lot }
+import ./lots
+import ./shortage
+import ./stock
+import ./station { add_lot, cancel, place, record_test, stages, tick, with_one_lot }
 
 with scenarios
 
@@ -42,5 +46,44 @@ test "an order that's ticked off is served first, even once its tick is outdated
     expect tab.has_text(css(".outdated"), "Weigh these again.")
     tab.visit("/orders/1")
     expect tab.has_text(css(".shortage"), "These packets need 1,200 g, and lot A1 has 700 g left")
+  })
+}
+
+fn line_of(staff: TestClient, lot_id: Str) -> List<Int> {
+  staff.send(Server.lots.one(lot_id)).waiting.filter_map(it => it.name?.number)
+}
+
+// Order 1 was ticked off from A1 at 4 × 150 g, and has moved to A2, where order 2 came first.
+// Returns Tom, Ann, and the ids of Apex, A1 and A2.
+fn with_moved_tick() -> (TestClient, TestClient, Text, Text, Text) {
+  (tom, ann, apex, a1) = with_one_lot(700)
+  tick(tom, place(ann, apex, 4), apex)
+  a2 = add_lot(tom, apex, "A2", 1_200)
+  _ = place(ann, apex, 4)
+  record_test(tom, a1, 60)
+  ann.send(Server.shortage.move(1, apex, a2))
+  (tom, ann, apex, a1, a2)
+}
+
+test "a tick from another lot gives no place at the front" {
+  play(() => {
+    (tom, ann, _, _, a2) = with_moved_tick()
+    tom.send(Server.stock.reweigh(a2, Seen.of(1_200), 1_000, ""))
+    expect line_of(tom, a2) == [2, 1] and stages(ann) == [:short, :ready]
+  })
+}
+
+test "a variety that returns to the lot of its tick is served first, but has the last turn"
+    with test_tabs {
+  play(() => {
+    (tom, ann, apex, a1, a2) = with_moved_tick()
+    record_test(tom, a1, 100)
+    _ = place(ann, apex, 1)
+    tom.send(Server.stock.reweigh(a2, Seen.of(1_200), 1_000, ""))
+    ann.send(Server.shortage.move(1, apex, a1))
+    expect line_of(tom, a1) == [1, 3] and stages(ann) == [:ready, :ready, :ready]
+
+    tom.open_tab("/orders/1").click("I've emptied them")
+    expect line_of(tom, a1) == [3, 1]
   })
 }

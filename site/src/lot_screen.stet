@@ -38,7 +38,7 @@ view LotScreen(id: Text) at "/lots/{id}" in Shell {
   <LotFigures lot={@lot}/>
   <div class="columns">
     <section>
-      <h2>"Open orders, first come, first served"</h2>
+      <h2>"Open orders, in the order they're served"</h2>
       <WaitingList waiting={@lot.waiting} on_hand={@lot.grams}/>
     </section>
     if @tests.size > 1 {
