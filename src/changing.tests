@@ -2,6 +2,7 @@
 import calls { Edit, Seen }
 import test_tabs { css }
 import server/scenarios { wait }
+import ./lots
 import ./main { play }
 import ./ordering
 import ./orders
@@ -150,17 +151,26 @@ test "an order that outgrows its lot frees seed for a short one, even at the cos
   })
 }
 
-test "a short variety goes to the lot that the form shows, even if only the note is changed"
-    with test_tabs {
+test "a short variety stays on its lot when only the note is changed" with test_tabs {
   play(() => {
     (tom, ann, apex, a1) = with_one_lot(700)
     tab = ann.open_tab("/orders/{place(ann, apex, 4)}")
+    a2 = add_lot(tom, apex, "A2", 1_000)
     record_test(tom, a1, 60)
-    _ = add_lot(tom, apex, "A2", 900, germination: 75)
     tab.click("Change")
     tab.type("Note for the technician (optional)", "No hurry")
-    expect tab.texts(css(".verdict strong")) == ["640 g from lot A2"]
+    (verdict, weights) = (tab.texts(css(".verdict")), tab.texts(css("output")))
     tab.click("Save the changes")
-    expect tab.is_visible("Lot A2")
+    expect tab.is_visible("No hurry") and stages(ann) == [:short]
+    expect tab.is_visible("Lot A1") and tab.is_visible("Move to lot A2")
+    expect ann.send(Server.lots.one(a2)).free == 1_000
+    expect verdict == ["Stays on lot A1, which is short, with 700 g of the 800 g needed."]
+    expect weights == ["200 g"]
+
+    tab.click("Change")
+    type_plots(tab, "Apex", ["2", "1.5", "5"])
+    expect tab.texts(css(".verdict strong")) == ["750 g from lot A2"]
+    tab.click("Save the changes")
+    expect tab.is_visible("Lot A2") and ann.send(Server.lots.one(a2)).free == 250
   })
 }
