@@ -137,8 +137,8 @@ fn Model.ask(edit self, number: Int, order: ModelOrder, wish: Wish) -> Bool {
   var portions = List<ModelPortion>()
   for (variety, count) in wish {
     earlier = order.portions.first_where(it => it.variety == variety)
-    stuck_on = if earlier?.count == count { earlier?.lot } else { none }
-    lot = @best_lot(number, variety, count) else (stuck_on else return false)
+    kept_lot = if earlier?.count == count { earlier?.lot } else { none }
+    lot = kept_lot else (@best_lot(number, variety, count) else return false)
     portions.push(ModelPortion { variety, lot, count, ticked: earlier?.ticked })
   }
 

@@ -79,6 +79,26 @@ fn has_lots(db: State, order: Order) -> Bool {
   order.portions.all((id, portion) => db.lots.get(portion.lot_id)?.variety_id == id)
 }
 
+// A rule can't see which button was pressed, so it knows a move by its changing nothing else.
+pub fn keep_their_lots(before: State, after: State) -> Bool {
+  are_trials_untouched = after.trials.all_changes(before.trials, (_, _, _) => false)
+  after.orders.all_changes(before.orders, (_, was, changed) => {
+    (some(earlier), some(order)) = (was, changed) else return true
+    order.portions.all((id, portion) => {
+      kept = earlier.portions.get(id) else return true
+      kept.lot_id == portion.lot_id
+        or kept.plots != portion.plots
+        or (are_trials_untouched and differs_only_in(earlier, order, id))
+    })
+  })
+}
+
+fn differs_only_in(earlier: Order, order: Order, variety_id: Str) -> Bool {
+  order.is_open()
+    and order.portions.size == earlier.portions.size
+    and order.portions.all((id, portion) => id == variety_id or earlier.portions.get(id) == portion)
+}
+
 pub fn are_packed_at_latest_weights(before: State, after: State) -> Bool {
   after.orders.all_changes(before.orders, (_, _, changed) => {
     order = changed else return true

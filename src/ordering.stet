@@ -75,6 +75,17 @@ export mutation change(
     db.orders.row(number) is some(changed) and asks_for(changed.portions, result.items)
   }
 
+  // A variety whose plots aren't changed keeps its lot, its turn and its tick.
+  claim if succeeds
+      and (old db).orders.row(number) is some(was)
+      and db.orders.row(number) is some(changed) {
+    every variety_id, portion in changed.portions {
+      if was.portions.get(variety_id) is some(kept) and kept.plots == portion.plots {
+        portion == kept
+      }
+    }
+  }
+
   // The reply is what was typed, and not what was there before.
   claim every was: Request {
     every typed: Request {

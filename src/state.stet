@@ -199,6 +199,12 @@ pub State is saved_state.Stored {
     )
     proved require kept_ticked
 
+    kept_sources = tx.keeps_rule(
+      "a variety changes lot only with its plots, or by a move",
+      order_rules.keep_their_lots(before, after),
+    )
+    proved require kept_sources
+
     takes_own_seed = order_rules.take_just_their_own_seed(before, after)
     tx.guard_rule("packing takes just the seed that the order holds", takes_own_seed)
     if not tx.skips_proof {

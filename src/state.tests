@@ -218,6 +218,27 @@ test "an order keeps its turn for as long as it stays on a lot" {
   expect broken_rule_from(with_bo(1), "bo", db => db.orders.put(2, jumped)).contains("its turn")
 }
 
+test "a variety changes lot only with its plots, or by a move that changes nothing else" {
+  var state = sample_state()
+  a1 = state.lot("a1")
+  state.lots.put("a2", Lot { ..a1, details: LotDetails { ..a1.details, code: "A2" } })
+  (count, note) = (each(4, 5), each("", "No hurry"))
+  var moved = order_for("ann", count)
+  moved.portions["apex"].lot_id = "a2"
+  broken = broken_rule_from(state, "ann", db => {
+    db.orders.put(1, moved)
+    if note != "" {
+      db.trials.put(1, Private("ann", Trial {
+        name: "Shade trial",
+        sow_on: day("2027-04-12"),
+        note,
+      }))
+    }
+  })
+
+  expect if count == 4 and note != "" { broken.contains("changes lot") } else { broken == "" }
+}
+
 test "a variety's packets come from a lot of that variety" {
   expect broken_rule("bo", db => add_order(edit db, 2, "bo", 1, variety_id: "blaze"))
     .contains("of that variety")
