@@ -1,9 +1,7 @@
 # Notes
 
 ## Open questions
-The brief doesn't settle these. Each has the answer that the app gives today.
-
-3. **Should a short order move to another lot by itself?** It doesn't, since a researcher may care which lot they sow. The app offers a lot, and the researcher or a technician accepts it. But saving any change to the order, even to its note, also takes the lot that the form shows, and gives up its turn on the old one.
+None.
 
 ## Rules that must always hold
 
@@ -29,6 +27,7 @@ The brief doesn't settle these. Each has the answer that the app gives today.
 - An order is only placed, changed or moved onto a lot that has room for it.
 - An order never grows into seed that another holds. It gets the last turn on a lot that it joins, and keeps its turn for as long as it stays there, ticked or not.
 - Whether a variety that's ticked off from its lot fits never depends on one that isn't.
+- A variety changes lot only when someone accepts a move or changes its plots.
 - An order that no longer fits can't be packed.
 - Only a technician can make or clear a tick, so a variety that's ticked off can't be taken out of its order.
 - Packing takes from each lot exactly what the packets weigh, and a lot never holds less than nothing.
@@ -46,7 +45,8 @@ The brief doesn't settle these. Each has the answer that the app gives today.
 - A variety that doesn't fit is passed over, so a smaller one behind it may still fit. When seed comes free, the one that's served earlier gets it back, even if that leaves a later one short.
 - A lot that's short takes no new orders until its short ones are moved, reduced or canceled. Until then, the orders that fit on it can't grow there.
 - A closed lot takes no new orders, and still serves those that it has.
-- When an order is changed, each variety keeps its lot and its turn if it still fits there, and otherwise goes to the back of another lot's line. A variety that's short with nowhere to go may be left as it is.
+- A short variety is offered another lot, which its researcher or a technician may accept as a move.
+- When an order is changed, a variety whose plots aren't changed keeps its lot and its turn, even if it's short, and the form shows that lot. One whose plots are changed keeps them if it has room there, and otherwise goes to the back of another lot's line.
 - If an order's weights change after a technician has seen them, they're told which varieties changed and what those were, and can't go on until they've answered. The page remembers what they saw until it's reloaded.
 - A technician ticks off each variety as they weigh it, with a press for each. If its weights change afterward, the tick is outdated, and has to be renewed. Until every variety is ticked off at today's weights, the screen says how many are left, and a refusal to pack names one of them.
 - A variety with an outdated tick has to be weighed again. If it's short, the technician is told instead to empty its packets back into the lot that they came from.

@@ -174,3 +174,17 @@ test "a short variety stays on its lot when only the note is changed" with test_
     expect tab.is_visible("Lot A2") and ann.send(Server.lots.one(a2)).free == 250
   })
 }
+
+test "a variety on a dead lot stays there while another variety is added" with test_tabs {
+  play(() => {
+    (tom, ann, apex, a1) = with_one_lot(700)
+    tab = ann.open_tab("/orders/{place(ann, apex, 4)}")
+    _ = (add_lot(tom, apex, "A2", 1_000), add_lot(tom, add_variety(tom, "Blaze"), "B1", 1_000))
+    record_test(tom, a1, 0)
+    tab.click("Change")
+    pick_variety(tab, "Blaze")
+    expect tab.texts(css(".verdict"))[0] == "Stays on lot A1, none of which sprouts."
+    tab.click("Save the changes")
+    expect tab.texts(css(".source a")) == ["Lot A1", "Lot B1"]
+  })
+}

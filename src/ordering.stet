@@ -252,13 +252,12 @@ fn portion_for(
     not can_be_had(db, supply, number, item)
   }
 
+  // A variety whose plots aren't changed stays as it is, even if it's short.
   plots = item.plots
+  if earlier?.plots == plots { return earlier }
   match (supply.choose(db, item.variety_id, number, plots), earlier) {
     (some(chosen), some(kept)) if chosen.is_current => Portion { ..kept, plots }
     (some(chosen), _) => Portion { plots, lot_id: chosen.lot_id, turn, weighed: earlier?.weighed }
-
-    // A variety that's short with nowhere to go doesn't stop the rest of the order being changed.
-    (none, some(kept)) if kept.plots == plots => kept
     (none, _) => none
   }
 }

@@ -10,9 +10,9 @@ import ../../src/ordering { Listing }
 import ./layout { Field }
 import ./wording
 
-pub view ItemFields(edit all_plots: Draft<PlotList>, listing: Listing, on.remove) {
+pub view ItemFields(edit all_plots: Draft<PlotList>, saved_plots: PlotList?, listing: Listing, on.remove) {
   live typed = @all_plots.value()
-  live chosen = if @typed is some(plots) { choice.choose(listing.offers, plots) } else { none }
+  live chosen = lot_for(@typed, saved_plots, listing.offers)
 
   <fieldset class="card item" aria-label={listing.name} tabindex="-1">
     <header class="row">
@@ -58,6 +58,13 @@ pub view ItemFields(edit all_plots: Draft<PlotList>, listing: Listing, on.remove
   </fieldset>
 }
 
+// A variety whose plots aren't changed stays on its lot, even if it's short.
+fn lot_for(typed: PlotList?, saved_plots: PlotList?, offers: [Offer]) -> Offer? {
+  plots = try typed
+  if saved_plots == plots { return offers.first_where(offer => offer.is_current) }
+  choice.choose(offers, plots)
+}
+
 view PlotFields(edit plots: Draft<Plots>, chosen: Offer?) {
   live grams = weigh(@plots.value(), chosen)
 
@@ -76,6 +83,8 @@ view Verdict(all_plots: PlotList?, chosen: Offer?, offers: List<Offer>) {
   match (all_plots, chosen) {
     (none, _) => <p class="verdict muted">"Fill in the plots to see the lot and the weights."</p>
     (some(plots), none) => <p class="verdict danger">{describe_lack(plots, offers)}</p>
+    (some(plots), some(lot)) if not lot.can_fill(plots) =>
+      <p class="verdict danger">{describe_shortage(plots, lot)}</p>
     (some(plots), some(lot)) => {
       needed = wording.grams_if_any(packets.grams_needed(plots, lot.quality))
       <p class="verdict">
@@ -86,6 +95,12 @@ view Verdict(all_plots: PlotList?, chosen: Offer?, offers: List<Offer>) {
       </p>
     }
   }
+}
+
+fn describe_shortage(all_plots: [Plots], lot: Offer) -> Text {
+  grams = packets.grams_needed(all_plots, lot.quality)
+    else return "Stays on lot {lot.code}, none of which sprouts."
+  "Stays on lot {lot.code}, which is short, with {wording.grams(lot.room)} of the {wording.grams(grams)} needed."
 }
 
 // Names the lot that comes nearest, so that the researcher knows how much to cut.

@@ -4,7 +4,7 @@ import editing { Draft }
 import router
 import text_search
 import widgets/combobox
-import ../../src/ordering { Listing, Request }
+import ../../src/ordering { Item, Listing, Request }
 import ./item_fields { ItemFields }
 import ./layout { Field, Shell }
 import ./wording
@@ -25,7 +25,7 @@ view NewOrderScreen() at "/orders/new" in Shell {
       router.push("/orders/{number}")
     }
   >
-    <OrderFields draft={edit @draft} catalog={@catalog}/>
+    <OrderFields draft={edit @draft} catalog={@catalog} saved={[]}/>
     <drafts.Autosave name="new order"/>
     <footer>
       <button
@@ -58,7 +58,7 @@ view ChangeOrderScreen(number: Int) at "/orders/{number}/change" in Shell {
       router.push("/orders/{number}")
     }
   >
-    <OrderFields draft={edit @draft} catalog={@catalog}/>
+    <OrderFields draft={edit @draft} catalog={@catalog} saved={@saved.items}/>
     <drafts.Autosave name="order {number}"/>
     <footer>
       <button
@@ -75,7 +75,7 @@ view ChangeOrderScreen(number: Int) at "/orders/{number}/change" in Shell {
   </form>
 }
 
-view OrderFields(edit draft: Draft<Request>, catalog: List<Listing>) {
+view OrderFields(edit draft: Draft<Request>, catalog: List<Listing>, saved: List<Item>) {
   live unused = catalog.filter(listing => {
     not @draft.items.any(item => item.variety_id.text() == listing.variety_id)
   })
@@ -97,6 +97,7 @@ view OrderFields(edit draft: Draft<Request>, catalog: List<Listing>) {
     listing = catalog.first_where(it => it.variety_id == item.variety_id.text()) else continue
     <ItemFields
       all_plots={edit @draft.items[i].plots}
+      saved_plots={saved.first_where(it => it.variety_id == listing.variety_id)?.plots}
       listing={listing}
       on.remove={_ = @draft.items.remove(i)}
     />
