@@ -9,7 +9,7 @@ import ./shortage
 import ./stock
 import ./station {
   add_lot, add_variety, figures, on_hand, order_of, pack, place, plots, record_test, set_count,
-  technician, with_one_lot,
+  technician, tick, with_one_lot,
 }
 
 with scenarios
@@ -256,5 +256,22 @@ test "whatever becomes of a ticked variety, its screen shows the tick and can cl
     tab.reload()
     tab.click(css(".outdated button, .tick[aria-pressed=true]"))
     expect tom.send(Server.orders.one(1)).lines[0].tick is :unweighed
+  })
+}
+
+test "a clearing that arrives late doesn't remove a newer tick" with test_tabs {
+  play(() => {
+    (tom, ann, apex, a1) = with_one_lot(1_000)
+    tick(tom, place(ann, apex, 4), apex)
+    record_test(tom, a1, 75)
+    tab = technician("tess").open_tab("/orders/1")
+    tab.set_network(:late_request(2s))
+    tab.click("I've emptied them")
+    tick(tom, 1, apex)
+    wait(10s)
+    expect tom.send(Server.orders.one(1)).lines[0].tick is :weighed
+    expect tab.has_text(css("body"), "so it wasn't cleared")
+    pack(tom, 1)
+    expect on_hand(tom) == [360]
   })
 }
