@@ -275,3 +275,36 @@ test "a clearing that arrives late doesn't remove a newer tick" with test_tabs {
     expect on_hand(tom) == [360]
   })
 }
+
+type Meanwhile = nothing | cleared | same_tick | other_weights | other_count | other_lot
+
+test "a clearing removes just the tick that its screen showed, whichever button sent it"
+    with test_tabs {
+  play(() => {
+    (tom, ann, apex, a1) = with_one_lot(1_000)
+    tick(tom, place(ann, apex, 4), apex)
+    record_test(tom, a1, each(80, 75))
+    tab = technician("tess").open_tab("/orders/1")
+    tab.set_network(:late_request(2s))
+    tab.click(css(".outdated button, .tick[aria-pressed=true]"))
+
+    meanwhile = each(Meanwhile.all)
+    record_test(tom, a1, if meanwhile is :other_weights { 60 } else { 80 })
+    match meanwhile {
+      :cleared => tom.open_tab("/orders/1").click("Apex is weighed")
+      :other_count => set_count(ann, 1, 5)
+      :other_lot => {
+        tom.send(Server.stock.reweigh(a1, Seen.of(1_000), 500, ""))
+        ann.send(Server.shortage.move(1, apex, add_lot(tom, apex, "A2", 1_000)))
+      }
+      else => {}
+    }
+
+    if meanwhile is not :nothing | :cleared { tick(tom, 1, apex) }
+    wait(10s)
+    is_another = meanwhile is :other_weights | :other_count | :other_lot
+    expect tom.send(Server.orders.one(1)).lines[0].tick
+      == if is_another { :weighed } else { :unweighed }
+    expect tab.has_text(css("body"), "so it wasn't cleared") == is_another
+  })
+}
