@@ -50,6 +50,7 @@ None.
 - If an order's weights change after a technician has seen them, they're told which varieties changed and what those were, and can't go on until they've answered. The page remembers what they saw until it's reloaded.
 - A technician ticks off each variety as they weigh it, with a press for each. If its weights change afterward, the tick is outdated, and has to be renewed. Until every variety is ticked off at today's weights, the screen says how many are left, and a refusal to pack names one of them.
 - A variety with an outdated tick has to be weighed again. If it's short, the technician is told instead to empty its packets back into the lot that they came from.
+- Clearing a tick is refused if its lot or weights differ from those that the screen showed. If it has been cleared already, nothing happens.
 - A refusal to cancel names a ticked variety, and says that a technician must empty its packets and clear its tick first.
 - Orders that were packed without ticks, or canceled with them, under earlier rules stay as they are.
 - An order can't be given a sowing date that has passed. One whose date passes stays open, and is marked as late.

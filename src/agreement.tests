@@ -32,6 +32,7 @@ type OrderStep =
   | move(at: Int, lot: Int)
   | tick(at: Int)
   | clear_tick(at: Int)
+  | clear_from_first_screen(at: Int)
   | pack
   | pack_from_first_screen
 
@@ -102,7 +103,7 @@ fn any_order_step(edit rng: random.Rng, model: Model, number: Int) -> OrderStep 
   portions = model.order(number).portions
   at = rng.below(portions.size)
   offered = model.best_lot(number, portions[at].variety, portions[at].count) else 0
-  match rng.below(20) {
+  match rng.below(21) {
     0..=4 => :change(any_wish(edit rng))
     5..=6 => :change(portions.map(it => (it.variety, it.count)))
     7 => :cancel
@@ -110,7 +111,8 @@ fn any_order_step(edit rng: random.Rng, model: Model, number: Int) -> OrderStep 
     12 => :move(at, rng.below(model.lots.size))
     13..=15 => :tick(at)
     16 => :clear_tick(at)
-    17..=18 => :pack
+    17 => :clear_from_first_screen(at)
+    18..=19 => :pack
     else => :pack_from_first_screen
   }
 }
@@ -173,6 +175,10 @@ fn World.take(edit self, step: Step) {
   }
 }
 
+fn batch_of(line: Line) -> order.Batch {
+  line.batch() else order.Batch { lot_id: line.lot_id, packets: [] }
+}
+
 fn World.send(self, number: Int, step: OrderStep) {
   owner = @researchers[@model.order(number).owner]
   screen = @tom.send(Server.orders.one(number))
@@ -186,10 +192,17 @@ fn World.send(self, number: Int, step: OrderStep) {
       owner.send(Server.shortage.move(number, screen.lines[at].variety_id, @lot_ids[lot]))
     :tick(at) => {
       line = screen.lines[at]
-      batch = line.batch() else order.Batch { lot_id: line.lot_id, packets: [] }
-      @tom.send(Server.packing.tick(number, line.variety_id, Seen.of(batch)))
+      @tom.send(Server.packing.tick(number, line.variety_id, Seen.of(batch_of(line))))
     }
-    :clear_tick(at) => @tom.send(Server.packing.clear_tick(number, screen.lines[at].variety_id))
+    :clear_tick(at) => {
+      line = screen.lines[at]
+      batch = if line.tick is :outdated(_, weighed) { weighed } else { batch_of(line) }
+      @tom.send(Server.packing.clear_tick(number, line.variety_id, Seen.of(batch)))
+    }
+    :clear_from_first_screen(at) => {
+      batch = @first_screens[number - 1].0.batches[0]
+      @tom.send(Server.packing.clear_tick(number, screen.lines[at].variety_id, Seen.of(batch)))
+    }
     :pack => @tom.send(Server.packing.pack(Seen.of(screen.weights)))
     :pack_from_first_screen => @tom.send(Server.packing.pack(Seen.of(@first_screens[number - 1].0)))
   }
@@ -201,7 +214,11 @@ fn World.apply(edit self, number: Int, step: OrderStep) -> Bool {
     :cancel => @model.cancel(number)
     :move(at, lot) => @model.move(number, at, lot)
     :tick(at) => @model.tick(number, at)
-    :clear_tick(at) => @model.clear_tick(number, at)
+    :clear_tick(at) => {
+      shown = @model.order(number).portions[at].ticked else @model.weighings(number)[at]
+      @model.clear_tick(number, at, shown)
+    }
+    :clear_from_first_screen(at) => @model.clear_tick(number, at, @first_screens[number - 1].1[0])
     :pack => @model.pack(number, @model.weighings(number))
     :pack_from_first_screen => @model.pack(number, @first_screens[number - 1].1)
   }

@@ -170,8 +170,9 @@ pub fn Model.tick(edit self, number: Int, at: Int) -> Bool {
   true
 }
 
-pub fn Model.clear_tick(edit self, number: Int, at: Int) -> Bool {
+pub fn Model.clear_tick(edit self, number: Int, at: Int, shown: Weighing) -> Bool {
   if @order(number).status is not :open { return false }
+  if @order(number).portions[at].ticked is some(ticked) and ticked != shown { return false }
   @orders[number - 1].portions[at].ticked = none
   true
 }

@@ -70,9 +70,24 @@ export mutation tick(
   db.orders.put(number, order)
 }
 
-export mutation clear_tick(staff: Staff, edit db: State, number: Int, variety_id: Text) {
+export mutation clear_tick(
+  staff: Staff,
+  edit db: State,
+  number: Int,
+  variety_id: Text,
+  seen: Seen<Batch>,
+) {
+  // The only tick that it can remove is the one that the technician saw.
+  claim if succeeds
+      and (old db).orders.row(number)?.portions.get(variety_id)?.weighed is some(was) {
+    was == seen.value
+  }
+
   var order = access.order(db, User.of_staff(staff), number, :pack)
-  order.portions[variety_id] = Portion { ..access.portion(order, variety_id), weighed: none }
+  portion = access.portion(order, variety_id)
+  weighed = portion.weighed else return
+  seen.check_unchanged(weighed, "That tick has changed since you saw it, so it wasn't cleared.")
+  order.portions[variety_id] = Portion { ..portion, weighed: none }
   db.orders.put(number, order)
 }
 

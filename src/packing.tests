@@ -191,7 +191,8 @@ test "a tick is refused at outdated weights, when the variety is short, and from
     seen = tom.send(Server.orders.one(place(ann, apex, 4))).weights.batches[0]
     ticking = Server.packing.tick(1, apex, Seen.of(seen))
     expect ann.send(ticking) fails e and e.kind is :forbidden
-    expect ann.send(Server.packing.clear_tick(1, apex)) fails e and e.kind is :forbidden
+    expect ann.send(Server.packing.clear_tick(1, apex, Seen.of(seen))) fails e
+      and e.kind is :forbidden
     record_test(tom, a1, 75)
     expect tom.send(ticking) fails e and e.message.contains("weights have changed")
     record_test(tom, a1, 60)
@@ -223,7 +224,7 @@ test "a researcher can't get rid of a tick by taking its variety out of the orde
     expect ann.send(dropping) fails e
       and e.message
         == "Apex has been weighed out. To remove it, ask a technician to clear its tick."
-    tom.send(Server.packing.clear_tick(1, apex))
+    tom.send(Server.packing.clear_tick(1, apex, Seen.of(seen)))
     expect ann.send(dropping).items.size == 1
   })
 }

@@ -14,11 +14,12 @@ pub view TickButton(number: Int, line: Line, batch: Batch) {
     aria-label="{line.variety} is weighed"
     aria-pressed={@is_weighed}
     on.click={
+      // allow(unchecked-edit): ChangedWeights stops them if the weights on the screen change.
+      seen = Seen.of(batch)
       if @is_weighed {
-        await Server.packing.clear_tick(number, line.variety_id)
+        await Server.packing.clear_tick(number, line.variety_id, seen)
       } else {
-        // allow(unchecked-edit): ChangedWeights stops them if the weights on the screen change.
-        await Server.packing.tick(number, line.variety_id, Seen.of(batch))
+        await Server.packing.tick(number, line.variety_id, seen)
       }
     }
   >
@@ -34,7 +35,8 @@ pub view OutdatedTick(number: Int, line: Line, lot_code: Str, weighed: Batch) {
       <strong>"Weigh these again."</strong>
       " They were weighed as {@weights} from lot {lot_code}, which is no longer right."
     </p>
-    <button on.click={await Server.packing.clear_tick(number, line.variety_id)}>
+    // allow(unchecked-edit): A newer tick is at other weights, which ChangedWeights stops them for.
+    <button on.click={await Server.packing.clear_tick(number, line.variety_id, Seen.of(weighed))}>
       "I've emptied them"
     </button>
   </div>
