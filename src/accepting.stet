@@ -49,7 +49,8 @@ spec fn has_free_seed(db: State, supply: Supply, lot_id: Str, item: Item) -> Boo
     and grams <= supply.free_in(lot_id, lot)
 }
 
-// If an open order fits and has no outdated tick, a technician can pack it from its screen.
+// If an open order fits and is all ticked off at today's weights, a technician can pack it from its
+// screen.
 pub fn fitting_order_is_packed(
   staff: Staff,
   edit db: State,
@@ -64,7 +65,7 @@ pub fn fitting_order_is_packed(
     and staff.role >= 1
     and order.status is :open
     and supply.serves_all(number, order)
-    and packing.are_ticks_current(db, order)
+    and packing.is_ticked_off(db, order)
   prove if is_ready { packing.has_live_seed(db, order) }
 
   screen = orders.one(User.of_staff(staff), db, number) catch _ { return proof_only(not is_ready) }

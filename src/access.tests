@@ -78,6 +78,7 @@ fn meddle(outsider: TestClient, variety_id: Str, lot_id: Str) {
   for client in [copy outsider, anonymous()] {
     _ = client.post_call(Server.shortage.move(1, variety_id, lot_id))
     _ = client.post_call(Server.packing.tick(1, variety_id, Seen.of(Batch { lot_id, packets: [] })))
+    _ = client.post_call(Server.packing.pack(Seen.of(packing.Weights { number: 1, batches: [] })))
   }
 }
 

@@ -23,6 +23,7 @@ type Step =
   | reweigh(lot: Int, grams: Int)
   | edit_lot(lot: Int, seeds_per_gram: Int, is_closed: Bool)
   | crash
+  | weigh_and_pack(number: Int)
   | on_order(number: Int, step: OrderStep)
 
 // `at` is an index into the order's varieties.
@@ -81,9 +82,13 @@ fn any_wish(edit rng: random.Rng) -> Wish {
   }
 }
 
+fn recent_order(edit rng: random.Rng, model: Model) -> Int {
+  model.orders.size - rng.below(min(model.orders.size, 6))
+}
+
 fn any_step(edit rng: random.Rng, model: Model) -> Step {
   lot = rng.below(model.lots.size)
-  match if model.orders.is_empty() { 0 } else { rng.below(40) } {
+  match if model.orders.is_empty() { 0 } else { rng.below(43) } {
     0..=7 => :place(rng.below(2), any_wish(edit rng))
     8..=14 => {
       germination = one_of(edit rng, [0, 50, 60, 60, 70, 80, 80, 100])
@@ -92,8 +97,9 @@ fn any_step(edit rng: random.Rng, model: Model) -> Step {
     15..=17 => :reweigh(lot, one_of(edit rng, [0, 450, 600, 900, 1_500, 1_500]))
     18..=19 => :edit_lot(lot, one_of(edit rng, [400, 500]), rng.below(2) == 0)
     20 => :crash
+    21..=23 => :weigh_and_pack(recent_order(edit rng, model))
     else => {
-      number = model.orders.size - rng.below(min(model.orders.size, 6))
+      number = recent_order(edit rng, model)
       :on_order(number, any_order_step(edit rng, model, number))
     }
   }
@@ -168,11 +174,17 @@ fn World.take(edit self, step: Step) {
       kill()
       start([])
     }
-    :on_order(number, order_step) => {
-      is_done = is_accepted(() => @send(number, order_step))
-      expect (number, order_step, is_done) == (number, order_step, @apply(number, order_step))
+    :weigh_and_pack(number) => {
+      for at in 0..@model.order(number).portions.size { @take_on_order(number, :tick(at)) }
+      @take_on_order(number, :pack)
     }
+    :on_order(number, order_step) => @take_on_order(number, order_step)
   }
+}
+
+fn World.take_on_order(edit self, number: Int, step: OrderStep) {
+  is_done = is_accepted(() => @send(number, step))
+  expect (number, step, is_done) == (number, step, @apply(number, step))
 }
 
 fn batch_of(line: Line) -> order.Batch {

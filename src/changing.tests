@@ -8,7 +8,7 @@ import ./ordering
 import ./orders
 import ./station {
   add_lot, add_variety, cancel, close_lot, figures, pack, pick_variety, place, plots, record_test,
-  researcher, set_count, stages, type_plots, with_one_lot,
+  researcher, set_count, stages, type_plots, weigh_and_pack, with_one_lot,
 }
 import ./packing
 import ./stock
@@ -77,7 +77,7 @@ test "a closed lot still serves an order that it has" {
     _ = place(ann, apex, 4)
     close_lot(tom, a1)
     set_count(ann, 1, 5)
-    pack(tom, 1)
+    weigh_and_pack(tom, 1)
   })
 }
 
@@ -102,7 +102,7 @@ test "only its researcher can change an order, and only while it's open" with te
     expect bo.send(changing) fails e and e.kind is :not_found
     expect bo.send(Server.ordering.catalog(1)) fails e and e.kind is :not_found
 
-    pack(tom, 1)
+    weigh_and_pack(tom, 1)
     tab = ann.open_tab("/orders/1")
     expect not tab.is_visible("Change") and not tab.is_visible("Cancel the order")
     expect ann.send(changing) fails e and e.message == "This order has already been packed."

@@ -60,7 +60,8 @@ pub fn leave_nobody_short(before: State, after: State, was: Supply, now: Supply)
   })
 }
 
-// This is about turns. One that returns to the lot of its tick is still served with the ticked ones.
+// This is about turns. One that returns to the lot of its tick is still served with the ticked
+// ones.
 pub fn join_at_the_back(before: State, after: State) -> Bool {
   last = last_turns(after)
   all_requests(before, after, (number, earlier, portion) => {

@@ -182,7 +182,7 @@ pub fn Model.pack(edit self, number: Int, shown: [Weighing]) -> Bool {
   if order.status is not :open or shown != weighings { return false }
   for i, portion in order.portions {
     if not @fits(portion.lot, number) { return false }
-    if portion.ticked is some(ticked) and ticked != weighings[i] { return false }
+    if portion.ticked != weighings[i] { return false }
   }
 
   for it in weighings {

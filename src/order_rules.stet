@@ -122,14 +122,14 @@ pub fn record_their_lots_quality(before: State, after: State) -> Bool {
   })
 }
 
-// This goes by the ticks that were saved, so a change can't get round it by clearing one as it
-// packs.
+// This goes by the ticks that were saved, so a change can't get round it by making or clearing one
+// as it packs.
 pub fn are_packed_as_ticked(before: State, after: State) -> Bool {
   after.orders.all_changes(before.orders, (_, was, changed) => {
-    (some(earlier), some(packing)) = (was, changed?.packing()) else return true
-    earlier.portions.all((id, portion) => {
-      portion.weighed is none or portion.weighed == packing.batches.get(id)?.batch
-    })
+    packing = changed?.packing() else return true
+    earlier = was else return false
+    earlier.portions.all((id, _) => packing.batches.has(id))
+      and packing.batches.all((id, packed) => earlier.portions.get(id)?.weighed == packed.batch)
   })
 }
 

@@ -5,8 +5,8 @@ import ./account { sign_in_by_form }
 import ./main { play }
 import ./ordering { Item }
 import ./station {
-  add_lot, add_variety, figures, order_of, pack, place, plots, record_test, researcher, rows,
-  technician, with_one_lot,
+  add_lot, add_variety, figures, order_of, place, plots, record_test, researcher, rows, technician,
+  weigh_and_pack, with_one_lot,
 }
 
 with scenarios
@@ -129,7 +129,7 @@ test "the first screen sorts the orders by stage, and adds up what's ready to pa
     expect tab.is_visible("There are no open orders.") and figures(tab) == ["0", "0", "0 g"]
 
     for i, trial in ["Shade", "Wear", "Salt", "Frost"] { _ = place(ann, apex, i + 1, trial) }
-    pack(tom, 2)
+    weigh_and_pack(tom, 2)
     record_test(tom, a1, 60)
     tab.reload()
     expect tab.texts(css("[role=tab]")) == ["Open (3)", "Packed (1)", "Canceled (0)"]
@@ -150,7 +150,7 @@ test "each packet has a label, which has no weight or lot until those are final"
     tab.click("Labels")
     expect tab.texts(css(".labels p"))[..2] == ["Apex ____ g", "Packet 1 of 4 · Lot ________"]
 
-    pack(tom, 1)
+    weigh_and_pack(tom, 1)
     tab.reload()
     expect tab.texts(css(".labels .end"))
       == ["150 g", "150 g", "150 g", "150 g", "29 g", "29 g", "134 g", "134 g", "134 g"]

@@ -104,7 +104,7 @@ export mutation pack(staff: Staff, edit db: State, edit tx: Tx, seen: Seen<Weigh
       and staff.role >= 1
       and Supply(old db).serves_all(seen.value.number, saved)
       and has_live_seed(old db, saved)
-      and are_ticks_current(old db, saved)
+      and is_ticked_off(old db, saved)
       and seen.value.are_of(old db, saved)
       and identical(seen, Seen.of(seen.value)) {
     succeeds
@@ -160,20 +160,27 @@ fn check_fits(db: State, supply: Supply, number: Int, order: Order) {
   }
 }
 
-pub spec fn are_ticks_current(db: State, order: Order) -> Bool {
+// Whether every variety is ticked off at today's weights.
+pub spec fn is_ticked_off(db: State, order: Order) -> Bool {
   every _, portion in order.portions {
     db.lots.row(portion.lot_id) is some(lot)
-      and (portion.weighed is none or portion.weighed == portion.batch(lot))
+      and portion.weighed is not none
+      and portion.weighed == portion.batch(lot)
   }
 }
 
 fn check_ticks(db: State, order: Order) {
-  claim if are_ticks_current(db, order) { succeeds }
+  claim succeeds == is_ticked_off(db, order)
 
   for variety_id, portion in order.portions {
-    if not portion.is_weighed_wrongly(db.lot(portion.lot_id)) { continue }
     name = db.variety(variety_id).name
-    fail calls.invalid("{name} was weighed before its weights changed. Weigh it again first.")
+    if portion.weighed is none {
+      fail calls.invalid("{name} hasn't been ticked off. Weigh it and tick it off first.")
+    }
+
+    if portion.is_weighed_wrongly(db.lot(portion.lot_id)) {
+      fail calls.invalid("{name} was weighed before its weights changed. Weigh it again first.")
+    }
   }
 }
 

@@ -9,7 +9,7 @@ import ./shortage
 import ./stock
 import ./station {
   add_lot, add_variety, figures, on_hand, order_of, pack, place, plots, record_test, set_count,
-  technician, tick, with_one_lot,
+  technician, tick, weigh_and_pack, with_one_lot,
 }
 
 with scenarios
@@ -20,6 +20,7 @@ test "packing takes the packets' weight from the lot, and a later test leaves th
     (tom, ann, apex, a1) = with_one_lot(1_000)
     _ = (place(ann, apex, 4), place(ann, apex, 1))
     tab = tom.open_tab("/orders/1")
+    tab.click("Apex is weighed")
     tab.click("Mark as packed")
     expect tab.has_text(css("dialog"), "4 packets and 600 g of seed")
     tab.click("Yes, it's packed")
@@ -45,6 +46,7 @@ test "packing at outdated weights is refused, whether they went up or down" {
     (tom, ann, apex, a1) = with_one_lot(1_000)
     outdated = tom.send(Server.orders.one(place(ann, apex, 4))).weights
     record_test(tom, a1, each(75, 100))
+    tick(tom, 1, apex)
     expect tom.send(Server.packing.pack(Seen.of(outdated))) fails e
       and e.message.starts_with("The weights have changed since you saw them")
     expect on_hand(tom) == [1_000]
@@ -55,6 +57,7 @@ test "a test that changes no weight doesn't get in the way" {
   play(() => {
     (tom, ann, apex, a1) = with_one_lot(1_000)
     seen = tom.send(Server.orders.one(place(ann, apex, 4))).weights
+    tick(tom, 1, apex)
     record_test(tom, a1, 80.5)
     tom.send(Server.packing.pack(Seen.of(seen)))
     expect on_hand(tom) == [400]
@@ -67,6 +70,7 @@ test "a press is refused if a test came while it was being confirmed, or on its 
     (tom, ann, apex, a1) = with_one_lot(1_000)
     tab = technician("tess").open_tab("/orders/{place(ann, apex, 4)}")
     is_press_first = each(false, true)
+    tab.click("Apex is weighed")
     tab.click("Mark as packed")
     if is_press_first {
       tab.set_network(:late_request(2s))
@@ -85,6 +89,7 @@ test "a press is refused if a test came while it was being confirmed, or on its 
     expect tab.texts(css(".weight")) == ["4 × 160 g"]
 
     tab.set_network(:ok)
+    tab.click("Apex is weighed")
     tab.click("Mark as packed")
     tab.click("Yes, it's packed")
     expect on_hand(tom) == [360]
@@ -99,7 +104,7 @@ test "an order that no longer fits can't take the seed that an earlier one holds
     expect tom.open_tab("/orders/2").is_disabled("Mark as packed")
     expect pack(tom, 2) fails e
       and e.message == "Lot A1 no longer has enough Apex, so the order wasn't packed."
-    pack(tom, 1)
+    weigh_and_pack(tom, 1)
     expect on_hand(tom) == [200]
   })
 }
@@ -117,6 +122,7 @@ test "of two technicians who pack one order at once, the second is told that it'
   play(() => {
     (tom, ann, apex, _) = with_one_lot(2_000)
     packing = Server.packing.pack(Seen.of(tom.send(Server.orders.one(place(ann, apex, 4))).weights))
+    tick(tom, 1, apex)
     both = [copy tom, technician("tess")]
     simulate(only: [], () => {
       replies = tasks.map_index(2, i => both[i].post_call(packing))
@@ -130,6 +136,7 @@ test "when a test races with packing, the order is packed first or not at all" {
   play(() => {
     (tom, ann, apex, a1) = with_one_lot(1_000)
     seen = Seen.of(tom.send(Server.orders.one(place(ann, apex, 4))).weights)
+    tick(tom, 1, apex)
     tess = technician("tess")
     simulate(only: [], () => {
       replies = tasks.map_index(2, i => {
@@ -148,6 +155,7 @@ test "seed leaves the lot once, even if the server crashes or its disk fails" {
   play(() => {
     (tom, ann, apex, _) = with_one_lot(2_000)
     packing = Server.packing.pack(Seen.of(tom.send(Server.orders.one(place(ann, apex, 4))).weights))
+    tick(tom, 1, apex)
     same_call = tom.with_header("idempotency-key", "k1")
     _ = simulate(() => same_call.post_call(packing))
     same_call.send(packing)
@@ -156,6 +164,35 @@ test "seed leaves the lot once, even if the server crashes or its disk fails" {
 }
 
 // ## Ticks
+
+test "an order is packed only once every variety is ticked off at today's weights" with test_tabs {
+  play(() => {
+    (tom, ann, apex, a1) = with_one_lot(1_000)
+    blaze = add_variety(tom, "Blaze")
+    _ = add_lot(tom, blaze, "B1", 1_000)
+    items = [apex, blaze].map(variety_id => Item { variety_id, plots: [plots(4)] })
+    tab = tom.open_tab("/orders/{ann.send(Server.ordering.place(order_of(items)))}")
+    expect tab.is_visible("2 varieties left to tick off") and tab.is_disabled("Mark as packed")
+    tab.click("Apex is weighed")
+    expect tab.is_visible("1 variety left to tick off") and tab.is_disabled("Mark as packed")
+    expect pack(tom, 1) fails e
+      and e.message == "Blaze hasn't been ticked off. Weigh it and tick it off first."
+    expect on_hand(tom) == [1_000, 1_000]
+
+    tab.click("Blaze is weighed")
+    record_test(tom, a1, 75)
+    tess = technician("tess")
+    fresh = tess.open_tab("/orders/1")
+    expect fresh.is_visible("1 variety left to tick off") and fresh.is_disabled("Mark as packed")
+    expect pack(each(copy tom, copy tess), 1) fails e and e.message.starts_with("Apex")
+
+    fresh.click("Apex is weighed")
+    expect not fresh.has_text(css(".pack-bar"), "left to tick off")
+    fresh.click("Mark as packed")
+    fresh.click("Yes, it's packed")
+    expect on_hand(tom) == [360, 400]
+  })
+}
 
 test "a variety that was weighed before a new test has to be weighed again" with test_tabs {
   play(() => {
@@ -180,6 +217,11 @@ test "a variety that was weighed before a new test has to be weighed again" with
     (button, progress) = each(("Apex is weighed", 2), ("I've emptied them", 1))
     tab.click(button)
     expect tab.is_visible("{progress} of 2 varieties weighed")
+    if progress == 1 {
+      expect pack(tom, 1) fails e and e.message.starts_with("Apex hasn't been ticked off")
+      tab.click("Apex is weighed")
+    }
+
     pack(tom, 1)
     expect on_hand(tom) == [360, 400]
   })

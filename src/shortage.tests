@@ -7,8 +7,8 @@ import ./ordering { Item }
 import ./orders
 import ./seed { LotDetails }
 import ./station {
-  add_lot, add_variety, day, figures, order_of, technician, on_hand, pack, place, record_test,
-  researcher, with_one_lot,
+  add_lot, add_variety, day, figures, order_of, technician, on_hand, place, record_test, researcher,
+  weigh_and_pack, with_one_lot,
 }
 import ./stock
 
@@ -34,7 +34,7 @@ test "a short order is offered another lot, which its researcher or a technician
 
     tab.click("Move to lot A2")
     expect tab.is_visible("Ready to pack") and tab.texts(css(".weight")) == ["2 × 160 g"]
-    pack(tom, 2)
+    weigh_and_pack(tom, 2)
     expect on_hand(tom) == [1_000, 0]
   })
 }
@@ -70,7 +70,7 @@ test "a move is refused from an outdated screen, and for someone else's order" {
     expect ann.send(moving) fails e and e.message.contains("no longer the one on offer")
     record_test(tom, a1, 80)
     expect ann.send(moving) fails e and e.message.contains("fits its lot now")
-    pack(tom, 2)
+    weigh_and_pack(tom, 2)
     expect ann.send(moving) fails e and e.message == "This order has already been packed."
   })
 }

@@ -176,7 +176,7 @@ pub State is saved_state.Stored {
     proved require kept_quality
 
     kept_weighing = tx.keeps_rule(
-      "an order isn't packed with a variety that was ticked off at other weights",
+      "an order is packed only if each variety is ticked off at those weights",
       order_rules.are_packed_as_ticked(before, after),
     )
     proved require kept_weighing

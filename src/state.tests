@@ -262,7 +262,7 @@ fn force_pack(edit db: State, number: Int, grams: Int, taken: Int) {
 }
 
 test "only a technician can pack" {
-  expect broken_rule("tom", db => force_pack(edit db, 1, 150, 600)) == ""
+  expect broken_rule_from(ticked_at(150), "tom", db => force_pack(edit db, 1, 150, 600)) == ""
   expect broken_rule("ann", db => force_pack(edit db, 1, 150, 0)).contains("technician can pack")
 }
 
@@ -304,23 +304,32 @@ fn ticked_at(grams: Int, lot_id: Str = "a1") -> State {
   state
 }
 
-test "an order isn't packed with a variety that was ticked off at other weights" {
+test "an order is packed only if each variety is ticked off at those weights" {
   expect broken_rule_from(ticked_at(150), "tom", db => force_pack(edit db, 1, 150, 600)) == ""
 
-  outdated = each(ticked_at(149), ticked_at(150, lot_id: "a2"))
-  is_cleared_first = each(false, true)
-  expect broken_rule_from(outdated, "tom", db => {
-    if is_cleared_first { db.orders.put(1, order_for("ann", 4)) }
+  // It doesn't help to clear the tick, or to make the right one, in the same change.
+  unready = each(sample_state(), ticked_at(149), ticked_at(150, lot_id: "a2"))
+  packed_from = each(copy unready, sample_state(), ticked_at(150))
+  expect broken_rule_from(unready, "tom", db => {
+    db.orders.put(1, packed_from.orders.get(1) else panic("no such order"))
     force_pack(edit db, 1, 150, 600)
-  }).contains("ticked off at other weights")
+  }).contains("ticked off at those weights")
 }
 
 test "packing takes just the seed that the order holds" {
-  expect broken_rule("tom", db => force_pack(edit db, 1, 150, each(0, 599, 601)))
-    .contains("just the seed")
+  expect broken_rule_from(
+    ticked_at(150),
+    "tom",
+    db => force_pack(edit db, 1, 150, each(0, 599, 601)),
+  ).contains("just the seed")
 
-  var overbooked = sample_state()
-  overbooked.orders.put(2, order_for("bo", 3))
+  var overbooked = ticked_at(150), second = order_for("bo", 3)
+  second.portions["apex"].weighed = Batch {
+    lot_id: "a1",
+    packets: [Packets { plots: plots(3), grams: 150 }],
+  }
+
+  overbooked.orders.put(2, second)
   expect broken_rule_from(overbooked, "tom", db => force_pack(edit db, 2, 150, 450))
     .contains("just the seed")
 }

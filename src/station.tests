@@ -88,6 +88,10 @@ pub fn tick(staff: TestClient, number: Int, variety_id: Str) {
   staff.send(Server.packing.tick(number, variety_id, Seen.of(batch)))
 }
 
+pub fn tick_all(staff: TestClient, number: Int) {
+  for line in staff.send(Server.orders.one(number)).lines { tick(staff, number, line.variety_id) }
+}
+
 pub fn cancel(client: TestClient, number: Int) {
   client.send(Server.ordering.cancel(Seen.of(client.send(Server.orders.one(number)).summary), ""))
 }
@@ -99,6 +103,11 @@ pub fn stages(client: TestClient) -> List<Stage> {
 // Packs an order from a screen that's up to date.
 pub fn pack(staff: TestClient, number: Int) {
   staff.send(Server.packing.pack(Seen.of(staff.send(Server.orders.one(number)).weights)))
+}
+
+pub fn weigh_and_pack(staff: TestClient, number: Int) {
+  tick_all(staff, number)
+  pack(staff, number)
 }
 
 pub fn pick_variety(tab: BrowserTab, name: Str) {

@@ -2,8 +2,8 @@ import test_tabs { css }
 import server/scenarios { wait }
 import ./main { play }
 import ./station {
-  add_lot, add_variety, figures, on_hand, pack, place, record_test, researcher, rows, technician,
-  with_one_lot,
+  add_lot, add_variety, figures, on_hand, place, record_test, researcher, rows, technician,
+  weigh_and_pack, with_one_lot,
 }
 import ./lots
 
@@ -109,7 +109,7 @@ test "a reading from before an order was packed doesn't put its seed back" with 
   play(() => {
     (tom, ann, apex, a1) = with_one_lot(1_000)
     tab = technician("tess").open_tab("/lots/{a1}")
-    pack(tom, place(ann, apex, 4))
+    weigh_and_pack(tom, place(ann, apex, 4))
     wait(10s)
     tab.click("Reweigh")
     tab.type("Weight (g)", "990")
@@ -140,7 +140,7 @@ test "a reweighing is stopped once if the lot's weight has changed since its scr
 
       if stage == timing {
         match disturbance {
-          :packing => pack(tom, place(ann, apex, 4))
+          :packing => weigh_and_pack(tom, place(ann, apex, 4))
           :reweighing => tom.send(Server.stock.reweigh(a1, Seen.of(1_000), 400, ""))
           :germination_test => record_test(tom, a1, 70)
         }

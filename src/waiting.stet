@@ -18,8 +18,8 @@ pub spec fn is_ticked_from(db: State, lot_id: Str, number: Int) -> Bool {
   portion_on(db, lot_id, number)?.weighed is some(batch) and batch.lot_id == lot_id
 }
 
-// An order that's ticked off from the lot is ahead of one that isn't, and otherwise they go by turn.
-// No two orders are given the same turn, but if they were, the lower number would be ahead.
+// An order that's ticked off from the lot is ahead of one that isn't, and otherwise they go by
+// turn. No two orders are given the same turn, but if they were, the lower number would be ahead.
 pub spec fn is_ahead(db: State, lot_id: Str, first: Int, second: Int) -> Bool {
   (some(a), some(b)) =
     (portion_on(db, lot_id, first), portion_on(db, lot_id, second)) else return false
@@ -110,7 +110,11 @@ spec data Demand { turn: Text, grams: Int?, is_ticked: Bool }
 spec fn demand(db: State, lot_id: Str, number: Int) -> Demand? {
   (some(lot), some(portion)) =
     (db.lots.row(lot_id), portion_on(db, lot_id, number)) else return none
-  Demand { turn: portion.turn, grams: packets.weight_of(portion.plots, lot.quality()), is_ticked: is_ticked_from(db, lot_id, number) }
+  Demand {
+    turn: portion.turn,
+    grams: packets.weight_of(portion.plots, lot.quality()),
+    is_ticked: is_ticked_from(db, lot_id, number),
+  }
 }
 
 spec fn numbers_in(line: Queue) -> [Int] { line.places.map(place => place.need.order) }

@@ -69,7 +69,7 @@ test "the warning says what each variety was, and stays until it's answered" wit
 
     tab.click("Use the new weights")
     wait(1s)
-    press_on(tab, ["Mark as packed", "Yes, it's packed"])
+    press_on(tab, ["Apex is weighed", "Cedar is weighed", "Mark as packed", "Yes, it's packed"])
     expect on_hand(tom) == [60, 1_000, 400]
   })
 }
@@ -165,6 +165,10 @@ test "a technician ticks and packs only at weights that they saw first or were w
       }
 
       bench.heed()
+    }
+
+    for line in bench.tom.send(Server.orders.one(1)).lines {
+      if line.tick is not :weighed { bench.tick(line.variety) }
     }
 
     is_pressed = bench.press("Mark as packed") and bench.press("Yes, it's packed")

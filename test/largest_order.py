@@ -57,6 +57,8 @@ def order_and_pack():
 
     order = call("orders/one", number=number)
     assert order["summary"]["grams"] == VARIETIES * 3_000_000, order["summary"]["grams"]
+    for line, batch in zip(order["lines"], order["weights"]["batches"]):
+        call("packing/tick", number=number, variety_id=line["variety_id"], seen=batch)
     call("packing/pack", seen=order["weights"])
     assert [lot["grams"] for lot in call("lots/list")] == [2_000_000] * VARIETIES
 

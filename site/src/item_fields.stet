@@ -10,7 +10,12 @@ import ../../src/ordering { Listing }
 import ./layout { Field }
 import ./wording
 
-pub view ItemFields(edit all_plots: Draft<PlotList>, saved_plots: PlotList?, listing: Listing, on.remove) {
+pub view ItemFields(
+  edit all_plots: Draft<PlotList>,
+  saved_plots: PlotList?,
+  listing: Listing,
+  on.remove,
+) {
   live typed = @all_plots.value()
   live chosen = lot_for(@typed, saved_plots, listing.offers)
 
@@ -83,8 +88,9 @@ view Verdict(all_plots: PlotList?, chosen: Offer?, offers: List<Offer>) {
   match (all_plots, chosen) {
     (none, _) => <p class="verdict muted">"Fill in the plots to see the lot and the weights."</p>
     (some(plots), none) => <p class="verdict danger">{describe_lack(plots, offers)}</p>
-    (some(plots), some(lot)) if not lot.can_fill(plots) =>
-      <p class="verdict danger">{describe_shortage(plots, lot)}</p>
+    (some(plots), some(lot)) if not lot.can_fill(plots) => <p class="verdict danger">
+      {describe_shortage(plots, lot)}
+    </p>
     (some(plots), some(lot)) => {
       needed = wording.grams_if_any(packets.grams_needed(plots, lot.quality))
       <p class="verdict">

@@ -11,6 +11,7 @@ pub view PackBar(order: OrderPage) {
   live summary = order.summary
   live obstacle = obstacle_to(order)
   live weighed_count = order.lines.count(line => line.tick is :weighed)
+  live left_count = order.lines.size - @weighed_count
 
   fn confirm() -> Bool {
     packets = @summary.packet_count.with_noun("packet", "packets")
@@ -32,9 +33,12 @@ pub view PackBar(order: OrderPage) {
       ></progress>
       <p>"{@weighed_count} of {order.lines.size.with_noun("variety", "varieties")} weighed"</p>
     }
+    if @left_count > 0 {
+      <p class="muted">"{@left_count.with_noun("variety", "varieties")} left to tick off"</p>
+    }
     <button
       class="primary end"
-      disabled={@obstacle is not none}
+      disabled={@obstacle is not none or @left_count > 0}
       on.click={
         // This comes first, so that the server refuses it if they change during the question.
         // allow(unchecked-edit): ChangedWeights has stopped them for any earlier change.
