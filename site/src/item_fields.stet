@@ -12,12 +12,12 @@ import ./wording
 
 pub view ItemFields(
   edit all_plots: Draft<PlotList>,
-  saved_plots: PlotList?,
+  is_unchanged: Bool,
   listing: Listing,
   on.remove,
 ) {
   live typed = @all_plots.value()
-  live chosen = lot_for(@typed, saved_plots, listing.offers)
+  live chosen = lot_for(@typed, is_unchanged, listing.offers)
 
   <fieldset class="card item" aria-label={listing.name} tabindex="-1">
     <header class="row">
@@ -64,10 +64,9 @@ pub view ItemFields(
 }
 
 // A variety whose plots aren't changed stays on its lot, even if it's short.
-fn lot_for(typed: PlotList?, saved_plots: PlotList?, offers: [Offer]) -> Offer? {
-  plots = try typed
-  if saved_plots == plots { return offers.first_where(offer => offer.is_current) }
-  choice.choose(offers, plots)
+fn lot_for(typed: PlotList?, is_unchanged: Bool, offers: [Offer]) -> Offer? {
+  if is_unchanged { return offers.first_where(offer => offer.is_current) }
+  choice.choose(offers, try typed)
 }
 
 view PlotFields(edit plots: Draft<Plots>, chosen: Offer?) {

@@ -97,7 +97,9 @@ view OrderFields(edit draft: Draft<Request>, catalog: List<Listing>, saved: List
     listing = catalog.first_where(it => it.variety_id == item.variety_id.text()) else continue
     <ItemFields
       all_plots={edit @draft.items[i].plots}
-      saved_plots={saved.first_where(it => it.variety_id == listing.variety_id)?.plots}
+      is_unchanged={saved.any(
+        it => it.variety_id == listing.variety_id and it.plots == item.plots.value()
+      )}
       listing={listing}
       on.remove={_ = @draft.items.remove(i)}
     />
