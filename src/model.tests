@@ -148,7 +148,7 @@ fn Model.ask(edit self, number: Int, order: ModelOrder, wish: Wish) -> Bool {
 
 pub fn Model.cancel(edit self, number: Int) -> Bool {
   order = @order(number)
-  if order.status is not :open { return false }
+  if order.status is not :open or order.portions.any(it => it.ticked is not none) { return false }
   @save(number, ModelOrder { ..order, status: :canceled })
   true
 }

@@ -64,6 +64,17 @@ pub fn keep_ticked_varieties(before: State, after: State) -> Bool {
   })
 }
 
+// This goes by the ticks that were saved too, so a change can't clear one as it cancels.
+pub fn are_canceled_without_ticks(before: State, after: State) -> Bool {
+  after.orders.all_changes(before.orders, (_, was, changed) => {
+    changed?.status is not some(:canceled(_, _)) or not (has_tick(was) or has_tick(changed))
+  })
+}
+
+fn has_tick(saved: Order?) -> Bool {
+  saved is some(order) and order.portions.any((_, portion) => portion.weighed is not none)
+}
+
 // ## Seed
 
 pub fn use_lots_of_their_varieties(before: State, after: State) -> Bool {

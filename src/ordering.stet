@@ -114,6 +114,7 @@ export mutation cancel(
 ) {
   number = seen.value.number
   order = access.order(db, user, number, :cancel)
+  check_no_ticks(db, order)
   seen.check_unchanged(orders.summary_of(db, user, Supply(db), number, order))
 
   stamp = Stamp { by: user.id, at: tx.now }
@@ -132,6 +133,18 @@ fn check_ticks_stay(db: State, earlier: Map<Text, Portion>, portions: Map<Text, 
     name = db.variety(variety_id).name
     fail calls.invalid(
       "{name} has been weighed out. To remove it, ask a technician to clear its tick."
+    )
+  }
+}
+
+fn check_no_ticks(db: State, order: Order) {
+  claim succeeds == (every _, portion in order.portions { portion.weighed is none })
+
+  for variety_id, portion in order.portions {
+    if portion.weighed is none { continue }
+    name = db.variety(variety_id).name
+    fail calls.invalid(
+      "{name} has been weighed out. A technician must empty its packets and clear its tick first."
     )
   }
 }

@@ -199,6 +199,12 @@ pub State is saved_state.Stored {
     )
     proved require kept_ticked
 
+    kept_packets = tx.keeps_rule(
+      "an order with a tick isn't canceled",
+      order_rules.are_canceled_without_ticks(before, after),
+    )
+    proved require kept_packets
+
     kept_sources = tx.keeps_rule(
       "a variety changes lot only with its plots, or by a move",
       order_rules.keep_their_lots(before, after),

@@ -354,3 +354,15 @@ test "a variety that's ticked off stays in its order" {
   expect broken_rule_from(ticked_at(150), "ann", db => db.orders.put(1, emptied))
     .contains("stays in its order")
 }
+
+test "an order with a tick isn't canceled, even by a change that clears it" {
+  status = order.Status.canceled(Stamp { by: "tom", at: Moment.epoch() }, "")
+  canceled = Order { ..order_for("ann", 4), status }
+  expect broken_rule("tom", db => db.orders.put(1, canceled)) == ""
+
+  ticked = ticked_at(each(150, 149))
+  with_tick = Order { ..(ticked.orders.get(1) else panic("no such order")), status }
+  expect broken_rule_from(ticked, "tom", db => db.orders.put(1, each(copy with_tick, canceled)))
+    .contains("isn't canceled")
+  expect broken_rule("tom", db => db.orders.put(1, with_tick)).contains("isn't canceled")
+}

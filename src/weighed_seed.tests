@@ -1,9 +1,13 @@
 // Seed that has been weighed out stays with its order.
 import calls { Seen }
+import tasks
 import test_tabs { css }
 import server/scenarios { TestClient }
 import ./main { play }
 import ./lots
+import ./ordering
+import ./orders
+import ./packing
 import ./shortage
 import ./stock
 import ./station { add_lot, cancel, place, record_test, stages, tick, with_one_lot }
@@ -85,5 +89,53 @@ test "a variety that returns to the lot of its tick is served first, but has the
 
     tom.open_tab("/orders/1").click("I've emptied them")
     expect line_of(tom, a1) == [3, 1]
+  })
+}
+
+// ## Canceling
+
+const cancel_refusal =
+  "Apex has been weighed out. A technician must empty its packets and clear its tick first."
+
+test "an order can't be canceled until its tick is cleared" with test_tabs {
+  play(() => {
+    (tom, ann, apex, a1) = with_one_lot(600)
+    tick(tom, place(ann, apex, 4), apex)
+    tab = ann.open_tab("/orders/1")
+    tab.click("Cancel the order")
+    tab.click("Yes, cancel it")
+    expect tab.has_text(css("dialog"), cancel_refusal)
+    expect cancel(tom, 1) fails e and e.message == cancel_refusal
+    expect ann.send(Server.lots.one(a1)).free == 0
+
+    tom.open_tab("/orders/1").click("Apex is weighed")
+    tab.click("Yes, cancel it")
+    expect stages(ann) == [:canceled] and ann.send(Server.lots.one(a1)).free == 600
+  })
+}
+
+test "a tick that's outdated, and from another lot, stops a cancellation too" {
+  play(() => {
+    (tom, ann, _, _, _) = with_moved_tick()
+    expect cancel(each(ann, tom), 1) fails e and e.message == cancel_refusal
+  })
+}
+
+test "when a tick races with a cancellation, just one of them is accepted" {
+  play(() => {
+    (tom, ann, apex, _) = with_one_lot(600)
+    seen = tom.send(Server.orders.one(place(ann, apex, 4)))
+    simulate(only: [], () => {
+      replies = tasks.map_index(2, i => {
+        if i == 0 {
+          return ann.post_call(Server.ordering.cancel(Seen.of(seen.summary), ""))
+        }
+
+        tom.post_call(Server.packing.tick(1, apex, Seen.of(seen.weights.batches[0])))
+      })
+
+      expect replies.count(reply => reply.status() == 200) == 1
+      expect stages(ann) == if replies[0].status() == 200 { [:canceled] } else { [:ready] }
+    })
   })
 }
