@@ -22,6 +22,9 @@ pub fn shown_event(user: User, event: Event) -> Event {
   if event is :packed(_) and not roles.is_technician(user.role) { :packed(none) } else { event }
 }
 
+// What's in ticked packets would tell a researcher about the weights of other people's orders.
+pub fn may_see_ticked_grams(user: User) -> Bool { roles.is_technician(user.role) }
+
 pub type OrderAction = read | change | move | cancel | pack
 
 // Returns why `user` may not do `action` to this order, or none if they may. The order's screen

@@ -241,6 +241,7 @@ fn World.apply(edit self, number: Int, step: OrderStep) -> Bool {
 fn World.compare_lot(self, index: Int) {
   (lot, screen) = (@model.lots[index], @tom.send(Server.lots.one(@lot_ids[index])))
   expect (screen.grams, screen.free) == (lot.grams, @model.free(index))
+  expect screen.ticked_grams == @model.ticked_grams(index)
   expect screen.latest_test.germination.units == lot.germination() * 10
   expect screen.waiting.map(it => (it.name?.number, it.grams, it.fits))
     == @model.serving_order(index)

@@ -57,7 +57,7 @@ pub data OrderName { number: Int, trial: Text }
 // An open order in a lot's line. `name` is none for someone who may not see the order.
 pub data Waiting { name: OrderName?, grams: Int?, fits: Bool }
 
-// The history has its newest line first.
+// The history has its newest line first. `ticked_grams` is none for someone who may not see it.
 pub data LotPage {
   id: Text,
   details: LotDetails,
@@ -65,6 +65,7 @@ pub data LotPage {
   species: Text,
   grams: Int,
   free: Int,
+  ticked_grams: Int?,
   latest_test: Test,
   waiting: List<Waiting>,
   history: List<HistoryLine>,
@@ -80,10 +81,22 @@ export query one(user: User, db: State, id: Text) -> LotPage {
     species: variety.species,
     grams: lot.grams,
     free: supply.free(id, lot),
+    ticked_grams: if access.may_see_ticked_grams(user) { ticked_grams(db, id, lot) } else { none },
     latest_test: lot.latest_test,
     waiting: waiting_in(db, user, supply.of_lot(id)),
     history: history_of(db, user, id),
   }
+}
+
+// The lot's seed in open orders' packets, as they were weighed, wherever their variety is now.
+fn ticked_grams(db: State, id: Str, lot: Lot) -> Int {
+  var grams = 0
+  for row in db.orders.all_with_key(it => it.is_open, true) {
+    batch = row.value().portions.get(lot.variety_id)?.weighed else continue
+    if batch.lot_id == id { grams += batch.total() }
+  }
+
+  grams
 }
 
 // What the lot's line would be after a test with this result.

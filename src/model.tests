@@ -90,6 +90,15 @@ pub fn Model.free(self, lot: Int) -> Int {
   if is_unusable { 0 } else { @served(lot).1 }
 }
 
+// The grams in open orders' ticked packets from a lot.
+pub fn Model.ticked_grams(self, lot: Int) -> Int {
+  @orders
+    .filter(order => order.status is :open)
+    .flat_map(order => order.portions.filter_map(it => it.ticked))
+    .filter(ticked => ticked.lot == lot)
+    .sum(ticked => ticked.count * (ticked.grams else panic("dead seed isn't ticked off")))
+}
+
 fn Model.can_fill(self, lot: Int, number: Int, count: Int) -> Bool {
   grams = count * (@lots[lot].packet_grams() else return false)
   if not @lots[lot].line.has(number) { return grams <= @free(lot) }

@@ -10,7 +10,7 @@ import ./orders
 import ./packing
 import ./shortage
 import ./stock
-import ./station { add_lot, cancel, place, record_test, stages, tick, with_one_lot }
+import ./station { add_lot, cancel, on_hand, pack, place, record_test, stages, tick, with_one_lot }
 
 with scenarios
 
@@ -137,5 +137,37 @@ test "when a tick races with a cancellation, just one of them is accepted" {
       expect replies.count(reply => reply.status() == 200) == 1
       expect stages(ann) == if replies[0].status() == 200 { [:canceled] } else { [:ready] }
     })
+  })
+}
+
+// ## Where the seed is
+
+test "the reweighing dialog counts packets for the lot that they came from" with test_tabs {
+  play(() => {
+    (tom, ann, _, a1, a2) = with_moved_tick()
+    tab = tom.open_tab("/lots/{a1}")
+    tab.click("Reweigh")
+    expect tab.texts(css("dialog .alert")) == ["600 g of this lot is in ticked packets."]
+    tab.type("Weight (g)", "690")
+    tab.click("Save the weight")
+    expect on_hand(tom) == [690, 1_200]
+
+    tab.visit("/lots/{a2}")
+    tab.click("Reweigh")
+    expect tab.is_visible("Reweigh A2") and not tab.has_text(css("dialog"), "ticked")
+    expect ann.send(Server.lots.one(a1)).ticked_grams is none
+  })
+}
+
+test "ticked packets add up at the weights that they were given, until they're packed" {
+  play(() => {
+    (tom, ann, apex, a1) = with_one_lot(2_000)
+    _ = (place(ann, apex, 4), place(ann, apex, 2), place(ann, apex, 1))
+    tick(tom, 1, apex)
+    record_test(tom, a1, 75)
+    tick(tom, 2, apex)
+    expect tom.send(Server.lots.one(a1)).ticked_grams == 4 * 150 + 2 * 160
+    pack(tom, 2)
+    expect tom.send(Server.lots.one(a1)).ticked_grams == 4 * 150
   })
 }

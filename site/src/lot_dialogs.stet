@@ -25,6 +25,9 @@ pub view ReweighButton(lot: LotPage) {
         <p class="muted">
           "The books say {wording.grams(lot.grams)}. Count any seed that's in packets of an order which isn't marked as packed yet."
         </p>
+        if lot.ticked_grams is some(grams) and grams > 0 {
+          <p class="alert">"{wording.grams(grams)} of this lot is in ticked packets."</p>
+        }
         <Field label="Weight (g)" name="grams" inputmode="numeric" required autofocus/>
         <Field label="Reason (optional)" name="reason" placeholder="Spill, sample, stocktaking…"/>
         <DialogButtons accept="Save the weight" on.cancel={@is_open = false}/>
