@@ -171,3 +171,24 @@ test "ticked packets add up at the weights that they were given, until they're p
     expect tom.send(Server.lots.one(a1)).ticked_grams == 4 * 150
   })
 }
+
+test "a short variety's outdated packets go back into the lot that they came from" with test_tabs {
+  play(() => {
+    (tom, ann, apex, a1) = with_one_lot(700)
+    tick(tom, place(ann, apex, 4), apex)
+    a2 = add_lot(tom, apex, "A2", 1_200)
+    _ = place(ann, apex, 4)
+    record_test(tom, a1, 60)
+    tab = tom.open_tab("/orders/1")
+    expect tab.texts(css(".outdated p")) == [
+      "Empty these packets back into lot A1. They were weighed as 4 × 150 g from lot A1, which is no longer right.",
+    ]
+    expect tab.is_visible("1 variety left to tick off")
+
+    tab.click("Move to lot A2")
+    expect tab.texts(css(".outdated strong")) == ["Weigh these again."]
+    tom.send(Server.stock.reweigh(a2, Seen.of(1_200), 1_000, ""))
+    tab.reload()
+    expect tab.texts(css(".outdated strong")) == ["Empty these packets back into lot A1."]
+  })
+}

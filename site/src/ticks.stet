@@ -32,7 +32,11 @@ pub view OutdatedTick(number: Int, line: Line, lot_code: Str, weighed: Batch) {
 
   <div class="alert warning outdated">
     <p>
-      <strong>"Weigh these again."</strong>
+      if line.shortage is none {
+        <strong>"Weigh these again."</strong>
+      } else {
+        <strong>"Empty these packets back into lot {lot_code}."</strong>
+      }
       " They were weighed as {@weights} from lot {lot_code}, which is no longer right."
     </p>
     // allow(unchecked-edit): A newer tick is at other weights, which ChangedWeights stops them for.
