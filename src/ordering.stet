@@ -208,6 +208,12 @@ fn portions_for(
     every variety_id, portion in result { portion.weighed == earlier.get(variety_id)?.weighed }
   }
 
+  claim if succeeds {
+    every variety_id, portion in result {
+      if earlier.get(variety_id) is some(kept) and kept.plots == portion.plots { portion == kept }
+    }
+  }
+
   claim if succeeds and db.has_lots_for(earlier) { db.has_lots_for(result) }
   claim if succeeds
       and db.is_valid()

@@ -93,6 +93,41 @@ pub proof fn unticked_orders_take_nothing(
   require is_line(a, lot_id, in_a) and is_line(b, lot_id, in_b)
   require is_ticked_from(a, lot_id, number)
   claim in_a.fits(number) == in_b.fits(number)
+
+  // Both lines begin with the same ticked orders, and what's behind those makes no difference.
+  (front_a, front_b) = (ticked_front(a, lot_id, in_a), ticked_front(b, lot_id, in_b))
+  ticked_orders_come_first(a, lot_id, in_a)
+  ticked_orders_come_first(b, lot_id, in_b)
+  prove every x: Int { is_ticked_from(a, lot_id, x) == is_ticked_from(b, lot_id, x) }
+  prove every x in front_b {
+    every y in front_b { is_ahead(a, lot_id, x, y) == is_ahead(b, lot_id, x, y) }
+  }
+
+  prove every x in front_a { front_b.has(x) }
+  prove every x in front_b { front_a.has(x) }
+  same_members_sorted(front_a, front_b, (x, y) => is_ahead(a, lot_id, x, y))
+  prove every i in 0..front_a.size { in_a.places[i].need == in_b.places[i].need } by {
+    prove front_a[i] == front_b[i] and is_ticked_from(a, lot_id, front_a[i])
+    prove identical(
+      demand(a, lot_id, in_a.places[i].need.order),
+      demand(b, lot_id, in_a.places[i].need.order),
+    )
+  }
+
+  queue.later_orders_change_nothing(a.lots.row(lot_id)?.grams else 0, in_a, in_b, front_a.size)
+}
+
+// The orders in a line, up to the first that isn't ticked off from its lot.
+spec fn ticked_front(db: State, lot_id: Str, line: Queue) -> [Int] {
+  numbers = numbers_in(line)
+  numbers[..numbers.find_where(number => not is_ticked_from(db, lot_id, number)) else numbers.size]
+}
+
+proof fn ticked_orders_come_first(db: State, lot_id: Str, line: Queue) {
+  require is_line(db, lot_id, line)
+  claim every number: Int {
+    ticked_front(db, lot_id, line).has(number) == is_ticked_from(db, lot_id, number)
+  }
 }
 
 // ## The rows decide the line
