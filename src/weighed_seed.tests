@@ -10,7 +10,9 @@ import ./orders
 import ./packing
 import ./shortage
 import ./stock
-import ./station { add_lot, cancel, on_hand, pack, place, record_test, stages, tick, with_one_lot }
+import ./station {
+  add_lot, cancel, on_hand, pack, place, record_test, set_count, stages, tick, with_one_lot,
+}
 
 with scenarios
 
@@ -89,6 +91,19 @@ test "a variety that returns to the lot of its tick is served first, but has the
 
     tom.open_tab("/orders/1").click("I've emptied them")
     expect line_of(tom, a1) == [3, 1]
+  })
+}
+
+test "a ticked variety that doesn't fit is passed over, and can't be cut to take another's seed" {
+  play(() => {
+    (tom, ann, apex, a1) = with_one_lot(1_100)
+    _ = (place(ann, apex, 1), place(ann, apex, 6))
+    tick(tom, 2, apex)
+    record_test(tom, a1, 60)
+    expect line_of(tom, a1) == [2, 1] and stages(ann) == [:ready, :short]
+    expect set_count(ann, 2, 5) fails e and e.message.contains("No single lot of Apex")
+    set_count(ann, 2, 4)
+    expect stages(ann) == [:ready, :ready]
   })
 }
 
