@@ -1,7 +1,7 @@
 # Notes
 
 ## Open questions
-None.
+1. **Should a lot hold back seed that's in the packets of a variety that has moved away, or is short?** It doesn't, so another order can be given that seed before the packets are emptied. A lot of 700 g shows 700 g free while 600 g of it is in a moved variety's packets. If that variety fits its new lot, it can be ticked off there, and the old lot then stops counting those packets, whether or not they were emptied.
 
 ## Rules that must always hold
 
@@ -43,12 +43,14 @@ None.
 - A lot that tests at 0% fills no order.
 - A lot first serves the varieties that are ticked off from it, by turn, even if their ticks are outdated. It then serves the others, by turn, whatever their sowing dates. A tick from another lot gives no such place, until its variety returns to that lot. A lot's line is shown in the order that it's served.
 - A variety that doesn't fit is passed over, so a smaller one behind it may still fit. When seed comes free, the one that's served earlier gets it back, even if that leaves a later one short.
+- A ticked variety gets no more room than another when its plots are changed. It can't take seed that an unticked one holds.
 - A lot that's short takes no new orders until its short ones are moved, reduced or canceled. Until then, the orders that fit on it can't grow there.
 - A closed lot takes no new orders, and still serves those that it has.
 - A short variety is offered another lot, which its researcher or a technician may accept as a move.
 - When an order is changed, a variety whose plots aren't changed keeps its lot and its turn, even if it's short, and the form shows that lot. One whose plots are changed keeps them if it has room there, and otherwise goes to the back of another lot's line.
 - If an order's weights change after a technician has seen them, they're told which varieties changed and what those were, and can't go on until they've answered. The page remembers what they saw until it's reloaded.
 - A technician ticks off each variety as they weigh it, with a press for each. If its weights change afterward, the tick is outdated, and has to be renewed. Until every variety is ticked off at today's weights, the screen says how many are left, and a refusal to pack names one of them.
+- "Ready to pack" says that every variety fits, whether or not it's ticked off yet.
 - A variety with an outdated tick has to be weighed again. If it's short, the technician is told instead to empty its packets back into the lot that they came from.
 - Clearing a tick is refused if its lot or weights differ from those that the screen showed. If it has been cleared already, nothing happens.
 - A refusal to cancel names a ticked variety, and says that a technician must empty its packets and clear its tick first.

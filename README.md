@@ -1,6 +1,6 @@
 # Seed Packets
 
-A web app for a turfgrass breeding station. Researchers order varieties by plot size, number of plots and live seeds per square meter. The app chooses a lot for each variety, and works out every packet's weight from that lot's latest germination test. Technicians keep the lots, weigh out and label the packets, and see which open orders no longer fit after a poorer test. NOTES.md has the rules, and the questions that the brief left open.
+A web app for a turfgrass breeding station. Researchers order varieties by plot size, number of plots and live seeds per square meter. The app chooses a lot for each variety, and works out every packet's weight from that lot's latest germination test. Technicians keep the lots, weigh out and label the packets, and see which open orders no longer fit after a poorer test. NOTES.md has the rules, and any open questions.
 
 ## Starting it
 
@@ -15,17 +15,19 @@ Open http://127.0.0.1:8081 and sign in as that manager. Add a variety and a lot,
 **Packets and lots**
 
 - A packet's weight is the least whole number of grams that has the live seeds that its plot needs, and a poorer test never makes it lighter.
-- A lot's line has each of its open orders once, in the order of their saved turns, at the weights that its latest test gives. No gram is promised twice, and an order fits exactly when the earlier ones leave enough for it.
-- A lot is chosen whenever any lot of the variety has room. It's the order's own lot if that has room, and otherwise one of the oldest harvest. Three things are only tested: how ties are settled, that the order is saved on that lot and not another with room, and that it gets all the room that it should on a lot that's short.
-- An order that's placed or changed is saved with just the plots that were asked for.
+- A lot's line has each of its open orders once, at the weights that its latest test gives. Those that are ticked off from that lot come first, and then the others, each in the order of their saved turns. No gram is promised twice, and an order fits exactly when those ahead of it leave enough for it.
+- Whether a variety that's ticked off from its lot fits doesn't depend on any that isn't.
+- For new or changed plots, a lot is chosen whenever any lot of the variety has room. It's the order's own lot if that has room, and otherwise one of the oldest harvest. Three things are only tested: how ties are settled, that the order is saved on that lot and not another with room, and that it gets all the room that it should on a lot that's short.
+- An order that's placed or changed is saved with just the plots that were asked for. A variety whose plots aren't changed keeps its lot, its turn and its tick. That the form shows that lot is only tested.
 - `pack` succeeds only if the weights that the screen sent are today's, and a tick notes today's weights too. The screen follows each change, so that alone doesn't show that the packets were weighed at those. That it draws the weights that it sends, and warns a technician when they change, is only tested.
+- `clear_tick` is refused if the variety has a tick with another lot or other weights than the screen sent.
 
 **Every change that the server can make,** including any that's added later
 
-- An order that's placed, changed or moved only asks for seed that no other order holds, and a closed or short lot takes no new order. An order keeps its turn for as long as it stays on a lot. A short order can still take a later one's seed by that turn, once there's enough for it (NOTES.md, question 2).
-- A variety's packets come from a lot of that variety.
-- An order is packed only by a technician, only if it fits, and never with an outdated tick. It's saved with its lots' germination and seeds per gram, and the weights that those give. Each of those lots loses just what its packets weigh.
-- A packed or canceled order's saved rows never change. An order stays in its owner's name, and only they change its plots. Only a technician makes or clears a tick, and a variety that's ticked off stays in its order.
+- An order that's placed, changed or moved only asks for seed that no other order holds, and a closed or short lot takes no new order. An order keeps its turn for as long as it stays on a lot. Once there's enough for a short order, it can still take the seed of one that's served after it.
+- A variety's packets come from a lot of that variety. It changes lot only along with its plots, or as a move does, leaving the order open and its trial and other varieties alone. That a move goes only to the lot that was accepted is only tested.
+- An order is packed only by a technician, only if it fits, and only if each variety was already ticked off at just the weights that it's packed at. It's saved with its lots' germination and seeds per gram, and the weights that those give. Each of those lots loses just what its packets weigh.
+- A packed or canceled order's saved rows never change. An order stays in its owner's name, and only they change its plots. Only a technician makes or clears a tick, and a variety that's ticked off stays in its order. An order with a tick isn't canceled.
 - Only a technician changes a variety or a lot, and neither is ever removed.
 - A lot's germination is that of a test in its history, and no test there has a later date. That the last one entered settles a tie is proved of `record_test`, and checked on every change.
 - A lot's weight is what its history adds up to, and that history is never rewritten.
@@ -35,29 +37,29 @@ An order has one lot for each variety, and a lot's weight can't be negative, bec
 **What's accepted** (src/accepting.stet)
 
 - `place` doesn't refuse an order if its sowing date hasn't passed, it lists each variety once, and each has a lot with enough free seed. When a date has passed is only tested.
-- If an open order fits and has no outdated tick, a technician is sent it as ready to pack, and `pack` accepts the weights that they were sent.
+- If an open order fits and is all ticked off at today's weights, a technician is sent it as ready to pack, and `pack` accepts the weights that they were sent.
 
-These stop at the mutation, and don't show that its change then passes the checks in the next section. That it does is only tested, as is the acceptance of a change, a move, a tick or a cancellation.
+These stop at the mutation, and don't show that its change then passes the checks in the next section. That it does is only tested, as is the acceptance of a change, a move, a tick, a clearing or a cancellation.
 
 **What's private** (src/privacy.stet)
 
-- Swap someone else's order for any other that has the same turns and needs as many grams of each lot, whatever its plots, packet weights, ticks, trial or owner. A researcher then gets the same reply or refusal from each query about orders, lots and varieties. They get the same from placing, changing, moving or canceling an order too, and its lots and plots are saved just the same.
+- Swap someone else's order for any other that has the same turns, needs as many grams of each lot, and is ticked off from the same ones of its lots, whatever its plots, packet weights, ticked weights, trial or owner. A researcher then gets the same reply or refusal from each query about orders, lots and varieties. They get the same from placing, changing, moving or canceling an order too, and its lots and plots are saved just the same.
 - A lot's history doesn't tell a researcher which order took its seed.
 - Only a trial's owner or a technician can open the saved row that has its name, date and note.
 
-The first covers only the exports that are listed in that file, and not timing or the checks in the next section. It doesn't hide that an order exists, its place in line, or its total from each lot.
+The first covers only the exports that are listed in that file, and not timing or the checks in the next section. It doesn't hide that an order exists, its place in line, its total from each lot, or whether it's ticked off from that lot.
 
 ## What's checked or tested
 
 These aren't proved of every change, but are checked on each, which isn't saved if it breaks one:
 
-- An order that's new to a lot goes to the back of its line. That rests on the store's new ids sorting after its old ones.
+- An order that's new to a lot gets its last turn. That rests on the store's new ids sorting after its old ones.
 - Once an order has been placed, moved or resized, it fits. Unless it shrank, so does each order that fitted on that lot before. One on a lot that it left may not. (It's proved of a single line that growing into what's left, or joining at the back, hurts nobody.)
 - Only staff set someone else's name, and no two varieties or lots share a name or a code.
 
 A new release also checks the rows that it finds against `State.invariants`, which has the facts that the proofs assume of them.
 
-The rest is only tested, with `stet test --scripts`. That includes all that the screens show, signing in and roles, outdated screens, races, lost replies and crashes, and the largest order that's allowed. src/agreement.tests takes random steps on the real server and on a plain model of NOTES.md, and compares every lot and order, and each acceptance or refusal. src/warnings.tests changes an order at random while a technician works from its screen.
+The rest is only tested, with `stet test --scripts`. That includes all that the screens show, the grams in a lot's ticked packets, signing in and roles, outdated screens, races, lost replies and crashes, and the largest order that's allowed. src/agreement.tests takes random steps on the real server and on a plain model of NOTES.md, and compares every lot and order, and each acceptance or refusal. src/warnings.tests changes an order at random while a technician works from its screen.
 
 ## Finding your way
 
