@@ -34,7 +34,9 @@ pub view PackBar(order: OrderPage) {
       <p>"{@weighed_count} of {order.lines.size.with_noun("variety", "varieties")} weighed"</p>
     }
     if @left_count > 0 {
-      <p class="badge warning">"{@left_count.with_noun("variety", "varieties")} left to tick off"</p>
+      <p class="badge warning">
+        "{@left_count.with_noun("variety", "varieties")} left to tick off"
+      </p>
     }
     <button
       class="primary end"
