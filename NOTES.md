@@ -1,14 +1,14 @@
 # Notes
 
 ## Open questions
-1. **Should a lot hold back seed that's in the packets of a variety that has moved away, or is short?** It doesn't, so another order can be given that seed before the packets are emptied. A lot of 700 g shows 700 g free while 600 g of it is in a moved variety's packets. If that variety fits its new lot, it can be ticked off there, and the old lot then stops counting those packets, whether or not they were emptied.
+None.
 
 ## Rules that must always hold
 
 ### Who may do what
 - Nobody gets in without an invitation. A visitor sees nothing.
 - A **researcher** sees every variety and lot, and only their own orders. Of other people's orders they learn only how much seed those take from each lot, and what their places in line tell, such as that one is ticked off. They see each one's total without its name, even if it's for a single plot, and so is its packet's weight.
-- An order is in the name of whoever placed it, and only they can change what it asks for.
+- An order is in the name of whoever placed it, and only they can change what it asks for, or draw or remove its field plan.
 - A **technician** can also see every order, move it to another lot, cancel it, and invite or disable researchers. Only a technician can weigh or pack an order, or change a variety or a lot.
 - A **manager** can do all that a technician can, and gives out the roles.
 
@@ -33,6 +33,14 @@
 - Packing takes from each lot exactly what the packets weigh, and a lot never holds less than nothing.
 - A lot's weight is what its history adds up to, and its history is never rewritten.
 - A lot's germination is that of its most recently dated test.
+- A variety whose tick is from another lot can't be ticked off until that tick is cleared.
+
+### Field plans
+- In a plan, every packet has exactly one plot, no two share a number, and every block has an equal share of each kind of plot.
+- A variety's plot numbers never change while it's ticked off, or once its order is packed or canceled.
+- Drawing or removing a plan changes no lot, turn or weight.
+- An order's draws are numbered from 1, and never reuse a number.
+- Only an order's owner and technicians see its plan. Other researchers learn nothing of it.
 
 ## Other rules
 - Of the lots that can fill all of a variety's packets, the app takes the oldest harvest, so that old seed is used first. A tie goes to the better germination, and then to the lot's code. A technician can close a lot that's too weak to sow.
@@ -48,10 +56,11 @@
 - A closed lot takes no new orders, and still serves those that it has.
 - A short variety is offered another lot, which its researcher or a technician may accept as a move.
 - When an order is changed, a variety whose plots aren't changed keeps its lot and its turn, even if it's short, and the form shows that lot. One whose plots are changed keeps them if it has room there, and otherwise goes to the back of another lot's line.
-- If an order's weights change after a technician has seen them, they're told which varieties changed and what those were, and can't go on until they've answered. The page remembers what they saw until it's reloaded.
+- If an order's weights or plot numbers change after a technician has seen them, they're told which varieties changed and what those were, and can't go on until they've answered. The page remembers what they saw until it's reloaded.
 - A technician ticks off each variety as they weigh it, with a press for each. If its weights change afterward, the tick is outdated, and has to be renewed. Until every variety is ticked off at today's weights, the screen says how many are left, and a refusal to pack names one of them.
 - "Ready to pack" says that every variety fits, whether or not it's ticked off yet.
-- A variety with an outdated tick has to be weighed again. If it's short, the technician is told instead to empty its packets back into the lot that they came from.
+- A variety with an outdated tick has to be weighed again. If it's short, or its tick is from another lot, the technician is told instead to empty its packets back into the lot that they came from.
+- A lot doesn't hold back the seed in a moved or short variety's packets, since that's to be poured back.
 - Clearing a tick is refused if its lot or weights differ from those that the screen showed. If it has been cleared already, nothing happens.
 - A refusal to cancel names a ticked variety, and says that a technician must empty its packets and clear its tick first.
 - Orders that were packed without ticks, or canceled with them, under earlier rules stay as they are.
@@ -67,3 +76,18 @@
 - The server doesn't know the station's time zone, so a date counts as today while it's today anywhere.
 - Nothing is deleted. An order is canceled, and a lot is closed or weighed down to nothing.
 - No two varieties have the same name, and no two lots the same code, whatever their case.
+
+### Field plans
+- An open order's owner can draw a plan of 1 to 20 blocks, draw it again, or remove it. Each count of plots must divide by the number of blocks, and a refusal names a variety whose count doesn't.
+- A block holds up to 999 plots. Block 1's are numbered from 1001, block 2's from 2001, and so on. Each block is shuffled separately and fairly.
+- Drawing or removing is refused if the order has been given another draw, or has lost its plan, since the screen showed it. Removing a plan that's already gone does nothing.
+- While an order has any tick, even an outdated one, no plan can be drawn or removed. With a plan, a ticked variety's counts can't be changed. These refusals name a ticked variety.
+- Changing an order doesn't count as a draw. A variety keeps its numbers, row for row, if its list of counts stays the same, whatever the sizes and rates. Otherwise, or if it's removed, it gives them all up.
+- Plots that need a number take their block's lowest unused ones, in random order. A number that was given up is shown as empty until it's taken, even at the end of a block, and has no packet.
+- A change whose counts don't divide, or overfill a block, is refused whole, and the form warns of that first. Tests and moves leave the plan alone.
+- The order's screen lists the plot numbers beside each weight. A tick is refused unless the screen showed that variety's present numbers for each kind of plot. A new draw that gives it the very same ones doesn't stop a tick.
+- The map shows each block's plots in order, with their variety, size and rate. A very large one comes in pages of whole blocks.
+- A label has its plot number in place of "Packet 1 of 4". Labels are sorted by variety, as the order's screen lists them, or by plot.
+- The map, each label and the order's screen give the draw's number.
+- The field book is a CSV file with a line for each packet, in plot order. Its lot, germination and grams are blank unless the order is packed. Germination is a percentage without its sign. A name that a spreadsheet would run as a formula, or change as it would 007, gets a ' before it.
+- A canceled order keeps its map and its field book.
