@@ -64,6 +64,17 @@ pub fn keep_ticked_varieties(before: State, after: State) -> Bool {
   })
 }
 
+// A tick is also the only record of whose seed is in the packets.
+pub fn ticks_keep_their_lots(before: State, after: State) -> Bool {
+  after.orders.all_changes(before.orders, (_, was, changed) => {
+    (some(earlier), some(order)) = (was, changed) else return true
+    order.portions.all((id, portion) => {
+      (some(old_tick), some(tick)) = (earlier.portions.get(id)?.weighed, portion.weighed) else return true
+      tick.lot_id == old_tick.lot_id
+    })
+  })
+}
+
 // This goes by the ticks that were saved too, so a change can't clear one as it cancels.
 pub fn are_canceled_without_ticks(before: State, after: State) -> Bool {
   after.orders.all_changes(before.orders, (_, was, changed) => {

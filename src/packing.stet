@@ -60,6 +60,7 @@ export mutation tick(
 
   var order = access.order(db, User.of_staff(staff), number, :pack)
   portion = access.portion(order, variety_id)
+  check_no_other_seed(db, variety_id, portion)
   if not Supply(db).of_lot(portion.lot_id).fits(number) {
     fail calls.invalid("That variety no longer fits its lot, so don't weigh it out yet.")
   }
@@ -68,6 +69,14 @@ export mutation tick(
   seen.check_unchanged(batch, "Those weights have changed since you saw them. Use the new ones.")
   order.portions[variety_id] = Portion { ..portion, weighed: batch }
   db.orders.put(number, order)
+}
+
+// A new tick would replace the only record that the packets hold another lot's seed.
+fn check_no_other_seed(db: State, variety_id: Str, portion: Portion) {
+  weighed = portion.weighed else return
+  if weighed.lot_id == portion.lot_id { return }
+  (name, code) = (db.variety(variety_id).name, db.lot(weighed.lot_id).details.code)
+  fail calls.invalid("Empty the packets of {name} back into lot {code}, and clear that tick first.")
 }
 
 export mutation clear_tick(

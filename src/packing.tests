@@ -339,6 +339,7 @@ test "a clearing removes just the tick that its screen showed, whichever button 
       :other_lot => {
         tom.send(Server.stock.reweigh(a1, Seen.of(1_000), 500, ""))
         ann.send(Server.shortage.move(1, apex, add_lot(tom, apex, "A2", 1_000)))
+        tom.open_tab("/orders/1").click("I've emptied them")
       }
       else => {}
     }

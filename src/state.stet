@@ -199,6 +199,12 @@ pub State is saved_state.Stored {
     )
     proved require kept_ticked
 
+    kept_tick_lots = tx.keeps_rule(
+      "a tick isn't replaced by one from another lot",
+      order_rules.ticks_keep_their_lots(before, after),
+    )
+    proved require kept_tick_lots
+
     kept_packets = tx.keeps_rule(
       "an order with a tick isn't canceled",
       order_rules.are_canceled_without_ticks(before, after),

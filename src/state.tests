@@ -355,6 +355,13 @@ test "a variety that's ticked off stays in its order" {
     .contains("stays in its order")
 }
 
+test "a tick isn't replaced by one from another lot" {
+  ticked = ticked_at(150).orders.get(1) else panic("no such order")
+  expect broken_rule_from(ticked_at(149), "tom", db => db.orders.put(1, ticked)) == ""
+  expect broken_rule_from(ticked_at(150, lot_id: "a2"), "tom", db => db.orders.put(1, ticked))
+    .contains("from another lot")
+}
+
 test "an order with a tick isn't canceled, even by a change that clears it" {
   status = order.Status.canceled(Stamp { by: "tom", at: Moment.epoch() }, "")
   canceled = Order { ..order_for("ann", 4), status }

@@ -201,9 +201,26 @@ test "a short variety's outdated packets go back into the lot that they came fro
     expect tab.is_visible("1 variety left to tick off")
 
     tab.click("Move to lot A2")
-    expect tab.texts(css(".outdated strong")) == ["Weigh these again."]
+    expect tab.texts(css(".outdated strong")) == ["Empty these packets back into lot A1."]
     tom.send(Server.stock.reweigh(a2, Seen.of(1_200), 1_000, ""))
     tab.reload()
     expect tab.texts(css(".outdated strong")) == ["Empty these packets back into lot A1."]
+  })
+}
+
+test "a variety whose tick is from another lot can't be ticked off until that's cleared"
+    with test_tabs {
+  play(() => {
+    (tom, _, apex, a1, a2) = with_moved_tick()
+    tab = tom.open_tab("/orders/1")
+    expect tab.texts(css(".outdated strong")) == ["Empty these packets back into lot A1."]
+    expect not tab.is_visible("Apex is weighed") and tom.send(Server.lots.one(a1)).free == 700
+    expect tick(tom, 1, apex) fails e
+      and e.message == "Empty the packets of Apex back into lot A1, and clear that tick first."
+    expect tom.send(Server.lots.one(a1)).ticked_grams == 600
+
+    tab.click("I've emptied them")
+    tab.click("Apex is weighed")
+    expect [a1, a2].map(id => tom.send(Server.lots.one(id)).ticked_grams) == [some(0), some(600)]
   })
 }

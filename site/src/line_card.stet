@@ -7,8 +7,8 @@ import ./ticks { OutdatedTick, TickButton }
 import ./wording
 
 pub view LineCard(number: Int, line: Line, may_weigh: Bool) {
-  // A variety that's short can't be ticked off, but a tick that it has can still be cleared.
-  live has_tick_button = may_weigh and (line.shortage is none or line.tick is :weighed)
+  // A variety that can't be ticked off may still have a tick to clear.
+  live has_tick_button = may_weigh and (ticks.can_be_weighed(line) or line.tick is :weighed)
 
   <article class="card line" class.done={line.tick is :weighed}>
     <div class="source">

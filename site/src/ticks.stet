@@ -6,6 +6,12 @@ import ../../src/packing
 import ../../src/sheet { Line }
 import ./wording
 
+// Whether a variety fits its lot, and its packets hold no seed of another.
+pub fn can_be_weighed(line: Line) -> Bool {
+  has_other_seed = line.tick is :outdated(_, weighed) and weighed.lot_id != line.lot_id
+  line.shortage is none and not has_other_seed
+}
+
 pub view TickButton(number: Int, line: Line, batch: Batch) {
   live is_weighed = line.tick is :weighed
 
@@ -32,7 +38,7 @@ pub view OutdatedTick(number: Int, line: Line, lot_code: Str, weighed: Batch) {
 
   <div class="alert warning outdated">
     <p>
-      if line.shortage is none {
+      if can_be_weighed(line) {
         <strong>"Weigh these again."</strong>
       } else {
         <strong>"Empty these packets back into lot {lot_code}."</strong>
