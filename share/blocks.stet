@@ -1,0 +1,34 @@
+// Which orders can be sown in blocks, and how the plots are numbered. The order form uses this to
+// warn of what the server would refuse.
+import ./packets { Plots }
+
+// With one more, a plot's number would run into the next block's thousand.
+pub const max_block_size = 999
+
+pub type BlockCount = Int where 1 <= it <= 20, "Enter from 1 to 20 blocks."
+
+// The block and the position in it are both counted from 0.
+pub fn plot_number(block: Int, position: Int) -> Int { (block + 1) * 1_000 + position + 1 }
+
+// A variety's plots, with the name to call it by.
+pub data Entry { name: Text, plots: List<Plots> }
+
+// Returns why these can't be laid out in that many blocks, or none if they can.
+pub fn misfit(entries: [Entry], block_count: BlockCount) -> Text? {
+  spec do_divide = every entry in entries {
+    every plots in entry.plots { plots.count % block_count == 0 }
+  }
+
+  spec total = entries.sum(entry => entry.plots.sum(plots => plots.count))
+  claim (result is none) == (do_divide and total <= 999 * block_count)
+
+  for entry in entries {
+    uneven = entry.plots.first_where(plots => plots.count % block_count != 0) else continue
+    count = uneven.count.with_noun("plot", "plots")
+    return "{count} of {entry.name} can't be shared equally among {block_count} blocks."
+  }
+
+  size = entries.sum(entry => entry.plots.sum(plots => plots.count)).ceil_div(block_count)
+  if size <= max_block_size { return none }
+  "That makes {size.with_commas()} plots in a block, which holds up to {max_block_size}."
+}
