@@ -25,7 +25,7 @@ pub fn shown_event(user: User, event: Event) -> Event {
 // What's in ticked packets would tell a researcher about the weights of other people's orders.
 pub fn may_see_ticked_grams(user: User) -> Bool { roles.is_technician(user.role) }
 
-pub type OrderAction = read | change | move | cancel | pack
+pub type OrderAction = read | change | plan | move | cancel | pack
 
 // Returns why `user` may not do `action` to this order, or none if they may. The order's screen
 // asks this too, so it offers only what the server would allow.
@@ -36,7 +36,7 @@ pub fn order_refusal(user: User, saved: Order, action: OrderAction) -> Str? {
     saved.is_open() and (is_owner or user.role >= 1)
   }
 
-  claim if action is :change and result is none { is_owner }
+  claim if action is :change | :plan and result is none { is_owner }
 
   match saved.status {
     :packed(_) if action is not :read => "This order has already been packed."
@@ -49,6 +49,7 @@ pub fn order_refusal(user: User, saved: Order, action: OrderAction) -> Str? {
 table order_rules(action: OrderAction, is_owner: Bool, is_technician: Bool) -> Str? {
   _       | false | false => "That isn't your order."
   :change | false | _     => "Only the researcher who placed an order can change it."
+  :plan   | false | _     => "Only the researcher who placed an order can draw or remove its plan."
   :pack   | _     | false => "Only a technician can pack an order."
   _       | _     | _     => none
 }

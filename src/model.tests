@@ -175,7 +175,10 @@ pub fn Model.move(edit self, number: Int, at: Int, lot: Int) -> Bool {
 pub fn Model.tick(edit self, number: Int, at: Int) -> Bool {
   order = @order(number)
   if order.status is not :open or not @fits(order.portions[at].lot, number) { return false }
-  if order.portions[at].ticked is some(ticked) and ticked.lot != order.portions[at].lot { return false }
+  if order.portions[at].ticked is some(ticked) and ticked.lot != order.portions[at].lot {
+    return false
+  }
+
   @orders[number - 1].portions[at].ticked = @weighing(order.portions[at])
   true
 }

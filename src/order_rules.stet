@@ -69,7 +69,8 @@ pub fn ticks_keep_their_lots(before: State, after: State) -> Bool {
   after.orders.all_changes(before.orders, (_, was, changed) => {
     (some(earlier), some(order)) = (was, changed) else return true
     order.portions.all((id, portion) => {
-      (some(old_tick), some(tick)) = (earlier.portions.get(id)?.weighed, portion.weighed) else return true
+      (some(old_tick), some(tick)) =
+        (earlier.portions.get(id)?.weighed, portion.weighed) else return true
       tick.lot_id == old_tick.lot_id
     })
   })

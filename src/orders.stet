@@ -7,6 +7,7 @@ import ./account
 import ./order { Order, Packing }
 import ./packing
 import ./packing { Weights }
+import ./plan { Plan }
 import ./sheet
 import ./sheet { Line }
 import ./state { State }
@@ -43,6 +44,9 @@ fn listed(db: State, user: User, supply: Supply, number: Int) -> Summary {
 // Who closed an order, by name, and when.
 pub data Closing { by: Text, at: Moment, reason: Text = "" }
 
+// `block_sizes` counts each block's gaps too. The lines have the plot numbers.
+pub data PlanOutline { draw: Int, block_sizes: List<Int> }
+
 pub data OrderPage {
   summary: Summary,
   note: Text,
@@ -50,7 +54,9 @@ pub data OrderPage {
   closing: Closing?,
   lines: List<Line>,
   weights: Weights,
+  plan: PlanOutline?,
   may_change: Bool,
+  may_plan: Bool,
   may_cancel: Bool,
   may_pack: Bool,
 }
@@ -65,8 +71,8 @@ export query one(user: User, db: State, number: Int) -> OrderPage {
   }
 
   order = access.order(db, user, number, :read)
-  supply = Supply(db)
-  lines = sheet.lines_of(db, supply, number, order)
+  (supply, plan) = (Supply(db), db.plan(number))
+  lines = sheet.with_numbers(sheet.lines_of(db, supply, number, order), plan)
   OrderPage {
     summary: summary_of(db, user, supply, number, order),
     note: access.trial(db, user, number).note,
@@ -74,9 +80,18 @@ export query one(user: User, db: State, number: Int) -> OrderPage {
     closing: closing_of(db, order),
     weights: Weights { number, batches: lines.filter_map(line => line.batch()) },
     lines,
+    plan: outline_of(plan),
     may_change: access.order_refusal(user, order, :change) is none,
+    may_plan: access.order_refusal(user, order, :plan) is none,
     may_cancel: access.order_refusal(user, order, :cancel) is none,
     may_pack: access.order_refusal(user, order, :pack) is none,
+  }
+}
+
+fn outline_of(plan: Plan) -> PlanOutline? {
+  PlanOutline {
+    draw: try plan.shown_draw(),
+    block_sizes: plan.blocks.map(block => Int(block.size)),
   }
 }
 

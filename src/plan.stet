@@ -16,8 +16,12 @@ pub data Plan { draw: Int = 0, blocks: List<Block> = [] } where blocks.size <= 2
 // A variety's plot numbers, in order, for each of its kinds of plot. It's empty without a plan.
 pub type Numbers = List<List<Int>>
 
-// This is none if there's no plan.
+// These two are none if there's no plan.
 pub fn Plan.block_count(self) -> BlockCount? { BlockCount.of(@blocks.size) }
+
+pub fn Plan.shown_draw(self) -> Int? {
+  if @blocks.is_empty() { none } else { @draw }
+}
 
 pub fn Plan.numbers_of(self, variety_id: Str, row_count: Size) -> Numbers {
   if @blocks.is_empty() { return [] }

@@ -8,6 +8,7 @@ import ./ordering
 import ./orders
 import ./packing
 import ./people
+import ./planning
 import ./reset
 import ./shortage
 import ./state { database }
@@ -29,6 +30,7 @@ pub fn add(edit router: backend.Router) {
   orders.add_routes(edit router)
   packing.add_routes(edit router)
   people.add_routes(edit router)
+  planning.add_routes(edit router)
   reset.add_routes(edit router)
   shortage.add_routes(edit router)
   stock.add_routes(edit router)

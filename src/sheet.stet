@@ -2,6 +2,7 @@
 import ../share/packets
 import ../share/packets { Packets, Plots, Quality }
 import ./order { Batch, Order, Portion }
+import ./plan { Numbers, Plan }
 import ./shortage
 import ./shortage { Shortage }
 import ./state { State }
@@ -10,8 +11,8 @@ import ./supply { Supply }
 // Whether a technician has ticked off a variety of an open order, and at today's weights.
 pub type Tick = unweighed | weighed | outdated(lot_code: Text, weighed: Batch)
 
-// `packets` goes with `plots`, item for item. It's none if the lot's seed is dead, and both it and
-// `quality` are none for a canceled order.
+// `packets` and `numbers` go with `plots`, item for item. `packets` is none if the lot's seed is
+// dead, and both it and `quality` are none for a canceled order.
 pub data Line {
   key variety_id: Text,
   variety: Text,
@@ -23,6 +24,7 @@ pub data Line {
   packets: List<Packets>?,
   shortage: Shortage? = none,
   tick: Tick = :unweighed,
+  numbers: Numbers = [],
 }
 
 pub fn Line.batch(self) -> Batch? { Batch { lot_id: @lot_id, packets: try @packets } }
@@ -60,6 +62,11 @@ pub fn lines_of(db: State, supply: Supply, number: Int, order: Order) -> List<Li
       :canceled(_, _) => Line { ..line, quality: none, packets: none }
     }
   })
+}
+
+// Only an order's own screens need these, so `lines_of` leaves them out.
+pub fn with_numbers(lines: [Line], plan: Plan) -> List<Line> {
+  lines.map(line => Line { ..line, numbers: plan.numbers_of(line.variety_id, line.plots.size) })
 }
 
 fn tick_of(db: State, portion: Portion) -> Tick {

@@ -7,6 +7,7 @@ import server/store
 import ./line_rules
 import ./order { Order, OrderIndexes, Portion, Trial }
 import ./order_rules
+import ./plan { Plan }
 import ./roles
 import ./roles { Role }
 import ./seed { Entry, EntryIndexes, Lot, LotIndexes, Test, Variety, VarietyIndexes }
@@ -24,9 +25,11 @@ pub type State {
   pub lots: store.Table<Text, Lot, store.InMemory, LotIndexes> = store.Table(),
   pub history: store.Table<Text, Entry, store.InMemory, EntryIndexes> = store.Table(),
 
-  // Both of these are by the order's number.
+  // These three are by the order's number. Plans are kept apart, since every call reads the open
+  // orders.
   pub orders: store.Table<Int, Order, store.InMemory, OrderIndexes> = store.Table(),
   pub trials: store.Table<Int, Private<Trial>> = store.Table(),
+  pub plans: store.Table<Int, Plan> = store.Table(),
 }
 
 pub State is store.Tables
@@ -37,6 +40,9 @@ pub fn State.variety(self, id: Str) -> Variety {
 }
 
 pub fn State.lot(self, id: Str) -> Lot { @lots.get(id) else panic("a lot is never removed") }
+
+// It has no blocks if the order has no plan.
+pub fn State.plan(self, number: Int) -> Plan { @plans.get(number) else Plan {} }
 
 // What the proofs may assume of the saved rows. `invariants` shows that it's always true.
 pub spec fn State.is_valid(self) -> Bool {
@@ -109,7 +115,7 @@ pub State is saved_state.Stored {
   // nothing is saved. Each `proved require` also has `stet prove` show that no mutation breaks one.
   fn rules(before: State, after: State, edit tx: saved_state.Tx) {
     // A new table won't compile until it's listed here, which is a reminder to give it rules.
-    State { names, varieties: _, lots: _, history: _, orders: _, trials: _ } = after
+    State { names, varieties: _, lots: _, history: _, orders: _, trials: _, plans: _ } = after
     is_technician = roles.is_technician(tx.role)
 
     only_own_name = names.all_changes(before.names, (member_id, _, _) => member_id == tx.user_id)

@@ -6,6 +6,8 @@ import server/scenarios { TestClient }
 import ../share/packets { Percent, Plots }
 import ./ordering { Item, Request }
 import ./people { invited }
+import ./plan { Numbers }
+import ./planning
 import ./seed { LotDetails }
 import ./stock
 import ./varieties { VarietyDetails }
@@ -108,6 +110,50 @@ pub fn pack(staff: TestClient, number: Int) {
 pub fn weigh_and_pack(staff: TestClient, number: Int) {
   tick_all(staff, number)
   pack(staff, number)
+}
+
+// Returns Tom, Ann, and the ids of Apex, Blaze, Comet and Dart, and of their lots of 5,000 g.
+pub fn with_four_lots() -> (TestClient, TestClient, List<Text>, List<Text>) {
+  tom = technician()
+  variety_ids = ["Apex", "Blaze", "Comet", "Dart"].map(name => add_variety(tom, name))
+  lot_ids = List.filled_by(4, i => add_lot(tom, variety_ids[i], "{"ABCD"[i..i + 1]}1", 5_000))
+  (tom, researcher(), variety_ids, lot_ids)
+}
+
+// An item for each count, of the variety at the same index, unless the count is 0.
+pub fn items_of(variety_ids: [Text], counts: [Int]) -> List<Item> {
+  var items = List<Item>()
+  for i, count in counts {
+    if count > 0 {
+      items.push(Item { variety_id: variety_ids[i], plots: [plots(count)] })
+    }
+  }
+
+  items
+}
+
+// Ann's order 1 is for 3 plots of Apex, 3 of Blaze and 6 of Comet, and is drawn in 3 blocks.
+pub fn with_plan() -> (TestClient, TestClient, List<Text>, List<Text>) {
+  (tom, ann, variety_ids, lot_ids) = with_four_lots()
+  draw(ann, ann.send(Server.ordering.place(order_of(items_of(variety_ids, [3, 3, 6])))), 3)
+  (tom, ann, variety_ids, lot_ids)
+}
+
+pub fn shown_draw(client: TestClient, number: Int) -> Int? {
+  client.send(Server.orders.one(number)).plan?.draw
+}
+
+pub fn draw(owner: TestClient, number: Int, block_count: Int) {
+  owner.send(Server.planning.draw(number, Seen.of(shown_draw(owner, number)), block_count))
+}
+
+pub fn remove_plan(owner: TestClient, number: Int) {
+  owner.send(Server.planning.remove(number, Seen.of(shown_draw(owner, number) else 0)))
+}
+
+// Each variety's plot numbers, by its name.
+pub fn plot_numbers(client: TestClient, number: Int) -> Map<Text, Numbers> {
+  Map.of(client.send(Server.orders.one(number)).lines, line => (line.variety, line.numbers))
 }
 
 pub fn pick_variety(tab: BrowserTab, name: Str) {

@@ -1,0 +1,65 @@
+// Drawing and removing an order's field plan.
+import calls { Seen }
+import codec
+import random { Rng }
+import server/backend { Tx, User }
+import ../share/blocks
+import ../share/blocks { BlockCount, Entry }
+import ./access
+import ./order { Order, Portion }
+import ./plan { Plan }
+import ./state { State }
+
+// `seen` is the draw that the screen showed, if any, so that a late press can't undo a newer one.
+export mutation draw(
+  user: User,
+  edit db: State,
+  edit tx: Tx,
+  number: Int,
+  seen: Seen<Int?>,
+  block_count: BlockCount,
+) {
+  order = access.order(db, user, number, :plan)
+  check_no_ticks(db, order)
+  saved = db.plan(number)
+  seen.check_unchanged(
+    saved.shown_draw(),
+    "The plan has changed since you saw it, so none was drawn.",
+  )
+  check_blocks(db, order.portions, block_count)
+
+  var rng = shuffler(edit tx)
+  db.plans.put(number, saved.redrawn(order.portions, block_count, edit rng))
+}
+
+export mutation remove(user: User, edit db: State, number: Int, seen: Seen<Int>) {
+  order = access.order(db, user, number, :plan)
+  saved = db.plan(number)
+  shown = saved.shown_draw() else return
+  check_no_ticks(db, order)
+  seen.check_unchanged(shown, "The plan has changed since you saw it, so it wasn't removed.")
+  db.plans.put(number, Plan { ..saved, blocks: [] })
+}
+
+// Packets are labeled as they're weighed.
+fn check_no_ticks(db: State, order: Order) {
+  for variety_id, portion in order.portions {
+    if portion.weighed is none { continue }
+    name = db.variety(variety_id).name
+    fail calls.invalid(
+      "{name} has been weighed out and labeled. To draw or remove a plan, ask a technician to clear its tick."
+    )
+  }
+}
+
+fn check_blocks(db: State, portions: Map<Text, Portion>, block_count: BlockCount) {
+  entries = portions.map((id, portion) => Entry { name: db.variety(id).name, plots: portion.plots })
+  if blocks.misfit(entries, block_count) is some(reason) { fail calls.invalid(reason) }
+}
+
+// The last 16 digits of an id are random. With those for a seed, and not the Random port,
+// privacy.stet can play the same draw twice.
+fn shuffler(edit tx: Tx) -> Rng {
+  digits = codec.from_hex(tx.new_id()) else panic("an id is 32 hex digits")
+  random.new(digits.load_le64(8))
+}
