@@ -9,6 +9,7 @@ import ./dates
 import ./order { Order, PlotList, Portion, Stamp, Trial }
 import ./orders
 import ./orders { Summary }
+import ./planning
 import ./seed { Name, Remark }
 import ./state { State }
 import ./supply { Supply }
@@ -100,6 +101,7 @@ export mutation change(
 
   portions = portions_for(db, Supply(db), number, request.items, order.portions, tx.new_id())
   check_ticks_stay(db, order.portions, portions)
+  planning.follow_change(edit db, edit tx, number, order.portions, portions)
   db.orders.put(number, Order { ..order, portions })
   db.trials.put(number, Private(user.id, request.trial()))
   request

@@ -1,4 +1,4 @@
-// Drawing and removing an order's field plan.
+// Drawing and removing an order's field plan, and keeping it in step with the order.
 import calls { Seen }
 import codec
 import random { Rng }
@@ -39,6 +39,33 @@ export mutation remove(user: User, edit db: State, number: Int, seen: Seen<Int>)
   check_no_ticks(db, order)
   seen.check_unchanged(shown, "The plan has changed since you saw it, so it wasn't removed.")
   db.plans.put(number, Plan { ..saved, blocks: [] })
+}
+
+// Brings an order's plan, if it has one, in step with a change from `earlier` to `portions`.
+pub fn follow_change(
+  edit db: State,
+  edit tx: Tx,
+  number: Int,
+  earlier: Map<Text, Portion>,
+  portions: Map<Text, Portion>,
+) {
+  saved = db.plan(number)
+  block_count = saved.block_count() else return
+  check_ticked_counts(db, earlier, portions)
+  check_blocks(db, portions, block_count)
+
+  var rng = shuffler(edit tx)
+  db.plans.put(number, saved.refitted(earlier, portions, edit rng))
+}
+
+fn check_ticked_counts(db: State, earlier: Map<Text, Portion>, portions: Map<Text, Portion>) {
+  for variety_id, portion in earlier {
+    if portion.weighed is none or plan.keeps_counts(earlier, portions, variety_id) { continue }
+    name = db.variety(variety_id).name
+    fail calls.invalid(
+      "{name} has been weighed out and labeled. To change its counts, ask a technician to clear its tick."
+    )
+  }
 }
 
 // Packets are labeled as they're weighed.

@@ -83,6 +83,11 @@ pub fn set_count(owner: TestClient, number: Int, count: Int) {
   _ = owner.send(Server.ordering.change(number, Edit.of(saved, changed)))
 }
 
+pub fn set_items(owner: TestClient, number: Int, items: List<Item>, note: Str = "") {
+  saved = owner.send(Server.ordering.editable(number))
+  _ = owner.send(Server.ordering.change(number, Edit.of(saved, Request { ..saved, items, note })))
+}
+
 // Ticks off one variety of an order, from a screen that's up to date.
 pub fn tick(staff: TestClient, number: Int, variety_id: Str) {
   line = staff.send(Server.orders.one(number)).lines.first_where(it => it.variety_id == variety_id)
