@@ -62,6 +62,7 @@ fieldset[name=code] { display: contents }
 .packets li { display: flex; flex-wrap: wrap; align-items: baseline; gap: 0 1rem }
 .weight { min-width: 9.5rem; font-size: 1.1rem; font-variant-numeric: tabular-nums; white-space: nowrap }
 .weight strong { font-size: 1.6rem }
+.plot-numbers { order: 1; flex: 1 1 100%; font-weight: 600; font-variant-numeric: tabular-nums }
 .packets .total { margin-inline-start: auto }
 .line > .alert { flex: 1 1 100%; display: flex; flex-wrap: wrap; align-items: center; gap: .5rem 1rem }
 .line > .alert p { flex: 1 1 20rem; max-width: none }

@@ -4,6 +4,7 @@ import server/backend { Staff, Tx, User }
 import ../share/packets
 import ./access
 import ./order { Batch, Order, PackedBatch, Packing, Portion, Stamp }
+import ./plan { Numbers }
 import ./seed { Grams, Lot }
 import ./state { State }
 import ./stock
@@ -49,6 +50,8 @@ export mutation tick(
   number: Int,
   variety_id: Text,
   seen: Seen<Batch>,
+  // allow(unchecked-edit): A page from before there were plans leaves this out, and showed none.
+  seen_numbers: Seen<Numbers> = Seen.of([]),
 ) {
   // What's noted is what the technician saw, and those are today's weights.
   claim if succeeds {
@@ -67,6 +70,10 @@ export mutation tick(
 
   batch = portion.batch(db.lot(portion.lot_id)) else panic("a portion that fits has live seed")
   seen.check_unchanged(batch, "Those weights have changed since you saw them. Use the new ones.")
+  seen_numbers.check_unchanged(
+    db.plan(number).numbers_of(variety_id, portion.plots.size),
+    "Those plot numbers have changed since you saw them. Label the packets with the new ones.",
+  )
   order.portions[variety_id] = Portion { ..portion, weighed: batch }
   db.orders.put(number, order)
 }

@@ -91,8 +91,11 @@ pub fn set_items(owner: TestClient, number: Int, items: List<Item>, note: Str = 
 // Ticks off one variety of an order, from a screen that's up to date.
 pub fn tick(staff: TestClient, number: Int, variety_id: Str) {
   line = staff.send(Server.orders.one(number)).lines.first_where(it => it.variety_id == variety_id)
-  batch = line?.batch() else panic("that variety has no weights")
-  staff.send(Server.packing.tick(number, variety_id, Seen.of(batch)))
+    else panic("that variety isn't in the order")
+  batch = line.batch() else panic("that variety has no weights")
+  staff.send(
+    Server.packing.tick(number, variety_id, Seen.of(batch), seen_numbers: Seen.of(line.numbers))
+  )
 }
 
 pub fn tick_all(staff: TestClient, number: Int) {

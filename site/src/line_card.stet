@@ -21,7 +21,11 @@ pub view LineCard(number: Int, line: Line, may_weigh: Bool) {
     </div>
     <ul class="packets">
       for i, plots in line.plots key i {
-        <PacketRow plots={plots} packets={line.packets?.get(i)}/>
+        <PacketRow
+          plots={plots}
+          packets={line.packets?.get(i)}
+          numbers={line.numbers.get(i) else []}
+        />
       }
     </ul>
     if @has_tick_button and line.packets is some(packets) {
@@ -36,7 +40,7 @@ pub view LineCard(number: Int, line: Line, may_weigh: Bool) {
   </article>
 }
 
-view PacketRow(plots: Plots, packets: Packets?) {
+view PacketRow(plots: Plots, packets: Packets?, numbers: List<Int>) {
   <li>
     <span class="weight">
       "{plots.count.with_commas()} × "
@@ -44,5 +48,8 @@ view PacketRow(plots: Plots, packets: Packets?) {
     </span>
     <span class="muted plots">{wording.plots(plots)}</span>
     <span class="number total">{wording.grams_if_any(packets?.total())}</span>
+    if not numbers.is_empty() {
+      <span class="plot-numbers">{wording.plot_numbers(numbers)}</span>
+    }
   </li>
 }

@@ -27,6 +27,10 @@ pub fn packets(all_packets: [Packets]) -> Text {
   all_packets.map(it => "{it.plots.count.with_commas()} × {grams(it.grams)}").join(", ")
 }
 
+pub fn plot_numbers(numbers: [Int]) -> Text {
+  "{if numbers.size == 1 { "Plot" } else { "Plots" }} {numbers.map(number => "{number}").join(", ")}"
+}
+
 pub fn no_longer_fit(count: Int) -> Text {
   count.with_noun("open order no longer fits", "open orders no longer fit")
 }
