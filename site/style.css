@@ -67,6 +67,9 @@ fieldset[name=code] { display: contents }
 .line > .alert { flex: 1 1 100%; display: flex; flex-wrap: wrap; align-items: center; gap: .5rem 1rem }
 .line > .alert p { flex: 1 1 20rem; max-width: none }
 .line > .alert button { background: var(--card) }
+.plan { padding-block: .75rem }
+.plan h2 { flex: none; margin: 0; font-size: 1.2rem }
+.plan p { flex: 1 1 10rem; margin: 0; max-width: none }
 .pack-bar { position: sticky; bottom: 1rem; padding-block: .75rem; box-shadow: 0 2px 16px rgb(0 0 0 / .14) }
 .line.done { background: var(--success-soft) }
 .tick[aria-pressed=true] { color: var(--success) }

@@ -1,3 +1,4 @@
+import test_tabs { css }
 import server/scenarios { kill, start }
 import ./lots
 import ./main { play }
@@ -124,5 +125,57 @@ test "a draw's number isn't used again, and a late press doesn't undo a newer dr
     expect ann.send(Server.planning.draw(1, Seen.of(each(none, some(1))), 3)) fails e
       and e.code == "changed_elsewhere"
     expect shown_draw(ann, 1) == 2
+  })
+}
+
+test "the owner draws, draws again and removes a plan from the order's screen" with test_tabs {
+  play(() => {
+    (tom, ann, apex, _) = with_one_lot(5_000)
+    (tab, toms) = (ann.open_tab("/orders/{place(ann, apex, 3)}"), tom.open_tab("/orders/1"))
+    expect toms.count(css(".plan")) == 0
+    tab.click("Draw a plan")
+    for (typed, message) in [
+      ("0", "Enter from 1 to 20 blocks."),
+      ("21", "Enter from 1 to 20 blocks."),
+      ("2", "3 plots of Apex can't be shared equally among 2 blocks."),
+    ] {
+      tab.type("Blocks", typed)
+      tab.click("Draw")
+      expect tab.has_text(css("dialog"), message)
+    }
+
+    tab.type("Blocks", "3")
+    tab.click("Draw")
+    expect tab.texts(css(".plan p, .plot-numbers"))
+      == ["Draw 1 · 3 blocks", "Plots 1001, 2001, 3001"]
+    toms.reload()
+    expect toms.is_visible("Draw 1 · 3 blocks") and toms.count(css(".plan button")) == 0
+
+    tab.click("Draw again")
+    expect tab.value("Blocks") == "3"
+    tab.type("Blocks", "1")
+    tab.click("Draw")
+    expect tab.texts(css(".plan p, .plot-numbers"))
+      == ["Draw 2 · 1 block", "Plots 1001, 1002, 1003"]
+
+    tab.click("Remove the plan")
+    tab.click("Yes, remove it")
+    expect tab.is_visible("Draw a plan") and tab.count(css(".plot-numbers")) == 0
+    tab.click("Draw a plan")
+    tab.type("Blocks", "3")
+    tab.click("Draw")
+    expect tab.is_visible("Draw 3 · 3 blocks")
+  })
+}
+
+test "a draw whose reply is lost is made once" with test_tabs {
+  play(() => {
+    (_, ann, _, _) = with_plan()
+    tab = ann.open_tab("/orders/1")
+    tab.click("Draw again")
+    tab.set_network(:lost_reply(1))
+    tab.click("Draw")
+    scenarios.wait(1m)
+    expect tab.is_visible("Draw 2 · 3 blocks") and tab.count(css("dialog")) == 0
   })
 }

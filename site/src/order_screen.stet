@@ -7,6 +7,7 @@ import ./changed_weights { ChangedWeights }
 import ./layout { Shell }
 import ./line_card { LineCard }
 import ./pack_bar { PackBar }
+import ./plan_card { PlanCard }
 import ./stage_badge { StageBadge }
 import ./wording
 
@@ -37,6 +38,7 @@ view OrderScreen(number: Int) at "/orders/{number}" in Shell {
   <OrderFigures order={@order}/>
   if not @order.note.is_blank() { <p class="note">{@order.note}</p> }
   <div class="stack">
+    <PlanCard number={number} plan={@order.plan} may_plan={@order.may_plan}/>
     for line in @order.lines {
       <LineCard number={number} line={line} may_weigh={@order.may_pack}/>
     }
