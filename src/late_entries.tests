@@ -1,11 +1,12 @@
 // Changing an order that has a field plan.
+import test_tabs { css }
 import server/scenarios
 import ./main { play }
 import ./ordering { Item }
 import ./orders
 import ./station {
   add_lot, add_variety, draw, items_of, place, plot_numbers, plots, record_test, set_items,
-  shown_draw, tick, with_one_lot, with_plan,
+  shown_draw, pick_variety, type_plots, tick, with_one_lot, with_plan,
 }
 
 with scenarios
@@ -79,5 +80,30 @@ test "once its plan is removed, an order's counts are free again" {
     tick(tom, 1, variety_ids[0])
     set_items(ann, 1, items_of(variety_ids, [4, 5, 7]))
     expect shown_draw(ann, 1) is none
+  })
+}
+
+test "the form warns of counts that don't divide, or overfill a block, before it's sent"
+    with test_tabs {
+  play(() => {
+    (_, ann, _, _) = with_plan()
+    tab = ann.open_tab("/orders/1/change")
+    expect tab.has_text(css(".plan-notice"), "This order has a field plan of 3 blocks.")
+    pick_variety(tab, "Dart")
+    type_plots(tab, "Dart", ["2", "1.5", "4"])
+    expect tab.texts(css(".plan-notice")) == [
+      "This doesn't fit the field plan. 4 plots of Dart can't be shared equally among 3 blocks.",
+    ]
+
+    for name in ["Apex", "Blaze", "Dart"] { type_plots(tab, name, ["0.1", "0.1", "999"]) }
+    expect tab.has_text(css(".plan-notice"), "That makes 1,001 plots in a block")
+    type_plots(tab, "Dart", ["0.1", "0.1", "993"])
+    expect tab.count(css(".plan-notice .alert")) == 0
+    tab.click("Save the changes")
+    expect tab.address() == "/orders/1" and tab.is_visible("Draw 1 · 3 blocks")
+
+    station.remove_plan(ann, 1)
+    tab.click("Change")
+    expect tab.count(css(".plan-notice")) == 0
   })
 }

@@ -41,6 +41,12 @@ export mutation remove(user: User, edit db: State, number: Int, seen: Seen<Int>)
   db.plans.put(number, Plan { ..saved, blocks: [] })
 }
 
+// The form for changing an order asks this. It's none if there's no plan.
+export query block_count_of(user: User, db: State, number: Int) -> BlockCount? {
+  _ = access.order(db, user, number, :change)
+  db.plan(number).block_count()
+}
+
 // Brings an order's plan, if it has one, in step with a change from `earlier` to `portions`.
 pub fn follow_change(
   edit db: State,

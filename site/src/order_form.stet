@@ -4,7 +4,10 @@ import editing { Draft }
 import router
 import text_search
 import widgets/combobox
+import ../../share/blocks
+import ../../share/blocks { BlockCount, Entry }
 import ../../src/ordering { Item, Listing, Request }
+import ../../src/planning
 import ./item_fields { ItemFields }
 import ./layout { Field, Shell }
 import ./wording
@@ -45,6 +48,7 @@ view NewOrderScreen() at "/orders/new" in Shell {
 view ChangeOrderScreen(number: Int) at "/orders/{number}/change" in Shell {
   live saved = await Server.ordering.editable(number)
   live catalog = await Server.ordering.catalog(number)
+  live block_count = await Server.planning.block_count_of(number)
   var draft = Draft.of(@saved)
 
   <title>"Change order {number}"</title>
@@ -59,6 +63,9 @@ view ChangeOrderScreen(number: Int) at "/orders/{number}/change" in Shell {
     }
   >
     <OrderFields draft={edit @draft} catalog={@catalog} saved={@saved.items}/>
+    if @block_count is some(count) {
+      <PlanNotice entries={typed_entries(@draft, @catalog)} block_count={count}/>
+    }
     <drafts.Autosave name="order {number}"/>
     <footer>
       <button
@@ -73,6 +80,29 @@ view ChangeOrderScreen(number: Int) at "/orders/{number}/change" in Shell {
       <button class="primary" disabled={@draft.items.is_empty()}>"Save the changes"</button>
     </footer>
   </form>
+}
+
+view PlanNotice(entries: List<Entry>, block_count: BlockCount) {
+  <div class="plan-notice" role="status">
+    if blocks.misfit(entries, block_count) is some(reason) {
+      <p class="alert danger">"This doesn't fit the field plan. {reason}"</p>
+    } else {
+      <p class="muted">
+        "This order has a field plan of {block_count.with_noun("block", "blocks")}. A variety whose counts change gives up its plot numbers."
+      </p>
+    }
+  </div>
+}
+
+// This leaves out a variety whose plots aren't all filled in yet.
+fn typed_entries(draft: Draft<Request>, catalog: [Listing]) -> List<Entry> {
+  var entries = List<Entry>()
+  for item in draft.items {
+    listing = catalog.first_where(it => it.variety_id == item.variety_id.text()) else continue
+    if item.plots.value() is some(plots) { entries.push(Entry { name: listing.name, plots }) }
+  }
+
+  entries
 }
 
 view OrderFields(edit draft: Draft<Request>, catalog: List<Listing>, saved: List<Item>) {
