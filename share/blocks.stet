@@ -10,6 +10,25 @@ pub type BlockCount = Int where 1 <= it <= 20, "Enter from 1 to 20 blocks."
 // The block and the position in it are both counted from 0.
 pub fn plot_number(block: Int, position: Int) -> Int { (block + 1) * 1_000 + position + 1 }
 
+// The packet with this `number` is for the kind of plot that's `row` of an order's `line`.
+pub data Packet { key number: Int, line: Size, row: Size }
+
+// `numbers` has the plot numbers for each row of each line.
+pub fn packets_by_variety(numbers: [List<List<Int>>]) -> List<Packet> {
+  var packets = List<Packet>()
+  for line, rows in numbers {
+    for row, listed in rows {
+      for number in listed { packets.push(Packet { number, line, row }) }
+    }
+  }
+
+  packets
+}
+
+pub fn packets_by_plot(numbers: [List<List<Int>>]) -> List<Packet> {
+  packets_by_variety(numbers).sorted_by(packet => packet.number)
+}
+
 // A variety's plots, with the name to call it by.
 pub data Entry { name: Text, plots: List<Plots> }
 

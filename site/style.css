@@ -84,6 +84,7 @@ fieldset[name=code] { display: contents }
 .labels li { display: grid; gap: 1mm; margin: 0; padding: 3mm; border: 1px dashed var(--input); background: var(--card); break-inside: avoid; overflow-wrap: anywhere }
 .labels p { margin: 0; flex-wrap: nowrap }
 .labels strong { font-size: 1.15rem }
+.labels .plot-number { font-size: 2.25rem; line-height: 1 }
 .labels .end { flex: none }
 @media print { .screen-only, .pack-bar { display: none } }
 

@@ -2,6 +2,8 @@
 import icons { Icon }
 import locale
 import extra/data_table/pagination { Pagination }
+import ../../share/blocks
+import ../../share/blocks { Packet }
 import ../../src/orders { Summary }
 import ../../src/sheet { Line }
 import ./layout { Shell }
@@ -10,13 +12,25 @@ import ./wording
 // An order may have thousands of packets, which are more than a browser can lay out at once.
 const labels_per_page = 240
 
-// This is packet `number` of those for one kind of plot, which is `row` of `line`.
-data Label { line: Size, row: Size, number: Int }
+table Sorting | label: Str {
+  variety     | "By variety, for weighing"
+  plot        | "By plot, for sowing"
+}
 
-view LabelsScreen(number: Int, edit page: Int = 1) at "/orders/{number}/labels" in Shell {
+view LabelsScreen(
+  number: Int,
+  edit page: Int = 1,
+  edit sort: Sorting = :variety,
+) at "/orders/{number}/labels" in Shell {
   live order = await Server.orders.one(number)
   live page_count = @order.summary.packet_count.ceil_div(labels_per_page)
   live shown_page = @page.clamp(1, max(1, @page_count))
+  live skipped = (@shown_page - 1) * labels_per_page
+  live labels = if @order.plan is none {
+    labels_from(@order.lines, @skipped)
+  } else {
+    plot_labels_from(@order.lines, @sort, @skipped)
+  }
 
   <title>"Labels for order {number}"</title>
   <header class="screen-only">
@@ -31,9 +45,29 @@ view LabelsScreen(number: Int, edit page: Int = 1) at "/orders/{number}/labels" 
     <a class="button ghost" href="/orders/{number}">"Back to the order"</a>
     <button class="primary" on.click={Window.print()}><Icon name={icons.printer}/>"Print"</button>
   </header>
+  if @order.plan is not none {
+    <div class="segmented screen-only" role="group" aria-label="Sort the labels">
+      for choice in Sorting.all {
+        <button
+          aria-pressed={choice == @sort}
+          on.click={
+            @sort = choice
+            @page = 1
+          }
+        >
+          {choice.label}
+        </button>
+      }
+    </div>
+  }
   <ul class="labels">
-    for i, label in labels_from(@order.lines, (@shown_page - 1) * labels_per_page) key i {
-      <PacketLabel order={@order.summary} line={@order.lines[label.line]} label={label}/>
+    for i, label in @labels key i {
+      <PacketLabel
+        order={@order.summary}
+        draw={@order.plan?.draw}
+        line={@order.lines[label.line]}
+        label={label}
+      />
     }
   </ul>
   if @page_count > 1 {
@@ -41,14 +75,15 @@ view LabelsScreen(number: Int, edit page: Int = 1) at "/orders/{number}/labels" 
   }
 }
 
-// Returns a page of labels, after leaving out the first `skipped`.
-fn labels_from(lines: [Line], skipped: Int) -> List<Label> {
-  var labels = List<Label>(), to_skip = skipped
+// Returns a page of labels, after leaving out the first `skipped`. Without a plan, the packets for
+// each kind of plot are numbered from 1.
+fn labels_from(lines: [Line], skipped: Int) -> List<Packet> {
+  var labels = List<Packet>(), to_skip = skipped
   for i, line in lines {
     for row, plots in line.plots {
       for number in to_skip + 1..=plots.count {
         if labels.size == labels_per_page { return labels }
-        labels.push(Label { line: i, row, number })
+        labels.push(Packet { line: i, row, number })
       }
 
       to_skip = max(0, to_skip - plots.count)
@@ -58,18 +93,33 @@ fn labels_from(lines: [Line], skipped: Int) -> List<Label> {
   labels
 }
 
-view PacketLabel(order: Summary, line: Line, label: Label) {
+fn plot_labels_from(lines: [Line], sort: Sorting, skipped: Int) -> List<Packet> {
+  numbers = lines.map(line => line.numbers)
+  all = if sort is :plot {
+    blocks.packets_by_plot(numbers)
+  } else {
+    blocks.packets_by_variety(numbers)
+  }
+
+  all[skipped..min(all.size, skipped + labels_per_page)]
+}
+
+view PacketLabel(order: Summary, draw: Int?, line: Line, label: Packet) {
   live plots = line.plots[label.row]
   live grams = if order.stage is :packed { line.packets?.get(label.row)?.grams } else { none }
+  live lot = if @grams is none { "________" } else { line.lot_code }
 
   <li>
     <p class="row">
       <strong>{line.variety}</strong>
       <strong class="end">{@grams.map(weight => wording.grams(weight)) else "____ g"}</strong>
     </p>
-    <p>
-      "Packet {label.number} of {@plots.count} · Lot {if @grams is none { "________" } else { line.lot_code }}"
-    </p>
+    if draw is some(drawn) {
+      <p>"Plot " <strong class="plot-number">"{label.number}"</strong></p>
+      <p>"Draw {drawn} · Lot {@lot}"</p>
+    } else {
+      <p>"Packet {label.number} of {@plots.count} · Lot {@lot}"</p>
+    }
     <small>{wording.plots(@plots)}</small>
     <small>"No. {order.number}, {order.trial} · {locale.date(order.sow_on)}"</small>
   </li>

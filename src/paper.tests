@@ -1,0 +1,96 @@
+// What's printed or downloaded from a field plan.
+import test_tabs { css }
+import server/scenarios { TestClient }
+import ./main { play }
+import ./ordering { Item }
+import ./station {
+  draw, items_of, order_of, place, plot_numbers, plots, record_test, remove_plan, set_items, tick,
+  weigh_and_pack, with_one_lot, with_plan,
+}
+
+with scenarios
+
+// Ann's order 1 is for 2 plots of Apex at 20,000 and 2 at 10,000, in 2 blocks. Returns Tom, Ann,
+// and the ids of Apex and A1.
+fn with_two_rates() -> (TestClient, TestClient, Text, Text) {
+  (tom, ann, apex, a1) = with_one_lot(5_000)
+  var thin = plots(2)
+  thin.rate = 10_000
+  items: List<Item> = [Item { variety_id: apex, plots: [plots(2), thin] }]
+  draw(ann, ann.send(Server.ordering.place(order_of(items))), 2)
+  (tom, ann, apex, a1)
+}
+
+const four_plots = [1001, 1002, 2001, 2002]
+
+// Whether each of those is sown at 10,000, as the order's screen has it.
+fn are_thin(owner: TestClient) -> List<Bool> {
+  thin = plot_numbers(owner, 1)["Apex"][1]
+  expect thin.map(number => number / 1_000) == [1, 2]
+  four_plots.map(number => thin.has(number))
+}
+
+// ## Labels
+
+test "a label has its plot number and the draw's, and they're sorted by variety or by plot"
+    with test_tabs {
+  play(() => {
+    (tom, ann, variety_ids, _) = with_plan()
+    set_items(ann, 1, items_of(variety_ids, [3, 0, 6]))
+    numbers = plot_numbers(ann, 1)
+    by_variety = numbers["Apex"][0] + numbers["Comet"][0]
+    tab = each(tom, copy ann).open_tab("/orders/1/labels")
+    expect tab.texts(css(".plot-number")) == by_variety.map(number => "{number}")
+    expect tab.count(css(".labels li")) == 9
+      and tab.texts(css(".labels li"))[0]
+        == "Apex ____ g Plot {by_variety[0]} Draw 1 · Lot ________ 2 × 1.5 m at 20,000 live seeds/m² No. 1, Shade trial · Apr 12, 2027"
+
+    tab.click("By plot, for sowing")
+    expect tab.texts(css(".plot-number")) == by_variety.sorted().map(number => "{number}")
+    expect tab.texts(css(".labels .row")) == by_variety.sorted().map(number => {
+      "{if numbers["Apex"][0].has(number) { "Apex" } else { "Comet" }} ____ g"
+    })
+  })
+}
+
+test "each label has its own plot's rate, and its weight once that's final" with test_tabs {
+  play(() => {
+    (tom, ann, _, _) = with_two_rates()
+    weigh_and_pack(tom, 1)
+    tab = ann.open_tab("/orders/1/labels?sort=plot")
+    for i, is_thin in are_thin(ann) {
+      (grams, rate) = if is_thin { (75, "10,000") } else { (150, "20,000") }
+      expect tab.texts(css(".labels li"))[i]
+        .starts_with("Apex {grams} g Plot {four_plots[i]} Draw 1 · Lot A1 2 × 1.5 m at {rate} live")
+    }
+  })
+}
+
+test "once the plan is removed, the labels count packets again, and the next is draw 2"
+    with test_tabs {
+  play(() => {
+    (tom, ann, variety_ids, lot_ids) = with_plan()
+    tick(tom, 1, variety_ids[0])
+    record_test(tom, lot_ids[0], 75)
+    tom.open_tab("/orders/1").click("I've emptied them")
+    remove_plan(ann, 1)
+    tab = ann.open_tab("/orders/1/labels?sort=plot")
+    expect tab.texts(css(".labels p"))[..2] == ["Apex ____ g", "Packet 1 of 3 · Lot ________"]
+    expect not tab.is_visible("By plot, for sowing")
+
+    draw(ann, 1, 3)
+    tab.reload()
+    expect tab.texts(css(".labels p"))[1..3] == ["Plot 1001", "Draw 2 · Lot ________"]
+  })
+}
+
+test "a second page of plots' labels starts where the first one ends" with test_tabs {
+  play(() => {
+    (_, ann, apex, _) = with_one_lot(40_000)
+    draw(ann, place(ann, apex, 242), 2)
+    tab = ann.open_tab("/orders/1/labels?page=2")
+    expect tab.texts(css(".plot-number")) == ["2120", "2121"]
+    tab.click("By plot, for sowing")
+    expect tab.count(css(".plot-number")) == 240 and tab.texts(css(".plot-number"))[239] == "2119"
+  })
+}
