@@ -88,6 +88,15 @@ fieldset[name=code] { display: contents }
 .labels .end { flex: none }
 @media print { .screen-only, .pack-bar { display: none } }
 
+/* The map */
+.block h2 { break-after: avoid }
+.block h2 small { margin-inline-start: .5rem; color: var(--muted-foreground); font: 1rem var(--font-sans) }
+.map { display: grid; grid-template-columns: repeat(auto-fill, minmax(38mm, 1fr)); gap: 2mm; padding: 0; list-style: none }
+.map li { display: grid; align-content: start; margin: 0; padding: 2mm 3mm; border: 1px solid var(--input); background: var(--card); break-inside: avoid; overflow-wrap: anywhere }
+.map p { margin: 0 }
+.map strong { font-size: 1.3rem; font-variant-numeric: tabular-nums }
+.map .gap { border-style: dashed; background: none; color: var(--muted-foreground) }
+
 /* The order form */
 .order-form { max-width: 58rem }
 .trial-fields { display: flex; flex-wrap: wrap; gap: 1rem }

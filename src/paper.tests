@@ -94,3 +94,58 @@ test "a second page of plots' labels starts where the first one ends" with test_
     expect tab.count(css(".plot-number")) == 240 and tab.texts(css(".plot-number"))[239] == "2119"
   })
 }
+
+// ## The map
+
+test "the map has each block's plots in order, and shows a gap as empty" with test_tabs {
+  play(() => {
+    (tom, ann, variety_ids, _) = with_plan()
+    drawn = plot_numbers(ann, 1)
+    set_items(ann, 1, items_of(variety_ids, [3, 0, 6]))
+    tab = each(tom, ann).open_tab("/orders/1")
+    tab.click("Map")
+    expect tab.texts(css(".block h2")) == [1, 2, 3].map(block => "Block {block} Order 1 · Draw 1")
+
+    numbers = [1001, 1002, 1003, 1004, 2001, 2002, 2003, 2004, 3001, 3002, 3003, 3004]
+    expect tab.texts(css(".map li")) == numbers.map(number => {
+      if drawn["Blaze"][0].has(number) { return "{number} Empty" }
+      name = if drawn["Apex"][0].has(number) { "Apex" } else { "Comet" }
+      "{number} {name} 2 × 1.5 m at 20,000 live seeds/m²"
+    })
+  })
+}
+
+test "the map gives each plot its own rate" with test_tabs {
+  play(() => {
+    (_, ann, _, _) = with_two_rates()
+    expect ann.open_tab("/orders/1/map").texts(css(".map small")) == are_thin(ann).map(is_thin => {
+      "2 × 1.5 m at {if is_thin { "10,000" } else { "20,000" }} live seeds/m²"
+    })
+  })
+}
+
+test "a large map comes in pages of whole blocks, and an order may have none" with test_tabs {
+  play(() => {
+    (_, ann, apex, _) = with_one_lot(400_000)
+    items: List<Item> = [Item { variety_id: apex, plots: [plots(999), plots(999), plots(6)] }]
+    tab = ann.open_tab("/orders/{ann.send(Server.ordering.place(order_of(items)))}/map")
+    expect tab.is_visible("This order has no field plan.")
+
+    draw(ann, 1, 3)
+    tab.reload()
+    expect tab.count(css(".map li")) == 2 * 668
+    tab.visit("/orders/1/map?page=2")
+    expect tab.texts(css(".map strong")) == List.filled_by(668, i => "{3001 + i}")
+  })
+}
+
+test "another researcher is refused the map and the labels, as for an order that doesn't exist"
+    with test_tabs {
+  play(() => {
+    _ = with_plan()
+    (bo, paper) = (station.researcher("bo"), each("map", "labels"))
+    (refused, missing) = (bo.open_tab("/orders/1/{paper}"), bo.open_tab("/orders/2/{paper}"))
+    expect refused.is_visible("You have no order with that number.")
+    expect refused.texts(css("body")) == missing.texts(css("body"))
+  })
+}

@@ -7,6 +7,7 @@ import ./account_screen
 import ./labels_screen
 import ./lot_screen
 import ./lots_screen
+import ./map_screen
 import ./new_lot_screen
 import ./order_form
 import ./order_screen

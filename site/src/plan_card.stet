@@ -18,6 +18,9 @@ pub view PlanCard(number: Int, plan: PlanOutline?, may_plan: Bool) {
       <p class="muted">"Shuffle the plots into blocks, and number each packet by its plot."</p>
     }
     if may_plan { <DrawButton number={number} plan={plan}/> }
+    if plan is not none {
+      <a class="button" href="/orders/{number}/map"><Icon name={icons.map}/>"Map"</a>
+    }
   </div>
 }
 
