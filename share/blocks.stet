@@ -10,6 +10,9 @@ pub type BlockCount = Int where 1 <= it <= 20, "Enter from 1 to 20 blocks."
 // The block and the position in it are both counted from 0.
 pub fn plot_number(block: Int, position: Int) -> Int { (block + 1) * 1_000 + position + 1 }
 
+// The block that a plot is in, counted from 1.
+pub fn block_number(plot: Int) -> Int { plot / 1_000 }
+
 // The packet with this `number` is for the kind of plot that's `row` of an order's `line`.
 pub data Packet { key number: Int, line: Size, row: Size }
 

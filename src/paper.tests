@@ -1,8 +1,11 @@
 // What's printed or downloaded from a field plan.
+import calls { Edit }
+import csv
 import test_tabs { css }
 import server/scenarios { TestClient }
 import ./main { play }
 import ./ordering { Item }
+import ./varieties { VarietyDetails }
 import ./station {
   draw, items_of, order_of, place, plot_numbers, plots, record_test, remove_plan, set_items, tick,
   weigh_and_pack, with_one_lot, with_plan,
@@ -147,5 +150,86 @@ test "another researcher is refused the map and the labels, as for an order that
     (refused, missing) = (bo.open_tab("/orders/1/{paper}"), bo.open_tab("/orders/2/{paper}"))
     expect refused.is_visible("You have no order with that number.")
     expect refused.texts(css("body")) == missing.texts(css("body"))
+  })
+}
+
+// ## The field book
+
+const book_path = "/orders/1/field-book.csv"
+
+// Returns its lines after the header.
+fn book(client: TestClient) -> List<List<Text>> {
+  reply = client.get(book_path)
+  text = reply.body.strip_prefix("\u{feff}") else panic("Excel needs that mark")
+  expect reply.status() == 200
+    and text.starts_with(
+      "draw,plot,block,variety,length_m,width_m,live_seeds_per_m2,lot,germination,grams\r\n"
+    )
+
+  csv.rows(text, ',')[1..]
+}
+
+test "the field book has a line for each packet, and their seed once the order is packed"
+    with test_tabs {
+  play(() => {
+    (tom, ann, apex, a1) = with_two_rates()
+    expect ann.open_tab("/orders/1").attribute("Field book", "href") == book_path
+    expect ann.get(book_path).header("content-disposition").contains("order-1-draw-1.csv")
+
+    thin = are_thin(ann)
+    sown = List.filled_by(4, i => {
+      "1,{four_plots[i]},{1 + i / 2},Apex,2.00,1.50,{if thin[i] { 10_000 } else { 20_000 }}"
+    })
+
+    tick(tom, 1, apex)
+    expect book(ann).map(cells => cells.join(",")) == sown.map(start => "{start},,,")
+
+    weigh_and_pack(tom, 1)
+    packed = List.filled_by(4, i => "{sown[i]},A1,80.0,{if thin[i] { 75 } else { 150 }}")
+    expect book(tom).map(cells => cells.join(",")) == packed and station.on_hand(tom) == [4_550]
+    record_test(tom, a1, 60)
+    expect book(ann).map(cells => cells.join(",")) == packed
+  })
+}
+
+test "a spreadsheet reads a variety's name as one cell, and never as a formula" {
+  play(() => {
+    (tom, ann, apex, _) = with_two_rates()
+    (name, cell) =
+      each((`Apex, "improved"`, `Apex, "improved"`), ("=1+1", "'=1+1"), ("007", "'007"))
+    was = VarietyDetails { name: "Apex", species: "Tall fescue" }
+    _ = tom.send(Server.varieties.update(apex, Edit.of(was, VarietyDetails { ..was, name })))
+    expect book(ann).size == 4 and book(ann).all(cells => cells.size == 10 and cells[3] == cell)
+  })
+}
+
+test "the field book leaves out the gaps, and a canceled order's has no seed" {
+  play(() => {
+    (_, ann, variety_ids, _) = with_plan()
+    draw(ann, 1, 3)
+    set_items(ann, 1, items_of(variety_ids, [3, 0, 6]))
+    station.cancel(ann, 1)
+    numbers = plot_numbers(ann, 1)
+    expect book(ann).map(cells => cells.join(","))
+      == (numbers["Apex"][0] + numbers["Comet"][0]).sorted().map(number => {
+        name = if numbers["Apex"][0].has(number) { "Apex" } else { "Comet" }
+        "2,{number},{number / 1_000},{name},2.00,1.50,20000,,,"
+      })
+  })
+}
+
+test "another researcher is refused the field book, as for an order that doesn't exist" {
+  play(() => {
+    (_, ann, _, _) = with_plan()
+    if each(false, true) {
+      remove_plan(ann, 1)
+      expect ann.get(book_path).status() == 404 and ann.get(book_path).contains("no field plan")
+    }
+
+    bo = station.researcher("bo")
+    (refused, missing) = (bo.get(book_path), bo.get("/orders/2/field-book.csv"))
+    expect refused.status() == 404
+      and (refused.status(), refused.body) == (missing.status(), missing.body)
+    expect scenarios.anonymous().get(book_path).status() == 401
   })
 }

@@ -3,6 +3,7 @@ import server/backend
 import server/http
 import ./account
 import ./account_mail
+import ./field_book
 import ./lots
 import ./ordering
 import ./orders
@@ -25,6 +26,7 @@ pub fn config() -> http.Config {
 // A file's add_routes serves its queries and mutations.
 pub fn add(edit router: backend.Router) {
   account.add_routes(edit router)
+  field_book.add_route(edit router)
   lots.add_routes(edit router)
   ordering.add_routes(edit router)
   orders.add_routes(edit router)

@@ -20,6 +20,9 @@ pub view PlanCard(number: Int, plan: PlanOutline?, may_plan: Bool) {
     if may_plan { <DrawButton number={number} plan={plan}/> }
     if plan is not none {
       <a class="button" href="/orders/{number}/map"><Icon name={icons.map}/>"Map"</a>
+      <a class="button" href="/orders/{number}/field-book.csv" download="">
+        <Icon name={icons.download}/>"Field book"
+      </a>
     }
   </div>
 }

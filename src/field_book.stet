@@ -1,0 +1,61 @@
+// An order's field book, which is a spreadsheet with a line for each packet, in plot order.
+import calls
+import csv
+import error
+import server/backend { Request, User }
+import server/sheets
+import server/verbs { Verbs }
+import ../share/blocks
+import ./orders
+import ./orders { OrderPage }
+import ./sheet { Line }
+import ./state { State, database }
+
+pub fn add_route(edit router: backend.Router) {
+  router.read("GET /orders/:number/field-book.csv", (user: User, request: Request, number: Int) => {
+    database.read(request, db => {
+      (name, book) = file_for(user, db, number) catch calls.CallError(_) {
+        fail error.not_found("You have no order with that number, or it has no field plan.")
+      }
+
+      sheets.download(name, book)
+    })
+  })
+}
+
+// Returns the file's name too. It's made from the order's screen, so it shows nobody any more than
+// that does.
+pub fn file_for(user: User, db: State, number: Int) -> (Text, csv.Writer) {
+  order = orders.one(user, db, number)
+  plan = order.plan else fail calls.not_found()
+  ("order-{number}-draw-{plan.draw}.csv", write(order, plan.draw))
+}
+
+const header: List<Text> = [
+  "draw", "plot", "block", "variety", "length_m", "width_m", "live_seeds_per_m2", "lot",
+  "germination", "grams",
+]
+
+fn write(order: OrderPage, draw: Int) -> csv.Writer {
+  formats =
+    header.map(name => if name is "variety" | "lot" { csv.ColumnFormat.words } else { :general })
+  var book = csv.Writer.for_people(',', formats)
+  book.write_row(header)
+  for packet in blocks.packets_by_plot(order.lines.map(line => line.numbers)) {
+    line = order.lines[packet.line]
+    plots = line.plots[packet.row]
+    place: List<Text> = ["{draw}", "{packet.number}", "{blocks.block_number(packet.number)}"]
+    sown: List<Text> = [line.variety, "{plots.length}", "{plots.width}", "{plots.rate}"]
+    book.write_row(place + sown + seed_cells(order, line, packet.row))
+  }
+
+  book
+}
+
+// Until an order is packed, a test may change any of these.
+fn seed_cells(order: OrderPage, line: Line, row: Int) -> List<Text> {
+  if order.summary.stage is not :packed { return ["", "", ""] }
+  quality = line.quality else panic("a packed order has its lots' quality")
+  packets = line.packets else panic("a packed order has its weights")
+  [line.lot_code, "{quality.germination}", "{packets[row].grams}"]
+}
