@@ -23,6 +23,11 @@ pub fn Plan.shown_draw(self) -> Int? {
   if @blocks.is_empty() { none } else { @draw }
 }
 
+pub fn Plan.at(self, block: Int, position: Int) -> Kind? {
+  plots = try @blocks.get(block)
+  try plots.get(position)
+}
+
 pub fn Plan.numbers_of(self, variety_id: Str, row_count: Size) -> Numbers {
   if @blocks.is_empty() { return [] }
   var numbers = List.filled(row_count, List<Int>())

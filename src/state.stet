@@ -8,6 +8,7 @@ import ./line_rules
 import ./order { Order, OrderIndexes, Portion, Trial }
 import ./order_rules
 import ./plan { Plan }
+import ./plan_rules
 import ./roles
 import ./roles { Role }
 import ./seed { Entry, EntryIndexes, Lot, LotIndexes, Test, Variety, VarietyIndexes }
@@ -223,6 +224,30 @@ pub State is saved_state.Stored {
     )
     proved require kept_sources
 
+    kept_plans = tx.keeps_rule(
+      "only an open order's owner can change its plan",
+      plan_rules.only_own_open_ones_change(before, after, tx.user_id),
+    )
+    proved require kept_plans
+
+    kept_numbers = tx.keeps_rule(
+      "a variety that's ticked off keeps its plot numbers",
+      plan_rules.ticked_varieties_keep_their_plots(before, after),
+    )
+    proved require kept_numbers
+
+    kept_draws = tx.keeps_rule(
+      "a field is only reshuffled by a draw, which has the next number",
+      plan_rules.only_draws_reshuffle(before, after),
+    )
+    proved require kept_draws
+
+    kept_orders = tx.keeps_rule(
+      "drawing or removing a plan changes no order or lot",
+      plan_rules.draws_change_nothing_else(before, after),
+    )
+    proved require kept_orders
+
     takes_own_seed = order_rules.take_just_their_own_seed(before, after)
     tx.guard_rule("packing takes just the seed that the order holds", takes_own_seed)
     if not tx.skips_proof {
@@ -277,6 +302,12 @@ pub State is saved_state.Stored {
     proved require if before.goes_by_latest_tests() and checks.have_passed() {
       if are_tests_latest { after.goes_by_latest_tests() }
     }
+
+    are_plans_right = plan_rules.match_their_orders(before, after)
+    checks.guard_rule(
+      "a plan has a plot for each packet, shared equally among its blocks",
+      are_plans_right,
+    )
 
     are_varieties_known = seed_rules.lots_have_varieties(before, after)
     checks.guard_rule("a lot is of a known variety", are_varieties_known)

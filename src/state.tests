@@ -2,6 +2,7 @@
 // rule were weakened or removed.
 import ../share/packets { Packets, Quality }
 import ./order { Batch, PackedBatch, Packing, Portion, Stamp }
+import ./plan { Kind }
 import ./seed { LotDetails, Test }
 import ./station { day, plots }
 
@@ -372,4 +373,85 @@ test "an order with a tick isn't canceled, even by a change that clears it" {
   expect broken_rule_from(ticked, "tom", db => db.orders.put(1, each(copy with_tick, canceled)))
     .contains("isn't canceled")
   expect broken_rule("tom", db => db.orders.put(1, with_tick)).contains("isn't canceled")
+}
+
+// ## Field plans
+
+// Each block is written with an "a" for a plot of Apex, a "b" for one of Blaze, and "-" for a gap.
+fn plan_of(draw: Int, blocks: Str) -> Plan {
+  Plan {
+    draw,
+    blocks: blocks.words().list().map(letters => letters.bytes.map(letter => match letter {
+      'a' => some(Kind { variety_id: "apex", row: 0 })
+      'b' => some(Kind { variety_id: "blaze", row: 0 })
+      else => none
+    })),
+  }
+}
+
+fn with_plan(take state: State) -> State {
+  state.plans.put(1, plan_of(1, "a-a aa-"))
+  state
+}
+
+fn broken_by_plan(before: State, user_id: Str, draw: Int, blocks: Str) -> Text {
+  broken_rule_from(before, user_id, db => db.plans.put(1, plan_of(draw, blocks)))
+}
+
+test "only an open order's owner can change its plan" {
+  expect broken_by_plan(sample_state(), "ann", 1, "aa aa") == ""
+  expect broken_by_plan(sample_state(), each("bo", "tom"), 1, "aa aa").contains("change its plan")
+
+  var closed = with_plan(sample_state())
+  if each(true, false) {
+    force_pack(edit closed, 1, 150, 600)
+  } else {
+    stamp = Stamp { by: "tom", at: Moment.epoch() }
+    _ = closed.orders.update(1, order => { order.status = :canceled(stamp, "") })
+  }
+
+  expect broken_by_plan(closed, "ann", 2, "aaaa").contains("change its plan")
+  expect broken_by_plan(closed, "ann", 1, "").contains("change its plan")
+}
+
+test "a variety that's ticked off keeps its plot numbers" {
+  (draw, blocks) = each((1, ""), (2, "aaaa"), (2, "aa- aa-"))
+  expect broken_by_plan(with_plan(sample_state()), "ann", draw, blocks) == ""
+  expect broken_by_plan(with_plan(ticked_at(149)), "ann", draw, blocks).contains("its plot numbers")
+  expect broken_by_plan(ticked_at(150), "ann", 1, "aa aa").contains("its plot numbers")
+}
+
+test "a field is only reshuffled by a draw, which has the next number" {
+  planned = with_plan(sample_state())
+  (draw, blocks) = each((1, "aa- aa-"), (1, "aaaa"), (3, "aa aa"), (0, ""), (2, ""))
+  expect broken_by_plan(planned, "ann", draw, blocks).contains("only reshuffled")
+  expect broken_rule_from(planned, "ann", db => db.plans.remove(1)).contains("only reshuffled")
+
+  var removed = sample_state()
+  removed.plans.put(1, plan_of(1, ""))
+  expect broken_by_plan(removed, "ann", 1, "aa aa").contains("only reshuffled")
+}
+
+test "drawing or removing a plan changes no order, but a late entry does" {
+  (draw, blocks) = each((1, "a a"), (2, "a a"), (1, ""))
+  broken = broken_rule_from(with_plan(sample_state()), "ann", db => {
+    db.orders.put(1, order_for("ann", 2))
+    db.plans.put(1, plan_of(draw, blocks))
+  })
+
+  expect if (draw, blocks) == (1, "a a") {
+    broken == ""
+  } else {
+    broken.contains("no order or lot")
+  }
+}
+
+test "a plan has a plot for each packet, shared equally among its blocks" {
+  blocks = each("aaa", "aaaaa", "aaa a", "aaaa -", "aa aab", "a a a")
+  expect broken_by_plan(sample_state(), "ann", 1, blocks).contains("a plot for each packet")
+  expect broken_rule_from(
+    with_plan(sample_state()),
+    "ann",
+    db => db.orders.put(1, order_for("ann", 2)),
+  ).contains("a plot for each packet")
 }

@@ -1,0 +1,100 @@
+// What `State.rules` asks of the field plans. plan.stet is proved against this, so don't have
+// either one lay out or count plots with the other's helpers.
+import ./order { Order, Portion }
+import ./plan { Kind, Plan, keeps_counts }
+import ./seed_rules
+import ./state { State }
+
+// Whether `rule` is true of each plan that changes. It's given the order's number, the plan as it
+// was, and the plan as it is.
+fn all_plan_changes(before: State, after: State, rule: fn(Int, Plan, Plan) -> Bool) -> Bool {
+  after.plans.all_changes(before.plans, (number, was, changed) => {
+    rule(number, was else Plan {}, changed else Plan {})
+  })
+}
+
+// ## When a plan may change
+
+pub fn only_own_open_ones_change(before: State, after: State, user_id: Str) -> Bool {
+  all_plan_changes(before, after, (number, _, _) => {
+    before.orders.get(number) is some(order) and order.is_open() and order.owner_id == user_id
+  })
+}
+
+pub fn ticked_varieties_keep_their_plots(before: State, after: State) -> Bool {
+  all_plan_changes(before, after, (number, was, now) => {
+    order = before.orders.get(number) else return true
+    order.portions.all((id, portion) => portion.weighed is none or has_same_plots(was, now, id))
+  })
+}
+
+pub fn only_draws_reshuffle(before: State, after: State) -> Bool {
+  all_plan_changes(before, after, (number, was, now) => {
+    if now.blocks.is_empty() { return now.draw == was.draw }
+    if now.draw == was.draw + 1 { return true }
+    (some(earlier), some(order)) =
+      (before.orders.get(number), after.orders.get(number)) else return false
+    now.draw == was.draw and now.blocks.size == was.blocks.size and order.portions.all((id, _) => {
+      not keeps_counts(earlier.portions, order.portions, id) or has_same_plots(was, now, id)
+    })
+  })
+}
+
+// Lots, turns and weights all follow from the orders' rows and the lots'.
+pub fn draws_change_nothing_else(before: State, after: State) -> Bool {
+  all_plan_changes(before, after, (_, was, now) => {
+    (now.draw == was.draw and now.blocks.size == was.blocks.size)
+      or (after.orders.all_changes(before.orders, (_, _, _) => false)
+        and seed_rules.is_seed_untouched(before, after))
+  })
+}
+
+fn has_same_plots(was: Plan, now: Plan, variety_id: Str) -> Bool {
+  has_plots_of(now, was, variety_id) and has_plots_of(was, now, variety_id)
+}
+
+// Whether each plot that a variety has in `other` is for the same kind in `plan`.
+fn has_plots_of(plan: Plan, other: Plan, variety_id: Str) -> Bool {
+  for index, block in other.blocks {
+    for position, plot in block {
+      if plot?.variety_id == variety_id and plan.at(index, position) != plot { return false }
+    }
+  }
+
+  true
+}
+
+// ## What a plan has to be
+
+// This can be broken by editing a plan, or by editing its order.
+pub fn match_their_orders(before: State, after: State) -> Bool {
+  after.plans.all_changes(before.plans, (number, _, _) => matches_its_order(after, number))
+    and after.orders.all_changes(before.orders, (number, _, _) => matches_its_order(after, number))
+}
+
+fn matches_its_order(db: State, number: Int) -> Bool {
+  plan = db.plans.get(number) else return true
+  order = db.orders.get(number) else return false
+  plan.blocks.all(block => has_equal_share(block, order.portions, plan.blocks.size))
+}
+
+fn has_equal_share(block: [Kind?], portions: Map<Text, Portion>, block_count: Int) -> Bool {
+  var tally = Map<Kind, Int>()
+  for plot in block {
+    if plot is some(kind) { tally.get_or_insert(kind, 0) += 1 }
+  }
+
+  for variety_id, portion in portions {
+    for row in 0..portion.plots.size {
+      if not tally.has(Kind { variety_id, row }) { return false }
+    }
+  }
+
+  tally.all((kind, count) => count * block_count == packets_of(portions, kind))
+}
+
+// How many packets an order has for a kind of plot.
+fn packets_of(portions: Map<Text, Portion>, kind: Kind) -> Int {
+  portion = portions.get(kind.variety_id) else return 0
+  portion.plots.get(kind.row)?.count else 0
+}
