@@ -31,7 +31,10 @@ type OrderStep =
   | change(Wish)
   | cancel
   | move(at: Int, lot: Int)
+  | draw(blocks: Int)
+  | remove_plan
   | tick(at: Int)
+  | tick_unnumbered(at: Int)
   | clear_tick(at: Int)
   | clear_from_first_screen(at: Int)
   | pack
@@ -88,7 +91,7 @@ fn recent_order(edit rng: random.Rng, model: Model) -> Int {
 
 fn any_step(edit rng: random.Rng, model: Model) -> Step {
   lot = rng.below(model.lots.size)
-  match if model.orders.is_empty() { 0 } else { rng.below(43) } {
+  match if model.orders.is_empty() { 0 } else { rng.below(49) } {
     0..=7 => :place(rng.below(2), any_wish(edit rng))
     8..=14 => {
       germination = one_of(edit rng, [0, 50, 60, 60, 70, 80, 80, 100])
@@ -109,7 +112,7 @@ fn any_order_step(edit rng: random.Rng, model: Model, number: Int) -> OrderStep 
   portions = model.order(number).portions
   at = rng.below(portions.size)
   offered = model.best_lot(number, portions[at].variety, portions[at].count) else 0
-  match rng.below(21) {
+  match rng.below(28) {
     0..=4 => :change(any_wish(edit rng))
     5..=6 => :change(portions.map(it => (it.variety, it.count)))
     7 => :cancel
@@ -119,6 +122,9 @@ fn any_order_step(edit rng: random.Rng, model: Model, number: Int) -> OrderStep 
     16 => :clear_tick(at)
     17 => :clear_from_first_screen(at)
     18..=19 => :pack
+    20..=24 => :draw(one_of(edit rng, [1, 1, 2, portions[at].count]))
+    25 => :remove_plan
+    26 => :tick_unnumbered(at)
     else => :pack_from_first_screen
   }
 }
@@ -202,9 +208,19 @@ fn World.send(self, number: Int, step: OrderStep) {
     :cancel => owner.send(Server.ordering.cancel(Seen.of(screen.summary), ""))
     :move(at, lot) =>
       owner.send(Server.shortage.move(number, screen.lines[at].variety_id, @lot_ids[lot]))
-    :tick(at) => {
+    :draw(blocks) => station.draw(owner, number, blocks)
+    :remove_plan => station.remove_plan(owner, number)
+    :tick(at) | :tick_unnumbered(at) => {
       line = screen.lines[at]
-      @tom.send(Server.packing.tick(number, line.variety_id, Seen.of(batch_of(line))))
+      seen_numbers = Seen.of(if step is :tick(_) { line.numbers } else { List<List<Int>>() })
+      @tom.send(
+        Server.packing.tick(
+          number,
+          line.variety_id,
+          Seen.of(batch_of(line)),
+          seen_numbers: seen_numbers,
+        )
+      )
     }
     :clear_tick(at) => {
       line = screen.lines[at]
@@ -225,7 +241,10 @@ fn World.apply(edit self, number: Int, step: OrderStep) -> Bool {
     :change(wish) => @model.change(number, wish)
     :cancel => @model.cancel(number)
     :move(at, lot) => @model.move(number, at, lot)
-    :tick(at) => @model.tick(number, at)
+    :draw(blocks) => @model.replan(number, blocks)
+    :remove_plan => @model.replan(number, none)
+    :tick(at) => @model.tick(number, at, @model.order(number).portions[at].numbers)
+    :tick_unnumbered(at) => @model.tick(number, at, [])
     :clear_tick(at) => {
       shown = @model.order(number).portions[at].ticked else @model.weighings(number)[at]
       @model.clear_tick(number, at, shown)
@@ -253,7 +272,7 @@ fn World.weighing_in(self, line: Line) -> Weighing {
   Weighing { lot, count: line.plots[0].count, grams: line.packets?.first()?.grams }
 }
 
-fn World.compare_order(self, number: Int) {
+fn World.compare_order(edit self, number: Int) {
   order = @model.order(number)
   screen = @researchers[order.owner].send(Server.orders.one(number))
   (stage, weighings): (Stage, List<Weighing>) = match order.status {
@@ -265,6 +284,9 @@ fn World.compare_order(self, number: Int) {
   }
 
   expect (screen.summary.stage, screen.lines.map(line => @weighing_in(line))) == (stage, weighings)
+  expect screen.plan?.block_sizes.size == order.blocks
+  expect screen.plan?.draw == order.blocks.map(_ => order.draws)
+  expect @model.accept_numbers(number, screen.lines.map(line => line.numbers.flat_map(row => row)))
   if order.status is not :open { return }
   for at, portion in order.portions {
     line = screen.lines[at]
@@ -285,7 +307,7 @@ test "the server agrees with a plain model of the station" (seed: u32) with scen
   set_time_limit(5m)
   play(() => {
     var world = World(), rng = random.new(seed)
-    for _ in 0..60 {
+    for _ in 0..70 {
       world.take(any_step(edit rng, world.model))
       for lot in 0..world.lot_ids.size { world.compare_lot(lot) }
       for number in 1..=world.model.orders.size { world.compare_order(number) }

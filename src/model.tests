@@ -19,11 +19,25 @@ pub data ModelLot {
 // `count` packets of `grams` each, from the lot at that index.
 pub data Weighing { lot: Int, count: Int, grams: Int? }
 
-pub data ModelPortion { variety: Text, lot: Int, count: Int, ticked: Weighing? = none }
+// `numbers` is empty without a plan, and until `accept_numbers` has been told of the server's.
+pub data ModelPortion {
+  variety: Text,
+  lot: Int,
+  count: Int,
+  ticked: Weighing? = none,
+  numbers: List<Int> = [],
+}
 
 pub type ModelStatus = open | packed(List<Weighing>) | canceled
 
-pub data ModelOrder { owner: Int, portions: List<ModelPortion>, status: ModelStatus = :open }
+// `blocks` is none without a plan.
+pub data ModelOrder {
+  owner: Int,
+  portions: List<ModelPortion>,
+  status: ModelStatus = :open,
+  draws: Int = 0,
+  blocks: Int? = none,
+}
 
 // How many plots of each variety an order is for. Each plot wants 60,000 live seeds.
 pub type Wish = List<(Text, Int)>
@@ -148,7 +162,13 @@ fn Model.ask(edit self, number: Int, order: ModelOrder, wish: Wish) -> Bool {
     earlier = order.portions.first_where(it => it.variety == variety)
     kept_lot = if earlier?.count == count { earlier?.lot } else { none }
     lot = kept_lot else (@best_lot(number, variety, count) else return false)
-    portions.push(ModelPortion { variety, lot, count, ticked: earlier?.ticked })
+    if order.blocks is some(blocks) {
+      is_ticked_and_changed = earlier?.ticked is not none and earlier?.count != count
+      if count % blocks != 0 or is_ticked_and_changed { return false }
+    }
+
+    numbers = if earlier is some(kept) and kept.count == count { kept.numbers } else { [] }
+    portions.push(ModelPortion { variety, lot, count, ticked: earlier?.ticked, numbers })
   }
 
   @save(number, ModelOrder { ..order, portions })
@@ -172,8 +192,9 @@ pub fn Model.move(edit self, number: Int, at: Int, lot: Int) -> Bool {
   true
 }
 
-pub fn Model.tick(edit self, number: Int, at: Int) -> Bool {
+pub fn Model.tick(edit self, number: Int, at: Int, shown_numbers: [Int]) -> Bool {
   order = @order(number)
+  if shown_numbers != order.portions[at].numbers { return false }
   if order.status is not :open or not @fits(order.portions[at].lot, number) { return false }
   if order.portions[at].ticked is some(ticked) and ticked.lot != order.portions[at].lot {
     return false
@@ -203,5 +224,51 @@ pub fn Model.pack(edit self, number: Int, shown: [Weighing]) -> Bool {
   }
 
   @save(number, ModelOrder { ..order, status: :packed(weighings) })
+  true
+}
+
+// Draws a plan of that many blocks, or removes the plan if that's none.
+pub fn Model.replan(edit self, number: Int, blocks: Int?) -> Bool {
+  edit order = @orders[number - 1]
+  if order.status is not :open { return false }
+  if blocks is none and order.blocks is none { return true }
+  if order.portions.any(it => it.ticked is not none) { return false }
+  if blocks is some(count) {
+    if order.portions.any(it => it.count % count != 0) { return false }
+    order.draws += 1
+  }
+
+  order.blocks = blocks
+  for edit portion in order.portions { portion.numbers = [] }
+  true
+}
+
+// The model can't foretell a shuffle. So it's given each variety's numbers, and returns whether a
+// shuffle could have led to them.
+pub fn Model.accept_numbers(edit self, number: Int, given: [List<Int>]) -> Bool {
+  edit order = @orders[number - 1]
+  blocks = order.blocks else return given.all(numbers => numbers.is_empty())
+  used = order.portions.flat_map(it => it.numbers)
+  var fresh = List<Int>()
+  for at, edit portion in order.portions {
+    if portion.numbers.is_empty() {
+      portion.numbers = given[at]
+      fresh.extend(given[at])
+    }
+
+    if given[at] != portion.numbers or given[at].size != portion.count { return false }
+  }
+
+  for block in 1..=blocks {
+    if given.any(numbers => numbers.count(it => it / 1_000 == block) * blocks != numbers.size) {
+      return false
+    }
+
+    unused = List.filled_by(20, i => block * 1_000 + 1 + i).filter(it => not used.has(it))
+    if fresh.filter(it => it / 1_000 == block).sorted() != unused[..fresh.size / blocks] {
+      return false
+    }
+  }
+
   true
 }
