@@ -9,11 +9,12 @@ import ./order { Batch }
 import ./ordering { Item }
 import ./people { invited }
 import ./station {
-  add_lot, add_variety, order_of, place, plots, record_test, researcher, set_count, technician,
+  add_lot, add_variety, draw, tick, order_of, place, plots, record_test, researcher, set_count,
+  technician,
 }
+import ./planning
 import ./shortage
 import ./packing
-import ./orders
 import ./stock
 
 // This fails if a user can see or change what's another's, or use what's only for staff. It finds
@@ -73,9 +74,30 @@ test "a researcher can't tell what another's order is for, or how its plots are 
   })
 }
 
+test "a researcher can't tell how another's field is planned" with scenarios {
+  set_time_limit(5m)
+  two_worlds.run(play, worlds => {
+    (tom, ann, bo) = (technician(), researcher(), researcher("bo"))
+    apex = add_variety(tom, "Apex")
+    a1 = add_lot(tom, apex, "A1", 5_000)
+    draw(ann, place(ann, apex, 4), 2)
+    _ = worlds.secretly_either(
+      owner: ann,
+      outsiders: [copy bo, anonymous()],
+      () => ann.post_call(Server.planning.draw(1, Seen.of(some(1)), 4)),
+      () => ann.post_call(Server.planning.remove(1, Seen.of(1))),
+    )
+    draw(bo, place(bo, apex, 1, "Drought trial"), 1)
+    meddle(bo, apex, a1)
+  })
+}
+
 // Tries, on order 1, the calls that two_worlds can't make up by itself.
 fn meddle(outsider: TestClient, variety_id: Str, lot_id: Str) {
   for client in [copy outsider, anonymous()] {
+    _ = client.post_call(Server.planning.draw(1, Seen.of(none), 1))
+    _ = client.post_call(Server.planning.remove(1, Seen.of(1)))
+    _ = client.get("/orders/1/field-book.csv")
     _ = client.post_call(Server.shortage.move(1, variety_id, lot_id))
     _ = client.post_call(Server.packing.tick(1, variety_id, Seen.of(Batch { lot_id, packets: [] })))
     _ = client.post_call(Server.packing.pack(Seen.of(packing.Weights { number: 1, batches: [] })))
@@ -102,18 +124,25 @@ fn set_up_users(name: Str) -> Customer {
   expect signed_out.post("/_calls/sign_out", "").status() == 204
   ((clerk, _), (leaver, leaver_id)) =
     (invited("clerk-{name}", :technician), invited("left-{name}", :technician))
+  admin.send(Server.people.set_role(invited("promoted-{name}").1, :technician))
 
   // The seed is everyone's, so it doesn't carry the name by which the test knows a leak.
   initial = name.first_bytes(1)
   variety_id = add_variety(admin, "Variety {initial}")
   old_lot = add_lot(admin, variety_id, "Old {initial}", 600, harvest_year: 2020)
   new_lot = add_lot(admin, variety_id, "New {initial}", 5_000)
-  numbers = [1, 2].map(i => place(user, variety_id, 2, "Trial {i} of {name}"))
+
+  // The search makes up its cancellation from the first order, so that one mustn't have a tick.
+  (unticked, ticked) = (
+    place(user, variety_id, 1, "Trial 1 of {name}"),
+    place(user, variety_id, 2, "Trial 2 of {name}"),
+  )
+  draw(user, unticked, 1)
+  set_count(user, unticked, 2)
   record_test(admin, old_lot, 20)
-  user.send(Server.shortage.move(numbers[0], variety_id, new_lot))
-  set_count(user, numbers[0], 3)
-  batch = admin.send(Server.orders.one(numbers[0])).weights.batches[0]
-  admin.send(Server.packing.tick(numbers[0], variety_id, Seen.of(batch)))
+  user.send(Server.shortage.move(ticked, variety_id, new_lot))
+  draw(user, ticked, 2)
+  tick(admin, ticked, variety_id)
   admin.send(Server.stock.reweigh(new_lot, Seen.of(5_000), 900, ""))
   Customer {
     people: [user],
