@@ -9,26 +9,21 @@ import ../share/blocks
 import ./orders
 import ./orders { OrderPage }
 import ./sheet { Line }
-import ./state { State, database }
+import ./state { database }
 
+// The book is made from the order's screen alone, so privacy.stet's proof of that covers this too.
 pub fn add_route(edit router: backend.Router) {
   router.read("GET /orders/:number/field-book.csv", (user: User, request: Request, number: Int) => {
     database.read(request, db => {
-      (name, book) = file_for(user, db, number) catch calls.CallError(_) {
-        fail error.not_found("You have no order with that number, or it has no field plan.")
-      }
-
-      sheets.download(name, book)
+      order = orders.one(user, db, number) catch calls.CallError(_) { fail no_book() }
+      plan = order.plan else fail no_book()
+      sheets.download("order-{number}-draw-{plan.draw}.csv", write(order, plan.draw))
     })
   })
 }
 
-// Returns the file's name too. It's made from the order's screen, so it shows nobody any more than
-// that does.
-pub fn file_for(user: User, db: State, number: Int) -> (Text, csv.Writer) {
-  order = orders.one(user, db, number)
-  plan = order.plan else fail calls.not_found()
-  ("order-{number}-draw-{plan.draw}.csv", write(order, plan.draw))
+fn no_book() -> error.Error {
+  error.not_found("You have no order with that number, or it has no field plan.")
 }
 
 const header: List<Text> = [

@@ -87,6 +87,9 @@ export mutation change(
     }
   }
 
+  // It isn't a draw, and doesn't remove a plan.
+  claim db.plan(number).shown_draw() == (old db).plan(number).shown_draw()
+
   // The reply is what was typed, and not what was there before.
   claim every was: Request {
     every typed: Request {

@@ -70,6 +70,12 @@ export query one(user: User, db: State, number: Int) -> OrderPage {
     result.weights.number == number and result.weights.are_of(db, saved)
   }
 
+  claim if succeeds {
+    every line in result.lines {
+      line.numbers == db.plan(number).numbers_of(line.variety_id, line.plots.size)
+    }
+  }
+
   order = access.order(db, user, number, :read)
   (supply, plan) = (Supply(db), db.plan(number))
   lines = sheet.with_numbers(sheet.lines_of(db, supply, number, order), plan)

@@ -61,6 +61,12 @@ export mutation tick(
       and ticked.batch(lot) == seen.value
   }
 
+  // The plot numbers that they saw are the variety's too.
+  claim if succeeds {
+    db.orders.row(number)?.portions.get(variety_id) is some(ticked)
+      and seen_numbers.value == db.plan(number).numbers_of(variety_id, ticked.plots.size)
+  }
+
   var order = access.order(db, User.of_staff(staff), number, :pack)
   portion = access.portion(order, variety_id)
   check_no_other_seed(db, variety_id, portion)

@@ -1,7 +1,9 @@
 // What's saved about an order's field plan, and how its plots are laid out.
 import random { Rng }
 import ../share/blocks { BlockCount, max_block_size, plot_number }
+import ../share/packets { Plots }
 import ./order { Portion }
+import ./plan_rules
 
 // A kind of plot, which is a row of its variety's `plots`.
 pub data Kind { variety_id: Text, row: Int }
@@ -28,11 +30,40 @@ pub fn Plan.at(self, block: Int, position: Int) -> Kind? {
   try plots.get(position)
 }
 
+// Whether these are the numbers of different plots of this kind, in order, and all under `limit`.
+spec fn Plan.are_plots_of(self, kind: Kind, numbers: [Int], limit: Int) -> Bool {
+  numbers.strictly_sorted((a, b) => a < b) and every number in numbers {
+    number < limit and @at(number / 1_000 - 1, number % 1_000 - 1) == kind
+  }
+}
+
+// Each row has as many numbers as the plan has plots of its kind, so none is left out.
 pub fn Plan.numbers_of(self, variety_id: Str, row_count: Size) -> Numbers {
+  claim result.size == if @blocks.is_empty() { 0 } else { row_count }
+  claim every row, listed in result {
+    kind = Kind { variety_id, row }
+    listed.size == @blocks.sum(it => it.count_of(some(kind)))
+      and @are_plots_of(kind, listed, plot_number(@blocks.size, 0))
+  }
+
   if @blocks.is_empty() { return [] }
   var numbers = List.filled(row_count, List<Int>())
   for index, block in @blocks {
+    invariant numbers.size == row_count and every row, listed in numbers {
+      kind = Kind { variety_id, row }
+      listed.size == @blocks[..index].sum(it => it.count_of(some(kind)))
+        and @are_plots_of(kind, listed, plot_number(index, 0))
+    }
+
     for position, plot in block {
+      invariant numbers.size == row_count and every row, listed in numbers {
+        kind = Kind { variety_id, row }
+        listed.size
+            == @blocks[..index].sum(it => it.count_of(some(kind)))
+              + block[..position].count_of(some(kind))
+          and @are_plots_of(kind, listed, plot_number(index, position))
+      }
+
       kind = plot else continue
       if kind.variety_id == variety_id { numbers[kind.row].push(plot_number(index, position)) }
     }
@@ -50,6 +81,9 @@ pub fn Plan.redrawn(
   block_count: BlockCount,
   edit rng: Rng,
 ) -> Plan {
+  claim result.draw == @draw + 1 and result.blocks.size == block_count
+  claim if plan_rules.do_divide(portions, block_count) { plan_rules.is_plan_for(result, portions) }
+
   empty = Plan { draw: @draw + 1, blocks: List<Block>.filled(block_count, []) }
   empty.refitted(Map(), portions, edit rng)
 }
@@ -61,17 +95,66 @@ pub fn Plan.refitted(
   portions: Map<Text, Portion>,
   edit rng: Rng,
 ) -> Plan {
+  claim result.draw == @draw and result.blocks.size == @blocks.size
+  claim if plan_rules.is_plan_for(self, earlier) and plan_rules.do_divide(portions, @blocks.size) {
+    plan_rules.is_plan_for(result, portions)
+  }
+
+  claim every variety_id: Text {
+    if keeps_counts(earlier, portions, variety_id) {
+      plan_rules.are_same_plots(self, result, variety_id)
+    }
+  }
+
   block_count = @block_count() else return self
-  newcomers = newcomers_to_each(earlier, portions, block_count)
   var blocks = List<Block>()
-  for block in @blocks {
-    var shuffled = copy newcomers
-    rng.shuffle(edit shuffled)
-    filled = fill(vacate(block, earlier, portions), shuffled)
-    blocks.push(Block.of(filled) else panic("the order fits its blocks"))
+  for done, block in @blocks {
+    invariant blocks.size == done
+    invariant every i in 0..done {
+      is_refit(@blocks[i], blocks[i], earlier, portions, block_count)
+    }
+
+    blocks.push(refit_block(block, earlier, portions, block_count, edit rng))
   }
 
   Plan { ..self, blocks }
+}
+
+spec fn is_refit(
+  was: [Kind?],
+  now: [Kind?],
+  earlier: Map<Text, Portion>,
+  portions: Map<Text, Portion>,
+  block_count: Int,
+) -> Bool {
+  has_share = if plan_rules.is_share_of(was, earlier, block_count)
+      and plan_rules.do_divide(portions, block_count) {
+    plan_rules.is_share_of(now, portions, block_count)
+  }
+
+  has_share and now.size >= was.size and every position, plot in now {
+    before = if position < was.size { was[position] } else { none }
+    plot == before or not (is_kept(plot, earlier, portions) or is_kept(before, earlier, portions))
+  }
+}
+
+fn refit_block(
+  block: Block,
+  earlier: Map<Text, Portion>,
+  portions: Map<Text, Portion>,
+  block_count: BlockCount,
+  edit rng: Rng,
+) -> Block {
+  claim is_refit(block, result, earlier, portions, block_count)
+
+  var newcomers = newcomers_to_each(earlier, portions, block_count)
+  rng.shuffle(edit newcomers)
+  Block.of(fill(vacate(block, earlier, portions), newcomers))
+    else panic("the order fits its blocks")
+}
+
+fn is_kept(plot: Kind?, earlier: Map<Text, Portion>, portions: Map<Text, Portion>) -> Bool {
+  plot is some(kind) and keeps_counts(earlier, portions, kind.variety_id)
 }
 
 // Whether a variety is in both, with the same list of counts.
@@ -80,6 +163,13 @@ pub fn keeps_counts(
   portions: Map<Text, Portion>,
   variety_id: Str,
 ) -> Bool {
+  // The code and its rules both call this, so only this claim would see a slip here.
+  claim result
+    == (earlier.get(variety_id) is some(a)
+      and portions.get(variety_id) is some(b)
+      and a.plots.size == b.plots.size
+      and every row, plots in a.plots { plots.count == b.plots[row].count })
+
   was = earlier.get(variety_id) else return false
   now = portions.get(variety_id) else return false
   was.plots.map(plots => plots.count) == now.plots.map(plots => plots.count)
@@ -91,15 +181,58 @@ fn newcomers_to_each(
   portions: Map<Text, Portion>,
   block_count: BlockCount,
 ) -> List<Kind> {
+  claim every kind: Kind {
+    result.count_of(kind) == new_share(kind, earlier, portions, block_count)
+  }
+
   var newcomers = List<Kind>()
   for variety_id, portion in portions {
-    if keeps_counts(earlier, portions, variety_id) { continue }
-    for row, plots in portion.plots {
-      newcomers.append(List.filled(plots.count / block_count, Kind { variety_id, row }))
+    invariant every kind: Kind {
+      newcomers.count_of(kind)
+        == if _rest.has(kind.variety_id) {
+          0
+        } else {
+          new_share(kind, earlier, portions, block_count)
+        }
     }
+
+    if keeps_counts(earlier, portions, variety_id) { continue }
+    newcomers.append(share_of(variety_id, portion.plots, block_count))
   }
 
   newcomers
+}
+
+spec fn new_share(
+  kind: Kind,
+  earlier: Map<Text, Portion>,
+  portions: Map<Text, Portion>,
+  block_count: BlockCount,
+) -> Int {
+  if is_kept(kind, earlier, portions) {
+    0
+  } else {
+    plan_rules.packets_of(portions, kind) / block_count
+  }
+}
+
+fn share_of(variety_id: Str, all_plots: [Plots], block_count: BlockCount) -> List<Kind> {
+  claim every kind: Kind {
+    is_listed = kind.variety_id == variety_id and 0 <= kind.row < all_plots.size
+    result.count_of(kind) == if is_listed { all_plots[kind.row].count / block_count } else { 0 }
+  }
+
+  var share = List<Kind>()
+  for row, plots in all_plots {
+    invariant every kind: Kind {
+      is_done = kind.variety_id == variety_id and 0 <= kind.row < row
+      share.count_of(kind) == if is_done { all_plots[kind.row].count / block_count } else { 0 }
+    }
+
+    share.append(List.filled(plots.count / block_count, Kind { variety_id, row }))
+  }
+
+  share
 }
 
 // Leaves a gap wherever a variety gives up its numbers.
@@ -108,17 +241,28 @@ fn vacate(
   earlier: Map<Text, Portion>,
   portions: Map<Text, Portion>,
 ) -> List<Kind?> {
-  block.map(plot => {
-    if plot is some(kind) and keeps_counts(earlier, portions, kind.variety_id) {
-      plot
-    } else {
-      none
-    }
-  })
+  claim every kind: Kind {
+    result.count_of(some(kind))
+      == if is_kept(kind, earlier, portions) { block.count_of(some(kind)) } else { 0 }
+  }
+
+  block.map(plot => if is_kept(plot, earlier, portions) { plot } else { none })
 }
 
 // The newcomers take the first gaps, and any that are left go at the end.
 fn fill(block: [Kind?], newcomers: [Kind]) -> List<Kind?> {
+  claim every kind: Kind {
+    result.count_of(some(kind)) == block.count_of(some(kind)) + newcomers.count_of(kind)
+  }
+
+  claim result.size >= block.size and every i, plot in result {
+    if i < block.size and block[i] is not none {
+      plot == block[i]
+    } else {
+      plot is none or any kind in newcomers { plot == kind }
+    }
+  }
+
   var filled = List<Kind?>(), placed = 0
   for plot in block {
     if plot is none and placed < newcomers.size {

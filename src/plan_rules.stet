@@ -49,12 +49,30 @@ pub fn draws_change_nothing_else(before: State, after: State) -> Bool {
   })
 }
 
+// Whether each plot that a variety has in either is for the same kind in both.
+pub spec fn are_same_plots(was: Plan, now: Plan, variety_id: Str) -> Bool {
+  every block: Int {
+    every position: Int {
+      (a, b) = (was.at(block, position), now.at(block, position))
+      if a?.variety_id == variety_id or b?.variety_id == variety_id { a == b }
+    }
+  }
+}
+
 fn has_same_plots(was: Plan, now: Plan, variety_id: Str) -> Bool {
+  claim result == are_same_plots(was, now, variety_id)
+
   has_plots_of(now, was, variety_id) and has_plots_of(was, now, variety_id)
 }
 
 // Whether each plot that a variety has in `other` is for the same kind in `plan`.
 fn has_plots_of(plan: Plan, other: Plan, variety_id: Str) -> Bool {
+  claim result == every index, block in other.blocks {
+    every position, plot in block {
+      plot?.variety_id != variety_id or plan.at(index, position) == plot
+    }
+  }
+
   for index, block in other.blocks {
     for position, plot in block {
       if plot?.variety_id == variety_id and plan.at(index, position) != plot { return false }
@@ -66,26 +84,79 @@ fn has_plots_of(plan: Plan, other: Plan, variety_id: Str) -> Bool {
 
 // ## What a plan has to be
 
+pub spec fn do_divide(portions: Map<Text, Portion>, block_count: Int) -> Bool {
+  block_count >= 1 and every _, portion in portions {
+    every plots in portion.plots { plots.count % block_count == 0 }
+  }
+}
+
+// Whether a block has an equal share of the packets for each kind of plot, and no others.
+pub spec fn is_share_of(block: [Kind?], portions: Map<Text, Portion>, block_count: Int) -> Bool {
+  every kind: Kind {
+    block.count_of(some(kind)) * block_count == packets_of(portions, kind)
+  }
+}
+
+pub spec fn is_plan_for(plan: Plan, portions: Map<Text, Portion>) -> Bool {
+  every block in plan.blocks { is_share_of(block, portions, plan.blocks.size) }
+}
+
+pub spec fn is_right_at(db: State, number: Int) -> Bool {
+  plan = db.plans.row(number) else return true
+  db.orders.row(number) is some(order) and is_plan_for(plan, order.portions)
+}
+
+pub spec fn are_all_right(db: State) -> Bool {
+  every number: Int { is_right_at(db, number) }
+}
+
 // This can be broken by editing a plan, or by editing its order.
 pub fn match_their_orders(before: State, after: State) -> Bool {
+  // At a start every row is new, and a plain walk checks each plan just once.
+  if before.orders.size() == 0 { return all_match_their_orders(after) }
+
   after.plans.all_changes(before.plans, (number, _, _) => matches_its_order(after, number))
     and after.orders.all_changes(before.orders, (number, _, _) => matches_its_order(after, number))
 }
 
+fn all_match_their_orders(db: State) -> Bool {
+  claim if result { are_all_right(db) }
+
+  db.plans.all().keys().all(number => matches_its_order(db, number))
+}
+
 fn matches_its_order(db: State, number: Int) -> Bool {
+  claim result == is_right_at(db, number)
+
   plan = db.plans.get(number) else return true
   order = db.orders.get(number) else return false
   plan.blocks.all(block => has_equal_share(block, order.portions, plan.blocks.size))
 }
 
 fn has_equal_share(block: [Kind?], portions: Map<Text, Portion>, block_count: Int) -> Bool {
+  claim if block_count >= 1 { result == is_share_of(block, portions, block_count) }
+
   var tally = Map<Kind, Int>()
-  for plot in block {
+  for done, plot in block {
+    invariant every kind: Kind {
+      (tally.get(kind) else 0) == block[..done].count_of(some(kind))
+    }
+
+    invariant every _, count in tally { count >= 1 }
+
     if plot is some(kind) { tally.get_or_insert(kind, 0) += 1 }
   }
 
   for variety_id, portion in portions {
+    invariant every kind: Kind {
+      _rest.has(kind.variety_id) or packets_of(portions, kind) == 0 or tally.has(kind)
+    }
+
     for row in 0..portion.plots.size {
+      invariant every kind: Kind {
+        if kind.variety_id == variety_id and 0 <= kind.row < row { tally.has(kind) }
+      }
+
       if not tally.has(Kind { variety_id, row }) { return false }
     }
   }
@@ -94,7 +165,7 @@ fn has_equal_share(block: [Kind?], portions: Map<Text, Portion>, block_count: In
 }
 
 // How many packets an order has for a kind of plot.
-fn packets_of(portions: Map<Text, Portion>, kind: Kind) -> Int {
+pub fn packets_of(portions: Map<Text, Portion>, kind: Kind) -> Int {
   portion = portions.get(kind.variety_id) else return 0
   portion.plots.get(kind.row)?.count else 0
 }

@@ -19,6 +19,11 @@ export mutation draw(
   seen: Seen<Int?>,
   block_count: BlockCount,
 ) {
+  claim if succeeds {
+    db.plan(number).draw == (old db).plan(number).draw + 1
+      and db.plan(number).blocks.size == block_count
+  }
+
   order = access.order(db, user, number, :plan)
   check_no_ticks(db, order)
   saved = db.plan(number)
@@ -33,6 +38,8 @@ export mutation draw(
 }
 
 export mutation remove(user: User, edit db: State, number: Int, seen: Seen<Int>) {
+  claim if succeeds { db.plan(number).blocks.is_empty() }
+
   order = access.order(db, user, number, :plan)
   saved = db.plan(number)
   shown = saved.shown_draw() else return

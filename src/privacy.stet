@@ -4,6 +4,7 @@
 import calls { Edit, Seen }
 import server/backend { Tx, User }
 import server/private_rows { Private }
+import ../share/blocks { BlockCount }
 import ./access
 import ./account
 import ./lots
@@ -12,6 +13,8 @@ import ./ordering
 import ./ordering { Request }
 import ./orders
 import ./orders { Summary }
+import ./plan { Plan }
+import ./planning
 import ./seed { Remark }
 import ./shortage
 import ./state { State }
@@ -21,7 +24,7 @@ import ./varieties
 import ./waiting
 
 // What the order `number` might have been instead.
-pub data Secret { number: Int, order: Order, trial: Private<Trial> }
+pub data Secret { number: Int, order: Order, trial: Private<Trial>, plan: Plan }
 
 // The rule. It doesn't call access.stet, or a slip there would change it along with the code.
 spec fn should_look_alike(a: State, b: State, user: User, number: Int) -> Bool {
@@ -43,6 +46,7 @@ fn with_secret(db: State, secret: Secret) -> State {
   var other = copy db
   other.orders.put(secret.number, secret.order)
   other.trials.put(secret.number, secret.trial)
+  other.plans.put(secret.number, secret.plan)
   other
 }
 
@@ -138,21 +142,27 @@ pub fn order_list(db: State, user: User, secret: Secret) -> ProofOnly<Bool> {
   is_blind(db, user, secret, rows => orders.list(user, rows))
 }
 
+pub fn plan_in_form(db: State, user: User, secret: Secret, number: Int) -> ProofOnly<Bool> {
+  claim succeeds and result
+
+  is_blind(db, user, secret, rows => planning.block_count_of(user, rows, number))
+}
+
 // ## Mutations
 
 // Makes a change to a copy of the rows. It returns the reply, and what was saved in the order
-// `number`, since the user may be able to read that afterward.
+// `number` and its plan, since the user may be able to read those afterward.
 inline fn dry_run<T, E>(
   db: State,
   tx: Tx,
   number: Int,
   change: fn(edit State, edit Tx) -> T fails E,
-) -> (T, Order?) {
+) -> (T, Order?, Plan) {
   var changed = copy db, own_tx = copy tx
 
   // allow(lost-edit): Only a proof looks at the outcome.
   reply = change(edit changed, edit own_tx)
-  (reply, changed.orders.get(number))
+  (reply, changed.orders.get(number), changed.plan(number))
 }
 
 pub fn placing(db: State, tx: Tx, user: User, secret: Secret, request: Request) -> ProofOnly<Bool> {
@@ -211,5 +221,36 @@ pub fn moving(
 
   is_blind(db, user, secret, rows => dry_run(rows, tx, number, (draft, own_tx) => {
     shortage.move(user, edit draft, edit own_tx, number, variety_id, lot_id)
+  }))
+}
+
+pub fn drawing(
+  db: State,
+  tx: Tx,
+  user: User,
+  secret: Secret,
+  number: Int,
+  seen: Seen<Int?>,
+  block_count: BlockCount,
+) -> ProofOnly<Bool> {
+  claim succeeds and result
+
+  is_blind(db, user, secret, rows => dry_run(rows, tx, number, (draft, own_tx) => {
+    planning.draw(user, edit draft, edit own_tx, number, seen, block_count)
+  }))
+}
+
+pub fn removing_plan(
+  db: State,
+  tx: Tx,
+  user: User,
+  secret: Secret,
+  number: Int,
+  seen: Seen<Int>,
+) -> ProofOnly<Bool> {
+  claim succeeds and result
+
+  is_blind(db, user, secret, rows => dry_run(rows, tx, number, (draft, _) => {
+    planning.remove(user, edit draft, number, seen)
   }))
 }

@@ -91,6 +91,7 @@ pub spec fn State.is_no_newer(self, entry_id: Str) -> Bool {
 
 pub proof fn new_state_is_valid() {
   claim State {}.is_valid() and State {}.goes_by_latest_tests()
+  claim plan_rules.are_all_right(State {})
 }
 
 // No order is ever removed, so no number is used twice.
@@ -286,6 +287,7 @@ pub State is saved_state.Stored {
     if not tx.skips_proof {
       proved require if before.is_valid() { after.is_valid() }
       proved require if before.goes_by_latest_tests() { after.goes_by_latest_tests() }
+      proved require if plan_rules.are_all_right(before) { plan_rules.are_all_right(after) }
     }
   }
 
@@ -308,6 +310,9 @@ pub State is saved_state.Stored {
       "a plan has a plot for each packet, shared equally among its blocks",
       are_plans_right,
     )
+    proved require if plan_rules.are_all_right(before) and checks.have_passed() {
+      if are_plans_right { plan_rules.are_all_right(after) }
+    }
 
     are_varieties_known = seed_rules.lots_have_varieties(before, after)
     checks.guard_rule("a lot is of a known variety", are_varieties_known)
