@@ -1,5 +1,6 @@
 #!/usr/bin/env python3
-"""Takes the largest order that the app allows through the built server, from placing to packing."""
+"""Takes the largest order and the largest field plan through the built server, from placing to packing."""
+import csv
 import http.cookiejar
 import json
 import os
@@ -12,6 +13,8 @@ import uuid
 
 VARIETIES = 200
 KINDS_OF_PLOT = 20
+BLOCKS = 20
+BLOCK_SIZE = 999
 URL = os.environ["URL"]
 LOGIN = {"email": "manager@example.com", "password": "a-long-password"}
 
@@ -61,6 +64,34 @@ def order_and_pack():
         call("packing/tick", number=number, variety_id=line["variety_id"], seen=batch)
     call("packing/pack", seen=order["weights"])
     assert [lot["grams"] for lot in call("lots/list")] == [2_000_000] * VARIETIES
+    return [item["variety_id"] for item in items]
+
+
+def plan_and_pack(variety_ids):
+    # Every plot of a block is of a kind of its own, and each variety has five but the last.
+    kind = {"length": 2, "width": 1.5, "count": BLOCKS, "rate": 20_000}
+    items = [{"variety_id": variety_id, "plots": [kind] * 5} for variety_id in variety_ids]
+    items[-1]["plots"] = [kind] * 4
+    request = {"trial_name": "Full field", "sow_on": "2999-01-01", "note": "", "items": items}
+    number = call("ordering/place", request=request)
+    call("planning/draw", number=number, seen=None, block_count=BLOCKS)
+    call("planning/remove", number=number, seen=1)
+    call("planning/draw", number=number, seen=None, block_count=BLOCKS)
+
+    swapped = [{**items[0], "plots": [kind] * 4}, *items[1:-1], {**items[-1], "plots": [kind] * 5}]
+    call("ordering/change", number=number, edited={"was": request, "now": {**request, "items": swapped}})
+
+    order = call("orders/one", number=number)
+    for line, batch in zip(order["lines"], order["weights"]["batches"]):
+        call("packing/tick", number=number, variety_id=line["variety_id"], seen=batch, seen_numbers=line["numbers"])
+    call("packing/pack", seen=order["weights"])
+
+    text = browser.open(f"{URL}/orders/{number}/field-book.csv", timeout=30).read().decode("utf-8-sig")
+    book = list(csv.DictReader(text.splitlines()))
+    plots = [block * 1_000 + place for block in range(1, BLOCKS + 1) for place in range(1, BLOCK_SIZE + 1)]
+    names = {plot: line["variety"] for line in order["lines"] for row in line["numbers"] for plot in row}
+    assert [(int(row["plot"]), row["variety"]) for row in book] == [(plot, names[plot]) for plot in plots]
+    assert {(row["draw"], row["grams"]) for row in book} == {("2", "150")}
 
 
 with tempfile.TemporaryDirectory() as folder:
@@ -68,7 +99,7 @@ with tempfile.TemporaryDirectory() as folder:
     server = subprocess.Popen([os.environ["PROGRAM"]], env={**os.environ, **settings}, stderr=subprocess.DEVNULL)
     try:
         wait_for_server()
-        order_and_pack()
+        plan_and_pack(order_and_pack())
     finally:
         server.terminate()
         server.wait()
