@@ -1,6 +1,6 @@
 // An order's screen follows each change, so the server can't tell that a technician weighed from
 // what it showed before. The page has to warn them.
-import calls { Edit }
+import calls { Edit, Seen }
 import random
 import test_tabs { BrowserTab, css }
 import server/scenarios { TestClient, wait }
@@ -9,6 +9,8 @@ import ./main { play }
 import ./order { Batch }
 import ./ordering { Item }
 import ./orders
+import ./plan { Numbers }
+import ./planning
 import ./shortage
 import ./station {
   add_lot, add_variety, on_hand, order_of, plots, record_test, technician, with_one_lot,
@@ -79,30 +81,31 @@ test "the warning says what each variety was, and stays until it's answered" wit
 const names: List<Text> = ["Apex", "Blaze"]
 const germinations: List<Percent> = [60, 75, 80]
 
-// `known` is what Tess weighs from: the weights that she first saw, or saw after her last warning.
+// `known` is what Tess weighs from: the weights and numbers that she first saw, or saw after her
+// last warning.
 type Bench {
   tom: TestClient,
   ann: TestClient,
   variety_ids: List<Text>,
   lot_ids: List<Text>,
   tab: BrowserTab,
-  known: Map<Text, Batch?>,
+  known: Map<Text, (Batch?, Numbers)>,
 }
 
-fn weights_today(tom: TestClient) -> Map<Text, Batch?> {
-  Map.of(tom.send(Server.orders.one(1)).lines, line => (line.variety, line.batch()))
+fn packets_today(tom: TestClient) -> Map<Text, (Batch?, Numbers)> {
+  Map.of(tom.send(Server.orders.one(1)).lines, line => (line.variety, (line.batch(), line.numbers)))
 }
 
 fn Bench.new() -> Bench {
   (tom, ann, variety_ids, lot_ids) = with_two_varieties()
   _ = add_lot(tom, variety_ids[0], "A2", 2_000, germination: 75, harvest_year: 2026)
   tab = technician("tess").open_tab("/orders/1")
-  Bench { known: weights_today(tom), tom, ann, variety_ids, lot_ids, tab }
+  Bench { known: packets_today(tom), tom, ann, variety_ids, lot_ids, tab }
 }
 
-// Someone else tests a lot, changes the order or moves it, which may be refused.
+// Someone else tests a lot, changes the order, moves it or draws a plan, which may be refused.
 fn Bench.disturb(self, edit rng: random.Rng) {
-  match rng.below(4) {
+  match rng.below(6) {
     0 => {
       saved = @ann.send(Server.ordering.editable(1))
       items = @variety_ids[..1 + rng.below(2)].map(variety_id => Item {
@@ -116,6 +119,11 @@ fn Bench.disturb(self, edit rng: random.Rng) {
       offer = @ann.send(Server.orders.one(1)).lines[0].shortage?.other_lot else return
       @ann.send(Server.shortage.move(1, @variety_ids[0], offer.lot_id))
     }
+    2 => {
+      _ = @ann.post_call(
+        Server.planning.draw(1, Seen.of(station.shown_draw(@ann, 1)), 1 + rng.below(2))
+      )
+    }
     else => record_test(@tom, @lot_ids[rng.below(2)], germinations[rng.below(3)])
   }
 
@@ -125,10 +133,15 @@ fn Bench.disturb(self, edit rng: random.Rng) {
 // Tess reads any warning, which she should only get if something has changed.
 fn Bench.heed(edit self) {
   if not is_warned(@tab) { return }
-  today = weights_today(@tom)
+  today = packets_today(@tom)
   expect today != @known
   @known = today
-  @tab.click(if @tab.is_visible("Dismiss") { "Dismiss" } else { "Use the new weights" })
+  if @tab.is_visible("Dismiss") {
+    @tab.click("Dismiss")
+  } else {
+    @tab.click(css(".changes + footer button"))
+  }
+
   wait(1s)
 }
 
@@ -143,10 +156,12 @@ fn Bench.press(self, button: Str) -> Bool {
 fn Bench.tick(self, name: Str) {
   if not @press("{name} is weighed") { return }
   line = @tom.send(Server.orders.one(1)).lines.first_where(it => it.variety == name) else return
-  if line.tick is :weighed { expect @known.get(name) == some(line.batch()) }
+  if line.tick is :weighed {
+    expect @known.get(name) == some((line.batch(), line.numbers))
+  }
 }
 
-test "a technician ticks and packs only at weights that they saw first or were warned of" (
+test "a technician ticks and packs only at weights and numbers that they saw first or were warned of" (
   seed: u32,
 ) with test_tabs {
   set_time_limit(10m)
@@ -174,7 +189,7 @@ test "a technician ticks and packs only at weights that they saw first or were w
     is_pressed = bench.press("Mark as packed") and bench.press("Yes, it's packed")
     is_packed = bench.tom.send(Server.orders.one(1)).summary.stage is :packed
     if is_pressed {
-      expect is_packed == (weights_today(bench.tom) == bench.known)
+      expect is_packed == (packets_today(bench.tom) == bench.known)
     }
   })
 }
