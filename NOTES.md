@@ -1,7 +1,7 @@
 # Notes
 
 ## Open questions
-None.
+1. **Should paper show that an order has been changed since its draw?** It doesn't, since a late entry isn't a draw. If Dart takes Blaze's numbers, a map printed before that and one printed after both say "Draw 1", and give different varieties for those plots.
 
 ## Rules that must always hold
 

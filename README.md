@@ -1,6 +1,6 @@
 # Seed Packets
 
-A web app for a turfgrass breeding station. Researchers order varieties by plot size, number of plots and live seeds per square meter. The app chooses a lot for each variety, and works out every packet's weight from that lot's latest germination test. Technicians keep the lots, weigh out and label the packets, and see which open orders no longer fit after a poorer test. NOTES.md has the rules, and any open questions.
+A web app for a turfgrass breeding station. Researchers order varieties by plot size, number of plots and live seeds per square meter. The app chooses a lot for each variety, and works out every packet's weight from that lot's latest germination test. Technicians keep the lots, weigh out and label the packets, and see which open orders no longer fit after a poorer test. An order can have a field plan, which shuffles its plots into blocks and numbers each packet by its plot, with a map, labels and a field book. NOTES.md has the rules, and any open questions.
 
 ## Starting it
 
@@ -10,7 +10,7 @@ Open http://127.0.0.1:8081 and sign in as that manager. Add a variety and a lot,
 
 ## What's proved
 
-`stet prove` shows what follows. Every proof is about calls that return, so none rules out a panic, and they take the store's and sign-in's word for what those do. Nothing on the page is proved, apart from the arithmetic and the choice of a lot that it shares with the server.
+`stet prove` shows what follows. Every proof is about calls that return, so none rules out a panic, and they take the store's and sign-in's word for what those do. Nothing on the page is proved, apart from the arithmetic, the choice of a lot and the test of whether an order fits its blocks, which it shares with the server.
 
 **Packets and lots**
 
@@ -22,32 +22,43 @@ Open http://127.0.0.1:8081 and sign in as that manager. Add a variety and a lot,
 - `pack` succeeds only if the weights that the screen sent are today's, and a tick notes today's weights too. The screen follows each change, so that alone doesn't show that the packets were weighed at those. That it draws the weights that it sends, and warns a technician when they change, is only tested.
 - `clear_tick` is refused if the variety has a tick with another lot or other weights than the screen sent.
 
+**Field plans**
+
+- An order's screen is sent, for each kind of plot, just the numbers that the saved plan gives that kind, each once. A tick succeeds only if the screen sent those numbers. That the screen, the map, the labels and the field book show them rightly is only tested, as is the warning when they change.
+- A draw has the next number and the blocks that were asked for, and removing a plan leaves none. Changing an order isn't a draw, and doesn't remove its plan.
+- The test that the server and the form share passes an order exactly when every count divides by the number of blocks, and no block would have over 999 plots.
+
+That the shuffle is fair, and that a late entry takes the lowest unused numbers, are only tested. Each draw or change seeds its shuffles with 64 random bits.
+
 **Every change that the server can make,** including any that's added later
 
 - An order that's placed, changed or moved only asks for seed that no other order holds, and a closed or short lot takes no new order. An order keeps its turn for as long as it stays on a lot. Once there's enough for a short order, it can still take the seed of one that's served after it.
 - A variety's packets come from a lot of that variety. It changes lot only along with its plots, or as a move does, leaving the order open and its trial and other varieties alone. That a move goes only to the lot that was accepted is only tested.
 - An order is packed only by a technician, only if it fits, and only if each variety was already ticked off at just the weights that it's packed at. It's saved with its lots' germination and seeds per gram, and the weights that those give. Each of those lots loses just what its packets weigh.
-- A packed or canceled order's saved rows never change. An order stays in its owner's name, and only they change its plots. Only a technician makes or clears a tick, and a variety that's ticked off stays in its order. An order with a tick isn't canceled.
+- A packed or canceled order's saved rows never change. An order stays in its owner's name, and only they change its plots. Only a technician makes or clears a tick, and a variety that's ticked off stays in its order. A tick isn't replaced by one from another lot. An order with a tick isn't canceled.
+- In a plan, every block has an equal share of the packets for each kind of plot, and no other packets, so each packet has exactly one plot.
+- Only an order's owner changes its plan, and not once it's packed or canceled. A variety that's ticked off keeps its plots. So does one whose counts stay the same, unless the plan is removed, or drawn again under the next number.
+- A change that draws or removes a plan touches no order, lot or variety, and so no turn or weight.
 - Only a technician changes a variety or a lot, and neither is ever removed.
 - A lot's germination is that of a test in its history, and no test there has a later date. That the last one entered settles a tie is proved of `record_test`, and checked on every change.
 - A lot's weight is what its history adds up to, and that history is never rewritten.
 
-An order has one lot for each variety, and a lot's weight can't be negative, because the saved types can hold nothing else.
+An order has one lot for each variety, no two packets share a plot number, and a lot's weight can't be negative, because the saved types can hold nothing else.
 
 **What's accepted** (src/accepting.stet)
 
 - `place` doesn't refuse an order if its sowing date hasn't passed, it lists each variety once, and each has a lot with enough free seed. When a date has passed is only tested.
 - If an open order fits and is all ticked off at today's weights, a technician is sent it as ready to pack, and `pack` accepts the weights that they were sent.
 
-These stop at the mutation, and don't show that its change then passes the checks in the next section. That it does is only tested, as is the acceptance of a change, a move, a tick, a clearing or a cancellation.
+These stop at the mutation, and don't show that its change then passes the checks in the next section. That it does is only tested, as is the acceptance of a change, a move, a tick, a clearing, a cancellation, a draw or a plan's removal.
 
 **What's private** (src/privacy.stet)
 
-- Swap someone else's order for any other that has the same turns, needs as many grams of each lot, and is ticked off from the same ones of its lots, whatever its plots, packet weights, ticked weights, trial or owner. A researcher then gets the same reply or refusal from each query about orders, lots and varieties. They get the same from placing, changing, moving or canceling an order too, and its lots and plots are saved just the same.
+- Swap someone else's order for any other that has the same turns, needs as many grams of each lot, and is ticked off from the same ones of its lots, whatever its plots, packet weights, ticked weights, field plan, trial or owner. A researcher then gets the same reply or refusal from each query about orders, lots and varieties. They get the same from placing, changing, moving or canceling an order too, or drawing or removing its plan, and its lots, plots and plan are saved just the same.
 - A lot's history doesn't tell a researcher which order took its seed.
 - Only a trial's owner or a technician can open the saved row that has its name, date and note.
 
-The first covers only the exports that are listed in that file, and not timing or the checks in the next section. It doesn't hide that an order exists, its place in line, its total from each lot, or whether it's ticked off from that lot.
+The first covers only the exports that are listed in that file, and not timing or the checks in the next section. The map, the labels and the field book are made from one of those, the order's screen, and their own refusals are only tested. It doesn't hide that an order exists, its place in line, its total from each lot, or whether it's ticked off from that lot.
 
 ## What's checked or tested
 
@@ -59,16 +70,16 @@ These aren't proved of every change, but are checked on each, which isn't saved 
 
 A new release also checks the rows that it finds against `State.invariants`, which has the facts that the proofs assume of them.
 
-The rest is only tested, with `stet test --scripts`. That includes all that the screens show, the grams in a lot's ticked packets, signing in and roles, outdated screens, races, lost replies and crashes, and the largest order that's allowed. src/agreement.tests takes random steps on the real server and on a plain model of NOTES.md, and compares every lot and order, and each acceptance or refusal. src/warnings.tests changes an order at random while a technician works from its screen.
+The rest is only tested, with `stet test --scripts`. That includes all that the screens show, the grams in a lot's ticked packets, signing in and roles, outdated screens, races, lost replies and crashes, and the largest order and plan that are allowed. src/agreement.tests takes random steps on the real server and on a plain model of NOTES.md, and compares every lot, order and plan, and each acceptance or refusal. src/warnings.tests changes an order at random while a technician works from its screen.
 
 ## Finding your way
 
-- share/ has the arithmetic and the choice of a lot, which the server and the order form both use.
-- src/ is the server. Start with seed.stet and order.stet for what's saved, state.stet for the rules, and access.stet for who may do what. waiting.stet, accepting.stet and privacy.stet are only for proofs. The .tests files are beside what they test.
+- share/ has the arithmetic, the choice of a lot and the numbering of plots, which the server and the page both use.
+- src/ is the server. Start with seed.stet, order.stet and plan.stet for what's saved, state.stet for the rules, and access.stet for who may do what. waiting.stet, accepting.stet and privacy.stet are only for proofs. The .tests files are beside what they test.
 - site/ is the page, which starts in site/src/app.stet.
-- After changing a saved type, run `stet accept` and commit saved/.
+- After changing a saved type, run `stet accept` and commit saved/. A release from before field plans refuses data that has any, so going back takes a backup.
 
-The lists of orders, lots and varieties use extra/data_table. An order's packets, a lot's line and history, and the starter's People screen are cards and plain lists instead, since their order is fixed and their rows hold notices or buttons. A species is suggested by the browser's own datalist and not by a combobox, since it's free text with seven hints.
+The lists of orders, lots and varieties use extra/data_table. An order's packets, a lot's line and history, and the starter's People screen are cards and plain lists instead, since their order is fixed and their rows hold notices or buttons. The map is a grid of plots and not a data table, since it's for paper and mustn't be sorted or filtered. It and the labels use that package's pagination. A species is suggested by the browser's own datalist and not by a combobox, since it's free text with seven hints.
 
 ## Putting it online
 Stet's pages are experimental, and `stet doc KNOWN.pages` lists their known bugs.
