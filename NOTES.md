@@ -80,7 +80,7 @@
 ### Field plans
 - An open order's owner can draw a plan of 1 to 20 blocks, draw it again, or remove it. Each count of plots must divide by the number of blocks, and a refusal names a variety whose count doesn't.
 - A block holds up to 999 plots. Block 1's are numbered from 1001, block 2's from 2001, and so on. Each block is shuffled separately and fairly.
-- Drawing or removing is refused if the order has been given another draw, or has lost its plan, since the screen showed it. Removing a plan that's already gone does nothing.
+- Drawing or removing is refused if the order's draw isn't the one that the screen showed, except that removing a plan that's already gone does nothing.
 - While an order has any tick, even an outdated one, no plan can be drawn or removed. With a plan, a ticked variety's counts can't be changed. These refusals name a ticked variety.
 - Changing an order doesn't count as a draw. A variety keeps its numbers, row for row, if its list of counts stays the same, whatever the sizes and rates. Otherwise, or if it's removed, it gives them all up.
 - Plots that need a number take their block's lowest unused ones, in random order. A number that was given up is shown as empty until it's taken, even at the end of a block, and has no packet.
