@@ -8,6 +8,7 @@ import ../share/blocks { BlockCount, Entry }
 import ./access
 import ./order { Order, Portion }
 import ./plan { Plan }
+import ./plan_rules
 import ./state { State }
 
 // `seen` is the draw that the screen showed, if any, so that a late press can't undo a newer one.
@@ -62,6 +63,16 @@ pub fn follow_change(
   earlier: Map<Text, Portion>,
   portions: Map<Text, Portion>,
 ) {
+  claim if succeeds and plan_rules.is_plan_for((old db).plan(number), earlier) {
+    plan_rules.is_plan_for(db.plan(number), portions)
+  }
+
+  claim every variety_id, portion in earlier {
+    if succeeds and portion.weighed is not none {
+      plan_rules.are_same_plots((old db).plan(number), db.plan(number), variety_id)
+    }
+  }
+
   saved = db.plan(number)
   block_count = saved.block_count() else return
   check_ticked_counts(db, earlier, portions)
@@ -72,6 +83,10 @@ pub fn follow_change(
 }
 
 fn check_ticked_counts(db: State, earlier: Map<Text, Portion>, portions: Map<Text, Portion>) {
+  claim succeeds == every variety_id, portion in earlier {
+    portion.weighed is none or plan.keeps_counts(earlier, portions, variety_id)
+  }
+
   for variety_id, portion in earlier {
     if portion.weighed is none or plan.keeps_counts(earlier, portions, variety_id) { continue }
     name = db.variety(variety_id).name
@@ -93,6 +108,8 @@ fn check_no_ticks(db: State, order: Order) {
 }
 
 fn check_blocks(db: State, portions: Map<Text, Portion>, block_count: BlockCount) {
+  claim if succeeds { plan_rules.do_divide(portions, block_count) }
+
   entries = portions.map((id, portion) => Entry { name: db.variety(id).name, plots: portion.plots })
   if blocks.misfit(entries, block_count) is some(reason) { fail calls.invalid(reason) }
 }
