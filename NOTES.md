@@ -1,14 +1,16 @@
 # Notes
 
 ## Open questions
-1. **Should paper show that an order has been changed since its draw?** It doesn't, since a late entry isn't a draw. If Dart takes Blaze's numbers, a map printed before that and one printed after both say "Draw 1", and give different varieties for those plots.
+1. **Should a packet be able to move to another block?** It can't, since every block must have an equal share of each kind of plot. So that swap is refused.
+2. **Should a weighed variety's plot be swappable?** It isn't until a technician clears its tick, since its packets are labeled and must keep their numbers.
+3. **How should a waterlogged plot be taken out of use?** Its packet can only move if its block has an empty plot, and a new draw has none. Once it's empty, a late entry may take it again.
 
 ## Rules that must always hold
 
 ### Who may do what
 - Nobody gets in without an invitation. A visitor sees nothing.
 - A **researcher** sees every variety and lot, and only their own orders. Of other people's orders they learn only how much seed those take from each lot, and what their places in line tell, such as that one is ticked off. They see each one's total without its name, even if it's for a single plot, and so is its packet's weight.
-- An order is in the name of whoever placed it, and only they can change what it asks for, or draw or remove its field plan.
+- An order is in the name of whoever placed it, and only they can change what it asks for, draw or remove its field plan, or swap its plots.
 - A **technician** can also see every order, move it to another lot, cancel it, and invite or disable researchers. Only a technician can weigh or pack an order, or change a variety or a lot.
 - A **manager** can do all that a technician can, and gives out the roles.
 
@@ -39,6 +41,8 @@
 - In a plan, every packet has exactly one plot, no two share a number, and every block has an equal share of each kind of plot.
 - A variety's plot numbers never change while it's ticked off, or once its order is packed or canceled.
 - Drawing or removing a plan changes no lot, turn or weight.
+- A swap changes only its two plots, and no lot, turn or weight.
+- Two maps of an order with the same draw and revision have the same packet in every plot.
 - An order's draws are numbered from 1, and never reuse a number.
 - Only an order's owner and technicians see its plan. Other researchers learn nothing of it.
 
@@ -57,7 +61,8 @@
 - A short variety is offered another lot, which its researcher or a technician may accept as a move.
 - When an order is changed, a variety whose plots aren't changed keeps its lot and its turn, even if it's short, and the form shows that lot. One whose plots are changed keeps them if it has room there, and otherwise goes to the back of another lot's line.
 - If an order's weights or plot numbers change after a technician has seen them, they're told which varieties changed and what those were, and can't go on until they've answered. The page remembers what they saw until it's reloaded.
-- A technician ticks off each variety as they weigh it, with a press for each. If its weights change afterward, the tick is outdated, and has to be renewed. Until every variety is ticked off at today's weights, the screen says how many are left, and a refusal to pack names one of them.
+- A technician ticks off each variety as they weigh it, with a press for each. If its weights change afterward, the tick is outdated, and has to be renewed. Until every variety is ticked off at today's weights, the pack bar says how many are left, with no other count, and a refusal to pack names one of them.
+- An open order's screen tells its researcher in words which varieties are ticked off at today's weights.
 - "Ready to pack" says that every variety fits, whether or not it's ticked off yet.
 - A variety with an outdated tick has to be weighed again. If it's short, or its tick is from another lot, the technician is told instead to empty its packets back into the lot that they came from.
 - A lot doesn't hold back the seed in a moved or short variety's packets, since that's to be poured back.
@@ -85,9 +90,15 @@
 - Changing an order doesn't count as a draw. A variety keeps its numbers, row for row, if its list of counts stays the same, whatever the sizes and rates. Otherwise, or if it's removed, it gives them all up.
 - Plots that need a number take their block's lowest unused ones, in random order. A number that was given up is shown as empty until it's taken, even at the end of a block, and has no packet.
 - A change whose counts don't divide, or overfill a block, is refused whole, and the form warns of that first. Tests and moves leave the plan alone.
+- On the map, an open order's owner can swap two plots, by picking them or typing their numbers. Each takes what the other had, so swapping with an empty plot moves a packet there. A swap isn't a draw, and later changes treat the new numbers as they did the old. The controls work by keyboard, and aren't printed.
+- Swapping two plots that hold the same thing does nothing, whatever their blocks or ticks. They do if both are empty, or they have the same variety, size and rate, even from different rows of the order.
+- Any other swap is refused if its plots are in different blocks, or either's variety has a tick, even an outdated one. A refusal says why, and changes nothing.
+- A swap is refused if a number isn't on the map, or the map showed another draw or revision when the first plot was picked.
+- A swap counts as one revision. So does a change to the order that adds, fills or empties a plot, or alters one's size or rate. Nothing else does, such as a corrected name, or a change of rows that leaves the same packet in every plot.
+- A new draw has no revision, and nor has a plan that was saved before revisions were counted, until it next changes.
 - The order's screen lists the plot numbers beside each weight. A tick is refused unless the screen showed that variety's present numbers for each kind of plot. A new draw that gives it the very same ones doesn't stop a tick.
 - The map shows each block's plots in order, with their variety, size and rate. A very large one comes in pages of whole blocks.
 - A label has its plot number in place of "Packet 1 of 4". Labels are sorted by variety, as the order's screen lists them, or by plot.
-- The map, each label and the order's screen give the draw's number.
+- The map, each label and the order's screen give the draw's number and any revision, as in "Draw 1, revision 2". So does the field book's file name, as in order-1-draw-1-revision-2.csv.
 - The field book is a CSV file with a line for each packet, in plot order. Its lot, germination and grams are blank unless the order is packed. Germination is a percentage without its sign. A name that a spreadsheet would run as a formula, or change as it would 007, gets a ' before it.
 - A canceled order keeps its map and its field book.
