@@ -73,7 +73,6 @@ fieldset[name=code] { display: contents }
 .pack-bar { position: sticky; bottom: 1rem; padding-block: .75rem; box-shadow: 0 2px 16px rgb(0 0 0 / .14) }
 .line.done { background: var(--success-soft) }
 .tick[aria-pressed=true] { color: var(--success) }
-.pack-bar progress { width: 8rem }
 .pack-bar p { margin: 0 }
 
 /* On a phone, the navigation has the bottom of the window. */

@@ -146,7 +146,7 @@ test "a moved variety keeps its numbers, and is ticked off once its old packets 
 
     tab.click("I've emptied them")
     tab.click("Apex is weighed")
-    expect tab.is_visible("1 of 1 variety weighed") and tab.is_visible("Lot A2")
+    expect tab.texts(css(".pack-bar")) == ["Mark as packed"] and tab.is_visible("Lot A2")
     expect tab.texts(css(".weight")) == ["4 × 150 g"] and shown_draw(ann, 1) == 1
   })
 }

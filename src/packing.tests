@@ -202,7 +202,8 @@ test "a variety that was weighed before a new test has to be weighed again" with
     items = [apex, blaze].map(variety_id => Item { variety_id, plots: [plots(4)] })
     tab = tom.open_tab("/orders/{ann.send(Server.ordering.place(order_of(items)))}")
     tab.click("Apex is weighed")
-    expect tab.is_visible("1 of 2 varieties weighed")
+    expect tab.texts(css(".pack-bar")) == ["1 variety left to tick off Mark as packed"]
+    expect tab.count(css("progress")) == 0
     tab.click("Blaze is weighed")
 
     // The next morning, a fresh screen has the new weights, but the packets have the old ones.
@@ -214,16 +215,27 @@ test "a variety that was weighed before a new test has to be weighed again" with
     expect tab.is_disabled("Mark as packed")
     expect pack(tom, 1) fails e and e.message.starts_with("Apex was weighed before")
 
-    (button, progress) = each(("Apex is weighed", 2), ("I've emptied them", 1))
+    (button, is_left) = each(("Apex is weighed", false), ("I've emptied them", true))
     tab.click(button)
-    expect tab.is_visible("{progress} of 2 varieties weighed")
-    if progress == 1 {
+    expect tab.texts(css(".pack-bar p"))
+      == if is_left { ["1 variety left to tick off"] } else { [] }
+    if is_left {
       expect pack(tom, 1) fails e and e.message.starts_with("Apex hasn't been ticked off")
       tab.click("Apex is weighed")
     }
 
     pack(tom, 1)
     expect on_hand(tom) == [360, 400]
+  })
+}
+
+test "a researcher is told in words which varieties are weighed at today's weights" with test_tabs {
+  play(() => {
+    (tom, ann, variety_ids, lot_ids) = station.with_plan()
+    for i in [0, 2] { station.tick(tom, 1, variety_ids[i]) }
+    record_test(tom, lot_ids[0], 75)
+    tab = ann.open_tab("/orders/1")
+    expect tab.texts(css(".line")).map(card => card.ends_with(" Weighed")) == [false, false, true]
   })
 }
 

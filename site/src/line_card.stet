@@ -1,4 +1,5 @@
 // One variety of an order: its lot, and the packets to weigh from that.
+import icons { Icon }
 import ../../share/packets { Packets, Plots }
 import ../../src/order { Batch }
 import ../../src/sheet { Line }
@@ -30,6 +31,8 @@ pub view LineCard(number: Int, line: Line, may_weigh: Bool) {
     </ul>
     if @has_tick_button and line.packets is some(packets) {
       <TickButton number={number} line={line} batch={Batch { lot_id: line.lot_id, packets }}/>
+    } else if line.tick is :weighed {
+      <p class="badge success"><Icon name={icons.circle_check}/>"Weighed"</p>
     }
     if may_weigh and line.tick is :outdated(lot_code, weighed) {
       <OutdatedTick number={number} line={line} lot_code={lot_code} weighed={weighed}/>

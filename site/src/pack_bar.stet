@@ -10,8 +10,7 @@ import ./wording
 pub view PackBar(order: OrderPage) {
   live summary = order.summary
   live obstacle = obstacle_to(order)
-  live weighed_count = order.lines.count(line => line.tick is :weighed)
-  live left_count = order.lines.size - @weighed_count
+  live left_count = order.lines.count(line => line.tick is not :weighed)
 
   fn confirm() -> Bool {
     packets = @summary.packet_count.with_noun("packet", "packets")
@@ -23,16 +22,7 @@ pub view PackBar(order: OrderPage) {
   }
 
   <div class="card row pack-bar">
-    if @obstacle is some(reason) {
-      <p class="danger">{reason}</p>
-    } else {
-      <progress
-        aria-label="Weighed so far"
-        value={@weighed_count}
-        max={order.lines.size}
-      ></progress>
-      <p>"{@weighed_count} of {order.lines.size.with_noun("variety", "varieties")} weighed"</p>
-    }
+    if @obstacle is some(reason) { <p class="danger">{reason}</p> }
     if @left_count > 0 {
       <p class="badge warning">
         "{@left_count.with_noun("variety", "varieties")} left to tick off"
