@@ -17,7 +17,8 @@ pub fn add_route(edit router: backend.Router) {
     database.read(request, db => {
       order = orders.one(user, db, number) catch calls.CallError(_) { fail no_book() }
       plan = order.plan else fail no_book()
-      sheets.download("order-{number}-draw-{plan.draw}.csv", write(order, plan.draw))
+      revision = if plan.revision == 0 { "" } else { "-revision-{plan.revision}" }
+      sheets.download("order-{number}-draw-{plan.draw}{revision}.csv", write(order, plan.draw))
     })
   })
 }

@@ -100,7 +100,7 @@ test "the form warns of counts that don't divide, or overfill a block, before it
     type_plots(tab, "Dart", ["0.1", "0.1", "993"])
     expect tab.count(css(".plan-notice .alert")) == 0
     tab.click("Save the changes")
-    expect tab.address() == "/orders/1" and tab.is_visible("Draw 1 · 3 blocks")
+    expect tab.address() == "/orders/1" and tab.is_visible("Draw 1, revision 1 · 3 blocks")
 
     station.remove_plan(ann, 1)
     tab.click("Change")

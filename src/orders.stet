@@ -45,7 +45,7 @@ fn listed(db: State, user: User, supply: Supply, number: Int) -> Summary {
 pub data Closing { by: Text, at: Moment, reason: Text = "" }
 
 // `block_sizes` counts each block's gaps too. The lines have the plot numbers.
-pub data PlanOutline { draw: Int, block_sizes: List<Int> }
+pub data PlanOutline { draw: Int, revision: Int, block_sizes: List<Int> }
 
 pub data OrderPage {
   summary: Summary,
@@ -97,6 +97,7 @@ export query one(user: User, db: State, number: Int) -> OrderPage {
 fn outline_of(plan: Plan) -> PlanOutline? {
   PlanOutline {
     draw: try plan.shown_draw(),
+    revision: plan.revision,
     block_sizes: plan.blocks.map(block => Int(block.size)),
   }
 }

@@ -46,7 +46,7 @@ test "a label has its plot number and the draw's, and they're sorted by variety 
     expect tab.texts(css(".plot-number")) == by_variety.map(number => "{number}")
     expect tab.count(css(".labels li")) == 9
       and tab.texts(css(".labels li"))[0]
-        == "Apex ____ g Plot {by_variety[0]} Draw 1 · Lot ________ 2 × 1.5 m at 20,000 live seeds/m² No. 1, Shade trial · Apr 12, 2027"
+        == "Apex ____ g Plot {by_variety[0]} Draw 1, revision 1 · Lot ________ 2 × 1.5 m at 20,000 live seeds/m² No. 1, Shade trial · Apr 12, 2027"
 
     tab.click("By plot, for sowing")
     expect tab.texts(css(".plot-number")) == by_variety.sorted().map(number => "{number}")
@@ -107,7 +107,8 @@ test "the map has each block's plots in order, and shows a gap as empty" with te
     set_items(ann, 1, items_of(variety_ids, [3, 0, 6]))
     tab = each(tom, ann).open_tab("/orders/1")
     tab.click("Map")
-    expect tab.texts(css(".block h2")) == [1, 2, 3].map(block => "Block {block} Order 1 · Draw 1")
+    expect tab.texts(css(".block h2"))
+      == [1, 2, 3].map(block => "Block {block} Order 1 · Draw 1, revision 1")
 
     numbers = [1001, 1002, 1003, 1004, 2001, 2002, 2003, 2004, 3001, 3002, 3003, 3004]
     expect tab.texts(css(".map li")) == numbers.map(number => {

@@ -1,7 +1,7 @@
 // What's saved about an order's field plan, and how its plots are laid out.
 import random { Rng }
 import ../share/blocks { BlockCount, max_block_size, plot_number }
-import ../share/packets { Plots }
+import ../share/packets { Meters, Plots, SeedRate }
 import ./order { Portion }
 import ./plan_rules
 
@@ -13,7 +13,8 @@ pub data Kind { variety_id: Text, row: Int }
 pub type Block = List<Kind?> where it.size <= max_block_size
 
 // A plan that's been removed has no blocks, and keeps its draw so that the number isn't used again.
-pub data Plan { draw: Int = 0, blocks: List<Block> = [] } where blocks.size <= 20
+// `revision` is how often its map has changed since that draw.
+pub data Plan { draw: Int = 0, blocks: List<Block> = [], revision: Int = 0 } where blocks.size <= 20
 
 // A variety's plot numbers, in order, for each of its kinds of plot. It's empty without a plan.
 pub type Numbers = List<List<Int>>
@@ -72,6 +73,38 @@ pub fn Plan.numbers_of(self, variety_id: Str, row_count: Size) -> Numbers {
   numbers
 }
 
+// ## What the map shows
+
+// What a plot's packet is for. Two rows of a variety may ask for the same.
+pub data Sowing { variety_id: Text, length: Meters, width: Meters, rate: SeedRate }
+
+pub fn sowing_of(plot: Kind?, portions: Map<Text, Portion>) -> Sowing? {
+  kind = try plot
+  plots = try portions.get(kind.variety_id)?.plots.get(kind.row)
+  Sowing { variety_id: kind.variety_id, length: plots.length, width: plots.width, rate: plots.rate }
+}
+
+// Whether each plot has the same packet in both plans, which are for `earlier` and `portions`.
+pub fn is_same_map(
+  was: Plan,
+  earlier: Map<Text, Portion>,
+  now: Plan,
+  portions: Map<Text, Portion>,
+) -> Bool {
+  // The code and its rules both call this, so only this claim would see a slip here.
+  claim result == plan_rules.have_same_packets(was, earlier, now, portions)
+
+  for block in 0..max(was.blocks.size, now.blocks.size) {
+    size = max(was.blocks.get(block)?.size else 0, now.blocks.get(block)?.size else 0)
+    for position in 0..size {
+      (a, b) = (was.at(block, position), now.at(block, position))
+      if sowing_of(a, earlier) != sowing_of(b, portions) { return false }
+    }
+  }
+
+  true
+}
+
 // ## Laying out
 
 // A draw is just what a late entry is, for an empty field that every variety is new to.
@@ -81,10 +114,10 @@ pub fn Plan.redrawn(
   block_count: BlockCount,
   edit rng: Rng,
 ) -> Plan {
-  claim result.draw == @draw + 1 and result.blocks.size == block_count
+  claim result.draw == @draw + 1 and result.revision == 0 and result.blocks.size == block_count
   claim if plan_rules.do_divide(portions, block_count) { plan_rules.is_plan_for(result, portions) }
 
-  empty = Plan { draw: @draw + 1, blocks: List<Block>.filled(block_count, []) }
+  empty = Plan { draw: @draw + 1, revision: 0, blocks: List<Block>.filled(block_count, []) }
   empty.refitted(Map(), portions, edit rng)
 }
 
@@ -95,7 +128,7 @@ pub fn Plan.refitted(
   portions: Map<Text, Portion>,
   edit rng: Rng,
 ) -> Plan {
-  claim result.draw == @draw and result.blocks.size == @blocks.size
+  claim result.draw == @draw and result.revision == @revision and result.blocks.size == @blocks.size
   claim if plan_rules.is_plan_for(self, earlier) and plan_rules.do_divide(portions, @blocks.size) {
     plan_rules.is_plan_for(result, portions)
   }

@@ -1,7 +1,7 @@
 // What `State.rules` asks of the field plans. plan.stet is proved against this, so don't have
 // either one lay out or count plots with the other's helpers.
 import ./order { Order, Portion }
-import ./plan { Kind, Plan, keeps_counts }
+import ./plan { Kind, Plan, is_same_map, keeps_counts }
 import ./seed_rules
 import ./state { State }
 
@@ -80,6 +80,47 @@ fn has_plots_of(plan: Plan, other: Plan, variety_id: Str) -> Bool {
   }
 
   true
+}
+
+// ## Revisions
+
+// A new size or rate alters a map without editing its plan, so this looks at each order too.
+pub fn revisions_count_changes(before: State, after: State) -> Bool {
+  after.plans.all_changes(before.plans, (number, _, _) => is_revised_rightly(before, after, number))
+    and after.orders.all_changes(before.orders, (number, was, changed) => {
+      was?.requested() == changed?.requested() or is_revised_rightly(before, after, number)
+    })
+}
+
+fn is_revised_rightly(before: State, after: State, number: Int) -> Bool {
+  (was, now) = (before.plan(number), after.plan(number))
+  if now.blocks.is_empty() { return true }
+  if now.draw != was.draw { return now.revision == 0 }
+  (some(earlier), some(order)) =
+    (before.orders.get(number), after.orders.get(number)) else return false
+  is_same = is_same_map(was, earlier.portions, now, order.portions)
+  now.revision == was.revision + if is_same { 0 } else { 1 }
+}
+
+// A plot's variety, length, width and rate, or none if it's empty or isn't on the map.
+pub spec fn packet_in(plot: Kind?, portions: Map<Text, Portion>) -> (Text, Int, Int, Int)? {
+  kind = try plot
+  portion = try portions.get(kind.variety_id)
+  plots = try portion.plots.get(kind.row)
+  (kind.variety_id, plots.length.units, plots.width.units, plots.rate)
+}
+
+pub spec fn have_same_packets(
+  was: Plan,
+  earlier: Map<Text, Portion>,
+  now: Plan,
+  portions: Map<Text, Portion>,
+) -> Bool {
+  every block: Int {
+    every position: Int {
+      packet_in(was.at(block, position), earlier) == packet_in(now.at(block, position), portions)
+    }
+  }
 }
 
 // ## What a plan has to be

@@ -79,7 +79,9 @@ pub fn follow_change(
   check_blocks(db, portions, block_count)
 
   var rng = shuffler(edit tx)
-  db.plans.put(number, saved.refitted(earlier, portions, edit rng))
+  var refitted = saved.refitted(earlier, portions, edit rng)
+  if not plan.is_same_map(saved, earlier, refitted, portions) { refitted.revision += 1 }
+  db.plans.put(number, refitted)
 }
 
 fn check_ticked_counts(db: State, earlier: Map<Text, Portion>, portions: Map<Text, Portion>) {

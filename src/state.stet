@@ -249,6 +249,12 @@ pub State is saved_state.Stored {
     )
     proved require kept_orders
 
+    kept_revisions = tx.keeps_rule(
+      "a plan's revision counts the changes to its map since its draw",
+      plan_rules.revisions_count_changes(before, after),
+    )
+    proved require kept_revisions
+
     takes_own_seed = order_rules.take_just_their_own_seed(before, after)
     tx.guard_rule("packing takes just the seed that the order holds", takes_own_seed)
     if not tx.skips_proof {

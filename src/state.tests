@@ -436,7 +436,7 @@ test "drawing or removing a plan changes no order, but a late entry does" {
   (draw, blocks) = each((1, "a a"), (2, "a a"), (1, ""))
   broken = broken_rule_from(with_plan(sample_state()), "ann", db => {
     db.orders.put(1, order_for("ann", 2))
-    db.plans.put(1, plan_of(draw, blocks))
+    db.plans.put(1, Plan { ..plan_of(draw, blocks), revision: 1 })
   })
 
   expect if (draw, blocks) == (1, "a a") {
@@ -454,4 +454,23 @@ test "a plan has a plot for each packet, shared equally among its blocks" {
     "ann",
     db => db.orders.put(1, order_for("ann", 2)),
   ).contains("a plot for each packet")
+}
+
+test "a plan's revision counts the changes to its map since its draw" {
+  (count, rate, draw, blocks, right) = each(
+    (4, 20_000, 1, "a-a aa-", 0),
+    (4, 10_000, 1, "a-a aa-", 1),
+    (2, 20_000, 1, "a-- a--", 1),
+    (4, 20_000, 2, "aa aa", 0),
+  )
+  var order = order_for("ann", count)
+  order.portions["apex"].plots[0].rate = rate
+  revision = each(0, 1, 2)
+  broken = broken_rule_from(with_plan(sample_state()), "ann", db => {
+    changed = Plan { ..plan_of(draw, blocks), revision }
+    if db.orders.get(1) != order { db.orders.put(1, order) }
+    if db.plan(1) != changed { db.plans.put(1, changed) }
+  })
+
+  expect if revision == right { broken == "" } else { broken.contains("counts the changes") }
 }

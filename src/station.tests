@@ -147,6 +147,17 @@ pub fn with_plan() -> (TestClient, TestClient, List<Text>, List<Text>) {
   (tom, ann, variety_ids, lot_ids)
 }
 
+// The same, but for 2 plots of each of those, in 2 blocks.
+pub fn with_two_blocks() -> (TestClient, TestClient, List<Text>, List<Text>) {
+  (tom, ann, variety_ids, lot_ids) = with_four_lots()
+  draw(ann, ann.send(Server.ordering.place(order_of(items_of(variety_ids, [2, 2, 2])))), 2)
+  (tom, ann, variety_ids, lot_ids)
+}
+
+pub fn revision(client: TestClient, number: Int) -> Int? {
+  client.send(Server.orders.one(number)).plan?.revision
+}
+
 pub fn shown_draw(client: TestClient, number: Int) -> Int? {
   client.send(Server.orders.one(number)).plan?.draw
 }

@@ -4,7 +4,7 @@ import locale
 import extra/data_table/pagination { Pagination }
 import ../../share/blocks
 import ../../share/blocks { Packet }
-import ../../src/orders { Summary }
+import ../../src/orders { PlanOutline, Summary }
 import ../../src/sheet { Line }
 import ./layout { Shell }
 import ./wording
@@ -64,7 +64,7 @@ view LabelsScreen(
     for i, label in @labels key i {
       <PacketLabel
         order={@order.summary}
-        draw={@order.plan?.draw}
+        plan={@order.plan}
         line={@order.lines[label.line]}
         label={label}
       />
@@ -104,7 +104,7 @@ fn plot_labels_from(lines: [Line], sort: Sorting, skipped: Int) -> List<Packet> 
   all[skipped..min(all.size, skipped + labels_per_page)]
 }
 
-view PacketLabel(order: Summary, draw: Int?, line: Line, label: Packet) {
+view PacketLabel(order: Summary, plan: PlanOutline?, line: Line, label: Packet) {
   live plots = line.plots[label.row]
   live grams = if order.stage is :packed { line.packets?.get(label.row)?.grams } else { none }
   live lot = if @grams is none { "________" } else { line.lot_code }
@@ -114,9 +114,9 @@ view PacketLabel(order: Summary, draw: Int?, line: Line, label: Packet) {
       <strong>{line.variety}</strong>
       <strong class="end">{@grams.map(weight => wording.grams(weight)) else "____ g"}</strong>
     </p>
-    if draw is some(drawn) {
+    if plan is some(drawn) {
       <p>"Plot " <strong class="plot-number">"{label.number}"</strong></p>
-      <p>"Draw {drawn} · Lot {@lot}"</p>
+      <p>"{wording.edition(drawn)} · Lot {@lot}"</p>
     } else {
       <p>"Packet {label.number} of {@plots.count} · Lot {@lot}"</p>
     }

@@ -53,8 +53,10 @@ view Blocks(order: OrderPage, plan: PlanOutline, edit page: Int) {
 
   for index, size in plan.block_sizes if index / @per_page == @shown_page - 1 key index {
     <section class="block">
-      // Printed sheets get separated, so each block says which draw it's from.
-      <h2>"Block {index + 1} " <small>"Order {order.summary.number} · Draw {plan.draw}"</small></h2>
+      // Printed sheets get separated, so each block says which draw and revision it's from.
+      <h2>
+        "Block {index + 1} " <small>"Order {order.summary.number} · {wording.edition(plan)}"</small>
+      </h2>
       <ol class="map">
         for position in 0..size {
           number = blocks.plot_number(index, position)

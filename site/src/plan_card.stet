@@ -5,6 +5,7 @@ import widgets/dialog
 import ../../src/orders { PlanOutline }
 import ../../src/planning
 import ./layout { DialogButtons, Field }
+import ./wording
 
 pub view PlanCard(number: Int, plan: PlanOutline?, may_plan: Bool) {
   if plan is none and not may_plan { return }
@@ -12,7 +13,7 @@ pub view PlanCard(number: Int, plan: PlanOutline?, may_plan: Bool) {
   <div class="card row plan">
     <h2>"Field plan"</h2>
     if plan is some(drawn) {
-      <p>"Draw {drawn.draw} · {drawn.block_sizes.size.with_noun("block", "blocks")}"</p>
+      <p>"{wording.edition(drawn)} · {drawn.block_sizes.size.with_noun("block", "blocks")}"</p>
       if may_plan { <RemoveButton number={number} draw={drawn.draw}/> }
     } else {
       <p class="muted">"Shuffle the plots into blocks, and number each packet by its plot."</p>

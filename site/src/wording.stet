@@ -2,6 +2,7 @@
 import locale
 import time
 import ../../share/packets { Packets, Percent, Plots, Quality }
+import ../../src/orders { PlanOutline }
 
 pub fn grams(weight: Int) -> Text { "{weight.with_commas()} g" }
 
@@ -29,6 +30,10 @@ pub fn packets(all_packets: [Packets]) -> Text {
 
 pub fn plot_numbers(numbers: [Int]) -> Text {
   "{if numbers.size == 1 { "Plot" } else { "Plots" }} {numbers.map(number => "{number}").join(", ")}"
+}
+
+pub fn edition(plan: PlanOutline) -> Text {
+  if plan.revision == 0 { "Draw {plan.draw}" } else { "Draw {plan.draw}, revision {plan.revision}" }
 }
 
 pub fn no_longer_fit(count: Int) -> Text {
