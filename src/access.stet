@@ -49,7 +49,7 @@ pub fn order_refusal(user: User, saved: Order, action: OrderAction) -> Str? {
 table order_rules(action: OrderAction, is_owner: Bool, is_technician: Bool) -> Str? {
   _       | false | false => "That isn't your order."
   :change | false | _     => "Only the researcher who placed an order can change it."
-  :plan   | false | _     => "Only the researcher who placed an order can draw or remove its plan."
+  :plan   | false | _     => "Only the researcher who placed an order can draw or change its plan."
   :pack   | _     | false => "Only a technician can pack an order."
   _       | _     | _     => none
 }

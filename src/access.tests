@@ -7,10 +7,11 @@ import ./account { joined, signed_in }
 import ./main { play }
 import ./order { Batch }
 import ./ordering { Item }
+import ./orders { PlanOutline }
 import ./people { invited }
 import ./station {
   add_lot, add_variety, draw, tick, order_of, place, plots, record_test, researcher, set_count,
-  technician,
+  swap, technician,
 }
 import ./planning
 import ./shortage
@@ -94,8 +95,10 @@ test "a researcher can't tell how another's field is planned" with scenarios {
 
 // Tries, on order 1, the calls that two_worlds can't make up by itself.
 fn meddle(outsider: TestClient, variety_id: Str, lot_id: Str) {
+  outline = PlanOutline { draw: 1, revision: 0, block_sizes: [1] }
   for client in [copy outsider, anonymous()] {
     _ = client.post_call(Server.planning.draw(1, Seen.of(none), 1))
+    _ = client.post_call(Server.planning.swap(1, Seen.of(outline), 1001, 1001))
     _ = client.post_call(Server.planning.remove(1, Seen.of(1)))
     _ = client.get("/orders/1/field-book.csv")
     _ = client.post_call(Server.shortage.move(1, variety_id, lot_id))
@@ -139,6 +142,8 @@ fn set_up_users(name: Str) -> Customer {
   )
   draw(user, unticked, 1)
   set_count(user, unticked, 2)
+  set_count(user, unticked, 1)
+  expect swap(user, unticked, 1001, 1002)
   record_test(admin, old_lot, 20)
   user.send(Server.shortage.move(ticked, variety_id, new_lot))
   draw(user, ticked, 2)

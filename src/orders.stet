@@ -94,7 +94,7 @@ export query one(user: User, db: State, number: Int) -> OrderPage {
   }
 }
 
-fn outline_of(plan: Plan) -> PlanOutline? {
+pub fn outline_of(plan: Plan) -> PlanOutline? {
   PlanOutline {
     draw: try plan.shown_draw(),
     revision: plan.revision,

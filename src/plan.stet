@@ -1,6 +1,6 @@
 // What's saved about an order's field plan, and how its plots are laid out.
 import random { Rng }
-import ../share/blocks { BlockCount, max_block_size, plot_number }
+import ../share/blocks { BlockCount, block_number, max_block_size, plot_number }
 import ../share/packets { Meters, Plots, SeedRate }
 import ./order { Portion }
 import ./plan_rules
@@ -103,6 +103,31 @@ pub fn is_same_map(
   }
 
   true
+}
+
+// ## Swapping
+
+// The block that a number is in, and its position there, both counted from 0.
+fn place_of(number: Int) -> (Int, Int) { (block_number(number) - 1, number % 1_000 - 1) }
+
+// An empty plot counts too.
+pub fn Plan.has_plot(self, number: Int) -> Bool {
+  (block, position) = place_of(number)
+  @blocks.get(block) is some(plots) and 0 <= position < plots.size
+}
+
+pub fn Plan.plot(self, number: Int) -> Kind? {
+  (block, position) = place_of(number)
+  @at(block, position)
+}
+
+pub fn Plan.swapped(self, first: Int, second: Int) -> Plan {
+  require @has_plot(first) and @has_plot(second) and block_number(first) == block_number(second)
+
+  ((block, a), (_, b)) = (place_of(first), place_of(second))
+  var blocks = copy @blocks
+  blocks[block].swap(a, b)
+  Plan { ..self, blocks, revision: @revision + 1 }
 }
 
 // ## Laying out

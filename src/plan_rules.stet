@@ -28,25 +28,52 @@ pub fn ticked_varieties_keep_their_plots(before: State, after: State) -> Bool {
   })
 }
 
+// Short of a draw, a variety only gets other plots along with other counts, or by a swap that
+// changes nothing else.
 pub fn only_draws_reshuffle(before: State, after: State) -> Bool {
   all_plan_changes(before, after, (number, was, now) => {
     if now.blocks.is_empty() { return now.draw == was.draw }
     if now.draw == was.draw + 1 { return true }
+    if now.draw != was.draw or now.blocks.size != was.blocks.size { return false }
+    if are_orders_and_seed_untouched(before, after) { return is_swap(was, now) }
     (some(earlier), some(order)) =
       (before.orders.get(number), after.orders.get(number)) else return false
-    now.draw == was.draw and now.blocks.size == was.blocks.size and order.portions.all((id, _) => {
+    order.portions.all((id, _) => {
       not keeps_counts(earlier.portions, order.portions, id) or has_same_plots(was, now, id)
     })
   })
 }
 
-// Lots, turns and weights all follow from the orders' rows and the lots'.
 pub fn draws_change_nothing_else(before: State, after: State) -> Bool {
   all_plan_changes(before, after, (_, was, now) => {
     (now.draw == was.draw and now.blocks.size == was.blocks.size)
-      or (after.orders.all_changes(before.orders, (_, _, _) => false)
-        and seed_rules.is_seed_untouched(before, after))
+      or are_orders_and_seed_untouched(before, after)
   })
+}
+
+// Lots, turns and weights all follow from the orders' rows and the lots'.
+fn are_orders_and_seed_untouched(before: State, after: State) -> Bool {
+  after.orders.all_changes(before.orders, (_, _, _) => false)
+    and seed_rules.is_seed_untouched(before, after)
+}
+
+// Whether two plots of one block have each taken what the other had, and no other has changed.
+fn is_swap(was: Plan, now: Plan) -> Bool {
+  for index, block in was.blocks {
+    changed = now.blocks.get(index) else return false
+    if changed == block { continue }
+    for a, plot in block {
+      if changed.get(a) == some(plot) { continue }
+      for b in a + 1..block.size {
+        if changed.get(b) == some(block[b]) { continue }
+        var expected = copy was.blocks
+        expected[index].swap(a, b)
+        return now.blocks == expected
+      }
+    }
+  }
+
+  now.blocks == was.blocks
 }
 
 // Whether each plot that a variety has in either is for the same kind in both.

@@ -1,4 +1,5 @@
-// Drawing and removing an order's field plan, and keeping it in step with the order.
+// Drawing and removing an order's field plan, swapping its plots, and keeping it in step with the
+// order.
 import calls { Seen }
 import codec
 import random { Rng }
@@ -7,7 +8,9 @@ import ../share/blocks
 import ../share/blocks { BlockCount, Entry }
 import ./access
 import ./order { Order, Portion }
-import ./plan { Plan }
+import ./orders
+import ./orders { PlanOutline }
+import ./plan { Kind, Plan }
 import ./plan_rules
 import ./state { State }
 
@@ -47,6 +50,48 @@ export mutation remove(user: User, edit db: State, number: Int, seen: Seen<Int>)
   check_no_ticks(db, order)
   seen.check_unchanged(shown, "The plan has changed since you saw it, so it wasn't removed.")
   db.plans.put(number, Plan { ..saved, blocks: [] })
+}
+
+// `first` and `second` are plot numbers. Returns false if they hold the same thing.
+export mutation swap(
+  user: User,
+  edit db: State,
+  number: Int,
+  seen: Seen<PlanOutline>,
+  first: Int,
+  second: Int,
+) -> Bool {
+  order = access.order(db, user, number, :plan)
+  saved = db.plan(number)
+  shown = orders.outline_of(saved) else fail calls.invalid("This order has no field plan.")
+  seen.check_unchanged(shown, "The map has changed since you saw it, so nothing was swapped.")
+  (a, b) = (find_plot(saved, first), find_plot(saved, second))
+  if plan.sowing_of(a, order.portions) == plan.sowing_of(b, order.portions) { return false }
+
+  if blocks.block_number(first) != blocks.block_number(second) {
+    fail calls.invalid(
+      "Plots {first} and {second} are in different blocks, and each block has to keep its equal share."
+    )
+  }
+
+  check_unticked(db, order, a)
+  check_unticked(db, order, b)
+  db.plans.put(number, saved.swapped(first, second))
+  true
+}
+
+fn find_plot(saved: Plan, plot: Int) -> Kind? {
+  if not saved.has_plot(plot) { fail calls.invalid("There's no plot {plot} on the map.") }
+  saved.plot(plot)
+}
+
+fn check_unticked(db: State, order: Order, plot: Kind?) {
+  kind = plot else return
+  if order.portions.get(kind.variety_id)?.weighed is none { return }
+  name = db.variety(kind.variety_id).name
+  fail calls.invalid(
+    "{name} has been weighed out and labeled. To swap its plots, ask a technician to clear its tick."
+  )
 }
 
 // The form for changing an order asks this. It's none if there's no plan.

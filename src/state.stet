@@ -238,7 +238,7 @@ pub State is saved_state.Stored {
     proved require kept_numbers
 
     kept_draws = tx.keeps_rule(
-      "a field is only reshuffled by a draw, which has the next number",
+      "a field is only reshuffled by the next draw, and a swap changes just its two plots",
       plan_rules.only_draws_reshuffle(before, after),
     )
     proved require kept_draws

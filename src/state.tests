@@ -421,15 +421,29 @@ test "a variety that's ticked off keeps its plot numbers" {
   expect broken_by_plan(ticked_at(150), "ann", 1, "aa aa").contains("its plot numbers")
 }
 
-test "a field is only reshuffled by a draw, which has the next number" {
+test "a field is only reshuffled by the next draw" {
   planned = with_plan(sample_state())
-  (draw, blocks) = each((1, "aa- aa-"), (1, "aaaa"), (3, "aa aa"), (0, ""), (2, ""))
+  (draw, blocks) = each((1, "aa- a-a"), (1, "aaaa"), (3, "aa aa"), (0, ""), (2, ""))
   expect broken_by_plan(planned, "ann", draw, blocks).contains("only reshuffled")
   expect broken_rule_from(planned, "ann", db => db.plans.remove(1)).contains("only reshuffled")
 
   var removed = sample_state()
   removed.plans.put(1, plan_of(1, ""))
   expect broken_by_plan(removed, "ann", 1, "aa aa").contains("only reshuffled")
+}
+
+test "a swap changes just its two plots, and no order" {
+  var planned = sample_state()
+  planned.plans.put(1, plan_of(1, "aa-- aa--"))
+  (blocks, rate) = (each("a-a- aa--", "--aa aa--", "a-a- a-a-", "a-a-- aa--"), each(20_000, 10_000))
+  broken = broken_rule_from(planned, "ann", db => {
+    db.plans.put(1, Plan { ..plan_of(1, blocks), revision: 1 })
+    if rate == 20_000 { return }
+    _ = db.orders.update(1, order => { order.portions["apex"].plots[0].rate = rate })
+  })
+
+  is_swap = (blocks, rate) == ("a-a- aa--", 20_000)
+  expect if is_swap { broken == "" } else { broken.contains("just its two plots") }
 }
 
 test "drawing or removing a plan changes no order, but a late entry does" {

@@ -13,7 +13,7 @@ import ./stock
 import ./varieties { VarietyDetails }
 import ./lots
 import ./packing
-import ./orders { Stage }
+import ./orders { PlanOutline, Stage }
 
 pub fn technician(name: Str = "tom") -> TestClient { invited(name, :technician).0 }
 pub fn researcher(name: Str = "ann") -> TestClient { invited(name).0 }
@@ -168,6 +168,15 @@ pub fn draw(owner: TestClient, number: Int, block_count: Int) {
 
 pub fn remove_plan(owner: TestClient, number: Int) {
   owner.send(Server.planning.remove(number, Seen.of(shown_draw(owner, number) else 0)))
+}
+
+pub fn outline(client: TestClient, number: Int) -> PlanOutline {
+  client.send(Server.orders.one(number)).plan else panic("that order has no plan")
+}
+
+// Swaps two plots, from a map that's up to date.
+pub fn swap(owner: TestClient, number: Int, first: Int, second: Int) -> Bool {
+  owner.send(Server.planning.swap(number, Seen.of(outline(owner, number)), first, second))
 }
 
 // Each variety's plot numbers, by its name.
