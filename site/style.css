@@ -91,10 +91,26 @@ fieldset[name=code] { display: contents }
 .block h2 { break-after: avoid }
 .block h2 small { margin-inline-start: .5rem; color: var(--muted-foreground); font: 1rem var(--font-sans) }
 .map { display: grid; grid-template-columns: repeat(auto-fill, minmax(38mm, 1fr)); gap: 2mm; padding: 0; list-style: none }
-.map li { display: grid; align-content: start; margin: 0; padding: 2mm 3mm; border: 1px solid var(--input); background: var(--card); break-inside: avoid; overflow-wrap: anywhere }
+.map li { position: relative; display: grid; align-content: start; margin: 0; padding: 2mm 3mm; border: 1px solid var(--input); background: var(--card); break-inside: avoid; overflow-wrap: anywhere }
 .map p { margin: 0 }
 .map strong { font-size: 1.3rem; font-variant-numeric: tabular-nums }
 .map .gap { border-style: dashed; background: none; color: var(--muted-foreground) }
+
+/* A plot's button covers it, and has all that marks it as picked, so that none of that is printed. */
+.map button { position: absolute; inset: -1px; width: auto; height: auto; border-radius: 0; background: none; scroll-margin-top: 12rem }
+.map button:hover { box-shadow: inset 0 0 0 1px var(--primary) }
+.map button[aria-pressed=true] { border: 4px solid var(--primary) }
+@media screen {
+  .swap-bar { position: sticky; top: .5rem; z-index: 1; display: flex; flex-flow: row wrap; align-items: end; gap: .5rem .75rem; max-width: none; padding-block: .75rem; box-shadow: 0 2px 16px rgb(0 0 0 / .14) }
+}
+.swap-bar > * { margin: 0 }
+.swap-bar > p { flex: 1 1 16rem; align-self: center }
+.swap-bar > div { width: 6rem }
+.swap-bar > button { align-self: end }
+.swap-bar > .form-error { flex: 1 1 100% }
+
+/* On a phone, the header has the top of the window. */
+@media (width < 48rem) { .swap-bar { top: 3.5rem } }
 
 /* The order form */
 .order-form { max-width: 58rem }
