@@ -8,8 +8,9 @@ import ./lots
 import ./main { play }
 import ./model { Model, ModelLot, ModelTest, Weighing, Wish }
 import ./ordering { Item, Request }
-import ./orders { Stage }
+import ./orders { PlanOutline, Stage }
 import ./packing { Weights }
+import ./planning
 import ./seed { LotDetails }
 import ./sheet { Line }
 import ./shortage
@@ -33,6 +34,7 @@ type OrderStep =
   | move(at: Int, lot: Int)
   | draw(blocks: Int)
   | remove_plan
+  | swap(first: Int, second: Int, revisions_ago: Int)
   | tick(at: Int)
   | tick_unnumbered(at: Int)
   | clear_tick(at: Int)
@@ -89,6 +91,12 @@ fn recent_order(edit rng: random.Rng, model: Model) -> Int {
   model.orders.size - rng.below(min(model.orders.size, 6))
 }
 
+// Most are of two plots that are on the map.
+fn any_swap(edit rng: random.Rng, model: Model, number: Int) -> OrderStep {
+  numbers = model.order(number).on_map + [one_of(edit rng, [1001, 1004, 2001])]
+  :swap(one_of(edit rng, numbers), one_of(edit rng, numbers), one_of(edit rng, [0, 0, 0, 0, 0, 1]))
+}
+
 fn any_step(edit rng: random.Rng, model: Model) -> Step {
   lot = rng.below(model.lots.size)
   match if model.orders.is_empty() { 0 } else { rng.below(49) } {
@@ -112,7 +120,7 @@ fn any_order_step(edit rng: random.Rng, model: Model, number: Int) -> OrderStep 
   portions = model.order(number).portions
   at = rng.below(portions.size)
   offered = model.best_lot(number, portions[at].variety, portions[at].count) else 0
-  match rng.below(28) {
+  match rng.below(29) {
     0..=4 => :change(any_wish(edit rng))
     5..=6 => :change(portions.map(it => (it.variety, it.count)))
     7 => :cancel
@@ -125,6 +133,7 @@ fn any_order_step(edit rng: random.Rng, model: Model, number: Int) -> OrderStep 
     20..=24 => :draw(one_of(edit rng, [1, 1, 2, portions[at].count]))
     25 => :remove_plan
     26 => :tick_unnumbered(at)
+    27 => any_swap(edit rng, model, number)
     else => :pack_from_first_screen
   }
 }
@@ -210,6 +219,11 @@ fn World.send(self, number: Int, step: OrderStep) {
       owner.send(Server.shortage.move(number, screen.lines[at].variety_id, @lot_ids[lot]))
     :draw(blocks) => station.draw(owner, number, blocks)
     :remove_plan => station.remove_plan(owner, number)
+    :swap(first, second, revisions_ago) => {
+      var shown = screen.plan else PlanOutline { draw: 0, revision: 0, block_sizes: [] }
+      shown.revision -= revisions_ago
+      _ = owner.send(Server.planning.swap(number, Seen.of(shown), first, second))
+    }
     :tick(at) | :tick_unnumbered(at) => {
       line = screen.lines[at]
       seen_numbers = Seen.of(if step is :tick(_) { line.numbers } else { List<List<Int>>() })
@@ -243,6 +257,8 @@ fn World.apply(edit self, number: Int, step: OrderStep) -> Bool {
     :move(at, lot) => @model.move(number, at, lot)
     :draw(blocks) => @model.replan(number, blocks)
     :remove_plan => @model.replan(number, none)
+    :swap(first, second, revisions_ago) =>
+      @model.swap(number, @model.order(number).revision - revisions_ago, first, second)
     :tick(at) => @model.tick(number, at, @model.order(number).portions[at].numbers)
     :tick_unnumbered(at) => @model.tick(number, at, [])
     :clear_tick(at) => {
@@ -286,6 +302,7 @@ fn World.compare_order(edit self, number: Int) {
   expect (screen.summary.stage, screen.lines.map(line => @weighing_in(line))) == (stage, weighings)
   expect screen.plan?.block_sizes.size == order.blocks
   expect screen.plan?.draw == order.blocks.map(_ => order.draws)
+  expect screen.plan?.revision == order.blocks.map(_ => order.revision)
   expect @model.accept_numbers(number, screen.lines.map(line => line.numbers.flat_map(row => row)))
   if order.status is not :open { return }
   for at, portion in order.portions {
@@ -308,9 +325,16 @@ test "the server agrees with a plain model of the station" (seed: u32) with scen
   play(() => {
     var world = World(), rng = random.new(seed)
     for _ in 0..70 {
-      world.take(any_step(edit rng, world.model))
+      step = any_step(edit rng, world.model)
+      world.take(step)
       for lot in 0..world.lot_ids.size { world.compare_lot(lot) }
       for number in 1..=world.model.orders.size { world.compare_order(number) }
+
+      // Few orders have a plan, so a swap is tried after each step on one that has.
+      :on_order(number, _) = step else continue
+      if world.model.order(number).blocks is none { continue }
+      world.take_on_order(number, any_swap(edit rng, world.model, number))
+      world.compare_order(number)
     }
   })
 }

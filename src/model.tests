@@ -30,13 +30,15 @@ pub data ModelPortion {
 
 pub type ModelStatus = open | packed(List<Weighing>) | canceled
 
-// `blocks` is none without a plan.
+// `blocks` is none without a plan. `on_map` has every plot's number, whether or not it's empty.
 pub data ModelOrder {
   owner: Int,
   portions: List<ModelPortion>,
   status: ModelStatus = :open,
   draws: Int = 0,
   blocks: Int? = none,
+  revision: Int = 0,
+  on_map: List<Int> = [],
 }
 
 // How many plots of each variety an order is for. Each plot wants 60,000 live seeds.
@@ -171,7 +173,9 @@ fn Model.ask(edit self, number: Int, order: ModelOrder, wish: Wish) -> Bool {
     portions.push(ModelPortion { variety, lot, count, ticked: earlier?.ticked, numbers })
   }
 
-  @save(number, ModelOrder { ..order, portions })
+  // Each variety has one kind of plot here, and its size and rate never change.
+  is_revised = portions.size != order.portions.size or portions.any(it => it.numbers.is_empty())
+  @save(number, ModelOrder { ..order, portions, revision: order.revision + Int(is_revised) })
   true
 }
 
@@ -239,7 +243,27 @@ pub fn Model.replan(edit self, number: Int, blocks: Int?) -> Bool {
   }
 
   order.blocks = blocks
+  order.revision = 0
+  order.on_map = []
   for edit portion in order.portions { portion.numbers = [] }
+  true
+}
+
+pub fn Model.swap(edit self, number: Int, shown_revision: Int, first: Int, second: Int) -> Bool {
+  edit order = @orders[number - 1]
+  if order.status is not :open or shown_revision != order.revision { return false }
+  if not order.on_map.has(first) or not order.on_map.has(second) { return false }
+  moving = order.portions.filter(it => it.numbers.has(first) != it.numbers.has(second))
+  if moving.is_empty() { return true }
+  if first / 1_000 != second / 1_000 or moving.any(it => it.ticked is not none) { return false }
+
+  for edit portion in order.portions {
+    portion.numbers = portion.numbers
+      .map(it => if it == first { second } else if it == second { first } else { it })
+      .sorted()
+  }
+
+  order.revision += 1
   true
 }
 
@@ -259,6 +283,7 @@ pub fn Model.accept_numbers(edit self, number: Int, given: [List<Int>]) -> Bool 
     if given[at] != portion.numbers or given[at].size != portion.count { return false }
   }
 
+  order.on_map.extend(fresh)
   for block in 1..=blocks {
     if given.any(numbers => numbers.count(it => it / 1_000 == block) * blocks != numbers.size) {
       return false
