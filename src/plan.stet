@@ -95,6 +95,13 @@ pub fn is_same_map(
   claim result == plan_rules.have_same_packets(was, earlier, now, portions)
 
   for block in 0..max(was.blocks.size, now.blocks.size) {
+    invariant every done in 0..block {
+      every position: Int {
+        plan_rules.packet_in(was.at(done, position), earlier)
+          == plan_rules.packet_in(now.at(done, position), portions)
+      }
+    }
+
     size = max(was.blocks.get(block)?.size else 0, now.blocks.get(block)?.size else 0)
     for position in 0..size {
       (a, b) = (was.at(block, position), now.at(block, position))

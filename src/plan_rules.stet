@@ -35,7 +35,7 @@ pub fn only_draws_reshuffle(before: State, after: State) -> Bool {
     if now.blocks.is_empty() { return now.draw == was.draw }
     if now.draw == was.draw + 1 { return true }
     if now.draw != was.draw or now.blocks.size != was.blocks.size { return false }
-    if are_orders_and_seed_untouched(before, after) { return is_swap(was, now) }
+    if are_orders_and_seed_untouched(before, after) and is_swap(was, now) { return true }
     (some(earlier), some(order)) =
       (before.orders.get(number), after.orders.get(number)) else return false
     order.portions.all((id, _) => {
@@ -109,6 +109,25 @@ fn has_plots_of(plan: Plan, other: Plan, variety_id: Str) -> Bool {
   true
 }
 
+// ## Plots by their numbers
+
+pub spec fn is_on_map(plan: Plan, number: Int) -> Bool {
+  plan.blocks.get(number / 1_000 - 1) is some(block) and 1 <= number % 1_000 <= block.size
+}
+
+pub spec fn numbered(plan: Plan, number: Int) -> Kind? {
+  plan.at(number / 1_000 - 1, number % 1_000 - 1)
+}
+
+// Whether each of two plots has what the other had, and every other plot is as it was.
+pub spec fn are_exchanged(was: Plan, now: Plan, first: Int, second: Int) -> Bool {
+  every number: Int {
+    source = if number == first { second } else if number == second { first } else { number }
+    numbered(now, number) == numbered(was, source)
+      and is_on_map(now, number) == is_on_map(was, number)
+  }
+}
+
 // ## Revisions
 
 // A new size or rate alters a map without editing its plan, so this looks at each order too.
@@ -123,10 +142,40 @@ fn is_revised_rightly(before: State, after: State, number: Int) -> Bool {
   (was, now) = (before.plan(number), after.plan(number))
   if now.blocks.is_empty() { return true }
   if now.draw != was.draw { return now.revision == 0 }
-  (some(earlier), some(order)) =
-    (before.orders.get(number), after.orders.get(number)) else return false
+  earlier = before.orders.get(number) else return true
+  order = after.orders.get(number) else return false
   is_same = is_same_map(was, earlier.portions, now, order.portions)
   now.revision == was.revision + if is_same { 0 } else { 1 }
+}
+
+// Whether an order's map is as it was, or is gone, or has a later draw or revision. It doesn't come
+// back without a later draw.
+pub spec fn map_follows(before: State, after: State, number: Int) -> Bool {
+  (was, now) = (before.plan(number), after.plan(number))
+  if now.draw != was.draw { return now.draw > was.draw }
+  if now.blocks.is_empty() { return true }
+  not was.blocks.is_empty()
+    and (now.revision > was.revision
+      or (now.revision == was.revision and have_same_map(before, after, number)))
+}
+
+spec fn have_same_map(a: State, b: State, number: Int) -> Bool {
+  a.orders.row(number) is some(in_a)
+    and b.orders.row(number) is some(in_b)
+    and have_same_packets(a.plan(number), in_a.portions, b.plan(number), in_b.portions)
+}
+
+// `State.rules` asks `map_follows` of each change. So it's true of any run of them, and two maps
+// with the same draw and revision are alike, however long apart they were printed.
+pub proof fn paper_can_be_trusted(first: State, between: State, last: State, number: Int) {
+  require map_follows(first, between, number) and map_follows(between, last, number)
+
+  spec was = first.plan(number)
+  spec now = last.plan(number)
+  claim map_follows(first, last, number)
+  claim if not now.blocks.is_empty() and now.draw == was.draw and now.revision == was.revision {
+    have_same_map(first, last, number)
+  }
 }
 
 // A plot's variety, length, width and rate, or none if it's empty or isn't on the map.

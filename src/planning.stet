@@ -61,6 +61,32 @@ export mutation swap(
   first: Int,
   second: Int,
 ) -> Bool {
+  spec was = (old db).plan(number)
+  claim if succeeds {
+    seen.value.draw == was.draw and seen.value.revision == was.revision
+  }
+
+  claim if succeeds {
+    plan_rules.is_on_map(was, first) and plan_rules.is_on_map(was, second)
+  }
+
+  // It only does nothing if the two hold the same thing.
+  claim if succeeds and db.orders.row(number) is some(own) {
+    result
+      == (plan_rules.packet_in(plan_rules.numbered(was, first), own.portions)
+        != plan_rules.packet_in(plan_rules.numbered(was, second), own.portions))
+  }
+
+  claim if succeeds and result {
+    plan_rules.are_exchanged(was, db.plan(number), first, second)
+      and db.plan(number).draw == was.draw
+      and db.plan(number).revision == was.revision + 1
+      and db.plans.differs_only_at((old db).plans, number)
+      and identical(db, State { ..old db, plans: db.plans })
+  } else {
+    identical(db, old db)
+  }
+
   order = access.order(db, user, number, :plan)
   saved = db.plan(number)
   shown = orders.outline_of(saved) else fail calls.invalid("This order has no field plan.")

@@ -12,7 +12,7 @@ import ./order { Order, Trial }
 import ./ordering
 import ./ordering { Request }
 import ./orders
-import ./orders { Summary }
+import ./orders { PlanOutline, Summary }
 import ./plan { Plan }
 import ./planning
 import ./seed { Remark }
@@ -252,5 +252,22 @@ pub fn removing_plan(
 
   is_blind(db, user, secret, rows => dry_run(rows, tx, number, (draft, _) => {
     planning.remove(user, edit draft, number, seen)
+  }))
+}
+
+pub fn swapping(
+  db: State,
+  tx: Tx,
+  user: User,
+  secret: Secret,
+  number: Int,
+  seen: Seen<PlanOutline>,
+  first: Int,
+  second: Int,
+) -> ProofOnly<Bool> {
+  claim succeeds and result
+
+  is_blind(db, user, secret, rows => dry_run(rows, tx, number, (draft, _) => {
+    planning.swap(user, edit draft, number, seen, first, second)
   }))
 }

@@ -254,6 +254,11 @@ pub State is saved_state.Stored {
       plan_rules.revisions_count_changes(before, after),
     )
     proved require kept_revisions
+    if not tx.skips_proof {
+      proved require if plan_rules.are_all_right(before) {
+        every number: Int { plan_rules.map_follows(before, after, number) }
+      }
+    }
 
     takes_own_seed = order_rules.take_just_their_own_seed(before, after)
     tx.guard_rule("packing takes just the seed that the order holds", takes_own_seed)
