@@ -81,7 +81,14 @@ def plan_and_pack(variety_ids):
     swapped = [{**items[0], "plots": [kind] * 4}, *items[1:-1], {**items[-1], "plots": [kind] * 5}]
     call("ordering/change", number=number, edited={"was": request, "now": {**request, "items": swapped}})
 
+    # The first and last varieties change places in the last block.
     order = call("orders/one", number=number)
+    first, last = (order["lines"][i]["numbers"][0][-1] for i in (0, -1))
+    assert call("planning/swap", number=number, seen=order["plan"], first=first, second=last)
+
+    order = call("orders/one", number=number)
+    assert [order["lines"][i]["numbers"][0][-1] for i in (0, -1)] == [last, first]
+    assert order["plan"]["revision"] == 2, order["plan"]
     for line, batch in zip(order["lines"], order["weights"]["batches"]):
         call("packing/tick", number=number, variety_id=line["variety_id"], seen=batch, seen_numbers=line["numbers"])
     call("packing/pack", seen=order["weights"])
