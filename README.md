@@ -1,6 +1,6 @@
 # Seed Packets
 
-A web app for a turfgrass breeding station. Researchers order varieties by plot size, number of plots and live seeds per square meter. The app chooses a lot for each variety, and works out every packet's weight from that lot's latest germination test. Technicians keep the lots, weigh out and label the packets, and see which open orders no longer fit after a poorer test. An order can have a field plan, which shuffles its plots into blocks and numbers each packet by its plot, with a map, labels and a field book. NOTES.md has the rules, and any open questions.
+A web app for a turfgrass breeding station. Researchers order varieties by plot size, number of plots and live seeds per square meter. The app chooses a lot for each variety, and works out every packet's weight from that lot's latest germination test. Technicians keep the lots, weigh out and label the packets, and see which open orders no longer fit after a poorer test. An order can have a field plan, which shuffles its plots into blocks and numbers each packet by its plot, with a map, labels and a field book. Its owner can swap two plots on the map, and the paper gives each change a revision. NOTES.md has the rules, and any open questions.
 
 ## Starting it
 
@@ -26,6 +26,7 @@ Open http://127.0.0.1:8081 and sign in as that manager. Add a variety and a lot,
 
 - An order's screen is sent, for each kind of plot, just the numbers that the saved plan gives that kind, each once. A tick succeeds only if the screen sent those numbers. That the screen, the map, the labels and the field book show them rightly is only tested, as is the warning when they change.
 - A draw has the next number and the blocks that were asked for, and removing a plan leaves none. Changing an order isn't a draw, and doesn't remove its plan.
+- A swap succeeds only if both numbers are on the map, and it was sent the plan's present draw and revision. Each of the two plots then has what the other had, the revision goes up by one, and no other plot, plan, order or lot changes. If it's refused, or they hold the same thing, nothing changes. That the page sends the plots that were picked, and the draw and revision that they were picked from, is only tested.
 - The test that the server and the form share passes an order exactly when every count divides by the number of blocks, and no block would have over 999 plots.
 
 That the shuffle is fair, and that a late entry takes the lowest unused numbers, are only tested. Each draw or change seeds its shuffles with 64 random bits.
@@ -37,7 +38,8 @@ That the shuffle is fair, and that a late entry takes the lowest unused numbers,
 - An order is packed only by a technician, only if it fits, and only if each variety was already ticked off at just the weights that it's packed at. It's saved with its lots' germination and seeds per gram, and the weights that those give. Each of those lots loses just what its packets weigh.
 - A packed or canceled order's saved rows never change. An order stays in its owner's name, and only they change its plots. Only a technician makes or clears a tick, and a variety that's ticked off stays in its order. A tick isn't replaced by one from another lot. An order with a tick isn't canceled.
 - In a plan, every block has an equal share of the packets for each kind of plot, and no other packets, so each packet has exactly one plot.
-- Only an order's owner changes its plan, and not once it's packed or canceled. A variety that's ticked off keeps its plots. So does one whose counts stay the same, unless the plan is removed, or drawn again under the next number.
+- Only an order's owner changes its plan, and not once it's packed or canceled. A variety that's ticked off keeps its plots. So does one whose counts stay the same, unless the plan is removed, or drawn again under the next number, or two plots of one block are swapped by a change that touches no order or lot.
+- A new draw has no revision. After that, a change adds one revision if it alters any plot's variety, size or rate, or fills or empties one, and otherwise none. So whenever an order's plan has the same draw and revision, it has the same packet in every plot. That starts with the release that counts revisions, and that the paper shows them is only tested.
 - A change that draws or removes a plan touches no order, lot or variety, and so no turn or weight.
 - Only a technician changes a variety or a lot, and neither is ever removed.
 - A lot's germination is that of a test in its history, and no test there has a later date. That the last one entered settles a tie is proved of `record_test`, and checked on every change.
@@ -50,11 +52,11 @@ An order has one lot for each variety, no two packets share a plot number, and a
 - `place` doesn't refuse an order if its sowing date hasn't passed, it lists each variety once, and each has a lot with enough free seed. When a date has passed is only tested.
 - If an open order fits and is all ticked off at today's weights, a technician is sent it as ready to pack, and `pack` accepts the weights that they were sent.
 
-These stop at the mutation, and don't show that its change then passes the checks in the next section. That it does is only tested, as is the acceptance of a change, a move, a tick, a clearing, a cancellation, a draw or a plan's removal.
+These stop at the mutation, and don't show that its change then passes the checks in the next section. That it does is only tested, as is the acceptance of a change, a move, a tick, a clearing, a cancellation, a draw, a swap or a plan's removal.
 
 **What's private** (src/privacy.stet)
 
-- Swap someone else's order for any other that has the same turns, needs as many grams of each lot, and is ticked off from the same ones of its lots, whatever its plots, packet weights, ticked weights, field plan, trial or owner. A researcher then gets the same reply or refusal from each query about orders, lots and varieties. They get the same from placing, changing, moving or canceling an order too, or drawing or removing its plan, and its lots, plots and plan are saved just the same.
+- Swap someone else's order for any other that has the same turns, needs as many grams of each lot, and is ticked off from the same ones of its lots, whatever its plots, packet weights, ticked weights, field plan, trial or owner. A researcher then gets the same reply or refusal from each query about orders, lots and varieties. They get the same from placing, changing, moving or canceling an order too, or drawing or removing its plan or swapping its plots, and its lots, plots and plan are saved just the same.
 - A lot's history doesn't tell a researcher which order took its seed.
 - Only a trial's owner or a technician can open the saved row that has its name, date and note.
 
@@ -77,9 +79,9 @@ The rest is only tested, with `stet test --scripts`. That includes all that the 
 - share/ has the arithmetic, the choice of a lot and the numbering of plots, which the server and the page both use.
 - src/ is the server. Start with seed.stet, order.stet and plan.stet for what's saved, state.stet for the rules, and access.stet for who may do what. waiting.stet, accepting.stet and privacy.stet are only for proofs. The .tests files are beside what they test.
 - site/ is the page, which starts in site/src/app.stet.
-- After changing a saved type, run `stet accept` and commit saved/. A release from before field plans refuses data that has any, so going back takes a backup.
+- After changing a saved type, run `stet accept` and commit saved/. A release from before revisions refuses data that has them, so going back takes a backup.
 
-The lists of orders, lots and varieties use extra/data_table. An order's packets, a lot's line and history, and the starter's People screen are cards and plain lists instead, since their order is fixed and their rows hold notices or buttons. The map is a grid of plots and not a data table, since it's for paper and mustn't be sorted or filtered. It and the labels use that package's pagination. A species is suggested by the browser's own datalist and not by a combobox, since it's free text with seven hints.
+The lists of orders, lots and varieties use extra/data_table. An order's packets, a lot's line and history, and the starter's People screen are cards and plain lists instead, since their order is fixed and their rows hold notices or buttons. The map is a grid of plots and not a data table, since it's for paper and mustn't be sorted or filtered. It and the labels use that package's pagination. Plots aren't swapped with extra/sortable, since its move shifts every plot in between, but the arrow keys come from widgets/list_keys. A species is suggested by the browser's own datalist and not by a combobox, since it's free text with seven hints.
 
 ## Putting it online
 Stet's pages are experimental, and `stet doc KNOWN.pages` lists their known bugs.
