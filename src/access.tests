@@ -11,7 +11,7 @@ import ./orders { PlanOutline }
 import ./people { invited }
 import ./station {
   add_lot, add_variety, draw, tick, order_of, place, plots, record_test, researcher, set_count,
-  swap, technician,
+  set_items, swap, technician,
 }
 import ./planning
 import ./shortage
@@ -142,7 +142,11 @@ fn set_up_users(name: Str) -> Customer {
   )
   draw(user, unticked, 1)
   set_count(user, unticked, 2)
-  set_count(user, unticked, 1)
+
+  // With two rates it has plots to swap, and the test below leaves it short, so it can be moved.
+  var thin = plots(1)
+  thin.rate = 10_000
+  set_items(user, unticked, [Item { variety_id, plots: [plots(1), thin] }])
   expect swap(user, unticked, 1001, 1002)
   record_test(admin, old_lot, 20)
   user.send(Server.shortage.move(ticked, variety_id, new_lot))
