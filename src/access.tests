@@ -10,8 +10,8 @@ import ./ordering { Item }
 import ./orders { PlanOutline }
 import ./people { invited }
 import ./station {
-  add_lot, add_variety, draw, tick, order_of, place, plots, record_test, researcher, set_count,
-  set_items, swap, technician,
+  add_lot, add_variety, draw, tick, order_of, place, plots, record_test, researcher, set_items,
+  swap, technician,
 }
 import ./planning
 import ./shortage
@@ -141,7 +141,6 @@ fn set_up_users(name: Str) -> Customer {
     place(user, variety_id, 2, "Trial 2 of {name}"),
   )
   draw(user, unticked, 1)
-  set_count(user, unticked, 2)
 
   // With two rates it has plots to swap, and the test below leaves it short, so it can be moved.
   var thin = plots(1)
