@@ -10,57 +10,64 @@ Open http://127.0.0.1:8081 and sign in as that manager. Add a variety and a lot,
 
 ## What's proved
 
-`stet prove` shows what follows. Every proof is about calls that return, so none rules out a panic, and they take the store's and sign-in's word for what those do. Nothing on the page is proved, apart from the arithmetic, the choice of a lot and the test of whether an order fits its blocks, which it shares with the server.
+`stet prove` shows what follows, and it's all about the server. What the screens, the paper and the field book show, and what a form or a button sends, is only tested. The page does share three proved things with the server: the arithmetic, the choice of a lot, and the test of whether an order fits its blocks. No proof rules out a panic, and all take the store and the sign-in on trust.
+
+A *tick* is a technician's mark that a variety's packets have been weighed. A lot's *line* is its open orders, and an order's *turn* says when it joined that line. What a technician can do, a manager can too.
 
 **Packets and lots**
 
 - A packet's weight is the least whole number of grams that has the live seeds that its plot needs, and a poorer test never makes it lighter.
-- A lot's line has each of its open orders once, at the weights that its latest test gives. Those that are ticked off from that lot come first, and then the others, each in the order of their saved turns. No gram is promised twice, and an order fits exactly when those ahead of it leave enough for it.
+- A lot's line has each of its open orders once, at the weights that its latest test gives. Those that are ticked off from that lot come first, and then the others, each in the order of their saved turns. No gram is promised twice, and an order fits exactly when those ahead of it leave enough for it. Seed that's still in the packets of a short or moved variety counts as back in its lot, so it can be promised again.
 - Whether a variety that's ticked off from its lot fits doesn't depend on any that isn't.
 - For new or changed plots, a lot is chosen whenever any lot of the variety has room. It's the order's own lot if that has room, and otherwise one of the oldest harvest. Three things are only tested: how ties are settled, that the order is saved on that lot and not another with room, and that it gets all the room that it should on a lot that's short.
-- An order that's placed or changed is saved with just the plots that were asked for. A variety whose plots aren't changed keeps its lot, its turn and its tick. That the form shows that lot is only tested.
-- `pack` succeeds only if the weights that the screen sent are today's, and a tick notes today's weights too. The screen follows each change, so that alone doesn't show that the packets were weighed at those. That it draws the weights that it sends, and warns a technician when they change, is only tested.
-- `clear_tick` is refused if the variety has a tick with another lot or other weights than the screen sent.
+- An order that's placed or changed is saved with just the plots that were asked for. A variety whose plots aren't changed keeps its lot, its turn and its tick.
+- A variety is ticked off, or an order packed, only if the screen sent today's weights. A tick also needs today's plot numbers.
+- A tick is cleared only if the screen sent that tick's lot and weights.
+
+The screen updates itself, so the last two don't show that the packets were weighed or labeled from today's figures. For that, a technician is warned when the figures change. That warning is only tested. It goes by what the order's own screen has shown since the page was loaded, so it misses numbers that were seen only on the labels or the map.
 
 **Field plans**
 
-- An order's screen is sent, for each kind of plot, just the numbers that the saved plan gives that kind, each once. A tick succeeds only if the screen sent those numbers. That the screen, the map, the labels and the field book show them rightly is only tested, as is the warning when they change.
+- An order's screen is sent, for each kind of plot, just the numbers that the saved plan gives that kind, each once.
 - A draw has the next number and the blocks that were asked for, and removing a plan leaves none. Changing an order isn't a draw, and doesn't remove its plan.
-- A swap succeeds only if both numbers are on the map, and it was sent the plan's present draw and revision. Each of the two plots then has what the other had, the revision goes up by one, and no other plot, plan, order or lot changes. If it's refused, or they hold the same thing, nothing changes. That the page sends the plots that were picked, and the draw and revision that they were picked from, is only tested.
-- The test that the server and the form share passes an order exactly when every count divides by the number of blocks, and no block would have over 999 plots.
+- A swap succeeds only if both numbers are on the map, and the page sent the plan's present draw and revision. Each of the two plots then has what the other had, the revision goes up by one, and no other plot, plan, order or lot changes. If it's refused, or they hold the same thing, nothing changes.
+- An order is found to fit its blocks exactly when every count divides by the number of blocks, and no block would have over 999 plots.
 
 That the shuffle is fair, and that a late entry takes the lowest unused numbers, are only tested. Each draw or change seeds its shuffles with 64 random bits.
 
 **Every change that the server can make,** including any that's added later
 
 - An order that's placed, changed or moved only asks for seed that no other order holds, and a closed or short lot takes no new order. An order keeps its turn for as long as it stays on a lot. Once there's enough for a short order, it can still take the seed of one that's served after it.
-- A variety's packets come from a lot of that variety. It changes lot only along with its plots, or as a move does, leaving the order open and its trial and other varieties alone. That a move goes only to the lot that was accepted is only tested.
+- A variety's packets come from a lot of that variety. It changes lot only when its plots are changed, or by a move, which leaves the order open and doesn't touch its trial or its other varieties. That a move goes only to the lot that was accepted is only tested.
 - An order is packed only by a technician, only if it fits, and only if each variety was already ticked off at just the weights that it's packed at. It's saved with its lots' germination and seeds per gram, and the weights that those give. Each of those lots loses just what its packets weigh.
-- A packed or canceled order's saved rows never change. An order stays in its owner's name, and only they change its plots. Only a technician makes or clears a tick, and a variety that's ticked off stays in its order. A tick isn't replaced by one from another lot. An order with a tick isn't canceled.
+- A packed or canceled order never changes, though a corrected variety name or lot code shows on it.
+- An order stays in its owner's name, and only they change what it asks for.
+- Only a technician makes or clears a tick, and a variety that's ticked off stays in its order. A tick isn't replaced by one from another lot. An order with a tick isn't canceled.
 - In a plan, every block has an equal share of the packets for each kind of plot, and no other packets, so each packet has exactly one plot.
-- Only an order's owner changes its plan, and not once it's packed or canceled. A variety that's ticked off keeps its plots. So does one whose counts stay the same, unless the plan is removed, or drawn again under the next number, or two plots of one block are swapped by a change that touches no order or lot.
-- A new draw has no revision. After that, a change adds one revision if it alters any plot's variety, size or rate, or fills or empties one, and otherwise none. So whenever an order's plan has the same draw and revision, it has the same packet in every plot. That starts with the release that counts revisions, and that the paper shows them is only tested.
-- A change that draws or removes a plan touches no order, lot or variety, and so no turn or weight.
+- Only an order's owner changes its plan, and not once it's packed or canceled. A variety that's ticked off keeps its plot numbers, though its sizes and rates can still be changed.
+- Any other variety gets new plot numbers only by a change to its counts, a new draw, or a swap of two plots in one block.
+- A new draw has no revision. After that, a change adds one revision if it alters any plot's variety, size or rate, or fills or empties one, and otherwise none. So two maps of an order with the same draw and revision have the same variety, size and rate in every plot. A packet's lot and weight may still differ, as may a name that's been corrected. This doesn't cover paper from before revisions were counted.
+- Drawing or removing a plan touches no order, lot or variety, and so no turn or weight.
 - Only a technician changes a variety or a lot, and neither is ever removed.
-- A lot's germination is that of a test in its history, and no test there has a later date. That the last one entered settles a tie is proved of `record_test`, and checked on every change.
+- A lot's germination is that of a test in its history, and no test there has a later date. Of two tests with one date, the last one entered counts. That's proved of entering a test, and checked on every other change.
 - A lot's weight is what its history adds up to, and that history is never rewritten.
 
 An order has one lot for each variety, no two packets share a plot number, and a lot's weight can't be negative, because the saved types can hold nothing else.
 
 **What's accepted** (src/accepting.stet)
 
-- `place` doesn't refuse an order if its sowing date hasn't passed, it lists each variety once, and each has a lot with enough free seed. When a date has passed is only tested.
-- If an open order fits and is all ticked off at today's weights, a technician is sent it as ready to pack, and `pack` accepts the weights that they were sent.
+- A new order isn't refused if its sowing date hasn't passed, it lists each variety once, and each has a lot with enough free seed. When a date has passed is only tested.
+- If an open order fits and is all ticked off at today's weights, a technician is sent it as ready to pack, and packing it at the weights that they were sent isn't refused.
 
-These stop at the mutation, and don't show that its change then passes the checks in the next section. That it does is only tested, as is the acceptance of a change, a move, a tick, a clearing, a cancellation, a draw, a swap or a plan's removal.
+Either could still be stopped by the checks under "What's checked or tested". That it isn't is only tested, as is the acceptance of a change, a move, a tick, a clearing, a cancellation, a draw, a swap or a plan's removal.
 
 **What's private** (src/privacy.stet)
 
-- Swap someone else's order for any other that has the same turns, needs as many grams of each lot, and is ticked off from the same ones of its lots, whatever its plots, packet weights, ticked weights, field plan, trial or owner. A researcher then gets the same reply or refusal from each query about orders, lots and varieties. They get the same from placing, changing, moving or canceling an order too, or drawing or removing its plan or swapping its plots, and its lots, plots and plan are saved just the same.
-- A lot's history doesn't tell a researcher which order took its seed.
+- A researcher can tell that someone else's order exists and, on each lot, its turn, its total grams and whether it's ticked off from that lot. Nothing else about it, such as its plots, packet weights, field plan, trial or owner, makes any difference to what they're told, or to what's saved for their own order. That holds when they read orders, lots and varieties, when they place, change, move or cancel an order, and when they draw or remove a plan or swap plots.
+- A lot's history shows a researcher how much was packed, when and by whom, but not for which order.
 - Only a trial's owner or a technician can open the saved row that has its name, date and note.
 
-The first covers only the exports that are listed in that file, and not timing or the checks in the next section. The map, the labels and the field book are made from one of those, the order's screen, and their own refusals are only tested. It doesn't hide that an order exists, its place in line, its total from each lot, or whether it's ticked off from that lot.
+The first covers only the calls that are listed in that file, and not how long they take or the checks in the next section. The map, the labels and the field book are made from what the order's screen is sent. That they refuse other researchers is only tested.
 
 ## What's checked or tested
 
@@ -72,7 +79,7 @@ These aren't proved of every change, but are checked on each, which isn't saved 
 
 A new release also checks the rows that it finds against `State.invariants`, which has the facts that the proofs assume of them.
 
-The rest is only tested, with `stet test --scripts`. That includes all that the screens show, the grams in a lot's ticked packets, signing in and roles, outdated screens, races, lost replies and crashes, and the largest order and plan that are allowed. src/agreement.tests takes random steps on the real server and on a plain model of NOTES.md, and compares every lot, order and plan, and each acceptance or refusal. src/warnings.tests changes an order at random while a technician works from its screen.
+The rest is only tested, with `stet test --scripts`. That includes all that the screens show, the grams in a lot's ticked packets, signing in and roles, outdated screens, races, lost replies and crashes, and the largest order and plan that are allowed. Those two are tested on the server alone, and the form can't save an order that large (REVIEWS.md). src/agreement.tests takes random steps on the real server and on a plain model of NOTES.md, and compares every lot, order and plan, and each acceptance or refusal. src/warnings.tests changes an order at random while a technician works from its screen.
 
 ## Finding your way
 
