@@ -41,3 +41,41 @@ I saw each of these. They look deliberate, or no rule forbids them, but each cou
 - Double clicks, two changes to one order at once, a 21st row, odd plot and page numbers, years 1 and 9999, German number formats, names that differ by case or spaces, the printed map and labels, and the map on a phone.
 - A reweighing after someone else's packing, with a test or an edit of one's own in between.
 - The largest plan's screen, map, labels and swap, among 2,000 lots, and the list of 1,000 open orders. Each took under a second.
+
+## 2027-01-09, second review, at 380ca9c
+
+One more bug, seen in Chromium against the built server. The code hasn't changed since the review above, so its two bugs are still open, and I didn't try them again.
+
+### Bugs
+
+**1. A reweighing isn't stopped, and puts packed seed back in the lot, if the packing happened while the technician's own save was delayed.**
+
+- Input: a lot has 5,000 g, of which an order has 600 g ticked off. A technician opens the lot's screen, weighs it at 4,990 g, packets included, and types a result under "Enter a test". Their connection drops, someone else packs the order, and they press "Save the test". The connection is back 3 s later, and the test is saved. On the same screen they press Reweigh, type 4990 and save.
+- Right answer: that press is stopped, and the lot stays at 4,400 g. NOTES.md says that "a reweighing is stopped once if the lot's weight has changed since its screen was opened". It is stopped with the same outage and no test, and with the same test and no outage.
+- What it did: it saved 4,990 g at the first press, three times out of three, and the history says "Reweighed, +590 g". The lot then has 600 g on the books that have left the cold room. The only hint is "The books say 4,400 g" in the dialog.
+- It's the same with Edit in place of the test, and with the test saved just after the connection is back. With no outage, it happens if the order is packed while the test's save takes 1.5 s to arrive. After each of those last two, a new order for 4,950 g was accepted as ready to pack.
+
+### For the owner to decide
+
+I saw each of these. They look deliberate, or no rule plainly forbids them, but each could hurt someone.
+
+1. **An outdated tick comes back by itself.** Apex was ticked off at 150 g. After a test at 60%, the screen said "Empty these packets back into lot A1". Nobody pressed "I've emptied them", and the test was corrected to 80%. Another technician then saw Apex as weighed, and packed it, though its packets may have been empty. NOTES.md says that an outdated tick "has to be renewed".
+2. **Looking at another screen drops the stop on a reweighing.** A technician went from a lot of 5,000 g to one of its orders, which someone else then packed. After Back, 5000 was saved at the first press, with the same harm as in the bug. Going to another site and pressing Back likewise drops the warning of changed weights, as a reload does.
+3. **Clearing a tick for a swap can cost an order its seed.** A refused swap says to have the tick cleared. On a lot of 1,100 g with two orders of 600 g, that gave the seed to the earlier one, which had been short. The later one, whose packets were full, couldn't be ticked off again. Nothing warned of it.
+4. **Of two technicians who weigh one variety, the second clears the first's tick.** The button says "Weighed" either way. Pressed 3 s after the other's tick, it left the variety unweighed, with no message.
+5. **Typing a variety's whole name and Enter can order another.** The order form takes the first match in the alphabet, species included. "TF-1" added ATF-12, "Race" added Grace, and "Blue" added Award, a Kentucky bluegrass. The card does show what was added. A name that's typed there and never picked is left out of the order without a word.
+6. **An order can grow on a closed lot, and neither its form nor its screen says that the lot is closed.** C1 tested at 10% and was closed. Its order went from 1,200 g to 4,800 g there, and was "Ready to pack", though an open lot at 90% had room. No move is offered.
+7. **Some paper doesn't say what it's from.** A map of 2 blocks of 40 plots printed on three sheets, and the third had no order, draw or revision. A canceled order's labels, left open, look just like an open order's, and still have Print.
+8. **An unsent order stays in the browser's storage after signing out,** where the next person at that computer could read its trial's name. The page doesn't show it to a visitor.
+
+### Tried, with nothing wrong
+
+- 128 random sessions in the order form, of about 12 steps each. They added and removed varieties and rows, reloaded, went Back, and met changes from elsewhere. Each saved just the plots and weights that it showed.
+- Upgrading the data of the releases at e94f40c and 417d0b4, with their pages still open. Also a second server on the same data, and a journal that's cut short, which are both refused.
+- The warning of changed weights after Back and Forward, a download, an outage, an ended session and a late script, and over another dialog. Plots picked for a swap before a new draw, and then Back.
+- A reweighing after a typing mistake, and ten minutes after the packing. Two edits of one lot at once, and the form for a new lot with similar names and a reload.
+- Two dozen ways to write a number in seven locales, the time zones −11 and +14, markup in names, sorting and searching the lots, and an order that needs nearly 10¹⁶ g.
+- Two managers demoting each other at once, inviting a member again, a technician demoted with an order open, Back after signing out, and a restart with the first manager disabled.
+- Packing 200 varieties of 20 kinds in the browser, a form of 150 varieties out of 5,000, and a list of 4,000 orders. Each took under two seconds.
+
+I didn't try a real mail relay, `stet release` or a backup.
