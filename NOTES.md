@@ -31,6 +31,7 @@
 - Whether a variety that's ticked off from its lot fits never depends on one that isn't.
 - A variety changes lot only when someone accepts a move or changes its plots.
 - An order that no longer fits can't be packed.
+- Only a technician makes an outdated tick good again, by ticking it off. It stays outdated even if the weights or the lot change back.
 - Only a technician can make or clear a tick, so a variety that's ticked off can't be taken out of its order.
 - Packing takes from each lot exactly what the packets weigh, and a lot never holds less than nothing.
 - A lot's weight is what its history adds up to, and its history is never rewritten.

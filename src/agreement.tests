@@ -308,7 +308,7 @@ fn World.compare_order(edit self, number: Int) {
   for at, portion in order.portions {
     line = screen.lines[at]
     expect (line.tick is :unweighed) == (portion.ticked is none)
-    expect (line.tick is :weighed) == (portion.ticked == weighings[at])
+    expect (line.tick is :weighed) == (portion.ticked is not none and not portion.is_outdated)
 
     offered = if @model.fits(portion.lot, number) {
       none
@@ -327,6 +327,7 @@ test "the server agrees with a plain model of the station" (seed: u32) with scen
     for _ in 0..70 {
       step = any_step(edit rng, world.model)
       world.take(step)
+      world.model.outdate_ticks()
       for lot in 0..world.lot_ids.size { world.compare_lot(lot) }
       for number in 1..=world.model.orders.size { world.compare_order(number) }
 

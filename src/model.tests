@@ -25,6 +25,7 @@ pub data ModelPortion {
   lot: Int,
   count: Int,
   ticked: Weighing? = none,
+  is_outdated: Bool = false,
   numbers: List<Int> = [],
 }
 
@@ -145,6 +146,16 @@ fn Model.save(edit self, number: Int, take order: ModelOrder) {
   if number > @orders.size { @orders.push(order) } else { @orders[number - 1] = order }
 }
 
+// This is called after every step. Only ticking or clearing takes the mark off again.
+pub fn Model.outdate_ticks(edit self) {
+  for index in 0..@orders.size {
+    for at, weighing in @weighings(index + 1) {
+      edit portion = @orders[index].portions[at]
+      if portion.ticked is some(ticked) and ticked != weighing { portion.is_outdated = true }
+    }
+  }
+}
+
 // ## Changes, each of which returns whether it's accepted
 
 pub fn Model.place(edit self, owner: Int, wish: Wish) -> Bool {
@@ -170,7 +181,8 @@ fn Model.ask(edit self, number: Int, order: ModelOrder, wish: Wish) -> Bool {
     }
 
     numbers = if earlier is some(kept) and kept.count == count { kept.numbers } else { [] }
-    portions.push(ModelPortion { variety, lot, count, ticked: earlier?.ticked, numbers })
+    (ticked, is_outdated) = (earlier?.ticked, earlier?.is_outdated else false)
+    portions.push(ModelPortion { variety, lot, count, ticked, is_outdated, numbers })
   }
 
   // Each variety has one kind of plot here, and its size and rate never change.
@@ -205,6 +217,7 @@ pub fn Model.tick(edit self, number: Int, at: Int, shown_numbers: [Int]) -> Bool
   }
 
   @orders[number - 1].portions[at].ticked = @weighing(order.portions[at])
+  @orders[number - 1].portions[at].is_outdated = false
   true
 }
 
@@ -212,6 +225,7 @@ pub fn Model.clear_tick(edit self, number: Int, at: Int, shown: Weighing) -> Boo
   if @order(number).status is not :open { return false }
   if @order(number).portions[at].ticked is some(ticked) and ticked != shown { return false }
   @orders[number - 1].portions[at].ticked = none
+  @orders[number - 1].portions[at].is_outdated = false
   true
 }
 
@@ -220,7 +234,7 @@ pub fn Model.pack(edit self, number: Int, shown: [Weighing]) -> Bool {
   if order.status is not :open or shown != weighings { return false }
   for i, portion in order.portions {
     if not @fits(portion.lot, number) { return false }
-    if portion.ticked != weighings[i] { return false }
+    if portion.ticked is none or portion.is_outdated { return false }
   }
 
   for it in weighings {

@@ -50,8 +50,9 @@ pub fn Portion.batch(self, lot: Lot) -> Batch? {
   Batch { lot_id: @lot_id, packets: try packets.packets_for(@plots, lot.quality()) }
 }
 
-pub fn Portion.is_weighed_wrongly(self, lot: Lot) -> Bool {
-  @weighed is not none and @weighed != @batch(lot)
+// Whether it's ticked off, and that tick isn't outdated.
+pub fn Portion.has_good_tick(self, lot: Lot) -> Bool {
+  @weighed is not none and @weighed == @batch(lot)
 }
 
 // Whether its packets hold seed of the lot that it's on, even if their weights are outdated.

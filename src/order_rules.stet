@@ -1,6 +1,7 @@
 // What `State.rules` asks of a change to the orders. Throughout, `was` is none for an order that's
 // being placed, and `changed` is none for one that's being removed.
 import ./order { Order }
+import ./seed_rules
 import ./state { State }
 import ./supply { Supply }
 
@@ -73,6 +74,40 @@ pub fn ticks_keep_their_lots(before: State, after: State) -> Bool {
         (earlier.portions.get(id)?.weighed, portion.weighed) else return true
       tick.lot_id == old_tick.lot_id
     })
+  })
+}
+
+// A tick can also be outdated, or made good, by a change to its lot that touches no order.
+pub fn ticks_follow_their_packets(before: State, after: State, is_technician: Bool) -> Bool {
+  // A rule can't see which button was pressed, but ticking touches no lot and no trial.
+  may_be_ticking = is_technician
+    and seed_rules.is_seed_untouched(before, after)
+    and after.trials.all_changes(before.trials, (_, _, _) => false)
+  is_seed_as_good = after.lots.all_changes(before.lots, (_, was, lot) => {
+    was is none or was?.quality() == lot?.quality()
+  })
+
+  after.orders.all_changes(before.orders, (number, _, _) => {
+    has_true_ticks(before, after, number, may_be_ticking)
+  })
+    and (is_seed_as_good
+      or before.orders
+        .all_with_key(it => it.is_open, true)
+        .keys()
+        .all(number => { has_true_ticks(before, after, number, may_be_ticking) }))
+}
+
+fn has_true_ticks(before: State, after: State, number: Int, may_be_ticking: Bool) -> Bool {
+  (some(earlier), some(order)) =
+    (before.orders.get(number), after.orders.get(number)) else return true
+  order.portions.all((id, portion) => {
+    if portion.weighed is none { return true }
+    kept = earlier.portions.get(id) else return false
+    (some(old_lot), some(lot)) =
+      (before.lots.get(kept.lot_id), after.lots.get(portion.lot_id)) else return true
+    is_good = portion.has_good_tick(lot)
+    if portion.batch(lot) != kept.batch(old_lot) { return not is_good }
+    if kept.has_good_tick(old_lot) { is_good } else { may_be_ticking or not is_good }
   })
 }
 

@@ -186,7 +186,7 @@ fn check_fits(db: State, supply: Supply, number: Int, order: Order) {
 pub spec fn is_ticked_off(db: State, order: Order) -> Bool {
   every _, portion in order.portions {
     db.lots.row(portion.lot_id) is some(lot)
-      and portion.weighed is not none
+      and portion.has_good_tick(lot)
       and portion.weighed == portion.batch(lot)
   }
 }
@@ -200,7 +200,7 @@ fn check_ticks(db: State, order: Order) {
       fail calls.invalid("{name} hasn't been ticked off. Weigh it and tick it off first.")
     }
 
-    if portion.is_weighed_wrongly(db.lot(portion.lot_id)) {
+    if not portion.has_good_tick(db.lot(portion.lot_id)) {
       fail calls.invalid("{name} was weighed before its weights changed. Weigh it again first.")
     }
   }

@@ -71,7 +71,7 @@ pub fn with_numbers(lines: [Line], plan: Plan) -> List<Line> {
 
 fn tick_of(db: State, portion: Portion) -> Tick {
   weighed = portion.weighed else return :unweighed
-  if not portion.is_weighed_wrongly(db.lot(portion.lot_id)) { return :weighed }
+  if portion.has_good_tick(db.lot(portion.lot_id)) { return :weighed }
   :outdated(db.lot(weighed.lot_id).details.code, weighed)
 }
 

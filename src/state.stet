@@ -213,6 +213,12 @@ pub State is saved_state.Stored {
     )
     proved require kept_tick_lots
 
+    kept_good_ticks = tx.keeps_rule(
+      "a tick is outdated just when its packets change, and only ticking makes it good again",
+      order_rules.ticks_follow_their_packets(before, after, is_technician),
+    )
+    proved require kept_good_ticks
+
     kept_packets = tx.keeps_rule(
       "an order with a tick isn't canceled",
       order_rules.are_canceled_without_ticks(before, after),
