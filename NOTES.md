@@ -19,7 +19,7 @@
 - All of an order's packets of one variety come from a single lot, which is a lot of that variety.
 - A new test changes the weights of open orders only. Once an order is packed or canceled, its plots, lots and weights never change.
 - An order is packed at the weights that each lot's latest test gives. Packing from a screen that shows any other weights is refused.
-- An order is packed only if each variety is ticked off at just the weights that it's packed at.
+- An order is packed only if each variety is ticked off at just the weights that it's packed at, and no tick is outdated.
 - An order is canceled only if it has no tick, not even an outdated one, whoever asks.
 - A packed order keeps the germination and the seeds per gram that its lots had then.
 - An order is packed whole, and only once.
@@ -62,10 +62,11 @@
 - A short variety is offered another lot, which its researcher or a technician may accept as a move.
 - When an order is changed, a variety whose plots aren't changed keeps its lot and its turn, even if it's short, and the form shows that lot. One whose plots are changed keeps them if it has room there, and otherwise goes to the back of another lot's line.
 - If an order's weights or plot numbers change after a technician has seen them, they're told which varieties changed and what those were, and can't go on until they've answered. The page remembers what they saw until it's reloaded.
-- A technician ticks off each variety as they weigh it, with a press for each. If its weights change afterward, the tick is outdated, and has to be renewed. Until every variety is ticked off at today's weights, the pack bar says how many are left, with no other count, and a refusal to pack names one of them.
-- An open order's screen tells its researcher in words which varieties are ticked off at today's weights.
+- A technician ticks off each variety as they weigh it, with a press for each. Until every variety has a tick that isn't outdated, the pack bar says how many are left, with no other count, and a refusal to pack names one of them.
+- An open order's screen tells its researcher in words which varieties have a tick that isn't outdated.
 - "Ready to pack" says that every variety fits, whether or not it's ticked off yet.
-- A variety with an outdated tick has to be weighed again. If it's short, or its tick is from another lot, the technician is told instead to empty its packets back into the lot that they came from.
+- A tick is outdated by any change to its variety's lot, or to its packets' counts, sizes, rates or weights, and by nothing else.
+- A variety with an outdated tick has to be weighed again. If its lot and packets are back as they were, the technician is told only to check them and tick them off again. If it's short, or its tick is from another lot, the technician is told instead to empty its packets back into the lot that they came from.
 - A lot doesn't hold back the seed in a moved or short variety's packets, since that's to be poured back.
 - Clearing a tick is refused if its lot or weights differ from those that the screen showed. If it has been cleared already, nothing happens.
 - A refusal to cancel names a ticked variety, and says that a technician must empty its packets and clear its tick first.

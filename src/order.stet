@@ -14,8 +14,15 @@ pub type PlotList = List<Plots>
 // All that an order wants of one variety, and the one lot that it comes from. `turn` is its place
 // in that lot's line, and sorts after those of the orders that came earlier. Its weights aren't
 // saved, since an open order always gets those from the lot's latest test. `weighed` is what a
-// technician had on the scale when they ticked it off.
-pub data Portion { plots: PlotList, lot_id: Text, turn: Text, weighed: Batch? = none }
+// technician had on the scale when they ticked it off, and `has_changed_since_tick` says that its
+// lot or packets have changed since then, even if they've changed back.
+pub data Portion {
+  plots: PlotList,
+  lot_id: Text,
+  turn: Text,
+  weighed: Batch? = none,
+  has_changed_since_tick: Bool = false,
+}
 
 // The packets of one variety.
 pub data Batch { lot_id: Text, packets: List<Packets> }
@@ -50,9 +57,20 @@ pub fn Portion.batch(self, lot: Lot) -> Batch? {
   Batch { lot_id: @lot_id, packets: try packets.packets_for(@plots, lot.quality()) }
 }
 
-// Whether it's ticked off, and that tick isn't outdated.
+// Whether it's ticked off, and that tick isn't outdated. One that was outdated under an earlier
+// release isn't marked until its packets next change, so this compares the weights too.
 pub fn Portion.has_good_tick(self, lot: Lot) -> Bool {
-  @weighed is not none and @weighed == @batch(lot)
+  @weighed is not none and not @has_changed_since_tick and @weighed == @batch(lot)
+}
+
+// For a portion that's being given another lot or other plots.
+pub fn Portion.with_tick_outdated(self) -> Portion {
+  Portion { ..self, has_changed_since_tick: @weighed is not none }
+}
+
+// Makes or renews its tick, or clears it if `weighed` is none.
+pub fn Portion.with_tick(self, weighed: Batch?) -> Portion {
+  Portion { ..self, weighed, has_changed_since_tick: false }
 }
 
 // Whether its packets hold seed of the lot that it's on, even if their weights are outdated.

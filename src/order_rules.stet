@@ -1,6 +1,7 @@
 // What `State.rules` asks of a change to the orders. Throughout, `was` is none for an order that's
 // being placed, and `changed` is none for one that's being removed.
-import ./order { Order }
+import ./order { Order, Portion }
+import ./seed { Lot }
 import ./seed_rules
 import ./state { State }
 import ./supply { Supply }
@@ -94,10 +95,10 @@ pub fn ticks_follow_their_packets(before: State, after: State, is_technician: Bo
       or before.orders
         .all_with_key(it => it.is_open, true)
         .keys()
-        .all(number => { has_true_ticks(before, after, number, may_be_ticking) }))
+        .all(number => has_true_ticks(before, after, number, may_be_ticking)))
 }
 
-fn has_true_ticks(before: State, after: State, number: Int, may_be_ticking: Bool) -> Bool {
+pub fn has_true_ticks(before: State, after: State, number: Int, may_be_ticking: Bool) -> Bool {
   (some(earlier), some(order)) =
     (before.orders.get(number), after.orders.get(number)) else return true
   order.portions.all((id, portion) => {
@@ -105,10 +106,20 @@ fn has_true_ticks(before: State, after: State, number: Int, may_be_ticking: Bool
     kept = earlier.portions.get(id) else return false
     (some(old_lot), some(lot)) =
       (before.lots.get(kept.lot_id), after.lots.get(portion.lot_id)) else return true
-    is_good = portion.has_good_tick(lot)
-    if portion.batch(lot) != kept.batch(old_lot) { return not is_good }
-    if kept.has_good_tick(old_lot) { is_good } else { may_be_ticking or not is_good }
+    is_true_tick(kept, old_lot, portion, lot, may_be_ticking)
   })
+}
+
+fn is_true_tick(
+  kept: Portion,
+  old_lot: Lot,
+  portion: Portion,
+  lot: Lot,
+  may_be_ticking: Bool,
+) -> Bool {
+  is_good = portion.has_good_tick(lot)
+  if portion.batch(lot) != kept.batch(old_lot) { return not is_good }
+  if kept.has_good_tick(old_lot) { is_good } else { may_be_ticking or not is_good }
 }
 
 // This goes by the ticks that were saved too, so a change can't clear one as it cancels.
@@ -188,6 +199,7 @@ pub fn are_packed_as_ticked(before: State, after: State) -> Bool {
     earlier = was else return false
     earlier.portions.all((id, _) => packing.batches.has(id))
       and packing.batches.all((id, packed) => earlier.portions.get(id)?.weighed == packed.batch)
+      and earlier.portions.all((_, portion) => not portion.has_changed_since_tick)
   })
 }
 

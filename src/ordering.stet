@@ -215,7 +215,11 @@ fn portions_for(
 
   claim if succeeds {
     every variety_id, portion in result {
-      if earlier.get(variety_id) is some(kept) and kept.plots == portion.plots { portion == kept }
+      if earlier.get(variety_id) is some(kept) and kept.plots == portion.plots {
+        portion == kept
+      } else {
+        portion.weighed is none or portion.has_changed_since_tick
+      }
     }
   }
 
@@ -279,9 +283,8 @@ fn portion_for(
   // A variety whose plots aren't changed stays as it is, even if it's short.
   plots = item.plots
   if earlier?.plots == plots { return earlier }
-  match (supply.choose(db, item.variety_id, number, plots), earlier) {
-    (some(chosen), some(kept)) if chosen.is_current => Portion { ..kept, plots }
-    (some(chosen), _) => Portion { plots, lot_id: chosen.lot_id, turn, weighed: earlier?.weighed }
-    (none, _) => none
-  }
+  chosen = try supply.choose(db, item.variety_id, number, plots)
+  kept = earlier else return Portion { plots, lot_id: chosen.lot_id, turn }
+  changed = Portion { ..kept.with_tick_outdated(), plots }
+  if chosen.is_current { changed } else { Portion { ..changed, lot_id: chosen.lot_id, turn } }
 }

@@ -59,6 +59,7 @@ export mutation tick(
       and db.lots.row(ticked.lot_id) is some(lot)
       and ticked.weighed == seen.value
       and ticked.batch(lot) == seen.value
+      and not ticked.has_changed_since_tick
   }
 
   // The plot numbers that they saw are the variety's too.
@@ -80,7 +81,7 @@ export mutation tick(
     db.plan(number).numbers_of(variety_id, portion.plots.size),
     "Those plot numbers have changed since you saw them. Label the packets with the new ones.",
   )
-  order.portions[variety_id] = Portion { ..portion, weighed: batch }
+  order.portions[variety_id] = portion.with_tick(batch)
   db.orders.put(number, order)
 }
 
@@ -109,7 +110,7 @@ export mutation clear_tick(
   portion = access.portion(order, variety_id)
   weighed = portion.weighed else return
   seen.check_unchanged(weighed, "That tick has changed since you saw it, so it wasn't cleared.")
-  order.portions[variety_id] = Portion { ..portion, weighed: none }
+  order.portions[variety_id] = portion.with_tick(none)
   db.orders.put(number, order)
 }
 
@@ -182,12 +183,13 @@ fn check_fits(db: State, supply: Supply, number: Int, order: Order) {
   }
 }
 
-// Whether every variety is ticked off at today's weights.
+// Whether every variety is ticked off at today's weights, and has had no others since.
 pub spec fn is_ticked_off(db: State, order: Order) -> Bool {
   every _, portion in order.portions {
     db.lots.row(portion.lot_id) is some(lot)
-      and portion.has_good_tick(lot)
+      and portion.weighed is not none
       and portion.weighed == portion.batch(lot)
+      and not portion.has_changed_since_tick
   }
 }
 
@@ -200,8 +202,14 @@ fn check_ticks(db: State, order: Order) {
       fail calls.invalid("{name} hasn't been ticked off. Weigh it and tick it off first.")
     }
 
-    if not portion.has_good_tick(db.lot(portion.lot_id)) {
+    if portion.weighed != portion.batch(db.lot(portion.lot_id)) {
       fail calls.invalid("{name} was weighed before its weights changed. Weigh it again first.")
+    }
+
+    if portion.has_changed_since_tick {
+      fail calls.invalid(
+        "{name} has changed since it was weighed. Check its packets and tick it off again."
+      )
     }
   }
 }

@@ -8,7 +8,8 @@ import ./shortage { Shortage }
 import ./state { State }
 import ./supply { Supply }
 
-// Whether a technician has ticked off a variety of an open order, and at today's weights.
+// Whether a technician has ticked off a variety of an open order. An outdated tick may be at
+// today's weights, if those have changed back.
 pub type Tick = unweighed | weighed | outdated(lot_code: Text, weighed: Batch)
 
 // `packets` and `numbers` go with `plots`, item for item. `packets` is none if the lot's seed is

@@ -54,6 +54,6 @@ export mutation move(
     fail calls.invalid("That lot is no longer the one on offer, so nothing was moved.")
   }
 
-  order.portions[variety_id] = Portion { ..portion, lot_id, turn: tx.new_id() }
+  order.portions[variety_id] = Portion { ..portion, lot_id, turn: tx.new_id() }.with_tick_outdated()
   db.orders.put(number, order)
 }

@@ -213,11 +213,14 @@ pub State is saved_state.Stored {
     )
     proved require kept_tick_lots
 
-    kept_good_ticks = tx.keeps_rule(
+    are_ticks_true = order_rules.ticks_follow_their_packets(before, after, is_technician)
+    tx.guard_rule(
       "a tick is outdated just when its packets change, and only ticking makes it good again",
-      order_rules.ticks_follow_their_packets(before, after, is_technician),
+      are_ticks_true,
     )
-    proved require kept_good_ticks
+    if not tx.skips_proof {
+      proved require if before.is_valid() { are_ticks_true }
+    }
 
     kept_packets = tx.keeps_rule(
       "an order with a tick isn't canceled",

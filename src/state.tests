@@ -1,6 +1,6 @@
 // These tests break each rule on purpose. The mutations never do, so nothing else would notice if a
 // rule were weakened or removed.
-import ../share/packets { Packets, Quality }
+import ../share/packets { Packets, Percent, Quality }
 import ./order { Batch, PackedBatch, Packing, Portion, Stamp }
 import ./plan { Kind }
 import ./seed { LotDetails, Test }
@@ -361,6 +361,47 @@ test "a tick isn't replaced by one from another lot" {
   expect broken_rule_from(ticked_at(149), "tom", db => db.orders.put(1, ticked)) == ""
   expect broken_rule_from(ticked_at(150, lot_id: "a2"), "tom", db => db.orders.put(1, ticked))
     .contains("from another lot")
+}
+
+fn set_outdated(edit db: State, is_outdated: Bool) {
+  _ = db.orders.update(1, order => { order.portions["apex"].has_changed_since_tick = is_outdated })
+}
+
+fn retest(edit db: State, germination: Percent) {
+  outcome = Test { tested_on: day("2027-02-01"), germination }
+  db.history.put("test at {germination}", tested(outcome))
+  edit_lot(edit db, lot => { lot.latest_test = outcome })
+}
+
+test "a test can't make an outdated tick good, even one that an earlier release left unmarked" {
+  var state = ticked_at(150)
+  retest(edit state, 60)
+  expect broken_rule_from(state, "tom", db => retest(edit db, 80)).contains("only ticking")
+  expect broken_rule_from(state, "tom", db => {
+    retest(edit db, 80)
+    set_outdated(edit db, true)
+  }) == ""
+}
+
+test "only a technician's ticking makes an outdated tick good, and until then it isn't packed" {
+  var state = ticked_at(150)
+  set_outdated(edit state, true)
+  expect broken_rule_from(state, "tom", db => set_outdated(edit db, false)) == ""
+  expect broken_rule_from(state, "ann", db => set_outdated(edit db, false)).contains("only ticking")
+  expect broken_rule_from(state, "tom", db => {
+    retest(edit db, 80.1)
+    set_outdated(edit db, false)
+  }).contains("only ticking")
+
+  expect broken_rule_from(state, "tom", db => force_pack(edit db, 1, 150, 600))
+    .contains("ticked off at those weights")
+}
+
+test "a change that leaves a variety's packets as they were outdates nothing" {
+  expect broken_rule_from(ticked_at(150), "tom", db => {
+    retest(edit db, 80.1)
+    set_outdated(edit db, true)
+  }).contains("outdated just when")
 }
 
 test "an order with a tick isn't canceled, even by a change that clears it" {

@@ -6,6 +6,9 @@ import server/backend { Staff, Tx }
 import ../share/packets { Percent }
 import ./access
 import ./dates
+import ./order { Order, Portion }
+import ./order_rules
+import ./plan_rules
 import ./seed { Entry, Event, Grams, Lot, LotDetails, Remark, Test }
 import ./state { State }
 
@@ -32,7 +35,7 @@ export mutation receive(
 }
 
 // An open order saves no weights, and gets them from its lot whenever it's read. So a test changes
-// every open order at once, without touching any order's row.
+// every open order at once, and only touches the rows of those whose ticks it outdates.
 export mutation record_test(
   _staff: Staff,
   edit db: State,
@@ -52,8 +55,9 @@ export mutation record_test(
   check_test_date(tested_on, tx.now)
 
   new_test = Test { tested_on, germination }
-  db.lots.put(id, lot.after_test(new_test))
+  save_lot(edit db, id, lot, lot.after_test(new_test))
   record(edit db, edit tx, id, :tested(new_test))
+  prove keeps_ticks_true(old db, db)
 }
 
 // If seed has been taken out since `seen`, the scale's reading would put it back on the books.
@@ -84,12 +88,62 @@ export mutation update(
   details = change.over(lot.details)
   check_details(db, id, details, tx.now)
 
-  db.lots.put(id, Lot { ..lot, details })
+  save_lot(edit db, id, lot, Lot { ..lot, details })
   if details.seeds_per_gram != lot.details.seeds_per_gram {
     record(edit db, edit tx, id, :recounted(details.seeds_per_gram))
   }
 
   details
+}
+
+spec fn keeps_ticks_true(before: State, after: State) -> Bool {
+  not before.is_valid() or every n: Int {
+    if before.orders.row(n)?.status is some(:open) {
+      order_rules.has_true_ticks(before, after, n, false)
+    }
+  }
+}
+
+// Saves a lot whose quality may have changed, and outdates the ticks whose packets that alters.
+fn save_lot(edit db: State, id: Str, was: Lot, lot: Lot) {
+  proved require identical(db.lots.row(id), some(was)) and lot.variety_id == was.variety_id
+  claim if plan_rules.are_all_right(old db) { plan_rules.are_all_right(db) }
+  claim keeps_ticks_true(old db, db)
+
+  db.lots.put(id, lot)
+  if lot.quality() == was.quality() { return }
+
+  numbers = db.orders.all_with_key(it => it.is_open, true).keys()
+  for done, number in numbers {
+    invariant db.orders.size() == (old db).orders.size()
+    invariant every n: Int {
+      if (old db).orders.row(n) is some(earlier)
+          and numbers[..done].has(n)
+          and earlier.portions.get(lot.variety_id) is some(kept)
+          and is_outdated_by(kept, id, was, lot) {
+        identical(db.orders.row(n), some(with_outdated_tick(earlier, lot.variety_id)))
+      } else {
+        identical(db.orders.row(n), (old db).orders.row(n))
+      }
+    }
+
+    order = db.orders.get(number) else panic("an index only has rows that exist")
+    portion = order.portions.get(lot.variety_id) else continue
+    if is_outdated_by(portion, id, was, lot) {
+      db.orders.put(number, with_outdated_tick(order, lot.variety_id))
+    }
+  }
+}
+
+fn with_outdated_tick(take order: Order, variety_id: Str) -> Order {
+  if edit order.portions.get(variety_id) is some(portion) { portion.has_changed_since_tick = true }
+  order
+}
+
+fn is_outdated_by(portion: Portion, lot_id: Str, was: Lot, lot: Lot) -> Bool {
+  portion.lot_id == lot_id
+    and portion.weighed is not none
+    and portion.batch(lot) != portion.batch(was)
 }
 
 fn check_details(db: State, id: Str, details: LotDetails, now: Moment) {

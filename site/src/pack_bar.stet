@@ -5,6 +5,7 @@ import widgets/dialog
 import widgets/toasts
 import ../../src/orders { OrderPage }
 import ../../src/packing
+import ./ticks
 import ./wording
 
 pub view PackBar(order: OrderPage) {
@@ -52,5 +53,6 @@ fn obstacle_to(order: OrderPage) -> Text? {
   }
 
   outdated = try order.lines.first_where(line => line.tick is :outdated(_, _))
-  "{outdated.variety} has to be weighed again first."
+  work = if ticks.has_changed_back(outdated) { "checked and ticked off" } else { "weighed" }
+  "{outdated.variety} has to be {work} again first."
 }

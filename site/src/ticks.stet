@@ -12,6 +12,13 @@ pub fn can_be_weighed(line: Line) -> Bool {
   line.shortage is none and not has_other_seed
 }
 
+// Whether its tick is outdated, though its lot and weights are again those that it was weighed at.
+pub fn has_changed_back(line: Line) -> Bool {
+  line.tick is :outdated(_, weighed)
+    and weighed.lot_id == line.lot_id
+    and weighed.packets == line.packets
+}
+
 pub view TickButton(number: Int, line: Line, batch: Batch) {
   live is_weighed = line.tick is :weighed
 
@@ -38,14 +45,20 @@ pub view OutdatedTick(number: Int, line: Line, lot_code: Str, weighed: Batch) {
 
   <div class="alert warning outdated">
     <p>
-      if can_be_weighed(line) {
-        <strong>"Weigh these again."</strong>
-      } else {
+      if not can_be_weighed(line) {
         <strong>"Empty these packets back into lot {lot_code}."</strong>
+      } else if has_changed_back(line) {
+        <strong>"Check these packets, and tick them off again."</strong>
+      } else {
+        <strong>"Weigh these again."</strong>
       }
-      " They were weighed as {@weights} from lot {lot_code}, which is no longer right."
+      if has_changed_back(line) {
+        " Their weights or lot changed after they were weighed, so they may have been emptied."
+      } else {
+        " They were weighed as {@weights} from lot {lot_code}, which is no longer right."
+      }
     </p>
-    // allow(unchecked-edit): A newer tick is at other weights, which ChangedWeights stops them for.
+    // allow(unchecked-edit): Emptied packets void any tick at these weights, and others are refused.
     <button on.click={await Server.packing.clear_tick(number, line.variety_id, Seen.of(weighed))}>
       "I've emptied them"
     </button>
