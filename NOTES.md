@@ -35,6 +35,7 @@
 - Only a technician can make or clear a tick, so a variety that's ticked off can't be taken out of its order.
 - Packing takes from each lot exactly what the packets weigh, and a lot never holds less than nothing.
 - A lot's weight is what its history adds up to, and its history is never rewritten.
+- No reweighing is saved unchallenged over a change of weight since that page showed the lot.
 - A lot's germination is that of its most recently dated test.
 - A variety whose tick is from another lot can't be ticked off until that tick is cleared.
 
@@ -74,7 +75,7 @@
 - An order can't be given a sowing date that has passed. One whose date passes stays open, and is marked as late.
 - Until an order is packed, its labels leave the lot and the weight blank, so that nobody weighs from outdated paper.
 - Correcting a lot's weight or its seeds per gram affects its open orders just as a test does.
-- A reweighing is stopped once if the lot's weight has changed since its screen was opened, since the reading may include seed that has left.
+- A reweighing is stopped once if the lot's weight has changed since its screen first showed it, even if it has changed back, and whatever the technician saved, packed or visited meanwhile. The stop gives both weights, and asks them to weigh again. A stop, their own reweighing or a reload starts afresh.
 - The reweighing dialog gives the grams in open orders' ticked packets from that lot, if there are any. They count as they were weighed, even if their variety has since moved. The typed weight is saved unchanged.
 - A lot's variety can't be corrected. A lot that was entered under the wrong one is weighed down to nothing, given another code, and entered again. Its open orders stay on it, and are short.
 - Correcting a variety's name or a lot's code shows everywhere, even on packed orders.

@@ -1,9 +1,10 @@
 // A reading from the scale may include seed that has left the lot since.
 import calls { Seen }
+import random
 import test_tabs { BrowserTab, css }
-import server/scenarios { wait }
+import server/scenarios { TestClient, wait }
 import ./main { play }
-import ./station { on_hand, pack, place, technician, tick, with_one_lot }
+import ./station { on_hand, pack, place, technician, tick, weigh_and_pack, with_one_lot }
 import ./stock
 
 with scenarios
@@ -64,5 +65,97 @@ test "a reweighing is stopped after a packing, whatever the technician saved or 
     reweigh(tab, 4_390)
     reweigh(tab, 4_380)
     expect tab.texts(css(".history .change")) == ["−10 g", "−10 g", "−600 g", "+5,000 g"]
+  })
+}
+
+// ## Whatever happens between the scale and the save
+
+// `seen` is the weight that Tess last started afresh from, and `has_changed` says whether the lot
+// has had any other since.
+type Scale {
+  tom: TestClient,
+  ann: TestClient,
+  apex: Text,
+  a1: Text,
+  tab: BrowserTab,
+  seen: Int = 5_000,
+  has_changed: Bool = false,
+}
+
+// Someone else packs an order, or reweighs the lot, perhaps to the weight that Tess saw.
+fn Scale.disturb(edit self, edit rng: random.Rng) {
+  was = on_hand(@tom)[0]
+  match rng.below(4) {
+    0 => weigh_and_pack(@tom, place(@ann, @apex, 1))
+    1 => @tom.send(Server.stock.reweigh(@a1, Seen.of(was), @seen, ""))
+    2 => @tom.send(Server.stock.reweigh(@a1, Seen.of(was), was + 10, ""))
+    else => return
+  }
+
+  if on_hand(@tom)[0] != was { @has_changed = true }
+}
+
+fn Scale.reweigh(edit self, edit rng: random.Rng) {
+  (reading, is_slow) = (4_000 + 10 * rng.below(3), rng.below(2) == 0)
+  @tab.click("Reweigh")
+  @tab.type("Weight (g)", "{reading}")
+  @tab.set_network(if is_slow { :late_request(1500ms) } else { :late_reply(1500ms) })
+  @tab.click("Save the weight")
+  if is_slow { @disturb(edit rng) }
+  books = on_hand(@tom)[0]
+  if @has_changed {
+    wait(5s)
+    expect on_hand(@tom) == [books]
+    for grams in [@seen, books] { expect stop_of(@tab)[0].contains("{grams.with_commas()} g") }
+    @tab.click("Cancel")
+    (@seen, @has_changed) = (books, false)
+  } else {
+    if is_slow { wait(5s) }
+    expect on_hand(@tom) == [reading]
+    (@seen, @has_changed) = (reading, false)
+
+    // This may come before she has had her answer.
+    @disturb(edit rng)
+  }
+}
+
+fn Scale.step(edit self, edit rng: random.Rng) {
+  match rng.below(8) {
+    0..=1 => {
+      for _ in 0..2 { @disturb(edit rng) }
+    }
+    2 => {
+      @tab.click("Enter a test")
+      @tab.type("Germination (%)", "80")
+      @tab.set_network(:late_request(1500ms))
+      @tab.click("Save the test")
+      @disturb(edit rng)
+    }
+    3 => {
+      @tab.click("Seed lots")
+      @disturb(edit rng)
+      wait(1s)
+      if rng.below(2) == 0 { @tab.back() } else { @tab.click("A1") }
+    }
+    4 => {
+      @tab.reload()
+      (@seen, @has_changed) = (on_hand(@tom)[0], false)
+    }
+    else => @reweigh(edit rng)
+  }
+
+  wait(5s)
+}
+
+test "a reweighing is stopped just when the weight has changed since the technician started afresh" (
+  seed: u32,
+) with test_tabs {
+  set_time_limit(5m)
+  play(() => {
+    (tom, ann, apex, a1) = with_one_lot(5_000)
+    tab = technician("tess").open_tab("/lots/{a1}")
+    var scale = Scale { tom, ann, apex, a1, tab }, rng = random.new(seed)
+    for _ in 0..10 { scale.step(edit rng) }
+    scale.reweigh(edit rng)
   })
 }
