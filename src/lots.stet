@@ -64,6 +64,7 @@ pub data LotPage {
   variety: Text,
   species: Text,
   grams: Int,
+  weight_change_count: Int,
   free: Int,
   ticked_grams: Int?,
   latest_test: Test,
@@ -80,6 +81,7 @@ export query one(user: User, db: State, id: Text) -> LotPage {
     variety: variety.name,
     species: variety.species,
     grams: lot.grams,
+    weight_change_count: db.weight_change_count(id),
     free: supply.free(id, lot),
     ticked_grams: if access.may_see_ticked_grams(user) { ticked_grams(db, id, lot) } else { none },
     latest_test: lot.latest_test,

@@ -42,6 +42,11 @@ pub fn State.variety(self, id: Str) -> Variety {
 
 pub fn State.lot(self, id: Str) -> Lot { @lots.get(id) else panic("a lot is never removed") }
 
+// This tells a weight that has changed and changed back from one that hasn't.
+pub fn State.weight_change_count(self, lot_id: Str) -> Int {
+  @history.all_with_key(it => it.lot, lot_id).values().count(entry => entry.change != 0)
+}
+
 // It has no blocks if the order has no plan.
 pub fn State.plan(self, number: Int) -> Plan { @plans.get(number) else Plan {} }
 

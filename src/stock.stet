@@ -4,6 +4,7 @@ import time
 import unicode
 import server/backend { Staff, Tx }
 import ../share/packets { Percent }
+import ../share/reweighing
 import ./access
 import ./dates
 import ./order { Order, Portion }
@@ -69,9 +70,22 @@ export mutation reweigh(
   seen: Seen<Int>,
   grams: Grams,
   reason: Remark,
+  // allow(unchecked-edit): A page from an earlier release leaves this out, and only knows `seen`.
+  seen_change_count: Seen<Int?> = Seen.of(none),
 ) {
+  claim if succeeds {
+    (old db).lots.row(id)?.grams == seen.value
+      and db.lots.row(id)?.grams == grams
+      and (seen_change_count.value is none
+        or seen_change_count.value == (old db).weight_change_count(id))
+  }
+
   lot = access.lot(db, id)
-  seen.check_unchanged(lot.grams, "This lot's weight has changed since you saw it. Weigh it again.")
+  message = reweighing.describe_change(seen.value, lot.grams)
+  seen.check_unchanged(lot.grams, message)
+  if seen_change_count.value is not none {
+    seen_change_count.check_unchanged(db.weight_change_count(id), message)
+  }
 
   db.lots.put(id, Lot { ..lot, grams })
   record(edit db, edit tx, id, :reweighed(reason), change: grams - lot.grams)

@@ -101,7 +101,13 @@ test "a lot isn't reweighed from a screen that shows an outdated weight" {
     a1 = add_lot(tom, add_variety(tom, "Apex"), "A1", 1_000)
     tom.send(Server.stock.reweigh(a1, Seen.of(1_000), 900, ""))
     expect tom.send(Server.stock.reweigh(a1, Seen.of(1_000), 990, "")) fails e
-      and e.message.contains("Weigh it again")
+      and e.message.ends_with("from 1,000 g to 900 g. Weigh it again.")
+
+    // Nor if it has changed back. The lot's first change was its arrival.
+    tom.send(Server.stock.reweigh(a1, Seen.of(900), 1_000, ""))
+    expect tom.send(
+      Server.stock.reweigh(a1, Seen.of(1_000), 990, "", seen_change_count: Seen.of(some(1)))
+    ) fails e and e.message.ends_with("from 1,000 g and back to 1,000 g. Weigh it again.")
   })
 }
 

@@ -19,6 +19,8 @@ view LotScreen(id: Text) at "/lots/{id}" in Shell {
   live tests = tests_in(@lot.history)
   var shown: LotDialog? = none
 
+  task remember { lot_dialogs.note_weight(@lot) }
+
   <title>"Lot {@lot.details.code}"</title>
   <header>
     <hgroup>
