@@ -5,6 +5,7 @@ import random
 import test_tabs { BrowserTab, css }
 import server/scenarios { TestClient, wait }
 import ../share/packets { Percent }
+import ./account { sign_in_by_form }
 import ./main { play }
 import ./order { Batch }
 import ./ordering { Item }
@@ -13,7 +14,8 @@ import ./plan { Numbers }
 import ./planning
 import ./shortage
 import ./station {
-  add_lot, add_variety, on_hand, order_of, plots, record_test, technician, with_one_lot,
+  add_lot, add_variety, on_hand, order_of, plots, place, plot_numbers, record_test, set_count, swap,
+  technician, with_one_lot, with_two_blocks,
 }
 
 with scenarios
@@ -73,6 +75,106 @@ test "the warning says what each variety was, and stays until it's answered" wit
     wait(1s)
     press_on(tab, ["Apex is weighed", "Cedar is weighed", "Mark as packed", "Yes, it's packed"])
     expect on_hand(tom) == [60, 1_000, 400]
+  })
+}
+
+// ## In other tabs, and after a reload
+
+fn changes_in(tab: BrowserTab) -> List<Text> { tab.texts(css(".changes li")) }
+
+test "numbers that were seen only on the labels or the map count, in any tab" with test_tabs {
+  play(() => {
+    (tom, ann, _, _) = with_two_blocks()
+    paper = tom.open_tab("/orders/1/{each("labels", "map")}")
+    numbers = plot_numbers(ann, 1)
+    (apex, blaze) = (numbers["Apex"][0], numbers["Blaze"][0])
+    is_same_tab = each(true, false)
+    if not is_same_tab { paper.close() }
+    expect swap(ann, 1, apex[0], blaze[0])
+    wait(10s)
+    if is_same_tab { paper.click("Back to the order") }
+
+    tab = if is_same_tab { paper } else { tom.open_tab("/orders/1") }
+    expect changes_in(tab)
+      == ["Apex had plots {apex[0]}, {apex[1]}.", "Blaze had plots {blaze[0]}, {blaze[1]}."]
+    tab.click("Use the new plot numbers")
+    wait(1s)
+    tab.click("Apex is weighed")
+    expect tom.send(Server.orders.one(1)).lines[0].tick is :weighed
+  })
+}
+
+test "a swap that the labels showed is told of, even once it's swapped back" with test_tabs {
+  play(() => {
+    (tom, ann, _, _) = with_two_blocks()
+    numbers = plot_numbers(ann, 1)
+    (apex, blaze) = (numbers["Apex"][0], numbers["Blaze"][0])
+    tab = tom.open_tab("/orders/1")
+    tab.click("Labels")
+    for _ in 0..2 {
+      expect swap(ann, 1, apex[0], blaze[0])
+      wait(10s)
+    }
+
+    tab.click("Back to the order")
+    expect changes_in(tab)
+      == ["Apex had plots {blaze[0]}, {apex[1]}.", "Blaze had plots {apex[0]}, {blaze[1]}."]
+  })
+}
+
+test "a warning outlasts a reload until it's answered, in one tab for all" with test_tabs {
+  play(() => {
+    (tom, ann, apex, a1) = with_one_lot(5_000)
+    (tess, address) = (technician("tess"), "/orders/{place(ann, apex, 4)}")
+    (tab, anns) = (tess.open_tab(address), ann.open_tab(address))
+    record_test(tom, a1, 60)
+    wait(10s)
+    for open in [tab, anns] { open.reload() }
+    other = tess.open_tab(address)
+    for open in [tab, other] {
+      expect changes_in(open) == ["Apex was 4 × 150 g from lot A1."]
+    }
+
+    expect not is_warned(anns) and not is_warned(tess.open_tab(address, browser: "phone"))
+
+    tab.click("Use the new weights")
+    wait(1s)
+    tab.reload()
+    expect tab.texts(css(".weight")) == ["4 × 200 g"]
+      and not is_warned(tab)
+      and not is_warned(other)
+  })
+}
+
+test "what a technician saw is forgotten when they sign out" with test_tabs {
+  play(() => {
+    (tom, ann, apex, a1) = with_one_lot(5_000)
+    _ = technician("tim")
+    tab = technician("tess").open_tab("/orders/{place(ann, apex, 4)}")
+    record_test(tom, a1, 60)
+    tab.visit("/lots")
+    tab.click("Sign out")
+    sign_in_by_form(tab, each("tim", "tess"), "a-password")
+    tab.visit("/orders/1")
+    expect tab.texts(css(".weight")) == ["4 × 200 g"] and not is_warned(tab)
+  })
+}
+
+test "the labels show no weights, so only a change to their plots is told of" with test_tabs {
+  play(() => {
+    (tom, ann, apex, a1) = with_one_lot(5_000)
+    tab = tom.open_tab("/orders/{place(ann, apex, 4)}/labels")
+    record_test(tom, a1, 60)
+    is_changed = each(false, true)
+    if is_changed { set_count(ann, 1, 5) }
+    wait(10s)
+    tab.click("Back to the order")
+    expect changes_in(tab)
+      == if is_changed {
+        ["Apex was for 4 plots of 2 × 1.5 m at 20,000 live seeds/m²."]
+      } else {
+        []
+      }
   })
 }
 
