@@ -19,6 +19,7 @@
 - All of an order's packets of one variety come from a single lot, which is a lot of that variety.
 - A new test changes the weights of open orders only. Once an order is packed or canceled, its plots, lots and weights never change.
 - An order is packed at the weights that each lot's latest test gives. Packing from a screen that shows any other weights is refused.
+- A technician never ticks off a variety, unwarned, at other weights or plot numbers than they've seen.
 - An order is packed only if each variety is ticked off at just the weights that it's packed at, and no tick is outdated.
 - An order is canceled only if it has no tick, not even an outdated one, whoever asks.
 - A packed order keeps the germination and the seeds per gram that its lots had then.
@@ -62,7 +63,8 @@
 - A closed lot takes no new orders, and still serves those that it has.
 - A short variety is offered another lot, which its researcher or a technician may accept as a move.
 - When an order is changed, a variety whose plots aren't changed keeps its lot and its turn, even if it's short, and the form shows that lot. One whose plots are changed keeps them if it has room there, and otherwise goes to the back of another lot's line.
-- If an order's weights or plot numbers change after a technician has seen them, they're told which varieties changed and what those were, and can't go on until they've answered. The page remembers what they saw until it's reloaded.
+- Whatever an open order's screen, labels or map has shown a technician counts as seen, in any tab of that browser and after a reload, until they answer a warning or sign out. That includes figures that came and went, even behind a warning. If any of it differs from today's, the order's screen tells them which varieties changed and what those were, and they can't go on until they've answered. A researcher is never warned.
+- An open order's labels and map show its plots and their numbers, and no lots or weights. Any page of them counts as all of their pages.
 - A technician ticks off each variety as they weigh it, with a press for each. Until every variety has a tick that isn't outdated, the pack bar says how many are left, with no other count, and a refusal to pack names one of them.
 - An open order's screen tells its researcher in words which varieties have a tick that isn't outdated.
 - "Ready to pack" says that every variety fits, whether or not it's ticked off yet.

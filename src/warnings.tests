@@ -4,7 +4,7 @@ import calls { Edit, Seen }
 import random
 import test_tabs { BrowserTab, css }
 import server/scenarios { TestClient, wait }
-import ../share/packets { Percent }
+import ../share/packets { Percent, Plots }
 import ./account { sign_in_by_form }
 import ./main { play }
 import ./order { Batch }
@@ -183,31 +183,89 @@ test "the labels show no weights, so only a change to their plots is told of" wi
 const names: List<Text> = ["Apex", "Blaze"]
 const germinations: List<Percent> = [60, 75, 80]
 
-// `known` is what Tess weighs from: the weights and numbers that she first saw, or saw after her
-// last warning.
+type Screen = order | labels | map | lots
+
+// Each variety's plots and their numbers, and its packets unless this is from the labels or the
+// map.
+data Figures { plots: Map<Text, (List<Plots>, Numbers)>, packets: Map<Text, Batch?>? }
+
+// Tess works in `tab`, and may have left another open. `seen` is all that they've shown her since
+// she last answered a warning.
 type Bench {
   tom: TestClient,
   ann: TestClient,
+  tess: TestClient,
   variety_ids: List<Text>,
   lot_ids: List<Text>,
   tab: BrowserTab,
-  known: Map<Text, (Batch?, Numbers)>,
-}
-
-fn packets_today(tom: TestClient) -> Map<Text, (Batch?, Numbers)> {
-  Map.of(tom.send(Server.orders.one(1)).lines, line => (line.variety, (line.batch(), line.numbers)))
+  screen: Screen = :order,
+  left_open: (BrowserTab, Screen)? = none,
+  seen: List<Figures> = [],
 }
 
 fn Bench.new() -> Bench {
   (tom, ann, variety_ids, lot_ids) = with_two_varieties()
   _ = add_lot(tom, variety_ids[0], "A2", 2_000, germination: 75, harvest_year: 2026)
-  tab = technician("tess").open_tab("/orders/1")
-  Bench { known: packets_today(tom), tom, ann, variety_ids, lot_ids, tab }
+  tess = technician("tess")
+  var bench = Bench { tab: tess.open_tab("/orders/1"), tom, ann, tess, variety_ids, lot_ids }
+  bench.look()
+  bench
 }
 
-// Someone else tests a lot, changes the order, moves it or draws a plan, which may be refused.
-fn Bench.disturb(self, edit rng: random.Rng) {
-  match rng.below(6) {
+fn Bench.today(self) -> Figures {
+  lines = @tom.send(Server.orders.one(1)).lines
+  Figures {
+    plots: Map.of(lines, line => (line.variety, (line.plots, line.numbers))),
+    packets: Map.of(lines, line => (line.variety, line.batch())),
+  }
+}
+
+fn Bench.look(edit self) {
+  today = @today()
+  for screen in [@screen, @left_open?.1 else :lots] {
+    if screen is :lots or (screen is :map and station.shown_draw(@ann, 1) is none) { continue }
+    @seen.push(if screen is :order { today } else { Figures { ..today, packets: none } })
+  }
+}
+
+fn Bench.has_seen_others(self) -> Bool {
+  today = @today()
+  @seen.any(
+    it => it.plots != today.plots or (it.packets is not none and it.packets != today.packets)
+  )
+}
+
+table address_of(screen: Screen) -> Str {
+  :order  => "/orders/1"
+  :labels => "/orders/1/labels"
+  :map    => "/orders/1/map"
+  :lots   => "/lots"
+}
+
+// She follows a link if she has one, and otherwise loads the page afresh.
+fn Bench.go(edit self, screen: Screen) {
+  link = css("main a[href='{address_of(screen)}']")
+  if @tab.is_visible(link) and not is_warned(@tab) {
+    @tab.click(link)
+  } else {
+    @tab.visit(address_of(screen))
+  }
+
+  @screen = screen
+  @look()
+}
+
+fn Bench.open_tab(edit self, screen: Screen) {
+  if @left_open is some((tab, _)) { tab.close() }
+  @left_open = (@tab, @screen)
+  (@tab, @screen) = (@tess.open_tab(address_of(screen)), screen)
+  @look()
+}
+
+// Someone else tests a lot, changes the order, moves it, draws a plan or swaps two plots, which
+// may be refused.
+fn Bench.disturb(edit self, edit rng: random.Rng) {
+  match rng.below(7) {
     0 => {
       saved = @ann.send(Server.ordering.editable(1))
       items = @variety_ids[..1 + rng.below(2)].map(variety_id => Item {
@@ -226,24 +284,25 @@ fn Bench.disturb(self, edit rng: random.Rng) {
         Server.planning.draw(1, Seen.of(station.shown_draw(@ann, 1)), 1 + rng.below(2))
       )
     }
+    3 => {
+      plan = @ann.send(Server.orders.one(1)).plan else return
+      _ = @ann.post_call(Server.planning.swap(1, Seen.of(plan), 1001, 1002 + rng.below(2)))
+    }
     else => record_test(@tom, @lot_ids[rng.below(2)], germinations[rng.below(3)])
   }
 
   wait(10s)
+  @look()
 }
 
-// Tess reads any warning, which she should only get if something has changed.
+// Tess goes to the order and answers any warning, which she gets just if she has seen other
+// figures.
 fn Bench.heed(edit self) {
+  if @screen is not :order { @go(:order) }
+  expect is_warned(@tab) == @has_seen_others()
   if not is_warned(@tab) { return }
-  today = packets_today(@tom)
-  expect today != @known
-  @known = today
-  if @tab.is_visible("Dismiss") {
-    @tab.click("Dismiss")
-  } else {
-    @tab.click(css(".changes + footer button"))
-  }
-
+  @seen = [@today()]
+  @tab.click(css(".changes + footer button"))
   wait(1s)
 }
 
@@ -255,43 +314,37 @@ fn Bench.press(self, button: Str) -> Bool {
   true
 }
 
-fn Bench.tick(self, name: Str) {
+fn Bench.tick(edit self, name: Str) {
+  @heed()
   if not @press("{name} is weighed") { return }
   line = @tom.send(Server.orders.one(1)).lines.first_where(it => it.variety == name) else return
-  if line.tick is :weighed {
-    expect @known.get(name) == some((line.batch(), line.numbers))
-  }
+  if line.tick is :weighed { expect not @has_seen_others() }
 }
 
-test "a technician ticks and packs only at weights and numbers that they saw first or were warned of" (
+test "a technician is warned just when they've seen other figures, in whatever tab or screen" (
   seed: u32,
 ) with test_tabs {
   set_time_limit(10m)
   play(() => {
     var bench = Bench(), rng = random.new(seed)
-    for _ in 0..8 {
-      match rng.below(6) {
-        0..=1 => bench.disturb(edit rng)
-        2 => wait(11m)
-        3 => {
-          bench.tab.click("Labels")
-          bench.disturb(edit rng)
-          bench.tab.click("Back to the order")
-        }
+    for _ in 0..12 {
+      match rng.below(11) {
+        0..=3 => bench.disturb(edit rng)
+        4 => wait(11m)
+        5..=6 => bench.go(Screen.all[rng.below(4)])
+        7 => bench.open_tab(Screen.all[rng.below(4)])
+        8 => bench.tab.reload()
         else => bench.tick(names[rng.below(2)])
       }
-
-      bench.heed()
     }
 
+    bench.heed()
     for line in bench.tom.send(Server.orders.one(1)).lines {
       if line.tick is not :weighed { bench.tick(line.variety) }
     }
 
     is_pressed = bench.press("Mark as packed") and bench.press("Yes, it's packed")
     is_packed = bench.tom.send(Server.orders.one(1)).summary.stage is :packed
-    if is_pressed {
-      expect is_packed == (packets_today(bench.tom) == bench.known)
-    }
+    if is_pressed { expect is_packed and not bench.has_seen_others() }
   })
 }
