@@ -209,6 +209,8 @@ test "a variety that was weighed before a new test has to be weighed again" with
     // The next morning, a fresh screen has the new weights, but the packets have the old ones.
     record_test(tom, a1, 75)
     tab.reload()
+    tab.click("Use the new weights")
+    wait(1s)
     expect tab.texts(css(".outdated p")) == [
       "Weigh these again. They were weighed as 4 × 150 g from lot A1, which is no longer right.",
     ]
@@ -309,6 +311,11 @@ test "whatever becomes of a ticked variety, its screen shows the tick and can cl
     }
 
     tab.reload()
+    if tom.send(Server.orders.one(1)).lines[0].tick is :outdated(_, _) {
+      tab.click("Use the new weights")
+      wait(1s)
+    }
+
     tab.click(css(".outdated button, .tick[aria-pressed=true]"))
     expect tom.send(Server.orders.one(1)).lines[0].tick is :unweighed
   })

@@ -160,6 +160,21 @@ test "what a technician saw is forgotten when they sign out" with test_tabs {
   })
 }
 
+test "a technician is still warned in a browser that can't store what they saw" with test_tabs {
+  play(() => {
+    (tom, ann, apex, a1) = with_one_lot(5_000)
+    _ = place(ann, apex, 4)
+    tab = technician("tess").open_tab("/lots")
+    tab.set_storage_full(true)
+    tab.visit("/orders/1")
+    record_test(tom, a1, 60)
+    wait(10s)
+    expect changes_in(tab) == ["Apex was 4 × 150 g from lot A1."]
+    tab.click("Use the new weights")
+    expect not is_warned(tab)
+  })
+}
+
 test "the labels show no weights, so only a change to their plots is told of" with test_tabs {
   play(() => {
     (tom, ann, apex, a1) = with_one_lot(5_000)

@@ -4,25 +4,22 @@
 // another screen.
 import widgets/dialog
 import ../../src/sheet { Line }
+import ./sightings { ShownLine }
 import ./wording
 
-// Each order as the technician first saw it, or saw it after their last warning, by its number.
-var known: Map<Int, List<Line>> = Map()
-
 pub view ChangedWeights(number: Int, lines: List<Line>) {
-  live earlier = @known.get(number) else lines
-  live reweighed = describe_changes(@earlier, lines)
-  live renumbered = @earlier.filter_map(was => describe_renumbering(was, line_like(lines, was)))
+  live seen = sightings.of_order(number)
+  live reweighed = describe_changes(@seen, lines)
+  live renumbered = describe_each(@seen, lines, (was, now) => describe_renumbering(was, now))
   live changes = @reweighed + @renumbered
   live subject = subject_of(not @reweighed.is_empty(), not @renumbered.is_empty())
 
-  task remember {
-    if not @known.has(number) { @known[number] = lines }
-  }
-
   if @changes.is_empty() { return }
 
-  <dialog.AlertDialog aria-label="The {@subject} have changed" on.close={@known[number] = lines}>
+  <dialog.AlertDialog
+    aria-label="The {@subject} have changed"
+    on.close={sightings.start_afresh(number, lines)}
+  >
     // The button doesn't get the focus, or a key that was meant for a tick would press it.
     <h2 tabindex="-1" autofocus>"The {@subject} have changed since you saw them"</h2>
     if not @reweighed.is_empty() {
@@ -35,7 +32,9 @@ pub view ChangedWeights(number: Int, lines: List<Line>) {
       for i, change in @changes key i { <li>{change}</li> }
     </ul>
     <footer>
-      <button class="primary" on.click={@known[number] = lines}>"Use the new {@subject}"</button>
+      <button class="primary" on.click={sightings.start_afresh(number, lines)}>
+        "Use the new {@subject}"
+      </button>
     </footer>
   </dialog.AlertDialog>
 }
@@ -46,24 +45,52 @@ table subject_of(is_reweighed: Bool, is_renumbered: Bool) -> Str {
   true  | true  => "weights and plot numbers"
 }
 
-fn describe_changes(earlier: [Line], lines: [Line]) -> List<Text> {
-  outdated = earlier.filter_map(was => describe_change(was, line_like(lines, was)))
-  added = lines.filter(line => line_like(earlier, line) is none)
-  outdated + added.map(line => "{line.variety} has been added.")
+// `describe` is given each line that was seen, and today's for that variety. Nothing is said twice.
+fn describe_each(
+  seen: [List<ShownLine>],
+  lines: [Line],
+  describe: fn(ShownLine, Line?) -> Text?,
+) -> List<Text> {
+  today = Map.of(lines, line => (line.variety_id, line))
+  var sentences = Set<Text>()
+  for earlier in seen {
+    for was in earlier {
+      if describe(was, today.get(was.variety_id)) is some(sentence) { sentences.add(sentence) }
+    }
+  }
+
+  sentences.keys()
 }
 
-fn line_like(lines: [Line], other: Line) -> Line? {
-  lines.first_where(line => line.variety_id == other.variety_id)
+fn describe_changes(seen: [List<ShownLine>], lines: [Line]) -> List<Text> {
+  added = lines.filter(
+    line => seen.any(earlier => not earlier.any(was => was.variety_id == line.variety_id))
+  )
+  describe_each(seen, lines, (was, now) => describe_change(was, now, seen))
+    + added.map(line => "{line.variety} has been added.")
 }
 
-fn describe_change(was: Line, now: Line?) -> Text? {
+fn describe_change(was: ShownLine, now: Line?, seen: [List<ShownLine>]) -> Text? {
   line = now else return "{was.variety} has been taken out."
-  if line.lot_id == was.lot_id and line.packets == was.packets { return none }
-  packets = was.packets else return "{was.variety} had no weights, and now has."
-  "{was.variety} was {wording.packets(packets)} from lot {was.lot_code}."
+  weights = was.weights else return describe_other_plots(was, line, seen)
+  if line.lot_id == weights.lot_id and line.packets == weights.packets { return none }
+  packets = weights.packets else return "{was.variety} had no weights, and now has."
+  "{was.variety} was {wording.packets(packets)} from lot {weights.lot_code}."
 }
 
-fn describe_renumbering(was: Line, now: Line?) -> Text? {
+// If the order's screen showed those plots too, they're told of by their weights.
+fn describe_other_plots(was: ShownLine, line: Line, seen: [List<ShownLine>]) -> Text? {
+  if line.plots == was.plots { return none }
+  has_weights = seen.any(earlier => earlier.any(it => {
+    it.variety_id == was.variety_id and it.plots == was.plots and it.weights?.packets is not none
+  }))
+
+  if has_weights { return none }
+  rows = was.plots.map(it => "{it.count.with_noun("plot", "plots")} of {wording.plots(it)}")
+  "{was.variety} was for {rows.join("; ")}."
+}
+
+fn describe_renumbering(was: ShownLine, now: Line?) -> Text? {
   if (try now).numbers == was.numbers { return none }
   if was.numbers.is_empty() { return "{was.variety} had no plot numbers, and now has." }
   rows = was.numbers.map(numbers => wording.plot_numbers(numbers).lower_ascii())

@@ -7,6 +7,7 @@ import ../../share/blocks { Packet }
 import ../../src/orders { PlanOutline, Summary }
 import ../../src/sheet { Line }
 import ./layout { Shell }
+import ./sightings { Remembered }
 import ./wording
 
 // An order may have thousands of packets, which are more than a browser can lay out at once.
@@ -60,16 +61,18 @@ view LabelsScreen(
       }
     </div>
   }
-  <ul class="labels">
-    for i, label in @labels key i {
-      <PacketLabel
-        order={@order.summary}
-        plan={@order.plan}
-        line={@order.lines[label.line]}
-        label={label}
-      />
-    }
-  </ul>
+  <Remembered order={@order} shows_weights={false}>
+    <ul class="labels">
+      for i, label in @labels key i {
+        <PacketLabel
+          order={@order.summary}
+          plan={@order.plan}
+          line={@order.lines[label.line]}
+          label={label}
+        />
+      }
+    </ul>
+  </Remembered>
   if @page_count > 1 {
     <Pagination page={@shown_page} page_count={@page_count} on.change={@page = value}/>
   }

@@ -11,7 +11,9 @@ import ./wording
 
 data Weight { grams: Int, change_count: Int }
 
-fn weight_of(lot: LotPage) -> Weight { Weight { grams: lot.grams, change_count: lot.weight_change_count } }
+fn weight_of(lot: LotPage) -> Weight {
+  Weight { grams: lot.grams, change_count: lot.weight_change_count }
+}
 
 // Each lot's weight as its screen first showed it, or as of the last stop or reweighing, by its id.
 // `calls.deciding_on` wouldn't do, since it forgets a change at another screen or another save.

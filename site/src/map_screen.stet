@@ -7,6 +7,7 @@ import ../../share/blocks
 import ../../share/blocks { Packet }
 import ../../src/orders { OrderPage, PlanOutline }
 import ./layout { Shell }
+import ./sightings { Remembered }
 import ./swap_bar { Picks, SwapBar }
 import ./wording
 
@@ -38,7 +39,9 @@ view MapScreen(number: Int, edit page: Int = 1) at "/orders/{number}/map" in She
     }
   </header>
   if @order.plan is some(plan) {
-    <Blocks order={@order} plan={plan} page={edit @page}/>
+    <Remembered order={@order} shows_weights={false}>
+      <Blocks order={@order} plan={plan} page={edit @page}/>
+    </Remembered>
   } else {
     <p class="empty">"This order has no field plan."</p>
   }

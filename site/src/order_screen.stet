@@ -8,6 +8,7 @@ import ./layout { Shell }
 import ./line_card { LineCard }
 import ./pack_bar { PackBar }
 import ./plan_card { PlanCard }
+import ./sightings { Remembered }
 import ./stage_badge { StageBadge }
 import ./wording
 
@@ -37,14 +38,16 @@ view OrderScreen(number: Int) at "/orders/{number}" in Shell {
   }
   <OrderFigures order={@order}/>
   if not @order.note.is_blank() { <p class="note">{@order.note}</p> }
-  <div class="stack">
-    <PlanCard number={number} plan={@order.plan} may_plan={@order.may_plan}/>
-    for line in @order.lines {
-      <LineCard number={number} line={line} may_weigh={@order.may_pack}/>
-    }
-    if @order.may_pack { <PackBar order={@order}/> }
-  </div>
-  if @order.may_pack { <ChangedWeights number={number} lines={@order.lines}/> }
+  <Remembered order={@order} shows_weights={true}>
+    <div class="stack">
+      <PlanCard number={number} plan={@order.plan} may_plan={@order.may_plan}/>
+      for line in @order.lines {
+        <LineCard number={number} line={line} may_weigh={@order.may_pack}/>
+      }
+      if @order.may_pack { <PackBar order={@order}/> }
+    </div>
+    if @order.may_pack { <ChangedWeights number={number} lines={@order.lines}/> }
+  </Remembered>
 }
 
 view ClosingNotice(closing: Closing, is_packed: Bool) {
