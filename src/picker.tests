@@ -1,5 +1,7 @@
 // Adding a variety to the order form.
+import random
 import test_tabs { BrowserTab, css }
+import unicode
 import server/scenarios { TestClient }
 import ./main { play }
 import ./orders
@@ -75,5 +77,38 @@ test "another match can be picked after the name of a variety that's in the orde
     }
 
     expect cards(tab) == ["TF-1", "ATF-12"]
+  })
+}
+
+// Names of these few pieces are often part of each other, or of a species.
+const pieces: List<Text> = ["a", "é", "e", "tall", "-1", "1"]
+
+fn any_name(edit rng: random.Rng) -> Text {
+  var name = ""
+  for _ in 0..=rng.below(3) { name.add(pieces[rng.below(pieces.size)]) }
+  name
+}
+
+test "the form has just the varieties whose names were entered, whatever else is in the catalog" (
+  seed: u32,
+) with test_tabs {
+  set_time_limit(2m)
+  play(() => {
+    var rng = random.new(seed), catalog = Set<Text>(), entered = Set<Text>()
+    for _ in 0..10 { catalog.add(any_name(edit rng)) }
+    (tom, names) = (technician(), catalog.keys())
+    for name in names {
+      _ = add_variety(tom, name, species: "Tall {any_name(edit rng)}")
+    }
+
+    tab = researcher().open_tab("/orders/new")
+    for _ in 0..8 {
+      name = names[rng.below(names.size)]
+      tab.type("Add a variety", [copy name, unicode.upper(name), " {name} "][rng.below(3)])
+      if not entered.has(name) { expect options(tab).first() == name }
+      tab.press("enter")
+      entered.add(name)
+      expect cards(tab) == entered.keys()
+    }
   })
 }
