@@ -66,12 +66,13 @@ test "another match can be picked after the name of a variety that's in the orde
   play(() => {
     (ann, variety_ids) = with_look_alikes()
     tab = ann.open_tab("/orders/{place(ann, variety_ids[1], 4)}/change")
-    pick_variety(tab, "TF-1")
-    expect cards(tab) == ["TF-1"] and options(tab) == ["ATF-12"]
-    expect tab.is_visible("TF-1 is in this order already.")
+    tab.type("Add a variety", "TF-1")
+    expect options(tab) == ["ATF-12"] and tab.is_visible("TF-1 is in this order already.")
     if each(true, false) {
       tab.click(css("[role=option]"))
     } else {
+      tab.press("enter")
+      expect cards(tab) == ["TF-1"]
       tab.press("down")
       tab.press("enter")
     }
@@ -83,6 +84,9 @@ test "another match can be picked after the name of a variety that's in the orde
 // Names of these few pieces are often part of each other, or of a species.
 const pieces: List<Text> = ["a", "é", "e", "tall", "-1", "1"]
 
+// Each run needs Chromium, so there are only a few.
+type Seed = Int where 0 <= it < 40
+
 fn any_name(edit rng: random.Rng) -> Text {
   var name = ""
   for _ in 0..=rng.below(3) { name.add(pieces[rng.below(pieces.size)]) }
@@ -90,7 +94,7 @@ fn any_name(edit rng: random.Rng) -> Text {
 }
 
 test "the form has just the varieties whose names were entered, whatever else is in the catalog" (
-  seed: u32,
+  seed: Seed,
 ) with test_tabs {
   set_time_limit(2m)
   play(() => {

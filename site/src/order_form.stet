@@ -1,8 +1,10 @@
 // The form for an order. It shows the lots and the weights as the researcher types.
+import calls
 import drafts
 import editing { Draft }
 import router
 import text_search
+import unicode
 import widgets/combobox
 import ../../share/blocks
 import ../../share/blocks { BlockCount, Entry }
@@ -15,6 +17,7 @@ import ./wording
 view NewOrderScreen() at "/orders/new" in Shell {
   live catalog = await Server.ordering.catalog(none)
   var draft = Draft<Request>.blank()
+  var typed_name = ""
 
   <title>"Order seed"</title>
   <header><h1>"Order seed"</h1></header>
@@ -23,12 +26,13 @@ view NewOrderScreen() at "/orders/new" in Shell {
     edits={edit @draft}
     key={1}
     on.submit={
+      check_picked(@typed_name)
       number = await Server.ordering.place(form)
       form.reset()
       router.push("/orders/{number}")
     }
   >
-    <OrderFields draft={edit @draft} catalog={@catalog} saved={[]}/>
+    <OrderFields draft={edit @draft} typed_name={edit @typed_name} catalog={@catalog} saved={[]}/>
     <drafts.Autosave name="new order"/>
     <footer>
       <button
@@ -50,6 +54,7 @@ view ChangeOrderScreen(number: Int) at "/orders/{number}/change" in Shell {
   live catalog = await Server.ordering.catalog(number)
   live block_count = await Server.planning.block_count_of(number)
   var draft = Draft.of(@saved)
+  var typed_name = ""
 
   <title>"Change order {number}"</title>
   <header><h1>"Change order {number}"</h1></header>
@@ -58,11 +63,17 @@ view ChangeOrderScreen(number: Int) at "/orders/{number}/change" in Shell {
     edits={edit @draft}
     key={number}
     on.submit={
+      check_picked(@typed_name)
       await Server.ordering.change(number, form)
       router.push("/orders/{number}")
     }
   >
-    <OrderFields draft={edit @draft} catalog={@catalog} saved={@saved.items}/>
+    <OrderFields
+      draft={edit @draft}
+      typed_name={edit @typed_name}
+      catalog={@catalog}
+      saved={@saved.items}
+    />
     if @block_count is some(count) {
       <PlanNotice entries={typed_entries(@draft, @catalog)} block_count={count}/>
     }
@@ -105,10 +116,13 @@ fn typed_entries(draft: Draft<Request>, catalog: [Listing]) -> List<Entry> {
   entries
 }
 
-view OrderFields(edit draft: Draft<Request>, catalog: List<Listing>, saved: List<Item>) {
-  live unused = catalog.filter(listing => {
-    not @draft.items.any(item => item.variety_id.text() == listing.variety_id)
-  })
+view OrderFields(
+  edit draft: Draft<Request>,
+  edit typed_name: Text,
+  catalog: List<Listing>,
+  saved: List<Item>,
+) {
+  live ordered_ids = Set.of(@draft.items.map(item => Text(item.variety_id.text())))
 
   // The varieties of a trial nearly always share a layout, so each starts with the last one's.
   fn add_variety(variety_id: Str) {
@@ -134,27 +148,60 @@ view OrderFields(edit draft: Draft<Request>, catalog: List<Listing>, saved: List
       on.remove={_ = @draft.items.remove(i)}
     />
   }
-  <VarietyPicker listings={@unused} on.pick={add_variety(value)}/>
+  <VarietyPicker
+    typed={edit @typed_name}
+    catalog={catalog}
+    ordered_ids={@ordered_ids}
+    on.pick={add_variety(value)}
+  />
 }
 
-view VarietyPicker(listings: List<Listing>, on.pick: Text) {
-  var typed = ""
-  live matches = listings.filter(it => text_search.contains("{it.name} {it.species}", @typed))
+// Otherwise the order would be sent without a variety whose name was typed and never picked.
+fn check_picked(typed_name: Str) {
+  if typed_name.is_blank() { return }
+  fail calls.invalid(
+    "“{typed_name}” hasn't been added. Pick a variety from the list, or empty this field.",
+    field: "picker",
+  )
+}
 
-  // When nothing matches, Enter would otherwise send the order without that variety.
-  <div class="stack tight picker" on.keydown.enter.prevent={}>
+view VarietyPicker(
+  edit typed: Text,
+  catalog: List<Listing>,
+  ordered_ids: Set<Text>,
+  on.pick: Text,
+) {
+  live by_name = Map.of(catalog, listing => (unicode.name_key(listing.name), listing))
+  live named = @by_name.get(unicode.name_key(@typed))
+  live is_repeat = @named is some(listing) and ordered_ids.has(listing.variety_id)
+  live matches =
+    matches_for(catalog, @typed, @named).filter(it => not ordered_ids.has(it.variety_id))
+
+  fn pick(variety_id: Text) {
+    @typed = ""
+    on.pick(variety_id)
+  }
+
+  // Enter gets here if the list is closed or has no active option, and mustn't send the order.
+  <div
+    class="stack tight picker"
+    on.keydown.enter.prevent={
+      if @named is some(listing) and not @is_repeat { pick(listing.variety_id) }
+    }
+  >
     <label for="picker">"Add a variety"</label>
+    if @is_repeat and @named is some(listing) {
+      <small role="status">"{listing.name} is in this order already."</small>
+    }
     <combobox.Combobox
       id="picker"
+      name="picker"
       placeholder="Type a name or a species"
-      mode={:auto_highlight}
+      mode={if @is_repeat { :suggest } else { :auto_highlight }}
       text={@typed}
       options={@matches[..min(@matches.size, 100)]}
       on.input={@typed = value}
-      on.pick={
-        @typed = ""
-        on.pick(value.variety_id)
-      }
+      on.pick={pick(value.variety_id)}
     >
       view row(listing) {
         <span>{listing.name}</span>
@@ -162,6 +209,16 @@ view VarietyPicker(listings: List<Listing>, on.pick: Text) {
       }
     </combobox.Combobox>
   </div>
+}
+
+// `named` is the variety whose whole name has been typed, which comes first.
+fn matches_for(catalog: [Listing], typed: Str, named: Listing?) -> List<Listing> {
+  var matches = catalog.filter(it => {
+    it.variety_id != named?.variety_id and text_search.contains("{it.name} {it.species}", typed)
+  })
+
+  if named is some(listing) { matches.insert(0, listing) }
+  matches
 }
 
 fn describe_stock(listing: Listing) -> Text {
