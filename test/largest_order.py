@@ -1,59 +1,17 @@
 #!/usr/bin/env python3
 """Takes the largest order and the largest field plan through the built server, from placing to packing."""
 import csv
-import http.cookiejar
-import json
-import os
-import subprocess
-import tempfile
-import time
-import urllib.error
-import urllib.request
-import uuid
 
-VARIETIES = 200
-KINDS_OF_PLOT = 20
+from station import KINDS_OF_PLOT, URL, VARIETIES, add_seed, browser, call, signed_in_server
+
 BLOCKS = 20
 BLOCK_SIZE = 999
-URL = os.environ["URL"]
-LOGIN = {"email": "manager@example.com", "password": "a-long-password"}
-
-browser = urllib.request.build_opener(
-    urllib.request.ProxyHandler({}), urllib.request.HTTPCookieProcessor(http.cookiejar.CookieJar())
-)
-
-
-def call(name, **arguments):
-    headers = {"content-type": "application/json", "origin": URL, "idempotency-key": str(uuid.uuid4())}
-    request = urllib.request.Request(f"{URL}/_calls/{name}", json.dumps(arguments).encode(), headers)
-    try:
-        return json.loads(browser.open(request, timeout=30).read() or "null")
-    except urllib.error.HTTPError as refusal:
-        raise SystemExit(f"{name} got {refusal.code}: {refusal.read().decode()}")
-
-
-def wait_for_server():
-    for _ in range(300):
-        try:
-            return browser.open(f"{URL}/healthz", timeout=5)
-        except OSError:
-            time.sleep(0.1)
-    raise SystemExit("The server didn't start.")
-
-
-def add_seed(number):
-    variety_id = call("varieties/add", details={"name": f"Variety {number}", "species": "Tall fescue"})
-    details = {"code": f"L{number}", "harvest_year": 2020, "seeds_per_gram": 500}
-    call("stock/receive", variety_id=variety_id, details=details, grams=5_000_000, germination=80, tested_on="2021-01-15")
-    return variety_id
 
 
 def order_and_pack():
-    call("account/sign_in", **LOGIN)
-
     # Each packet weighs 150 g, so each variety takes 3,000,000 g.
     plots = [{"length": 2, "width": 1.5, "count": 1_000, "rate": 20_000}] * KINDS_OF_PLOT
-    items = [{"variety_id": add_seed(number), "plots": plots} for number in range(VARIETIES)]
+    items = [{"variety_id": add_seed(number, 5_000_000), "plots": plots} for number in range(VARIETIES)]
     request = {"trial_name": "Everything", "sow_on": "2999-01-01", "note": "", "items": items}
     number = call("ordering/place", request=request)
     call("ordering/change", number=number, edited={"was": request, "now": {**request, "note": "All of it"}})
@@ -101,12 +59,5 @@ def plan_and_pack(variety_ids):
     assert {(row["draw"], row["grams"]) for row in book} == {("2", "150")}
 
 
-with tempfile.TemporaryDirectory() as folder:
-    settings = {"DATA": f"{folder}/data", "ADMIN_EMAIL": LOGIN["email"], "ADMIN_PASSWORD": LOGIN["password"]}
-    server = subprocess.Popen([os.environ["PROGRAM"]], env={**os.environ, **settings}, stderr=subprocess.DEVNULL)
-    try:
-        wait_for_server()
-        plan_and_pack(order_and_pack())
-    finally:
-        server.terminate()
-        server.wait()
+with signed_in_server():
+    plan_and_pack(order_and_pack())
