@@ -82,7 +82,7 @@
 - The reweighing dialog gives the grams in open orders' ticked packets from that lot, if there are any. They count as they were weighed, even if their variety has since moved. The typed weight is saved unchanged.
 - A lot's variety can't be corrected. A lot that was entered under the wrong one is weighed down to nothing, given another code, and entered again. Its open orders stay on it, and are short.
 - Correcting a variety's name or a lot's code shows everywhere, even on packed orders.
-- An order has up to 200 varieties, each with up to 20 kinds of plot, and up to 1,000 plots of each kind. A plot's side is at most 100 m.
+- An order has up to 200 varieties, each with up to 20 kinds of plot, and up to 1,000 plots of each kind. A plot's side is at most 100 m. The form saves any such order within five seconds, and takes under one over a key or a new variety.
 - There's no quota on a researcher's orders. A technician can disable one who ties up the seed, and cancel their orders.
 - The server doesn't know the station's time zone, so a date counts as today while it's today anywhere.
 - Nothing is deleted. An order is canceled, and a lot is closed or weighed down to nothing.

@@ -33,9 +33,11 @@ def save(tab):
         tab.wait_for(".line")
 
 
-def open_change(tab, variety_ids, kinds):
+def open_change(tab, variety_ids, kinds, is_planned=False):
     items = [{"variety_id": variety_id, "plots": [PLOT] * kinds} for variety_id in variety_ids]
     number = call("ordering/place", request={"trial_name": "Large", "sow_on": "2999-01-01", "note": "", "items": items})
+    if is_planned:
+        call("planning/draw", number=number, seen=None, block_count=1)
     tab.visit(f"{URL}/orders/{number}")
     tab.click(f"a[href='/orders/{number}/change']")
     return number
@@ -53,6 +55,50 @@ def change_the_last_row(tab, variety_ids):
     assert [free[f"L{i}"] for i in range(VARIETIES)] == [2_000] * (VARIETIES - 1) + [2_075]
 
 
+def add_variety(tab, number):
+    tab.click("#picker")
+    tab.send("Input.insertText", text=f"Variety {number}")
+    with within(1, "Adding a variety"):
+        tab.press("Enter")
+        tab.wait_for(f".item[aria-label='Variety {number}'] input")
+
+
+def complete_an_order(tab, variety_ids, kinds):
+    """Adds the last variety to an order of any shape, which has a plan if it fits a block."""
+    number = open_change(tab, variety_ids[:-1], kinds, is_planned=len(variety_ids) * kinds <= 999)
+    add_variety(tab, len(variety_ids) - 1)
+    type_in(tab, ".item:last-of-type .plot-row > :nth-child(4) input", "10000")
+    save(tab)
+    assert call("orders/one", number=number)["summary"]["grams"] == len(variety_ids) * kinds * 150 - 75
+    cancel(number)
+
+
+def place_the_largest_order(tab):
+    tab.click("a[href='/']")
+    tab.click("a[href='/orders/new']")
+    type_in(tab, ".trial-fields > :nth-child(1) input", "New")
+    type_in(tab, ".trial-fields > :nth-child(2) input", "01012999")
+    add_variety(tab, 0)
+    for row in range(1, KINDS_OF_PLOT + 1):
+        if row > 1:
+            tab.click("[aria-label='Add other plots of Variety 0']")
+        for column, entry in enumerate(PLOT.values(), 1):
+            tab.click(f".plot-row:nth-of-type({row}) > :nth-child({column}) input")
+            tab.send("Input.insertText", text=str(entry))
+
+    # Each starts with the last one's plots.
+    for number in range(1, VARIETIES):
+        add_variety(tab, number)
+    save(tab)
+    order = call("orders/list")[-1]
+    assert (order["trial"], order["grams"]) == ("New", VARIETIES * KINDS_OF_PLOT * 150), order
+    cancel(order["number"])
+
+
+def cancel(number):
+    call("ordering/cancel", seen=call("orders/one", number=number)["summary"], reason="")
+
+
 program = chromium.find()
 if not program:
     pathlib.Path(os.environ["SKIP_FILE"]).write_text("It needs Chromium.")
@@ -61,4 +107,8 @@ if not program:
 with signed_in_server(), chromium.open_tab(program) as tab:
     for cookie in cookies:
         tab.send("Network.setCookie", name=cookie.name, value=cookie.value, url=URL)
-    change_the_last_row(tab, [add_seed(number, 5_000) for number in range(VARIETIES)])
+    variety_ids = [add_seed(number, 5_000) for number in range(VARIETIES)]
+    for varieties, kinds in [(20, 20), (200, 2), (200, 4), (200, 20)]:
+        complete_an_order(tab, variety_ids[:varieties], kinds)
+    place_the_largest_order(tab)
+    change_the_last_row(tab, variety_ids)
