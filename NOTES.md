@@ -74,6 +74,7 @@
 - Clearing a tick is refused if its lot or weights differ from those that the screen showed. If it has been cleared already, nothing happens.
 - A refusal to cancel names a ticked variety, and says that a technician must empty its packets and clear its tick first.
 - Orders that were packed without ticks, or canceled with them, under earlier rules stay as they are.
+- Once an order has over 200 rows of plots, its form shows the fields of only the five varieties that were last opened or added, and of any that have a mistake. Each of the others shows its lot and its total, and opens at a press.
 - In the order form, a variety's whole name, in any case, comes first in the list, and Enter adds it. If it's in the order already, the form says so and Enter adds nothing, though other matches can still be picked. While any text but spaces is left in that field, the order isn't sent, and the form says why.
 - An order can't be given a sowing date that has passed. One whose date passes stays open, and is marked as late.
 - Until an order is packed, its labels leave the lot and the weight blank, so that nobody weighs from outdated paper.

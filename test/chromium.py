@@ -22,11 +22,16 @@ class Tab:
         self.process, self.unread, self.last_id, self.session = process, b"", 0, {}
         target = self.send("Target.createTarget", url="about:blank")["targetId"]
         self.session = self.send("Target.attachToTarget", targetId=target, flatten=True)
+        self.send("Page.enable")
 
-    def send(self, method, **params):
+    def post(self, method, **params):
         self.last_id += 1
         self.process.stdin.write(json.dumps({"id": self.last_id, "method": method, "params": params, **self.session}).encode() + b"\0")
         self.process.stdin.flush()
+        return self.last_id
+
+    def send(self, method, **params):
+        sent_id = self.post(method, **params)
         while True:
             while b"\0" not in self.unread:
                 if not select.select([self.process.stdout], [], [], PATIENCE)[0]:
@@ -34,7 +39,11 @@ class Tab:
                 self.unread += self.process.stdout.read1() or exit("Chromium has stopped.")
             text, self.unread = self.unread.split(b"\0", 1)
             message = json.loads(text)
-            if message.get("id") == self.last_id:
+
+            # A page asks before it's left in the moment that it takes to store something.
+            if message.get("method") == "Page.javascriptDialogOpening":
+                self.post("Page.handleJavaScriptDialog", accept=True)
+            if message.get("id") == sent_id:
                 assert "error" not in message, message
                 return message["result"]
 
@@ -55,6 +64,7 @@ class Tab:
 
     def visit(self, url):
         self.send("Page.navigate", url=url)
+        self.run("new Promise(done => document.readyState == 'complete' ? done() : addEventListener('load', done))")
 
     def click(self, selector):
         self.wait_for(selector)

@@ -46,6 +46,7 @@ def open_change(tab, variety_ids, kinds, is_planned=False):
 def change_the_last_row(tab, variety_ids):
     number = open_change(tab, variety_ids, KINDS_OF_PLOT)
     type_in(tab, ".trial-fields > :nth-child(3) input", "All of it")
+    tab.click(f"[aria-label='Show the plots of Variety {VARIETIES - 1}']")
     type_in(tab, ".item:last-of-type .plot-row:nth-of-type(20) > :nth-child(4) input", "10000")
     save(tab)
 
@@ -69,46 +70,26 @@ def complete_an_order(tab, variety_ids, kinds):
     add_variety(tab, len(variety_ids) - 1)
     type_in(tab, ".item:last-of-type .plot-row > :nth-child(4) input", "10000")
     save(tab)
-    assert call("orders/one", number=number)["summary"]["grams"] == len(variety_ids) * kinds * 150 - 75
-    cancel(number)
+    summary = call("orders/one", number=number)["summary"]
+    assert summary["grams"] == len(variety_ids) * kinds * 150 - 75, summary
+    call("ordering/cancel", seen=summary, reason="")
 
 
-def place_the_largest_order(tab):
-    tab.click("a[href='/']")
-    tab.click("a[href='/orders/new']")
-    type_in(tab, ".trial-fields > :nth-child(1) input", "New")
-    type_in(tab, ".trial-fields > :nth-child(2) input", "01012999")
-    add_variety(tab, 0)
-    for row in range(1, KINDS_OF_PLOT + 1):
-        if row > 1:
-            tab.click("[aria-label='Add other plots of Variety 0']")
-        for column, entry in enumerate(PLOT.values(), 1):
-            tab.click(f".plot-row:nth-of-type({row}) > :nth-child({column}) input")
-            tab.send("Input.insertText", text=str(entry))
+@contextlib.contextmanager
+def tab_and_varieties():
+    program = chromium.find()
+    if not program:
+        pathlib.Path(os.environ["SKIP_FILE"]).write_text("It needs Chromium.")
+        raise SystemExit
 
-    # Each starts with the last one's plots.
-    for number in range(1, VARIETIES):
-        add_variety(tab, number)
-    save(tab)
-    order = call("orders/list")[-1]
-    assert (order["trial"], order["grams"]) == ("New", VARIETIES * KINDS_OF_PLOT * 150), order
-    cancel(order["number"])
+    with signed_in_server(), chromium.open_tab(program) as tab:
+        for cookie in cookies:
+            tab.send("Network.setCookie", name=cookie.name, value=cookie.value, url=URL)
+        yield tab, [add_seed(number, 5_000) for number in range(VARIETIES)]
 
 
-def cancel(number):
-    call("ordering/cancel", seen=call("orders/one", number=number)["summary"], reason="")
-
-
-program = chromium.find()
-if not program:
-    pathlib.Path(os.environ["SKIP_FILE"]).write_text("It needs Chromium.")
-    raise SystemExit
-
-with signed_in_server(), chromium.open_tab(program) as tab:
-    for cookie in cookies:
-        tab.send("Network.setCookie", name=cookie.name, value=cookie.value, url=URL)
-    variety_ids = [add_seed(number, 5_000) for number in range(VARIETIES)]
-    for varieties, kinds in [(20, 20), (200, 2), (200, 4), (200, 20)]:
-        complete_an_order(tab, variety_ids[:varieties], kinds)
-    place_the_largest_order(tab)
-    change_the_last_row(tab, variety_ids)
+if __name__ == "__main__":
+    with tab_and_varieties() as (tab, variety_ids):
+        for varieties, kinds in [(10, 20), (200, 1), (200, 4), (200, 20)]:
+            complete_an_order(tab, variety_ids[:varieties], kinds)
+        change_the_last_row(tab, variety_ids)

@@ -14,10 +14,15 @@ pub view ItemFields(
   edit all_plots: Draft<PlotList>,
   is_unchanged: Bool,
   listing: Listing,
+  may_fold: Bool,
+  on.open,
   on.remove,
 ) {
   live typed = @all_plots.value()
   live chosen = lot_for(@typed, is_unchanged, listing.offers)
+
+  // A mistake is never folded away, since its message goes with its field.
+  live is_folded = may_fold and @typed is not none
 
   <fieldset class="card item" aria-label={listing.name} tabindex="-1">
     <header class="row">
@@ -32,8 +37,12 @@ pub view ItemFields(
         "Remove"
       </button>
     </header>
-    for i, _ in @all_plots key i {
-      <div class="plot-row">
+    if @is_folded and @typed is some(plots) {
+      // This gets the form's question if these plots are changed in another tab too.
+      <p form-part={edit @all_plots} tabindex="-1">{summarize(plots)}</p>
+    }
+    for i, _ in @all_plots if not @is_folded key i {
+      <div class="plot-row" on.focusin={on.open()}>
         <PlotFields plots={edit @all_plots[i]} chosen={@chosen}/>
         if @all_plots.size > 1 {
           // The key makes this a new button once a row has gone, so a double click takes only one.
@@ -51,16 +60,36 @@ pub view ItemFields(
     }
     <div class="row">
       <Verdict all_plots={@typed} chosen={@chosen} offers={listing.offers}/>
-      <button
-        type="button"
-        class="ghost small end"
-        aria-label="Add other plots of {listing.name}"
-        on.click={_ = @all_plots.add()}
-      >
-        <Icon name={icons.plus}/>"Another size or rate"
-      </button>
+      if @is_folded {
+        <button
+          type="button"
+          class="small end"
+          aria-label="Show the plots of {listing.name}"
+          on.click={on.open()}
+        >
+          "Show the plots"
+        </button>
+      } else {
+        <button
+          type="button"
+          class="ghost small end"
+          aria-label="Add other plots of {listing.name}"
+          on.click={_ = @all_plots.add()}
+        >
+          <Icon name={icons.plus}/>"Another size or rate"
+        </button>
+      }
     </div>
   </fieldset>
+}
+
+fn summarize(all_plots: [Plots]) -> Text {
+  total = all_plots.sum(plots => plots.count).with_noun("plot", "plots")
+  if all_plots is [only] {
+    "{total} of {wording.plots(only)}"
+  } else {
+    "{total} of {all_plots.size} kinds"
+  }
 }
 
 // A variety whose plots aren't changed stays on its lot, even if it's short.

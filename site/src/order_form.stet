@@ -116,6 +116,12 @@ fn typed_entries(draft: Draft<Request>, catalog: [Listing]) -> List<Entry> {
   entries
 }
 
+// The time to send a form grows with the square of the fields that are drawn, and an order may have
+// 16,000. So one with more rows than this folds away all but the varieties that were last worked
+// on.
+const most_rows_unfolded = 200
+const varieties_kept_open = 5
+
 view OrderFields(
   edit draft: Draft<Request>,
   edit typed_name: Text,
@@ -123,9 +129,18 @@ view OrderFields(
   saved: List<Item>,
 ) {
   live ordered_ids = Set.of(@draft.items.map(item => Text(item.variety_id.text())))
+  live is_large = @draft.items.sum(item => item.plots.size) > most_rows_unfolded
+  var opened_ids: List<Text> = []
+
+  fn keep_open(variety_id: Text) {
+    if @opened_ids.has(variety_id) { return }
+    @opened_ids.insert(0, variety_id)
+    @opened_ids.truncate(varieties_kept_open)
+  }
 
   // The varieties of a trial nearly always share a layout, so each starts with the last one's.
   fn add_variety(variety_id: Str) {
+    keep_open(variety_id)
     layout = @draft.items.last()?.plots.value()
     edit item = @draft.items.add()
     item.variety_id.set(variety_id)
@@ -145,6 +160,8 @@ view OrderFields(
         it => it.variety_id == listing.variety_id and it.plots == item.plots.value()
       )}
       listing={listing}
+      may_fold={@is_large and not @opened_ids.has(listing.variety_id)}
+      on.open={keep_open(listing.variety_id)}
       on.remove={_ = @draft.items.remove(i)}
     />
   }
