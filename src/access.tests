@@ -10,8 +10,8 @@ import ./ordering { Item }
 import ./orders { PlanOutline }
 import ./people { invited }
 import ./station {
-  add_lot, add_variety, draw, tick, order_of, place, plots, record_test, researcher, set_items,
-  swap, technician,
+  add_lot, add_variety, draw, tick, order_of, place, plots, record_test, researcher, set_count,
+  set_items, swap, technician,
 }
 import ./planning
 import ./shortage
@@ -142,6 +142,11 @@ fn set_up_users(name: Str) -> Customer {
   )
   draw(user, unticked, 1)
 
+  // A change is refused unless it began from the order as it is. The search alters `name` in what
+  // it replays, so this trial doesn't have that, and its order ends as it began.
+  changed = place(user, variety_id, 4, "Trial 3")
+  for count in [3, 4] { set_count(user, changed, count) }
+
   // With two rates it has plots to swap, and the test below leaves it short, so it can be moved.
   var thin = plots(1)
   thin.rate = 10_000
@@ -151,7 +156,7 @@ fn set_up_users(name: Str) -> Customer {
   user.send(Server.shortage.move(ticked, variety_id, new_lot))
   draw(user, ticked, 2)
   tick(admin, ticked, variety_id)
-  admin.send(Server.stock.reweigh(new_lot, Seen.of(5_000), 900, ""))
+  admin.send(Server.stock.reweigh(new_lot, Seen.of(5_000), 1_500, ""))
   Customer {
     people: [user],
     staff: [copy admin, copy clerk],  // They may see every user's data.
