@@ -1,9 +1,7 @@
 # Notes
 
 ## Open questions
-1. **Should a packet be able to move to another block?** It can't, since every block must have an equal share of each kind of plot. So that swap is refused.
-2. **Should a weighed variety's plot be swappable?** It isn't until a technician clears its tick, since its packets are labeled and must keep their numbers.
-3. **How should a waterlogged plot be taken out of use?** Its packet can only move if its block has an empty plot, and a new draw has none. Once it's empty, a late entry may take it again.
+1. **Should a new plot size or rate outdate a tick, if its packets weigh the same?** It does, as when 2 × 1.5 m becomes 3 × 1 m, since their labels give the size and the rate.
 
 ## Rules that must always hold
 
@@ -42,6 +40,7 @@
 
 ### Field plans
 - In a plan, every packet has exactly one plot, no two share a number, and every block has an equal share of each kind of plot.
+- A packet never moves to another block, short of a new draw or a change to its variety's counts.
 - A variety's plot numbers never change while it's ticked off, or once its order is packed or canceled.
 - Drawing or removing a plan changes no lot, turn or weight.
 - A swap changes only its two plots, and no lot, turn or weight.

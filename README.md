@@ -8,6 +8,12 @@ A web app for a turfgrass breeding station. Researchers order varieties by plot 
 
 Open http://127.0.0.1:8081 and sign in as that manager. Add a variety and a lot, and invite people under People, which is the only way to join. With no mail settings, their links are printed in the terminal. A manager can demote or disable any other manager. This and `stet test` need Node 22.15 or later, and a few of the tests need Chromium.
 
+## Limits
+
+- A technician is warned when an order's weights or plot numbers differ from any that its screen, labels or map have shown them. That's kept in their browser until they answer or sign out, so another browser knows nothing of it. Nor is a printout or a field book tracked once the warning has been answered.
+- A reweighing is stopped once if the lot's weight has changed since its screen first showed it in that tab. A stop, the technician's own reweighing or a reload starts afresh, as does a new tab, so weigh the lot after those and not before.
+- A plot can't be taken out of use. Its packet can be swapped with an empty plot of its block, if there is one, but a late entry may then take the plot again.
+
 ## What's proved
 
 `stet prove` shows what follows, and it's all about the server. What the screens, the paper and the field book show, and what a form or a button sends, is only tested. The page does share three proved things with the server: the arithmetic, the choice of a lot, and the test of whether an order fits its blocks. No proof rules out a panic, and all take the store and the sign-in on trust.
@@ -23,8 +29,9 @@ A *tick* is a technician's mark that a variety's packets have been weighed. A lo
 - An order that's placed or changed is saved with just the plots that were asked for. A variety whose plots aren't changed keeps its lot, its turn and its tick.
 - A variety is ticked off, or an order packed, only if the screen sent today's weights. A tick also needs today's plot numbers.
 - A tick is cleared only if the screen sent that tick's lot and weights.
+- A reweighing is saved only if the page sent the lot's present weight. Any count of its changes that the page sent has to be the present one too. The counting is only tested.
 
-The screen updates itself, so the last two don't show that the packets were weighed or labeled from today's figures. For that, a technician is warned when the figures change. That warning is only tested. It goes by what the order's own screen has shown since the page was loaded, so it misses numbers that were seen only on the labels or the map.
+The screen updates itself, so the last three don't show that anything was weighed or labeled from today's figures. For that, the page remembers what it has shown a technician, as "Limits" says, and warns or stops them. That's only tested.
 
 **Field plans**
 
@@ -39,10 +46,11 @@ That the shuffle is fair, and that a late entry takes the lowest unused numbers,
 
 - An order that's placed, changed or moved only asks for seed that no other order holds, and a closed or short lot takes no new order. An order keeps its turn for as long as it stays on a lot. Once there's enough for a short order, it can still take the seed of one that's served after it.
 - A variety's packets come from a lot of that variety. It changes lot only when its plots are changed, or by a move, which leaves the order open and doesn't touch its trial or its other varieties. That a move goes only to the lot that was accepted is only tested.
-- An order is packed only by a technician, only if it fits, and only if each variety was already ticked off at just the weights that it's packed at. It's saved with its lots' germination and seeds per gram, and the weights that those give. Each of those lots loses just what its packets weigh.
+- An order is packed only by a technician, only if it fits, and only if each variety was already ticked off at just the weights that it's packed at, with a tick that isn't outdated. It's saved with its lots' germination and seeds per gram, and the weights that those give. Each of those lots loses just what its packets weigh.
 - A packed or canceled order never changes, though a corrected variety name or lot code shows on it.
 - An order stays in its owner's name, and only they change what it asks for.
 - Only a technician makes or clears a tick, and a variety that's ticked off stays in its order. A tick isn't replaced by one from another lot. An order with a tick isn't canceled.
+- A change to a variety's lot or packets leaves its tick outdated, even if they're changing back, and no other change outdates one. It's only made good again by a technician, in a change that touches no lot or trial, and leaves those packets as they are. That only pressing "Weighed" makes such a change is tested.
 - In a plan, every block has an equal share of the packets for each kind of plot, and no other packets, so each packet has exactly one plot.
 - Only an order's owner changes its plan, and not once it's packed or canceled. A variety that's ticked off keeps its plot numbers, though its sizes and rates can still be changed.
 - Any other variety gets new plot numbers only by a change to its counts, a new draw, or a swap of two plots in one block.
@@ -57,7 +65,7 @@ An order has one lot for each variety, no two packets share a plot number, and a
 **What's accepted** (src/accepting.stet)
 
 - A new order isn't refused if its sowing date hasn't passed, it lists each variety once, and each has a lot with enough free seed. When a date has passed is only tested.
-- If an open order fits and is all ticked off at today's weights, a technician is sent it as ready to pack, and packing it at the weights that they were sent isn't refused.
+- If an open order fits and is all ticked off, with no tick outdated, a technician is sent it as ready to pack, and packing it at the weights that they were sent isn't refused.
 
 Either could still be stopped by the checks under "What's checked or tested". That it isn't is only tested, as is the acceptance of a change, a move, a tick, a clearing, a cancellation, a draw, a swap or a plan's removal.
 
@@ -79,16 +87,16 @@ These aren't proved of every change, but are checked on each, which isn't saved 
 
 A new release also checks the rows that it finds against `State.invariants`, which has the facts that the proofs assume of them.
 
-The rest is only tested, with `stet test --scripts`. That includes all that the screens show, the grams in a lot's ticked packets, signing in and roles, outdated screens, races, lost replies and crashes, and the largest order and plan that are allowed. Those two are tested on the server alone, and the form can't save an order that large (REVIEWS.md). src/agreement.tests takes random steps on the real server and on a plain model of NOTES.md, and compares every lot, order and plan, and each acceptance or refusal. src/warnings.tests changes an order at random while a technician works from its screen.
+The rest is only tested, with `stet test --scripts`. That includes all that the screens show, the grams in a lot's ticked packets, signing in and roles, outdated screens, races, lost replies and crashes, and the largest order and plan that are allowed. test/largest_form.py times the form on the largest order in Chromium, and slow/largest_new_order.py, which is run by hand, types one in from nothing. src/agreement.tests takes random steps on the real server and on a plain model of NOTES.md, and compares every lot, order and plan, and each acceptance or refusal. src/warnings.tests changes an order at random while a technician works from its screens in two tabs, and src/reweighing.tests does the same to a lot.
 
 ## Finding your way
 
 - share/ has the arithmetic, the choice of a lot and the numbering of plots, which the server and the page both use.
 - src/ is the server. Start with seed.stet, order.stet and plan.stet for what's saved, state.stet for the rules, and access.stet for who may do what. waiting.stet, accepting.stet and privacy.stet are only for proofs. The .tests files are beside what they test.
 - site/ is the page, which starts in site/src/app.stet.
-- After changing a saved type, run `stet accept` and commit saved/. A release from before revisions refuses data that has them, so going back takes a backup.
+- After changing a saved type, run `stet accept` and commit saved/. An earlier release refuses data that has revisions or ticks marked as outdated, if it's from before those, so going back takes a backup.
 
-The lists of orders, lots and varieties use extra/data_table. An order's packets, a lot's line and history, and the starter's People screen are cards and plain lists instead, since their order is fixed and their rows hold notices or buttons. The map is a grid of plots and not a data table, since it's for paper and mustn't be sorted or filtered. It and the labels use that package's pagination. Plots aren't swapped with extra/sortable, since its move shifts every plot in between, but the arrow keys come from widgets/list_keys. A species is suggested by the browser's own datalist and not by a combobox, since it's free text with seven hints.
+The lists of orders, lots and varieties use extra/data_table. An order's packets, a lot's line and history, and the starter's People screen are cards and plain lists instead, since their order is fixed and their rows hold notices or buttons. The map is a grid of plots and not a data table, since it's for paper and mustn't be sorted or filtered. It and the labels use that package's pagination. Plots aren't swapped with extra/sortable, since its move shifts every plot in between, but the arrow keys come from widgets/list_keys. A large order's form folds its varieties, and isn't a long list that draws only the rows in sight, since the browser's Find would draw all of its fields. A species is suggested by the browser's own datalist and not by a combobox, since it's free text with seven hints.
 
 ## Putting it online
 Stet's pages are experimental, and `stet doc KNOWN.pages` lists their known bugs.

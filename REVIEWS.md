@@ -1,5 +1,7 @@
 # Reviews
 
+The three bugs below have since been fixed. So have the first review's point 1, and the second's points 1, 2 and 5. The owner has left the other points as they are.
+
 ## 2027-01-09, at e43f7a6
 
 Two bugs, both seen in Chromium against the built server.
