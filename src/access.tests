@@ -8,15 +8,14 @@ import ./main { play }
 import ./order { Batch }
 import ./ordering { Item }
 import ./orders { PlanOutline }
+import ./packing
 import ./people { invited }
-import ./station {
-  add_lot, add_variety, draw, tick, order_of, place, plots, record_test, researcher, set_count,
-  set_items, swap, technician,
-}
 import ./planning
 import ./shortage
-import ./packing
-import ./stock
+import ./station {
+  add_lot, add_variety, draw, order_of, place, plots, record_test, researcher, reweigh, set_count,
+  set_items, swap, technician, thin_plots, tick,
+}
 
 // This fails if a user can see or change what's another's, or use what's only for staff. It finds
 // each export by itself, so only what the whole station shares is listed here.
@@ -148,15 +147,13 @@ fn set_up_users(name: Str) -> Customer {
   for count in [3, 4] { set_count(user, changed, count) }
 
   // With two rates it has plots to swap, and the test below leaves it short, so it can be moved.
-  var thin = plots(1)
-  thin.rate = 10_000
-  set_items(user, unticked, [Item { variety_id, plots: [plots(1), thin] }])
+  set_items(user, unticked, [Item { variety_id, plots: [plots(1), thin_plots(1)] }])
   expect swap(user, unticked, 1001, 1002)
   record_test(admin, old_lot, 20)
   user.send(Server.shortage.move(ticked, variety_id, new_lot))
   draw(user, ticked, 2)
   tick(admin, ticked, variety_id)
-  admin.send(Server.stock.reweigh(new_lot, Seen.of(5_000), 1_500, ""))
+  reweigh(admin, new_lot, 1_500, seen: 5_000)
   Customer {
     people: [user],
     staff: [copy admin, copy clerk],  // They may see every user's data.

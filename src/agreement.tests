@@ -7,6 +7,7 @@ import ../share/packets { Tenths }
 import ./lots
 import ./main { play }
 import ./model { Model, ModelLot, ModelTest, Weighing, Wish }
+import ./order
 import ./ordering { Item, Request }
 import ./orders { PlanOutline, Stage }
 import ./packing { Weights }
@@ -14,9 +15,10 @@ import ./planning
 import ./seed { LotDetails }
 import ./sheet { Line }
 import ./shortage
-import ./station { add_lot, add_variety, order_of, plots, record_test, researcher, technician }
-import ./stock
-import ./order
+import ./station {
+  add_lot, add_variety, draw, edit_lot, order_of, place, plots, record_test, remove_plan,
+  researcher, reweigh, swap, technician, tick, weigh_and_pack,
+}
 
 type Step =
   | place(owner: Int, wish: Wish)
@@ -176,13 +178,11 @@ fn World.take(edit self, step: Step) {
       @model.lots[lot].tests.push(outcome)
     }
     :reweigh(lot, grams) => {
-      @tom.send(Server.stock.reweigh(@lot_ids[lot], Seen.of(@model.lots[lot].grams), grams, ""))
+      reweigh(@tom, @lot_ids[lot], grams, seen: @model.lots[lot].grams)
       @model.lots[lot].grams = grams
     }
     :edit_lot(lot, seeds_per_gram, is_closed) => {
-      was = @tom.send(Server.lots.one(@lot_ids[lot])).details
-      edited = Edit.of(was, LotDetails { ..was, seeds_per_gram, is_closed })
-      _ = @tom.send(Server.stock.update(@lot_ids[lot], edited))
+      edit_lot(@tom, @lot_ids[lot], it => { it = LotDetails { ..it, seeds_per_gram, is_closed } })
       @model.lots[lot] = ModelLot { ..@model.lots[lot], seeds_per_gram, is_closed }
     }
     :crash => {
@@ -217,8 +217,8 @@ fn World.send(self, number: Int, step: OrderStep) {
     :cancel => owner.send(Server.ordering.cancel(Seen.of(screen.summary), ""))
     :move(at, lot) =>
       owner.send(Server.shortage.move(number, screen.lines[at].variety_id, @lot_ids[lot]))
-    :draw(blocks) => station.draw(owner, number, blocks)
-    :remove_plan => station.remove_plan(owner, number)
+    :draw(blocks) => draw(owner, number, blocks)
+    :remove_plan => remove_plan(owner, number)
     :swap(first, second, revisions_ago) => {
       var shown = screen.plan else PlanOutline { draw: 0, revision: 0, block_sizes: [] }
       shown.revision -= revisions_ago

@@ -6,12 +6,11 @@ import ./lots
 import ./main { play }
 import ./ordering
 import ./orders
-import ./station {
-  add_lot, add_variety, cancel, close_lot, figures, pack, pick_variety, place, plots, record_test,
-  researcher, set_count, stages, type_plots, weigh_and_pack, with_one_lot,
-}
 import ./packing
-import ./stock
+import ./station {
+  add_lot, add_variety, cancel, close_lot, day, figures, order_of, pack, pick_variety, place, plots,
+  record_test, researcher, reweigh, set_count, stages, type_plots, weigh_and_pack, with_one_lot,
+}
 
 with scenarios
 
@@ -55,8 +54,8 @@ test "a changed order keeps its lot and its place, but can't grow into another's
 test "an order that's short and late can still have its note changed, but not grow" {
   play(() => {
     (tom, ann, apex, a1) = with_one_lot(700)
-    var request = station.order_of([ordering.Item { variety_id: apex, plots: [plots(4)] }])
-    request.sow_on = station.day("2027-03-01")
+    var request = order_of([ordering.Item { variety_id: apex, plots: [plots(4)] }])
+    request.sow_on = day("2027-03-01")
     _ = ann.send(Server.ordering.place(request))
     record_test(tom, a1, 60)
     wait(48h)
@@ -65,7 +64,7 @@ test "an order that's short and late can still have its note changed, but not gr
     expect ann.send(Server.ordering.change(1, Edit.of(request, noted))) == noted
     expect set_count(ann, 1, 5) fails e and e.kind is :invalid
 
-    earlier = ordering.Request { ..noted, sow_on: station.day("2027-02-20") }
+    earlier = ordering.Request { ..noted, sow_on: day("2027-02-20") }
     expect ann.send(Server.ordering.change(1, Edit.of(noted, earlier))) fails e
       and e.message == "That date has already passed."
   })
@@ -143,7 +142,7 @@ test "an order that outgrows its lot frees seed for a short one, even at the cos
   play(() => {
     (tom, ann, apex, a1) = with_one_lot(2_000)
     _ = (place(ann, apex, 2), place(ann, apex, 6), place(ann, apex, 4))
-    tom.send(Server.stock.reweigh(a1, Seen.of(2_000), 1_000, ""))
+    reweigh(tom, a1, 1_000)
     _ = add_lot(tom, apex, "A2", 500)
     expect stages(ann) == [:ready, :short, :ready]
     set_count(ann, 1, 3)

@@ -5,7 +5,8 @@ import ./main { play }
 import ./ordering { Item }
 import ./orders
 import ./station {
-  add_lot, add_variety, order_of, pick_variety, plots, researcher, technician, type_plots,
+  add_lot, add_variety, pick_variety, place_items, plots, researcher, set_count, technician,
+  type_plots,
 }
 
 with scenarios
@@ -19,7 +20,7 @@ fn with_200_rows() -> (TestClient, BrowserTab) {
   })
 
   for i, item in items { _ = add_lot(tom, item.variety_id, "L{i}", 5_000) }
-  _ = ann.send(Server.ordering.place(order_of(items[..10])))
+  _ = place_items(ann, items[..10])
   tab = ann.open_tab("/orders/1/change")
   (ann, tab)
 }
@@ -79,7 +80,7 @@ test "a folded variety that's changed elsewhere too is asked about on its own ca
     type_plots(tab, "V0", ["2", "1.5", "2"])
     pick_variety(tab, "V10")
     for i in 1..=5 { show_plots(tab, i) }
-    station.set_count(ann, 1, 3)
+    set_count(ann, 1, 3)
     wait(5s)
     tab.click("Save the changes")
     expect tab.has_text(css("[aria-label='V0']"), "This changed while you were editing.")

@@ -5,15 +5,15 @@ import ./main { play }
 import ./ordering { Item }
 import ./orders
 import ./station {
-  add_lot, add_variety, draw, items_of, place, plot_numbers, plots, record_test, set_items,
-  shown_draw, pick_variety, type_plots, tick, with_one_lot, with_plan,
+  add_lot, add_variety, draw, items_of, pick_variety, place, plot_numbers, plots, record_test,
+  remove_plan, set_items, shown_draw, tick, type_plots, with_one_lot, with_three_blocks,
 }
 
 with scenarios
 
 test "a late entry takes the numbers that were given up, and the others keep theirs" {
   play(() => {
-    (_, ann, variety_ids, _) = with_plan()
+    (_, ann, variety_ids, _) = with_three_blocks()
     drawn = plot_numbers(ann, 1)
     set_items(ann, 1, items_of(variety_ids, [3, 0, 6]))
     expect plot_numbers(ann, 1).values() == [copy drawn["Apex"], copy drawn["Comet"]]
@@ -37,7 +37,7 @@ test "a late entry takes the numbers that were given up, and the others keep the
 
 test "a ticked variety's counts can't be changed, but its rate and the other varieties can" {
   play(() => {
-    (tom, ann, variety_ids, lot_ids) = with_plan()
+    (tom, ann, variety_ids, lot_ids) = with_three_blocks()
     drawn = plot_numbers(ann, 1)
     tick(tom, 1, variety_ids[0])
     record_test(tom, lot_ids[0], 75)
@@ -75,8 +75,8 @@ test "a change that would overfill a block is refused, but one may fill a full b
 
 test "once its plan is removed, an order's counts are free again" {
   play(() => {
-    (tom, ann, variety_ids, _) = with_plan()
-    station.remove_plan(ann, 1)
+    (tom, ann, variety_ids, _) = with_three_blocks()
+    remove_plan(ann, 1)
     tick(tom, 1, variety_ids[0])
     set_items(ann, 1, items_of(variety_ids, [4, 5, 7]))
     expect shown_draw(ann, 1) is none
@@ -86,7 +86,7 @@ test "once its plan is removed, an order's counts are free again" {
 test "the form warns of counts that don't divide, or overfill a block, before it's sent"
     with test_tabs {
   play(() => {
-    (_, ann, _, _) = with_plan()
+    (_, ann, _, _) = with_three_blocks()
     tab = ann.open_tab("/orders/1/change")
     expect tab.has_text(css(".plan-notice"), "This order has a field plan of 3 blocks.")
     pick_variety(tab, "Dart")
@@ -102,7 +102,7 @@ test "the form warns of counts that don't divide, or overfill a block, before it
     tab.click("Save the changes")
     expect tab.address() == "/orders/1" and tab.is_visible("Draw 1, revision 1 · 3 blocks")
 
-    station.remove_plan(ann, 1)
+    remove_plan(ann, 1)
     tab.click("Change")
     expect tab.count(css(".plan-notice")) == 0
   })

@@ -3,6 +3,7 @@ import calls { Seen }
 import tasks
 import test_tabs { css }
 import server/scenarios { wait }
+import ./lots
 import ./main { play }
 import ./ordering { Item }
 import ./orders { OrderPage }
@@ -10,10 +11,10 @@ import ./packing
 import ./planning
 import ./shortage
 import ./station {
-  add_lot, draw, items_of, order_of, place, plot_numbers, plots, record_test, remove_plan,
-  set_count, set_items, shown_draw, technician, with_one_lot, with_plan,
+  add_lot, changes_in, draw, items_of, place, place_items, plot_numbers, plots, record_test,
+  remove_plan, set_count, set_items, shown_draw, thin_plots, tick, tick_of, with_one_lot,
+  with_three_blocks,
 }
-import ./lots
 
 with scenarios
 
@@ -38,7 +39,7 @@ test "a tick is refused unless its screen showed the present numbers, and the te
       and e.message == refusal
     wait(11m)
     expect tab.is_visible("The plot numbers have changed since you saw them")
-    expect tab.texts(css(".changes li")) == ["Apex had no plot numbers, and now has."]
+    expect changes_in(tab) == ["Apex had no plot numbers, and now has."]
     tab.click("Use the new plot numbers")
     expect tab.texts(css(".plot-numbers")) == ["Plots 1001, 1002, 2001, 2002"]
 
@@ -46,24 +47,24 @@ test "a tick is refused unless its screen showed the present numbers, and the te
     draw(ann, 1, 4)
     expect tick_from(tom, in_two_blocks) fails e and e.message == refusal
     wait(10s)
-    expect tab.texts(css(".changes li")) == ["Apex had plots 1001, 1002, 2001, 2002."]
+    expect changes_in(tab) == ["Apex had plots 1001, 1002, 2001, 2002."]
     tab.click("Use the new plot numbers")
     expect tab.texts(css(".plot-numbers")) == ["Plots 1001, 2001, 3001, 4001"]
     wait(1s)
     tab.click("Apex is weighed")
-    expect tom.send(Server.orders.one(1)).lines[0].tick is :weighed
+    expect tick_of(tom, 1) is :weighed
   })
 }
 
 test "a tick on its way is refused if the plan is removed meanwhile" with test_tabs {
   play(() => {
-    (tom, ann, _, _) = with_plan()
+    (tom, ann, _, _) = with_three_blocks()
     tab = tom.open_tab("/orders/1")
     tab.set_network(:late_request(2s))
     tab.click("Apex is weighed")
     remove_plan(ann, 1)
     wait(10s)
-    expect tom.send(Server.orders.one(1)).lines[0].tick is :unweighed
+    expect tick_of(tom, 1) is :unweighed
     expect tab.count(css(".changes li")) == 3 and tab.count(css(".plot-numbers")) == 0
   })
 }
@@ -71,11 +72,7 @@ test "a tick on its way is refused if the plan is removed meanwhile" with test_t
 test "a tick is refused if two kinds of plot have swapped numbers, but not for the draw's alone" {
   play(() => {
     (tom, ann, apex, _) = with_one_lot(5_000)
-    var thin = plots(1)
-    thin.rate = 10_000
-    _ = ann.send(Server.ordering.place(order_of([
-      Item { variety_id: apex, plots: [plots(1), thin] },
-    ])))
+    _ = place_items(ann, [Item { variety_id: apex, plots: [plots(1), thin_plots(1)] }])
     draw(ann, 1, 1)
     screen = tom.send(Server.orders.one(1))
     while plot_numbers(ann, 1)["Apex"] == screen.lines[0].numbers { draw(ann, 1, 1) }
@@ -87,7 +84,7 @@ test "a tick is refused if two kinds of plot have swapped numbers, but not for t
 
 test "another variety's late entry doesn't stop a tick" {
   play(() => {
-    (tom, ann, variety_ids, _) = with_plan()
+    (tom, ann, variety_ids, _) = with_three_blocks()
     screen = tom.send(Server.orders.one(1))
     set_items(ann, 1, items_of(variety_ids, [3, 6, 0, 3]))
     tick_from(tom, screen)
@@ -101,8 +98,7 @@ test "a new count is told of as both new weights and new numbers" with test_tabs
     tab = tom.open_tab("/orders/1")
     set_count(ann, 1, 2)
     wait(10s)
-    expect tab.texts(css(".changes li"))
-      == ["Apex was 1 × 150 g from lot A1.", "Apex had plot 1001."]
+    expect changes_in(tab) == ["Apex was 1 × 150 g from lot A1.", "Apex had plot 1001."]
     tab.click("Use the new weights and plot numbers")
     expect tab.texts(css(".plot-numbers")) == ["Plots 1001, 1002"]
   })
@@ -122,8 +118,7 @@ test "when a tick races with a draw, just one of them is accepted" {
       })
 
       expect replies.count(reply => reply.status() == 200) == 1
-      expect (shown_draw(ann, 1) is none)
-        == (tom.send(Server.orders.one(1)).lines[0].tick is :weighed)
+      expect (shown_draw(ann, 1) is none) == (tick_of(tom, 1) is :weighed)
     })
   })
 }
@@ -133,7 +128,7 @@ test "a moved variety keeps its numbers, and is ticked off once its old packets 
   play(() => {
     (tom, ann, apex, a1) = with_one_lot(700)
     draw(ann, place(ann, apex, 4), 4)
-    station.tick(tom, 1, apex)
+    tick(tom, 1, apex)
     a2 = add_lot(tom, apex, "A2", 1_200)
     record_test(tom, a1, 60)
     ann.send(Server.shortage.move(1, apex, a2))
@@ -142,7 +137,7 @@ test "a moved variety keeps its numbers, and is ticked off once its old packets 
     expect tab.texts(css(".plot-numbers")) == ["Plots 1001, 2001, 3001, 4001"]
     expect tom.send(Server.lots.one(a1)).free == 700
     expect tab.texts(css(".outdated strong")) == ["Empty these packets back into lot A1."]
-    expect station.tick(tom, 1, apex) fails e and e.message.contains("back into lot A1")
+    expect tick(tom, 1, apex) fails e and e.message.contains("back into lot A1")
 
     tab.click("I've emptied them")
     tab.click("Apex is weighed")

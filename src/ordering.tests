@@ -4,15 +4,11 @@ import server/scenarios { TestClient, anonymous, kill, move_clock, start, wait }
 import ./lots
 import ./main { play }
 import ./station {
-  add_lot, add_variety, close_lot, day, figures, order_of, pick_variety, place, plots, researcher,
-  technician, type_plots, with_one_lot,
+  add_lot, add_variety, close_lot, day, figures, free_grams, order_of, pick_variety, place, plots,
+  researcher, technician, type_plots, with_one_lot,
 }
 
 with scenarios
-
-fn free_grams(client: TestClient) -> List<Int> {
-  client.send(Server.lots.list()).map(lot => lot.free)
-}
 
 test "orders use up the oldest lot that can fill them, and then the next" {
   play(() => {

@@ -5,8 +5,8 @@ import ./account { sign_in_by_form }
 import ./main { play }
 import ./ordering { Item }
 import ./station {
-  add_lot, add_variety, figures, order_of, place, plots, record_test, researcher, rows, technician,
-  weigh_and_pack, with_one_lot,
+  add_lot, add_variety, day, figures, order_of, place, place_items, plots, record_test, researcher,
+  rows, technician, weigh_and_pack, with_one_lot,
 }
 
 with scenarios
@@ -16,10 +16,10 @@ fn place_mixed_order(tom: TestClient, ann: TestClient) {
   (apex, blaze) = (add_variety(tom, "Apex"), add_variety(tom, "Blaze"))
   _ = (add_lot(tom, apex, "A1", 2_000), add_lot(tom, blaze, "B1", 2_000, germination: 90))
   small = Plots { length: 1, width: 0.75, count: 2, rate: 15_000 }
-  _ = ann.send(Server.ordering.place(order_of([
+  _ = place_items(ann, [
     Item { variety_id: apex, plots: [plots(4), small] },
     Item { variety_id: blaze, plots: [plots(3)] },
-  ])))
+  ])
 }
 
 test "an order's screen has every packet's weight, and their totals" with test_tabs {
@@ -91,7 +91,7 @@ test "an open order is marked as late from the day after its sowing date" with t
 fn with_order_for_today() -> TestClient {
   (_, ann, apex, _) = with_one_lot(2_000)
   var request = order_of([Item { variety_id: apex, plots: [plots(1)] }])
-  request.sow_on = station.day("2027-03-01")
+  request.sow_on = day("2027-03-01")
   _ = ann.send(Server.ordering.place(request))
   ann
 }
@@ -162,9 +162,7 @@ test "each packet has a label, which has no weight or lot until those are final"
 test "a second page of labels starts where the first one ends" with test_tabs {
   play(() => {
     (_, ann, apex, _) = with_one_lot(40_000)
-    _ = ann.send(Server.ordering.place(order_of([
-      Item { variety_id: apex, plots: [plots(3), plots(238), plots(1)] },
-    ])))
+    _ = place_items(ann, [Item { variety_id: apex, plots: [plots(3), plots(238), plots(1)] }])
     tab = ann.open_tab("/orders/1/labels")
     expect tab.count(css(".labels li")) == 240
     tab.visit("/orders/1/labels?page=2")

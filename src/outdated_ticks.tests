@@ -2,22 +2,14 @@
 import calls { Edit, Seen }
 import test_tabs { css }
 import server/scenarios { TestClient, kill, start }
-import ./lots
 import ./main { play }
-import ./orders
-import ./seed { LotDetails }
-import ./station {
-  cancel, on_hand, pack, place, record_test, set_count, stages, technician, tick, with_one_lot,
-}
-import ./stock
-import ./ordering
 import ./shortage
+import ./station {
+  add_lot, cancel, edit_lot, items_of, on_hand, pack, place, place_items, queue_of, record_test,
+  reweigh, set_count, set_items, stages, technician, tick, tick_of, with_one_lot,
+}
 
 with scenarios
-
-fn is_weighed(client: TestClient, number: Int) -> Bool {
-  client.send(Server.orders.one(number)).lines[0].tick is :weighed
-}
 
 test "a tick stays outdated when the test is corrected, until a technician renews it"
     with test_tabs {
@@ -31,7 +23,7 @@ test "a tick stays outdated when the test is corrected, until a technician renew
       start([])
     }
 
-    expect stages(ann) == [:ready] and not is_weighed(tom, 1)
+    expect stages(ann) == [:ready] and tick_of(tom, 1) is not :weighed
     expect not ann.open_tab("/orders/1").is_visible("Weighed")
     expect pack(tom, 1) fails e
       and e.message
@@ -59,16 +51,16 @@ test "only a change to its packets outdates a tick, which is still served first"
     _ = (place(ann, apex, 1), place(ann, apex, 4))
     tick(tom, 2, apex)
     record_test(tom, a1, 80.1)
-    expect is_weighed(tom, 2)
+    expect tick_of(tom, 2) is :weighed
     record_test(tom, a1, 60, on: "2027-02-28")
-    expect is_weighed(tom, 2)
-    station.set_items(ann, 2, station.items_of([apex], [4]), note: "No hurry")
-    expect is_weighed(tom, 2)
+    expect tick_of(tom, 2) is :weighed
+    set_items(ann, 2, items_of([apex], [4]), note: "No hurry")
+    expect tick_of(tom, 2) is :weighed
 
     set_count(ann, 2, 5)
     set_count(ann, 2, 4)
-    expect tom.send(Server.orders.one(2)).lines[0].tick is :outdated(_, _)
-    expect tom.send(Server.lots.one(a1)).waiting.filter_map(it => it.name?.number) == [2, 1]
+    expect tick_of(tom, 2) is :outdated(_, _)
+    expect queue_of(tom, a1) == [2, 1]
   })
 }
 
@@ -77,15 +69,13 @@ test "a recount that's taken back outdates just the ticks whose packets it chang
     (tom, ann, apex, a1) = with_one_lot(5_000)
 
     // At 510 seeds per gram, 150 g becomes 148 g, and 15 g stays as it is.
-    var thin = station.items_of([apex], [4])
-    thin[0].plots[0].rate = 2_000
-    _ = (place(ann, apex, 4), ann.send(Server.ordering.place(station.order_of(thin))))
+    var sparse = items_of([apex], [4])
+    sparse[0].plots[0].rate = 2_000
+    _ = (place(ann, apex, 4), place_items(ann, sparse))
     for number in 1..=2 { tick(tom, number, apex) }
-    was = tom.send(Server.lots.one(a1)).details
-    recounted = LotDetails { ..was, seeds_per_gram: 510 }
-    _ = tom.send(Server.stock.update(a1, Edit.of(was, recounted)))
-    _ = tom.send(Server.stock.update(a1, Edit.of(recounted, was)))
-    expect not is_weighed(tom, 1) and is_weighed(tom, 2)
+    edit_lot(tom, a1, details => { details.seeds_per_gram = 510 })
+    edit_lot(tom, a1, details => { details.seeds_per_gram = 500 })
+    expect tick_of(tom, 1) is not :weighed and tick_of(tom, 2) is :weighed
   })
 }
 
@@ -94,21 +84,21 @@ test "a tick stays outdated when its variety moves back, and is emptied if that'
   play(() => {
     (tom, ann, apex, a1) = with_one_lot(700)
     tick(tom, place(ann, apex, 4), apex)
-    a2 = station.add_lot(tom, apex, "A2", 700)
+    a2 = add_lot(tom, apex, "A2", 700)
     for (from, to) in [(a1, a2), (a2, a1)] {
-      tom.send(Server.stock.reweigh(from, Seen.of(700), 500, ""))
+      reweigh(tom, from, 500)
       ann.send(Server.shortage.move(1, apex, to))
-      tom.send(Server.stock.reweigh(from, Seen.of(500), 700, ""))
+      reweigh(tom, from, 700)
     }
 
-    expect stages(ann) == [:ready] and not is_weighed(tom, 1)
+    expect stages(ann) == [:ready] and tick_of(tom, 1) is not :weighed
 
-    tom.send(Server.stock.reweigh(a1, Seen.of(700), 500, ""))
+    reweigh(tom, a1, 500)
     tab = tom.open_tab("/orders/1")
     expect tab.texts(css(".outdated p")) == [
       "Empty these packets back into lot A1. Their weights or lot changed after they were weighed, so they may have been emptied.",
     ]
     tab.click("I've emptied them")
-    expect tom.send(Server.orders.one(1)).lines[0].tick is :unweighed
+    expect tick_of(tom, 1) is :unweighed
   })
 }

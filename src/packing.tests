@@ -6,11 +6,11 @@ import ./main { play }
 import ./ordering { Item }
 import ./orders
 import ./shortage
-import ./stock
 import ./station {
-  add_lot, add_variety, figures, on_hand, order_of, pack, place, plots, record_test, set_count,
-  technician, tick, weigh_and_pack, with_one_lot,
+  add_lot, day, figures, items_of, on_hand, order_of, pack, place, record_test, reweigh, set_count,
+  technician, tick, tick_of, weigh_and_pack, with_apex_and_blaze, with_one_lot, with_three_blocks,
 }
+import ./stock
 
 with scenarios
 
@@ -141,7 +141,7 @@ test "when a test races with packing, the order is packed first or not at all" {
     simulate(only: [], () => {
       replies = tasks.map_index(2, i => {
         if i == 0 { return tom.post_call(Server.packing.pack(seen)) }
-        tess.post_call(Server.stock.record_test(a1, 75, station.day("2027-03-01")))
+        tess.post_call(Server.stock.record_test(a1, 75, day("2027-03-01")))
       })
 
       grams = tom.send(Server.orders.one(1)).summary.grams
@@ -167,11 +167,8 @@ test "seed leaves the lot once, even if the server crashes or its disk fails" {
 
 test "an order is packed only once every variety is ticked off at today's weights" with test_tabs {
   play(() => {
-    (tom, ann, apex, a1) = with_one_lot(1_000)
-    blaze = add_variety(tom, "Blaze")
-    _ = add_lot(tom, blaze, "B1", 1_000)
-    items = [apex, blaze].map(variety_id => Item { variety_id, plots: [plots(4)] })
-    tab = tom.open_tab("/orders/{ann.send(Server.ordering.place(order_of(items)))}")
+    (tom, _, _, lot_ids) = with_apex_and_blaze(1_000)
+    (tab, a1) = (tom.open_tab("/orders/1"), lot_ids[0])
     expect tab.is_visible("2 varieties left to tick off") and tab.is_disabled("Mark as packed")
     tab.click("Apex is weighed")
     expect tab.is_visible("1 variety left to tick off") and tab.is_disabled("Mark as packed")
@@ -196,11 +193,8 @@ test "an order is packed only once every variety is ticked off at today's weight
 
 test "a variety that was weighed before a new test has to be weighed again" with test_tabs {
   play(() => {
-    (tom, ann, apex, a1) = with_one_lot(1_000)
-    blaze = add_variety(tom, "Blaze")
-    _ = add_lot(tom, blaze, "B1", 1_000)
-    items = [apex, blaze].map(variety_id => Item { variety_id, plots: [plots(4)] })
-    tab = tom.open_tab("/orders/{ann.send(Server.ordering.place(order_of(items)))}")
+    (tom, _, _, lot_ids) = with_apex_and_blaze(1_000)
+    (tab, a1) = (tom.open_tab("/orders/1"), lot_ids[0])
     tab.click("Apex is weighed")
     expect tab.texts(css(".pack-bar")) == ["1 variety left to tick off Mark as packed"]
     expect tab.count(css("progress")) == 0
@@ -233,8 +227,8 @@ test "a variety that was weighed before a new test has to be weighed again" with
 
 test "a researcher is told in words which varieties are weighed at today's weights" with test_tabs {
   play(() => {
-    (tom, ann, variety_ids, lot_ids) = station.with_plan()
-    for i in [0, 2] { station.tick(tom, 1, variety_ids[i]) }
+    (tom, ann, variety_ids, lot_ids) = with_three_blocks()
+    for i in [0, 2] { tick(tom, 1, variety_ids[i]) }
     record_test(tom, lot_ids[0], 75)
     tab = ann.open_tab("/orders/1")
     expect tab.texts(css(".line")).map(card => card.ends_with(" Weighed")) == [false, false, true]
@@ -269,11 +263,9 @@ test "a tick isn't lost when the researcher's change takes the variety to anothe
 
 test "a researcher can't get rid of a tick by taking its variety out of the order" {
   play(() => {
-    (tom, ann, apex, _) = with_one_lot(1_000)
-    blaze = add_variety(tom, "Blaze")
-    _ = add_lot(tom, blaze, "B1", 1_000)
-    both = order_of([apex, blaze].map(variety_id => Item { variety_id, plots: [plots(4)] }))
-    seen = tom.send(Server.orders.one(ann.send(Server.ordering.place(both)))).weights.batches[0]
+    (tom, ann, variety_ids, _) = with_apex_and_blaze(1_000)
+    (apex, both) = (variety_ids[0], order_of(items_of(variety_ids, [4, 4])))
+    seen = tom.send(Server.orders.one(1)).weights.batches[0]
     tom.send(Server.packing.tick(1, apex, Seen.of(seen)))
 
     dropping = Server.ordering.change(1, Edit.of(both, order_of([copy both.items[1]])))
@@ -290,10 +282,10 @@ test "a tick can be cleared while its variety is short" with test_tabs {
     (tom, ann, apex, a1) = with_one_lot(1_000)
     tab = tom.open_tab("/orders/{place(ann, apex, 4)}")
     tab.click("Apex is weighed")
-    tom.send(Server.stock.reweigh(a1, Seen.of(1_000), 500, ""))
+    reweigh(tom, a1, 500)
     tab.reload()
     tab.click("Apex is weighed")
-    expect tom.send(Server.orders.one(1)).lines[0].tick is :unweighed
+    expect tick_of(tom, 1) is :unweighed
   })
 }
 
@@ -305,19 +297,19 @@ test "whatever becomes of a ticked variety, its screen shows the tick and can cl
     tab.click("Apex is weighed")
     record_test(tom, a1, each(80, 75, 0))
     if each(false, true) {
-      tom.send(Server.stock.reweigh(a1, Seen.of(1_000), 500, ""))
+      reweigh(tom, a1, 500)
       a2 = add_lot(tom, apex, "A2", 1_000)
       if each(false, true) { ann.send(Server.shortage.move(1, apex, a2)) }
     }
 
     tab.reload()
-    if tom.send(Server.orders.one(1)).lines[0].tick is :outdated(_, _) {
+    if tick_of(tom, 1) is :outdated(_, _) {
       tab.click("Use the new weights")
       wait(1s)
     }
 
     tab.click(css(".outdated button, .tick[aria-pressed=true]"))
-    expect tom.send(Server.orders.one(1)).lines[0].tick is :unweighed
+    expect tick_of(tom, 1) is :unweighed
   })
 }
 
@@ -331,7 +323,7 @@ test "a clearing that arrives late doesn't remove a newer tick" with test_tabs {
     tab.click("I've emptied them")
     tick(tom, 1, apex)
     wait(10s)
-    expect tom.send(Server.orders.one(1)).lines[0].tick is :weighed
+    expect tick_of(tom, 1) is :weighed
     expect tab.has_text(css("body"), "so it wasn't cleared")
     pack(tom, 1)
     expect on_hand(tom) == [360]
@@ -356,7 +348,7 @@ test "a clearing removes just the tick that its screen showed, whichever button 
       :cleared => tom.open_tab("/orders/1").click("Apex is weighed")
       :other_count => set_count(ann, 1, 5)
       :other_lot => {
-        tom.send(Server.stock.reweigh(a1, Seen.of(1_000), 500, ""))
+        reweigh(tom, a1, 500)
         ann.send(Server.shortage.move(1, apex, add_lot(tom, apex, "A2", 1_000)))
         tom.open_tab("/orders/1").click("I've emptied them")
       }
@@ -366,8 +358,7 @@ test "a clearing removes just the tick that its screen showed, whichever button 
     if meanwhile is not :nothing | :cleared { tick(tom, 1, apex) }
     wait(10s)
     is_another = meanwhile is :other_weights | :other_count | :other_lot
-    expect tom.send(Server.orders.one(1)).lines[0].tick
-      == if is_another { :weighed } else { :unweighed }
+    expect tick_of(tom, 1) == if is_another { :weighed } else { :unweighed }
     expect tab.has_text(css("body"), "so it wasn't cleared") == is_another
   })
 }

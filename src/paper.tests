@@ -1,14 +1,12 @@
 // What's printed or downloaded from a field plan.
-import calls { Edit }
-import csv
 import test_tabs { css }
 import server/scenarios { TestClient }
 import ./main { play }
 import ./ordering { Item }
-import ./varieties { VarietyDetails }
 import ./station {
-  draw, items_of, order_of, place, plot_numbers, plots, record_test, remove_plan, set_items, tick,
-  weigh_and_pack, with_one_lot, with_plan,
+  book, book_path, cancel, draw, items_of, on_hand, place, place_items, plot_numbers, plots,
+  record_test, remove_plan, rename_apex, researcher, set_items, thin_plots, tick, weigh_and_pack,
+  with_one_lot, with_three_blocks,
 }
 
 with scenarios
@@ -17,10 +15,8 @@ with scenarios
 // and the ids of Apex and A1.
 fn with_two_rates() -> (TestClient, TestClient, Text, Text) {
   (tom, ann, apex, a1) = with_one_lot(5_000)
-  var thin = plots(2)
-  thin.rate = 10_000
-  items: List<Item> = [Item { variety_id: apex, plots: [plots(2), thin] }]
-  draw(ann, ann.send(Server.ordering.place(order_of(items))), 2)
+  items: List<Item> = [Item { variety_id: apex, plots: [plots(2), thin_plots(2)] }]
+  draw(ann, place_items(ann, items), 2)
   (tom, ann, apex, a1)
 }
 
@@ -38,7 +34,7 @@ fn are_thin(owner: TestClient) -> List<Bool> {
 test "a label has its plot number and the draw's, and they're sorted by variety or by plot"
     with test_tabs {
   play(() => {
-    (tom, ann, variety_ids, _) = with_plan()
+    (tom, ann, variety_ids, _) = with_three_blocks()
     set_items(ann, 1, items_of(variety_ids, [3, 0, 6]))
     numbers = plot_numbers(ann, 1)
     by_variety = numbers["Apex"][0] + numbers["Comet"][0]
@@ -72,7 +68,7 @@ test "each label has its own plot's rate, and its weight once that's final" with
 test "once the plan is removed, the labels count packets again, and the next is draw 2"
     with test_tabs {
   play(() => {
-    (tom, ann, variety_ids, lot_ids) = with_plan()
+    (tom, ann, variety_ids, lot_ids) = with_three_blocks()
     tick(tom, 1, variety_ids[0])
     record_test(tom, lot_ids[0], 75)
     tom.open_tab("/orders/1").click("I've emptied them")
@@ -102,7 +98,7 @@ test "a second page of plots' labels starts where the first one ends" with test_
 
 test "the map has each block's plots in order, and shows a gap as empty" with test_tabs {
   play(() => {
-    (tom, ann, variety_ids, _) = with_plan()
+    (tom, ann, variety_ids, _) = with_three_blocks()
     drawn = plot_numbers(ann, 1)
     set_items(ann, 1, items_of(variety_ids, [3, 0, 6]))
     tab = each(tom, ann).open_tab("/orders/1")
@@ -132,7 +128,7 @@ test "a large map comes in pages of whole blocks, and an order may have none" wi
   play(() => {
     (_, ann, apex, _) = with_one_lot(400_000)
     items: List<Item> = [Item { variety_id: apex, plots: [plots(999), plots(999), plots(6)] }]
-    tab = ann.open_tab("/orders/{ann.send(Server.ordering.place(order_of(items)))}/map")
+    tab = ann.open_tab("/orders/{place_items(ann, items)}/map")
     expect tab.is_visible("This order has no field plan.")
 
     draw(ann, 1, 3)
@@ -146,8 +142,8 @@ test "a large map comes in pages of whole blocks, and an order may have none" wi
 test "another researcher is refused the map and the labels, as for an order that doesn't exist"
     with test_tabs {
   play(() => {
-    _ = with_plan()
-    (bo, paper) = (station.researcher("bo"), each("map", "labels"))
+    _ = with_three_blocks()
+    (bo, paper) = (researcher("bo"), each("map", "labels"))
     (refused, missing) = (bo.open_tab("/orders/1/{paper}"), bo.open_tab("/orders/2/{paper}"))
     expect refused.is_visible("You have no order with that number.")
     expect refused.texts(css("body")) == missing.texts(css("body"))
@@ -155,20 +151,6 @@ test "another researcher is refused the map and the labels, as for an order that
 }
 
 // ## The field book
-
-const book_path = "/orders/1/field-book.csv"
-
-// Returns its lines after the header.
-fn book(client: TestClient) -> List<List<Text>> {
-  reply = client.get(book_path)
-  text = reply.body.strip_prefix("\u{feff}") else panic("Excel needs that mark")
-  expect reply.status() == 200
-    and text.starts_with(
-      "draw,plot,block,variety,length_m,width_m,live_seeds_per_m2,lot,germination,grams\r\n"
-    )
-
-  csv.rows(text, ',')[1..]
-}
 
 test "the field book has a line for each packet, and their seed once the order is packed"
     with test_tabs {
@@ -187,7 +169,7 @@ test "the field book has a line for each packet, and their seed once the order i
 
     weigh_and_pack(tom, 1)
     packed = List.filled_by(4, i => "{sown[i]},A1,80.0,{if thin[i] { 75 } else { 150 }}")
-    expect book(tom).map(cells => cells.join(",")) == packed and station.on_hand(tom) == [4_550]
+    expect book(tom).map(cells => cells.join(",")) == packed and on_hand(tom) == [4_550]
     record_test(tom, a1, 60)
     expect book(ann).map(cells => cells.join(",")) == packed
   })
@@ -198,18 +180,17 @@ test "a spreadsheet reads a variety's name as one cell, and never as a formula" 
     (tom, ann, apex, _) = with_two_rates()
     (name, cell) =
       each((`Apex, "improved"`, `Apex, "improved"`), ("=1+1", "'=1+1"), ("007", "'007"))
-    was = VarietyDetails { name: "Apex", species: "Tall fescue" }
-    _ = tom.send(Server.varieties.update(apex, Edit.of(was, VarietyDetails { ..was, name })))
+    rename_apex(tom, apex, name)
     expect book(ann).size == 4 and book(ann).all(cells => cells.size == 10 and cells[3] == cell)
   })
 }
 
 test "the field book leaves out the gaps, and a canceled order's has no seed" {
   play(() => {
-    (_, ann, variety_ids, _) = with_plan()
+    (_, ann, variety_ids, _) = with_three_blocks()
     draw(ann, 1, 3)
     set_items(ann, 1, items_of(variety_ids, [3, 0, 6]))
-    station.cancel(ann, 1)
+    cancel(ann, 1)
     numbers = plot_numbers(ann, 1)
     expect book(ann).map(cells => cells.join(","))
       == (numbers["Apex"][0] + numbers["Comet"][0]).sorted().map(number => {
@@ -221,13 +202,13 @@ test "the field book leaves out the gaps, and a canceled order's has no seed" {
 
 test "another researcher is refused the field book, as for an order that doesn't exist" {
   play(() => {
-    (_, ann, _, _) = with_plan()
+    (_, ann, _, _) = with_three_blocks()
     if each(false, true) {
       remove_plan(ann, 1)
       expect ann.get(book_path).status() == 404 and ann.get(book_path).contains("no field plan")
     }
 
-    bo = station.researcher("bo")
+    bo = researcher("bo")
     (refused, missing) = (bo.get(book_path), bo.get("/orders/2/field-book.csv"))
     expect refused.status() == 404
       and (refused.status(), refused.body) == (missing.status(), missing.body)

@@ -1,11 +1,9 @@
 import test_tabs { css }
 import server/scenarios { kill, start }
-import ./lots
 import ./main { play }
-import ./ordering
 import ./station {
-  cancel, items_of, order_of, place, plot_numbers, record_test, remove_plan, researcher, shown_draw,
-  tick, weigh_and_pack, with_four_lots, with_one_lot, with_plan,
+  cancel, draw, free_grams, items_of, place, place_items, plot_numbers, record_test, remove_plan,
+  researcher, shown_draw, tick, weigh_and_pack, with_four_lots, with_one_lot, with_three_blocks,
 }
 
 with scenarios
@@ -15,18 +13,18 @@ fn blocks_of(numbers: [Int]) -> List<Int> { numbers.map(number => number / 1_000
 test "a plan gives each block an equal share of every variety, and takes no seed" {
   play(() => {
     (tom, ann, variety_ids, _) = with_four_lots()
-    _ = ann.send(Server.ordering.place(order_of(items_of(variety_ids, [3, 3, 6]))))
-    expect station.draw(ann, 1, 2) fails e
+    _ = place_items(ann, items_of(variety_ids, [3, 3, 6]))
+    expect draw(ann, 1, 2) fails e
       and e.message == "3 plots of Apex can't be shared equally among 2 blocks."
     expect shown_draw(ann, 1) is none and plot_numbers(ann, 1)["Apex"] == []
 
-    station.draw(ann, 1, 3)
+    draw(ann, 1, 3)
     numbers = plot_numbers(ann, 1).values().map(rows => rows[0])
     expect shown_draw(ann, 1) == 1
     expect numbers.flat_map(row => row).sorted()
       == [1001, 1002, 1003, 1004, 2001, 2002, 2003, 2004, 3001, 3002, 3003, 3004]
     expect numbers.map(row => blocks_of(row)) == [[1, 2, 3], [1, 2, 3], [1, 1, 2, 2, 3, 3]]
-    expect ann.send(Server.lots.list()).map(lot => lot.free) == [4_550, 4_550, 4_100, 5_000]
+    expect free_grams(ann) == [4_550, 4_550, 4_100, 5_000]
 
     kill()
     start([])
@@ -49,12 +47,12 @@ test "a plan has from 1 to 20 blocks" {
 test "a block holds up to 999 plots" {
   play(() => {
     (_, ann, apex, _) = with_one_lot(400_000)
-    expect station.draw(ann, place(ann, apex, 1_000), 1) fails e
+    expect draw(ann, place(ann, apex, 1_000), 1) fails e
       and e.message == "That makes 1,000 plots in a block, which holds up to 999."
-    station.draw(ann, 1, 2)
+    draw(ann, 1, 2)
     expect plot_numbers(ann, 1)["Apex"]
       == [List.filled_by(500, i => 1001 + i) + List.filled_by(500, i => 2001 + i)]
-    station.draw(ann, place(ann, apex, 999), 1)
+    draw(ann, place(ann, apex, 999), 1)
     expect plot_numbers(ann, 2)["Apex"] == [List.filled_by(999, i => 1001 + i)]
   })
 }
@@ -63,10 +61,10 @@ test "each block is shuffled separately and fairly" {
   set_time_limit(2m)
   play(() => {
     (_, ann, variety_ids, _) = with_four_lots()
-    _ = ann.send(Server.ordering.place(order_of(items_of(variety_ids, [2, 2, 2]))))
+    _ = place_items(ann, items_of(variety_ids, [2, 2, 2]))
     var arrangements = Map<List<Int>, Int>(), matches = 0
     for _ in 0..600 {
-      station.draw(ann, 1, 2)
+      draw(ann, 1, 2)
       numbers = plot_numbers(ann, 1).values().map(rows => rows[0])
       arrangements.get_or_insert(numbers.map(row => row[0]), 0) += 1
       if numbers.all(row => row[1] == row[0] + 1_000) { matches += 1 }
@@ -79,8 +77,8 @@ test "each block is shuffled separately and fairly" {
 
 test "only its owner can draw or remove a plan, and a stranger is told that there's no such order" {
   play(() => {
-    (tom, ann, _, _) = with_plan()
-    expect station.draw(tom, 1, 3) fails e and e.kind is :forbidden
+    (tom, ann, _, _) = with_three_blocks()
+    expect draw(tom, 1, 3) fails e and e.kind is :forbidden
     expect remove_plan(tom, 1) fails e and e.kind is :forbidden
 
     (bo, number) = (researcher("bo"), each(1, 2))
@@ -93,20 +91,20 @@ test "only its owner can draw or remove a plan, and a stranger is told that ther
 
 test "no plan is drawn or removed while there's a tick, even an outdated one" {
   play(() => {
-    (tom, ann, variety_ids, lot_ids) = with_plan()
+    (tom, ann, variety_ids, lot_ids) = with_three_blocks()
     tick(tom, 1, variety_ids[1])
     record_test(tom, lot_ids[1], each(80, 75))
-    expect station.draw(ann, 1, 3) fails e and e.message.starts_with("Blaze has been weighed out")
+    expect draw(ann, 1, 3) fails e and e.message.starts_with("Blaze has been weighed out")
     expect remove_plan(ann, 1) fails e and e.message.starts_with("Blaze has been weighed out")
   })
 }
 
 test "a packed or canceled order keeps its plan" {
   play(() => {
-    (tom, ann, _, _) = with_plan()
+    (tom, ann, _, _) = with_three_blocks()
     numbers = plot_numbers(ann, 1)
     if each(true, false) { weigh_and_pack(tom, 1) } else { cancel(ann, 1) }
-    expect station.draw(ann, 1, 3) fails e and e.kind is :forbidden
+    expect draw(ann, 1, 3) fails e and e.kind is :forbidden
     expect remove_plan(ann, 1) fails e and e.kind is :forbidden
     expect plot_numbers(ann, 1) == numbers
   })
@@ -114,13 +112,13 @@ test "a packed or canceled order keeps its plan" {
 
 test "a draw's number isn't used again, and a late press doesn't undo a newer draw" {
   play(() => {
-    (_, ann, _, _) = with_plan()
+    (_, ann, _, _) = with_three_blocks()
     removal = Server.planning.remove(1, Seen.of(1))
     ann.send(removal)
     ann.send(removal)
     expect shown_draw(ann, 1) is none
 
-    station.draw(ann, 1, 1)
+    draw(ann, 1, 1)
     expect ann.send(removal) fails e and e.code == "changed_elsewhere"
     expect ann.send(Server.planning.draw(1, Seen.of(each(none, some(1))), 3)) fails e
       and e.code == "changed_elsewhere"
@@ -170,7 +168,7 @@ test "the owner draws, draws again and removes a plan from the order's screen" w
 
 test "a draw whose reply is lost is made once" with test_tabs {
   play(() => {
-    (_, ann, _, _) = with_plan()
+    (_, ann, _, _) = with_three_blocks()
     tab = ann.open_tab("/orders/1")
     tab.click("Draw again")
     tab.set_network(:lost_reply(1))

@@ -6,10 +6,9 @@ import ./main { play }
 import ./ordering { Item }
 import ./shortage
 import ./station {
-  add_lot, draw, items_of, plots, record_test, remove_plan, revision, set_items, tick, with_one_lot,
-  with_two_blocks,
+  add_lot, draw, items_of, place, plots, record_test, remove_plan, rename_apex, revision, set_items,
+  tick, weigh_and_pack, with_one_lot, with_two_blocks,
 }
-import ./varieties { VarietyDetails }
 
 with scenarios
 
@@ -61,10 +60,8 @@ test "reordering the varieties, renaming one, or packing the order isn't a revis
   play(() => {
     (tom, ann, variety_ids, _) = with_two_blocks()
     set_items(ann, 1, items_of(variety_ids, [2, 2, 2]).reversed())
-    was = VarietyDetails { name: "Apex", species: "Tall fescue" }
-    edited = Edit.of(was, VarietyDetails { ..was, name: "Zenith" })
-    _ = tom.send(Server.varieties.update(variety_ids[0], edited))
-    station.weigh_and_pack(tom, 1)
+    rename_apex(tom, variety_ids[0], "Zenith")
+    weigh_and_pack(tom, 1)
     expect revision(ann, 1) == 0
   })
 }
@@ -72,7 +69,7 @@ test "reordering the varieties, renaming one, or packing the order isn't a revis
 test "a move isn't a revision, and nor are new rows that leave the same packet in every plot" {
   play(() => {
     (tom, ann, apex, a1) = with_one_lot(300)
-    draw(ann, station.place(ann, apex, 2), 1)
+    draw(ann, place(ann, apex, 2), 1)
     a2 = add_lot(tom, apex, "A2", 1_000)
     record_test(tom, a1, 60)
     ann.send(Server.shortage.move(1, apex, a2))

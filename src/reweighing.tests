@@ -1,16 +1,14 @@
 // A reading from the scale may include seed that has left the lot since.
-import calls { Seen }
 import random
 import test_tabs { BrowserTab, css }
 import server/scenarios { TestClient, wait }
 import ./main { play }
-import ./station { on_hand, pack, place, technician, tick, weigh_and_pack, with_one_lot }
-import ./stock
+import ./station { on_hand, pack, place, reweigh, technician, tick, weigh_and_pack, with_one_lot }
 
 with scenarios
 
 // This leaves the dialog open if it's stopped.
-fn reweigh(tab: BrowserTab, grams: Int) {
+fn save_weight(tab: BrowserTab, grams: Int) {
   if not tab.is_visible("Save the weight") { tab.click("Reweigh") }
   tab.type("Weight (g)", "{grams}")
   tab.click("Save the weight")
@@ -52,7 +50,7 @@ test "a reweighing is stopped after a packing, whatever the technician saved or 
     wait(3s)
     tab.set_network(:ok)
     wait(20s)
-    reweigh(tab, 4_990)
+    save_weight(tab, 4_990)
     if not is_packed {
       expect on_hand(tom) == [4_990]
       return
@@ -62,8 +60,8 @@ test "a reweighing is stopped after a packing, whatever the technician saved or 
     expect stop_of(tab) == [
       "This lot's weight has changed since you saw it, from 5,000 g to 4,400 g. Weigh it again.",
     ]
-    reweigh(tab, 4_390)
-    reweigh(tab, 4_380)
+    save_weight(tab, 4_390)
+    save_weight(tab, 4_380)
     expect tab.texts(css(".history .change")) == ["−10 g", "−10 g", "−600 g", "+5,000 g"]
   })
 }
@@ -87,8 +85,8 @@ fn Scale.disturb(edit self, edit rng: random.Rng) {
   was = on_hand(@tom)[0]
   match rng.below(4) {
     0 => weigh_and_pack(@tom, place(@ann, @apex, 1))
-    1 => @tom.send(Server.stock.reweigh(@a1, Seen.of(was), @seen, ""))
-    2 => @tom.send(Server.stock.reweigh(@a1, Seen.of(was), was + 10, ""))
+    1 => reweigh(@tom, @a1, @seen)
+    2 => reweigh(@tom, @a1, was + 10)
     else => return
   }
 

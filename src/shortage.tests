@@ -7,8 +7,8 @@ import ./ordering { Item }
 import ./orders
 import ./seed { LotDetails }
 import ./station {
-  add_lot, add_variety, day, figures, order_of, technician, on_hand, place, record_test, researcher,
-  weigh_and_pack, with_one_lot,
+  add_lot, add_variety, day, figures, on_hand, place, place_items, record_test, researcher,
+  technician, weigh_and_pack, with_one_lot,
 }
 import ./stock
 
@@ -85,7 +85,7 @@ test "an order that takes all of the largest lot can still be read and canceled 
     fine = LotDetails { code: "A1", harvest_year: 2025, seeds_per_gram: 100_000 }
     a1 = tom.send(Server.stock.receive(apex, fine, 100_000_000, 100, day("2027-01-15")))
     fields = Plots { length: 100, width: 100, count: 1_000, rate: 1_000_000 }
-    _ = ann.send(Server.ordering.place(order_of([Item { variety_id: apex, plots: [fields] }])))
+    _ = place_items(ann, [Item { variety_id: apex, plots: [fields] }])
     _ = tom.send(Server.stock.update(a1, Edit.of(fine, LotDetails { ..fine, seeds_per_gram: 1 })))
     record_test(tom, a1, 0.1)
 

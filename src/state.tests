@@ -4,7 +4,7 @@ import ../share/packets { Packets, Percent, Quality }
 import ./order { Batch, PackedBatch, Packing, Portion, Stamp }
 import ./plan { Kind }
 import ./seed { LotDetails, Test }
-import ./station { day, plots }
+import ./station { day, plan_of, plots }
 
 // Lot A1 has 1,000 g, of which Ann's order 1 holds 600 g.
 fn sample_state() -> State {
@@ -40,7 +40,7 @@ fn entry(change: Int) -> Entry {
 
 fn tested(outcome: Test) -> Entry { Entry { ..entry(0), event: :tested(outcome) } }
 
-fn edit_lot(edit db: State, make_edit: fn(edit Lot)) { _ = db.lots.update("a1", make_edit) }
+fn edit_a1(edit db: State, make_edit: fn(edit Lot)) { _ = db.lots.update("a1", make_edit) }
 
 // Returns the name of the rule that this edit breaks, or "" if it's allowed. Tom is a technician,
 // and everyone else is a researcher.
@@ -69,8 +69,8 @@ test "only a technician can change a variety" {
 }
 
 test "only a technician can change a lot or add to its history" {
-  expect broken_rule("tom", db => edit_lot(edit db, lot => { lot.details.shelf = "B" })) == ""
-  expect broken_rule("ann", db => edit_lot(edit db, lot => { lot.details.shelf = "B" }))
+  expect broken_rule("tom", db => edit_a1(edit db, lot => { lot.details.shelf = "B" })) == ""
+  expect broken_rule("ann", db => edit_a1(edit db, lot => { lot.details.shelf = "B" }))
     .contains("only a technician")
   expect broken_rule("ann", db => db.history.put("next", entry(0))).contains("only a technician")
 }
@@ -81,7 +81,7 @@ test "a lot's history is never rewritten" {
 }
 
 test "a lot keeps its variety" {
-  expect broken_rule("tom", db => edit_lot(edit db, lot => { lot.variety_id = "other" }))
+  expect broken_rule("tom", db => edit_a1(edit db, lot => { lot.variety_id = "other" }))
     .contains("another variety")
   expect broken_rule("tom", db => db.varieties.remove("apex")).contains("is removed")
 }
@@ -96,13 +96,13 @@ test "a lot is of a known variety" {
 }
 
 test "a lot's weight is what its history adds up to" {
-  expect broken_rule("tom", db => edit_lot(edit db, lot => { lot.grams = 900 })).contains("adds up")
+  expect broken_rule("tom", db => edit_a1(edit db, lot => { lot.grams = 900 })).contains("adds up")
   expect broken_rule("tom", db => db.history.put("next", entry(-100))).contains("adds up")
 }
 
 test "an older test never replaces a newer one" {
   older = Test { tested_on: day("2027-01-14"), germination: 90 }
-  expect broken_rule("tom", db => edit_lot(edit db, lot => { lot.latest_test = older }))
+  expect broken_rule("tom", db => edit_a1(edit db, lot => { lot.latest_test = older }))
     .contains("older test")
 }
 
@@ -112,7 +112,7 @@ test "a lot goes by the latest test in its history, and on one date by the last 
   broken = broken_rule("tom", db => {
     if is_recorded { db.history.put("next", tested(newer)) }
     if is_used {
-      edit_lot(edit db, lot => { lot.latest_test = newer })
+      edit_a1(edit db, lot => { lot.latest_test = newer })
     }
   })
 
@@ -193,7 +193,7 @@ test "an order can't grow into the seed that a later one needs, even while that 
 
 test "a lot that's short or closed takes no new order" {
   var closed = sample_state()
-  edit_lot(edit closed, lot => { lot.details.is_closed = true })
+  edit_a1(edit closed, lot => { lot.details.is_closed = true })
   expect broken_rule_from(
     each(with_bo(3), copy closed),
     "cy",
@@ -258,7 +258,7 @@ fn force_pack(edit db: State, number: Int, grams: Int, taken: Int) {
   stamp = Stamp { by: "tom", at: Moment.epoch() }
   db.orders.put(number, Order { ..order, status: :packed(Packing { stamp, batches }) })
   if taken == 0 { return }
-  edit_lot(edit db, lot => { lot.grams -= taken })
+  edit_a1(edit db, lot => { lot.grams -= taken })
   db.history.put("packed", entry(-taken))
 }
 
@@ -370,7 +370,7 @@ fn set_outdated(edit db: State, is_outdated: Bool) {
 fn retest(edit db: State, germination: Percent) {
   outcome = Test { tested_on: day("2027-02-01"), germination }
   db.history.put("test at {germination}", tested(outcome))
-  edit_lot(edit db, lot => { lot.latest_test = outcome })
+  edit_a1(edit db, lot => { lot.latest_test = outcome })
 }
 
 test "a test can't make an outdated tick good, even one that an earlier release left unmarked" {
@@ -418,19 +418,7 @@ test "an order with a tick isn't canceled, even by a change that clears it" {
 
 // ## Field plans
 
-// Each block is written with an "a" for a plot of Apex, a "b" for one of Blaze, and "-" for a gap.
-fn plan_of(draw: Int, blocks: Str) -> Plan {
-  Plan {
-    draw,
-    blocks: blocks.words().list().map(letters => letters.bytes.map(letter => match letter {
-      'a' => some(Kind { variety_id: "apex", row: 0 })
-      'b' => some(Kind { variety_id: "blaze", row: 0 })
-      else => none
-    })),
-  }
-}
-
-fn with_plan(take state: State) -> State {
+fn add_plan(take state: State) -> State {
   state.plans.put(1, plan_of(1, "a-a aa-"))
   state
 }
@@ -443,7 +431,7 @@ test "only an open order's owner can change its plan" {
   expect broken_by_plan(sample_state(), "ann", 1, "aa aa") == ""
   expect broken_by_plan(sample_state(), each("bo", "tom"), 1, "aa aa").contains("change its plan")
 
-  var closed = with_plan(sample_state())
+  var closed = add_plan(sample_state())
   if each(true, false) {
     force_pack(edit closed, 1, 150, 600)
   } else {
@@ -457,13 +445,13 @@ test "only an open order's owner can change its plan" {
 
 test "a variety that's ticked off keeps its plot numbers" {
   (draw, blocks) = each((1, ""), (2, "aaaa"), (2, "aa- aa-"))
-  expect broken_by_plan(with_plan(sample_state()), "ann", draw, blocks) == ""
-  expect broken_by_plan(with_plan(ticked_at(149)), "ann", draw, blocks).contains("its plot numbers")
+  expect broken_by_plan(add_plan(sample_state()), "ann", draw, blocks) == ""
+  expect broken_by_plan(add_plan(ticked_at(149)), "ann", draw, blocks).contains("its plot numbers")
   expect broken_by_plan(ticked_at(150), "ann", 1, "aa aa").contains("its plot numbers")
 }
 
 test "a field is only reshuffled by the next draw" {
-  planned = with_plan(sample_state())
+  planned = add_plan(sample_state())
   (draw, blocks) = each((1, "aa- a-a"), (1, "aaaa"), (3, "aa aa"), (0, ""), (2, ""))
   expect broken_by_plan(planned, "ann", draw, blocks).contains("only reshuffled")
   expect broken_rule_from(planned, "ann", db => db.plans.remove(1)).contains("only reshuffled")
@@ -489,7 +477,7 @@ test "a swap changes just its two plots, and no order" {
 
 test "drawing or removing a plan changes no order, but a late entry does" {
   (draw, blocks) = each((1, "a a"), (2, "a a"), (1, ""))
-  broken = broken_rule_from(with_plan(sample_state()), "ann", db => {
+  broken = broken_rule_from(add_plan(sample_state()), "ann", db => {
     db.orders.put(1, order_for("ann", 2))
     db.plans.put(1, Plan { ..plan_of(draw, blocks), revision: 1 })
   })
@@ -505,7 +493,7 @@ test "a plan has a plot for each packet, shared equally among its blocks" {
   blocks = each("aaa", "aaaaa", "aaa a", "aaaa -", "aa aab", "a a a")
   expect broken_by_plan(sample_state(), "ann", 1, blocks).contains("a plot for each packet")
   expect broken_rule_from(
-    with_plan(sample_state()),
+    add_plan(sample_state()),
     "ann",
     db => db.orders.put(1, order_for("ann", 2)),
   ).contains("a plot for each packet")
@@ -521,7 +509,7 @@ test "a plan's revision counts the changes to its map since its draw" {
   var order = order_for("ann", count)
   order.portions["apex"].plots[0].rate = rate
   revision = each(0, 1, 2)
-  broken = broken_rule_from(with_plan(sample_state()), "ann", db => {
+  broken = broken_rule_from(add_plan(sample_state()), "ann", db => {
     changed = Plan { ..plan_of(draw, blocks), revision }
     if db.orders.get(1) != order { db.orders.put(1, order) }
     if db.plan(1) != changed { db.plans.put(1, changed) }

@@ -1,11 +1,11 @@
 import test_tabs { css }
 import server/scenarios { wait }
+import ./lots
 import ./main { play }
 import ./station {
-  add_lot, add_variety, figures, on_hand, place, record_test, researcher, rows, technician,
+  add_lot, add_variety, figures, on_hand, place, record_test, researcher, reweigh, rows, technician,
   weigh_and_pack, with_one_lot,
 }
-import ./lots
 
 with scenarios
 
@@ -99,12 +99,12 @@ test "a lot isn't reweighed from a screen that shows an outdated weight" {
   play(() => {
     tom = technician()
     a1 = add_lot(tom, add_variety(tom, "Apex"), "A1", 1_000)
-    tom.send(Server.stock.reweigh(a1, Seen.of(1_000), 900, ""))
-    expect tom.send(Server.stock.reweigh(a1, Seen.of(1_000), 990, "")) fails e
+    reweigh(tom, a1, 900)
+    expect reweigh(tom, a1, 990, seen: 1_000) fails e
       and e.message.ends_with("from 1,000 g to 900 g. Weigh it again.")
 
     // Nor if it has changed back. The lot's first change was its arrival.
-    tom.send(Server.stock.reweigh(a1, Seen.of(900), 1_000, ""))
+    reweigh(tom, a1, 1_000)
     expect tom.send(
       Server.stock.reweigh(a1, Seen.of(1_000), 990, "", seen_change_count: Seen.of(some(1)))
     ) fails e and e.message.ends_with("from 1,000 g and back to 1,000 g. Weigh it again.")
@@ -147,7 +147,7 @@ test "a reweighing is stopped once if the lot's weight has changed since its scr
       if stage == timing {
         match disturbance {
           :packing => weigh_and_pack(tom, place(ann, apex, 4))
-          :reweighing => tom.send(Server.stock.reweigh(a1, Seen.of(1_000), 400, ""))
+          :reweighing => reweigh(tom, a1, 400)
           :germination_test => record_test(tom, a1, 70)
         }
       }
@@ -179,8 +179,7 @@ test "a researcher isn't offered a lot's buttons, and is refused their calls" wi
 
     details = ann.send(Server.lots.one(a1)).details
     expect record_test(ann, a1, 99) fails e and e.kind is :forbidden
-    expect ann.send(Server.stock.reweigh(a1, Seen.of(1_000), 5_000, "")) fails e
-      and e.kind is :forbidden
+    expect reweigh(ann, a1, 5_000) fails e and e.kind is :forbidden
     expect ann.send(Server.stock.update(a1, Edit.of(details, details))) fails e
       and e.kind is :forbidden
   })

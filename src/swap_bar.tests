@@ -2,8 +2,7 @@
 import test_tabs { BrowserTab, css }
 import server/scenarios { wait }
 import ./main { play }
-import ./station { cancel, items_of, revision, set_items, with_two_blocks }
-import ./swaps { first_plots, plots_in }
+import ./station { cancel, first_plots, items_of, plots_in, revision, set_items, with_two_blocks }
 
 with scenarios
 

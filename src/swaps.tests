@@ -1,38 +1,21 @@
 // Swapping two plots of a field plan.
 import calls { Seen }
-import csv
 import tasks
 import test_tabs { css }
 import server/scenarios { TestClient, kill, start, wait }
 import ../share/packets { Plots }
-import ./lots
 import ./main { play }
 import ./ordering { Item }
+import ./orders
 import ./packing
 import ./planning
 import ./station {
-  cancel, draw, items_of, order_of, outline, plot_numbers, plots, record_test, remove_plan,
-  researcher, revision, set_items, swap, tick, weigh_and_pack, with_two_blocks,
+  book_row, cancel, changes_in, draw, first_plots, free_grams, items_of, outline, place_items,
+  plot_numbers, plots, plots_in, record_test, remove_plan, researcher, revision, set_items, swap,
+  thin_plots, tick, tick_of, weigh_and_pack, with_two_blocks,
 }
-import ./orders
 
 with scenarios
-
-// The plots that order 1's varieties have in a block, as its screen lists them.
-pub fn plots_in(owner: TestClient, block: Int) -> List<Int> {
-  plot_numbers(owner, 1).values().map(rows => rows[0][block - 1])
-}
-
-// Those of Apex, Blaze and Comet in block 1.
-pub fn first_plots(owner: TestClient) -> (Int, Int, Int) {
-  [a, b, c] = plots_in(owner, 1) else panic("the order has three varieties")
-  (a, b, c)
-}
-
-fn book_line(client: TestClient, plot: Int) -> Text? {
-  lines = csv.rows(client.get("/orders/1/field-book.csv").body.utf8_lossy(), ',')
-  lines.first_where(cells => cells[1] == "{plot}")?.join(",")
-}
 
 test "two plots each take what the other had, and all the paper follows" with test_tabs {
   play(() => {
@@ -42,7 +25,7 @@ test "two plots each take what the other had, and all the paper follows" with te
     kill()
     start([])
     expect first_plots(ann) == (b, a, c) and plots_in(ann, 2) == others
-    expect ann.send(Server.lots.list()).map(lot => lot.free) == [4_700, 4_700, 4_700, 5_000]
+    expect free_grams(ann) == [4_700, 4_700, 4_700, 5_000]
 
     tab = ann.open_tab("/orders/1")
     expect tab.is_visible("Draw 1, revision 1 · 2 blocks")
@@ -57,7 +40,7 @@ test "two plots each take what the other had, and all the paper follows" with te
     expect ann.get("/orders/1/field-book.csv")
       .header("content-disposition")
       .contains("order-1-draw-1-revision-1.csv")
-    expect book_line(ann, a) == "1,{a},1,Blaze,2.00,1.50,20000,,,"
+    expect book_row(ann, a) == "1,{a},1,Blaze,2.00,1.50,20000,,,"
 
     expect swap(ann, 1, a, b) and first_plots(ann) == (a, b, c) and revision(ann, 1) == 2
     draw(ann, 1, 2)
@@ -100,11 +83,9 @@ test "a number that isn't on the map is refused, and a plot with itself does not
 test "two plots hold the same thing if they have the same variety, size and rate" with test_tabs {
   play(() => {
     (_, ann, variety_ids, _) = with_two_blocks()
-    var thin = plots(1)
-    thin.rate = 10_000
-    rows: List<Plots> = each([plots(2), copy thin], [plots(1), plots(1), thin])
+    rows: List<Plots> = each([plots(2), thin_plots(1)], [plots(1), plots(1), thin_plots(1)])
     items: List<Item> = [Item { variety_id: variety_ids[3], plots: rows }]
-    draw(ann, ann.send(Server.ordering.place(order_of(items))), 1)
+    draw(ann, place_items(ann, items), 1)
     drawn = plot_numbers(ann, 2)["Dart"]
     [x, y, z] = drawn.flat_map(row => row) else panic("there are three plots")
     expect not swap(ann, 2, x, y) and plot_numbers(ann, 2)["Dart"] == drawn
@@ -196,8 +177,8 @@ test "a technician is told of a swap, and can't tick off its old numbers" with t
     expect swap(ann, 1, a, b)
     wait(10s)
     tab.set_network(:ok)
-    expect tom.send(Server.orders.one(1)).lines[0].tick is :unweighed
-    expect tab.texts(css(".changes li"))
+    expect tick_of(tom, 1) is :unweighed
+    expect changes_in(tab)
       == ["Apex had plots {a}, {others[0]}.", "Blaze had plots {b}, {others[1]}."]
 
     for button in [
@@ -211,7 +192,7 @@ test "a technician is told of a swap, and can't tick off its old numbers" with t
       wait(1s)
     }
 
-    expect book_line(ann, a) == "1,{a},1,Blaze,2.00,1.50,20000,B1,80.0,150"
+    expect book_row(ann, a) == "1,{a},1,Blaze,2.00,1.50,20000,B1,80.0,150"
   })
 }
 

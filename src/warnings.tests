@@ -14,23 +14,12 @@ import ./plan { Numbers }
 import ./planning
 import ./shortage
 import ./station {
-  add_lot, add_variety, on_hand, order_of, plots, place, plot_numbers, record_test, set_count, swap,
-  technician, with_one_lot, with_two_blocks,
+  add_lot, add_variety, changes_in, is_warned, on_hand, order_of, place, plot_numbers, plots,
+  record_test, set_count, shown_draw, swap, technician, tick_of, with_apex_and_blaze, with_one_lot,
+  with_two_blocks,
 }
 
 with scenarios
-
-// Ann's order 1 is for four plots of Apex from lot A1, and four of Blaze from lot B1.
-fn with_two_varieties() -> (TestClient, TestClient, List<Text>, List<Text>) {
-  (tom, ann, apex, a1) = with_one_lot(700)
-  blaze = add_variety(tom, "Blaze")
-  b1 = add_lot(tom, blaze, "B1", 1_000)
-  items = [apex, blaze].map(variety_id => Item { variety_id, plots: [plots(4)] })
-  _ = ann.send(Server.ordering.place(order_of(items)))
-  (tom, ann, [apex, blaze], [a1, b1])
-}
-
-fn is_warned(tab: BrowserTab) -> Bool { tab.has_text(css("body"), "changed since") }
 
 // Presses each button in turn, as someone would who stops only for a warning.
 fn press_on(tab: BrowserTab, buttons: [Str]) {
@@ -42,7 +31,7 @@ fn press_on(tab: BrowserTab, buttons: [Str]) {
 test "a technician is warned of a test, however long they weigh and wherever they look meanwhile"
     with test_tabs {
   play(() => {
-    (tom, _, _, lot_ids) = with_two_varieties()
+    (tom, _, _, lot_ids) = with_apex_and_blaze(700)
     tab = technician("tess").open_tab("/orders/1")
     is_at_labels = each(false, true)
     if is_at_labels { tab.click("Labels") }
@@ -57,7 +46,7 @@ test "a technician is warned of a test, however long they weigh and wherever the
 
 test "the warning says what each variety was, and stays until it's answered" with test_tabs {
   play(() => {
-    (tom, ann, variety_ids, lot_ids) = with_two_varieties()
+    (tom, ann, variety_ids, lot_ids) = with_apex_and_blaze(700)
     cedar = add_variety(tom, "Cedar")
     _ = add_lot(tom, cedar, "C1", 1_000)
     (tab, anns) = (tom.open_tab("/orders/1"), ann.open_tab("/orders/1"))
@@ -67,7 +56,7 @@ test "the warning says what each variety was, and stays until it's answered" wit
     _ = ann.send(Server.ordering.change(1, Edit.of(saved, order_of(items))))
     wait(1h)
     tab.press("enter")
-    expect tab.texts(css(".changes li"))
+    expect changes_in(tab)
       == ["Apex was 4 × 150 g from lot A1.", "Blaze has been taken out.", "Cedar has been added."]
     expect not is_warned(anns)
 
@@ -79,8 +68,6 @@ test "the warning says what each variety was, and stays until it's answered" wit
 }
 
 // ## In other tabs, and after a reload
-
-fn changes_in(tab: BrowserTab) -> List<Text> { tab.texts(css(".changes li")) }
 
 test "numbers that were seen only on the labels or the map count, in any tab" with test_tabs {
   play(() => {
@@ -100,7 +87,7 @@ test "numbers that were seen only on the labels or the map count, in any tab" wi
     tab.click("Use the new plot numbers")
     wait(1s)
     tab.click("Apex is weighed")
-    expect tom.send(Server.orders.one(1)).lines[0].tick is :weighed
+    expect tick_of(tom, 1) is :weighed
   })
 }
 
@@ -219,7 +206,7 @@ type Bench {
 }
 
 fn Bench.new() -> Bench {
-  (tom, ann, variety_ids, lot_ids) = with_two_varieties()
+  (tom, ann, variety_ids, lot_ids) = with_apex_and_blaze(700)
   _ = add_lot(tom, variety_ids[0], "A2", 2_000, germination: 75, harvest_year: 2026)
   tess = technician("tess")
   var bench = Bench { tab: tess.open_tab("/orders/1"), tom, ann, tess, variety_ids, lot_ids }
@@ -238,7 +225,7 @@ fn Bench.today(self) -> Figures {
 fn Bench.look(edit self) {
   today = @today()
   for screen in [@screen, @left_open?.1 else :lots] {
-    if screen is :lots or (screen is :map and station.shown_draw(@ann, 1) is none) { continue }
+    if screen is :lots or (screen is :map and shown_draw(@ann, 1) is none) { continue }
     @seen.push(if screen is :order { today } else { Figures { ..today, packets: none } })
   }
 }
@@ -295,9 +282,7 @@ fn Bench.disturb(edit self, edit rng: random.Rng) {
       @ann.send(Server.shortage.move(1, @variety_ids[0], offer.lot_id))
     }
     2 => {
-      _ = @ann.post_call(
-        Server.planning.draw(1, Seen.of(station.shown_draw(@ann, 1)), 1 + rng.below(2))
-      )
+      _ = @ann.post_call(Server.planning.draw(1, Seen.of(shown_draw(@ann, 1)), 1 + rng.below(2)))
     }
     3 => {
       plan = @ann.send(Server.orders.one(1)).plan else return

@@ -3,15 +3,15 @@ import calls { Seen }
 import tasks
 import test_tabs { css }
 import server/scenarios { TestClient }
-import ./main { play }
 import ./lots
+import ./main { play }
 import ./ordering
 import ./orders
 import ./packing
 import ./shortage
-import ./stock
 import ./station {
-  add_lot, cancel, on_hand, pack, place, record_test, set_count, stages, tick, with_one_lot,
+  add_lot, cancel, on_hand, pack, place, queue_of, record_test, reweigh, set_count, stages, tick,
+  with_one_lot,
 }
 
 with scenarios
@@ -55,10 +55,6 @@ test "an order that's ticked off is served first, even once its tick is outdated
   })
 }
 
-fn line_of(staff: TestClient, lot_id: Str) -> List<Int> {
-  staff.send(Server.lots.one(lot_id)).waiting.filter_map(it => it.name?.number)
-}
-
 // Order 1 was ticked off from A1 at 4 × 150 g, and has moved to A2, where order 2 came first.
 // Returns Tom, Ann, and the ids of Apex, A1 and A2.
 fn with_moved_tick() -> (TestClient, TestClient, Text, Text, Text) {
@@ -74,8 +70,8 @@ fn with_moved_tick() -> (TestClient, TestClient, Text, Text, Text) {
 test "a tick from another lot gives no place at the front" {
   play(() => {
     (tom, ann, _, _, a2) = with_moved_tick()
-    tom.send(Server.stock.reweigh(a2, Seen.of(1_200), 1_000, ""))
-    expect line_of(tom, a2) == [2, 1] and stages(ann) == [:short, :ready]
+    reweigh(tom, a2, 1_000)
+    expect queue_of(tom, a2) == [2, 1] and stages(ann) == [:short, :ready]
   })
 }
 
@@ -85,12 +81,12 @@ test "a variety that returns to the lot of its tick is served first, but has the
     (tom, ann, apex, a1, a2) = with_moved_tick()
     record_test(tom, a1, 100)
     _ = place(ann, apex, 1)
-    tom.send(Server.stock.reweigh(a2, Seen.of(1_200), 1_000, ""))
+    reweigh(tom, a2, 1_000)
     ann.send(Server.shortage.move(1, apex, a1))
-    expect line_of(tom, a1) == [1, 3] and stages(ann) == [:ready, :ready, :ready]
+    expect queue_of(tom, a1) == [1, 3] and stages(ann) == [:ready, :ready, :ready]
 
     tom.open_tab("/orders/1").click("I've emptied them")
-    expect line_of(tom, a1) == [3, 1]
+    expect queue_of(tom, a1) == [3, 1]
   })
 }
 
@@ -100,7 +96,7 @@ test "a ticked variety that doesn't fit is passed over, and can't be cut to take
     _ = (place(ann, apex, 1), place(ann, apex, 6))
     tick(tom, 2, apex)
     record_test(tom, a1, 60)
-    expect line_of(tom, a1) == [2, 1] and stages(ann) == [:ready, :short]
+    expect queue_of(tom, a1) == [2, 1] and stages(ann) == [:ready, :short]
     expect set_count(ann, 2, 5) fails e and e.message.contains("No single lot of Apex")
     set_count(ann, 2, 4)
     expect stages(ann) == [:ready, :ready]
@@ -202,7 +198,7 @@ test "a short variety's outdated packets go back into the lot that they came fro
 
     tab.click("Move to lot A2")
     expect tab.texts(css(".outdated strong")) == ["Empty these packets back into lot A1."]
-    tom.send(Server.stock.reweigh(a2, Seen.of(1_200), 1_000, ""))
+    reweigh(tom, a2, 1_000)
     tab.reload()
     expect tab.texts(css(".outdated strong")) == ["Empty these packets back into lot A1."]
   })
