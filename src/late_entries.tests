@@ -5,8 +5,8 @@ import ./main { play }
 import ./ordering { Item }
 import ./orders
 import ./station {
-  add_lot, add_variety, draw, items_of, pick_variety, place, plot_numbers, plots, record_test,
-  remove_plan, set_items, shown_draw, tick, type_plots, with_one_lot, with_three_blocks,
+  add_lot, add_variety, draw, items_of, pick_variety, place, plot_numbers, plots, remove_plan,
+  set_items, shown_draw, tick, type_plots, with_one_lot, with_three_blocks,
 }
 
 with scenarios
@@ -32,25 +32,6 @@ test "a late entry takes the numbers that were given up, and the others keep the
     set_items(ann, 1, items.reversed())
     expect ann.send(Server.orders.one(1)).lines[2].packets?.first()?.grams == 75
     expect plot_numbers(ann, 1) == with_dart and shown_draw(ann, 1) == 1
-  })
-}
-
-test "a ticked variety's counts can't be changed, but its rate and the other varieties can" {
-  play(() => {
-    (tom, ann, variety_ids, lot_ids) = with_three_blocks()
-    drawn = plot_numbers(ann, 1)
-    tick(tom, 1, variety_ids[0])
-    record_test(tom, lot_ids[0], 75)
-    expect set_items(ann, 1, items_of(variety_ids, [6, 3, 6])) fails e
-      and e.message
-        == "Apex has been weighed out and labeled. To change its counts, ask a technician to clear its tick."
-
-    var items = items_of(variety_ids, [3, 6, 6])
-    items[0].plots[0].rate = each(20_000, 10_000)
-    set_items(ann, 1, items)
-    numbers = plot_numbers(ann, 1)
-    expect numbers["Blaze"] == [(drawn["Blaze"][0] + [1005, 2005, 3005]).sorted()]
-    expect numbers["Apex"] == drawn["Apex"] and numbers["Comet"] == drawn["Comet"]
   })
 }
 

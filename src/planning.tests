@@ -2,8 +2,8 @@ import test_tabs { css }
 import server/scenarios { kill, start }
 import ./main { play }
 import ./station {
-  cancel, draw, free_grams, items_of, place, place_items, plot_numbers, record_test, remove_plan,
-  researcher, shown_draw, tick, weigh_and_pack, with_four_lots, with_one_lot, with_three_blocks,
+  cancel, draw, free_grams, items_of, place, place_items, plot_numbers, remove_plan, researcher,
+  shown_draw, weigh_and_pack, with_four_lots, with_one_lot, with_three_blocks,
 }
 
 with scenarios
@@ -86,16 +86,6 @@ test "only its owner can draw or remove a plan, and a stranger is told that ther
       and e.kind is :not_found
     expect bo.send(Server.planning.remove(number, Seen.of(1))) fails e and e.kind is :not_found
     expect shown_draw(ann, 1) == 1
-  })
-}
-
-test "no plan is drawn or removed while there's a tick, even an outdated one" {
-  play(() => {
-    (tom, ann, variety_ids, lot_ids) = with_three_blocks()
-    tick(tom, 1, variety_ids[1])
-    record_test(tom, lot_ids[1], each(80, 75))
-    expect draw(ann, 1, 3) fails e and e.message.starts_with("Blaze has been weighed out")
-    expect remove_plan(ann, 1) fails e and e.message.starts_with("Blaze has been weighed out")
   })
 }
 

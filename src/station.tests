@@ -15,6 +15,7 @@ import ./plan { Kind, Numbers, Plan }
 import ./planning
 import ./seed { LotDetails }
 import ./sheet { Tick }
+import ./shortage
 import ./stock
 import ./varieties { VarietyDetails }
 
@@ -44,6 +45,18 @@ pub fn with_apex_and_blaze(a1_grams: Int) -> (TestClient, TestClient, List<Text>
   b1 = add_lot(tom, blaze, "B1", 1_000)
   _ = place_items(ann, items_of([apex, blaze], [4, 4]))
   (tom, ann, [apex, blaze], [a1, b1])
+}
+
+// Order 1 was ticked off from A1 at 4 × 150 g, and has moved to A2, where order 2 came first.
+// Returns Tom, Ann, and the ids of Apex, A1 and A2.
+pub fn with_moved_tick() -> (TestClient, TestClient, Text, Text, Text) {
+  (tom, ann, apex, a1) = with_one_lot(700)
+  tick(tom, place(ann, apex, 4), apex)
+  a2 = add_lot(tom, apex, "A2", 1_200)
+  _ = place(ann, apex, 4)
+  record_test(tom, a1, 60)
+  ann.send(Server.shortage.move(1, apex, a2))
+  (tom, ann, apex, a1, a2)
 }
 
 // Ann's order 1 is for 3 plots of Apex, 3 of Blaze and 6 of Comet, and is drawn in 3 blocks.

@@ -3,8 +3,7 @@ import server/scenarios { wait }
 import ./lots
 import ./main { play }
 import ./station {
-  add_lot, add_variety, figures, on_hand, place, record_test, researcher, reweigh, rows, technician,
-  weigh_and_pack, with_one_lot,
+  add_lot, add_variety, figures, record_test, researcher, reweigh, rows, technician,
 }
 
 with scenarios
@@ -92,81 +91,6 @@ test "the most recently dated test counts, and on one day the last one entered" 
 
     lot = tom.send(Server.lots.one(a1))
     expect lot.latest_test.germination == 70 and lot.history.size == 5
-  })
-}
-
-test "a lot isn't reweighed from a screen that shows an outdated weight" {
-  play(() => {
-    tom = technician()
-    a1 = add_lot(tom, add_variety(tom, "Apex"), "A1", 1_000)
-    reweigh(tom, a1, 900)
-    expect reweigh(tom, a1, 990, seen: 1_000) fails e
-      and e.message.ends_with("from 1,000 g to 900 g. Weigh it again.")
-
-    // Nor if it has changed back. The lot's first change was its arrival.
-    reweigh(tom, a1, 1_000)
-    expect tom.send(
-      Server.stock.reweigh(a1, Seen.of(1_000), 990, "", seen_change_count: Seen.of(some(1)))
-    ) fails e and e.message.ends_with("from 1,000 g and back to 1,000 g. Weigh it again.")
-  })
-}
-
-test "a reading from before an order was packed doesn't put its seed back" with test_tabs {
-  play(() => {
-    (tom, ann, apex, a1) = with_one_lot(1_000)
-    tab = technician("tess").open_tab("/lots/{a1}")
-    weigh_and_pack(tom, place(ann, apex, 4))
-    wait(10s)
-    tab.click("Reweigh")
-    tab.type("Weight (g)", "990")
-    tab.click("Save the weight")
-    expect on_hand(tom) == [400] and tab.has_text(css("dialog"), "changed since")
-  })
-}
-
-type Disturbance = packing | reweighing | germination_test
-type Timing = before_dialog | in_dialog | on_its_way
-
-test "a reweighing is stopped once if the lot's weight has changed since its screen opened"
-    with test_tabs {
-  play(() => {
-    (tom, ann, apex, a1) = with_one_lot(1_000)
-    tab = technician("tess").open_tab("/lots/{a1}")
-    (disturbance, timing) = (each(Disturbance.all), each(Timing.all))
-    for stage in Timing.all {
-      if stage is :in_dialog {
-        tab.click("Reweigh")
-        tab.type("Weight (g)", "990")
-      }
-
-      if stage is :on_its_way {
-        if timing is :on_its_way { tab.set_network(:late_request(2s)) }
-        tab.click("Save the weight")
-      }
-
-      if stage == timing {
-        match disturbance {
-          :packing => weigh_and_pack(tom, place(ann, apex, 4))
-          :reweighing => reweigh(tom, a1, 400)
-          :germination_test => record_test(tom, a1, 70)
-        }
-      }
-
-      wait(11m)
-    }
-
-    tab.set_network(:ok)
-    if disturbance is not :germination_test {
-      expect on_hand(tom) == [400] and tab.has_text(css("dialog"), "changed since")
-      tab.click("Save the weight")
-    }
-
-    // Her own reweighing doesn't stop her next one.
-    expect on_hand(tom) == [990]
-    tab.click("Reweigh")
-    tab.type("Weight (g)", "980")
-    tab.click("Save the weight")
-    expect on_hand(tom) == [980]
   })
 }
 

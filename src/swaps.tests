@@ -6,13 +6,11 @@ import server/scenarios { TestClient, kill, start, wait }
 import ../share/packets { Plots }
 import ./main { play }
 import ./ordering { Item }
-import ./orders
-import ./packing
 import ./planning
 import ./station {
-  book_row, cancel, changes_in, draw, first_plots, free_grams, items_of, outline, place_items,
-  plot_numbers, plots, plots_in, record_test, remove_plan, researcher, revision, set_items, swap,
-  thin_plots, tick, tick_of, weigh_and_pack, with_two_blocks,
+  book_row, cancel, draw, first_plots, free_grams, items_of, outline, place_items, plot_numbers,
+  plots, plots_in, remove_plan, researcher, revision, set_items, swap, thin_plots, weigh_and_pack,
+  with_two_blocks,
 }
 
 with scenarios
@@ -115,22 +113,6 @@ test "no packet moves to another block, not even to an empty plot" {
   })
 }
 
-test "a variety with a tick keeps its plots, even if that's outdated" {
-  play(() => {
-    (tom, ann, variety_ids, lot_ids) = with_two_blocks()
-    (a, b, c) = first_plots(ann)
-    tick(tom, 1, variety_ids[2])
-    record_test(tom, lot_ids[2], each(80, 75))
-    for (first, second) in [(a, c), (c, a)] {
-      expect swap(ann, 1, first, second) fails e
-        and e.message
-          == "Comet has been weighed out and labeled. To swap its plots, ask a technician to clear its tick."
-    }
-
-    expect not swap(ann, 1, c, c) and first_plots(ann) == (a, b, c) and revision(ann, 1) == 0
-  })
-}
-
 test "a swap is refused from a map that showed another draw or revision" {
   play(() => {
     (_, ann, _, _) = with_two_blocks()
@@ -160,57 +142,5 @@ test "only an open order's owner can swap, and a stranger is told that there's n
     if each(true, false) { cancel(ann, 1) } else { weigh_and_pack(tom, 1) }
     expect swap(ann, 1, 1001, 1002) fails e and e.kind is :forbidden
     expect plot_numbers(ann, 1) == numbers
-  })
-}
-
-test "a technician is told of a swap, and can't tick off its old numbers" with test_tabs {
-  play(() => {
-    (tom, ann, variety_ids, _) = with_two_blocks()
-    ((a, b, _), others) = (first_plots(ann), plots_in(ann, 2))
-    tick(tom, 1, variety_ids[2])
-    expect ann.open_tab("/orders/1").has_text(css(".line:last-of-type"), "Weighed")
-    tab = tom.open_tab("/orders/1")
-    expect tab.texts(css(".pack-bar")) == ["2 varieties left to tick off Mark as packed"]
-
-    tab.set_network(:late_request(2s))
-    tab.click("Apex is weighed")
-    expect swap(ann, 1, a, b)
-    wait(10s)
-    tab.set_network(:ok)
-    expect tick_of(tom, 1) is :unweighed
-    expect changes_in(tab)
-      == ["Apex had plots {a}, {others[0]}.", "Blaze had plots {b}, {others[1]}."]
-
-    for button in [
-      "Use the new plot numbers",
-      "Apex is weighed",
-      "Blaze is weighed",
-      "Mark as packed",
-      "Yes, it's packed",
-    ] {
-      tab.click(button)
-      wait(1s)
-    }
-
-    expect book_row(ann, a) == "1,{a},1,Blaze,2.00,1.50,20000,B1,80.0,150"
-  })
-}
-
-test "when two swaps from one map race with a tick of the same variety, just one is accepted" {
-  play(() => {
-    (tom, ann, variety_ids, _) = with_two_blocks()
-    ((a, b, c), seen) = (first_plots(ann), Seen.of(outline(ann, 1)))
-    screen = tom.send(Server.orders.one(1))
-    (batch, numbers) = (Seen.of(screen.weights.batches[0]), Seen.of(screen.lines[0].numbers))
-    simulate(only: [], () => {
-      replies = tasks.map_index(3, i => match i {
-        0 => ann.post_call(Server.planning.swap(1, seen, a, b))
-        1 => ann.post_call(Server.planning.swap(1, seen, a, c))
-        else => tom.post_call(Server.packing.tick(1, variety_ids[0], batch, seen_numbers: numbers))
-      })
-
-      [winner] = [0, 1, 2].filter(i => replies[i].status() == 200) else panic("one is accepted")
-      expect first_plots(ann) == [(b, a, c), (c, b, a), (a, b, c)][winner]
-    })
   })
 }

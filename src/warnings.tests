@@ -14,7 +14,7 @@ import ./plan { Numbers }
 import ./planning
 import ./shortage
 import ./station {
-  add_lot, add_variety, changes_in, is_warned, on_hand, order_of, place, plot_numbers, plots,
+  add_lot, add_variety, changes_in, draw, is_warned, on_hand, order_of, place, plot_numbers, plots,
   record_test, set_count, shown_draw, swap, technician, tick_of, with_apex_and_blaze, with_one_lot,
   with_two_blocks,
 }
@@ -64,6 +64,19 @@ test "the warning says what each variety was, and stays until it's answered" wit
     wait(1s)
     press_on(tab, ["Apex is weighed", "Cedar is weighed", "Mark as packed", "Yes, it's packed"])
     expect on_hand(tom) == [60, 1_000, 400]
+  })
+}
+
+test "a new count is told of as both new weights and new numbers" with test_tabs {
+  play(() => {
+    (tom, ann, apex, _) = with_one_lot(5_000)
+    draw(ann, place(ann, apex, 1), 1)
+    tab = tom.open_tab("/orders/1")
+    set_count(ann, 1, 2)
+    wait(10s)
+    expect changes_in(tab) == ["Apex was 1 × 150 g from lot A1.", "Apex had plot 1001."]
+    tab.click("Use the new weights and plot numbers")
+    expect tab.texts(css(".plot-numbers")) == ["Plots 1001, 1002"]
   })
 }
 
