@@ -5,21 +5,28 @@ import ./main { play }
 import ./ordering { Item }
 import ./orders
 import ./station {
-  add_lot, add_variety, pick_variety, place_items, plots, researcher, set_count, technician,
-  type_plots,
+  add_lot, add_variety, items_of, pick_variety, place_items, plots, researcher, reweigh, set_count,
+  technician, type_plots,
 }
 
 with scenarios
 
-// Ann's order 1 is for V0 to V9, each with 20 rows of one plot. There's also a V10.
-fn with_200_rows() -> (TestClient, BrowserTab) {
+// Returns Tom, Ann, and an item with 20 rows of one plot for each of V0 to V10, and their lots'
+// ids.
+fn with_eleven_varieties() -> (TestClient, TestClient, List<Item>, List<Text>) {
   (tom, ann) = (technician(), researcher())
   items = List.filled_by(11, i => Item {
     variety_id: add_variety(tom, "V{i}"),
     plots: List.filled(20, plots(1)),
   })
 
-  for i, item in items { _ = add_lot(tom, item.variety_id, "L{i}", 5_000) }
+  lot_ids = List.filled_by(11, i => add_lot(tom, items[i].variety_id, "L{i}", 5_000))
+  (tom, ann, items, lot_ids)
+}
+
+// Ann's order 1 is for V0 to V9, and she has opened its form.
+fn with_200_rows() -> (TestClient, BrowserTab) {
+  (_, ann, items, _) = with_eleven_varieties()
   _ = place_items(ann, items[..10])
   tab = ann.open_tab("/orders/1/change")
   (ann, tab)
@@ -54,6 +61,25 @@ test "past 200 rows the form folds all but five varieties, and saves what's fold
     if each(false, true) { tab.reload() }
     tab.click("Save the changes")
     expect ann.send(Server.orders.one(1)).summary.grams == 11 * 3_000 - 75
+  })
+}
+
+test "a folded variety says what it's for and that it's short, and at 200 rows all unfold"
+    with test_tabs {
+  set_time_limit(2m)
+  play(() => {
+    (tom, ann, items, lot_ids) = with_eleven_varieties()
+    _ = place_items(ann, items[..10] + items_of([items[10].variety_id], [4]))
+    reweigh(tom, lot_ids[10], 500)
+    tab = ann.open_tab("/orders/1/change")
+    expect unfolded(tab).is_empty()
+    expect tab.texts(css("[aria-label='V10'] p")) == [
+      "4 plots of 2 × 1.5 m at 20,000 live seeds/m²",
+      "Stays on lot L10, which is short, with 500 g of the 600 g needed.",
+    ]
+
+    tab.click("Remove V10")
+    expect tab.count(css(".plot-row")) == 200 and tab.count(css(".plot-row input")) == 800
   })
 }
 

@@ -5,7 +5,9 @@ import unicode
 import server/scenarios { TestClient }
 import ./main { play }
 import ./orders
-import ./station { add_lot, add_variety, pick_variety, place, researcher, technician, type_plots }
+import ./station {
+  add_lot, add_variety, pick_variety, place, researcher, technician, type_plots, with_four_lots,
+}
 
 with scenarios
 
@@ -59,6 +61,28 @@ test "a name that's left typed stops a change too, and Enter then adds it" with 
     expect not tab.is_visible(leftover)
     tab.click("Save the changes")
     expect ann.send(Server.orders.one(1)).summary.varieties == ["TF-1", "Grace"]
+  })
+}
+
+test "spaces don't stop a change, and Discard forgets a typed name with the rest" with test_tabs {
+  play(() => {
+    (_, ann, variety_ids, _) = with_four_lots()
+    tab = ann.open_tab("/orders/{place(ann, variety_ids[0], 4)}")
+    tab.click("Change")
+    tab.type("Note for the technician (optional)", "No hurry")
+    tab.type("Add a variety", "   ")
+    tab.click("Save the changes")
+    expect tab.address() == "/orders/1" and tab.is_visible("No hurry")
+
+    tab.click("Change")
+    type_plots(tab, "Apex", ["2", "1.5", "5"])
+    tab.type("Add a variety", "Blaze")
+    tab.click("Discard")
+    expect tab.address() == "/orders/1" and tab.texts(css(".weight")) == ["4 × 150 g"]
+
+    tab.click("Change")
+    expect tab.value("Add a variety") == ""
+    expect tab.texts(css(".verdict strong")) == ["600 g from lot A1"]
   })
 }
 

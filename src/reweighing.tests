@@ -7,7 +7,7 @@ import ./lots
 import ./main { play }
 import ./station {
   add_lot, add_variety, on_hand, pack, place, record_test, reweigh, technician, tick,
-  weigh_and_pack, with_moved_tick, with_one_lot,
+  weigh_and_pack, with_four_lots, with_moved_tick, with_one_lot,
 }
 import ./stock
 
@@ -178,6 +178,29 @@ test "a reweighing is stopped after a packing, whatever the technician saved or 
     save_weight(tab, 4_390)
     save_weight(tab, 4_380)
     expect tab.texts(css(".history .change")) == ["−10 g", "−10 g", "−600 g", "+5,000 g"]
+  })
+}
+
+test "each lot's weight is remembered by itself, and a reweighing that changes nothing stops nobody"
+    with test_tabs {
+  play(() => {
+    (tom, _, _, lot_ids) = with_four_lots()
+    tab = technician("tess").open_tab("/lots")
+    for link in ["A1", "Seed lots", "B1"] { tab.click(link) }
+    reweigh(tom, lot_ids[0], 4_000)
+    reweigh(tom, lot_ids[1], 5_000)
+    wait(10s)
+    save_weight(tab, 4_990)
+    expect on_hand(tom)[..2] == [4_000, 4_990]
+
+    for link in ["Seed lots", "A1"] { tab.click(link) }
+    save_weight(tab, 3_990)
+    expect on_hand(tom)[..2] == [4_000, 4_990]
+    expect stop_of(tab) == [
+      "This lot's weight has changed since you saw it, from 5,000 g to 4,000 g. Weigh it again.",
+    ]
+    tab.click("Save the weight")
+    expect on_hand(tom)[..2] == [3_990, 4_990]
   })
 }
 

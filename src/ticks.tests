@@ -3,19 +3,21 @@ import calls { Edit, Seen }
 import tasks
 import test_tabs { css }
 import server/scenarios { TestClient, kill, start, wait }
+import ../share/packets { Plots }
 import ./lots
 import ./main { play }
 import ./ordering { Item }
 import ./orders { OrderPage }
 import ./packing
 import ./planning
+import ./seed { LotDetails }
 import ./shortage
 import ./station {
-  add_lot, book_row, cancel, changes_in, draw, edit_lot, first_plots, items_of, on_hand, order_of,
-  outline, pack, place, place_items, plot_numbers, plots, plots_in, queue_of, record_test,
-  remove_plan, revision, reweigh, set_count, set_items, shown_draw, stages, swap, technician,
-  thin_plots, tick, tick_of, with_apex_and_blaze, with_moved_tick, with_one_lot, with_three_blocks,
-  with_two_blocks,
+  add_lot, book_row, cancel, changes_in, close_lot, draw, edit_lot, first_plots, is_warned,
+  items_of, on_hand, order_of, outline, pack, place, place_items, plot_numbers, plots, plots_in,
+  queue_of, record_test, remove_plan, rename_apex, revision, reweigh, set_count, set_items,
+  shown_draw, stages, swap, technician, thin_plots, tick, tick_of, with_apex_and_blaze,
+  with_four_lots, with_moved_tick, with_one_lot, with_three_blocks, with_two_blocks,
 }
 
 with scenarios
@@ -325,6 +327,45 @@ test "only a change to its packets outdates a tick, which is still served first"
   })
 }
 
+test "a new size outdates a tick, even if its packets weigh the same" with test_tabs {
+  play(() => {
+    (tom, ann, apex, _) = with_one_lot(5_000)
+    tick(tom, place(ann, apex, 4), apex)
+    set_items(ann, 1, [
+      Item { variety_id: apex, plots: [Plots { ..plots(4), length: 3, width: 1 }] },
+    ])
+
+    tab = tom.open_tab("/orders/1")
+    expect tab.texts(css(".weight")) == ["4 × 150 g"]
+    expect tab.texts(css(".outdated strong")) == ["Weigh these again."]
+    expect pack(tom, 1) fails e
+      and e.message == "Apex was weighed before its weights changed. Weigh it again first."
+
+    tab.click("Apex is weighed")
+    pack(tom, 1)
+    expect on_hand(tom) == [4_400]
+  })
+}
+
+test "new names, a shelf, closing and reweighing outdate no tick, and warn nobody" with test_tabs {
+  play(() => {
+    (tom, ann, apex, a1) = with_one_lot(5_000)
+    tick(tom, place(ann, apex, 4), apex)
+    tab = technician("tess").open_tab("/orders/1")
+    rename_apex(tom, apex, "Zenith")
+    edit_lot(tom, a1, details => { details = LotDetails { ..details, code: "Z1", shelf: "B2" } })
+    close_lot(tom, a1)
+    reweigh(tom, a1, 600)
+
+    tab.reload()
+    expect tab.has_text(css(".source"), "Lot Z1 · Shelf B2") and not is_warned(tab)
+    expect tab.attribute("Zenith is weighed", "aria-pressed") == "true"
+    tab.click("Mark as packed")
+    tab.click("Yes, it's packed")
+    expect on_hand(tom) == [0]
+  })
+}
+
 test "a recount that's taken back outdates just the ticks whose packets it changed" {
   play(() => {
     (tom, ann, apex, a1) = with_one_lot(5_000)
@@ -453,6 +494,35 @@ test "a clearing removes just the tick that its screen showed, whichever button 
 }
 
 // ## What a tick forbids
+
+test "a refusal names the first variety in its way, as the order lists them" {
+  play(() => {
+    (tom, ann, variety_ids, lot_ids) = with_four_lots()
+    items = items_of(variety_ids, [2, 2, 2]).reversed()
+    _ = place_items(ann, items)
+    for apex_then_blaze in variety_ids[..2] { tick(tom, 1, apex_then_blaze) }
+
+    expect cancel(ann, 1) fails e
+      and e.message
+        == "Blaze has been weighed out. A technician must empty its packets and clear its tick first."
+
+    // The counts don't divide by 3 either.
+    expect draw(ann, 1, 3) fails e
+      and e.message
+        == "Blaze has been weighed out and labeled. To draw or remove a plan, ask a technician to clear its tick."
+    expect set_items(ann, 1, items[..2]) fails e
+      and e.message
+        == "Apex has been weighed out. To remove it, ask a technician to clear its tick."
+    remove_plan(ann, 1)
+    expect shown_draw(ann, 1) is none
+
+    expect pack(tom, 1) fails e
+      and e.message == "Comet hasn't been ticked off. Weigh it and tick it off first."
+    reweigh(tom, lot_ids[0], 299)
+    expect pack(tom, 1) fails e
+      and e.message == "Lot A1 no longer has enough Apex, so the order wasn't packed."
+  })
+}
 
 const cancel_refusal =
   "Apex has been weighed out. A technician must empty its packets and clear its tick first."

@@ -15,8 +15,8 @@ import ./planning
 import ./shortage
 import ./station {
   add_lot, add_variety, changes_in, draw, is_warned, on_hand, order_of, place, plot_numbers, plots,
-  record_test, set_count, shown_draw, swap, technician, tick_of, with_apex_and_blaze, with_one_lot,
-  with_two_blocks,
+  record_test, set_count, shown_draw, swap, technician, tick_of, weigh_and_pack,
+  with_apex_and_blaze, with_one_lot, with_two_blocks,
 }
 
 with scenarios
@@ -77,6 +77,43 @@ test "a new count is told of as both new weights and new numbers" with test_tabs
     expect changes_in(tab) == ["Apex was 1 × 150 g from lot A1.", "Apex had plot 1001."]
     tab.click("Use the new weights and plot numbers")
     expect tab.texts(css(".plot-numbers")) == ["Plots 1001, 1002"]
+  })
+}
+
+test "each order has a warning of its own, and one that has been packed has none" with test_tabs {
+  play(() => {
+    (tom, ann, apex, a1) = with_one_lot(5_000)
+    tab = technician("tess").open_tab("/")
+    for count in [4, 2, 1] { tab.visit("/orders/{place(ann, apex, count)}") }
+    record_test(tom, a1, 60)
+
+    tab.visit("/orders/1")
+    tab.click("Use the new weights")
+    wait(1s)
+    expect not is_warned(tab)
+    tab.visit("/orders/2")
+    expect changes_in(tab) == ["Apex was 2 × 150 g from lot A1."]
+
+    weigh_and_pack(tom, 3)
+    tab.visit("/orders/3")
+    expect tab.texts(css(".weight")) == ["1 × 200 g"] and not is_warned(tab)
+  })
+}
+
+test "a lot that was dead behind an unanswered warning is told of too" with test_tabs {
+  play(() => {
+    (tom, ann, apex, a1) = with_one_lot(5_000)
+    tab = technician("tess").open_tab("/orders/{place(ann, apex, 4)}")
+    expect tab.texts(css(".weight")) == ["4 × 150 g"]
+    record_test(tom, a1, 0)
+    wait(10s)
+    expect tab.texts(css(".shortage strong")) == ["None of lot A1 sprouts."]
+
+    record_test(tom, a1, 75)
+    wait(10s)
+    expect tab.texts(css(".weight")) == ["4 × 160 g"]
+    expect changes_in(tab).sorted()
+      == ["Apex had no weights, and now has.", "Apex was 4 × 150 g from lot A1."]
   })
 }
 
