@@ -7,8 +7,8 @@ import pathlib
 import sys
 
 sys.path.insert(0, str(pathlib.Path(__file__).parent.parent / "test"))
-from largest_form import PLOT, add_variety, save, tab_and_varieties, type_in
-from station import KINDS_OF_PLOT, URL, VARIETIES, call
+from order_form import add_variety, save, tab_and_varieties, type_in
+from station import KINDS_OF_PLOT, PLOT, URL, VARIETIES, call
 
 with tab_and_varieties() as (tab, _):
     tab.visit(URL)

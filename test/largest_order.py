@@ -2,7 +2,7 @@
 """Takes the largest order and the largest field plan through the built server, from placing to packing."""
 import csv
 
-from station import KINDS_OF_PLOT, URL, VARIETIES, add_seed, browser, call, signed_in_server
+from station import KINDS_OF_PLOT, PLOT, URL, VARIETIES, add_seed, browser, call, signed_in_server
 
 BLOCKS = 20
 BLOCK_SIZE = 999
@@ -10,7 +10,7 @@ BLOCK_SIZE = 999
 
 def order_and_pack():
     # Each packet weighs 150 g, so each variety takes 3,000,000 g.
-    plots = [{"length": 2, "width": 1.5, "count": 1_000, "rate": 20_000}] * KINDS_OF_PLOT
+    plots = [{**PLOT, "count": 1_000}] * KINDS_OF_PLOT
     items = [{"variety_id": add_seed(number, 5_000_000), "plots": plots} for number in range(VARIETIES)]
     request = {"trial_name": "Everything", "sow_on": "2999-01-01", "note": "", "items": items}
     number = call("ordering/place", request=request)
@@ -27,7 +27,7 @@ def order_and_pack():
 
 def plan_and_pack(variety_ids):
     # Every plot of a block is of a kind of its own, and each variety has five but the last.
-    kind = {"length": 2, "width": 1.5, "count": BLOCKS, "rate": 20_000}
+    kind = {**PLOT, "count": BLOCKS}
     items = [{"variety_id": variety_id, "plots": [kind] * 5} for variety_id in variety_ids]
     items[-1]["plots"] = [kind] * 4
     request = {"trial_name": "Full field", "sow_on": "2999-01-01", "note": "", "items": items}

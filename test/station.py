@@ -12,6 +12,7 @@ import uuid
 
 VARIETIES = 200
 KINDS_OF_PLOT = 20
+PLOT = {"length": 2, "width": 1.5, "count": 1, "rate": 20_000}  # Its packet weighs 150 g.
 URL = os.environ["URL"]
 LOGIN = {"email": "manager@example.com", "password": "a-long-password"}
 
