@@ -11,6 +11,7 @@ import ./orders
 import ./packing
 import ./state { State }
 import ./supply { Supply }
+import ./ticks
 
 // An order is placed if its sowing date hasn't passed, and it lists each variety once, and each has
 // a lot with enough free seed, as the list of lots shows that.
@@ -65,7 +66,7 @@ pub fn fitting_order_is_packed(
     and staff.role >= 1
     and order.status is :open
     and supply.serves_all(number, order)
-    and packing.is_ticked_off(db, order)
+    and ticks.is_ticked_off(db, order)
   prove if is_ready { packing.has_live_seed(db, order) }
 
   screen = orders.one(User.of_staff(staff), db, number) catch _ { return proof_only(not is_ready) }

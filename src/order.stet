@@ -64,7 +64,7 @@ pub fn Portion.has_good_tick(self, lot: Lot) -> Bool {
 }
 
 // For a portion that's being given another lot or other plots.
-pub fn Portion.with_tick_outdated(self) -> Portion {
+pub fn Portion.with_tick_outdated(take self) -> Portion {
   Portion { ..self, has_changed_since_tick: @weighed is not none }
 }
 

@@ -13,6 +13,7 @@ import ./planning
 import ./seed { Name, Remark }
 import ./state { State }
 import ./supply { Supply }
+import ./ticks
 
 pub data Item { key variety_id: Text, plots: PlotList }
 
@@ -103,7 +104,7 @@ export mutation change(
   if request.sow_on != saved.sow_on { check_sowing_date(request.sow_on, tx.now) }
 
   portions = portions_for(db, Supply(db), number, request.items, order.portions, tx.new_id())
-  check_ticks_stay(db, order.portions, portions)
+  ticks.check_may_remove(db, order.portions, portions)
   planning.follow_change(edit db, edit tx, number, order.portions, portions)
   db.orders.put(number, Order { ..order, portions })
   db.trials.put(number, Private(user.id, request.trial()))
@@ -119,7 +120,7 @@ export mutation cancel(
 ) {
   number = seen.value.number
   order = access.order(db, user, number, :cancel)
-  check_no_ticks(db, order)
+  ticks.check_may_cancel(db, order)
   seen.check_unchanged(orders.summary_of(db, user, Supply(db), number, order))
 
   stamp = Stamp { by: user.id, at: tx.now }
@@ -129,28 +130,6 @@ export mutation cancel(
 fn check_sowing_date(sow_on: time.Date, now: Moment) {
   if dates.is_past(sow_on, now) {
     fail calls.invalid("That date has already passed.", field: "sow_on")
-  }
-}
-
-fn check_ticks_stay(db: State, earlier: Map<Text, Portion>, portions: Map<Text, Portion>) {
-  for variety_id, portion in earlier {
-    if portion.weighed is none or portions.has(variety_id) { continue }
-    name = db.variety(variety_id).name
-    fail calls.invalid(
-      "{name} has been weighed out. To remove it, ask a technician to clear its tick."
-    )
-  }
-}
-
-fn check_no_ticks(db: State, order: Order) {
-  claim succeeds == (every _, portion in order.portions { portion.weighed is none })
-
-  for variety_id, portion in order.portions {
-    if portion.weighed is none { continue }
-    name = db.variety(variety_id).name
-    fail calls.invalid(
-      "{name} has been weighed out. A technician must empty its packets and clear its tick first."
-    )
   }
 }
 

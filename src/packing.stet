@@ -9,6 +9,7 @@ import ./seed { Grams, Lot }
 import ./state { State }
 import ./stock
 import ./supply { Supply }
+import ./ticks
 import ./waiting
 
 // All that a technician has to get right, as their screen showed it.
@@ -70,7 +71,7 @@ export mutation tick(
 
   var order = access.order(db, User.of_staff(staff), number, :pack)
   portion = access.portion(order, variety_id)
-  check_no_other_seed(db, variety_id, portion)
+  ticks.check_may_tick(db, variety_id, portion)
   if not Supply(db).of_lot(portion.lot_id).fits(number) {
     fail calls.invalid("That variety no longer fits its lot, so don't weigh it out yet.")
   }
@@ -83,14 +84,6 @@ export mutation tick(
   )
   order.portions[variety_id] = portion.with_tick(batch)
   db.orders.put(number, order)
-}
-
-// A new tick would replace the only record that the packets hold another lot's seed.
-fn check_no_other_seed(db: State, variety_id: Str, portion: Portion) {
-  weighed = portion.weighed else return
-  if weighed.lot_id == portion.lot_id { return }
-  (name, code) = (db.variety(variety_id).name, db.lot(weighed.lot_id).details.code)
-  fail calls.invalid("Empty the packets of {name} back into lot {code}, and clear that tick first.")
 }
 
 export mutation clear_tick(
@@ -127,7 +120,7 @@ export mutation pack(staff: Staff, edit db: State, edit tx: Tx, seen: Seen<Weigh
       and staff.role >= 1
       and Supply(old db).serves_all(seen.value.number, saved)
       and has_live_seed(old db, saved)
-      and is_ticked_off(old db, saved)
+      and ticks.is_ticked_off(old db, saved)
       and seen.value.are_of(old db, saved)
       and identical(seen, Seen.of(seen.value)) {
     succeeds
@@ -157,7 +150,7 @@ export mutation pack(staff: Staff, edit db: State, edit tx: Tx, seen: Seen<Weigh
     weights_of(db, number, order),
     "The weights have changed since you saw them, so the order wasn't packed. Weigh the packets against the new ones.",
   )
-  check_ticks(db, order)
+  ticks.check_may_pack(db, order)
 
   packing = Packing { stamp: Stamp { by: tx.user_id, at: tx.now }, batches: freeze(db, order) }
   take_from_lots(edit db, edit tx, number, packing.batches)
@@ -180,37 +173,6 @@ fn check_fits(db: State, supply: Supply, number: Int, order: Order) {
     if supply.of_lot(portion.lot_id).fits(number) { continue }
     (code, name) = (db.lot(portion.lot_id).details.code, db.variety(variety_id).name)
     fail calls.invalid("Lot {code} no longer has enough {name}, so the order wasn't packed.")
-  }
-}
-
-// Whether every variety is ticked off at today's weights, and has had no others since.
-pub spec fn is_ticked_off(db: State, order: Order) -> Bool {
-  every _, portion in order.portions {
-    db.lots.row(portion.lot_id) is some(lot)
-      and portion.weighed is not none
-      and portion.weighed == portion.batch(lot)
-      and not portion.has_changed_since_tick
-  }
-}
-
-fn check_ticks(db: State, order: Order) {
-  claim succeeds == is_ticked_off(db, order)
-
-  for variety_id, portion in order.portions {
-    name = db.variety(variety_id).name
-    if portion.weighed is none {
-      fail calls.invalid("{name} hasn't been ticked off. Weigh it and tick it off first.")
-    }
-
-    if portion.weighed != portion.batch(db.lot(portion.lot_id)) {
-      fail calls.invalid("{name} was weighed before its weights changed. Weigh it again first.")
-    }
-
-    if portion.has_changed_since_tick {
-      fail calls.invalid(
-        "{name} has changed since it was weighed. Check its packets and tick it off again."
-      )
-    }
   }
 }
 

@@ -13,6 +13,7 @@ import ./orders { PlanOutline }
 import ./plan { Kind, Plan }
 import ./plan_rules
 import ./state { State }
+import ./ticks
 
 // `seen` is the draw that the screen showed, if any, so that a late press can't undo a newer one.
 export mutation draw(
@@ -29,7 +30,7 @@ export mutation draw(
   }
 
   order = access.order(db, user, number, :plan)
-  check_no_ticks(db, order)
+  ticks.check_may_replan(db, order)
   saved = db.plan(number)
   seen.check_unchanged(
     saved.shown_draw(),
@@ -47,7 +48,7 @@ export mutation remove(user: User, edit db: State, number: Int, seen: Seen<Int>)
   order = access.order(db, user, number, :plan)
   saved = db.plan(number)
   shown = saved.shown_draw() else return
-  check_no_ticks(db, order)
+  ticks.check_may_replan(db, order)
   seen.check_unchanged(shown, "The plan has changed since you saw it, so it wasn't removed.")
   db.plans.put(number, Plan { ..saved, blocks: [] })
 }
@@ -100,8 +101,8 @@ export mutation swap(
     )
   }
 
-  check_unticked(db, order, a)
-  check_unticked(db, order, b)
+  ticks.check_may_swap(db, order, a)
+  ticks.check_may_swap(db, order, b)
   db.plans.put(number, saved.swapped(first, second))
   true
 }
@@ -109,15 +110,6 @@ export mutation swap(
 fn find_plot(saved: Plan, plot: Int) -> Kind? {
   if not saved.has_plot(plot) { fail calls.invalid("There's no plot {plot} on the map.") }
   saved.plot(plot)
-}
-
-fn check_unticked(db: State, order: Order, plot: Kind?) {
-  kind = plot else return
-  if order.portions.get(kind.variety_id)?.weighed is none { return }
-  name = db.variety(kind.variety_id).name
-  fail calls.invalid(
-    "{name} has been weighed out and labeled. To swap its plots, ask a technician to clear its tick."
-  )
 }
 
 // The form for changing an order asks this. It's none if there's no plan.
@@ -146,38 +138,13 @@ pub fn follow_change(
 
   saved = db.plan(number)
   block_count = saved.block_count() else return
-  check_ticked_counts(db, earlier, portions)
+  ticks.check_may_change_counts(db, earlier, portions)
   check_blocks(db, portions, block_count)
 
   var rng = shuffler(edit tx)
   var refitted = saved.refitted(earlier, portions, edit rng)
   if not plan.is_same_map(saved, earlier, refitted, portions) { refitted.revision += 1 }
   db.plans.put(number, refitted)
-}
-
-fn check_ticked_counts(db: State, earlier: Map<Text, Portion>, portions: Map<Text, Portion>) {
-  claim succeeds == every variety_id, portion in earlier {
-    portion.weighed is none or plan.keeps_counts(earlier, portions, variety_id)
-  }
-
-  for variety_id, portion in earlier {
-    if portion.weighed is none or plan.keeps_counts(earlier, portions, variety_id) { continue }
-    name = db.variety(variety_id).name
-    fail calls.invalid(
-      "{name} has been weighed out and labeled. To change its counts, ask a technician to clear its tick."
-    )
-  }
-}
-
-// Packets are labeled as they're weighed.
-fn check_no_ticks(db: State, order: Order) {
-  for variety_id, portion in order.portions {
-    if portion.weighed is none { continue }
-    name = db.variety(variety_id).name
-    fail calls.invalid(
-      "{name} has been weighed out and labeled. To draw or remove a plan, ask a technician to clear its tick."
-    )
-  }
 }
 
 fn check_blocks(db: State, portions: Map<Text, Portion>, block_count: BlockCount) {

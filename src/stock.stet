@@ -12,6 +12,7 @@ import ./order_rules
 import ./plan_rules
 import ./seed { Entry, Event, Grams, Lot, LotDetails, Remark, Test }
 import ./state { State }
+import ./ticks
 
 export mutation receive(
   _staff: Staff,
@@ -125,39 +126,7 @@ fn save_lot(edit db: State, id: Str, was: Lot, lot: Lot) {
   claim keeps_ticks_true(old db, db)
 
   db.lots.put(id, lot)
-  if lot.quality() == was.quality() { return }
-
-  numbers = db.orders.all_with_key(it => it.is_open, true).keys()
-  for done, number in numbers {
-    invariant db.orders.size() == (old db).orders.size()
-    invariant every n: Int {
-      if (old db).orders.row(n) is some(earlier)
-          and numbers[..done].has(n)
-          and earlier.portions.get(lot.variety_id) is some(kept)
-          and is_outdated_by(kept, id, was, lot) {
-        identical(db.orders.row(n), some(with_outdated_tick(earlier, lot.variety_id)))
-      } else {
-        identical(db.orders.row(n), (old db).orders.row(n))
-      }
-    }
-
-    order = db.orders.get(number) else panic("an index only has rows that exist")
-    portion = order.portions.get(lot.variety_id) else continue
-    if is_outdated_by(portion, id, was, lot) {
-      db.orders.put(number, with_outdated_tick(order, lot.variety_id))
-    }
-  }
-}
-
-fn with_outdated_tick(take order: Order, variety_id: Str) -> Order {
-  if edit order.portions.get(variety_id) is some(portion) { portion.has_changed_since_tick = true }
-  order
-}
-
-fn is_outdated_by(portion: Portion, lot_id: Str, was: Lot, lot: Lot) -> Bool {
-  portion.lot_id == lot_id
-    and portion.weighed is not none
-    and portion.batch(lot) != portion.batch(was)
+  ticks.outdate_on_lot(edit db, id, was, lot)
 }
 
 fn check_details(db: State, id: Str, details: LotDetails, now: Moment) {

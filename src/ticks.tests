@@ -16,7 +16,7 @@ import ./station {
   add_lot, book_row, cancel, changes_in, close_lot, draw, edit_lot, first_plots, is_warned,
   items_of, on_hand, order_of, outline, pack, place, place_items, plot_numbers, plots, plots_in,
   queue_of, record_test, remove_plan, rename_apex, revision, reweigh, set_count, set_items,
-  shown_draw, stages, swap, technician, thin_plots, tick, tick_of, with_apex_and_blaze,
+  shown_draw, stages, swap, technician, thin_plots, tick, tick_all, tick_of, with_apex_and_blaze,
   with_four_lots, with_moved_tick, with_one_lot, with_three_blocks, with_two_blocks,
 }
 
@@ -664,6 +664,16 @@ test "a variety with a tick keeps its plots, even if that's outdated" {
     }
 
     expect not swap(ann, 1, c, c) and first_plots(ann) == (a, b, c) and revision(ann, 1) == 0
+  })
+}
+
+test "of two ticked varieties, a refused swap names the one in its first plot" {
+  play(() => {
+    (tom, ann, _, _) = with_two_blocks()
+    (a, b, _) = first_plots(ann)
+    tick_all(tom, 1)
+    expect swap(ann, 1, a, b) fails e and e.message.starts_with("Apex has been weighed out")
+    expect swap(ann, 1, b, a) fails e and e.message.starts_with("Blaze has been weighed out")
   })
 }
 
