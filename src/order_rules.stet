@@ -1,8 +1,6 @@
 // What `State.rules` asks of a change to the orders. Throughout, `was` is none for an order that's
 // being placed, and `changed` is none for one that's being removed.
-import ./order { Order, Portion }
-import ./seed { Lot }
-import ./seed_rules
+import ./order { Order }
 import ./state { State }
 import ./supply { Supply }
 
@@ -47,93 +45,7 @@ pub fn only_open_ones_change(before: State, after: State) -> Bool {
   after.orders.all_old_rows(before.orders, order => order.is_open())
 }
 
-pub fn none_is_packed(before: State, after: State) -> Bool {
-  after.orders.all_changes(before.orders, (_, _, changed) => changed?.packing() is none)
-}
-
-pub fn none_is_ticked(before: State, after: State) -> Bool {
-  after.orders.all_changes(before.orders, (_, was, changed) => {
-    order = changed else return true
-    order.portions.all((id, portion) => portion.weighed == was?.portions.get(id)?.weighed)
-  })
-}
-
-// A tick is the only record that packets have been filled, and it would go with its variety.
-pub fn keep_ticked_varieties(before: State, after: State) -> Bool {
-  after.orders.all_changes(before.orders, (_, was, changed) => {
-    (some(earlier), some(order)) = (was, changed) else return true
-    earlier.portions.all((id, portion) => portion.weighed is none or order.portions.has(id))
-  })
-}
-
-// A tick is also the only record of whose seed is in the packets.
-pub fn ticks_keep_their_lots(before: State, after: State) -> Bool {
-  after.orders.all_changes(before.orders, (_, was, changed) => {
-    (some(earlier), some(order)) = (was, changed) else return true
-    order.portions.all((id, portion) => {
-      (some(old_tick), some(tick)) =
-        (earlier.portions.get(id)?.weighed, portion.weighed) else return true
-      tick.lot_id == old_tick.lot_id
-    })
-  })
-}
-
-// A tick can also be outdated, or made good, by a change to its lot that touches no order.
-pub fn ticks_follow_their_packets(before: State, after: State, is_technician: Bool) -> Bool {
-  // A rule can't see which button was pressed, but ticking touches no lot and no trial.
-  may_be_ticking = is_technician
-    and seed_rules.is_seed_untouched(before, after)
-    and after.trials.all_changes(before.trials, (_, _, _) => false)
-  is_seed_as_good = after.lots.all_changes(before.lots, (_, was, lot) => {
-    was is none or was?.quality() == lot?.quality()
-  })
-
-  after.orders.all_changes(before.orders, (number, _, _) => {
-    has_true_ticks(before, after, number, may_be_ticking)
-  })
-    and (is_seed_as_good
-      or before.orders
-        .all_with_key(it => it.is_open, true)
-        .keys()
-        .all(number => has_true_ticks(before, after, number, may_be_ticking)))
-}
-
-pub fn has_true_ticks(before: State, after: State, number: Int, may_be_ticking: Bool) -> Bool {
-  (some(earlier), some(order)) =
-    (before.orders.get(number), after.orders.get(number)) else return true
-  order.portions.all((id, portion) => {
-    if portion.weighed is none { return true }
-    kept = earlier.portions.get(id) else return false
-    (some(old_lot), some(lot)) =
-      (before.lots.get(kept.lot_id), after.lots.get(portion.lot_id)) else return true
-    is_true_tick(kept, old_lot, portion, lot, may_be_ticking)
-  })
-}
-
-fn is_true_tick(
-  kept: Portion,
-  old_lot: Lot,
-  portion: Portion,
-  lot: Lot,
-  may_be_ticking: Bool,
-) -> Bool {
-  is_good = portion.has_good_tick(lot)
-  if portion.batch(lot) != kept.batch(old_lot) { return not is_good }
-  if kept.has_good_tick(old_lot) { is_good } else { may_be_ticking or not is_good }
-}
-
-// This goes by the ticks that were saved too, so a change can't clear one as it cancels.
-pub fn are_canceled_without_ticks(before: State, after: State) -> Bool {
-  after.orders.all_changes(before.orders, (_, was, changed) => {
-    changed?.status is not some(:canceled(_, _)) or not (has_tick(was) or has_tick(changed))
-  })
-}
-
-fn has_tick(saved: Order?) -> Bool {
-  saved is some(order) and order.portions.any((_, portion) => portion.weighed is not none)
-}
-
-// ## Seed
+// ## Lots
 
 pub fn use_lots_of_their_varieties(before: State, after: State) -> Bool {
   after.orders.all_changes(before.orders, (_, _, changed) => {
@@ -166,6 +78,12 @@ fn differs_only_in(earlier: Order, order: Order, variety_id: Str) -> Bool {
   order.is_open()
     and order.portions.size == earlier.portions.size
     and order.portions.all((id, portion) => id == variety_id or earlier.portions.get(id) == portion)
+}
+
+// ## Packing
+
+pub fn none_is_packed(before: State, after: State) -> Bool {
+  after.orders.all_changes(before.orders, (_, _, changed) => changed?.packing() is none)
 }
 
 pub fn are_packed_at_latest_weights(before: State, after: State) -> Bool {

@@ -30,7 +30,7 @@ pub fn ticked_varieties_keep_their_plots(before: State, after: State) -> Bool {
 
 // Short of a draw, a variety only gets other plots along with other counts, or by a swap that
 // changes nothing else.
-pub fn only_draws_reshuffle(before: State, after: State) -> Bool {
+pub fn move_plots_only_by_draws_swaps_or_counts(before: State, after: State) -> Bool {
   all_plan_changes(before, after, (number, was, now) => {
     if now.blocks.is_empty() { return now.draw == was.draw }
     if now.draw == was.draw + 1 { return true }

@@ -136,6 +136,12 @@ pub fn follow_change(
     }
   }
 
+  claim every variety_id: Text {
+    if succeeds and plan.keeps_counts(earlier, portions, variety_id) {
+      plan_rules.are_same_plots((old db).plan(number), db.plan(number), variety_id)
+    }
+  }
+
   saved = db.plan(number)
   block_count = saved.block_count() else return
   ticks.check_may_change_counts(db, earlier, portions)

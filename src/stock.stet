@@ -8,10 +8,10 @@ import ../share/reweighing
 import ./access
 import ./dates
 import ./order { Order, Portion }
-import ./order_rules
 import ./plan_rules
 import ./seed { Entry, Event, Grams, Lot, LotDetails, Remark, Test }
 import ./state { State }
+import ./tick_rules
 import ./ticks
 
 export mutation receive(
@@ -114,7 +114,7 @@ export mutation update(
 spec fn keeps_ticks_true(before: State, after: State) -> Bool {
   not before.is_valid() or every n: Int {
     if before.orders.row(n)?.status is some(:open) {
-      order_rules.has_true_ticks(before, after, n, false)
+      tick_rules.has_true_ticks(before, after, n, false)
     }
   }
 }
