@@ -56,10 +56,22 @@ fn broken_rule_from(before: State, user_id: Str, make_edit: fn(edit State)) -> T
   if tx.broken_rule is some(broken) { "{broken.text()}" } else { "" }
 }
 
+// Ticks off order 1 as if its packets had been weighed at `grams` each, from that lot.
+fn ticked_at(grams: Int, lot_id: Str = "a1") -> State {
+  var state = sample_state()
+  weighed = Batch { lot_id, packets: [Packets { plots: plots(4), grams }] }
+  _ = state.orders.update(1, order => { order.portions["apex"].weighed = weighed })
+  state
+}
+
+// ## People's names
+
 test "only staff can set someone else's name" {
   expect broken_rule(each("ann", "tom"), db => db.names.put("ann", "Ann")) == ""
   expect broken_rule("bo", db => db.names.put("ann", "Ann")).contains("someone else's name")
 }
+
+// ## Varieties and lots
 
 test "only a technician can change a variety" {
   renamed = Variety { name: "Zenith", species: "Tall fescue" }
@@ -136,6 +148,8 @@ test "an older test only goes in the history" {
   expect broken_rule("tom", db => db.history.put("next", tested(older))) == ""
 }
 
+// ## Orders
+
 test "an order stays in the name of whoever placed it" {
   expect broken_rule("bo", db => add_order(edit db, 2, "bo", 1)) == ""
   expect broken_rule("tom", db => db.orders.put(each(1, 2), order_for("bo", 1)))
@@ -159,64 +173,6 @@ test "only an order's owner can describe its trial" {
   expect broken_rule("ann", db => db.trials.put(1, Private("ann", trial))) == ""
   expect broken_rule("tom", db => db.trials.put(1, Private(each("ann", "tom"), trial)))
     .contains("its trial")
-}
-
-test "an order only goes on a lot that has room for it" {
-  expect broken_rule("bo", db => db.orders.put(2, order_for("bo", 3))).contains("has room")
-  expect broken_rule("ann", db => db.orders.put(1, order_for("ann", 7))).contains("has room")
-}
-
-// Bo's order 2 is behind Ann's, and wants 150 g for each of its plots.
-fn with_bo(count: Int) -> State {
-  var state = sample_state()
-  add_order(edit state, 2, "bo", count)
-  state
-}
-
-test "an order can't grow into the seed that a later one holds" {
-  expect broken_rule_from(with_bo(1), "ann", db => db.orders.put(1, order_for("ann", 5))) == ""
-  expect broken_rule_from(with_bo(2), "ann", db => db.orders.put(1, order_for("ann", 5)))
-    .contains("no other short")
-}
-
-test "an order may shrink, even if that serves a short order at the cost of one behind it" {
-  var state = with_bo(4)
-  add_order(edit state, 3, "cy", 2)
-  expect broken_rule_from(state, "ann", db => db.orders.put(1, order_for("ann", 2))) == ""
-}
-
-test "an order can't grow into the seed that a later one needs, even while that one is short" {
-  expect broken_rule_from(with_bo(3), "ann", db => db.orders.put(1, order_for("ann", 5)))
-    .contains("free for it")
-  expect broken_rule_from(with_bo(3), "bo", db => db.orders.put(2, order_for("bo", 2))) == ""
-}
-
-test "a lot that's short or closed takes no new order" {
-  var closed = sample_state()
-  edit_a1(edit closed, lot => { lot.details.is_closed = true })
-  expect broken_rule_from(
-    each(with_bo(3), copy closed),
-    "cy",
-    db => db.orders.put(3, order_for("cy", 1)),
-  ).contains("free for it")
-  expect broken_rule_from(closed, "ann", db => db.orders.put(1, order_for("ann", 5))) == ""
-}
-
-// In these tests, an order's turn is its owner's name.
-test "an order that's new to a lot goes to the back of its line" {
-  expect broken_rule("al", db => db.orders.put(2, order_for("al", 1))).contains("to the back")
-}
-
-test "a new order's turn comes after that of a ticked one too, which is served first anyway" {
-  expect broken_rule_from(ticked_at(150), "bo", db => add_order(edit db, 2, "bo", 1)) == ""
-  expect broken_rule_from(ticked_at(150), "al", db => add_order(edit db, 2, "al", 1))
-    .contains("to the back")
-}
-
-test "an order keeps its turn for as long as it stays on a lot" {
-  var jumped = order_for("bo", each(1, 2))
-  jumped.portions["apex"].turn = each("al", "cy")
-  expect broken_rule_from(with_bo(1), "bo", db => db.orders.put(2, jumped)).contains("its turn")
 }
 
 test "a variety changes lot only with its plots, or by a move that changes nothing else" {
@@ -244,6 +200,15 @@ test "a variety's packets come from a lot of that variety" {
   expect broken_rule("bo", db => add_order(edit db, 2, "bo", 1, variety_id: "blaze"))
     .contains("of that variety")
 }
+
+test "a packed order never changes" {
+  var packed = sample_state()
+  force_pack(edit packed, 1, 150, 600)
+  expect broken_rule_from(packed, each("ann", "tom"), db => db.orders.put(1, order_for("ann", 4)))
+    .contains("never changes")
+}
+
+// ## Packing
 
 // Marks an order's packets as weighing `grams` each, and takes `taken` grams from the lot.
 fn force_pack(edit db: State, number: Int, grams: Int, taken: Int) {
@@ -297,14 +262,6 @@ test "a packed order records its lots' germination and seeds per gram" {
   })).contains("germination and seeds per gram")
 }
 
-// Ticks off order 1 as if its packets had been weighed at `grams` each, from that lot.
-fn ticked_at(grams: Int, lot_id: Str = "a1") -> State {
-  var state = sample_state()
-  weighed = Batch { lot_id, packets: [Packets { plots: plots(4), grams }] }
-  _ = state.orders.update(1, order => { order.portions["apex"].weighed = weighed })
-  state
-}
-
 test "an order is packed only if each variety is ticked off at those weights" {
   expect broken_rule_from(ticked_at(150), "tom", db => force_pack(edit db, 1, 150, 600)) == ""
 
@@ -335,12 +292,7 @@ test "packing takes just the seed that the order holds" {
     .contains("just the seed")
 }
 
-test "a packed order never changes" {
-  var packed = sample_state()
-  force_pack(edit packed, 1, 150, 600)
-  expect broken_rule_from(packed, each("ann", "tom"), db => db.orders.put(1, order_for("ann", 4)))
-    .contains("never changes")
-}
+// ## Ticks
 
 test "only a technician can tick off a variety" {
   var ticked = order_for("ann", 4)
@@ -361,6 +313,18 @@ test "a tick isn't replaced by one from another lot" {
   expect broken_rule_from(ticked_at(149), "tom", db => db.orders.put(1, ticked)) == ""
   expect broken_rule_from(ticked_at(150, lot_id: "a2"), "tom", db => db.orders.put(1, ticked))
     .contains("from another lot")
+}
+
+test "an order with a tick isn't canceled, even by a change that clears it" {
+  status = order.Status.canceled(Stamp { by: "tom", at: Moment.epoch() }, "")
+  canceled = Order { ..order_for("ann", 4), status }
+  expect broken_rule("tom", db => db.orders.put(1, canceled)) == ""
+
+  ticked = ticked_at(each(150, 149))
+  with_tick = Order { ..(ticked.orders.get(1) else panic("no such order")), status }
+  expect broken_rule_from(ticked, "tom", db => db.orders.put(1, each(copy with_tick, canceled)))
+    .contains("isn't canceled")
+  expect broken_rule("tom", db => db.orders.put(1, with_tick)).contains("isn't canceled")
 }
 
 fn set_outdated(edit db: State, is_outdated: Bool) {
@@ -402,18 +366,6 @@ test "a change that leaves a variety's packets as they were outdates nothing" {
     retest(edit db, 80.1)
     set_outdated(edit db, true)
   }).contains("outdated just when")
-}
-
-test "an order with a tick isn't canceled, even by a change that clears it" {
-  status = order.Status.canceled(Stamp { by: "tom", at: Moment.epoch() }, "")
-  canceled = Order { ..order_for("ann", 4), status }
-  expect broken_rule("tom", db => db.orders.put(1, canceled)) == ""
-
-  ticked = ticked_at(each(150, 149))
-  with_tick = Order { ..(ticked.orders.get(1) else panic("no such order")), status }
-  expect broken_rule_from(ticked, "tom", db => db.orders.put(1, each(copy with_tick, canceled)))
-    .contains("isn't canceled")
-  expect broken_rule("tom", db => db.orders.put(1, with_tick)).contains("isn't canceled")
 }
 
 // ## Field plans
@@ -516,4 +468,64 @@ test "a plan's revision counts the changes to its map since its draw" {
   })
 
   expect if revision == right { broken == "" } else { broken.contains("counts the changes") }
+}
+
+// ## Each lot's queue
+
+test "an order only goes on a lot that has room for it" {
+  expect broken_rule("bo", db => db.orders.put(2, order_for("bo", 3))).contains("has room")
+  expect broken_rule("ann", db => db.orders.put(1, order_for("ann", 7))).contains("has room")
+}
+
+// Bo's order 2 is behind Ann's, and wants 150 g for each of its plots.
+fn with_bo(count: Int) -> State {
+  var state = sample_state()
+  add_order(edit state, 2, "bo", count)
+  state
+}
+
+test "an order can't grow into the seed that a later one holds" {
+  expect broken_rule_from(with_bo(1), "ann", db => db.orders.put(1, order_for("ann", 5))) == ""
+  expect broken_rule_from(with_bo(2), "ann", db => db.orders.put(1, order_for("ann", 5)))
+    .contains("no other short")
+}
+
+test "an order may shrink, even if that serves a short order at the cost of one behind it" {
+  var state = with_bo(4)
+  add_order(edit state, 3, "cy", 2)
+  expect broken_rule_from(state, "ann", db => db.orders.put(1, order_for("ann", 2))) == ""
+}
+
+test "an order can't grow into the seed that a later one needs, even while that one is short" {
+  expect broken_rule_from(with_bo(3), "ann", db => db.orders.put(1, order_for("ann", 5)))
+    .contains("free for it")
+  expect broken_rule_from(with_bo(3), "bo", db => db.orders.put(2, order_for("bo", 2))) == ""
+}
+
+test "a lot that's short or closed takes no new order" {
+  var closed = sample_state()
+  edit_a1(edit closed, lot => { lot.details.is_closed = true })
+  expect broken_rule_from(
+    each(with_bo(3), copy closed),
+    "cy",
+    db => db.orders.put(3, order_for("cy", 1)),
+  ).contains("free for it")
+  expect broken_rule_from(closed, "ann", db => db.orders.put(1, order_for("ann", 5))) == ""
+}
+
+// In these tests, an order's turn is its owner's name.
+test "an order that's new to a lot goes to the back of its line" {
+  expect broken_rule("al", db => db.orders.put(2, order_for("al", 1))).contains("to the back")
+}
+
+test "a new order's turn comes after that of a ticked one too, which is served first anyway" {
+  expect broken_rule_from(ticked_at(150), "bo", db => add_order(edit db, 2, "bo", 1)) == ""
+  expect broken_rule_from(ticked_at(150), "al", db => add_order(edit db, 2, "al", 1))
+    .contains("to the back")
+}
+
+test "an order keeps its turn for as long as it stays on a lot" {
+  var jumped = order_for("bo", each(1, 2))
+  jumped.portions["apex"].turn = each("al", "cy")
+  expect broken_rule_from(with_bo(1), "bo", db => db.orders.put(2, jumped)).contains("its turn")
 }
