@@ -12,7 +12,10 @@ import ./packing
 import ./people { invited }
 import ./planning
 import ./shortage
-import ./station { add_lot, add_variety, draw, order_of, place, plots, record_test, researcher, reweigh, set_count, set_items, swap, technician, thin_plots, tick }
+import ./station {
+  add_lot, add_variety, draw, order_of, place, plots, record_test, researcher, reweigh, set_count,
+  set_items, swap, technician, thin_plots, tick,
+}
 
 // This fails if a user can see or change what's another's, or use what's only for staff. It finds
 // each export by itself, so only what the whole station shares is listed here.

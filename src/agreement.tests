@@ -15,7 +15,10 @@ import ./planning
 import ./seed { LotDetails }
 import ./sheet { Line }
 import ./shortage
-import ./station { add_lot, add_variety, draw, edit_lot, order_of, place, plots, record_test, remove_plan, researcher, reweigh, swap, technician, tick, weigh_and_pack }
+import ./station {
+  add_lot, add_variety, draw, edit_lot, order_of, place, plots, record_test, remove_plan,
+  researcher, reweigh, swap, technician, tick, weigh_and_pack,
+}
 
 type Step =
   | place(owner: Int, wish: Wish)

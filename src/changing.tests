@@ -7,7 +7,10 @@ import ./main { play }
 import ./ordering
 import ./orders
 import ./packing
-import ./station { add_lot, add_variety, cancel, close_lot, day, figures, order_of, pack, pick_variety, place, plots, record_test, researcher, reweigh, set_count, stages, type_plots, weigh_and_pack, with_one_lot }
+import ./station {
+  add_lot, add_variety, cancel, close_lot, day, figures, order_of, pack, pick_variety, place, plots,
+  record_test, researcher, reweigh, set_count, stages, type_plots, weigh_and_pack, with_one_lot,
+}
 
 with scenarios
 

@@ -3,7 +3,10 @@ import test_tabs { BrowserTab, css }
 import server/scenarios { TestClient, anonymous, kill, move_clock, start, wait }
 import ./lots
 import ./main { play }
-import ./station { add_lot, add_variety, close_lot, day, figures, free_grams, order_of, pick_variety, place, plots, researcher, technician, type_plots, with_one_lot }
+import ./station {
+  add_lot, add_variety, close_lot, day, figures, free_grams, order_of, pick_variety, place, plots,
+  researcher, technician, type_plots, with_one_lot,
+}
 
 with scenarios
 

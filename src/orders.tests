@@ -4,7 +4,10 @@ import ../share/packets { Plots }
 import ./account { sign_in_by_form }
 import ./main { play }
 import ./ordering { Item }
-import ./station { add_lot, add_variety, day, figures, order_of, place, place_items, plots, record_test, researcher, rows, technician, weigh_and_pack, with_one_lot }
+import ./station {
+  add_lot, add_variety, day, figures, order_of, place, place_items, plots, record_test, researcher,
+  rows, technician, weigh_and_pack, with_one_lot,
+}
 
 with scenarios
 

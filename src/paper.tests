@@ -3,7 +3,11 @@ import test_tabs { css }
 import server/scenarios { TestClient }
 import ./main { play }
 import ./ordering { Item }
-import ./station { book, book_path, cancel, draw, items_of, on_hand, place, place_items, plot_numbers, plots, record_test, remove_plan, rename_apex, researcher, set_items, thin_plots, tick, weigh_and_pack, with_one_lot, with_three_blocks }
+import ./station {
+  book, book_path, cancel, draw, items_of, on_hand, place, place_items, plot_numbers, plots,
+  record_test, remove_plan, rename_apex, researcher, set_items, thin_plots, tick, weigh_and_pack,
+  with_one_lot, with_three_blocks,
+}
 
 with scenarios
 

@@ -5,7 +5,10 @@ import server/scenarios { kill, start }
 import ./main { play }
 import ./ordering { Item }
 import ./shortage
-import ./station { add_lot, draw, items_of, place, plots, record_test, remove_plan, rename_apex, revision, set_items, tick, weigh_and_pack, with_one_lot, with_two_blocks }
+import ./station {
+  add_lot, draw, items_of, place, plots, record_test, remove_plan, rename_apex, revision, set_items,
+  tick, weigh_and_pack, with_one_lot, with_two_blocks,
+}
 
 with scenarios
 

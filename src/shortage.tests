@@ -6,7 +6,10 @@ import ./main { play }
 import ./ordering { Item }
 import ./orders
 import ./seed { LotDetails }
-import ./station { add_lot, add_variety, day, figures, on_hand, place, place_items, record_test, researcher, technician, weigh_and_pack, with_one_lot }
+import ./station {
+  add_lot, add_variety, day, figures, on_hand, place, place_items, record_test, researcher,
+  technician, weigh_and_pack, with_one_lot,
+}
 import ./stock
 
 with scenarios

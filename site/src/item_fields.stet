@@ -7,6 +7,7 @@ import ../../share/packets
 import ../../share/packets { Plots }
 import ../../src/order { PlotList }
 import ../../src/ordering { Listing }
+import ./folding { Opened }
 import ./layout { Field }
 import ./wording
 
@@ -14,15 +15,13 @@ pub view ItemFields(
   edit all_plots: Draft<PlotList>,
   is_unchanged: Bool,
   listing: Listing,
-  may_fold: Bool,
-  on.open,
+  is_order_large: Bool,
+  edit opened: Opened,
   on.remove,
 ) {
   live typed = @all_plots.value()
   live chosen = lot_for(@typed, is_unchanged, listing.offers)
-
-  // A mistake is never folded away, since its message goes with its field.
-  live is_folded = may_fold and @typed is not none
+  live is_folded = folding.is_folded(is_order_large, @opened, listing.variety_id, @typed)
 
   <fieldset class="card item" aria-label={listing.name} tabindex="-1">
     <header class="row">
@@ -39,10 +38,10 @@ pub view ItemFields(
     </header>
     if @is_folded and @typed is some(plots) {
       // This gets the form's question if these plots are changed in another tab too.
-      <p form-part={edit @all_plots} tabindex="-1">{summarize(plots)}</p>
+      <p form-part={edit @all_plots} tabindex="-1">{folding.summarize(plots)}</p>
     }
     for i, _ in @all_plots if not @is_folded key i {
-      <div class="plot-row" on.focusin={on.open()}>
+      <div class="plot-row" on.focusin={@opened.add(listing.variety_id)}>
         <PlotFields plots={edit @all_plots[i]} chosen={@chosen}/>
         if @all_plots.size > 1 {
           // The key makes this a new button once a row has gone, so a double click takes only one.
@@ -65,7 +64,7 @@ pub view ItemFields(
           type="button"
           class="small end"
           aria-label="Show the plots of {listing.name}"
-          on.click={on.open()}
+          on.click={@opened.add(listing.variety_id)}
         >
           "Show the plots"
         </button>
@@ -81,15 +80,6 @@ pub view ItemFields(
       }
     </div>
   </fieldset>
-}
-
-fn summarize(all_plots: [Plots]) -> Text {
-  total = all_plots.sum(plots => plots.count).with_noun("plot", "plots")
-  if all_plots is [only] {
-    "{total} of {wording.plots(only)}"
-  } else {
-    "{total} of {all_plots.size} kinds"
-  }
 }
 
 // A variety whose plots aren't changed stays on its lot, even if it's short.
