@@ -9,8 +9,8 @@ import ./lot_screen
 import ./lots_screen
 import ./map_screen
 import ./new_lot_screen
-import ./order_form
 import ./order_screen
+import ./ordering_screens
 import ./orders_screen
 import ./people_screen
 import ./reset_screens

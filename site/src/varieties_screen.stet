@@ -69,6 +69,7 @@ view NewVarietyDialog(on.close) {
   var draft = Draft<VarietyDetails>.blank()
 
   <dialog.Dialog aria-label="New variety" on.close={on.close()}>
+    // A form with a draft needs a key for its record. This has none yet, so any constant will do.
     <form
       edits={edit @draft}
       key={1}
