@@ -3,7 +3,7 @@ import icons { Icon }
 import locale
 import ../../src/orders { Closing, OrderPage }
 import ./cancel_dialog { CancelButton }
-import ./changed_weights { ChangedWeights }
+import ./change_warning { ChangeWarning }
 import ./layout { Shell }
 import ./line_card { LineCard }
 import ./pack_bar { PackBar }
@@ -46,7 +46,7 @@ view OrderScreen(number: Int) at "/orders/{number}" in Shell {
       }
       if @order.may_pack { <PackBar order={@order}/> }
     </div>
-    if @order.may_pack { <ChangedWeights number={number} lines={@order.lines}/> }
+    if @order.may_pack { <ChangeWarning number={number} lines={@order.lines}/> }
   </Remembered>
 }
 

@@ -34,7 +34,7 @@ pub view PackBar(order: OrderPage) {
       disabled={@obstacle is not none or @left_count > 0}
       on.click={
         // This comes first, so that the server refuses it if they change during the question.
-        // allow(unchecked-edit): ChangedWeights has stopped them for any earlier change.
+        // allow(unchecked-edit): ChangeWarning has stopped them for any earlier change.
         seen = Seen.of(order.weights)
         if await confirm() {
           await Server.packing.pack(seen)

@@ -18,11 +18,25 @@ pub data ShownLine {
   weights: ShownWeights?,
 }
 
-data Sighting { order: Int, lines: List<ShownLine> }
+// One version of an order, as a screen showed it.
+pub data Sighting { order: Int, lines: List<ShownLine> }
 
 ShownWeights is Json
 ShownLine is Json
 Sighting is Json
+
+pub fn Sighting.has_variety(self, variety_id: Str) -> Bool {
+  @lines.any(line => line.variety_id == variety_id)
+}
+
+// Whether it showed weights for the same variety and plots as `other` has.
+pub fn Sighting.has_weights_for(self, other: ShownLine) -> Bool {
+  @lines.any(line => {
+    line.variety_id == other.variety_id
+      and line.plots == other.plots
+      and line.weights?.packets is not none
+  })
+}
 
 // Each has a key of its own, so that two tabs which see a change at once can't undo each other.
 live sightings = storage.records<Sighting>("sightings")
@@ -47,9 +61,9 @@ pub view Remembered(order: OrderPage, shows_weights: Bool, children: view()) {
   if not order.may_pack or not @sightings.is_loading { children() }
 }
 
-// Each version of an order's lines that has been shown.
-pub fn of_order(number: Int) -> List<List<ShownLine>> {
-  @sightings.all.filter((_, it) => it.order == number).values().map(it => it.lines)
+// These are in no particular order.
+pub fn of_order(number: Int) -> List<Sighting> {
+  @sightings.all.filter((_, it) => it.order == number).values()
 }
 
 // From now on, only these lines count as seen.

@@ -27,7 +27,7 @@ pub view TickButton(number: Int, line: Line, batch: Batch) {
     aria-label="{line.variety} is weighed"
     aria-pressed={@is_weighed}
     on.click={
-      // allow(unchecked-edit): ChangedWeights stops them if the weights or the numbers change.
+      // allow(unchecked-edit): ChangeWarning stops them if the weights or the numbers change.
       (seen, seen_numbers) = (Seen.of(batch), Seen.of(line.numbers))
       if @is_weighed {
         await Server.packing.clear_tick(number, line.variety_id, seen)
