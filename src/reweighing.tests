@@ -3,8 +3,10 @@ import calls { Seen }
 import random
 import test_tabs { BrowserTab, css }
 import server/scenarios { TestClient, wait }
+import ./account { signed_in }
 import ./lots
 import ./main { play }
+import ./people { invited }
 import ./station {
   add_lot, add_variety, on_hand, pack, place, record_test, reweigh, technician, tick,
   weigh_and_pack, with_four_lots, with_moved_tick, with_one_lot,
@@ -201,6 +203,31 @@ test "each lot's weight is remembered by itself, and a reweighing that changes n
     ]
     tab.click("Save the weight")
     expect on_hand(tom)[..2] == [3_990, 4_990]
+  })
+}
+
+test "a technician's own reweighing doesn't stop their next, whether or not it changed the weight"
+    with test_tabs {
+  play(() => {
+    (tom, _, _, a1) = with_one_lot(5_000)
+    tab = tom.open_tab("/lots/{a1}")
+    for grams in [5_000, 4_990, 4_990, 4_980] {
+      save_weight(tab, grams)
+      expect on_hand(tom) == [grams] and stop_of(tab).is_empty()
+    }
+  })
+}
+
+test "a weight that was seen as a researcher counts once they're a technician" with test_tabs {
+  play(() => {
+    (tom, _, _, a1) = with_one_lot(5_000)
+    (bo, bo_id) = invited("bo")
+    tab = bo.open_tab("/lots/{a1}")
+    reweigh(tom, a1, 4_000)
+    signed_in("admin").send(Server.people.set_role(bo_id, :technician))
+    wait(1m)
+    save_weight(tab, 4_990)
+    expect on_hand(tom) == [4_000] and tab.has_text(css("dialog"), "from 5,000 g to 4,000 g")
   })
 }
 

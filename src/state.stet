@@ -4,6 +4,7 @@ import server/members
 import server/private_rows { Private }
 import server/saved_state
 import server/store
+import ../share/reweighing
 import ./line_rules
 import ./order { Order, OrderIndexes, Portion, Trial }
 import ./order_rules
@@ -43,9 +44,13 @@ pub fn State.variety(self, id: Str) -> Variety {
 
 pub fn State.lot(self, id: Str) -> Lot { @lots.get(id) else panic("a lot is never removed") }
 
-// This tells a weight that has changed and changed back from one that hasn't.
+// This tells a weight that has changed and changed back from one that hasn't. The page's
+// `Weight.reweighed` has to count in the same way.
 pub fn State.weight_change_count(self, lot_id: Str) -> Int {
-  @history.all_with_key(it => it.lot, lot_id).values().count(entry => entry.change != 0)
+  @history
+    .all_with_key(it => it.lot, lot_id)
+    .values()
+    .count(entry => reweighing.counts_as_change(entry.change))
 }
 
 // It has no blocks if the order has no plan.

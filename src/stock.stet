@@ -82,7 +82,7 @@ export mutation reweigh(
   }
 
   lot = access.lot(db, id)
-  message = reweighing.describe_change(seen.value, lot.grams)
+  message = reweighing.describe_stop(seen.value, lot.grams)
   seen.check_unchanged(lot.grams, message)
   if seen_change_count.value is not none {
     seen_change_count.check_unchanged(db.weight_change_count(id), message)

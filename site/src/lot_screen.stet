@@ -4,9 +4,10 @@ import locale
 import ../../src/account
 import ../../src/lots { HistoryLine, LotPage }
 import ../../src/seed { Event, Test }
+import ./edit_lot_dialog { EditLotDialog }
 import ./germination_chart { GerminationChart, tests_in }
 import ./layout { Shell }
-import ./lot_dialogs { EditLotDialog, ReweighButton }
+import ./reweigh_dialog { Reweighing }
 import ./test_dialog { TestDialog }
 import ./waiting_list { ShortageAlert, WaitingList }
 import ./wording
@@ -19,8 +20,6 @@ view LotScreen(id: Text) at "/lots/{id}" in Shell {
   live tests = tests_in(@lot.history)
   var shown: LotDialog? = none
 
-  task remember { lot_dialogs.note_weight(@lot) }
-
   <title>"Lot {@lot.details.code}"</title>
   <header>
     <hgroup>
@@ -29,7 +28,9 @@ view LotScreen(id: Text) at "/lots/{id}" in Shell {
     </hgroup>
     if @me.is_technician {
       <button class="ghost" on.click={@shown = :editing}>"Edit"</button>
-      <ReweighButton lot={@lot}/>
+    }
+    <Reweighing lot={@lot} may_reweigh={@me.is_technician}/>
+    if @me.is_technician {
       <button class="primary" on.click={@shown = :testing}>
         <Icon name={icons.flask_conical}/>"Enter a test"
       </button>

@@ -1,6 +1,6 @@
-// Where a technician corrects a lot's weight or its details.
+// Where a technician corrects a lot's weight. The lot is weighed before the dialog is opened, so
+// the server is sent the weight that its screen first showed, and stops them if that has changed.
 import calls { CallError, Seen }
-import editing { Draft }
 import widgets/dialog
 import ../../share/reweighing
 import ../../src/lots { LotPage }
@@ -9,26 +9,39 @@ import ../../src/stock
 import ./layout { DialogButtons, Field }
 import ./wording
 
+// `change_count` is the server's `State.weight_change_count` for the lot.
 data Weight { grams: Int, change_count: Int }
 
 fn weight_of(lot: LotPage) -> Weight {
   Weight { grams: lot.grams, change_count: lot.weight_change_count }
 }
 
-// Each lot's weight as its screen first showed it, or as of the last stop or reweighing, by its id.
-// `calls.deciding_on` wouldn't do, since it forgets a change at another screen or another save.
-var known: Map<Text, Weight> = Map()
-
-// The lot is weighed before the dialog is opened, so its screen calls this as it appears.
-pub fn note_weight(lot: LotPage) {
-  if not @known.has(lot.id) { @known[lot.id] = weight_of(lot) }
+// The weight that the server has once it has saved a reweighing that started from this one.
+fn Weight.reweighed(self, grams: Int) -> Weight {
+  Weight { grams, change_count: @change_count + Int(reweighing.counts_as_change(grams - @grams)) }
 }
 
-pub view ReweighButton(lot: LotPage) {
+// Each lot's weight as its screen first showed it, or as of the last stop or reweighing, by its id.
+// `calls.deciding_on` wouldn't do, since it forgets a change at another screen or another save.
+var seen_weights: Map<Text, Weight> = Map()
+
+// Remembers the lot's weight if this is the first sight of it, and returns the one that's
+// remembered.
+fn remember(lot: LotPage) -> Weight { @seen_weights.get_or_insert(lot.id, weight_of(lot)) }
+
+// A lot's screen draws this for everyone, since a researcher may be made a technician after they've
+// seen the lot.
+pub view Reweighing(lot: LotPage, may_reweigh: Bool) {
+  task remember_first_weight { _ = remember(lot) }
+
+  if may_reweigh { <ReweighButton lot={lot}/> }
+}
+
+view ReweighButton(lot: LotPage) {
   var is_open = false
 
   fn reweigh(grams: Grams, reason: Remark) {
-    (id, seen) = (copy lot.id, @known.get(lot.id) else panic("the screen has noted its lot"))
+    (id, seen) = (copy lot.id, remember(lot))
 
     // allow(unchecked-edit): This is the weight that they started from.
     (seen_grams, count) = (Seen.of(seen.grams), Seen.of(some(seen.change_count)))
@@ -37,12 +50,12 @@ pub view ReweighButton(lot: LotPage) {
 
       // They start afresh from the weight that they're told, which may be later than the refusal's.
       now = await Server.lots.one(id) catch _ { fail stop }
-      @known[id] = weight_of(now)
-      fail CallError { ..stop, message: reweighing.describe_change(seen.grams, now.grams) }
+      @seen_weights[id] = weight_of(now)
+      fail CallError { ..stop, message: reweighing.describe_stop(seen.grams, now.grams) }
     }
 
     // The screen won't do here, since it may have someone else's change by now.
-    @known[id] = Weight { grams, change_count: seen.change_count + Int(grams != seen.grams) }
+    @seen_weights[id] = seen.reweighed(grams)
     @is_open = false
   }
 
@@ -63,34 +76,4 @@ pub view ReweighButton(lot: LotPage) {
       </form>
     </dialog.Dialog>
   }
-}
-
-pub view EditLotDialog(lot: LotPage, on.close) {
-  var draft = Draft.of(lot.details)
-
-  <dialog.Dialog aria-label="Edit the lot" on.close={on.close()}>
-    <form
-      edits={edit @draft}
-      key={lot.id}
-      on.submit={
-        await Server.stock.update(lot.id, form)
-        await on.close()
-      }
-    >
-      <h2>"Edit the lot"</h2>
-      <div class="fields">
-        <Field label="Lot code" value={edit @draft.code} required/>
-        <Field label="Harvest year" value={edit @draft.harvest_year} inputmode="numeric" required/>
-        <Field
-          label="Seeds per gram"
-          value={edit @draft.seeds_per_gram}
-          inputmode="numeric"
-          required
-        />
-        <Field label="Shelf (optional)" value={edit @draft.shelf}/>
-      </div>
-      <label><input type="checkbox" checked={edit @draft.is_closed}/> "Closed to new orders"</label>
-      <DialogButtons accept="Save" on.cancel={on.close()}/>
-    </form>
-  </dialog.Dialog>
 }
