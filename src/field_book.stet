@@ -1,4 +1,4 @@
-// An order's field book, which is a spreadsheet with a line for each packet, in plot order.
+// An order's field book, which is a spreadsheet with a row for each packet, in plot order.
 import calls
 import csv
 import error

@@ -50,14 +50,14 @@ fn listed(db: State, supply: Supply, id: Str, lot: Lot) -> ListedLot {
   }
 }
 
-pub data HistoryLine { key id: Text, event: Event, change: Int, at: Moment, by: Text }
+pub data ShownEntry { key id: Text, event: Event, change: Int, at: Moment, by: Text }
 
 pub data OrderName { number: Int, trial: Text }
 
-// An open order in a lot's line. `name` is none for someone who may not see the order.
+// An open order in a lot's queue. `name` is none for someone who may not see the order.
 pub data Waiting { name: OrderName?, grams: Int?, fits: Bool }
 
-// The history has its newest line first. `ticked_grams` is none for someone who may not see it.
+// The history has its newest entry first. `ticked_grams` is none for someone who may not see it.
 pub data LotPage {
   id: Text,
   details: LotDetails,
@@ -69,7 +69,7 @@ pub data LotPage {
   ticked_grams: Int?,
   latest_test: Test,
   waiting: List<Waiting>,
-  history: List<HistoryLine>,
+  history: List<ShownEntry>,
 }
 
 export query one(user: User, db: State, id: Text) -> LotPage {
@@ -101,27 +101,27 @@ fn ticked_grams(db: State, id: Str, lot: Lot) -> Int {
   grams
 }
 
-// What the lot's line would be after a test with this result.
+// What the lot's queue would be after a test with this result.
 export query waiting_at(staff: Staff, db: State, id: Text, germination: Percent) -> List<Waiting> {
   quality = Quality { ..access.lot(db, id).quality(), germination }
   waiting_in(db, User.of_staff(staff), queue_at(db, id, quality))
 }
 
-fn waiting_in(db: State, user: User, line: Queue) -> List<Waiting> {
-  line.places.map(place => {
+fn waiting_in(db: State, user: User, queue: Queue) -> List<Waiting> {
+  queue.places.map(place => {
     number = place.need.order
     name = access.find_trial(db, user, number).map(trial => OrderName { number, trial: trial.name })
     Waiting { name, grams: place.need.grams, fits: place.fits }
   })
 }
 
-fn history_of(db: State, user: User, lot_id: Str) -> List<HistoryLine> {
+fn history_of(db: State, user: User, lot_id: Str) -> List<ShownEntry> {
   // Only a technician is told which order took seed from a lot.
-  claim every line in result { user.role >= 1 or line.event is not :packed(some(_)) }
+  claim every shown in result { user.role >= 1 or shown.event is not :packed(some(_)) }
 
   db.history.all_with_key(it => it.lot, lot_id).reversed().map(row => {
     entry = row.value()
     (event, by) = (access.shown_event(user, entry.event), account.name_of(db, entry.by))
-    HistoryLine { id: row.key(), event, change: entry.change, at: entry.at, by }
+    ShownEntry { id: row.key(), event, change: entry.change, at: entry.at, by }
   })
 }

@@ -91,7 +91,7 @@ test "a test that's older than the latest promises no change" with test_tabs {
   })
 }
 
-test "a researcher sees their place in a lot's line, but not whose the others are" with test_tabs {
+test "a researcher sees their place in a lot's queue, but not whose the others are" with test_tabs {
   play(() => {
     (tom, ann, apex, a1) = with_one_lot(1_000)
     bo = researcher("bo")

@@ -4,7 +4,7 @@
 // `germination` is in whole percent, and `day` is a day of February 2027.
 pub data ModelTest { day: Int, germination: Int }
 
-// `tests` is in the order that they were entered, and `line` has the open orders' numbers by turn.
+// `tests` is in the order that they were entered, and `queue` has the open orders' numbers by turn.
 pub data ModelLot {
   code: Text,
   variety: Text,
@@ -13,7 +13,7 @@ pub data ModelLot {
   tests: List<ModelTest>,
   seeds_per_gram: Int = 500,
   is_closed: Bool = false,
-  line: List<Int> = [],
+  queue: List<Int> = [],
 }
 
 // `count` packets of `grams` each, from the lot at that index.
@@ -78,11 +78,11 @@ pub fn Model.need(self, lot: Int, number: Int) -> Int? {
 
 // Those that are ticked off from the lot are served first, and then the others, each by turn.
 pub fn Model.serving_order(self, lot: Int) -> List<Int> {
-  ticked = @lots[lot].line.filter(number => {
+  ticked = @lots[lot].queue.filter(number => {
     @order(number).portions.any(it => it.lot == lot and it.ticked?.lot == lot)
   })
 
-  ticked + @lots[lot].line.filter(number => not ticked.has(number))
+  ticked + @lots[lot].queue.filter(number => not ticked.has(number))
 }
 
 // The orders that fit on a lot, and the grams that they leave.
@@ -118,7 +118,7 @@ pub fn Model.ticked_grams(self, lot: Int) -> Int {
 
 fn Model.can_fill(self, lot: Int, number: Int, count: Int) -> Bool {
   grams = count * (@lots[lot].packet_grams() else return false)
-  if not @lots[lot].line.has(number) { return grams <= @free(lot) }
+  if not @lots[lot].queue.has(number) { return grams <= @free(lot) }
 
   // What's left on a short lot is kept for the orders that are short.
   left = @served(lot).1
@@ -131,16 +131,16 @@ pub fn Model.best_lot(self, number: Int, variety: Str, count: Int) -> Int? {
   able = List
     .filled_by(@lots.size, lot => Int(lot))
     .filter(lot => @lots[lot].variety == variety and @can_fill(lot, number, count))
-  if able.first_where(lot => @lots[lot].line.has(number)) is some(own) { return own }
+  if able.first_where(lot => @lots[lot].queue.has(number)) is some(own) { return own }
   able.min_by(lot => (@lots[lot].harvest_year, -@lots[lot].germination(), @lots[lot].code[..]))
 }
 
-// Saves an order, which leaves the lines that it's no longer in, and joins new ones at the back.
+// Saves an order, which leaves the queues that it's no longer in, and joins new ones at the back.
 fn Model.save(edit self, number: Int, take order: ModelOrder) {
   for index, edit lot in @lots {
     is_waiting = order.status is :open and order.portions.any(it => it.lot == index)
-    if not is_waiting { lot.line.retain(other => other != number) }
-    if is_waiting and not lot.line.has(number) { lot.line.push(number) }
+    if not is_waiting { lot.queue.retain(other => other != number) }
+    if is_waiting and not lot.queue.has(number) { lot.queue.push(number) }
   }
 
   if number > @orders.size { @orders.push(order) } else { @orders[number - 1] = order }

@@ -12,7 +12,7 @@ pub type PlotList = List<Plots>
   where 1 <= it.size <= 20, "Give each variety from 1 to 20 kinds of plot."
 
 // All that an order wants of one variety, and the one lot that it comes from. `turn` is its place
-// in that lot's line, and sorts after those of the orders that came earlier. Its weights aren't
+// in that lot's queue, and sorts after those of the orders that came earlier. Its weights aren't
 // saved, since an open order always gets those from the lot's latest test. `weighed` is what a
 // technician had on the scale when they ticked it off, and `has_changed_since_tick` says that its
 // lot or packets have changed since then, even if they've changed back.

@@ -179,7 +179,7 @@ spec fn can_be_had(db: State, supply: Supply, number: Int, item: Item) -> Bool {
 }
 
 // Finds a lot for each item, and fails if any of them has none. `earlier` is what the order had
-// before, and `turn` is the place in line for whatever is new to its lot.
+// before, and `turn` is the place in the queue for whatever is new to its lot.
 fn portions_for(
   db: State,
   supply: Supply,

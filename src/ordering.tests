@@ -97,7 +97,7 @@ test "an order is placed once, even if it's sent again after the server is kille
   })
 }
 
-test "an order goes to the back of the line, even if the server's clock has been put back" {
+test "an order goes to the back of the queue, even if the server's clock has been put back" {
   play(() => {
     (tom, ann, apex, a1) = with_one_lot(1_000)
     _ = place(ann, apex, 1)

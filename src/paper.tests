@@ -152,7 +152,7 @@ test "another researcher is refused the map and the labels, as for an order that
 
 // ## The field book
 
-test "the field book has a line for each packet, and their seed once the order is packed"
+test "the field book has a row for each packet, and their seed once the order is packed"
     with test_tabs {
   play(() => {
     (tom, ann, apex, a1) = with_two_rates()

@@ -60,9 +60,9 @@ fn compare_walks(a: State, b: State, user: User, number: Int) {
     identical(access.order_numbers(a, user), access.order_numbers(b, user))
   }
 
-  (lines_a, lines_b) = (Supply(a), Supply(b))
-  prove if is_hidden { identical(lines_a, lines_b) } by {
-    supply.demand_decides_the_supply(a, b, lines_a, lines_b)
+  (supply_a, supply_b) = (Supply(a), Supply(b))
+  prove if is_hidden { identical(supply_a, supply_b) } by {
+    supply.demand_decides_the_supply(a, b, supply_a, supply_b)
   }
 
   (own_a, own_b) = (access.order_numbers(a, user), access.order_numbers(b, user))

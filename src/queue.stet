@@ -16,7 +16,7 @@ pub fn Place.held(self) -> Int {
 // `left` is the seed that no order holds.
 pub data Queue { places: List<Place>, left: Int }
 
-// Whether this is `stock` grams, shared out from the front of the line to the back.
+// Whether this is `stock` grams, shared out from the front of the queue to the back.
 pub spec fn Queue.shares_out(self, stock: Int) -> Bool {
   // No gram is promised twice.
   adds_up = @left >= 0 and @places.sum(place => place.held()) + @left == stock

@@ -67,7 +67,7 @@ pub type Event =
   | recounted(seeds_per_gram: SeedsPerGram)
   | packed(order: Int?)  // The number is always saved, but only shown to technicians.
 
-// A line in a lot's history. `change` is in grams, and `by` is a user's id.
+// One event in a lot's history. `change` is in grams, and `by` is a user's id.
 pub data Entry { lot_id: Text, event: Event, change: Int, at: Moment, by: Text }
 
 pub data EntryIndexes { lot: store.Index<Text> }

@@ -12,8 +12,8 @@ import ./supply { Supply }
 // today's weights, if those have changed back.
 pub type Tick = unweighed | weighed | outdated(lot_code: Text, weighed: Batch)
 
-// `packets` and `numbers` go with `plots`, item for item. `packets` is none if the lot's seed is
-// dead, and both it and `quality` are none for a canceled order.
+// One variety of an order. `packets` and `numbers` go with `plots`, item for item. `packets` is
+// none if the lot's seed is dead, and both it and `quality` are none for a canceled order.
 pub data Line {
   key variety_id: Text,
   variety: Text,

@@ -30,10 +30,10 @@ pub fn find(
     result?.other_lot?.lot_id != portion.lot_id
   }
 
-  line = supply.of_lot(portion.lot_id)
-  if line.fits(number) { return none }
+  queue = supply.of_lot(portion.lot_id)
+  if queue.fits(number) { return none }
   other_lot = supply.choose(db, variety_id, number, portion.plots)
-  Shortage { room: line.room_for(number), other_lot }
+  Shortage { room: queue.room_for(number), other_lot }
 }
 
 // Moves all of a variety's packets. `lot_id` is the lot that the person was offered, and is only

@@ -48,7 +48,7 @@ test "with no lot that has enough, the screen says what else can be done" with t
   })
 }
 
-test "an order that moves goes to the back of the new lot's line" {
+test "an order that moves goes to the back of the new lot's queue" {
   play(() => {
     (tom, ann, apex, _) = with_short_order()
     a2 = add_lot(tom, apex, "A2", 450)

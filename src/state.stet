@@ -5,11 +5,11 @@ import server/private_rows { Private }
 import server/saved_state
 import server/store
 import ../share/reweighing
-import ./line_rules
 import ./order { Order, OrderIndexes, Portion, Trial }
 import ./order_rules
 import ./plan { Plan }
 import ./plan_rules
+import ./queue_rules
 import ./roles
 import ./roles { Role }
 import ./seed { Entry, EntryIndexes, Lot, LotIndexes, Test, Variety, VarietyIndexes }
@@ -383,31 +383,31 @@ fn guard_plans(before: State, after: State, edit tx: saved_state.Tx) {
 // ## Each lot's queue
 
 fn guard_queues(before: State, after: State, edit tx: saved_state.Tx) {
-  keeps_turns = line_rules.keep_their_turns(before, after)
+  keeps_turns = queue_rules.keep_their_turns(before, after)
   tx.guard_rule("an order keeps its turn for as long as it stays on a lot", keeps_turns)
   if not tx.skips_proof {
     proved require if before.is_valid() { keeps_turns }
   }
 
-  if not line_rules.asks_for_seed(before, after) { return }
+  if not queue_rules.asks_for_seed(before, after) { return }
   (was, now) = (Supply(before), Supply(after))
 
   // These three aren't proved. The first and the last are about the queues after the change, which
   // queue.stet only proves of one queue by itself. The second rests on new ids sorting last.
   tx.guard_rule(
     "an order only goes on a lot that has room for it",
-    line_rules.only_ask_for_what_fits(before, after, now),
+    queue_rules.only_ask_for_what_fits(before, after, now),
   )
   tx.guard_rule(
     "an order that's new to a lot goes to the back of its line",
-    line_rules.join_at_the_back(before, after),
+    queue_rules.join_at_the_back(before, after),
   )
   tx.guard_rule(
     "an order that joins a lot, or grows there, leaves no other short on it",
-    line_rules.leave_nobody_short(before, after, was, now),
+    queue_rules.leave_nobody_short(before, after, was, now),
   )
 
-  is_unheld = line_rules.only_take_unheld_seed(before, after, was)
+  is_unheld = queue_rules.only_take_unheld_seed(before, after, was)
   tx.guard_rule("an order only takes seed that's free for it", is_unheld)
   if not tx.skips_proof {
     proved require if before.is_valid() { is_unheld }

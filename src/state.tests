@@ -514,7 +514,7 @@ test "a lot that's short or closed takes no new order" {
 }
 
 // In these tests, an order's turn is its owner's name.
-test "an order that's new to a lot goes to the back of its line" {
+test "an order that's new to a lot goes to the back of its queue" {
   expect broken_rule("al", db => db.orders.put(2, order_for("al", 1))).contains("to the back")
 }
 

@@ -1,4 +1,4 @@
-// Every lot's line of open orders. It's worked out afresh for each call and never saved, so it
+// Every lot's queue of open orders. It's worked out afresh for each call and never saved, so it
 // can't fall behind a test.
 import ../share/choice
 import ../share/choice { Offer }
@@ -12,11 +12,11 @@ import ./waiting
 
 pub type Supply { queues: Map<Text, Queue> }
 
-// Whether this has the right line for every lot.
+// Whether this has the right queue for every lot.
 pub spec fn Supply.is_of(self, db: State) -> Bool {
   every lot_id: Text {
     if db.lots.row(lot_id) is not none {
-      @queues.get(lot_id) is some(line) and waiting.is_line(db, lot_id, line)
+      @queues.get(lot_id) is some(queue) and waiting.is_queue(db, lot_id, queue)
     }
   }
 }
@@ -38,24 +38,24 @@ pub fn Supply.new(db: State) -> Supply {
     invariant queues.size == done and every i in 0..done { queues.entry_list()[i].key == lots[i].0 }
     invariant every i in 0..done {
       if db.is_valid() {
-        queues.get(lots[i].0) is some(line) and waiting.is_line(db, lots[i].0, line)
+        queues.get(lots[i].0) is some(queue) and waiting.is_queue(db, lots[i].0, queue)
       }
     }
 
-    queues[lot_id] = line_up(db, lot_id, by_lot.get(lot_id) else [], lot.quality())
+    queues[lot_id] = queue_up(db, lot_id, by_lot.get(lot_id) else [], lot.quality())
   }
 
   Supply { queues }
 }
 
-// A lot's line as it would be if its seed were of this quality.
+// A lot's queue as it would be if its seed were of this quality.
 pub fn queue_at(db: State, lot_id: Str, quality: Quality) -> Queue {
-  claim if db.is_valid() { waiting.is_line_at(db, lot_id, quality, result) }
+  claim if db.is_valid() { waiting.is_queue_at(db, lot_id, quality, result) }
 
-  line_up(db, lot_id, open_portions(db).get(lot_id) else [], quality)
+  queue_up(db, lot_id, open_portions(db).get(lot_id) else [], quality)
 }
 
-// ## Gathering the lines
+// ## Gathering the queues
 
 data OpenPortion { order: Int, portion: Portion }
 
@@ -142,8 +142,8 @@ fn add_portions(edit by_lot: Map<Text, List<OpenPortion>>, db: State, number: In
   }
 }
 
-fn line_up(db: State, lot_id: Str, found: [OpenPortion], quality: Quality) -> Queue {
-  claim if are_all_for(db, lot_id, found) { waiting.is_line_at(db, lot_id, quality, result) }
+fn queue_up(db: State, lot_id: Str, found: [OpenPortion], quality: Quality) -> Queue {
+  claim if are_all_for(db, lot_id, found) { waiting.is_queue_at(db, lot_id, quality, result) }
 
   needs = in_serving_order(db, lot_id, found)
     .map(it => Need { order: it.order, grams: packets.grams_needed(it.portion.plots, quality) })
@@ -173,9 +173,9 @@ pub fn Supply.of_lot(self, lot_id: Str) -> read Queue {
 
 // How many grams of a lot a new order could use.
 pub spec fn Supply.free_in(self, lot_id: Str, lot: Lot) -> Int {
-  line = @queues.get(lot_id) else return 0
+  queue = @queues.get(lot_id) else return 0
   is_usable = not lot.details.is_closed and lot.latest_test.germination.units > 0
-  if is_usable and every place in line.places { place.fits } { line.left } else { 0 }
+  if is_usable and every place in queue.places { place.fits } { queue.left } else { 0 }
 }
 
 pub fn Supply.free(self, lot_id: Str, lot: Lot) -> Int {
@@ -198,27 +198,28 @@ pub fn Supply.can_fill(self, number: Int, order: Order) -> Bool {
 
 // A closed lot only serves the orders that it has.
 spec fn Supply.is_open_to(self, db: State, lot_id: Str, number: Int) -> Bool {
-  (some(lot), some(line)) = (db.lots.row(lot_id), @queues.get(lot_id)) else return false
-  line.place_of(number) is not none or not lot.details.is_closed
+  (some(lot), some(queue)) = (db.lots.row(lot_id), @queues.get(lot_id)) else return false
+  queue.place_of(number) is not none or not lot.details.is_closed
 }
 
 // Whether the order `number` may have these plots from a lot.
 pub spec fn Supply.has_room(self, db: State, lot_id: Str, number: Int, plots: [Plots]) -> Bool {
-  (some(lot), some(line)) = (db.lots.row(lot_id), @queues.get(lot_id)) else return false
+  (some(lot), some(queue)) = (db.lots.row(lot_id), @queues.get(lot_id)) else return false
   grams = packets.weight_of(plots, lot.quality()) else return false
-  @is_open_to(db, lot_id, number) and grams <= line.room_for(number)
+  @is_open_to(db, lot_id, number) and grams <= queue.room_for(number)
 }
 
 // Whether an offer tells the truth about its lot.
 spec fn Supply.bears_out(self, db: State, number: Int, offer: Offer) -> Bool {
   opaque
 
-  (some(lot), some(line)) = (db.lots.row(offer.lot_id), @queues.get(offer.lot_id)) else return false
+  (some(lot), some(queue)) =
+    (db.lots.row(offer.lot_id), @queues.get(offer.lot_id)) else return false
   @is_open_to(db, offer.lot_id, number)
     and offer.quality == lot.quality()
     and offer.harvest_year == lot.details.harvest_year
-    and offer.room == line.room_for(number)
-    and offer.is_current == (line.place_of(number) is not none)
+    and offer.room == queue.room_for(number)
+    and offer.is_current == (queue.place_of(number) is not none)
 }
 
 // The lots of a variety that the order `number` could use, in the order of their codes.
@@ -245,15 +246,15 @@ pub fn Supply.offers(self, db: State, variety_id: Str, number: Int) -> List<Offe
       }
     }
 
-    (lot, line) = (row.value(), @of_lot(row.key()))
-    is_current = line.place_of(number) is not none
+    (lot, queue) = (row.value(), @of_lot(row.key()))
+    is_current = queue.place_of(number) is not none
     if lot.details.is_closed and not is_current { continue }
     offers.push(Offer {
       lot_id: row.key(),
       code: lot.details.code,
       harvest_year: lot.details.harvest_year,
       quality: lot.quality(),
-      room: line.room_for(number),
+      room: queue.room_for(number),
       is_current,
     })
   }
@@ -290,7 +291,7 @@ pub fn Supply.choose(self, db: State, variety_id: Str, number: Int, plots: [Plot
 
 // ## For privacy.stet
 
-// The lines tell nothing about the orders but their turns, how much seed they need, and whether
+// The queues tell nothing about the orders but their turns, how much seed they need, and whether
 // they're ticked off from their lots.
 pub proof fn demand_decides_the_supply(a: State, b: State, of_a: Supply, of_b: Supply) {
   require identical(a.lots, b.lots) and every lot_id: Text { waiting.is_same_demand(a, b, lot_id) }
@@ -301,7 +302,13 @@ pub proof fn demand_decides_the_supply(a: State, b: State, of_a: Supply, of_b: S
   prove every i, entry in of_a.queues.entry_list() {
     identical(entry, of_b.queues.entry_list()[i])
   } by {
-    waiting.demand_decides_the_line(a, b, entry.key, entry.value, of_b.queues.entry_list()[i].value)
+    waiting.demand_decides_the_queue(
+      a,
+      b,
+      entry.key,
+      entry.value,
+      of_b.queues.entry_list()[i].value,
+    )
   }
 
   prove identical(of_a.queues.entry_list(), of_b.queues.entry_list())

@@ -1,5 +1,6 @@
-// What a lot's line has to be, in terms of the saved rows alone. None of this runs. supply.stet
-// works the lines out, and is proved against it, so don't have either one call the other's helpers.
+// What a lot's queue has to be, in terms of the saved rows alone. None of this runs. supply.stet
+// works the queues out, and is proved against it, so don't have either one call the other's
+// helpers.
 import ../share/packets
 import ../share/packets { Quality }
 import ./order { Portion }
@@ -29,44 +30,44 @@ pub spec fn is_ahead(db: State, lot_id: Str, first: Int, second: Int) -> Bool {
 }
 
 // Each place is for an order that's waiting, and needs what its packets weigh at this quality.
-pub spec fn has_right_needs(db: State, lot_id: Str, quality: Quality, line: Queue) -> Bool {
-  every place in line.places {
+pub spec fn has_right_needs(db: State, lot_id: Str, quality: Quality, queue: Queue) -> Bool {
+  every place in queue.places {
     portion_on(db, lot_id, place.need.order) is some(portion)
       and place.need.grams == packets.weight_of(portion.plots, quality)
   }
 }
 
-pub spec fn has_everyone(db: State, lot_id: Str, line: Queue) -> Bool {
+pub spec fn has_everyone(db: State, lot_id: Str, queue: Queue) -> Bool {
   every number: Int {
     if portion_on(db, lot_id, number) is not none {
-      any place in line.places { place.need.order == number }
+      any place in queue.places { place.need.order == number }
     }
   }
 }
 
 // An order isn't ahead of itself, so this also says that none comes twice.
-pub spec fn is_in_turn(db: State, lot_id: Str, line: Queue) -> Bool {
-  every j in 0..line.places.size {
+pub spec fn is_in_turn(db: State, lot_id: Str, queue: Queue) -> Bool {
+  every j in 0..queue.places.size {
     every i in 0..j {
-      is_ahead(db, lot_id, line.places[i].need.order, line.places[j].need.order)
+      is_ahead(db, lot_id, queue.places[i].need.order, queue.places[j].need.order)
     }
   }
 }
 
-// Whether this is the lot's line, supposing that its seed is of this quality.
-pub spec fn is_line_at(db: State, lot_id: Str, quality: Quality, line: Queue) -> Bool {
+// Whether this is the lot's queue, supposing that its seed is of this quality.
+pub spec fn is_queue_at(db: State, lot_id: Str, quality: Quality, queue: Queue) -> Bool {
   opaque
 
   db.lots.row(lot_id) is some(lot)
-    and has_right_needs(db, lot_id, quality, line)
-    and has_everyone(db, lot_id, line)
-    and is_in_turn(db, lot_id, line)
-    and line.shares_out(lot.grams)
+    and has_right_needs(db, lot_id, quality, queue)
+    and has_everyone(db, lot_id, queue)
+    and is_in_turn(db, lot_id, queue)
+    and queue.shares_out(lot.grams)
 }
 
-// Whether this is the lot's line at its latest test.
-pub spec fn is_line(db: State, lot_id: Str, line: Queue) -> Bool {
-  db.lots.row(lot_id) is some(lot) and is_line_at(db, lot_id, lot.quality(), line)
+// Whether this is the lot's queue at its latest test.
+pub spec fn is_queue(db: State, lot_id: Str, queue: Queue) -> Bool {
+  db.lots.row(lot_id) is some(lot) and is_queue_at(db, lot_id, lot.quality(), queue)
 }
 
 // ## Weighed-out seed stays with its order
@@ -90,11 +91,11 @@ pub proof fn unticked_orders_take_nothing(
   number: Int,
 ) {
   require identical(a.lots.row(lot_id), b.lots.row(lot_id)) and has_same_ticked(a, b, lot_id)
-  require is_line(a, lot_id, in_a) and is_line(b, lot_id, in_b)
+  require is_queue(a, lot_id, in_a) and is_queue(b, lot_id, in_b)
   require is_ticked_from(a, lot_id, number)
   claim in_a.fits(number) == in_b.fits(number)
 
-  // Both lines begin with the same ticked orders, and what's behind those makes no difference.
+  // Both queues begin with the same ticked orders, and what's behind those makes no difference.
   (front_a, front_b) = (ticked_front(a, lot_id, in_a), ticked_front(b, lot_id, in_b))
   ticked_orders_come_first(a, lot_id, in_a)
   ticked_orders_come_first(b, lot_id, in_b)
@@ -117,20 +118,20 @@ pub proof fn unticked_orders_take_nothing(
   queue.later_orders_change_nothing(a.lots.row(lot_id)?.grams else 0, in_a, in_b, front_a.size)
 }
 
-// The orders in a line, up to the first that isn't ticked off from its lot.
-spec fn ticked_front(db: State, lot_id: Str, line: Queue) -> [Int] {
-  numbers = numbers_in(line)
+// The orders in a queue, up to the first that isn't ticked off from its lot.
+spec fn ticked_front(db: State, lot_id: Str, queue: Queue) -> [Int] {
+  numbers = numbers_in(queue)
   numbers[..numbers.find_where(number => not is_ticked_from(db, lot_id, number)) else numbers.size]
 }
 
-proof fn ticked_orders_come_first(db: State, lot_id: Str, line: Queue) {
-  require is_line(db, lot_id, line)
+proof fn ticked_orders_come_first(db: State, lot_id: Str, queue: Queue) {
+  require is_queue(db, lot_id, queue)
   claim every number: Int {
-    ticked_front(db, lot_id, line).has(number) == is_ticked_from(db, lot_id, number)
+    ticked_front(db, lot_id, queue).has(number) == is_ticked_from(db, lot_id, number)
   }
 }
 
-// ## The rows decide the line
+// ## The rows decide the queue
 
 // Whether the same orders are waiting for a lot in both, with the same turns, for as many grams,
 // and the same ones are ticked off from it.
@@ -152,12 +153,12 @@ spec fn demand(db: State, lot_id: Str, number: Int) -> Demand? {
   }
 }
 
-spec fn numbers_in(line: Queue) -> [Int] { line.places.map(place => place.need.order) }
+spec fn numbers_in(queue: Queue) -> [Int] { queue.places.map(place => place.need.order) }
 
-// So a line tells nothing else about the orders that are in it.
-pub proof fn demand_decides_the_line(a: State, b: State, lot_id: Str, in_a: Queue, in_b: Queue) {
+// So a queue tells nothing else about the orders that are in it.
+pub proof fn demand_decides_the_queue(a: State, b: State, lot_id: Str, in_a: Queue, in_b: Queue) {
   require identical(a.lots.row(lot_id), b.lots.row(lot_id)) and is_same_demand(a, b, lot_id)
-  require is_line(a, lot_id, in_a) and is_line(b, lot_id, in_b)
+  require is_queue(a, lot_id, in_a) and is_queue(b, lot_id, in_b)
   claim identical(in_a, in_b)
 
   same_orders(a, b, lot_id, in_a, in_b)
@@ -174,7 +175,7 @@ pub proof fn demand_decides_the_line(a: State, b: State, lot_id: Str, in_a: Queu
 
 proof fn same_orders(a: State, b: State, lot_id: Str, in_a: Queue, in_b: Queue) {
   require is_same_demand(a, b, lot_id)
-  require is_line(a, lot_id, in_a) and is_line(b, lot_id, in_b)
+  require is_queue(a, lot_id, in_a) and is_queue(b, lot_id, in_b)
   claim identical(numbers_in(in_a), numbers_in(in_b))
 
   prove every number: Int {

@@ -1,7 +1,7 @@
 // How a lot's germination has fallen over its tests.
 import locale
 import time
-import ../../src/lots { HistoryLine }
+import ../../src/lots { ShownEntry }
 import ../../src/seed { Test }
 import ./wording
 
@@ -12,10 +12,10 @@ const bottom = 115
 
 // Returns the tests that count, oldest first. The history has its newest entry first, so of two
 // tests on one day this keeps the correction.
-pub fn tests_in(history: [HistoryLine]) -> List<Test> {
+pub fn tests_in(history: [ShownEntry]) -> List<Test> {
   var tests = List<Test>()
-  for line in history {
-    :tested(entered) = line.event else continue
+  for entry in history {
+    :tested(entered) = entry.event else continue
     if not tests.any(kept => kept.tested_on == entered.tested_on) { tests.push(entered) }
   }
 

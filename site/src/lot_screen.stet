@@ -2,7 +2,7 @@
 import icons { Icon }
 import locale
 import ../../src/account
-import ../../src/lots { HistoryLine, LotPage }
+import ../../src/lots { ShownEntry, LotPage }
 import ../../src/seed { Event, Test }
 import ./edit_lot_dialog { EditLotDialog }
 import ./germination_chart { GerminationChart, tests_in }
@@ -51,7 +51,7 @@ view LotScreen(id: Text) at "/lots/{id}" in Shell {
   <section>
     <h2>"History"</h2>
     <ul class="list history">
-      for line in @lot.history { <HistoryRow line={line}/> }
+      for entry in @lot.history { <HistoryRow entry={entry}/> }
     </ul>
   </section>
   match @shown {
@@ -79,14 +79,14 @@ view LotFigures(lot: LotPage) {
   </dl>
 }
 
-view HistoryRow(line: HistoryLine) {
+view HistoryRow(entry: ShownEntry) {
   <li>
     <div>
-      <span class="what">{describe_event(line.event)}</span>
-      <small>"{locale.moment_date(line.at)} · {line.by}"</small>
+      <span class="what">{describe_event(entry.event)}</span>
+      <small>"{locale.moment_date(entry.at)} · {entry.by}"</small>
     </div>
-    if line.change != 0 {
-      <span class="number change">{wording.signed_grams(line.change)}</span>
+    if entry.change != 0 {
+      <span class="number change">{wording.signed_grams(entry.change)}</span>
     }
   </li>
 }

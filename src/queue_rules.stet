@@ -1,5 +1,5 @@
-// What `State.rules` asks of an order that takes a place in a lot's line, or changes the one that
-// it has. `was` is the lines before the change, and `now` is the lines after it.
+// What `State.rules` asks of an order that takes a place in a lot's queue, or changes the one that
+// it has. `was` is the queues before the change, and `now` is the queues after it.
 import ../share/packets
 import ./order { Portion }
 import ./state { State }
@@ -18,7 +18,7 @@ fn all_requests(before: State, after: State, rule: fn(Int, Portion?, Portion) ->
   })
 }
 
-// The lines take some working out, and most changes can do without them.
+// The queues take some working out, and most changes can do without them.
 pub fn asks_for_seed(before: State, after: State) -> Bool {
   not all_requests(before, after, (_, _, _) => false)
 }
@@ -40,11 +40,11 @@ fn is_free_for(db: State, supply: Supply, number: Int, portion: Portion) -> Bool
 
   lot = db.lots.get(portion.lot_id) else return false
   grams = packets.grams_needed(portion.plots, lot.quality()) else return false
-  line = supply.of_lot(portion.lot_id)
-  match line.place_of(number) {
-    some(own) if own.fits and line.is_short() => grams <= own.held()
-    some(own) => grams <= own.held() + line.left
-    none => grams <= line.left and not line.is_short() and not lot.details.is_closed
+  queue = supply.of_lot(portion.lot_id)
+  match queue.place_of(number) {
+    some(own) if own.fits and queue.is_short() => grams <= own.held()
+    some(own) => grams <= own.held() + queue.left
+    none => grams <= queue.left and not queue.is_short() and not lot.details.is_closed
   }
 }
 
@@ -53,10 +53,10 @@ fn is_free_for(db: State, supply: Supply, number: Int, portion: Portion) -> Bool
 // a lot that it leaves, which isn't looked at.
 pub fn leave_nobody_short(before: State, after: State, was: Supply, now: Supply) -> Bool {
   all_requests(before, after, (number, _, portion) => {
-    (old_line, new_line) = (was.of_lot(portion.lot_id), now.of_lot(portion.lot_id))
+    (old_queue, new_queue) = (was.of_lot(portion.lot_id), now.of_lot(portion.lot_id))
     has_shrunk =
-      (new_line.place_of(number)?.held() else 0) < (old_line.place_of(number)?.held() else 0)
-    has_shrunk or new_line.places.all(place => place.fits or not old_line.fits(place.need.order))
+      (new_queue.place_of(number)?.held() else 0) < (old_queue.place_of(number)?.held() else 0)
+    has_shrunk or new_queue.places.all(place => place.fits or not old_queue.fits(place.need.order))
   })
 }
 
