@@ -40,7 +40,7 @@ fn write(order: OrderPage, draw: Int) -> csv.Writer {
   for packet in blocks.packets_by_plot(order.lines.map(line => line.numbers)) {
     line = order.lines[packet.line]
     plots = line.plots[packet.row]
-    place: List<Text> = ["{draw}", "{packet.number}", "{blocks.block_number(packet.number)}"]
+    place: List<Text> = ["{draw}", "{packet.plot}", "{blocks.block_number(packet.plot)}"]
     sown: List<Text> = [line.variety, "{plots.length}", "{plots.width}", "{plots.rate}"]
     book.write_row(place + sown + seed_cells(order, line, packet.row))
   }

@@ -5,7 +5,7 @@ import codec
 import random { Rng }
 import server/backend { Tx, User }
 import ../share/blocks
-import ../share/blocks { BlockCount, Entry }
+import ../share/blocks { BlockCount, NamedPlots }
 import ./access
 import ./order { Order, Portion }
 import ./orders
@@ -156,8 +156,9 @@ pub fn follow_change(
 fn check_blocks(db: State, portions: Map<Text, Portion>, block_count: BlockCount) {
   claim if succeeds { plan_rules.do_divide(portions, block_count) }
 
-  entries = portions.map((id, portion) => Entry { name: db.variety(id).name, plots: portion.plots })
-  if blocks.misfit(entries, block_count) is some(reason) { fail calls.invalid(reason) }
+  varieties =
+    portions.map((id, portion) => NamedPlots { name: db.variety(id).name, plots: portion.plots })
+  if blocks.misfit(varieties, block_count) is some(reason) { fail calls.invalid(reason) }
 }
 
 // The last 16 digits of an id are random. With those for a seed, and not the Random port,

@@ -3,7 +3,6 @@ import icons { Icon }
 import locale
 import extra/data_table/pagination { Pagination }
 import ../../share/blocks
-import ../../share/blocks { Packet }
 import ../../src/orders { PlanOutline, Summary }
 import ../../src/sheet { Line }
 import ./layout { Shell }
@@ -18,6 +17,13 @@ table Sorting | label: Str {
   plot        | "By plot, for sowing"
 }
 
+// What tells a packet from the others. Without a plan, those of each kind of plot are counted
+// from 1.
+type Mark = plot(number: Int) | counted(position: Int)
+
+// It's for the kind of plot that's `row` of the order's `line`.
+data Label { line: Size, row: Size, mark: Mark }
+
 view LabelsScreen(
   number: Int,
   edit page: Int = 1,
@@ -28,7 +34,7 @@ view LabelsScreen(
   live shown_page = @page.clamp(1, max(1, @page_count))
   live skipped = (@shown_page - 1) * labels_per_page
   live labels = if @order.plan is none {
-    labels_from(@order.lines, @skipped)
+    counted_labels_from(@order.lines, @skipped)
   } else {
     plot_labels_from(@order.lines, @sort, @skipped)
   }
@@ -78,15 +84,14 @@ view LabelsScreen(
   }
 }
 
-// Returns a page of labels, after leaving out the first `skipped`. Without a plan, the packets for
-// each kind of plot are numbered from 1.
-fn labels_from(lines: [Line], skipped: Int) -> List<Packet> {
-  var labels = List<Packet>(), to_skip = skipped
+// These two return a page of labels, after leaving out the first `skipped`.
+fn counted_labels_from(lines: [Line], skipped: Int) -> List<Label> {
+  var labels = List<Label>(), to_skip = skipped
   for i, line in lines {
     for row, plots in line.plots {
-      for number in to_skip + 1..=plots.count {
+      for position in to_skip + 1..=plots.count {
         if labels.size == labels_per_page { return labels }
-        labels.push(Packet { line: i, row, number })
+        labels.push(Label { line: i, row, mark: :counted(position) })
       }
 
       to_skip = max(0, to_skip - plots.count)
@@ -96,7 +101,7 @@ fn labels_from(lines: [Line], skipped: Int) -> List<Packet> {
   labels
 }
 
-fn plot_labels_from(lines: [Line], sort: Sorting, skipped: Int) -> List<Packet> {
+fn plot_labels_from(lines: [Line], sort: Sorting, skipped: Int) -> List<Label> {
   numbers = lines.map(line => line.numbers)
   all = if sort is :plot {
     blocks.packets_by_plot(numbers)
@@ -104,10 +109,14 @@ fn plot_labels_from(lines: [Line], sort: Sorting, skipped: Int) -> List<Packet> 
     blocks.packets_by_variety(numbers)
   }
 
-  all[skipped..min(all.size, skipped + labels_per_page)]
+  all[skipped..min(all.size, skipped + labels_per_page)].map(packet => Label {
+    line: packet.line,
+    row: packet.row,
+    mark: :plot(packet.plot),
+  })
 }
 
-view PacketLabel(order: Summary, plan: PlanOutline?, line: Line, label: Packet) {
+view PacketLabel(order: Summary, plan: PlanOutline?, line: Line, label: Label) {
   live plots = line.plots[label.row]
   live grams = if order.stage is :packed { line.packets?.get(label.row)?.grams } else { none }
   live lot = if @grams is none { "________" } else { line.lot_code }
@@ -117,12 +126,11 @@ view PacketLabel(order: Summary, plan: PlanOutline?, line: Line, label: Packet) 
       <strong>{line.variety}</strong>
       <strong class="end">{@grams.map(weight => wording.grams(weight)) else "____ g"}</strong>
     </p>
-    if plan is some(drawn) {
-      <p>"Plot " <strong class="plot-number">"{label.number}"</strong></p>
-      <p>"{wording.edition(drawn)} · Lot {@lot}"</p>
-    } else {
-      <p>"Packet {label.number} of {@plots.count} · Lot {@lot}"</p>
+    match label.mark {
+      :plot(number) => <p>"Plot " <strong class="plot-number">"{number}"</strong></p>
+      :counted(position) => <p>"Packet {position} of {@plots.count} · Lot {@lot}"</p>
     }
+    if plan is some(drawn) { <p>"{wording.edition(drawn)} · Lot {@lot}"</p> }
     <small>{wording.plots(@plots)}</small>
     <small>"No. {order.number}, {order.trial} · {locale.date(order.sow_on)}"</small>
   </li>

@@ -53,7 +53,7 @@ view Blocks(order: OrderPage, plan: PlanOutline, edit page: Int) {
   live page_count = plan.block_sizes.size.ceil_div(@per_page)
   live shown_page = @page.clamp(1, @page_count)
   live packets = Map.of(blocks.packets_by_plot(order.lines.map(line => line.numbers)), packet => {
-    (packet.number, packet)
+    (packet.plot, packet)
   })
 
   var picks = Picks {}
