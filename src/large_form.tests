@@ -11,8 +11,7 @@ import ./station {
 
 with scenarios
 
-// Returns Tom, Ann, and an item with 20 rows of one plot for each of V0 to V10, and their lots'
-// ids.
+// Returns Tom, Ann, an item with 20 rows of one plot for each of V0 to V10, and their lots' ids.
 fn with_eleven_varieties() -> (TestClient, TestClient, List<Item>, List<Text>) {
   (tom, ann) = (technician(), researcher())
   items = List.filled_by(11, i => Item {

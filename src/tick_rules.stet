@@ -1,6 +1,7 @@
 // What `State.rules` asks of the ticks. ticks.stet is proved against this, so don't have either one
-// call the other's helpers. Throughout, `was` is none for an order that's being placed, and
-// `changed` is none for one that's being removed.
+// call the other's helpers. order_rules.stet has what packing needs of a tick, and plan_rules.stet
+// keeps a ticked variety's plot numbers. Throughout, `was` is none for an order that's being
+// placed, and `changed` is none for one that's being removed.
 import ./order { Order, Portion }
 import ./seed { Lot }
 import ./seed_rules
